@@ -1,0 +1,42 @@
+// Works out what to send for each datagram. Nothing is promised until it's safely on disk.
+import net
+import server/rules
+import ./config { Config }
+import ./protocol { Message }
+import ./shed { Report, Shed }
+import ./state { database }
+import ./terms { Terms }
+import ./units { Name }
+
+pub data Datagram { peer: net.Peer, bytes: List<u8> }
+
+pub fn respond(config: Config, datagram: Datagram) -> List<Datagram> {
+  (first_word, rest) = (datagram.bytes.utf8() else return []).cut(' ')
+  name = Name.of(first_word) else return []
+  entry = config.sheds.get(name) else return []
+  reply = match protocol.parse_from_controller(rest else "") {
+    some(:check_in(report)) => check_in(name, entry.terms.value, report) catch e {
+      Log.line("can't save a change: {e}")
+      Message.refused(:try_again)
+    }
+    none => Message.refused(:malformed)
+  }
+
+  [Datagram { peer: datagram.peer, bytes: "@{name} {reply.words()}".into_bytes() }]
+}
+
+fn check_in(name: Name, terms: Terms, report: Report) -> Message {
+  shed = database.change(rules.no_caller(), (state, _) => {
+    var shed = state.shed(name)
+    if shed.is_new_waking(report.waking) {
+      shed.check_in(terms, report)
+      state.sheds.put(name, shed)
+    }
+
+    shed
+  })
+
+  waking = shed.waking else panic("the controller has checked in")
+  if report.waking < waking.number { return :stale(report.waking, waking.number) }
+  :sleep(waking.number, terms.interval_seconds)
+}

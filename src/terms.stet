@@ -1,0 +1,10 @@
+// What the grower says about one shed's season and battery.
+import json { Json }
+import ./units { Cost, seconds_per_day }
+
+pub type Interval = Int where 10 <= it <= seconds_per_day
+
+pub data Terms is Json {
+  interval_seconds: Interval,  // the usual time between check-ins
+  check_in_cost: Cost,         // for one check-in, and the sleep that follows it
+}

@@ -1,0 +1,17 @@
+// The names and numbers that come from outside, with the ranges that they're checked against.
+
+const name_characters = ascii_set("abcdefghijklmnopqrstuvwxyz0123456789-")
+
+// The name of a shed or a caller.
+pub type Name = Text
+  where 1 <= it.size <= 32 and it.skip(0, name_characters) == it.size,
+    "must be 1 to 32 lower-case letters, digits or dashes"
+
+// A number that its sender only ever raises, which tells a new waking or call from a repeat.
+pub type Serial = Int where 0 <= it <= 999_999_999_999_999
+
+// Charge is in any unit that the grower likes, such as microamp-hours.
+pub type Charge = Int where 0 <= it <= 1_000_000_000_000
+pub type Cost = Int where 1 <= it <= 1_000_000
+
+pub const seconds_per_day = 86_400
