@@ -1,9 +1,23 @@
 // These tests run the real main on a simulated network, disk and clock.
+import codec
+import sha256
 import server/scenarios { checkpoint, send_sigterm, udp_connect_to, write_bytes }
 
 with scenarios
 
-const config_text = `{"sheds": {"north": {"interval_seconds": 1800, "check_in_cost": 10}}}`
+const config_text = `
+  {
+    "sheds": {
+      "north": {
+        "key": "the secret key of north",
+        "interval_seconds": 1800,
+        "check_in_cost": 10
+      }
+    }
+  }
+  `
+
+fn key_of(name: Str) -> Text { "the secret key of {name}" }
 
 fn with_relay(scene: fn()) {
   scenarios.run(
@@ -17,9 +31,21 @@ fn with_relay(scene: fn()) {
   )
 }
 
-fn send(name: Str, words: Str) -> Text {
-  write_bytes(name, "{name} {words}", 100ms).bytes().utf8_lossy().trim_prefix("@{name} ")
+fn signed(name: Str, text: Str) -> Text {
+  "{text} {codec.hex(sha256.hmac_bytes(key_of(name), text))}\n"
 }
+
+// Sends a datagram from `name`'s socket, unless it's empty. Returns the words of the next one that
+// arrives there, whose address and tag it checks, or "" if none does.
+fn exchange(name: Str, datagram: Str) -> Text {
+  reply = write_bytes(name, datagram, 100ms).bytes().utf8_lossy()
+  if reply.is_empty() { return "" }
+  (text, _) = reply.cut_last(' ')
+  expect reply == signed(name, text) and text.starts_with("@{name} ")
+  text.trim_prefix("@{name} ")
+}
+
+fn send(name: Str, words: Str) -> Text { exchange(name, signed(name, "{name} {words}")) }
 
 test "a controller that checks in is told to sleep, and a late copy is known for one" {
   with_relay(() => {
@@ -28,6 +54,16 @@ test "a controller that checks in is told to sleep, and a late copy is known for
     expect send("north", "CHECKIN 2 4990") == "SLEEP 2 1800"
     expect send("north", "CHECKIN 1 5000") == "STALE 1 2"
     expect send("north", "CHECKIN 3 -1") == "REFUSED malformed"
+  })
+}
+
+test "a stranger gets no reply, and changes nothing" {
+  with_relay(() => {
+    udp_connect_to("eve", 8090)
+    expect send("eve", "CHECKIN 9 5000") == ""
+    expect exchange("eve", signed("eve", "north CHECKIN 9 5000")) == ""
+    expect exchange("eve", "north CHECKIN 9 5000") == ""
+    expect send("north", "CHECKIN 1 5000") == "SLEEP 1 1800"
   })
 }
 

@@ -2,6 +2,7 @@
 import net
 import server/rules
 import ./config { Config }
+import ./envelope
 import ./protocol { Message }
 import ./shed { Report, Shed }
 import ./state { database }
@@ -10,11 +11,13 @@ import ./units { Name }
 
 pub data Datagram { peer: net.Peer, bytes: List<u8> }
 
+// A stranger gets no reply at all, so the relay can't be used to flood a forged address.
 pub fn respond(config: Config, datagram: Datagram) -> List<Datagram> {
-  (first_word, rest) = (datagram.bytes.utf8() else return []).cut(' ')
-  name = Name.of(first_word) else return []
+  received = envelope.parse(datagram.bytes) else return []
+  name = received.sender
   entry = config.sheds.get(name) else return []
-  reply = match protocol.parse_from_controller(rest else "") {
+  words = received.open(entry.key) else return []
+  reply = match protocol.parse_from_controller(words) {
     some(:check_in(report)) => check_in(name, entry.terms.value, report) catch e {
       Log.line("can't save a change: {e}")
       Message.refused(:try_again)
@@ -22,7 +25,7 @@ pub fn respond(config: Config, datagram: Datagram) -> List<Datagram> {
     none => Message.refused(:malformed)
   }
 
-  [Datagram { peer: datagram.peer, bytes: "@{name} {reply.words()}".into_bytes() }]
+  [Datagram { peer: datagram.peer, bytes: envelope.seal(name, entry.key, reply.words()) }]
 }
 
 fn check_in(name: Name, terms: Terms, report: Report) -> Message {
