@@ -1,7 +1,7 @@
 // These tests run the real main on a simulated network, disk and clock.
 import codec
 import sha256
-import server/scenarios { checkpoint, send_sigterm, udp_connect_to, write_bytes }
+import server/scenarios { checkpoint, send_sigterm, udp_connect_to, wait, write_bytes }
 
 with scenarios
 
@@ -10,6 +10,7 @@ const config_text = `
     "sheds": {
       "north": {
         "key": "the secret key of north",
+        "storage_ends": "2027-03-01T20:00:00Z",
         "interval_seconds": 1800,
         "check_in_cost": 10
       }
@@ -19,6 +20,11 @@ const config_text = `
 
 fn key_of(name: Str) -> Text { "the secret key of {name}" }
 
+// Each scene begins at 10:00, with twenty check-ins to come.
+const opening = Moment.from_seconds(1_803_895_200)
+
+fn wait_until(time: Duration) { wait(opening + time - Moment.from_ms(checkpoint().at)) }
+
 fn with_relay(scene: fn()) {
   scenarios.run(
     main,
@@ -26,6 +32,7 @@ fn with_relay(scene: fn()) {
     files: [("config.json", config_text)],
     () => {
       udp_connect_to("north", 8090)
+      wait_until(0s)
       scene()
     },
   )
@@ -49,9 +56,10 @@ fn send(name: Str, words: Str) -> Text { exchange(name, signed(name, "{name} {wo
 
 test "a controller that checks in is told to sleep, and a late copy is known for one" {
   with_relay(() => {
-    expect send("north", "CHECKIN 1 5000") == "SLEEP 1 1800"
-    expect send("north", "CHECKIN 1 5000") == "SLEEP 1 1800"
-    expect send("north", "CHECKIN 2 4990") == "SLEEP 2 1800"
+    expect send("north", "CHECKIN 1 5000") == "SLEEP 1 1800000"
+    expect send("north", "CHECKIN 1 5000") == "SLEEP 1 1800000"
+    wait_until(29m)
+    expect send("north", "CHECKIN 2 4990") == "SLEEP 2 1860000"
     expect send("north", "CHECKIN 1 5000") == "STALE 1 2"
     expect send("north", "CHECKIN 3 -1") == "REFUSED malformed"
   })
@@ -63,7 +71,8 @@ test "a stranger gets no reply, and changes nothing" {
     expect send("eve", "CHECKIN 9 5000") == ""
     expect exchange("eve", signed("eve", "north CHECKIN 9 5000")) == ""
     expect exchange("eve", "north CHECKIN 9 5000") == ""
-    expect send("north", "CHECKIN 1 5000") == "SLEEP 1 1800"
+    wait_until(1m)
+    expect send("north", "CHECKIN 1 5000") == "SLEEP 1 1740000"
   })
 }
 

@@ -7,7 +7,7 @@ pub type FromController = check_in(Report)
 pub type Refusal = malformed | try_again
 
 pub type Message =
-  | sleep(waking: Serial, seconds: Int)
+  | sleep(waking: Serial, ms: Int)
   | stale(waking: Serial, latest: Serial)
   | refused(Refusal)
 
@@ -25,7 +25,7 @@ pub fn parse_from_controller(body: Str) -> FromController? {
 
 pub fn Message.words(self) -> Text {
   match self {
-    :sleep(waking, seconds) => "SLEEP {waking} {seconds}"
+    :sleep(waking, ms) => "SLEEP {waking} {ms}"
     :stale(waking, latest) => "STALE {waking} {latest}"
     :refused(reason) => "REFUSED {reason.name}"
   }

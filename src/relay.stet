@@ -29,10 +29,10 @@ pub fn respond(config: Config, datagram: Datagram) -> List<Datagram> {
 }
 
 fn check_in(name: Name, terms: Terms, report: Report) -> Message {
-  shed = database.change(rules.no_caller(), (state, _) => {
+  shed = database.change(rules.no_caller(), (state, tx) => {
     var shed = state.shed(name)
     if shed.is_new_waking(report.waking) {
-      shed.check_in(terms, report)
+      shed.check_in(terms, report, tx.now)
       state.sheds.put(name, shed)
     }
 
@@ -41,5 +41,5 @@ fn check_in(name: Name, terms: Terms, report: Report) -> Message {
 
   waking = shed.waking else panic("the controller has checked in")
   if report.waking < waking.number { return :stale(report.waking, waking.number) }
-  :sleep(waking.number, terms.interval_seconds)
+  :sleep(waking.number, waking.period_ms)
 }

@@ -1,5 +1,6 @@
 // All that the relay knows about one shed, and the rules for changing it.
 import server/store
+import ./schedule { Period }
 import ./terms { Terms }
 import ./units { Charge, Serial }
 
@@ -7,7 +8,7 @@ import ./units { Charge, Serial }
 pub data Report { waking: Serial, charge: Charge }
 
 // The latest time that the controller woke. `charge` is what's left once that has been paid for.
-pub data Waking { number: Serial, charge: Charge }
+pub data Waking { number: Serial, charge: Charge, period_ms: Period }
 
 pub type Shed { pub readonly waking: Waking? = none }
 
@@ -22,7 +23,7 @@ pub fn Shed.is_new_waking(self, number: Serial) -> Bool {
   number > latest.number
 }
 
-pub fn Shed.check_in(edit self, terms: Terms, report: Report) {
+pub fn Shed.check_in(edit self, terms: Terms, report: Report, now: Moment) {
   // A repeated or late check-in changes nothing at all.
   claim if not (old self).is_new_waking(report.waking) { identical(self, old self) }
 
@@ -32,5 +33,7 @@ pub fn Shed.check_in(edit self, terms: Terms, report: Report) {
   if not @is_new_waking(report.waking) { return }
 
   // A battery that reads less than a check-in costs is as good as flat.
-  @waking = Waking { number: report.waking, charge: max(report.charge - terms.check_in_cost, 0) }
+  charge = max(report.charge - terms.check_in_cost, 0)
+  period_ms = schedule.ms_to_next_waking(terms, charge, now)
+  @waking = Waking { number: report.waking, charge, period_ms }
 }

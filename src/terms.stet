@@ -5,6 +5,9 @@ import ./units { Cost, seconds_per_day }
 pub type Interval = Int where 10 <= it <= seconds_per_day
 
 pub data Terms is Json {
+  storage_ends: Moment,
   interval_seconds: Interval,  // the usual time between check-ins
   check_in_cost: Cost,         // for one check-in, and the sleep that follows it
 }
+
+pub fn Terms.interval_ms(self) -> Int { @interval_seconds * 1000 }

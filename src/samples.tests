@@ -1,0 +1,11 @@
+// Values that several modules' tests share.
+import ./terms { Terms }
+
+pub fn at(time: Duration) -> Moment { Moment.epoch() + time }
+
+// A short season: after a waking at time 0, there are ten check-ins to pay for.
+pub const ten_hours = Terms {
+  storage_ends: Moment.epoch() + 10h,
+  interval_seconds: 3600,
+  check_in_cost: 10,
+}
