@@ -56,23 +56,33 @@ fn send(name: Str, words: Str) -> Text { exchange(name, signed(name, "{name} {wo
 
 test "a controller that checks in is told to sleep, and a late copy is known for one" {
   with_relay(() => {
-    expect send("north", "CHECKIN 1 5000") == "SLEEP 1 1800000"
-    expect send("north", "CHECKIN 1 5000") == "SLEEP 1 1800000"
+    expect send("north", "CHECKIN 1 5000 70") == "SLEEP 1 70 1800000"
+    expect send("north", "CHECKIN 1 5000 570") == "SLEEP 1 70 1800000"
     wait_until(29m)
-    expect send("north", "CHECKIN 2 4990") == "SLEEP 2 1860000"
-    expect send("north", "CHECKIN 1 5000") == "STALE 1 2"
-    expect send("north", "CHECKIN 3 -1") == "REFUSED malformed"
+    expect send("north", "CHECKIN 2 4990 1740070") == "SLEEP 2 1740070 1860000"
+    expect send("north", "CHECKIN 1 5000 70") == "STALE 1 2"
+    expect send("north", "CHECKIN 3 -1 0") == "REFUSED malformed"
+  })
+}
+
+test "a slow clock is told a shorter sleep, even after it misses a check-in or is reset" {
+  with_relay(() => {
+    expect send("north", "CHECKIN 1 5000 0") == "SLEEP 1 0 1800000"
+    wait_until(1h)
+    expect send("north", "CHECKIN 3 4980 3420000") == "SLEEP 3 3420000 1710000"
+    wait_until(90m)
+    expect send("north", "CHECKIN 4 9000 0") == "SLEEP 4 0 1710000"
   })
 }
 
 test "a stranger gets no reply, and changes nothing" {
   with_relay(() => {
     udp_connect_to("eve", 8090)
-    expect send("eve", "CHECKIN 9 5000") == ""
-    expect exchange("eve", signed("eve", "north CHECKIN 9 5000")) == ""
-    expect exchange("eve", "north CHECKIN 9 5000") == ""
+    expect send("eve", "CHECKIN 9 5000 0") == ""
+    expect exchange("eve", signed("eve", "north CHECKIN 9 5000 0")) == ""
+    expect exchange("eve", "north CHECKIN 9 5000 0") == ""
     wait_until(1m)
-    expect send("north", "CHECKIN 1 5000") == "SLEEP 1 1740000"
+    expect send("north", "CHECKIN 1 5000 0") == "SLEEP 1 0 1740000"
   })
 }
 

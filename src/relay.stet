@@ -39,7 +39,6 @@ fn check_in(name: Name, terms: Terms, report: Report) -> Message {
     shed
   })
 
-  waking = shed.waking else panic("the controller has checked in")
-  if report.waking < waking.number { return :stale(report.waking, waking.number) }
-  :sleep(waking.number, waking.period_ms)
+  order = shed.sleep_order() else panic("the controller has checked in")
+  if report.waking < order.waking { :stale(report.waking, order.waking) } else { :sleep(order) }
 }

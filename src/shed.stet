@@ -1,16 +1,28 @@
 // All that the relay knows about one shed, and the rules for changing it.
 import server/store
+import ./drift { Drift }
 import ./schedule { Period }
 import ./terms { Terms }
-import ./units { Charge, Serial }
+import ./units { Charge, ClockReading, Serial }
 
-// What a controller says when it checks in. `charge` is its battery's reading as it woke.
-pub data Report { waking: Serial, charge: Charge }
+// What a controller says when it checks in. `charge` is its battery's reading as it woke, and
+// `clock` is the time at which it sent this copy.
+pub data Report { waking: Serial, charge: Charge, clock: ClockReading }
 
-// The latest time that the controller woke. `charge` is what's left once that has been paid for.
-pub data Waking { number: Serial, charge: Charge, period_ms: Period }
+// The latest time that the controller woke.
+pub data Waking {
+  number: Serial,
+  at: Moment,           // when its check-in first arrived
+  clock: ClockReading,  // the controller's clock at that moment
+  charge: Charge,       // what's left once this waking has been paid for
+  period_ms: Period,
+}
 
-pub type Shed { pub readonly waking: Waking? = none }
+// An order to fall asleep and to wake again, at these readings of the controller's own clock. So
+// it means the same however late it arrives, and however often.
+pub data SleepOrder { waking: Serial, from: Int, until: Int }
+
+pub type Shed { pub readonly drift: Drift = Drift {}, pub readonly waking: Waking? = none }
 
 pub Shed is store.Row, Equal
 
@@ -32,8 +44,21 @@ pub fn Shed.check_in(edit self, terms: Terms, report: Report, now: Moment) {
 
   if not @is_new_waking(report.waking) { return }
 
+  if @waking is some(last) {
+    @drift.learn(now.ms() - last.at.ms(), report.clock - last.clock)
+  }
+
   // A battery that reads less than a check-in costs is as good as flat.
   charge = max(report.charge - terms.check_in_cost, 0)
   period_ms = schedule.ms_to_next_waking(terms, charge, now)
-  @waking = Waking { number: report.waking, charge, period_ms }
+  @waking = Waking { number: report.waking, at: now, clock: report.clock, charge, period_ms }
+}
+
+pub fn Shed.sleep_order(self) -> SleepOrder? {
+  waking = try @waking
+  SleepOrder {
+    waking: waking.number,
+    from: waking.clock,
+    until: waking.clock + @drift.on_clock(waking.period_ms),
+  }
 }

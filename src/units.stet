@@ -10,6 +10,9 @@ pub type Name = Text
 // A number that its sender only ever raises, which tells a new waking or call from a repeat.
 pub type Serial = Int where 0 <= it <= 999_999_999_999_999
 
+// A reading of a controller's own clock, in milliseconds since any moment that it likes.
+pub type ClockReading = Int where 0 <= it <= 999_999_999_999_999
+
 // Charge is in any unit that the grower likes, such as microamp-hours.
 pub type Charge = Int where 0 <= it <= 1_000_000_000_000
 pub type Cost = Int where 1 <= it <= 1_000_000
