@@ -12,7 +12,9 @@ const config_text = `
         "key": "the secret key of north",
         "storage_ends": "2027-03-01T20:00:00Z",
         "interval_seconds": 1800,
-        "check_in_cost": 10
+        "check_in_cost": 10,
+        "cost_per_second": 2,
+        "emergency_reserve": 120
       }
     }
   }

@@ -8,4 +8,6 @@ pub const ten_hours = Terms {
   storage_ends: Moment.epoch() + 10h,
   interval_seconds: 3600,
   check_in_cost: 10,
+  cost_per_second: 2,
+  emergency_reserve: 120,
 }

@@ -1,5 +1,6 @@
 // All that the relay knows about one shed, and the rules for changing it.
 import server/store
+import ./budget { Budget }
 import ./drift { Drift }
 import ./schedule { Period }
 import ./terms { Terms }
@@ -14,7 +15,7 @@ pub data Waking {
   number: Serial,
   at: Moment,           // when its check-in first arrived
   clock: ClockReading,  // the controller's clock at that moment
-  charge: Charge,       // what's left once this waking has been paid for
+  budget: Budget,       // what's left once this waking has been paid for
   period_ms: Period,
 }
 
@@ -48,10 +49,10 @@ pub fn Shed.check_in(edit self, terms: Terms, report: Report, now: Moment) {
     @drift.learn(now.ms() - last.at.ms(), report.clock - last.clock)
   }
 
-  // A battery that reads less than a check-in costs is as good as flat.
-  charge = max(report.charge - terms.check_in_cost, 0)
-  period_ms = schedule.ms_to_next_waking(terms, charge, now)
-  @waking = Waking { number: report.waking, at: now, clock: report.clock, charge, period_ms }
+  check_ins_left = schedule.check_ins_left(terms, now)
+  budget = Budget(terms, report.charge, check_ins_left, @waking?.budget)
+  period_ms = schedule.ms_to_next_waking(terms, budget.charge, now)
+  @waking = Waking { number: report.waking, at: now, clock: report.clock, budget, period_ms }
 }
 
 pub fn Shed.sleep_order(self) -> SleepOrder? {

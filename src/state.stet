@@ -20,7 +20,7 @@ pub State is saved_state.Stored {
 fn charges_once(before: Shed?, after: Shed?) -> Bool {
   was = before?.waking else return true
   now = after?.waking else return false
-  now.number > was.number or (now.number == was.number and now.charge == was.charge)
+  now.number > was.number or (now.number == was.number and now.budget == was.budget)
 }
 
 // A shed has no row until something happens to it.

@@ -1,6 +1,6 @@
 // What the grower says about one shed's season and battery.
 import json { Json }
-import ./units { Cost, seconds_per_day }
+import ./units { Charge, Cost, seconds_per_day }
 
 pub type Interval = Int where 10 <= it <= seconds_per_day
 
@@ -8,6 +8,8 @@ pub data Terms is Json {
   storage_ends: Moment,
   interval_seconds: Interval,  // the usual time between check-ins
   check_in_cost: Cost,         // for one check-in, and the sleep that follows it
+  cost_per_second: Cost,       // for staying awake to talk
+  emergency_reserve: Charge,
 }
 
 pub fn Terms.interval_ms(self) -> Int { @interval_seconds * 1000 }
