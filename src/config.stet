@@ -1,4 +1,4 @@
-// The grower's config file, which lists the sheds.
+// The grower's config file, which lists the sheds and the people who may call them.
 import format
 import json { Json }
 import settings
@@ -7,6 +7,15 @@ import ./terms { Terms }
 import ./units { Name }
 
 pub data ShedEntry is Json { key: Key, terms: format.Flat<Terms> }
-pub data Config is Json { sheds: Map<Name, ShedEntry> }
+pub data CallerEntry is Json { key: Key }
+
+pub data Config is Json { sheds: Map<Name, ShedEntry>, callers: Map<Name, CallerEntry> }
+  where sheds.all((name, _) => not callers.has(name)), "a shed and a caller can't share a name"
 
 pub fn load(file: Path) -> Config { settings.json_file<Config>(file) }
+
+pub fn Config.key_of(self, name: Name) -> Key? {
+  @sheds.get(name)?.key else @callers.get(name)?.key
+}
+
+pub fn Config.terms_of(self, shed: Name) -> Terms? { (try @sheds.get(shed)).terms.value }

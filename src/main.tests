@@ -16,6 +16,11 @@ const config_text = `
         "cost_per_second": 2,
         "emergency_reserve": 120
       }
+    },
+    "callers": {
+      "ann": {"key": "the secret key of ann"},
+      "bo": {"key": "the secret key of bo"},
+      "cy": {"key": "the secret key of cy"}
     }
   }
   `
@@ -33,7 +38,7 @@ fn with_relay(scene: fn()) {
     settings: ["--listen", "127.0.0.1:8090", "--config", "config.json", "--data", "data"],
     files: [("config.json", config_text)],
     () => {
-      udp_connect_to("north", 8090)
+      for name in ["north", "ann", "bo", "cy"] { udp_connect_to(name, 8090) }
       wait_until(0s)
       scene()
     },
@@ -74,6 +79,30 @@ test "a slow clock is told a shorter sleep, even after it misses a check-in or i
     expect send("north", "CHECKIN 3 4980 3420000") == "SLEEP 3 3420000 1710000"
     wait_until(90m)
     expect send("north", "CHECKIN 4 9000 0") == "SLEEP 4 0 1710000"
+  })
+}
+
+test "a caller can ask when a shed will wake, and what its battery can afford" {
+  with_relay(() => {
+    expect send("ann", "STATUS south") == "REFUSED no_such_shed"
+    expect send("ann", "STATUS north") == "SHED north unheard"
+    wait_until(30m)
+    _ = send("north", "CHECKIN 1 1000 0")
+    wait_until(40m)
+    expect send("ann", "STATUS north")
+      == "SHED north wakes_in_ms=1200000 missed=0 drift_ppm=unknown"
+        + " charge=990 urgent_seconds=400 routine_seconds=340"
+    wait_until(1h)
+    _ = send("north", "CHECKIN 2 990 1818000")
+    wait_until(110m)
+    expect send("ann", "STATUS north").contains("wakes_in_ms=600000 missed=1 drift_ppm=10000")
+  })
+}
+
+test "a caller can't check in, and a controller can't call" {
+  with_relay(() => {
+    expect send("ann", "CHECKIN 1 5000 0") == "REFUSED malformed"
+    expect send("north", "STATUS north") == "REFUSED malformed"
   })
 }
 

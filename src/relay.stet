@@ -3,7 +3,7 @@ import net
 import server/rules
 import ./config { Config }
 import ./envelope
-import ./protocol { Message }
+import ./protocol { FromCaller, Message }
 import ./shed { Report, Shed }
 import ./state { database }
 import ./terms { Terms }
@@ -15,17 +15,29 @@ pub data Datagram { peer: net.Peer, bytes: List<u8> }
 pub fn respond(config: Config, datagram: Datagram) -> List<Datagram> {
   received = envelope.parse(datagram.bytes) else return []
   name = received.sender
-  entry = config.sheds.get(name) else return []
-  words = received.open(entry.key) else return []
-  reply = match protocol.parse_from_controller(words) {
-    some(:check_in(report)) => check_in(name, entry.terms.value, report) catch e {
-      Log.line("can't save a change: {e}")
-      Message.refused(:try_again)
-    }
-    none => Message.refused(:malformed)
+  key = config.key_of(name) else return []
+  words = received.open(key) else return []
+  reply = answer(config, name, words) catch e {
+    Log.line("can't save a change: {e}")
+    Message.refused(:try_again)
   }
 
-  [Datagram { peer: datagram.peer, bytes: envelope.seal(name, entry.key, reply.words()) }]
+  [Datagram { peer: datagram.peer, bytes: envelope.seal(name, key, reply.words()) }]
+}
+
+fn answer(config: Config, sender: Name, words: Str) -> Message {
+  if config.terms_of(sender) is some(terms) {
+    return match protocol.parse_from_controller(words) {
+      some(:check_in(report)) => check_in(sender, terms, report)
+      none => :refused(:malformed)
+    }
+  }
+
+  FromCaller { shed, request } = protocol.parse_from_caller(words) else return :refused(:malformed)
+  terms = config.terms_of(shed) else return :refused(:no_such_shed)
+  match request {
+    :status => :status(shed, database.state().shed(shed).outlook(terms, Clock.now()))
+  }
 }
 
 fn check_in(name: Name, terms: Terms, report: Report) -> Message {

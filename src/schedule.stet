@@ -57,3 +57,15 @@ pub fn ms_to_next_waking(terms: Terms, charge: Charge, now: Moment) -> Period {
   stride = if affordable == 0 { slots_per_day } else { wanted.ceil_div(affordable) }
   ms_to_next_slot(terms, now) + (min(stride, slots_per_day) - 1) * terms.interval_ms()
 }
+
+// `missed` counts the check-ins that should have come by now, and haven't.
+pub data Forecast { wakes_in_ms: Size, missed: Size }
+
+// Predicts the next waking of a controller that was told to wake at `due`. One whose check-in goes
+// unanswered tries again an interval later.
+pub fn forecast(terms: Terms, due: Moment, now: Moment) -> Forecast {
+  grace_ms = terms.interval_ms() / 10
+  late_ms = now.ms() - due.ms()
+  missed = max((late_ms - grace_ms).ceil_div(terms.interval_ms()), 0)
+  Forecast { wakes_in_ms: max(missed * terms.interval_ms() - late_ms, 0), missed }
+}

@@ -2,7 +2,7 @@
 import server/store
 import ./budget { Budget }
 import ./drift { Drift }
-import ./schedule { Period }
+import ./schedule { Forecast, Period }
 import ./terms { Terms }
 import ./units { Charge, ClockReading, Serial }
 
@@ -22,6 +22,9 @@ pub data Waking {
 // An order to fall asleep and to wake again, at these readings of the controller's own clock. So
 // it means the same however late it arrives, and however often.
 pub data SleepOrder { waking: Serial, from: Int, until: Int }
+
+// What a caller can expect of a shed.
+pub data Outlook { forecast: Forecast, drift: Drift, budget: Budget }
 
 pub type Shed { pub readonly drift: Drift = Drift {}, pub readonly waking: Waking? = none }
 
@@ -62,4 +65,11 @@ pub fn Shed.sleep_order(self) -> SleepOrder? {
     from: waking.clock,
     until: waking.clock + @drift.on_clock(waking.period_ms),
   }
+}
+
+// Returns none if the controller has never checked in.
+pub fn Shed.outlook(self, terms: Terms, now: Moment) -> Outlook? {
+  waking = try @waking
+  due = waking.at + Duration.from_ms(waking.period_ms)
+  Outlook { forecast: schedule.forecast(terms, due, now), drift: @drift, budget: waking.budget }
 }
