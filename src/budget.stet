@@ -64,13 +64,19 @@ pub fn Budget.seconds_now(self, priority: Priority) -> Size {
   }
 }
 
+pub spec fn Budget.has_layers_of(self, other: Budget) -> Bool {
+  @set_aside == other.set_aside
+    and @reserve == other.reserve
+    and @cost_per_second == other.cost_per_second
+}
+
 pub fn Budget.spend(edit self, priority: Priority, seconds: Size) {
   require seconds <= @seconds_now(priority)
 
   claim @charge == old @charge - seconds * @cost_per_second
   claim if seconds > 0 { @charge >= @set_aside }
   claim if seconds > 0 and priority is :routine { @charge >= @set_aside + @reserve }
-  claim self == Budget { ..old self, charge: @charge, allowance: @allowance }
+  claim @has_layers_of(old self)
 
   cost = seconds * @cost_per_second
   @charge -= cost

@@ -1,5 +1,8 @@
 // Values that several modules' tests share.
+import ./budget { Priority }
+import ./line { Call }
 import ./terms { Terms }
+import ./units { Name, Seconds }
 
 pub fn at(time: Duration) -> Moment { Moment.epoch() + time }
 
@@ -10,4 +13,8 @@ pub const ten_hours = Terms {
   check_in_cost: 10,
   cost_per_second: 2,
   emergency_reserve: 120,
+}
+
+pub fn call(caller: Name, priority: Priority, seconds: Seconds) -> Call {
+  Call { caller, number: 1, priority, seconds, ticket: 0 }
 }

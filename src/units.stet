@@ -18,3 +18,6 @@ pub type Charge = Int where 0 <= it <= 1_000_000_000_000
 pub type Cost = Int where 1 <= it <= 1_000_000
 
 pub const seconds_per_day = 86_400
+
+// The length of a call, or of all the calls at one waking.
+pub type Seconds = Int where 1 <= it <= seconds_per_day

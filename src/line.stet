@@ -1,0 +1,90 @@
+// The calls that wait for a shed, and the choice of which ones fit into a waking.
+import ./budget { Budget, Priority }
+import ./units { Name, Seconds, Serial }
+
+// Once a call has missed this many wakings, shorter ones behind it may no longer slip past.
+const patience = 3
+
+// `number` is the caller's own. `ticket` is the shed's, and gives the order in which calls arrived.
+pub data Call {
+  caller: Name,
+  number: Serial,
+  priority: Priority,
+  seconds: Seconds,
+  ticket: Int,
+  wakings_missed: Int = 0,
+}
+
+pub data Choice { chosen: List<Call>, waiting: List<Call> }
+
+pub spec fn total_seconds(calls: [Call]) -> Int { calls.sum(call => call.seconds) }
+
+pub spec fn is_urgent_first(calls: [Call]) -> Bool {
+  every i in 0..calls.size {
+    every j in i..calls.size {
+      calls[i].priority is :urgent or calls[j].priority is :routine
+    }
+  }
+}
+
+// Goes down the line, and chooses each call that fits in what's left of the room.
+fn fill(calls: [Call], room: Size) -> Choice {
+  claim total_seconds(result.chosen) <= room
+  claim is_permutation(result.chosen + result.waiting, calls)
+  claim if calls.size > 0 and calls[0].seconds <= room { result.chosen.has(calls[0]) }
+  claim if total_seconds(calls) <= room { result.waiting.is_empty() }
+
+  var chosen = List<Call>(), waiting = List<Call>(), left = room, is_held_up = false
+  for at, call in calls {
+    invariant left >= 0 and left == room - total_seconds(chosen)
+    invariant is_permutation(chosen + waiting, calls[..at])
+    invariant if at == 0 {
+      not is_held_up
+    } else if calls[0].seconds <= room {
+      chosen.has(calls[0])
+    }
+
+    invariant if total_seconds(calls) <= room {
+      waiting.is_empty() and not is_held_up and total_seconds(chosen) == total_seconds(calls[..at])
+    }
+
+    if not is_held_up and call.seconds <= left {
+      chosen.push(call)
+      left -= call.seconds
+    } else {
+      waiting.push(call)
+      if call.wakings_missed >= patience { is_held_up = true }
+    }
+  }
+
+  Choice { chosen, waiting }
+}
+
+// Chooses the calls for a waking of at most `max_seconds`, in the order that they'll talk, and pays
+// for them.
+pub fn choose(calls: [Call], max_seconds: Seconds, edit budget: Budget) -> Choice {
+  claim total_seconds(result.chosen) <= max_seconds
+  claim budget.charge == old budget.charge - total_seconds(result.chosen) * budget.cost_per_second
+  claim budget.has_layers_of(old budget)
+
+  claim every call in result.chosen {
+    budget.charge >= budget.set_aside + if call.priority is :routine { budget.reserve } else { 0 }
+  }
+
+  claim is_urgent_first(result.chosen + result.waiting)
+  claim is_permutation(result.chosen + result.waiting, calls)
+
+  urgent = fill(
+    calls.filter(call => call.priority is :urgent),
+    min(max_seconds, budget.seconds_now(:urgent)),
+  )
+  urgent_seconds = urgent.chosen.sum(call => call.seconds)
+  budget.spend(:urgent, urgent_seconds)
+
+  // While an urgent caller waits, routine ones get nothing, even of the time that's left over.
+  room = if urgent.waiting.is_empty() { max_seconds - urgent_seconds } else { 0 }
+  routine =
+    fill(calls.filter(call => call.priority is :routine), min(room, budget.seconds_now(:routine)))
+  budget.spend(:routine, routine.chosen.sum(call => call.seconds))
+  Choice { chosen: urgent.chosen + routine.chosen, waiting: urgent.waiting + routine.waiting }
+}
