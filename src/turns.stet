@@ -1,0 +1,75 @@
+// The conversations of one waking, which follow one another with no gaps. Times are in milliseconds
+// since the check-in. A turn ends just because its time has passed, so the relay needs no timers.
+import server/store
+import ./line { Call }
+import ./units { Name, seconds_per_day }
+
+type Milliseconds = Int where 0 <= it <= seconds_per_day * 1000
+
+pub data Turn { call: Call, ms: Milliseconds }
+
+// `starts_in_ms` is 0 during the turn, and `lasts_ms` is then what's left of it.
+pub data Span { starts_in_ms: Int, lasts_ms: Int }
+
+// The first turn of `queue` runs from `begins_ms`.
+pub type Turns {
+  pub readonly paid_ms: Milliseconds,
+  pub readonly begins_ms: Milliseconds,
+  pub readonly queue: List<Turn>,
+}
+  // However the turns are rearranged, they end within the time that was paid for.
+  claim @begins_ms + @queue.sum(turn => turn.ms) <= @paid_ms
+
+pub Turns is store.Row, Equal
+
+pub fn Turns.new(calls: [Call]) -> Turns {
+  claim result.paid_ms == line.total_seconds(calls) * 1000
+  claim result.begins_ms == 0 and result.queue.map(turn => turn.call) == calls
+
+  queue = calls.map(call => Turn { call, ms: call.seconds * 1000 })
+  Turns { paid_ms: queue.sum(turn => turn.ms), begins_ms: 0, queue }
+}
+
+pub spec fn Turns.end(self) -> Int { @begins_ms + @queue.sum(turn => turn.ms) }
+
+// When the last turn is over, and the controller can sleep.
+pub fn Turns.ends_ms(self) -> Size {
+  claim result == @end() and result <= @paid_ms
+
+  @begins_ms + @queue.sum(turn => turn.ms)
+}
+
+// Returns none if the caller has no turn, or it's over.
+pub fn Turns.span_of(self, caller: Name, now_ms: Int) -> Span? {
+  index = try @queue.find_where(turn => turn.call.caller == caller)
+  starts_in_ms = @begins_ms + @queue[..index].sum(turn => turn.ms) - max(now_ms, @begins_ms)
+  ends_in_ms = starts_in_ms + @queue[index].ms
+  if ends_in_ms <= 0 { return none }
+  Span { starts_in_ms: max(starts_in_ms, 0), lasts_ms: min(ends_in_ms, @queue[index].ms) }
+}
+
+// The same turns, without the time that has passed.
+pub fn Turns.from(self, now_ms: Int) -> Turns {
+  claim result.paid_ms == @paid_ms and result.end() == @end()
+
+  var begins_ms = @begins_ms, queue = List<Turn>()
+  for at, turn in @queue {
+    invariant begins_ms + queue.sum(kept => kept.ms)
+      == @begins_ms + @queue[..at].sum(seen => seen.ms)
+
+    passed_ms = if queue.is_empty() { (now_ms - begins_ms).clamp(0, turn.ms) } else { 0 }
+    begins_ms += passed_ms
+    if passed_ms < turn.ms { queue.push(Turn { ..turn, ms: turn.ms - passed_ms }) }
+  }
+
+  Turns { paid_ms: @paid_ms, begins_ms, queue }
+}
+
+// Ends the caller's turn, or cancels it. The later ones move up, and the controller sleeps sooner.
+pub fn Turns.remove(edit self, caller: Name, now_ms: Int) {
+  claim @paid_ms == old @paid_ms and @end() <= old @end()
+
+  if @span_of(caller, now_ms) is none { return }
+  self = @from(now_ms)
+  @queue.retain(turn => turn.call.caller != caller)
+}

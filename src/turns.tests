@@ -1,0 +1,43 @@
+import ./samples { call }
+
+fn three_turns() -> Turns {
+  Turns([call("a", :urgent, 10), call("b", :routine, 20), call("c", :routine, 30)])
+}
+
+fn span(starts_in_ms: Int, lasts_ms: Int) -> Span { Span { starts_in_ms, lasts_ms } }
+
+test "each turn begins as the one before it ends" {
+  turns = three_turns()
+  expect turns.ends_ms() == 60_000
+  expect turns.span_of("a", 9999) == span(0, 1) and turns.span_of("b", 9999) == span(1, 20_000)
+  expect turns.span_of("a", 10_000) is none and turns.span_of("b", 10_000) == span(0, 20_000)
+  expect turns.span_of("c", 60_000) is none and turns.span_of("d", 0) is none
+}
+
+test "after a hang-up, the next turn begins at once" {
+  var turns = three_turns()
+  turns.remove("b", 15_000)
+  expect turns.span_of("b", 15_000) is none and turns.span_of("c", 15_000) == span(0, 30_000)
+  expect turns.ends_ms() == 45_000
+}
+
+test "canceling a later turn leaves the current one as it was" {
+  var turns = three_turns()
+  turns.remove("b", 4000)
+  expect turns.span_of("a", 4000) == span(0, 6000)
+  expect turns.span_of("c", 4000) == span(6000, 30_000)
+}
+
+test "hanging up after a turn changes nothing" {
+  var turns = three_turns()
+  turns.remove("a", 10_000)
+  expect turns == three_turns()
+}
+
+test "dropping the time that has passed moves no turn" (first: u16, wait: u16) {
+  now_ms = Int(first) + wait
+  for caller in ["a", "b", "c"] {
+    expect three_turns().from(first).span_of(caller, now_ms)
+      == three_turns().span_of(caller, now_ms)
+  }
+}
