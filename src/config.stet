@@ -7,7 +7,7 @@ import ./terms { Terms }
 import ./units { Name }
 
 pub data ShedEntry is Json { key: Key, terms: format.Flat<Terms> }
-pub data CallerEntry is Json { key: Key }
+pub data CallerEntry is Json { key: Key, may_be_urgent: Bool = false }
 
 pub data Config is Json { sheds: Map<Name, ShedEntry>, callers: Map<Name, CallerEntry> }
   where sheds.all((name, _) => not callers.has(name)), "a shed and a caller can't share a name"
@@ -19,3 +19,7 @@ pub fn Config.key_of(self, name: Name) -> Key? {
 }
 
 pub fn Config.terms_of(self, shed: Name) -> Terms? { (try @sheds.get(shed)).terms.value }
+
+pub fn Config.may_be_urgent(self, caller: Name) -> Bool {
+  @callers.get(caller)?.may_be_urgent == true
+}

@@ -1,4 +1,5 @@
 // The calls that wait for a shed, and the choice of which ones fit into a waking.
+import server/store
 import ./budget { Budget, Priority }
 import ./units { Name, Seconds, Serial }
 
@@ -14,6 +15,63 @@ pub data Call {
   ticket: Int,
   wakings_missed: Int = 0,
 }
+
+// What a caller asks for.
+pub data Wish { number: Serial, priority: Priority, seconds: Seconds }
+
+// Why a call is no longer in the line. It's `over` if it got its turn, or its caller hung up.
+pub type Ending = over | battery | too_long
+
+// This is kept after the call ends, so that a late copy of its request can't bring it back.
+data LatestCall { number: Serial, ending: Ending = :over }
+
+// A caller has one call at a time, and `waiting` has them in the order of their tickets.
+pub type Line {
+  pub readonly waiting: List<Call> = [],
+  latest: Map<Name, LatestCall> = Map(),
+  next_ticket: Int = 0,
+}
+
+pub Line is store.Row, Equal
+
+pub fn Line.new() -> Line { Line {} }
+
+pub fn Line.latest_number(self, caller: Name) -> Serial? { @latest.get(caller)?.number }
+
+pub fn Line.is_new(self, caller: Name, number: Serial) -> Bool {
+  number > (@latest_number(caller) else return true)
+}
+
+// Why the caller's latest call isn't waiting, if it isn't.
+pub fn Line.ending(self, caller: Name) -> Ending { @latest.get(caller)?.ending else :over }
+
+// The first place is 1.
+pub fn Line.place_of(self, caller: Name) -> Int? {
+  index = try @waiting.find_where(call => call.caller == caller)
+  urgent_ahead = @waiting[..index].count(call => call.priority is :urgent)
+  match @waiting[index].priority {
+    :urgent => 1 + urgent_ahead
+    :routine => 1 + index + @waiting[index..].count(call => call.priority is :urgent)
+  }
+}
+
+// Ends the caller's waiting call, and makes `number` the latest.
+pub fn Line.leave(edit self, caller: Name, number: Serial) {
+  if @is_new(caller, number) { @latest[caller] = LatestCall { number } }
+  @waiting.retain(call => call.caller != caller)
+}
+
+// The call takes the place of any other from its caller, but at the back of the line.
+pub fn Line.join(edit self, caller: Name, wish: Wish) {
+  require @is_new(caller, wish.number)
+
+  Wish { number, priority, seconds } = wish
+  @leave(caller, number)
+  @waiting.push(Call { caller, number, priority, seconds, ticket: @next_ticket })
+  @next_ticket += 1
+}
+
+// ## Choosing
 
 pub data Choice { chosen: List<Call>, waiting: List<Call> }
 

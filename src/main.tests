@@ -12,6 +12,7 @@ const config_text = `
         "key": "the secret key of north",
         "storage_ends": "2027-03-01T20:00:00Z",
         "interval_seconds": 1800,
+        "max_awake_seconds": 60,
         "check_in_cost": 10,
         "cost_per_second": 2,
         "emergency_reserve": 120
@@ -20,7 +21,7 @@ const config_text = `
     "callers": {
       "ann": {"key": "the secret key of ann"},
       "bo": {"key": "the secret key of bo"},
-      "cy": {"key": "the secret key of cy"}
+      "cy": {"key": "the secret key of cy", "may_be_urgent": true}
     }
   }
   `
@@ -96,6 +97,38 @@ test "a caller can ask when a shed will wake, and what its battery can afford" {
     _ = send("north", "CHECKIN 2 990 1818000")
     wait_until(110m)
     expect send("ann", "STATUS north").contains("wakes_in_ms=600000 missed=1 drift_ppm=10000")
+  })
+}
+
+test "callers keep their places in line, behind urgent ones" {
+  with_relay(() => {
+    expect send("ann", "CALL north 1 routine 10") == "WAITING north 1 1 unheard"
+    expect send("bo", "CALL north 7 routine 10") == "WAITING north 7 2 unheard"
+    expect send("cy", "CALL north 1 urgent 10") == "WAITING north 1 1 unheard"
+    expect send("ann", "CALL north 1 routine 10") == "WAITING north 1 2 unheard"
+
+    // A new call replaces the old one.
+    expect send("ann", "CALL north 2 routine 20") == "WAITING north 2 3 unheard"
+    expect send("ann", "CALL north 1 routine 10") == "ENDED north 1 over"
+    expect send("ann", "HANGUP north 1") == "ENDED north 1 over"
+    expect send("cy", "HANGUP north 1") == "ENDED north 1 over"
+    expect send("ann", "CALL north 2 routine 20") == "WAITING north 2 2 unheard"
+  })
+}
+
+test "a call that arrives after its own hang-up doesn't join the line" {
+  with_relay(() => {
+    expect send("ann", "HANGUP north 1") == "ENDED north 1 over"
+    expect send("ann", "CALL north 1 routine 10") == "ENDED north 1 over"
+  })
+}
+
+test "a call that could never be granted is refused" {
+  with_relay(() => {
+    expect send("ann", "CALL north 1 urgent 10") == "REFUSED not_allowed"
+    expect send("ann", "CALL north 1 routine 61") == "REFUSED too_long"
+    expect send("ann", "CALL north 1 routine 0") == "REFUSED malformed"
+    expect send("ann", "CALL north 1 routine 60") == "WAITING north 1 1 unheard"
   })
 }
 

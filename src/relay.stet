@@ -37,20 +37,35 @@ fn answer(config: Config, sender: Name, words: Str) -> Message {
   terms = config.terms_of(shed) else return :refused(:no_such_shed)
   match request {
     :status => :status(shed, database.state().shed(shed).outlook(terms, Clock.now()))
+    :call(wish) => {
+      if wish.priority is :urgent and not config.may_be_urgent(sender) {
+        return :refused(:not_allowed)
+      }
+
+      if wish.seconds > terms.max_awake_seconds { return :refused(:too_long) }
+      after = change(shed, (row, _) => row.call(sender, wish))
+      :standing(shed, wish.number, after.standing(terms, sender, wish.number, Clock.now()))
+    }
+    :hang_up(number) => {
+      after = change(shed, (row, _) => row.hang_up(sender, number))
+      :standing(shed, number, after.standing(terms, sender, number, Clock.now()))
+    }
   }
 }
 
 fn check_in(name: Name, terms: Terms, report: Report) -> Message {
-  shed = database.change(rules.no_caller(), (state, tx) => {
-    var shed = state.shed(name)
-    if shed.is_new_waking(report.waking) {
-      shed.check_in(terms, report, tx.now)
-      state.sheds.put(name, shed)
-    }
-
-    shed
-  })
-
+  shed = change(name, (row, now) => row.check_in(terms, report, now))
   order = shed.sleep_order() else panic("the controller has checked in")
   if report.waking < order.waking { :stale(report.waking, order.waking) } else { :sleep(order) }
+}
+
+// Changes one shed, and returns it once that's on disk. A repeat changes nothing, so isn't written.
+fn change(name: Name, apply: pure fn(edit Shed, Moment) uses nothing) -> Shed {
+  database.change(rules.no_caller(), (state, tx) => {
+    before = state.shed(name)
+    var shed = copy before
+    apply(edit shed, tx.now)
+    if shed != before { state.sheds.put(name, shed) }
+    shed
+  })
 }

@@ -10,6 +10,7 @@ pub fn at(time: Duration) -> Moment { Moment.epoch() + time }
 pub const ten_hours = Terms {
   storage_ends: Moment.epoch() + 10h,
   interval_seconds: 3600,
+  max_awake_seconds: 60,
   check_in_cost: 10,
   cost_per_second: 2,
   emergency_reserve: 120,

@@ -2,9 +2,10 @@
 import server/store
 import ./budget { Budget }
 import ./drift { Drift }
+import ./line { Ending, Line, Wish }
 import ./schedule { Forecast, Period }
 import ./terms { Terms }
-import ./units { Charge, ClockReading, Serial }
+import ./units { Charge, ClockReading, Name, Serial }
 
 // What a controller says when it checks in. `charge` is its battery's reading as it woke, and
 // `clock` is the time at which it sent this copy.
@@ -26,11 +27,19 @@ pub data SleepOrder { waking: Serial, from: Int, until: Int }
 // What a caller can expect of a shed.
 pub data Outlook { forecast: Forecast, drift: Drift, budget: Budget }
 
-pub type Shed { pub readonly drift: Drift = Drift {}, pub readonly waking: Waking? = none }
+pub type Standing = waiting(place: Int, outlook: Outlook?) | ended(Ending)
+
+pub type Shed {
+  pub readonly drift: Drift = Drift {},
+  pub readonly waking: Waking? = none,
+  pub readonly line: Line = Line(),
+}
 
 pub Shed is store.Row, Equal
 
 pub fn Shed.new() -> Shed { Shed {} }
+
+// ## The controller
 
 pub fn Shed.is_new_waking(self, number: Serial) -> Bool {
   claim result == (if @waking is some(latest) { number > latest.number } else { true })
@@ -65,6 +74,25 @@ pub fn Shed.sleep_order(self) -> SleepOrder? {
     from: waking.clock,
     until: waking.clock + @drift.on_clock(waking.period_ms),
   }
+}
+
+// ## Callers
+
+// A repeated or late request changes nothing.
+pub fn Shed.call(edit self, caller: Name, wish: Wish) {
+  if @line.is_new(caller, wish.number) { @line.join(caller, wish) }
+}
+
+// Ends this call and any earlier one, even if the hang-up has overtaken the call on its way here.
+pub fn Shed.hang_up(edit self, caller: Name, number: Serial) {
+  if @line.latest_number(caller) is some(latest) and number < latest { return }
+  @line.leave(caller, number)
+}
+
+pub fn Shed.standing(self, terms: Terms, caller: Name, number: Serial, now: Moment) -> Standing {
+  if @line.latest_number(caller) != number { return :ended(:over) }
+  if @line.place_of(caller) is some(place) { return :waiting(place, @outlook(terms, now)) }
+  :ended(@line.ending(caller))
 }
 
 // Returns none if the controller has never checked in.
