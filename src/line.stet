@@ -71,6 +71,29 @@ pub fn Line.join(edit self, caller: Name, wish: Wish) {
   @next_ticket += 1
 }
 
+// Returns calls that were chosen, but lost their turns, to the places that they had.
+pub fn Line.put_back(edit self, calls: [Call]) {
+  @waiting.extend(calls)
+  @waiting.sort_by(call => call.ticket)
+}
+
+// Ends each call that `reason` gives an ending for.
+pub fn Line.turn_away(edit self, reason: fn(Call) -> Ending?) {
+  for call in replace(edit @waiting, []) {
+    match reason(call) {
+      some(ending) => @latest[call.caller] = LatestCall { number: call.number, ending }
+      none => @waiting.push(call)
+    }
+  }
+}
+
+// The calls that weren't chosen wait for another waking.
+pub fn Line.keep_waiting(edit self, calls: [Call]) {
+  @waiting = calls
+    .map(call => Call { ..call, wakings_missed: call.wakings_missed + 1 })
+    .sorted_by(call => call.ticket)
+}
+
 // ## Choosing
 
 pub data Choice { chosen: List<Call>, waiting: List<Call> }

@@ -63,6 +63,7 @@ pub fn Message.words(self) -> Text {
     :status(shed, outlook) => "SHED {shed} {describe_outlook(outlook)}"
     :standing(shed, number, standing) => match standing {
       :waiting(place, outlook) => "WAITING {shed} {number} {place} {describe_outlook(outlook)}"
+      :turn(span) => "TURN {shed} {number} {span.starts_in_ms} {span.lasts_ms}"
       :ended(ending) => "ENDED {shed} {number} {ending.name}"
     }
     :refused(reason) => "REFUSED {reason.name}"

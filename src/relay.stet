@@ -43,11 +43,11 @@ fn answer(config: Config, sender: Name, words: Str) -> Message {
       }
 
       if wish.seconds > terms.max_awake_seconds { return :refused(:too_long) }
-      after = change(shed, (row, _) => row.call(sender, wish))
+      after = change(shed, (row, now) => row.call(sender, wish, now))
       :standing(shed, wish.number, after.standing(terms, sender, wish.number, Clock.now()))
     }
     :hang_up(number) => {
-      after = change(shed, (row, _) => row.hang_up(sender, number))
+      after = change(shed, (row, now) => row.hang_up(sender, number, now))
       :standing(shed, number, after.standing(terms, sender, number, Clock.now()))
     }
   }

@@ -2,9 +2,10 @@
 import server/store
 import ./budget { Budget }
 import ./drift { Drift }
-import ./line { Ending, Line, Wish }
+import ./line { Call, Ending, Line, Wish }
 import ./schedule { Forecast, Period }
 import ./terms { Terms }
+import ./turns { Span, Turns }
 import ./units { Charge, ClockReading, Name, Serial }
 
 // What a controller says when it checks in. `charge` is its battery's reading as it woke, and
@@ -18,7 +19,10 @@ pub data Waking {
   clock: ClockReading,  // the controller's clock at that moment
   budget: Budget,       // what's left once this waking has been paid for
   period_ms: Period,
+  turns: Turns,
 }
+
+fn Waking.elapsed_ms(self, now: Moment) -> Int { now.ms() - @at.ms() }
 
 // An order to fall asleep and to wake again, at these readings of the controller's own clock. So
 // it means the same however late it arrives, and however often.
@@ -27,7 +31,7 @@ pub data SleepOrder { waking: Serial, from: Int, until: Int }
 // What a caller can expect of a shed.
 pub data Outlook { forecast: Forecast, drift: Drift, budget: Budget }
 
-pub type Standing = waiting(place: Int, outlook: Outlook?) | ended(Ending)
+pub type Standing = waiting(place: Int, outlook: Outlook?) | turn(Span) | ended(Ending)
 
 pub type Shed {
   pub readonly drift: Drift = Drift {},
@@ -55,23 +59,73 @@ pub fn Shed.check_in(edit self, terms: Terms, report: Report, now: Moment) {
   // From now on, this check-in and all earlier ones count as repeats.
   claim @waking is some(latest) and latest.number >= report.waking
 
-  if not @is_new_waking(report.waking) { return }
-
-  if @waking is some(last) {
-    @drift.learn(now.ms() - last.at.ms(), report.clock - last.clock)
+  claim if (old self).is_new_waking(report.waking) {
+    @waking is some(waking)
+      and is_paid_for(waking, terms, report)
+      and leaves_enough(waking, terms, schedule.check_ins_left(terms, now))
+      and puts_urgent_first(waking.turns, @line)
   }
 
-  check_ins_left = schedule.check_ins_left(terms, now)
-  budget = Budget(terms, report.charge, check_ins_left, @waking?.budget)
-  period_ms = schedule.ms_to_next_waking(terms, budget.charge, now)
-  @waking = Waking { number: report.waking, at: now, clock: report.clock, budget, period_ms }
+  if not @is_new_waking(report.waking) { return }
+  if @waking is some(last) {
+    @drift.learn(last.elapsed_ms(now), report.clock - last.clock)
+
+    // Turns are only left over if the controller restarted in the middle of them.
+    @line.put_back(last.turns.from(last.elapsed_ms(now)).queue.map(turn => turn.call))
+  }
+
+  var budget = Budget(terms, report.charge, schedule.check_ins_left(terms, now), @waking?.budget)
+  @line.turn_away(call => reason_to_turn_away(call, terms, budget))
+  choice = line.choose(@line.waiting, terms.max_awake_seconds, edit budget)
+  @line.keep_waiting(choice.waiting)
+  @waking = Waking {
+    number: report.waking,
+    at: now,
+    clock: report.clock,
+    budget,
+    period_ms: schedule.ms_to_next_waking(terms, budget.charge, now),
+    turns: Turns(choice.chosen),
+  }
+}
+
+// The battery is charged for one check-in and for all of the talk, which ends before the next.
+spec fn is_paid_for(waking: Waking, terms: Terms, report: Report) -> Bool {
+  paid_ms = waking.turns.paid_ms
+  after_check_in = max(report.charge - terms.check_in_cost, 0)
+  waking.budget.charge * 1000 == after_check_in * 1000 - paid_ms * terms.cost_per_second
+    and paid_ms <= terms.max_awake_seconds * 1000
+    and paid_ms < waking.period_ms
+}
+
+// If anybody talks, what's left still pays for every check-in. If a routine caller does, the whole
+// of the emergency reserve is left too.
+spec fn leaves_enough(waking: Waking, terms: Terms, check_ins_left: Int) -> Bool {
+  after_check_ins = waking.budget.charge - check_ins_left * terms.check_in_cost
+  every turn in waking.turns.queue {
+    after_check_ins >= if turn.call.priority is :routine { terms.emergency_reserve } else { 0 }
+  }
+}
+
+// No routine caller talks before an urgent one, or has a turn while an urgent one is left waiting.
+spec fn puts_urgent_first(turns: Turns, left_out: Line) -> Bool {
+  line.is_urgent_first(turns.queue.map(turn => turn.call))
+    and (turns.queue.all(turn => turn.call.priority is :urgent)
+      or left_out.waiting.all(call => call.priority is :routine))
+}
+
+// A call that could never fit is ended, so that its caller knows, and it holds nobody up. It can
+// only be too long if the config has changed since it was placed.
+fn reason_to_turn_away(call: Call, terms: Terms, budget: Budget) -> Ending? {
+  if call.seconds > terms.max_awake_seconds { return :too_long }
+  if call.seconds > budget.seconds_left(call.priority) { return :battery }
+  none
 }
 
 pub fn Shed.sleep_order(self) -> SleepOrder? {
   waking = try @waking
   SleepOrder {
     waking: waking.number,
-    from: waking.clock,
+    from: waking.clock + @drift.on_clock(waking.turns.ends_ms()),
     until: waking.clock + @drift.on_clock(waking.period_ms),
   }
 }
@@ -79,19 +133,33 @@ pub fn Shed.sleep_order(self) -> SleepOrder? {
 // ## Callers
 
 // A repeated or late request changes nothing.
-pub fn Shed.call(edit self, caller: Name, wish: Wish) {
-  if @line.is_new(caller, wish.number) { @line.join(caller, wish) }
+pub fn Shed.call(edit self, caller: Name, wish: Wish, now: Moment) {
+  if not @line.is_new(caller, wish.number) { return }
+  @end_turn(caller, now)
+  @line.join(caller, wish)
 }
 
 // Ends this call and any earlier one, even if the hang-up has overtaken the call on its way here.
-pub fn Shed.hang_up(edit self, caller: Name, number: Serial) {
+pub fn Shed.hang_up(edit self, caller: Name, number: Serial, now: Moment) {
   if @line.latest_number(caller) is some(latest) and number < latest { return }
+  @end_turn(caller, now)
   @line.leave(caller, number)
+}
+
+// Nothing is refunded, since the controller may not hear that it can sleep early. Whatever it saves
+// shows in its next reading.
+fn Shed.end_turn(edit self, caller: Name, now: Moment) {
+  if edit @waking is some(waking) { waking.turns.remove(caller, waking.elapsed_ms(now)) }
 }
 
 pub fn Shed.standing(self, terms: Terms, caller: Name, number: Serial, now: Moment) -> Standing {
   if @line.latest_number(caller) != number { return :ended(:over) }
   if @line.place_of(caller) is some(place) { return :waiting(place, @outlook(terms, now)) }
+  if @waking is some(waking)
+      and waking.turns.span_of(caller, waking.elapsed_ms(now)) is some(span) {
+    return :turn(span)
+  }
+
   :ended(@line.ending(caller))
 }
 
