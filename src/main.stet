@@ -10,6 +10,7 @@ import system
 import tasks
 import server/saved_state
 import ./config { Config }
+import ./contacts { Contacts, Directory }
 import ./relay { Datagram }
 import ./state { database }
 
@@ -52,7 +53,7 @@ fn main() {
   system.private_file_modes()
   options = cli.read<Options>("relay")
   setup = config.load(options.config.path())
-  with saved_state.Store = database.open_in(options.data.path()) {
+  with saved_state.Store = database.open_in(options.data.path()), Contacts = Directory() {
     database.upkeep().run(() => {
       _serving = serving.begin()
       socket = net.listen_udp(options.listen.host, options.listen.port)

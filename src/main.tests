@@ -62,6 +62,8 @@ fn exchange(name: Str, datagram: Str) -> Text {
 
 fn send(name: Str, words: Str) -> Text { exchange(name, signed(name, "{name} {words}")) }
 
+fn receive(name: Str) -> Text { exchange(name, "") }
+
 test "a controller that checks in is told to sleep, and a late copy is known for one" {
   with_relay(() => {
     expect send("north", "CHECKIN 1 5000 70") == "SLEEP 1 70 1800000"
@@ -113,6 +115,40 @@ test "callers keep their places in line, behind urgent ones" {
     expect send("ann", "HANGUP north 1") == "ENDED north 1 over"
     expect send("cy", "HANGUP north 1") == "ENDED north 1 over"
     expect send("ann", "CALL north 2 routine 20") == "WAITING north 2 2 unheard"
+  })
+}
+
+test "waiting callers hear of a waking once, and of a hang-up that moves their turn" {
+  with_relay(() => {
+    _ = send("ann", "CALL north 1 routine 40")
+    _ = send("bo", "CALL north 1 routine 30")
+    _ = send("cy", "CALL north 1 urgent 20")
+    wait_until(1m)
+    expect send("north", "CHECKIN 1 5000 0") == "SLEEP 1 60000 1680000"
+    expect receive("cy") == "TURN north 1 0 20000"
+    expect receive("ann") == "TURN north 1 20000 40000"
+    expect receive("bo").starts_with("WAITING north 1 1 wakes_in_ms=1740000")
+
+    expect send("north", "CHECKIN 1 5000 500") == "SLEEP 1 60000 1680000"
+    for caller in ["ann", "bo", "cy"] { expect receive(caller) == "" }
+
+    wait_until(1m + 5s)
+    expect send("cy", "HANGUP north 1") == "ENDED north 1 over"
+    expect receive("ann") == "TURN north 1 0 40000"
+    expect receive("north") == "SLEEP 1 45000 1695000"
+    expect receive("bo") == "" and receive("cy") == ""
+  })
+}
+
+test "news follows a caller who moves, and not a late copy of an earlier call" {
+  with_relay(() => {
+    for socket in ["ann-at-home", "eve"] { udp_connect_to(socket, 8090) }
+    _ = write_bytes("ann-at-home", signed("ann", "ann CALL north 2 routine 10"), 100ms)
+    _ = send("ann", "CALL north 2 routine 10")
+    _ = write_bytes("eve", signed("ann", "ann CALL north 1 routine 10"), 100ms)
+    _ = send("north", "CHECKIN 1 5000 0")
+    expect receive("ann") == "TURN north 2 0 10000"
+    expect receive("ann-at-home") == "" and receive("eve") == ""
   })
 }
 

@@ -2,70 +2,134 @@
 import net
 import server/rules
 import ./config { Config }
+import ./contacts { Contacts, Party }
 import ./envelope
+import ./line { Wish }
 import ./protocol { FromCaller, Message }
 import ./shed { Report, Shed }
 import ./state { database }
 import ./terms { Terms }
-import ./units { Name }
+import ./units { Name, Serial }
 
 pub data Datagram { peer: net.Peer, bytes: List<u8> }
+
+// A message that's still to be signed.
+data Post { to: Name, peer: net.Peer, message: Message }
+
+// Whoever sent the datagram in hand, once its tag has been checked.
+type Sender { name: Name, peer: net.Peer }
+
+// A sender's dealings with one shed.
+type Visit { sender: Sender, shed: Name, terms: Terms }
+
+// A shed on either side of a change that has been saved.
+type Change { before: Shed, after: Shed, at: Moment }
 
 // A stranger gets no reply at all, so the relay can't be used to flood a forged address.
 pub fn respond(config: Config, datagram: Datagram) -> List<Datagram> {
   received = envelope.parse(datagram.bytes) else return []
-  name = received.sender
-  key = config.key_of(name) else return []
+  key = config.key_of(received.sender) else return []
   words = received.open(key) else return []
-  reply = answer(config, name, words) catch e {
+  sender = Sender { name: received.sender, peer: datagram.peer }
+  posts = dispatch(config, sender, words) catch e {
     Log.line("can't save a change: {e}")
-    Message.refused(:try_again)
+    sender.reply(:refused(:try_again))
   }
 
-  [Datagram { peer: datagram.peer, bytes: envelope.seal(name, key, reply.words()) }]
+  posts.map(post => {
+    recipient_key = config.key_of(post.to) else panic("every address came from a signed datagram")
+    Datagram { peer: post.peer, bytes: envelope.seal(post.to, recipient_key, post.message.words()) }
+  })
 }
 
-fn answer(config: Config, sender: Name, words: Str) -> Message {
-  if config.terms_of(sender) is some(terms) {
+fn dispatch(config: Config, sender: Sender, words: Str) -> List<Post> {
+  if config.terms_of(sender.name) is some(terms) {
+    visit = Visit { sender, shed: sender.name, terms }
     return match protocol.parse_from_controller(words) {
-      some(:check_in(report)) => check_in(sender, terms, report)
-      none => :refused(:malformed)
+      some(:check_in(report)) => visit.check_in(report)
+      none => sender.reply(:refused(:malformed))
     }
   }
 
-  FromCaller { shed, request } = protocol.parse_from_caller(words) else return :refused(:malformed)
-  terms = config.terms_of(shed) else return :refused(:no_such_shed)
+  FromCaller { shed, request } =
+    protocol.parse_from_caller(words) else return sender.reply(:refused(:malformed))
+  terms = config.terms_of(shed) else return sender.reply(:refused(:no_such_shed))
+  visit = Visit { sender, shed, terms }
   match request {
-    :status => :status(shed, database.state().shed(shed).outlook(terms, Clock.now()))
-    :call(wish) => {
-      if wish.priority is :urgent and not config.may_be_urgent(sender) {
-        return :refused(:not_allowed)
-      }
-
-      if wish.seconds > terms.max_awake_seconds { return :refused(:too_long) }
-      after = change(shed, (row, now) => row.call(sender, wish, now))
-      :standing(shed, wish.number, after.standing(terms, sender, wish.number, Clock.now()))
-    }
-    :hang_up(number) => {
-      after = change(shed, (row, now) => row.hang_up(sender, number, now))
-      :standing(shed, number, after.standing(terms, sender, number, Clock.now()))
-    }
+    :status => sender.reply(:status(shed, database.state().shed(shed).outlook(terms, Clock.now())))
+    :call(wish) => visit.call(wish, config.may_be_urgent(sender.name))
+    :hang_up(number) => visit.hang_up(number)
   }
 }
 
-fn check_in(name: Name, terms: Terms, report: Report) -> Message {
-  shed = change(name, (row, now) => row.check_in(terms, report, now))
-  order = shed.sleep_order() else panic("the controller has checked in")
-  if report.waking < order.waking { :stale(report.waking, order.waking) } else { :sleep(order) }
+fn Sender.reply(self, message: Message) -> List<Post> { [Post { to: @name, peer: @peer, message }] }
+
+// ## Requests
+
+fn Visit.check_in(self, report: Report) -> List<Post> {
+  @note_address(report.waking)
+  change = @change((shed, now) => shed.check_in(@terms, report, now))
+  order = change.after.sleep_order() else panic("the controller has checked in")
+  if report.waking < order.waking { return @sender.reply(:stale(report.waking, order.waking)) }
+  @sender.reply(:sleep(order)) + @tell_callers(change)
 }
 
-// Changes one shed, and returns it once that's on disk. A repeat changes nothing, so isn't written.
-fn change(name: Name, apply: pure fn(edit Shed, Moment) uses nothing) -> Shed {
+fn Visit.call(self, wish: Wish, may_be_urgent: Bool) -> List<Post> {
+  if wish.priority is :urgent and not may_be_urgent { return @sender.reply(:refused(:not_allowed)) }
+  if wish.seconds > @terms.max_awake_seconds { return @sender.reply(:refused(:too_long)) }
+  @note_address(wish.number)
+  @tell_everyone(wish.number, @change((shed, now) => shed.call(@sender.name, wish, now)))
+}
+
+fn Visit.hang_up(self, number: Serial) -> List<Post> {
+  @tell_everyone(number, @change((shed, now) => shed.hang_up(@sender.name, number, now)))
+}
+
+fn Visit.note_address(self, number: Serial) {
+  Contacts.note(Party { shed: @shed, name: @sender.name, number }, @sender.peer)
+}
+
+// Returns once the change is on disk. A repeat changes nothing, so it isn't written.
+fn Visit.change(self, apply: pure fn(edit Shed, Moment) uses nothing) -> Change {
   database.change(rules.no_caller(), (state, tx) => {
-    before = state.shed(name)
-    var shed = copy before
-    apply(edit shed, tx.now)
-    if shed != before { state.sheds.put(name, shed) }
-    shed
+    before = state.shed(@shed)
+    var after = copy before
+    apply(edit after, tx.now)
+    if after != before { state.sheds.put(@shed, after) }
+    Change { before, after, at: tx.now }
+  })
+}
+
+// ## Telling people
+
+// Somebody whose address isn't known gets the news when they next repeat their request.
+fn Visit.post(self, name: Name, number: Serial, message: Message) -> List<Post> {
+  peer = Contacts.address(Party { shed: @shed, name, number }) else return []
+  [Post { to: name, peer, message }]
+}
+
+// Tells the sender how its call stands, and tells the others whom its request has affected.
+fn Visit.tell_everyone(self, number: Serial, change: Change) -> List<Post> {
+  standing = change.after.standing(@terms, @sender.name, number, change.at)
+  @sender.reply(:standing(@shed, number, standing))
+    + @tell_controller(change)
+    + @tell_callers(change)
+}
+
+fn Visit.tell_controller(self, change: Change) -> List<Post> {
+  order = change.after.sleep_order() else return []
+  if order == change.before.sleep_order() { return [] }
+  @post(@shed, order.waking, :sleep(order))
+}
+
+// Merely moving up or down the line isn't worth a datagram.
+fn Visit.tell_callers(self, change: Change) -> List<Post> {
+  Change { before, after, at } = change
+  if after.waking == before.waking { return [] }
+  before.calls(at).flat_map(call => {
+    standing = after.standing(@terms, call.caller, call.number, at)
+    is_news = standing != before.standing(@terms, call.caller, call.number, at)
+    if not is_news or call.caller == @sender.name { return [] }
+    @post(call.caller, call.number, :standing(@shed, call.number, standing))
   })
 }

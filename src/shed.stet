@@ -69,10 +69,10 @@ pub fn Shed.check_in(edit self, terms: Terms, report: Report, now: Moment) {
   if not @is_new_waking(report.waking) { return }
   if @waking is some(last) {
     @drift.learn(last.elapsed_ms(now), report.clock - last.clock)
-
-    // Turns are only left over if the controller restarted in the middle of them.
-    @line.put_back(last.turns.from(last.elapsed_ms(now)).queue.map(turn => turn.call))
   }
+
+  // Turns are only left over if the controller restarted in the middle of them.
+  @line.put_back(@calls_with_turns(now))
 
   var budget = Budget(terms, report.charge, schedule.check_ins_left(terms, now), @waking?.budget)
   @line.turn_away(call => reason_to_turn_away(call, terms, budget))
@@ -151,6 +151,14 @@ pub fn Shed.hang_up(edit self, caller: Name, number: Serial, now: Moment) {
 fn Shed.end_turn(edit self, caller: Name, now: Moment) {
   if edit @waking is some(waking) { waking.turns.remove(caller, waking.elapsed_ms(now)) }
 }
+
+fn Shed.calls_with_turns(self, now: Moment) -> List<Call> {
+  waking = @waking else return []
+  waking.turns.from(waking.elapsed_ms(now)).queue.map(turn => turn.call)
+}
+
+// All the calls that haven't ended.
+pub fn Shed.calls(self, now: Moment) -> List<Call> { @calls_with_turns(now) + @line.waiting }
 
 pub fn Shed.standing(self, terms: Terms, caller: Name, number: Serial, now: Moment) -> Standing {
   if @line.latest_number(caller) != number { return :ended(:over) }
