@@ -140,6 +140,36 @@ test "waiting callers hear of a waking once, and of a hang-up that moves their t
   })
 }
 
+test "a caller is heard only during its own turn, and only it gets the answer" {
+  with_relay(() => {
+    _ = send("ann", "CALL north 1 routine 10")
+    _ = send("bo", "CALL north 1 routine 10")
+    expect send("ann", "SAY north 1 1 too soon") == "WAITING north 1 1 unheard"
+    wait_until(1m)
+    _ = send("north", "CHECKIN 4 5000 0")
+    for caller in ["ann", "bo"] { expect receive(caller).starts_with("TURN") }
+
+    wait_until(1m + 2s)
+    expect send("bo", "SAY north 1 1 me first") == "TURN north 1 8000 10000"
+    expect send("cy", "SAY north 1 1 me too") == "ENDED north 1 over"
+    expect send("ann", "SAY north 0 1 an old call") == "ENDED north 0 over"
+    expect send("ann", "SAY north 1 1 vent  to 40°") == ""
+    expect receive("north") == "HEAR 4 ann 1 1 vent  to 40°"
+    expect send("north", "REPLY ann 1 1 vent at 40°") == ""
+    expect receive("ann") == "ANSWER north 1 1 vent at 40°"
+    expect receive("bo") == "" and receive("cy") == ""
+
+    wait_until(1m + 10s)
+    expect send("ann", "SAY north 1 2 one more thing") == "ENDED north 1 over"
+    expect send("bo", "SAY north 1 1 temperature?") == ""
+    expect receive("north") == "HEAR 4 bo 1 1 temperature?"
+
+    // An answer that comes just after its turn is still delivered.
+    _ = send("north", "REPLY ann 1 1 vent at 40°")
+    expect receive("ann") == "ANSWER north 1 1 vent at 40°" and receive("bo") == ""
+  })
+}
+
 test "news follows a caller who moves, and not a late copy of an earlier call" {
   with_relay(() => {
     for socket in ["ann-at-home", "eve"] { udp_connect_to(socket, 8090) }

@@ -4,11 +4,17 @@ import ./line { Wish }
 import ./shed { Outlook, Report, SleepOrder, Standing }
 import ./units { Charge, ClockReading, Name, Seconds, Serial }
 
-pub type FromController = check_in(Report)
+// With the longest names and numbers, a datagram that carries this much is under 1,200 bytes.
+type Speech = Text where 1 <= it.size <= 1_000
+
+// One side of an exchange. The relay doesn't look at `sequence` or `text`, and passes on each copy.
+pub data Remark { call: Serial, sequence: Serial, text: Speech }
+
+pub type FromController = check_in(Report) | reply(caller: Name, remark: Remark)
 
 // Each of a caller's requests is about one shed.
 pub data FromCaller { shed: Name, request: Request }
-pub type Request = status | call(Wish) | hang_up(number: Serial)
+pub type Request = status | call(Wish) | say(Remark) | hang_up(number: Serial)
 
 pub type Refusal = malformed | no_such_shed | not_allowed | too_long | try_again
 
@@ -17,17 +23,30 @@ pub type Message =
   | stale(waking: Serial, latest: Serial)
   | status(shed: Name, outlook: Outlook?)
   | standing(shed: Name, number: Serial, standing: Standing)
+  | hear(waking: Serial, caller: Name, remark: Remark)
+  | answer(shed: Name, remark: Remark)
   | refused(Refusal)
 
 fn serial(word: Str) -> Serial? { Serial.of(try word.parse_digits(10)) }
 
+fn parse_remark(words: [Str]) -> Remark? {
+  [call, sequence, ..] = words else return none
+  Remark {
+    call: try serial(call),
+    sequence: try serial(sequence),
+    text: try Speech.of(words[2..].join(" ")),
+  }
+}
+
 pub fn parse_from_controller(body: Str) -> FromController? {
-  match body.split(' ').list() {
+  words = body.split(' ').list()
+  match words {
     ["CHECKIN", waking, charge, clock] => :check_in(Report {
       waking: try serial(waking),
       charge: try Charge.of(try charge.parse_digits(10)),
       clock: try ClockReading.of(try clock.parse_digits(10)),
     })
+    ["REPLY", caller, ..] => :reply(try Name.of(caller), try parse_remark(words[2..]))
     else => none
   }
 }
@@ -41,6 +60,7 @@ pub fn parse_from_caller(body: Str) -> FromCaller? {
       priority: try Priority.from_name(priority),
       seconds: try Seconds.of(try seconds.parse_digits(10)),
     })
+    ["SAY", _, ..] => :say(try parse_remark(words[2..]))
     ["HANGUP", _, number] => :hang_up(try serial(number))
     else => return none
   }
@@ -56,6 +76,8 @@ fn describe_outlook(outlook: Outlook?) -> Text {
     + " routine_seconds={budget.seconds_left(:routine)}"
 }
 
+fn Remark.words(self) -> Text { "{@call} {@sequence} {@text}" }
+
 pub fn Message.words(self) -> Text {
   match self {
     :sleep(order) => "SLEEP {order.waking} {order.from} {order.until - order.from}"
@@ -66,6 +88,8 @@ pub fn Message.words(self) -> Text {
       :turn(span) => "TURN {shed} {number} {span.starts_in_ms} {span.lasts_ms}"
       :ended(ending) => "ENDED {shed} {number} {ending.name}"
     }
+    :hear(waking, caller, remark) => "HEAR {waking} {caller} {remark.words()}"
+    :answer(shed, remark) => "ANSWER {shed} {remark.words()}"
     :refused(reason) => "REFUSED {reason.name}"
   }
 }

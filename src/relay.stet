@@ -5,10 +5,11 @@ import ./config { Config }
 import ./contacts { Contacts, Party }
 import ./envelope
 import ./line { Wish }
-import ./protocol { FromCaller, Message }
+import ./protocol { FromCaller, Message, Remark }
 import ./shed { Report, Shed }
 import ./state { database }
 import ./terms { Terms }
+import ./turns { Span }
 import ./units { Name, Serial }
 
 pub data Datagram { peer: net.Peer, bytes: List<u8> }
@@ -47,6 +48,7 @@ fn dispatch(config: Config, sender: Sender, words: Str) -> List<Post> {
     visit = Visit { sender, shed: sender.name, terms }
     return match protocol.parse_from_controller(words) {
       some(:check_in(report)) => visit.check_in(report)
+      some(:reply(caller, remark)) => visit.post(caller, remark.call, :answer(visit.shed, remark))
       none => sender.reply(:refused(:malformed))
     }
   }
@@ -58,6 +60,7 @@ fn dispatch(config: Config, sender: Sender, words: Str) -> List<Post> {
   match request {
     :status => sender.reply(:status(shed, database.state().shed(shed).outlook(terms, Clock.now())))
     :call(wish) => visit.call(wish, config.may_be_urgent(sender.name))
+    :say(remark) => visit.say(remark)
     :hang_up(number) => visit.hang_up(number)
   }
 }
@@ -79,6 +82,22 @@ fn Visit.call(self, wish: Wish, may_be_urgent: Bool) -> List<Post> {
   if wish.seconds > @terms.max_awake_seconds { return @sender.reply(:refused(:too_long)) }
   @note_address(wish.number)
   @tell_everyone(wish.number, @change((shed, now) => shed.call(@sender.name, wish, now)))
+}
+
+// The controller's answer is the only acknowledgment.
+fn Visit.say(self, remark: Remark) -> List<Post> {
+  shed = database.state().shed(@shed)
+  standing = shed.standing(@terms, @sender.name, remark.call, Clock.now())
+  if standing is not :turn(Span { starts_in_ms: 0, .. }) {
+    return @sender.reply(:standing(@shed, remark.call, standing))
+  }
+
+  @note_address(remark.call)
+  waking = shed.waking else panic("a turn is part of a waking")
+  posts = @post(@shed, waking.number, :hear(waking.number, @sender.name, remark))
+
+  // Just after a restart, the controller's address isn't known.
+  if posts.is_empty() { @sender.reply(:refused(:try_again)) } else { posts }
 }
 
 fn Visit.hang_up(self, number: Serial) -> List<Post> {

@@ -48,6 +48,13 @@ pub fn Turns.span_of(self, caller: Name, now_ms: Int) -> Span? {
   Span { starts_in_ms: max(starts_in_ms, 0), lasts_ms: min(ends_in_ms, @queue[index].ms) }
 }
 
+pub proof fn one_caller_talks_at_a_time(turns: Turns, one: Name, other: Name, now_ms: Int) {
+  claim if turns.span_of(one, now_ms)?.starts_in_ms == 0
+      and turns.span_of(other, now_ms)?.starts_in_ms == 0 {
+    one == other
+  }
+}
+
 // The same turns, without the time that has passed.
 pub fn Turns.from(self, now_ms: Int) -> Turns {
   claim result.paid_ms == @paid_ms and result.end() == @end()

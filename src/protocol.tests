@@ -1,0 +1,31 @@
+import ./envelope
+
+test "a request with a word missing, extra or out of range isn't understood" {
+  body = each(
+    "",
+    "STATUS",
+    "STATUS North",
+    "STATUS north now",
+    "CALL north 1 soon 10",
+    "CALL north +1 routine 10",
+    "CALL north 1000000000000000 routine 10",
+    "CALL north 1 routine 86401",
+    "SAY north 1 1",
+    "SAY north 1 1 {"x".repeat(1001)}",
+    "HANGUP north",
+    "CHECKIN 1 1000000000001 0",
+    "CHECKIN 1 1 99999999999999999999",
+    "REPLY ann 1",
+  )
+  expect parse_from_caller(body) is none and parse_from_controller(body) is none
+}
+
+test "the longest remark is carried unchanged, and fits in a datagram" {
+  name = "n".repeat(32)
+  number = 999_999_999_999_999
+  tail = "{number} {number} {" x".repeat(500)}"
+  some(:say(remark)) = parse_from_caller("SAY {name} {tail}")?.request else panic("it's a SAY")
+  words = Message.hear(number, name, remark).words()
+  expect words == "HEAR {number} {name} {tail}"
+  expect envelope.seal(name, "a key of sixteen", words).size <= 1200
+}
