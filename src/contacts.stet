@@ -3,23 +3,26 @@
 import net
 import ./units { Name, Serial }
 
-pub shared port Contacts = Directory { note, address }
+// A waiting caller repeats its request every 30 seconds, so this allows for two to be lost.
+const absent_after = 100s
+
+pub shared port Contacts = Directory { note, address, is_absent }
 
 // One end of a conversation with a shed. `name` and `number` are either a caller and its call, or
 // the shed itself and its waking.
 pub data Party { shed: Name, name: Name, number: Serial }
 
-data Contact { number: Serial, peer: net.Peer }
+data Contact { number: Serial, peer: net.Peer, heard_at: MonotonicTime }
 
-pub type Directory { contacts: Map<(Name, Name), Contact> = Map() }
+pub type Directory { started_at: MonotonicTime, contacts: Map<(Name, Name), Contact> = Map() }
 
-pub fn Directory.new() -> Directory { Directory {} }
+pub fn Directory.new(now: MonotonicTime) -> Directory { Directory { started_at: now } }
 
 // A late copy from an earlier call or waking doesn't move the address.
-pub fn Directory.note(edit self, party: Party, peer: net.Peer) {
+pub fn Directory.note(edit self, party: Party, peer: net.Peer, now: MonotonicTime) {
   key = (party.shed, party.name)
   if @contacts.get(key) is some(known) and party.number < known.number { return }
-  @contacts[key] = Contact { number: party.number, peer }
+  @contacts[key] = Contact { number: party.number, peer, heard_at: now }
 }
 
 fn Directory.contact(self, party: Party) -> Contact? {
@@ -28,3 +31,8 @@ fn Directory.contact(self, party: Party) -> Contact? {
 }
 
 pub fn Directory.address(self, party: Party) -> net.Peer? { @contact(party)?.peer }
+
+// Nobody is blamed for the time that the relay was down.
+pub fn Directory.is_absent(self, party: Party, now: MonotonicTime) -> Bool {
+  now - (@contact(party)?.heard_at else @started_at) > absent_after
+}

@@ -20,7 +20,7 @@ pub data Call {
 pub data Wish { number: Serial, priority: Priority, seconds: Seconds }
 
 // Why a call is no longer in the line. It's `over` if it got its turn, or its caller hung up.
-pub type Ending = over | battery | too_long
+pub type Ending = over | absent | battery | too_long
 
 // This is kept after the call ends, so that a late copy of its request can't bring it back.
 data LatestCall { number: Serial, ending: Ending = :over }

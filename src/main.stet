@@ -53,7 +53,8 @@ fn main() {
   system.private_file_modes()
   options = cli.read<Options>("relay")
   setup = config.load(options.config.path())
-  with saved_state.Store = database.open_in(options.data.path()), Contacts = Directory() {
+  with saved_state.Store = database.open_in(options.data.path()),
+      Contacts = Directory(Clock.monotonic()) {
     database.upkeep().run(() => {
       _serving = serving.begin()
       socket = net.listen_udp(options.listen.host, options.listen.port)

@@ -170,6 +170,21 @@ test "a caller is heard only during its own turn, and only it gets the answer" {
   })
 }
 
+test "the controller stays awake for a caller who keeps asking, and not for one who has gone" {
+  with_relay(() => {
+    _ = send("ann", "CALL north 1 routine 10")
+    for _ in 0..6 {
+      _ = send("bo", "CALL north 1 routine 20")
+      wait(30s)
+    }
+
+    expect send("north", "CHECKIN 1 5000 0").starts_with("SLEEP 1 20000 ")
+    expect receive("bo") == "TURN north 1 0 20000"
+    expect receive("ann") == "ENDED north 1 absent"
+    expect send("ann", "CALL north 1 routine 10") == "ENDED north 1 absent"
+  })
+}
+
 test "news follows a caller who moves, and not a late copy of an earlier call" {
   with_relay(() => {
     for socket in ["ann-at-home", "eve"] { udp_connect_to(socket, 8090) }

@@ -71,10 +71,21 @@ fn Sender.reply(self, message: Message) -> List<Post> { [Post { to: @name, peer:
 
 fn Visit.check_in(self, report: Report) -> List<Post> {
   @note_address(report.waking)
-  change = @change((shed, now) => shed.check_in(@terms, report, now))
+  absent = @absent_tickets()
+  change = @change((shed, now) => shed.check_in(@terms, report, absent, now))
   order = change.after.sleep_order() else panic("the controller has checked in")
   if report.waking < order.waking { return @sender.reply(:stale(report.waking, order.waking)) }
   @sender.reply(:sleep(order)) + @tell_callers(change)
+}
+
+// A call that's placed after this has a new ticket, so it's never mistaken for an absent one.
+fn Visit.absent_tickets(self) -> Set<Int> {
+  now = Clock.monotonic()
+  absent = database.state().shed(@shed).calls(Clock.now()).filter(call => {
+    Contacts.is_absent(Party { shed: @shed, name: call.caller, number: call.number }, now)
+  })
+
+  Set.of(absent.map(call => call.ticket))
 }
 
 fn Visit.call(self, wish: Wish, may_be_urgent: Bool) -> List<Post> {
@@ -105,7 +116,7 @@ fn Visit.hang_up(self, number: Serial) -> List<Post> {
 }
 
 fn Visit.note_address(self, number: Serial) {
-  Contacts.note(Party { shed: @shed, name: @sender.name, number }, @sender.peer)
+  Contacts.note(Party { shed: @shed, name: @sender.name, number }, @sender.peer, Clock.monotonic())
 }
 
 // Returns once the change is on disk. A repeat changes nothing, so it isn't written.

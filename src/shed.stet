@@ -52,7 +52,8 @@ pub fn Shed.is_new_waking(self, number: Serial) -> Bool {
   number > latest.number
 }
 
-pub fn Shed.check_in(edit self, terms: Terms, report: Report, now: Moment) {
+// `absent` has the tickets of calls whose callers have gone quiet, and aren't worth staying up for.
+pub fn Shed.check_in(edit self, terms: Terms, report: Report, absent: Set<Int>, now: Moment) {
   // A repeated or late check-in changes nothing at all.
   claim if not (old self).is_new_waking(report.waking) { identical(self, old self) }
 
@@ -73,6 +74,8 @@ pub fn Shed.check_in(edit self, terms: Terms, report: Report, now: Moment) {
 
   // Turns are only left over if the controller restarted in the middle of them.
   @line.put_back(@calls_with_turns(now))
+
+  @line.turn_away(call => if absent.has(call.ticket) { :absent } else { none })
 
   var budget = Budget(terms, report.charge, schedule.check_ins_left(terms, now), @waking?.budget)
   @line.turn_away(call => reason_to_turn_away(call, terms, budget))

@@ -3,7 +3,7 @@ import ./samples { at, ten_hours }
 
 // These helpers have the controller's clock keep true time, and use one call for each caller.
 fn Shed.wake(edit self, waking: Serial, charge: Charge, time: Duration) {
-  @check_in(ten_hours, Report { waking, charge, clock: time.ms() }, at(time))
+  @check_in(ten_hours, Report { waking, charge, clock: time.ms() }, Set(), at(time))
 }
 
 fn Shed.ring(edit self, caller: Name, priority: Priority, seconds: Int, time: Duration = 0s) {
