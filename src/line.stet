@@ -62,13 +62,15 @@ pub fn Line.leave(edit self, caller: Name, number: Serial) {
 }
 
 // The call takes the place of any other from its caller, but at the back of the line.
-pub fn Line.join(edit self, caller: Name, wish: Wish) {
+pub fn Line.join(edit self, caller: Name, wish: Wish) -> Call {
   require @is_new(caller, wish.number)
 
   Wish { number, priority, seconds } = wish
   @leave(caller, number)
-  @waiting.push(Call { caller, number, priority, seconds, ticket: @next_ticket })
+  call = Call { caller, number, priority, seconds, ticket: @next_ticket }
   @next_ticket += 1
+  @waiting.push(call)
+  call
 }
 
 // Returns calls that were chosen, but lost their turns, to the places that they had.

@@ -185,6 +185,19 @@ test "the controller stays awake for a caller who keeps asking, and not for one 
   })
 }
 
+test "everyone is told when an urgent caller cuts in" {
+  with_relay(() => {
+    _ = send("ann", "CALL north 1 routine 60")
+    wait_until(1m)
+    _ = send("north", "CHECKIN 1 5000 0")
+    expect receive("ann") == "TURN north 1 0 60000"
+    wait_until(1m + 10s)
+    expect send("cy", "CALL north 1 urgent 20") == "TURN north 1 0 20000"
+    expect receive("ann").starts_with("WAITING north 1 1 ")
+    expect receive("north") == "SLEEP 1 30000 1710000"
+  })
+}
+
 test "news follows a caller who moves, and not a late copy of an earlier call" {
   with_relay(() => {
     for socket in ["ann-at-home", "eve"] { udp_connect_to(socket, 8090) }

@@ -112,8 +112,7 @@ spec fn leaves_enough(waking: Waking, terms: Terms, check_ins_left: Int) -> Bool
 // No routine caller talks before an urgent one, or has a turn while an urgent one is left waiting.
 spec fn puts_urgent_first(turns: Turns, left_out: Line) -> Bool {
   line.is_urgent_first(turns.queue.map(turn => turn.call))
-    and (turns.queue.all(turn => turn.call.priority is :urgent)
-      or left_out.waiting.all(call => call.priority is :routine))
+    and (turns.is_all_urgent() or left_out.waiting.all(call => call.priority is :routine))
 }
 
 // A call that could never fit is ended, so that its caller knows, and it holds nobody up. It can
@@ -135,15 +134,42 @@ pub fn Shed.sleep_order(self) -> SleepOrder? {
 
 // ## Callers
 
-// A repeated or late request changes nothing.
+// Callers can only shorten a waking, and never change what it was charged. So if only urgent
+// callers had turns, and the reserve may have paid for those, no routine caller can get one.
+spec fn is_same_or_shorter(before: Waking?, after: Waking?) -> Bool {
+  match (before, after) {
+    (some(was), some(now)) => now == Waking { ..was, turns: now.turns }
+      and now.turns.paid_ms == was.turns.paid_ms
+      and now.turns.end() <= was.turns.end()
+      and (now.turns.is_all_urgent() or not was.turns.is_all_urgent())
+    else => before is none and after is none
+  }
+}
+
+// A repeated or late request changes nothing. An urgent call is put through at once, if the
+// controller is awake and there's time for it.
 pub fn Shed.call(edit self, caller: Name, wish: Wish, now: Moment) {
+  claim is_same_or_shorter(old @waking, @waking)
+
   if not @line.is_new(caller, wish.number) { return }
-  @end_turn(caller, now)
-  @line.join(caller, wish)
+  call = @line.join(caller, wish)
+  if call.priority is :urgent and @cut_in(call, now) is some(displaced) {
+    @line.leave(caller, call.number)
+    @line.put_back(displaced)
+  } else {
+    @end_turn(caller, now)
+  }
+}
+
+fn Shed.cut_in(edit self, call: Call, now: Moment) -> List<Call>? {
+  edit waking = @waking else return none
+  waking.turns.cut_in(call, waking.elapsed_ms(now))
 }
 
 // Ends this call and any earlier one, even if the hang-up has overtaken the call on its way here.
 pub fn Shed.hang_up(edit self, caller: Name, number: Serial, now: Moment) {
+  claim is_same_or_shorter(old @waking, @waking)
+
   if @line.latest_number(caller) is some(latest) and number < latest { return }
   @end_turn(caller, now)
   @line.leave(caller, number)

@@ -78,3 +78,36 @@ test "if the controller restarts, those who hadn't finished get their turns agai
   expect shed.news("ann", 25s) == :ended(:over)
   expect shed.news("bo", 25s) == turn(0s, 20s) and shed.news("di", 25s) == turn(40s, 20s)
 }
+
+// Ann has the first 30 seconds and Bo the next 30, and Di is left waiting.
+fn busy_shed() -> Shed {
+  var shed = Shed()
+  for caller in ["ann", "bo", "di"] { shed.ring(caller, :routine, 30) }
+  shed.wake(1, 1000, 0s)
+  shed
+}
+
+test "an urgent caller interrupts routine talk, and whoever no longer fits keeps their place" {
+  var shed = busy_shed()
+  shed.ring("cy", :urgent, 15, 10s)
+  expect shed.news("cy", 10s) == turn(0s, 15s) and shed.news("ann", 10s) == turn(15s, 20s)
+  expect shed.news("bo", 10s) is :waiting(1, _) and shed.news("di", 10s) is :waiting(2, _)
+  expect shed.sleep_order()?.from == 45_000
+
+  shed.ring("ed", :urgent, 10, 12s)
+  expect shed.news("cy", 12s) == turn(0s, 13s) and shed.news("ed", 12s) == turn(13s, 10s)
+}
+
+test "an urgent call that doesn't fit in the rest of a waking is first at the next" {
+  var shed = busy_shed()
+  time = each(46s, 60s, 10m)
+  shed.ring("cy", :urgent, 15, time)
+  expect shed.news("cy", time) is :waiting(1, _) and shed.waking == busy_shed().waking
+}
+
+test "a caller who makes their call urgent can use their own turn's time" {
+  var shed = busy_shed()
+  shed.call("bo", Wish { number: 2, priority: :urgent, seconds: 20 }, at(35s))
+  expect shed.standing(ten_hours, "bo", 2, at(35s)) == turn(0s, 20s)
+  expect shed.calls(at(35s)).map(call => call.caller) == ["bo", "di"]
+}

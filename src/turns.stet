@@ -32,6 +32,8 @@ pub fn Turns.new(calls: [Call]) -> Turns {
 
 pub spec fn Turns.end(self) -> Int { @begins_ms + @queue.sum(turn => turn.ms) }
 
+pub spec fn Turns.is_all_urgent(self) -> Bool { @queue.all(turn => turn.call.priority is :urgent) }
+
 // When the last turn is over, and the controller can sleep.
 pub fn Turns.ends_ms(self) -> Size {
   claim result == @end() and result <= @paid_ms
@@ -58,11 +60,13 @@ pub proof fn one_caller_talks_at_a_time(turns: Turns, one: Name, other: Name, no
 // The same turns, without the time that has passed.
 pub fn Turns.from(self, now_ms: Int) -> Turns {
   claim result.paid_ms == @paid_ms and result.end() == @end()
+  claim if @is_all_urgent() { result.is_all_urgent() }
 
   var begins_ms = @begins_ms, queue = List<Turn>()
   for at, turn in @queue {
     invariant begins_ms + queue.sum(kept => kept.ms)
       == @begins_ms + @queue[..at].sum(seen => seen.ms)
+    invariant if @is_all_urgent() { queue.all(kept => kept.call.priority is :urgent) }
 
     passed_ms = if queue.is_empty() { (now_ms - begins_ms).clamp(0, turn.ms) } else { 0 }
     begins_ms += passed_ms
@@ -75,8 +79,41 @@ pub fn Turns.from(self, now_ms: Int) -> Turns {
 // Ends the caller's turn, or cancels it. The later ones move up, and the controller sleeps sooner.
 pub fn Turns.remove(edit self, caller: Name, now_ms: Int) {
   claim @paid_ms == old @paid_ms and @end() <= old @end()
+  claim if (old self).is_all_urgent() { @is_all_urgent() }
 
   if @span_of(caller, now_ms) is none { return }
   self = @from(now_ms)
   @queue.retain(turn => turn.call.caller != caller)
+}
+
+// Gives an urgent call time from the routine turns, including one that's under way, and from any
+// turn that its caller already has. The waking can't be made longer, since the controller might not
+// hear of that. Returns the calls that no longer fit, or none if there isn't enough time to take.
+pub fn Turns.cut_in(edit self, call: Call, now_ms: Int) -> List<Call>? {
+  claim @paid_ms == old @paid_ms and @end() <= old @end()
+  claim if (old self).is_all_urgent() and call.priority is :urgent { @is_all_urgent() }
+  claim if result is none { identical(self, old self) }
+  claim if result is not none and call.priority is :urgent {
+    @queue.any(turn => turn.call == call) and line.is_urgent_first(@queue.map(turn => turn.call))
+  }
+
+  ahead = @from(now_ms)
+  others = ahead.queue.filter(turn => turn.call.caller != call.caller)
+  urgent =
+    others.filter(turn => turn.call.priority is :urgent) + [Turn { call, ms: call.seconds * 1000 }]
+  var room_ms = ahead.queue.sum(turn => turn.ms) - urgent.sum(turn => turn.ms)
+  if room_ms < 0 { return none }
+
+  var routine = List<Turn>(), displaced = List<Call>()
+  for turn in others.filter(turn => turn.call.priority is :routine) {
+    if turn.ms <= room_ms {
+      routine.push(turn)
+      room_ms -= turn.ms
+    } else {
+      displaced.push(turn.call)
+    }
+  }
+
+  self = Turns { ..ahead, queue: urgent + routine }
+  displaced
 }
