@@ -1,7 +1,9 @@
 // These tests run the real main on a simulated network, disk and clock.
 import codec
 import sha256
-import server/scenarios { checkpoint, send_sigterm, udp_connect_to, wait, write_bytes }
+import server/scenarios {
+  checkpoint, power_loss, send_sigterm, set_disk_fault, start, udp_connect_to, wait, write_bytes,
+}
 
 with scenarios
 
@@ -249,5 +251,100 @@ test "a shutdown is prompt" {
     since = checkpoint()
     send_sigterm()
     expect since.exit_codes() == [0] and checkpoint().at - since.at < 1000
+  })
+}
+
+// ## Races and failures
+
+fn charge_left() -> Int {
+  field = send("bo", "STATUS north").words().first_where(word => word.starts_with("charge="))
+  field?.trim_prefix("charge=").to_int() else panic("the shed has checked in")
+}
+
+test "a power failure loses neither the line nor the waking" {
+  with_relay(() => {
+    _ = send("ann", "CALL north 1 routine 30")
+    wait_until(80s)
+    power_loss()
+    start([])
+    wait_until(2m)
+    expect send("north", "CHECKIN 1 5000 0") == "SLEEP 1 30000 1650000"
+
+    power_loss()
+    start([])
+    wait_until(2m + 10s)
+    expect send("ann", "CALL north 1 routine 30") == "TURN north 1 0 20000"
+    expect send("ann", "SAY north 1 1 hello") == "REFUSED try_again"
+    expect send("north", "CHECKIN 1 4980 10000") == "SLEEP 1 30000 1650000"
+    expect send("ann", "SAY north 1 1 hello") == ""
+    expect receive("north") == "HEAR 1 ann 1 1 hello"
+    expect charge_left() == 4930
+  })
+}
+
+test "nothing is granted that couldn't be saved" {
+  with_relay(() => {
+    _ = send("ann", "CALL north 1 routine 30")
+    set_disk_fault(:full)
+    expect send("north", "CHECKIN 1 5000 0") == "REFUSED try_again"
+    expect receive("ann") == ""
+
+    set_disk_fault(:ok)
+    expect send("north", "CHECKIN 1 5000 500").starts_with("SLEEP 1 30500 ")
+    expect receive("ann") == "TURN north 1 0 30000"
+  })
+}
+
+test "whatever fails during a check-in, its repeat gets the same order and is charged once" {
+  with_relay(() => {
+    _ = send("ann", "CALL north 1 routine 30")
+    first = simulate(() => send("north", "CHECKIN 1 5000 0"))
+
+    // A reply may have been held up.
+    while receive("north") != "" {}
+    second = send("north", "CHECKIN 1 4000 0")
+    expect second.starts_with("SLEEP 1 30000 ")
+    if first.starts_with("SLEEP") {
+      expect second == first and charge_left() == 4930
+    } else {
+      expect charge_left() is 4930 | 3930
+    }
+  })
+}
+
+test "copies of a check-in that arrive together are one waking" {
+  with_relay(() => {
+    _ = send("ann", "CALL north 1 routine 30")
+    for i in 0..3 { udp_connect_to("copy-{i}", 8090) }
+    replies = simulate(only: [], () => tasks.map_index(3, i => {
+      write_bytes("copy-{i}", signed("north", "north CHECKIN 1 5000 {i}"), 5s).bytes()
+    }))
+
+    expect replies[0].starts_with("@north SLEEP 1 ") and replies.all(reply => reply == replies[0])
+    expect receive("ann") == "TURN north 1 0 30000" and receive("ann") == ""
+    expect charge_left() == 4930
+  })
+}
+
+test "callers who race a check-in each get a turn or a place, and only turns are charged" {
+  with_relay(() => {
+    requests = [
+      ("ann", "CALL north 1 routine 30"),
+      ("bo", "CALL north 1 routine 30"),
+      ("cy", "CALL north 1 routine 30"),
+      ("north", "CHECKIN 1 5000 0"),
+    ]
+    simulate(only: [], () => {
+      _ = tasks.map(requests, ((name, words)) => send(name, words))
+    })
+
+    for (name, _) in requests {
+      while receive(name) != "" {}
+    }
+
+    replies = requests[..3].map(((name, words)) => send(name, words))
+    turns = replies.count(reply => reply.starts_with("TURN"))
+    expect turns <= 2 and replies.count(reply => reply.starts_with("WAITING")) == 3 - turns
+    expect charge_left() == 4990 - 60 * turns
   })
 }
