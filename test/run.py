@@ -1,0 +1,131 @@
+#!/usr/bin/env python3
+"""Runs the built relay on real sockets and a real disk, with 1,000 sheds and 1,000 callers."""
+import hmac
+import json
+import os
+import socket
+import subprocess
+import time
+
+PORT = int(os.environ["PORT"])
+COMMAND = [os.environ["PROGRAM"], "--listen", f"127.0.0.1:{PORT}", "--config", "relay.json",
+           "--data", "data"]
+SHEDS = [f"shed-{i}" for i in range(1000)]
+CALLERS = [f"caller-{i}" for i in range(1000)]
+
+
+def key_of(name):
+    return f"the secret key of {name}"
+
+
+def signed(name, text):
+    return f"{text} {hmac.new(key_of(name).encode(), text.encode(), 'sha256').hexdigest()}\n"
+
+
+def write_config(callers=CALLERS, **changes):
+    terms = {"storage_ends": time.strftime("%FT%TZ", time.gmtime(time.time() + 200 * 86400)),
+             "interval_seconds": 1800, "max_awake_seconds": 600, "check_in_cost": 50,
+             "cost_per_second": 30, "emergency_reserve": 50_000, **changes}
+    with open("relay.json", "w") as file:
+        json.dump({
+            "sheds": {name: {"key": key_of(name), **terms} for name in SHEDS},
+            "callers": {name: {"key": key_of(name), "may_be_urgent": True} for name in callers},
+        }, file)
+
+
+def start():
+    relay = subprocess.Popen(COMMAND, stdout=subprocess.PIPE)
+    assert relay.stdout.readline().startswith(b"listening")
+    return relay
+
+
+def exit_code():
+    return subprocess.run(COMMAND, capture_output=True, timeout=30).returncode
+
+
+def open_link():
+    link = socket.socket(socket.AF_INET, socket.SOCK_DGRAM)
+    link.connect(("127.0.0.1", PORT))
+    link.settimeout(0.5)
+    return link
+
+
+def send(link, name, words):
+    link.send(signed(name, f"{name} {words}").encode())
+
+
+def receive(link):
+    datagram = link.recv(2000).decode()
+    text = datagram.rsplit(" ", 1)[0]
+    name, words = text[1:].split(" ", 1)
+    assert datagram == signed(name, text), datagram
+    return name, words
+
+
+def ask_all(label, requests):
+    """Sends the requests in bursts, repeats those that go unanswered, and returns the replies."""
+    replies, began = {}, time.monotonic()
+    with open_link() as link:
+        while len(replies) < len(requests):
+            assert time.monotonic() - began < 60, f"{label}: only {len(replies)} replies"
+            burst = [name for name in requests if name not in replies][:100]
+            for name in burst:
+                send(link, name, requests[name])
+            try:
+                while any(name not in replies for name in burst):
+                    name, words = receive(link)
+                    replies.setdefault(name, words)
+            except TimeoutError:
+                pass
+    print(f"{label}: {time.monotonic() - began:.2f} s")
+    return replies
+
+
+def converse():
+    """The last caller is urgent, and has the longest exchange that's allowed."""
+    text = "x" * 1000
+    with open_link() as caller, open_link() as controller:
+        for link in (caller, controller):
+            link.settimeout(30)
+        send(caller, CALLERS[-1], "CALL shed-0 2 urgent 300")
+        assert receive(caller)[1].startswith("WAITING shed-0 2 1 ")
+        send(controller, "shed-0", "CHECKIN 2 19000000 1000")
+        order = receive(controller)[1]
+        assert order.startswith("SLEEP 2 601000 "), order
+        assert receive(caller)[1] == "TURN shed-0 2 0 300000"
+        send(caller, CALLERS[-1], f"SAY shed-0 2 1 {text}")
+        assert receive(controller)[1] == f"HEAR 2 {CALLERS[-1]} 2 1 {text}"
+        send(controller, "shed-0", f"REPLY {CALLERS[-1]} 2 1 {text}")
+        assert receive(caller)[1] == f"ANSWER shed-0 2 1 {text}"
+    return order
+
+
+for bad in [{"max_awake_seconds": 900}, {"key": "short"}, {"typo": 1}, {"callers": ["shed-0"]}]:
+    write_config(**bad)
+    assert exit_code() == 2, bad
+
+write_config()
+relay = start()
+try:
+    assert exit_code() == 3, "a second relay used the same data"
+    check_ins = {name: "CHECKIN 1 19000000 0" for name in SHEDS}
+    orders = ask_all("check-ins", check_ins)
+    assert all(order.startswith("SLEEP 1 0 ") for order in orders.values())
+
+    calls = {name: "CALL shed-0 1 routine 10" for name in CALLERS}
+    places = [int(reply.split()[3]) for reply in ask_all("calls", calls).values()]
+    assert sorted(places) == list(range(1, len(CALLERS) + 1))
+    orders["shed-0"] = converse()
+    check_ins["shed-0"] = "CHECKIN 2 19000000 1000"
+
+    relay.kill()
+    relay.wait()
+    relay = start()
+    assert ask_all("repeated check-ins", check_ins) == orders
+    standings = [reply.split()[0] for reply in ask_all("repeated calls", calls).values()]
+    assert [standings.count(word) for word in ("TURN", "WAITING", "ENDED")] == [30, 969, 1]
+
+    relay.terminate()
+    assert relay.wait(10) == 0
+finally:
+    relay.kill()
