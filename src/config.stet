@@ -12,7 +12,18 @@ pub data CallerEntry is Json { key: Key, may_be_urgent: Bool = false }
 pub data Config is Json { sheds: Map<Name, ShedEntry>, callers: Map<Name, CallerEntry> }
   where sheds.all((name, _) => not callers.has(name)), "a shed and a caller can't share a name"
 
-pub fn load(file: Path) -> Config { settings.json_file<Config>(file) }
+pub fn load(file: Path) -> Config {
+  config = settings.json_file<Config>(file)
+
+  // Last season's config would let callers drain this season's batteries.
+  for name, shed in config.sheds {
+    if shed.terms.value.storage_ends < Clock.now() {
+      Log.line("storage has ended in {name}, so no charge is set aside for its check-ins")
+    }
+  }
+
+  config
+}
 
 pub fn Config.key_of(self, name: Name) -> Key? {
   @sheds.get(name)?.key else @callers.get(name)?.key

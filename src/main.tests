@@ -2,7 +2,8 @@
 import codec
 import sha256
 import server/scenarios {
-  checkpoint, power_loss, send_sigterm, set_disk_fault, start, udp_connect_to, wait, write_bytes,
+  checkpoint, kill, move_clock, power_loss, send_sigterm, set_disk_fault, start, udp_connect_to,
+  wait, write_bytes,
 }
 
 with scenarios
@@ -243,6 +244,19 @@ test "a stranger gets no reply, and changes nothing" {
     expect exchange("eve", "north CHECKIN 9 5000 0") == ""
     wait_until(1m)
     expect send("north", "CHECKIN 1 5000 0") == "SLEEP 1 0 1740000"
+  })
+}
+
+test "the grower is warned of a season that's already over" {
+  with_relay(() => {
+    since = checkpoint()
+    kill()
+    start([])
+    expect not since.was_logged("storage has ended")
+    kill()
+    move_clock(24h)
+    start([])
+    expect since.was_logged("storage has ended")
   })
 }
 
