@@ -167,6 +167,10 @@ test "a caller is heard only during its own turn, and only it gets the answer" {
     expect send("bo", "SAY north 1 1 temperature?") == ""
     expect receive("north") == "HEAR 4 bo 1 1 temperature?"
 
+    // An answer for some other call goes nowhere.
+    _ = send("north", "REPLY bo 0 1 long ago")
+    expect receive("bo") == ""
+
     // An answer that comes just after its turn is still delivered.
     _ = send("north", "REPLY ann 1 1 vent at 40°")
     expect receive("ann") == "ANSWER north 1 1 vent at 40°" and receive("bo") == ""

@@ -60,8 +60,11 @@ pub fn Shed.check_in(edit self, terms: Terms, report: Report, absent: Set<Int>, 
   // From now on, this check-in and all earlier ones count as repeats.
   claim @waking is some(latest) and latest.number >= report.waking
 
+  // A new waking keeps the rules below, and plans the next within about a day.
   claim if (old self).is_new_waking(report.waking) {
     @waking is some(waking)
+      and waking.number == report.waking
+      and waking.period_ms < units.seconds_per_day * 1000 + terms.interval_seconds * 500
       and is_paid_for(waking, terms, report)
       and leaves_enough(waking, terms, schedule.check_ins_left(terms, now))
       and puts_urgent_first(waking.turns, @line)

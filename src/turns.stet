@@ -23,6 +23,8 @@ pub type Turns {
 pub Turns is store.Row, Equal
 
 pub fn Turns.new(calls: [Call]) -> Turns {
+  require calls.sum(call => call.seconds) <= seconds_per_day
+
   claim result.paid_ms == line.total_seconds(calls) * 1000
   claim result.begins_ms == 0 and result.queue.map(turn => turn.call) == calls
 
