@@ -12,3 +12,20 @@
 5. A controller is never told to stay awake for longer than its battery was charged for.
 6. A caller's words reach a controller only in that caller's turn, and its answers reach only that caller.
 7. A stranger can't check in, call or put a controller to sleep.
+
+## Other rules that a user would notice
+- Check-ins are aimed at slots that are a whole number of intervals from the end of storage. They go on after it, with nothing set aside, and the relay warns of that when it starts.
+- The relay believes each new reading of a battery, even a higher one, so a fresh battery needs no setup.
+- A battery that can't pay for every slot skips some, evenly, but never sleeps much over a day. Nobody can talk to it until its check-ins are covered again.
+- Spare charge is released to routine callers in even shares over the wakings that are left, and what they don't use is saved up. A new shed begins with a day's shares. Urgent callers aren't paced.
+- A call gets all the seconds that it asked for, or waits. One that's more than the battery can afford in the rest of the season is ended at the next waking.
+- Among calls of one kind it's first come, first served, except that a short call may pass one that doesn't fit, until that one has missed three wakings.
+- A routine call that's placed while the controller is awake waits for the next waking. An urgent one takes its time from the routine turns at once, even from one that's under way, if what's left of them is enough. Otherwise it waits too.
+- A caller who loses a turn to an urgent one, or to a restart of the controller, goes back to their old place in the line, with their full time.
+- Any caller may call any shed, and has one call at a time for each. A new call replaces the old one, at the back of the line.
+- A caller who hasn't been heard for 100 seconds when the controller wakes loses their place. After the relay restarts, everyone has that long again.
+- A turn is used up even if the controller never answers in it.
+- Hanging up early lets the controller sleep sooner. The saving shows at its next check-in.
+- A clock that seems more than a tenth fast or slow is taken to have been reset, and teaches nothing.
+- A check-in counts as missed once it's a tenth of an interval late.
+- A check-in or a call that can't be saved gets `REFUSED try_again`, and no turn is announced for it.
