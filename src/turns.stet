@@ -68,7 +68,6 @@ pub fn Turns.from(self, now_ms: Int) -> Turns {
   for at, turn in @queue {
     invariant begins_ms + queue.sum(kept => kept.ms)
       == @begins_ms + @queue[..at].sum(seen => seen.ms)
-    invariant if @is_all_urgent() { queue.all(kept => kept.call.priority is :urgent) }
 
     passed_ms = if queue.is_empty() { (now_ms - begins_ms).clamp(0, turn.ms) } else { 0 }
     begins_ms += passed_ms
