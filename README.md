@@ -35,7 +35,9 @@ example.json shows every field. Names are up to 32 lower-case letters, digits an
 | `cost_per_second` | The charge for a second of talk, in the same range |
 | `emergency_reserve` | The charge that only urgent callers may use |
 
-Charge is in any unit, such as microamp-hours, that the controller also uses. Round the costs up. The relay's promises are only as good as these figures, the battery's readings and its estimate of the controller's clock, which may be a tenth out until the second check-in.
+Charge is in any unit, such as microamp-hours, that the controller also uses. Round the costs up. The relay's promises are only as good as these figures and the battery's readings, and they need its own clock to be right and the controller's to be within a tenth of the true rate.
+
+A controller times its talk by its own clock, which may slow down at any time. So talk is priced as if that clock had just become a tenth slow: a ninth more than `cost_per_second` for a clock that has kept true time, and at most two ninths more. What isn't really spent is back in the next reading. Allow for that margin in `emergency_reserve`.
 
 ## The protocol
 A datagram to the relay is `NAME WORDS TAG`, and one from it is `@NAME WORDS TAG` and a newline. TAG is the HMAC-SHA-256, in hex, of everything before its space, under NAME's key. A datagram with a bad tag gets no reply. Numbers have up to 15 digits, times are in milliseconds unless they say otherwise, and TEXT is up to 1,000 bytes of UTF-8. **Any request may be repeated, and should be until it's answered.**

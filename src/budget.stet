@@ -2,6 +2,7 @@
 // aside for check-ins, above that is the emergency reserve, and the rest is spare. Talk is always
 // paid for from the top.
 import server/store
+import ./drift { Drift, slowest_speed }
 import ./terms { Terms }
 import ./units { Charge, Cost, seconds_per_day }
 
@@ -15,17 +16,24 @@ pub type Budget {
   pub readonly reserve: Charge,
   pub readonly cost_per_second: Cost,
   pub readonly allowance: Charge,
+  pub readonly drift: Drift = Drift {},  // the estimate that this waking's turns are timed by
 } where set_aside >= 0
 
 pub Budget is store.Row, Equal
 
 // Pays for a check-in, and draws up the budget for its waking. The allowance is what the last
 // waking left of it, and this one's even share of the rest. A new shed begins with a day's shares.
-pub fn Budget.new(terms: Terms, reading: Charge, check_ins_left: Size, last: Budget?) -> Budget {
+pub fn Budget.new(
+  terms: Terms,
+  reading: Charge,
+  check_ins_left: Size,
+  drift: Drift,
+  last: Budget?,
+) -> Budget {
   claim result.charge == max(reading - terms.check_in_cost, 0)
   claim result.set_aside == check_ins_left * terms.check_in_cost
   claim result.reserve == terms.emergency_reserve
-  claim result.cost_per_second == terms.cost_per_second
+  claim result.cost_per_second == terms.cost_per_second and result.drift == drift
 
   // A battery that reads less than a check-in costs is as good as flat.
   charge = max(reading - terms.check_in_cost, 0)
@@ -40,7 +48,35 @@ pub fn Budget.new(terms: Terms, reading: Charge, check_ins_left: Size, last: Bud
     reserve: terms.emergency_reserve,
     cost_per_second: terms.cost_per_second,
     allowance: unused + (spare - unused) * shares / wakings,
+    drift,
   }
+}
+
+// The controller times its talk by its own clock, which may have slowed since it was last measured.
+// So talk is priced as if the clock were at its slowest. What that overcharges is back in the
+// battery's next reading.
+fn Budget.price(self, seconds: Size) -> Size {
+  claim result == price_of(seconds, @cost_per_second, @drift)
+
+  (seconds * @cost_per_second * @drift.speed()).ceil_div(slowest_speed)
+}
+
+pub spec fn price_of(seconds: Int, cost_per_second: Cost, drift: Drift) -> Int {
+  opaque
+
+  (seconds * cost_per_second * drift.speed()).ceil_div(slowest_speed)
+}
+
+pub proof fn prices_add_up(a: Int, b: Int, cost: Cost, drift: Drift) {
+  claim 0 <= price_of(a, cost, drift) + price_of(b, cost, drift) - price_of(a + b, cost, drift) <= 1
+}
+
+// The most talk that this much charge pays for.
+fn Budget.seconds_for(self, charge: Charge) -> Size {
+  claim price_of(result, @cost_per_second, @drift) <= charge
+  claim price_of(result + 1, @cost_per_second, @drift) > charge
+
+  charge * slowest_speed / (@cost_per_second * @drift.speed())
 }
 
 // The charge that this kind of call has to leave in the battery.
@@ -53,14 +89,14 @@ fn Budget.floor(self, priority: Priority) -> Int {
 
 // All the talk of this kind that the battery can pay for in the rest of the season.
 pub fn Budget.seconds_left(self, priority: Priority) -> Size {
-  max(@charge - @floor(priority), 0) / @cost_per_second
+  @seconds_for(max(@charge - @floor(priority), 0))
 }
 
 // How much of that may be had at this waking.
 pub fn Budget.seconds_now(self, priority: Priority) -> Size {
   match priority {
     :urgent => @seconds_left(priority)
-    :routine => min(@seconds_left(priority), @allowance / @cost_per_second)
+    :routine => min(@seconds_left(priority), @seconds_for(@allowance))
   }
 }
 
@@ -68,17 +104,24 @@ pub spec fn Budget.has_layers_of(self, other: Budget) -> Bool {
   @set_aside == other.set_aside
     and @reserve == other.reserve
     and @cost_per_second == other.cost_per_second
+    and @drift == other.drift
+}
+
+// The prices of a waking's urgent and routine talk are rounded up apart.
+pub spec fn Budget.has_paid_for(self, seconds: Int, charge_before: Int) -> Bool {
+  0 <= charge_before - @charge - price_of(seconds, @cost_per_second, @drift) <= 1
 }
 
 pub fn Budget.spend(edit self, priority: Priority, seconds: Size) {
   require seconds <= @seconds_now(priority)
 
-  claim @charge == old @charge - seconds * @cost_per_second
+  claim @charge == old @charge - price_of(seconds, @cost_per_second, @drift)
+  claim if seconds == 0 { @charge == old @charge }
   claim if seconds > 0 { @charge >= @set_aside }
   claim if seconds > 0 and priority is :routine { @charge >= @set_aside + @reserve }
   claim @has_layers_of(old self)
 
-  cost = seconds * @cost_per_second
+  cost = @price(seconds)
   @charge -= cost
   if priority is :routine { @allowance -= cost }
 }

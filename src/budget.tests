@@ -1,21 +1,31 @@
-import ./samples { ten_hours }
+import ./samples { slowest, ten_hours }
 
 test "each kind of call can have just the layers that are open to it" {
   // The check-in costs 10, the ten after it cost 100, the reserve is 120, and a second costs 2.
   (reading, urgent, routine) =
     each((0, 0, 0), (111, 0, 0), (112, 1, 0), (231, 60, 0), (232, 61, 1), (1230, 560, 500))
-  budget = Budget(ten_hours, reading, 10, none)
+  budget = Budget(ten_hours, reading, 10, slowest, none)
   expect budget.seconds_left(:urgent) == urgent and budget.seconds_left(:routine) == routine
 }
 
 test "urgent talk uses up the spare charge before the reserve" {
-  var budget = Budget(ten_hours, 250, 10, none)
+  var budget = Budget(ten_hours, 250, 10, slowest, none)
   budget.spend(:urgent, 10)
   expect budget.seconds_now(:routine) == 0 and budget.seconds_now(:urgent) == 60
 }
 
+test "talk is priced for a clock that slows from its estimate to a tenth slow" {
+  // Ninety true seconds cost 180.
+  (ppm, price) = each((-100_000, 180), (0, 200), (1, 201), (100_000, 220))
+  var budget = Budget(ten_hours, 110 + price, 10, Drift { ppm }, none)
+  expect budget.seconds_now(:urgent) == 90
+  expect Budget(ten_hours, 109 + price, 10, Drift { ppm }, none).seconds_now(:urgent) == 89
+  budget.spend(:urgent, 90)
+  expect budget.charge == 100
+}
+
 // This has 1,000 wakings, with two seconds of spare charge for each.
-fn long_season() -> Budget { Budget(ten_hours, 10_000 + 120 + 4000, 999, none) }
+fn long_season() -> Budget { Budget(ten_hours, 10_000 + 120 + 4000, 999, slowest, none) }
 
 test "a new shed has a day's allowance, which doesn't limit urgent callers" {
   expect long_season().seconds_now(:routine) == 48
@@ -24,14 +34,17 @@ test "a new shed has a day's allowance, which doesn't limit urgent callers" {
 
 test "allowance that isn't used is saved up" {
   var budget = long_season()
-  for left in reverse 899..999 { budget = Budget(ten_hours, budget.charge, left, budget) }
+  for left in reverse 899..999 {
+    budget = Budget(ten_hours, budget.charge, left, slowest, budget)
+  }
+
   expect 190 <= budget.seconds_now(:routine) <= 248
 }
 
 test "callers who take all they can still find time in spring, and leave just the reserve" {
   var budget = long_season(), late_seconds = 0
   for left in reverse 0..999 {
-    budget = Budget(ten_hours, budget.charge, left, budget)
+    budget = Budget(ten_hours, budget.charge, left, slowest, budget)
     seconds = budget.seconds_now(:routine)
     budget.spend(:routine, seconds)
     if left < 100 { late_seconds += seconds }

@@ -5,6 +5,9 @@ const million = 1_000_000
 // A sleep timer may be a plain RC oscillator, but even that is within a tenth of the true rate.
 const max_ppm = 100_000
 
+// A clock's speed is what it counts in a million true milliseconds.
+pub const slowest_speed = million - max_ppm
+
 // Over a shorter time, the network's delays would swamp the drift.
 const min_sample_ms = 10_000
 
@@ -28,9 +31,11 @@ pub fn Drift.learn(edit self, true_ms: Int, clock_ms: Int) {
   @ppm = if @ppm is some(ppm) { ppm + (seen - ppm) / 4 } else { seen }
 }
 
+pub fn Drift.speed(self) -> Int { million + (@ppm else 0) }
+
 // What the controller's clock will count in this much true time, rounded down.
 pub fn Drift.on_clock(self, true_ms: Size) -> Size {
   claim result * million <= true_ms * (million + (@ppm else 0)) < (result + 1) * million
 
-  true_ms * (million + (@ppm else 0)) / million
+  true_ms * @speed() / million
 }

@@ -1,6 +1,6 @@
 // The calls that wait for a shed, and the choice of which ones fit into a waking.
 import server/store
-import ./budget { Budget, Priority }
+import ./budget { Budget, Priority, prices_add_up }
 import ./units { Name, Seconds, Serial }
 
 // Once a call has missed this many wakings, shorter ones behind it may no longer slip past.
@@ -147,7 +147,7 @@ fn fill(calls: [Call], room: Size) -> Choice {
 // for them.
 pub fn choose(calls: [Call], max_seconds: Seconds, edit budget: Budget) -> Choice {
   claim total_seconds(result.chosen) <= max_seconds
-  claim budget.charge == old budget.charge - total_seconds(result.chosen) * budget.cost_per_second
+  claim budget.has_paid_for(total_seconds(result.chosen), old budget.charge)
   claim budget.has_layers_of(old budget)
 
   claim every call in result.chosen {
@@ -168,6 +168,16 @@ pub fn choose(calls: [Call], max_seconds: Seconds, edit budget: Budget) -> Choic
   room = if urgent.waiting.is_empty() { max_seconds - urgent_seconds } else { 0 }
   routine =
     fill(calls.filter(call => call.priority is :routine), min(room, budget.seconds_now(:routine)))
-  budget.spend(:routine, routine.chosen.sum(call => call.seconds))
+  routine_seconds = routine.chosen.sum(call => call.seconds)
+  budget.spend(:routine, routine_seconds)
+  proof prices_add_up(urgent_seconds, routine_seconds, budget.cost_per_second, budget.drift)
+  prove total_seconds(urgent.chosen + routine.chosen) == urgent_seconds + routine_seconds
+  prove every call in urgent.chosen { call.priority is :urgent }
+  prove every call in urgent.waiting { call.priority is :urgent }
+  prove every call in routine.chosen { call.priority is :routine }
+  prove every call in routine.waiting { call.priority is :routine }
+  prove if not routine.chosen.is_empty() { routine_seconds > 0 }
+  prove if not urgent.chosen.is_empty() { urgent_seconds > 0 }
+  prove urgent.waiting.is_empty() or routine.chosen.is_empty()
   Choice { chosen: urgent.chosen + routine.chosen, waiting: urgent.waiting + routine.waiting }
 }

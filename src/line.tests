@@ -1,9 +1,9 @@
-import ./samples { call, ten_hours }
+import ./samples { call, slowest, ten_hours }
 
 // Returns who talks in a waking of up to a minute. A reading of 110 pays for the check-ins, and one
 // of 230 for the reserve too.
 fn talkers(reading: Int, calls: [Call]) -> List<Text> {
-  var budget = Budget(ten_hours, reading, 10, none)
+  var budget = Budget(ten_hours, reading, 10, slowest, none)
   choose(calls, 60, edit budget).chosen.map(chosen => chosen.caller)
 }
 

@@ -97,7 +97,7 @@ test "a caller can ask when a shed will wake, and what its battery can afford" {
     wait_until(40m)
     expect send("ann", "STATUS north")
       == "SHED north wakes_in_ms=1200000 missed=0 drift_ppm=unknown"
-        + " charge=990 urgent_seconds=400 routine_seconds=340"
+        + " charge=990 urgent_seconds=360 routine_seconds=306"
     wait_until(1h)
     _ = send("north", "CHECKIN 2 990 1818000")
     wait_until(110m)
@@ -296,7 +296,7 @@ test "a power failure loses neither the line nor the waking" {
     expect send("north", "CHECKIN 1 4980 10000") == "SLEEP 1 30000 1650000"
     expect send("ann", "SAY north 1 1 hello") == ""
     expect receive("north") == "HEAR 1 ann 1 1 hello"
-    expect charge_left() == 4930
+    expect charge_left() == 4923
   })
 }
 
@@ -323,9 +323,9 @@ test "whatever fails during a check-in, its repeat gets the same order and is ch
     second = send("north", "CHECKIN 1 4000 0")
     expect second.starts_with("SLEEP 1 30000 ")
     if first.starts_with("SLEEP") {
-      expect second == first and charge_left() == 4930
+      expect second == first and charge_left() == 4923
     } else {
-      expect charge_left() is 4930 | 3930
+      expect charge_left() is 4923 | 3923
     }
   })
 }
@@ -340,7 +340,7 @@ test "copies of a check-in that arrive together are one waking" {
 
     expect replies[0].starts_with("@north SLEEP 1 ") and replies.all(reply => reply == replies[0])
     expect receive("ann") == "TURN north 1 0 30000" and receive("ann") == ""
-    expect charge_left() == 4930
+    expect charge_left() == 4923
   })
 }
 
@@ -363,6 +363,6 @@ test "callers who race a check-in each get a turn or a place, and only turns are
     replies = requests[..3].map(((name, words)) => send(name, words))
     turns = replies.count(reply => reply.starts_with("TURN"))
     expect turns <= 2 and replies.count(reply => reply.starts_with("WAITING")) == 3 - turns
-    expect charge_left() == 4990 - 60 * turns
+    expect charge_left() == [4990, 4923, 4856][turns]
   })
 }

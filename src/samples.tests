@@ -1,5 +1,6 @@
 // Values that several modules' tests share.
 import ./budget { Priority }
+import ./drift { Drift }
 import ./line { Call }
 import ./terms { Terms }
 import ./units { Name, Seconds }
@@ -15,6 +16,9 @@ pub const ten_hours = Terms {
   cost_per_second: 2,
   emergency_reserve: 120,
 }
+
+// This clock can't slow down any more, so a second of talk is priced at just its cost.
+pub const slowest = Drift { ppm: -100_000 }
 
 pub fn call(caller: Name, priority: Priority, seconds: Seconds) -> Call {
   Call { caller, number: 1, priority, seconds, ticket: 0 }

@@ -80,7 +80,8 @@ pub fn Shed.check_in(edit self, terms: Terms, report: Report, absent: Set<Int>, 
 
   @line.turn_away(call => if absent.has(call.ticket) { :absent } else { none })
 
-  var budget = Budget(terms, report.charge, schedule.check_ins_left(terms, now), @waking?.budget)
+  check_ins_left = schedule.check_ins_left(terms, now)
+  var budget = Budget(terms, report.charge, check_ins_left, @drift, @waking?.budget)
   @line.turn_away(call => reason_to_turn_away(call, terms, budget))
   choice = line.choose(@line.waiting, terms.max_awake_seconds, edit budget)
   @line.keep_waiting(choice.waiting)
@@ -98,7 +99,8 @@ pub fn Shed.check_in(edit self, terms: Terms, report: Report, absent: Set<Int>, 
 spec fn is_paid_for(waking: Waking, terms: Terms, report: Report) -> Bool {
   paid_ms = waking.turns.paid_ms
   after_check_in = max(report.charge - terms.check_in_cost, 0)
-  waking.budget.charge * 1000 == after_check_in * 1000 - paid_ms * terms.cost_per_second
+  waking.budget.has_paid_for(paid_ms / 1000, after_check_in)
+    and waking.budget.cost_per_second == terms.cost_per_second
     and paid_ms <= terms.max_awake_seconds * 1000
     and paid_ms < waking.period_ms
 }

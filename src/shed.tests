@@ -25,7 +25,7 @@ test "the controller stays awake for the calls that fit, and the rest wait for i
   shed.ring("cy", :urgent, 20)
   shed.wake(1, 1000, 0s)
   expect shed.sleep_order() == SleepOrder { waking: 1, from: 50_000, until: 3_600_000 }
-  expect shed.waking?.budget.charge == 890
+  expect shed.waking?.budget.charge == 878
   expect shed.news("cy", 0s) == turn(0s, 20s) and shed.news("ann", 0s) == turn(20s, 30s)
   expect shed.news("bo", 0s) is :waiting(1, _)
 
@@ -47,11 +47,30 @@ test "a call that the battery can never afford is ended, and holds nobody up" {
   var shed = Shed()
   shed.ring("ann", :routine, 11)
   shed.ring("bo", :routine, 10)
-  shed.wake(1, 250, 0s)
+  shed.wake(1, 253, 0s)
   expect shed.news("ann", 0s) == :ended(:battery) and shed.news("bo", 0s) == turn(0s, 10s)
 
   shed.hang_up("ann", 1, at(1s))
   expect shed.news("ann", 1s) == :ended(:battery)
+}
+
+// These are example.json's costs. Ten check-ins after this one come to 500.
+const example_costs = Terms {
+  ..ten_hours,
+  max_awake_seconds: 120,
+  check_in_cost: 50,
+  cost_per_second: 30,
+  emergency_reserve: 54_000,
+}
+
+test "a call is only granted if the battery could pay for it on a clock that's a tenth slow" {
+  // 120,000 ms on such a clock are 133⅓ seconds, which cost 4,000.
+  (above_check_ins, awake_ms) = each((3600, 0), (3999, 0), (4000, 120_000))
+  var shed = Shed()
+  shed.ring("cy", :urgent, 120)
+  report = Report { waking: 1, charge: 550 + above_check_ins, clock: 0 }
+  shed.check_in(example_costs, report, Set(), at(0s))
+  expect shed.sleep_order()?.from == awake_ms
 }
 
 test "a call that's too long for a new config is ended" {
