@@ -71,6 +71,13 @@ pub proof fn prices_add_up(a: Int, b: Int, cost: Cost, drift: Drift) {
   claim 0 <= price_of(a, cost, drift) + price_of(b, cost, drift) - price_of(a + b, cost, drift) <= 1
 }
 
+// A true second is at least 900 ms on the controller's clock.
+pub proof fn price_covers_any_clock(seconds: Int, cost: Cost, drift: Drift) {
+  require 0 <= seconds <= seconds_per_day
+
+  claim drift.on_clock(seconds * 1000) * cost <= price_of(seconds, cost, drift) * 900
+}
+
 // The most talk that this much charge pays for.
 fn Budget.seconds_for(self, charge: Charge) -> Size {
   claim price_of(result, @cost_per_second, @drift) <= charge

@@ -36,6 +36,7 @@ pub fn Drift.speed(self) -> Int { million + (@ppm else 0) }
 // What the controller's clock will count in this much true time, rounded down.
 pub fn Drift.on_clock(self, true_ms: Size) -> Size {
   claim result * million <= true_ms * (million + (@ppm else 0)) < (result + 1) * million
+  claim true_ms * 9 - 10 < result * 10 <= true_ms * 11
 
   true_ms * @speed() / million
 }

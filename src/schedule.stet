@@ -40,6 +40,22 @@ pub proof fn each_waking_uses_one_check_in(terms: Terms, now: Moment, later: Mom
   claim check_ins_left(terms, later) == max(check_ins_left(terms, now) - 1, 0)
 }
 
+// A waking at `later` leaves fewer check-ins to come than one at `now`, or isn't owed one at all.
+pub spec fn is_a_later_slot(terms: Terms, now: Moment, later: Moment) -> Bool {
+  if check_ins_left(terms, now) == 0 {
+    later > terms.storage_ends
+  } else {
+    check_ins_left(terms, later) < check_ins_left(terms, now)
+  }
+}
+
+// No clock that's allowed can wake a controller so early that it needs an extra check-in.
+pub proof fn most_of_a_sleep_is_enough(terms: Terms, now: Moment, later: Moment) {
+  claim if (later.ms() - now.ms()) * 5 >= ms_to_next_slot(terms, now) * 4 {
+    is_a_later_slot(terms, now, later)
+  }
+}
+
 // A battery that can't pay for every slot skips some, evenly, to last until the end of storage.
 pub fn ms_to_next_waking(terms: Terms, charge: Charge, now: Moment) -> Period {
   claim result >= ms_to_next_slot(terms, now)

@@ -1,6 +1,6 @@
 // All that the relay knows about one shed, and the rules for changing it.
 import server/store
-import ./budget { Budget }
+import ./budget { Budget, price_covers_any_clock }
 import ./drift { Drift }
 import ./line { Call, Ending, Line, Wish }
 import ./schedule { Forecast, Period }
@@ -64,10 +64,22 @@ pub fn Shed.check_in(edit self, terms: Terms, report: Report, absent: Set<Int>, 
   claim if (old self).is_new_waking(report.waking) {
     @waking is some(waking)
       and waking.number == report.waking
+      and keeps_to_the_slots(waking, terms, now)
       and waking.period_ms < units.seconds_per_day * 1000 + terms.interval_seconds * 500
       and is_paid_for(waking, terms, report)
       and leaves_enough(waking, terms, schedule.check_ins_left(terms, now))
       and puts_urgent_first(waking.turns, @line)
+  }
+
+  // A controller that obeys its order comes to no harm, on any clock that's within a tenth.
+  claim if (old self).is_new_waking(report.waking) {
+    @sleep_order() is some(order)
+      and @waking is some(waking)
+      and order.waking == report.waking
+      and report.clock <= order.from < order.until
+      and (order.from == report.clock or waking.budget.charge >= waking.budget.set_aside)
+      and covers_time_awake(waking.budget.charge, terms, report, order)
+      and sleeps_long_enough(terms, order.until - report.clock, now)
   }
 
   if not @is_new_waking(report.waking) { return }
@@ -85,6 +97,7 @@ pub fn Shed.check_in(edit self, terms: Terms, report: Report, absent: Set<Int>, 
   @line.turn_away(call => reason_to_turn_away(call, terms, budget))
   choice = line.choose(@line.waiting, terms.max_awake_seconds, edit budget)
   @line.keep_waiting(choice.waiting)
+  proof price_covers_any_clock(line.total_seconds(choice.chosen), terms.cost_per_second, @drift)
   @waking = Waking {
     number: report.waking,
     at: now,
@@ -114,6 +127,35 @@ spec fn leaves_enough(waking: Waking, terms: Terms, check_ins_left: Int) -> Bool
   }
 }
 
+// A battery that can pay for every check-in is woken for the very next slot.
+spec fn keeps_to_the_slots(waking: Waking, terms: Terms, now: Moment) -> Bool {
+  set_aside = schedule.check_ins_left(terms, now) * terms.check_in_cost
+  waking.at == now
+    and waking.budget.set_aside == set_aside
+    and (waking.budget.charge < set_aside
+      or waking.period_ms == schedule.ms_to_next_slot(terms, now))
+}
+
+// The battery really has `charge_left` after the time that it's told to stay awake, even if its
+// clock counts just 900 ms in each true second.
+spec fn covers_time_awake(
+  charge_left: Int,
+  terms: Terms,
+  report: Report,
+  order: SleepOrder,
+) -> Bool {
+  charged = max(report.charge - terms.check_in_cost, 0) - charge_left
+  (order.from - report.clock) * terms.cost_per_second <= charged * 900
+}
+
+// Even if its clock counts 11 ms in every 10, the controller next wakes late enough to use up one
+// of the check-ins that were set aside, or after the end of storage if there are none.
+spec fn sleeps_long_enough(terms: Terms, clock_ms: Int, now: Moment) -> Bool {
+  every later: Moment {
+    if (later.ms() - now.ms()) * 11 >= clock_ms * 10 { schedule.is_a_later_slot(terms, now, later) }
+  }
+}
+
 // No routine caller talks before an urgent one, or has a turn while an urgent one is left waiting.
 spec fn puts_urgent_first(turns: Turns, left_out: Line) -> Bool {
   line.is_urgent_first(turns.queue.map(turn => turn.call))
@@ -129,6 +171,8 @@ fn reason_to_turn_away(call: Call, terms: Terms, budget: Budget) -> Ending? {
 }
 
 pub fn Shed.sleep_order(self) -> SleepOrder? {
+  claim never panics
+
   waking = try @waking
   SleepOrder {
     waking: waking.number,
@@ -151,10 +195,20 @@ spec fn is_same_or_shorter(before: Waking?, after: Waking?) -> Bool {
   }
 }
 
+// A new order for the same waking never keeps the controller up longer, or moves its next waking.
+spec fn sleeps_no_later(before: SleepOrder?, after: SleepOrder?) -> Bool {
+  match (before, after) {
+    (some(was), some(now)) =>
+      now.waking == was.waking and now.from <= was.from and now.until == was.until
+    else => before is none and after is none
+  }
+}
+
 // A repeated or late request changes nothing. An urgent call is put through at once, if the
 // controller is awake and there's time for it.
 pub fn Shed.call(edit self, caller: Name, wish: Wish, now: Moment) {
   claim is_same_or_shorter(old @waking, @waking)
+  claim sleeps_no_later((old self).sleep_order(), @sleep_order())
 
   if not @line.is_new(caller, wish.number) { return }
   call = @line.join(caller, wish)
@@ -174,6 +228,7 @@ fn Shed.cut_in(edit self, call: Call, now: Moment) -> List<Call>? {
 // Ends this call and any earlier one, even if the hang-up has overtaken the call on its way here.
 pub fn Shed.hang_up(edit self, caller: Name, number: Serial, now: Moment) {
   claim is_same_or_shorter(old @waking, @waking)
+  claim sleeps_no_later((old self).sleep_order(), @sleep_order())
 
   if @line.latest_number(caller) is some(latest) and number < latest { return }
   @end_turn(caller, now)

@@ -26,6 +26,7 @@ pub fn Turns.new(calls: [Call]) -> Turns {
   require calls.sum(call => call.seconds) <= seconds_per_day
 
   claim result.paid_ms == line.total_seconds(calls) * 1000
+  claim result.end() == result.paid_ms
   claim result.begins_ms == 0 and result.queue.map(turn => turn.call) == calls
 
   queue = calls.map(call => Turn { call, ms: call.seconds * 1000 })
