@@ -76,9 +76,13 @@ fn play_season(weather: Weather, spare: Spare, events: [Event], after_waking: fn
     season.play(event)
     if season.report.waking > before { after_waking(season) }
 
-    // Nobody has two calls, and every turn is over before the controller sleeps.
-    callers = season.shed.calls(season.now()).map(call => call.caller)
-    expect Set.of(callers).size == callers.size
+    // Nobody has two calls, even if the relay's clock is set back.
+    for now in [season.now(), at(0s)] {
+      callers = season.shed.calls(now).map(call => call.caller)
+      expect Set.of(callers).size == callers.size
+    }
+
+    // Every turn is over before the controller sleeps.
     expect (season.shed.sleep_order()?.from else 0) <= season.sleeps_at
   }
 

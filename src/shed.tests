@@ -130,3 +130,15 @@ test "a caller who makes their call urgent can use their own turn's time" {
   expect shed.standing(ten_hours, "bo", 2, at(35s)) == turn(0s, 20s)
   expect shed.calls(at(35s)).map(call => call.caller) == ["bo", "di"]
 }
+
+test "a finished call doesn't come back beside its caller's next, if the relay's clock is set back" {
+  var shed = busy_shed()
+  shed.call("ann", Wish { number: 2, priority: :urgent, seconds: 20 }, at(10m))
+  shed.hang_up("bo", 1, at(10m))
+
+  // Ann's first call had ticket 0, and she has stopped repeating it.
+  report = Report { waking: 2, charge: 1000, clock: 1h.ms() }
+  shed.check_in(ten_hours, report, Set.of([0]), at(-1h))
+  expect shed.standing(ten_hours, "ann", 2, at(-1h)) == turn(0s, 20s)
+  expect shed.calls(at(-1h)).map(call => call.caller) == ["ann", "di"]
+}

@@ -79,11 +79,13 @@ pub fn Turns.from(self, now_ms: Int) -> Turns {
 }
 
 // Ends the caller's turn, or cancels it. The later ones move up, and the controller sleeps sooner.
+// A turn that's over is removed too, or it would come back if the relay's clock were set back.
 pub fn Turns.remove(edit self, caller: Name, now_ms: Int) {
   claim @paid_ms == old @paid_ms and @end() <= old @end()
   claim if (old self).is_all_urgent() { @is_all_urgent() }
+  claim every turn in @queue { turn.call.caller != caller }
 
-  if @span_of(caller, now_ms) is none { return }
+  if not @queue.any(turn => turn.call.caller == caller) { return }
   self = @from(now_ms)
   @queue.retain(turn => turn.call.caller != caller)
 }

@@ -28,10 +28,10 @@ test "canceling a later turn leaves the current one as it was" {
   expect turns.span_of("c", 4000) == span(6000, 30_000)
 }
 
-test "hanging up after a turn changes nothing" {
+test "hanging up after a turn changes nothing that's still to come" {
   var turns = three_turns()
   turns.remove("a", 10_000)
-  expect turns == three_turns()
+  expect turns == three_turns().from(10_000)
 }
 
 test "dropping the time that has passed moves no turn" (first: u16, wait: u16) {
