@@ -24,6 +24,7 @@
 - A caller who loses a turn to an urgent one, or to a restart of the controller, goes back to their old place in the line, with their full time.
 - Any caller may call any shed, and has one call at a time for each. A new call replaces the old one, at the back of the line.
 - A caller who hasn't been heard for 100 seconds when the controller wakes loses their place. After the relay restarts, everyone has that long again.
+- When the relay starts, it ends every call whose caller has left the config, and every urgent one whose caller may no longer be urgent, even in mid-turn. If it can't save that, it doesn't start.
 - A turn is used up even if the controller never answers in it.
 - Hanging up early lets the controller sleep sooner. The saving shows at its next check-in.
 - A clock that seems more than a tenth fast or slow is taken to have been reset, and teaches nothing.

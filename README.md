@@ -69,7 +69,7 @@ Datagrams aren't encrypted. Someone who can record them can read them, and by re
 |-|-|
 | `WAITING SHED CALL PLACE OUTLOOK` | It's in the line, where the first place is 1 |
 | `TURN SHED CALL STARTS_IN LASTS` | It has a turn. Nothing more is sent when that starts or runs out |
-| `ENDED SHED CALL WHY` | It's `over`, its caller was `absent`, the `battery` can't afford it, or it's now `too_long` |
+| `ENDED SHED CALL WHY` | It's `over`, its caller was `absent`, the `battery` can't afford it, or under a new config it's `too_long` or `not_allowed` |
 
 - CALL goes up with each new call, so the Unix time will do. SEQUENCE goes up with each new remark.
 - Repeat a waiting `CALL` every 30 seconds to keep its place, and every second or two once the shed is due. The relay also sends its standing unasked, at each waking and whenever its turn moves.

@@ -2,6 +2,7 @@
 import format
 import json { Json }
 import settings
+import ./budget { Priority }
 import ./envelope { Key }
 import ./terms { Terms }
 import ./units { Name }
@@ -31,6 +32,10 @@ pub fn Config.key_of(self, name: Name) -> Key? {
 
 pub fn Config.terms_of(self, shed: Name) -> Terms? { (try @sheds.get(shed)).terms.value }
 
-pub fn Config.may_be_urgent(self, caller: Name) -> Bool {
-  @callers.get(caller)?.may_be_urgent == true
+pub fn Config.allows(self, caller: Name, priority: Priority) -> Bool {
+  claim if priority is :routine { result == @callers.has(caller) }
+  claim if priority is :urgent { result == (@callers.get(caller)?.may_be_urgent == true) }
+
+  entry = @callers.get(caller) else return false
+  priority is :routine or entry.may_be_urgent
 }

@@ -20,7 +20,7 @@ pub data Call {
 pub data Wish { number: Serial, priority: Priority, seconds: Seconds }
 
 // Why a call is no longer in the line. It's `over` if it got its turn, or its caller hung up.
-pub type Ending = over | absent | battery | too_long
+pub type Ending = over | absent | battery | too_long | not_allowed
 
 // This is kept after the call ends, so that a late copy of its request can't bring it back.
 data LatestCall { number: Serial, ending: Ending = :over }
@@ -81,7 +81,11 @@ pub fn Line.put_back(edit self, calls: [Call]) {
 
 // Ends each call that `reason` gives an ending for.
 pub fn Line.turn_away(edit self, reason: fn(Call) -> Ending?) {
-  for call in replace(edit @waiting, []) {
+  claim @waiting == (old @waiting).filter(call => reason(call) is none)
+
+  for at, call in replace(edit @waiting, []) {
+    invariant @waiting == (old @waiting)[..at].filter(seen => reason(seen) is none)
+
     match reason(call) {
       some(ending) => @latest[call.caller] = LatestCall { number: call.number, ending }
       none => @waiting.push(call)

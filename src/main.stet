@@ -50,12 +50,15 @@ fn serve(socket: net.Socket, config: Config) {
 // The exit code is 2 for a bad setting, 3 if the data is in use, 4 if it's damaged, and 1 for any
 // other failure.
 fn main() {
+  claim before serve(_, served) { relay.end_forbidden_calls(served) returned _ }
+
   system.private_file_modes()
   options = cli.read<Options>("relay")
   setup = config.load(options.config.path())
   with saved_state.Store = database.open_in(options.data.path()),
       Contacts = Directory(Clock.monotonic()) {
     database.upkeep().run(() => {
+      relay.end_forbidden_calls(setup)
       _serving = serving.begin()
       socket = net.listen_udp(options.listen.host, options.listen.port)
       Console.line("listening on {options.listen}")

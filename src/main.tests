@@ -3,7 +3,7 @@ import codec
 import sha256
 import server/scenarios {
   checkpoint, kill, move_clock, power_loss, send_sigterm, set_disk_fault, start, udp_connect_to,
-  wait, write_bytes,
+  wait, write_bytes, write_file,
 }
 
 with scenarios
@@ -230,6 +230,62 @@ test "a call that could never be granted is refused" {
     expect send("ann", "CALL north 1 routine 61") == "REFUSED too_long"
     expect send("ann", "CALL north 1 routine 0") == "REFUSED malformed"
     expect send("ann", "CALL north 1 routine 60") == "WAITING north 1 1 unheard"
+  })
+}
+
+fn restart_with(config: Str) {
+  kill()
+  write_file("config.json", config)
+  start([])
+}
+
+fn with_nobody_urgent() -> Text { config_text.replace("true", "false") }
+
+test "a waiting urgent call is ended when its caller may no longer be urgent" {
+  with_relay(() => {
+    _ = send("ann", "CALL north 1 routine 10")
+    _ = send("cy", "CALL north 1 urgent 30")
+    restart_with(with_nobody_urgent())
+    expect send("cy", "CALL north 1 urgent 30") == "REFUSED not_allowed"
+    expect send("ann", "CALL north 1 routine 10") == "WAITING north 1 1 unheard"
+
+    // This pays for the check-ins and the reserve, and nothing more.
+    expect send("north", "CHECKIN 1 330 0").starts_with("SLEEP 1 0 ")
+    expect charge_left() == 320
+    expect send("cy", "SAY north 1 1 hello") == "ENDED north 1 not_allowed"
+    expect send("cy", "CALL north 2 routine 30").starts_with("WAITING north 2 1 ")
+  })
+}
+
+test "an urgent turn that's under way is ended too, and the next one moves up" {
+  with_relay(() => {
+    _ = send("ann", "CALL north 1 routine 10")
+    _ = send("cy", "CALL north 1 urgent 50")
+    wait_until(1m)
+    expect send("north", "CHECKIN 1 5000 0").starts_with("SLEEP 1 60000 ")
+    for caller in ["ann", "cy"] { expect receive(caller).starts_with("TURN") }
+    wait_until(1m + 5s)
+    restart_with(with_nobody_urgent())
+
+    // Ann's ten seconds began during the restart, which itself takes a few milliseconds.
+    restart_ms = checkpoint().at - (opening + 1m + 5s).ms()
+    order = send("north", "CHECKIN 1 5000 5000")
+    expect order.words().list() is ["SLEEP", "1", from, _]
+      and from.to_int() is some(ms)
+      and 15_000 <= ms <= 15_000 + restart_ms
+    expect send("cy", "SAY north 1 1 hello") == "ENDED north 1 not_allowed"
+    expect send("ann", "SAY north 1 1 hello") == ""
+    expect receive("north") == "HEAR 1 ann 1 1 hello"
+  })
+}
+
+test "a caller who's taken out of the config gets no turn" {
+  with_relay(() => {
+    _ = send("ann", "CALL north 1 routine 10")
+    _ = send("cy", "CALL north 1 urgent 20")
+    restart_with(config_text.replace("ann", "di"))
+    expect send("north", "CHECKIN 1 5000 0").starts_with("SLEEP 1 20000 ")
+    expect send("ann", "SAY north 1 1 hello") == "" and receive("north") == ""
   })
 }
 

@@ -26,6 +26,11 @@ type Visit { sender: Sender, shed: Name, terms: Terms }
 // A shed on either side of a change that has been saved.
 type Change { before: Shed, after: Shed, at: Moment }
 
+// Saved calls were placed under an earlier config, which may have allowed more than this one does.
+pub fn end_forbidden_calls(config: Config) {
+  database.change(rules.no_caller(), (state, tx) => state.end_forbidden_calls(config, tx.now))
+}
+
 // A stranger gets no reply at all, so the relay can't be used to flood a forged address.
 pub fn respond(config: Config, datagram: Datagram) -> List<Datagram> {
   received = envelope.parse(datagram.bytes) else return []
@@ -59,7 +64,8 @@ fn dispatch(config: Config, sender: Sender, words: Str) -> List<Post> {
   visit = Visit { sender, shed, terms }
   match request {
     :status => sender.reply(:status(shed, database.state().shed(shed).outlook(terms, Clock.now())))
-    :call(wish) => visit.call(wish, config.may_be_urgent(sender.name))
+    :call(wish) if config.allows(sender.name, wish.priority) => visit.call(wish)
+    :call(_) => sender.reply(:refused(:not_allowed))
     :say(remark) => visit.say(remark)
     :hang_up(number) => visit.hang_up(number)
   }
@@ -88,8 +94,7 @@ fn Visit.absent_tickets(self) -> Set<Int> {
   Set.of(absent.map(call => call.ticket))
 }
 
-fn Visit.call(self, wish: Wish, may_be_urgent: Bool) -> List<Post> {
-  if wish.priority is :urgent and not may_be_urgent { return @sender.reply(:refused(:not_allowed)) }
+fn Visit.call(self, wish: Wish) -> List<Post> {
   if wish.seconds > @terms.max_awake_seconds { return @sender.reply(:refused(:too_long)) }
   @note_address(wish.number)
   @tell_everyone(wish.number, @change((shed, now) => shed.call(@sender.name, wish, now)))

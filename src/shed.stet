@@ -238,7 +238,31 @@ pub fn Shed.hang_up(edit self, caller: Name, number: Serial, now: Moment) {
 // Nothing is refunded, since the controller may not hear that it can sleep early. Whatever it saves
 // shows in its next reading.
 fn Shed.end_turn(edit self, caller: Name, now: Moment) {
-  if edit @waking is some(waking) { waking.turns.remove(caller, waking.elapsed_ms(now)) }
+  edit waking = @waking else return
+  waking.turns.remove(waking.elapsed_ms(now), call => call.caller == caller)
+}
+
+// Ends each call that isn't allowed any more, whether it's waiting or already has a turn.
+pub fn Shed.end_forbidden_calls(edit self, now: Moment, is_allowed: fn(Call) -> Bool) {
+  claim is_same_or_shorter(old @waking, @waking)
+  claim sleeps_no_later((old self).sleep_order(), @sleep_order())
+  claim @has_only(is_allowed)
+  claim every call in old @line.waiting {
+    if is_allowed(call) { @line.waiting.has(call) }
+  }
+
+  forbidden = @calls_with_turns(now).filter(call => not is_allowed(call))
+  if edit @waking is some(waking) {
+    waking.turns.remove(waking.elapsed_ms(now), call => not is_allowed(call))
+  }
+
+  @line.put_back(forbidden)
+  @line.turn_away(call => if is_allowed(call) { none } else { :not_allowed })
+}
+
+pub spec fn Shed.has_only(self, is_allowed: fn(Call) -> Bool) -> Bool {
+  @line.waiting.all(is_allowed)
+    and if @waking is some(waking) { waking.turns.queue.all(turn => is_allowed(turn.call)) }
 }
 
 fn Shed.calls_with_turns(self, now: Moment) -> List<Call> {

@@ -1,6 +1,7 @@
 // The stored data, and the rule that every change to it has to follow.
 import server/saved_state
 import server/store
+import ./config { Config }
 import ./shed { Shed }
 import ./units { Name }
 
@@ -25,3 +26,24 @@ fn charges_once(before: Shed?, after: Shed?) -> Bool {
 
 // A shed has no row until something happens to it.
 pub fn State.shed(self, name: Name) -> Shed { @sheds.get(name) else Shed() }
+
+pub fn State.end_forbidden_calls(edit self, config: Config, now: Moment) {
+  claim every name: Name { @keeps_to(config, name) }
+
+  names = @sheds.keys_in(:all)
+  for done, name in names {
+    invariant every other: Name { names[done..].has(other) or @keeps_to(config, other) }
+
+    before = @shed(name)
+    var after = copy before
+    after.end_forbidden_calls(now, call => config.allows(call.caller, call.priority))
+    if after != before { @sheds.put(name, after) }
+  }
+}
+
+// The shed has no call that the config forbids.
+spec fn State.keeps_to(self, config: Config, name: Name) -> Bool {
+  if @sheds.row(name) is some(shed) {
+    shed.has_only(call => config.allows(call.caller, call.priority))
+  }
+}

@@ -78,16 +78,16 @@ pub fn Turns.from(self, now_ms: Int) -> Turns {
   Turns { paid_ms: @paid_ms, begins_ms, queue }
 }
 
-// Ends the caller's turn, or cancels it. The later ones move up, and the controller sleeps sooner.
+// Ends or cancels the turns of these calls. Later ones move up, and the controller sleeps sooner.
 // A turn that's over is removed too, or it would come back if the relay's clock were set back.
-pub fn Turns.remove(edit self, caller: Name, now_ms: Int) {
+pub fn Turns.remove(edit self, now_ms: Int, is_removed: fn(Call) -> Bool) {
   claim @paid_ms == old @paid_ms and @end() <= old @end()
   claim if (old self).is_all_urgent() { @is_all_urgent() }
-  claim every turn in @queue { turn.call.caller != caller }
+  claim every turn in @queue { not is_removed(turn.call) }
 
-  if not @queue.any(turn => turn.call.caller == caller) { return }
+  if not @queue.any(turn => is_removed(turn.call)) { return }
   self = @from(now_ms)
-  @queue.retain(turn => turn.call.caller != caller)
+  @queue.retain(turn => not is_removed(turn.call))
 }
 
 // Gives an urgent call time from the routine turns, including one that's under way, and from any

@@ -16,21 +16,21 @@ test "each turn begins as the one before it ends" {
 
 test "after a hang-up, the next turn begins at once" {
   var turns = three_turns()
-  turns.remove("b", 15_000)
+  turns.remove(15_000, it => it.caller == "b")
   expect turns.span_of("b", 15_000) is none and turns.span_of("c", 15_000) == span(0, 30_000)
   expect turns.ends_ms() == 45_000
 }
 
 test "canceling a later turn leaves the current one as it was" {
   var turns = three_turns()
-  turns.remove("b", 4000)
+  turns.remove(4000, it => it.caller == "b")
   expect turns.span_of("a", 4000) == span(0, 6000)
   expect turns.span_of("c", 4000) == span(6000, 30_000)
 }
 
 test "hanging up after a turn changes nothing that's still to come" {
   var turns = three_turns()
-  turns.remove("a", 10_000)
+  turns.remove(10_000, it => it.caller == "a")
   expect turns == three_turns().from(10_000)
 }
 

@@ -22,14 +22,15 @@ def signed(name, text):
     return f"{text} {hmac.new(key_of(name).encode(), text.encode(), 'sha256').hexdigest()}\n"
 
 
-def write_config(callers=CALLERS, **changes):
+def write_config(callers=CALLERS, may_be_urgent=True, **changes):
     terms = {"storage_ends": time.strftime("%FT%TZ", time.gmtime(time.time() + 200 * 86400)),
              "interval_seconds": 1800, "max_awake_seconds": 600, "check_in_cost": 50,
              "cost_per_second": 30, "emergency_reserve": 50_000, **changes}
     with open("relay.json", "w") as file:
         json.dump({
             "sheds": {name: {"key": key_of(name), **terms} for name in SHEDS},
-            "callers": {name: {"key": key_of(name), "may_be_urgent": True} for name in callers},
+            "callers": {name: {"key": key_of(name), "may_be_urgent": may_be_urgent}
+                        for name in callers},
         }, file)
 
 
@@ -124,6 +125,16 @@ try:
     assert ask_all("repeated check-ins", check_ins) == orders
     standings = [reply.split()[0] for reply in ask_all("repeated calls", calls).values()]
     assert [standings.count(word) for word in ("TURN", "WAITING", "ENDED")] == [30, 969, 1]
+
+    # Every shed gets an urgent call, and then nobody may be urgent any more.
+    urgent = {name: f"CALL {shed} 3 urgent 600" for name, shed in zip(CALLERS, SHEDS)}
+    assert all(reply.startswith("WAITING") for reply in ask_all("urgent calls", urgent).values())
+    relay.terminate()
+    assert relay.wait(10) == 0
+    write_config(may_be_urgent=False)
+    relay = start()
+    remarks = {name: f"SAY {shed} 3 1 hello" for name, shed in zip(CALLERS, SHEDS)}
+    assert all(reply.endswith(" 3 not_allowed") for reply in ask_all("remarks", remarks).values())
 
     relay.terminate()
     assert relay.wait(10) == 0
