@@ -4,7 +4,7 @@
 import server/store
 import ./drift { Drift, slowest_speed }
 import ./terms { Terms }
-import ./units { Charge, Cost, seconds_per_day }
+import ./units { Charge, Cost, Seconds, seconds_per_day }
 
 pub type Priority = urgent | routine
 
@@ -80,8 +80,9 @@ pub proof fn price_covers_any_clock(seconds: Int, cost: Cost, drift: Drift) {
 
 // The most talk that this much charge pays for.
 fn Budget.seconds_for(self, charge: Charge) -> Size {
-  claim price_of(result, @cost_per_second, @drift) <= charge
-  claim price_of(result + 1, @cost_per_second, @drift) > charge
+  claim every seconds: Int {
+    (seconds <= result) == (price_of(seconds, @cost_per_second, @drift) <= charge)
+  }
 
   charge * slowest_speed / (@cost_per_second * @drift.speed())
 }
@@ -96,6 +97,11 @@ fn Budget.floor(self, priority: Priority) -> Int {
 
 // All the talk of this kind that the battery can pay for in the rest of the season.
 pub fn Budget.seconds_left(self, priority: Priority) -> Size {
+  claim every seconds: Seconds {
+    (seconds <= result)
+      == (price_of(seconds, @cost_per_second, @drift) <= @charge - @floor(priority))
+  }
+
   @seconds_for(max(@charge - @floor(priority), 0))
 }
 

@@ -45,6 +45,8 @@ pub fn Line.is_new(self, caller: Name, number: Serial) -> Bool {
 // Why the caller's latest call isn't waiting, if it isn't.
 pub fn Line.ending(self, caller: Name) -> Ending { @latest.get(caller)?.ending else :over }
 
+pub spec fn Line.is_all_routine(self) -> Bool { @waiting.all(call => call.priority is :routine) }
+
 // The first place is 1.
 pub fn Line.place_of(self, caller: Name) -> Int? {
   index = try @waiting.find_where(call => call.caller == caller)
@@ -75,6 +77,8 @@ pub fn Line.join(edit self, caller: Name, wish: Wish) -> Call {
 
 // Returns calls that were chosen, but lost their turns, to the places that they had.
 pub fn Line.put_back(edit self, calls: [Call]) {
+  claim is_permutation(@waiting, old @waiting + calls) and is_in_order(@waiting)
+
   @waiting.extend(calls)
   @waiting.sort_by(call => call.ticket)
 }
@@ -82,9 +86,11 @@ pub fn Line.put_back(edit self, calls: [Call]) {
 // Ends each call that `reason` gives an ending for.
 pub fn Line.turn_away(edit self, reason: fn(Call) -> Ending?) {
   claim @waiting == (old @waiting).filter(call => reason(call) is none)
+  claim if is_in_order(old @waiting) { is_in_order(@waiting) }
 
   for at, call in replace(edit @waiting, []) {
     invariant @waiting == (old @waiting)[..at].filter(seen => reason(seen) is none)
+    invariant if is_in_order(old @waiting) { is_in_order(@waiting) }
 
     match reason(call) {
       some(ending) => @latest[call.caller] = LatestCall { number: call.number, ending }
@@ -95,9 +101,25 @@ pub fn Line.turn_away(edit self, reason: fn(Call) -> Ending?) {
 
 // The calls that weren't chosen wait for another waking.
 pub fn Line.keep_waiting(edit self, calls: [Call]) {
+  claim every call in calls { @waiting.any(kept => is_kept(call, kept)) }
+  claim every kept in @waiting { calls.any(call => is_kept(call, kept)) }
+  claim @waiting.size == calls.size and is_in_order(@waiting)
+
   @waiting = calls
     .map(call => Call { ..call, wakings_missed: call.wakings_missed + 1 })
     .sorted_by(call => call.ticket)
+}
+
+// It's the same call with the same ticket, one waking later.
+pub spec fn is_kept(call: Call, kept: Call) -> Bool {
+  call == Call { ..kept, wakings_missed: call.wakings_missed }
+    and kept.wakings_missed == call.wakings_missed + 1
+}
+
+pub spec fn is_in_order(calls: [Call]) -> Bool {
+  every i in 0..calls.size {
+    every j in i..calls.size { calls[i].ticket <= calls[j].ticket }
+  }
 }
 
 // ## Choosing
@@ -105,6 +127,10 @@ pub fn Line.keep_waiting(edit self, calls: [Call]) {
 pub data Choice { chosen: List<Call>, waiting: List<Call> }
 
 pub spec fn total_seconds(calls: [Call]) -> Int { calls.sum(call => call.seconds) }
+
+pub spec fn urgent_seconds(calls: [Call]) -> Int {
+  total_seconds(calls.filter(call => call.priority is :urgent))
+}
 
 pub spec fn is_urgent_first(calls: [Call]) -> Bool {
   every i in 0..calls.size {
@@ -114,11 +140,27 @@ pub spec fn is_urgent_first(calls: [Call]) -> Bool {
   }
 }
 
+// Each call would fit, if it were the only one.
+pub spec fn all_fit(calls: [Call], max_seconds: Seconds, budget: Budget) -> Bool {
+  every call in calls {
+    call.seconds <= min(max_seconds, budget.seconds_left(call.priority))
+  }
+}
+
+// If there are any urgent calls, the one that has waited longest is chosen, and talks first.
+pub spec fn begins_with_oldest_urgent(calls: [Call], chosen: [Call]) -> Bool {
+  every call in calls {
+    if call.priority is :urgent {
+      chosen.first() is some(first) and first.priority is :urgent and first.ticket <= call.ticket
+    }
+  }
+}
+
 // Goes down the line, and chooses each call that fits in what's left of the room.
 fn fill(calls: [Call], room: Size) -> Choice {
   claim total_seconds(result.chosen) <= room
   claim is_permutation(result.chosen + result.waiting, calls)
-  claim if calls.size > 0 and calls[0].seconds <= room { result.chosen.has(calls[0]) }
+  claim if calls.size > 0 and calls[0].seconds <= room { result.chosen.first() == calls[0] }
   claim if total_seconds(calls) <= room { result.waiting.is_empty() }
 
   var chosen = List<Call>(), waiting = List<Call>(), left = room, is_held_up = false
@@ -126,9 +168,9 @@ fn fill(calls: [Call], room: Size) -> Choice {
     invariant left >= 0 and left == room - total_seconds(chosen)
     invariant is_permutation(chosen + waiting, calls[..at])
     invariant if at == 0 {
-      not is_held_up
+      not is_held_up and chosen.is_empty()
     } else if calls[0].seconds <= room {
-      chosen.has(calls[0])
+      chosen.first() == calls[0]
     }
 
     invariant if total_seconds(calls) <= room {
@@ -161,27 +203,36 @@ pub fn choose(calls: [Call], max_seconds: Seconds, edit budget: Budget) -> Choic
   claim is_urgent_first(result.chosen + result.waiting)
   claim is_permutation(result.chosen + result.waiting, calls)
 
+  claim if is_in_order(calls) and all_fit(calls, max_seconds, old budget) {
+    begins_with_oldest_urgent(calls, result.chosen)
+  }
+
+  // If the urgent calls fit together, none of them is left waiting.
+  claim if urgent_seconds(calls) <= min(max_seconds, old budget.seconds_left(:urgent)) {
+    result.waiting.all(call => call.priority is :routine)
+  }
+
   urgent = fill(
     calls.filter(call => call.priority is :urgent),
     min(max_seconds, budget.seconds_now(:urgent)),
   )
-  urgent_seconds = urgent.chosen.sum(call => call.seconds)
-  budget.spend(:urgent, urgent_seconds)
+  for_urgent = urgent.chosen.sum(call => call.seconds)
+  budget.spend(:urgent, for_urgent)
 
   // While an urgent caller waits, routine ones get nothing, even of the time that's left over.
-  room = if urgent.waiting.is_empty() { max_seconds - urgent_seconds } else { 0 }
+  room = if urgent.waiting.is_empty() { max_seconds - for_urgent } else { 0 }
   routine =
     fill(calls.filter(call => call.priority is :routine), min(room, budget.seconds_now(:routine)))
-  routine_seconds = routine.chosen.sum(call => call.seconds)
-  budget.spend(:routine, routine_seconds)
-  proof prices_add_up(urgent_seconds, routine_seconds, budget.cost_per_second, budget.drift)
-  prove total_seconds(urgent.chosen + routine.chosen) == urgent_seconds + routine_seconds
+  for_routine = routine.chosen.sum(call => call.seconds)
+  budget.spend(:routine, for_routine)
+  proof prices_add_up(for_urgent, for_routine, budget.cost_per_second, budget.drift)
+  prove total_seconds(urgent.chosen + routine.chosen) == for_urgent + for_routine
   prove every call in urgent.chosen { call.priority is :urgent }
   prove every call in urgent.waiting { call.priority is :urgent }
   prove every call in routine.chosen { call.priority is :routine }
   prove every call in routine.waiting { call.priority is :routine }
-  prove if not routine.chosen.is_empty() { routine_seconds > 0 }
-  prove if not urgent.chosen.is_empty() { urgent_seconds > 0 }
+  prove if not routine.chosen.is_empty() { for_routine > 0 }
+  prove if not urgent.chosen.is_empty() { for_urgent > 0 }
   prove urgent.waiting.is_empty() or routine.chosen.is_empty()
   Choice { chosen: urgent.chosen + routine.chosen, waiting: urgent.waiting + routine.waiting }
 }

@@ -1,12 +1,14 @@
 // All that the relay knows about one shed, and the rules for changing it.
+part shed_lemmas
+
 import server/store
-import ./budget { Budget, price_covers_any_clock }
+import ./budget { Budget, price_covers_any_clock, price_of }
 import ./drift { Drift }
 import ./line { Call, Ending, Line, Wish }
 import ./schedule { Forecast, Period }
 import ./terms { Terms }
 import ./turns { Span, Turns }
-import ./units { Charge, ClockReading, Name, Serial }
+import ./units { Charge, ClockReading, Name, Seconds, Serial }
 
 // What a controller says when it checks in. `charge` is its battery's reading as it woke, and
 // `clock` is the time at which it sent this copy.
@@ -75,11 +77,18 @@ pub fn Shed.check_in(edit self, terms: Terms, report: Report, absent: Set<Int>, 
   claim if (old self).is_new_waking(report.waking) {
     @sleep_order() is some(order)
       and @waking is some(waking)
-      and order.waking == report.waking
-      and report.clock <= order.from < order.until
-      and (order.from == report.clock or waking.budget.charge >= waking.budget.set_aside)
-      and covers_time_awake(waking.budget.charge, terms, report, order)
-      and sleeps_long_enough(terms, order.until - report.clock, now)
+      and is_harmless(order, waking.budget, terms, report, now)
+  }
+
+  // No call is lost, and the urgent ones all get turns if they fit together.
+  claim if (old self).is_new_waking(report.waking) and @waking is some(waking) {
+    for_talk = max(report.charge - terms.check_in_cost, 0) - waking.budget.set_aside
+    viable = viable_calls((old self).calls(now), absent, terms, for_talk, @drift)
+    keeps_just(viable, waking.turns, @line)
+      and line.begins_with_oldest_urgent(viable, waking.turns.calls())
+      and if is_possible(line.urgent_seconds(viable), terms, for_talk, @drift) {
+        @line.is_all_routine()
+      }
   }
 
   if not @is_new_waking(report.waking) { return }
@@ -90,23 +99,94 @@ pub fn Shed.check_in(edit self, terms: Terms, report: Report, absent: Set<Int>, 
   // Turns are only left over if the controller restarted in the middle of them.
   @line.put_back(@calls_with_turns(now))
 
-  @line.turn_away(call => if absent.has(call.ticket) { :absent } else { none })
-
   check_ins_left = schedule.check_ins_left(terms, now)
   var budget = Budget(terms, report.charge, check_ins_left, @drift, @waking?.budget)
-  @line.turn_away(call => reason_to_turn_away(call, terms, budget))
-  choice = line.choose(@line.waiting, terms.max_awake_seconds, edit budget)
-  @line.keep_waiting(choice.waiting)
-  proof price_covers_any_clock(line.total_seconds(choice.chosen), terms.cost_per_second, @drift)
+  spec for_calls = budget.charge - budget.set_aside
+  spec wanted = viable_calls((old self).calls(now), absent, terms, for_calls, @drift)
+  proof viable_in_any_order(@line.waiting, (old self).calls(now), absent, terms, for_calls, @drift)
+  end_hopeless_calls(edit @line, absent, terms, budget)
+  spec kept = @line.waiting
+  turns = give_turns(edit @line, terms.max_awake_seconds, edit budget)
+  proof keeps_in_any_order(kept, wanted, turns, @line)
   @waking = Waking {
     number: report.waking,
     at: now,
     clock: report.clock,
     budget,
     period_ms: schedule.ms_to_next_waking(terms, budget.charge, now),
-    turns: Turns(choice.chosen),
+    turns,
+  }
+
+  proof paid_order_is_harmless(self, terms, report, now)
+}
+
+// A call that could never fit is ended, so that its caller knows, and it holds nobody up. It can
+// only be too long if the config has changed since it was placed.
+fn end_hopeless_calls(edit callers: Line, absent: Set<Int>, terms: Terms, budget: Budget) {
+  proved require budget.reserve == terms.emergency_reserve
+    and budget.cost_per_second == terms.cost_per_second
+
+  claim callers.waiting == viable_calls(
+    old callers.waiting,
+    absent,
+    terms,
+    budget.charge - budget.set_aside,
+    budget.drift,
+  )
+  claim line.all_fit(callers.waiting, terms.max_awake_seconds, budget)
+  claim if line.is_in_order(old callers.waiting) { line.is_in_order(callers.waiting) }
+
+  callers.turn_away(call => reason_to_turn_away(call, absent, terms, budget))
+}
+
+fn reason_to_turn_away(call: Call, absent: Set<Int>, terms: Terms, budget: Budget) -> Ending? {
+  if absent.has(call.ticket) { return :absent }
+  if call.seconds > terms.max_awake_seconds { return :too_long }
+  if call.seconds > budget.seconds_left(call.priority) { return :battery }
+  none
+}
+
+// Moves the calls that fit out of the line, and pays for them.
+fn give_turns(edit callers: Line, max_seconds: Seconds, edit budget: Budget) -> Turns {
+  proved require line.is_in_order(callers.waiting)
+    and line.all_fit(callers.waiting, max_seconds, budget)
+
+  claim result.end() == result.paid_ms <= max_seconds * 1000 and result.paid_ms % 1000 == 0
+  claim budget.has_layers_of(old budget)
+    and budget.has_paid_for(result.paid_ms / 1000, old budget.charge)
+  claim result.paid_ms == 0 or budget.charge >= budget.set_aside
+  claim every turn in result.queue {
+    budget.charge
+      >= budget.set_aside + if turn.call.priority is :routine { budget.reserve } else { 0 }
+  }
+
+  claim puts_urgent_first(result, callers)
+  claim keeps_just(old callers.waiting, result, callers)
+  claim line.begins_with_oldest_urgent(old callers.waiting, result.calls())
+  claim if line.urgent_seconds(old callers.waiting)
+      <= min(max_seconds, old budget.seconds_left(:urgent)) {
+    callers.is_all_routine()
+  }
+
+  choice = line.choose(callers.waiting, max_seconds, edit budget)
+  prove every call in callers.waiting { choice.chosen.has(call) or choice.waiting.has(call) }
+  prove every call in choice.chosen { callers.waiting.has(call) }
+  callers.keep_waiting(choice.waiting)
+  Turns(choice.chosen)
+}
+
+pub fn Shed.sleep_order(self) -> SleepOrder? {
+  claim never panics
+
+  waking = try @waking
+  SleepOrder {
+    waking: waking.number,
+    from: waking.clock + @drift.on_clock(waking.turns.ends_ms()),
+    until: waking.clock + @drift.on_clock(waking.period_ms),
   }
 }
+
+// ## What a check-in promises
 
 // The battery is charged for one check-in and for all of the talk, which ends before the next.
 spec fn is_paid_for(waking: Waking, terms: Terms, report: Report) -> Bool {
@@ -136,6 +216,22 @@ spec fn keeps_to_the_slots(waking: Waking, terms: Terms, now: Moment) -> Bool {
       or waking.period_ms == schedule.ms_to_next_slot(terms, now))
 }
 
+spec fn is_harmless(
+  order: SleepOrder,
+  budget: Budget,
+  terms: Terms,
+  report: Report,
+  now: Moment,
+) -> Bool {
+  opaque
+
+  order.waking == report.waking
+    and report.clock <= order.from < order.until
+    and (order.from == report.clock or budget.charge >= budget.set_aside)
+    and covers_time_awake(budget.charge, terms, report, order)
+    and sleeps_long_enough(terms, order.until - report.clock, now)
+}
+
 // The battery really has `charge_left` after the time that it's told to stay awake, even if its
 // clock counts just 900 ms in each true second.
 spec fn covers_time_awake(
@@ -158,27 +254,37 @@ spec fn sleeps_long_enough(terms: Terms, clock_ms: Int, now: Moment) -> Bool {
 
 // No routine caller talks before an urgent one, or has a turn while an urgent one is left waiting.
 spec fn puts_urgent_first(turns: Turns, left_out: Line) -> Bool {
-  line.is_urgent_first(turns.queue.map(turn => turn.call))
-    and (turns.is_all_urgent() or left_out.waiting.all(call => call.priority is :routine))
+  line.is_urgent_first(turns.calls()) and (turns.is_all_urgent() or left_out.is_all_routine())
 }
 
-// A call that could never fit is ended, so that its caller knows, and it holds nobody up. It can
-// only be too long if the config has changed since it was placed.
-fn reason_to_turn_away(call: Call, terms: Terms, budget: Budget) -> Ending? {
-  if call.seconds > terms.max_awake_seconds { return :too_long }
-  if call.seconds > budget.seconds_left(call.priority) { return :battery }
-  none
+// The calls whose callers are still there, and that are possible with the charge that's open to
+// them. `for_talk` is what the battery has above its check-ins.
+spec fn viable_calls(
+  calls: [Call],
+  absent: Set<Int>,
+  terms: Terms,
+  for_talk: Int,
+  drift: Drift,
+) -> [Call] {
+  calls.filter(call => {
+    reserve = if call.priority is :routine { terms.emergency_reserve } else { 0 }
+    not absent.has(call.ticket) and is_possible(call.seconds, terms, for_talk - reserve, drift)
+  })
 }
 
-pub fn Shed.sleep_order(self) -> SleepOrder? {
-  claim never panics
+// One waking is long enough for this much talk, and this much charge pays for it.
+spec fn is_possible(seconds: Int, terms: Terms, charge: Int, drift: Drift) -> Bool {
+  seconds <= terms.max_awake_seconds and price_of(seconds, terms.cost_per_second, drift) <= charge
+}
 
-  waking = try @waking
-  SleepOrder {
-    waking: waking.number,
-    from: waking.clock + @drift.on_clock(waking.turns.ends_ms()),
-    until: waking.clock + @drift.on_clock(waking.period_ms),
-  }
+// Each of these calls gets all of its seconds or is still waiting, and there are no others.
+spec fn keeps_just(calls: [Call], turns: Turns, left_out: Line) -> Bool {
+  turns.queue.size + left_out.waiting.size == calls.size
+    and turns.queue.all(turn => calls.has(turn.call) and turn.ms == turn.call.seconds * 1000)
+    and every call in calls {
+      turns.queue.any(turn => turn.call == call)
+        or left_out.waiting.any(kept => line.is_kept(call, kept))
+    }
 }
 
 // ## Callers
@@ -267,7 +373,7 @@ pub spec fn Shed.has_only(self, is_allowed: fn(Call) -> Bool) -> Bool {
 
 fn Shed.calls_with_turns(self, now: Moment) -> List<Call> {
   waking = @waking else return []
-  waking.turns.from(waking.elapsed_ms(now)).queue.map(turn => turn.call)
+  waking.turns.from(waking.elapsed_ms(now)).calls()
 }
 
 // All the calls that haven't ended.

@@ -27,11 +27,14 @@ pub fn Turns.new(calls: [Call]) -> Turns {
 
   claim result.paid_ms == line.total_seconds(calls) * 1000
   claim result.end() == result.paid_ms
-  claim result.begins_ms == 0 and result.queue.map(turn => turn.call) == calls
+  claim every turn in result.queue { turn.ms == turn.call.seconds * 1000 }
+  claim result.begins_ms == 0 and result.calls() == calls
 
   queue = calls.map(call => Turn { call, ms: call.seconds * 1000 })
   Turns { paid_ms: queue.sum(turn => turn.ms), begins_ms: 0, queue }
 }
+
+pub fn Turns.calls(self) -> List<Call> { @queue.map(turn => turn.call) }
 
 pub spec fn Turns.end(self) -> Int { @begins_ms + @queue.sum(turn => turn.ms) }
 
@@ -98,7 +101,7 @@ pub fn Turns.cut_in(edit self, call: Call, now_ms: Int) -> List<Call>? {
   claim if (old self).is_all_urgent() and call.priority is :urgent { @is_all_urgent() }
   claim if result is none { identical(self, old self) }
   claim if result is not none and call.priority is :urgent {
-    @queue.any(turn => turn.call == call) and line.is_urgent_first(@queue.map(turn => turn.call))
+    @queue.any(turn => turn.call == call) and line.is_urgent_first(@calls())
   }
 
   ahead = @from(now_ms)
