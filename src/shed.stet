@@ -7,7 +7,7 @@ import ./drift { Drift }
 import ./line { Call, Ending, Line, Wish }
 import ./schedule { Forecast, Period }
 import ./terms { Terms }
-import ./turns { Span, Turns }
+import ./turns { Span, Turn, Turns }
 import ./units { Charge, ClockReading, Name, Seconds, Serial }
 
 // What a controller says when it checks in. `charge` is its battery's reading as it woke, and
@@ -310,11 +310,67 @@ spec fn sleeps_no_later(before: SleepOrder?, after: SleepOrder?) -> Bool {
   }
 }
 
+// Nothing that one caller does can end another's call, or take any of an urgent one's turn.
+spec fn keeps_other_calls(before: Shed, after: Shed, caller: Name, now: Moment) -> Bool {
+  before.line.waiting.all(call => call.caller == caller or after.line.waiting.has(call))
+    and every turn in before.turns_left(now) {
+      turn.call.caller == caller
+        or after.turns_left(now).has(turn)
+        or (turn.call.priority is :routine and after.line.waiting.has(turn.call))
+    }
+}
+
+spec fn may_cut_in(before: Waking?, caller: Name, wish: Wish, now: Moment) -> Bool {
+  wish.priority is :urgent
+    and before is some(was)
+    and wish.seconds * 1000 <= was.turns.open_to(caller, was.elapsed_ms(now))
+}
+
+// The caller has all of its seconds, and waits only for the urgent turns that were there before.
+spec fn has_cut_in(before: Waking?, after: Waking?, caller: Name, wish: Wish, now: Moment) -> Bool {
+  before is some(was)
+    and after is some(waking)
+    and waking.turns.span_of(caller, was.elapsed_ms(now)) is some(span)
+    and span.lasts_ms == wish.seconds * 1000
+    and span.starts_in_ms == was.turns.closed_to(caller, was.elapsed_ms(now))
+}
+
+// The call joins the line as it was asked for. An urgent one is placed behind just the urgent ones.
+spec fn is_last_of_its_kind(before: Line, after: Line, caller: Name, wish: Wish) -> Bool {
+  others = before.waiting.filter(call => call.caller != caller)
+  ahead = if wish.priority is :urgent {
+    others.count(call => call.priority is :urgent)
+  } else {
+    others.size
+  }
+
+  after.waiting.last() is some(last)
+    and after.waiting == others + [last]
+    and last.caller == caller
+    and last.number == wish.number
+    and last.priority == wish.priority
+    and last.seconds == wish.seconds
+    and after.place_of(caller) is some(place)
+    and place == ahead + 1
+}
+
 // A repeated or late request changes nothing. An urgent call is put through at once, if the
 // controller is awake and there's time for it.
 pub fn Shed.call(edit self, caller: Name, wish: Wish, now: Moment) {
   claim is_same_or_shorter(old @waking, @waking)
   claim sleeps_no_later((old self).sleep_order(), @sleep_order())
+  claim if not (old @line).is_new(caller, wish.number) { identical(self, old self) }
+  claim keeps_other_calls(old self, self, caller, now)
+
+  // A new call cuts in if it's entitled to, and otherwise waits behind the calls that go before it.
+  claim if (old @line).is_new(caller, wish.number) {
+    @line.latest_number(caller) == wish.number
+      and if may_cut_in(old @waking, caller, wish, now) {
+        @line.place_of(caller) is none and has_cut_in(old @waking, @waking, caller, wish, now)
+      } else {
+        is_last_of_its_kind(old @line, @line, caller, wish)
+      }
+  }
 
   if not @line.is_new(caller, wish.number) { return }
   call = @line.join(caller, wish)
@@ -335,6 +391,7 @@ fn Shed.cut_in(edit self, call: Call, now: Moment) -> List<Call>? {
 pub fn Shed.hang_up(edit self, caller: Name, number: Serial, now: Moment) {
   claim is_same_or_shorter(old @waking, @waking)
   claim sleeps_no_later((old self).sleep_order(), @sleep_order())
+  claim keeps_other_calls(old self, self, caller, now)
 
   if @line.latest_number(caller) is some(latest) and number < latest { return }
   @end_turn(caller, now)
@@ -357,6 +414,8 @@ pub fn Shed.end_forbidden_calls(edit self, now: Moment, is_allowed: fn(Call) -> 
     if is_allowed(call) { @line.waiting.has(call) }
   }
 
+  claim @turns_left(now) == (old self).turns_left(now).filter(turn => is_allowed(turn.call))
+
   forbidden = @calls_with_turns(now).filter(call => not is_allowed(call))
   if edit @waking is some(waking) {
     waking.turns.remove(waking.elapsed_ms(now), call => not is_allowed(call))
@@ -371,9 +430,13 @@ pub spec fn Shed.has_only(self, is_allowed: fn(Call) -> Bool) -> Bool {
     and if @waking is some(waking) { waking.turns.queue.all(turn => is_allowed(turn.call)) }
 }
 
-fn Shed.calls_with_turns(self, now: Moment) -> List<Call> {
+fn Shed.turns_left(self, now: Moment) -> List<Turn> {
   waking = @waking else return []
-  waking.turns.from(waking.elapsed_ms(now)).calls()
+  waking.turns.from(waking.elapsed_ms(now)).queue
+}
+
+fn Shed.calls_with_turns(self, now: Moment) -> List<Call> {
+  @turns_left(now).map(turn => turn.call)
 }
 
 // All the calls that haven't ended.

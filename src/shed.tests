@@ -124,6 +124,13 @@ test "an urgent call that doesn't fit in the rest of a waking is first at the ne
   expect shed.news("cy", time) is :waiting(1, _) and shed.waking == busy_shed().waking
 }
 
+test "an urgent call cuts in until the last millisecond at which it fits" {
+  (time, cuts_in) = each((45s, true), (45s + 1ms, false))
+  var shed = busy_shed()
+  shed.ring("cy", :urgent, 15, time)
+  expect (shed.news("cy", time) == turn(0s, 15s)) == cuts_in
+}
+
 test "a caller who makes their call urgent can use their own turn's time" {
   var shed = busy_shed()
   shed.call("bo", Wish { number: 2, priority: :urgent, seconds: 20 }, at(35s))
