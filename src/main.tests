@@ -1,10 +1,12 @@
 // These tests run the real main on a simulated network, disk and clock.
 import codec
+import random
 import sha256
 import server/scenarios {
   checkpoint, kill, move_clock, power_loss, send_sigterm, set_disk_fault, start, udp_connect_to,
-  wait, write_bytes, write_file,
+  stored_rows, wait, write_bytes, write_file,
 }
+import ./model { Delivery, Model, Request }
 
 with scenarios
 
@@ -19,12 +21,22 @@ const config_text = `
         "check_in_cost": 10,
         "cost_per_second": 2,
         "emergency_reserve": 120
+      },
+      "west": {
+        "key": "the secret key of west",
+        "storage_ends": "2027-03-01T20:00:00Z",
+        "interval_seconds": 1800,
+        "max_awake_seconds": 60,
+        "check_in_cost": 10,
+        "cost_per_second": 2,
+        "emergency_reserve": 120
       }
     },
     "callers": {
       "ann": {"key": "the secret key of ann"},
       "bo": {"key": "the secret key of bo"},
-      "cy": {"key": "the secret key of cy", "may_be_urgent": true}
+      "cy": {"key": "the secret key of cy", "may_be_urgent": true},
+      "ed": {"key": "the secret key of ed", "may_be_urgent": true}
     }
   }
   `
@@ -202,6 +214,18 @@ test "everyone is told when an urgent caller cuts in" {
     expect send("cy", "CALL north 1 urgent 20") == "TURN north 1 0 20000"
     expect receive("ann").starts_with("WAITING north 1 1 ")
     expect receive("north") == "SLEEP 1 30000 1710000"
+  })
+}
+
+test "the line isn't told when a caller whose turn is over calls again, and goes ahead" {
+  with_relay(() => {
+    _ = send("cy", "CALL north 1 urgent 10")
+    _ = send("north", "CHECKIN 1 5000 0")
+    expect receive("cy") == "TURN north 1 0 10000"
+    wait_until(1m)
+    _ = send("ann", "CALL north 1 routine 10")
+    expect send("cy", "CALL north 2 urgent 10").starts_with("WAITING north 2 1 ")
+    expect receive("ann") == "" and receive("north") == ""
   })
 }
 
@@ -421,4 +445,202 @@ test "callers who race a check-in each get a turn or a place, and only turns are
     expect turns <= 2 and replies.count(reply => reply.starts_with("WAITING")) == 3 - turns
     expect charge_left() == [4990, 4923, 4856][turns]
   })
+}
+
+// ## Generated traffic
+//
+// Two sheds and four callers use the same few numbers, so that anything which is mixed up between
+// them shows. Eve records every datagram. After each one, every socket has to have been sent just
+// what the model says.
+
+type Site = north | west
+type Person = ann | bo | cy | ed
+type Length = Int where 1 <= it <= 60
+
+type Step =
+  | wake(Site)
+  | call(Person, Site, is_urgent: Bool, seconds: Length)
+  | hang_up(Person, Site, is_old: Bool)
+  | talk(Site, is_old: Bool)
+  | repeat(u8)
+  | replay(u8)
+  | forge(u8, Person)
+  | pause(Length)
+  | restart
+
+type Steps = List<Step> where it.size <= 30
+
+const sockets: List<Text> = ["north", "west", "ann", "bo", "cy", "ed", "eve"]
+
+data Sent { site: Site, sender: Text, words: Text, request: Request }
+
+type Traffic {
+  models: List<Model>,
+  numbers: Map<(Text, Text), Int> = Map(),  // each party's latest waking or call, at each shed
+  sent: List<Sent> = [],
+  delivered: List<Text> = [],
+}
+
+fn delivery(socket: Text, datagram: Str) -> Delivery {
+  (text, _) = datagram.cut_last(' ')
+  words = text.words().list()
+  to = words[0].trim_prefix("@")
+  expect datagram == signed(to, text)
+  end = match words[1] {
+    "SLEEP" => 4
+    "WAITING" => 5
+    else => words.size
+  }
+
+  Delivery { socket, to, words: words[1..end].join(" ") }
+}
+
+fn Traffic.expect_deliveries(edit self, from: Text, datagram: Str, expected: [Delivery]) {
+  var actual = List<Delivery>()
+  for i, socket in [from] + sockets {
+    var arrived = write_bytes(socket, if i == 0 { datagram } else { "" }, 1ms).bytes()
+    while not arrived.is_empty() {
+      text = arrived.utf8_lossy()
+      actual.push(delivery(socket, text))
+      @delivered.push(text)
+      arrived = write_bytes(socket, "", 1ms).bytes()
+    }
+  }
+
+  expect actual.map(one => "{one}").sorted() == expected.map(one => "{one}").sorted()
+}
+
+fn Traffic.send(edit self, socket: Text, sent: Sent) {
+  expected = @models[Int(sent.site)].receive(sent.sender, socket, sent.request, checkpoint().at)
+  @expect_deliveries(socket, signed(sent.sender, "{sent.sender} {sent.words}"), expected)
+}
+
+fn Traffic.ask(edit self, site: Site, sender: Text, words: Text, request: Request) {
+  sent = Sent { site, sender, words, request }
+  @sent.push(sent)
+  @send(sender, sent)
+}
+
+fn Traffic.number(self, site: Site, name: Text, is_old: Bool) -> Int {
+  max((@numbers.get((site.name, name)) else 0) - if is_old { 1 } else { 0 }, 0)
+}
+
+fn Traffic.next_number(edit self, site: Site, name: Text) -> Int {
+  @numbers.increment((site.name, name))
+  @number(site, name, false)
+}
+
+// Everybody speaks to the shed, and it answers them all.
+fn Traffic.talk(edit self, site: Site, is_old: Bool) {
+  for person in Person.all {
+    (name, text) = (person.name, "remark {@sent.size}")
+    number = @number(site, name, is_old)
+    @ask(site, name, "SAY {site.name} {number} 1 {text}", :say(number, text))
+    @ask(site, site.name, "REPLY {name} {number} 1 {text}", :reply(name, number, text))
+  }
+}
+
+// Eve sends a recorded datagram again, and bounces one of the relay's own back at it.
+fn Traffic.replay(edit self, back: Int) {
+  if @sent.is_empty() { return }
+  saved = stored_rows()
+  @send("eve", @sent[@sent.size - 1 - back % @sent.size])
+  if @delivered.last() is some(reply) { @expect_deliveries("eve", copy reply, []) }
+  expect stored_rows() == saved
+}
+
+// A caller signs somebody else's request, and Eve raises the numbers in one without signing it.
+fn Traffic.forge(edit self, back: Int, forger: Text) {
+  if @sent.is_empty() { return }
+  saved = stored_rows()
+  Sent { sender, words, .. } = copy @sent[@sent.size - 1 - back % @sent.size]
+  (verb, rest) = words.cut(' ')
+  altered = "{sender} {verb} {(rest else "").replace("1", "9")}0"
+  if forger != sender {
+    @expect_deliveries(forger, signed(forger, "{sender} {words}"), [])
+  }
+
+  @expect_deliveries(
+    "eve",
+    signed(sender, "{sender} {words}").replace("{sender} {words}", altered),
+    [],
+  )
+  expect stored_rows() == saved
+}
+
+fn Traffic.play(edit self, step: Step) {
+  match step {
+    :wake(site) => {
+      waking = @next_number(site, site.name)
+      @ask(site, site.name, "CHECKIN {waking} 9000000 {checkpoint().at}", :check_in(waking))
+    }
+    :call(person, site, wants_urgent, seconds) => {
+      number = @next_number(site, person.name)
+      is_urgent = wants_urgent and person is :cy | :ed
+      words = "CALL {site.name} {number} {if is_urgent { "urgent" } else { "routine" }} {seconds}"
+      @ask(site, person.name, words, :call(number, is_urgent, seconds))
+    }
+    :hang_up(person, site, is_old) => {
+      number = @number(site, person.name, is_old)
+      @ask(site, person.name, "HANGUP {site.name} {number}", :hang_up(number))
+    }
+    :talk(site, is_old) => @talk(site, is_old)
+    :repeat(back) => if not @sent.is_empty() {
+      sent = copy @sent[@sent.size - 1 - Int(back) % @sent.size]
+      @send(sent.sender, sent)
+    }
+    :replay(back) => @replay(back)
+    :forge(back, forger) => @forge(back, forger.name)
+    :pause(seconds) => wait(Duration.from_seconds(seconds))
+    :restart => {
+      power_loss()
+      start([])
+      for edit shed in @models { shed.restart(checkpoint().at) }
+    }
+  }
+}
+
+fn play_traffic(steps: [Step]) {
+  with_relay(() => {
+    for socket in ["west", "ed", "eve"] { udp_connect_to(socket, 8090) }
+    var traffic = Traffic { models: Site.all.map(site => Model(site.name, checkpoint().at)) }
+    for step in steps { traffic.play(step) }
+  })
+}
+
+// Both sheds are awake, with different callers on the floor, and others to come or left waiting.
+const busy_start: List<Step> = [
+  :call(:ann, :north, false, 20),
+  :call(:bo, :north, false, 30),
+  :call(:cy, :north, false, 20),
+  :call(:bo, :west, false, 20),
+  :call(:ann, :west, false, 20),
+  :call(:ed, :west, true, 10),
+  :wake(:north),
+  :wake(:west),
+]
+
+test "everybody hears just what the model says, whatever is replayed or forged" (steps: Steps) {
+  play_traffic(busy_start + steps + [:talk(:north, false), :talk(:west, false)])
+}
+
+fn random_step(edit rng: random.Rng) -> Step {
+  (site, person) = (Site.all[rng.below(2)], Person.all[rng.below(4)])
+  match rng.below(20) {
+    0..=2 => :wake(site)
+    3..=8 => :call(person, site, rng.below(2) == 0, 1 + rng.below(50))
+    9 => :hang_up(person, site, rng.below(4) == 0)
+    10..=11 => :talk(site, rng.below(4) == 0)
+    12..=13 => :repeat(u8(rng.below(20)))
+    14..=15 => :replay(u8(rng.below(60)))
+    16 => :forge(u8(rng.below(20)), person)
+    17..=18 => :pause(1 + rng.below(30))
+    else => :restart
+  }
+}
+
+// Generated lists are mostly short, and seldom keep a call waiting through several wakings.
+test "the model agrees through a long run" (seed: u32) {
+  var rng = random.new(seed)
+  play_traffic(List.filled_by(150, _ => random_step(edit rng)))
 }

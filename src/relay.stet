@@ -161,9 +161,11 @@ fn Visit.tell_controller(self, change: Change) -> List<Post> {
 fn Visit.tell_callers(self, change: Change) -> List<Post> {
   Change { before, after, at } = change
   if after.waking == before.waking { return [] }
+  has_woken = after.waking?.number != before.waking?.number
   before.calls(at).flat_map(call => {
+    was = before.standing(@terms, call.caller, call.number, at)
     standing = after.standing(@terms, call.caller, call.number, at)
-    is_news = standing != before.standing(@terms, call.caller, call.number, at)
+    is_news = if was is :waiting(_, _) { has_woken } else { standing != was }
     if not is_news or call.caller == @sender.name { return [] }
     @post(call.caller, call.number, :standing(@shed, call.number, standing))
   })
