@@ -20,6 +20,19 @@ pub fn Directory.new(now: MonotonicTime) -> Directory { Directory { started_at: 
 
 // A late copy from an earlier call or waking doesn't move the address.
 pub fn Directory.note(edit self, party: Party, peer: net.Peer, now: MonotonicTime) {
+  // It moves nobody else's address, nor this sender's at another shed.
+  claim every other: Party {
+    if other.shed != party.shed or other.name != party.name {
+      @address(other) == (old self).address(other)
+    }
+  }
+
+  claim every later: Party {
+    if later.number > party.number { @address(later) == (old self).address(later) }
+  }
+
+  claim @address(party) is none or @address(party) == peer
+
   key = (party.shed, party.name)
   if @contacts.get(key) is some(known) and party.number < known.number { return }
   @contacts[key] = Contact { number: party.number, peer, heard_at: now }

@@ -8,8 +8,12 @@ pub type Key = Text where it.size >= 16, "must be at least 16 characters"
 
 // A datagram that says who it's from. Its words can only be read with that sender's key.
 pub type Envelope { pub readonly sender: Name, words: Str, signed: Str, tag: List<u8> }
+  // The tag covers both the sender's name and all of the words.
+  claim @signed.bytes == @sender.bytes + [' '] + @words.bytes
 
 pub fn parse(datagram: [u8]) -> Envelope? {
+  claim if result is some(parsed) { parsed.signed.bytes.is_prefix_of(datagram) }
+
   (signed, tag) = (try datagram.utf8()).trim_suffix("\n").cut_last(' ')
   (sender, words) = signed.cut(' ')
   Envelope {
@@ -21,6 +25,9 @@ pub fn parse(datagram: [u8]) -> Envelope? {
 }
 
 pub fn Envelope.open(self, key: Key) -> Text? {
+  claim (result is not none) == sha256.hmac(key, @signed).matches(@tag)
+  claim if result is some(words) { words == @words }
+
   if sha256.hmac(key, @signed).matches(@tag) { @words } else { none }
 }
 

@@ -51,6 +51,7 @@ fn serve(socket: net.Socket, config: Config) {
 // other failure.
 fn main() {
   claim before serve(_, served) { relay.end_forbidden_calls(served) returned _ }
+  claim never uses saved_state.Database.change except [relay.respond, relay.end_forbidden_calls]
 
   system.private_file_modes()
   options = cli.read<Options>("relay")

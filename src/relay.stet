@@ -1,13 +1,14 @@
 // Works out what to send for each datagram. Nothing is promised until it's safely on disk.
 import net
 import server/rules
+import server/saved_state
 import ./config { Config }
 import ./contacts { Contacts, Party }
 import ./envelope
 import ./line { Wish }
 import ./protocol { FromCaller, Message, Remark }
 import ./shed { Report, Shed }
-import ./state { database }
+import ./state { State, database }
 import ./terms { Terms }
 import ./turns { Span }
 import ./units { Name, Serial }
@@ -33,6 +34,17 @@ pub fn end_forbidden_calls(config: Config) {
 
 // A stranger gets no reply at all, so the relay can't be used to flood a forged address.
 pub fn respond(config: Config, datagram: Datagram) -> List<Datagram> {
+  // Nothing is read, saved, noted or sent unless the datagram has its sender's tag.
+  claim before dispatch(used, sender, words) {
+    identical(used, config)
+      and sender.peer == datagram.peer
+      and is_from(config, datagram, sender.name, words)
+  }
+
+  claim never uses saved_state.Store except [dispatch]
+  claim never uses Contacts except [dispatch]
+  claim result.is_empty() or dispatch called
+
   received = envelope.parse(datagram.bytes) else return []
   key = config.key_of(received.sender) else return []
   words = received.open(key) else return []
@@ -48,7 +60,34 @@ pub fn respond(config: Config, datagram: Datagram) -> List<Datagram> {
   })
 }
 
+spec fn is_from(config: Config, datagram: Datagram, name: Name, words: Str) -> Bool {
+  envelope.parse(datagram.bytes) is some(received)
+    and received.sender == name
+    and (config.sheds.get(name)?.key else config.callers.get(name)?.key) is some(key)
+    and received.open(key) is some(opened)
+    and opened == words
+}
+
 fn dispatch(config: Config, sender: Sender, words: Str) -> List<Post> {
+  // A sender acts only in its own name, and only as the config lets it.
+  claim before Visit.check_in(visit, _) {
+    visit.shed == sender.name and config.terms_of(sender.name) == visit.terms
+  }
+
+  claim before Visit.call(visit, wish) {
+    visit.sender.name == sender.name and config.allows(sender.name, wish.priority)
+  }
+
+  claim before Visit.say(visit, _) { visit.sender.name == sender.name }
+  claim before Visit.hang_up(visit, _) { visit.sender.name == sender.name }
+  claim before Contacts.note(party, peer, _) { party.name == sender.name and peer == sender.peer }
+  claim never uses Shed.check_in except [Visit.check_in]
+  claim never uses Shed.call except [Visit.call]
+
+  claim if succeeds {
+    every post in result { is_rightly_addressed(post, config, sender.name, words) }
+  }
+
   if config.terms_of(sender.name) is some(terms) {
     visit = Visit { sender, shed: sender.name, terms }
     return match protocol.parse_from_controller(words) {
@@ -68,6 +107,24 @@ fn dispatch(config: Config, sender: Sender, words: Str) -> List<Post> {
     :call(_) => sender.reply(:refused(:not_allowed))
     :say(remark) => visit.say(remark)
     :hang_up(number) => visit.hang_up(number)
+  }
+}
+
+// Words and answers go unchanged to the one that they were addressed to, under their sender's name.
+// Only a shed is ever told to sleep.
+spec fn is_rightly_addressed(post: Post, config: Config, sender: Name, words: Str) -> Bool {
+  match post.message {
+    :hear(_, caller, remark) => caller == sender
+      and protocol.parse_from_caller(words) is some(FromCaller { shed, request: :say(said) })
+      and shed == post.to
+      and said == remark
+    :answer(shed, remark) => shed == sender
+      and config.sheds.has(sender)
+      and protocol.parse_from_controller(words) is some(:reply(caller, said))
+      and caller == post.to
+      and said == remark
+    :sleep(_) => config.sheds.has(post.to)
+    else => true
   }
 }
 
@@ -102,6 +159,18 @@ fn Visit.call(self, wish: Wish) -> List<Post> {
 
 // The controller's answer is the only acknowledgment.
 fn Visit.say(self, remark: Remark) -> List<Post> {
+  // Words are only passed on if the shed's saved record says that it's their sender's turn now.
+  claim every post in result {
+    if post.message is :hear(number, _, _) {
+      any saved_state.Database<State>.state(_) returned state {
+        any Clock.now() returned now {
+          state.shed(post.to).waking?.number == number
+            and state.shed(post.to).has_floor(@sender.name, remark.call, now)
+        }
+      }
+    }
+  }
+
   shed = database.state().shed(@shed)
   standing = shed.standing(@terms, @sender.name, remark.call, Clock.now())
   if standing is not :turn(Span { starts_in_ms: 0, .. }) {
@@ -139,6 +208,14 @@ fn Visit.change(self, apply: pure fn(edit Shed, Moment) uses nothing) -> Change 
 
 // Somebody whose address isn't known gets the news when they next repeat their request.
 fn Visit.post(self, name: Name, number: Serial, message: Message) -> List<Post> {
+  claim every post in result {
+    post.to == name
+      and post.message == message
+      and any Contacts.address(party) returned found {
+        party == Party { shed: @shed, name, number } and found == post.peer
+      }
+  }
+
   peer = Contacts.address(Party { shed: @shed, name, number }) else return []
   [Post { to: name, peer, message }]
 }
@@ -159,6 +236,8 @@ fn Visit.tell_controller(self, change: Change) -> List<Post> {
 
 // Merely moving up or down the line isn't worth a datagram.
 fn Visit.tell_callers(self, change: Change) -> List<Post> {
+  claim every post in result { post.message is :standing(_, _, _) }
+
   Change { before, after, at } = change
   if after.waking == before.waking { return [] }
   has_woken = after.waking?.number != before.waking?.number

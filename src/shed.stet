@@ -442,7 +442,16 @@ fn Shed.calls_with_turns(self, now: Moment) -> List<Call> {
 // All the calls that haven't ended.
 pub fn Shed.calls(self, now: Moment) -> List<Call> { @calls_with_turns(now) + @line.waiting }
 
+// This is the caller's latest call, and its turn has begun and isn't over.
+pub spec fn Shed.has_floor(self, caller: Name, number: Serial, now: Moment) -> Bool {
+  @line.latest_number(caller) == number
+    and @waking is some(waking)
+    and waking.turns.is_under_way(caller, waking.elapsed_ms(now))
+}
+
 pub fn Shed.standing(self, terms: Terms, caller: Name, number: Serial, now: Moment) -> Standing {
+  claim if result is :turn(span) and span.starts_in_ms == 0 { @has_floor(caller, number, now) }
+
   if @line.latest_number(caller) != number { return :ended(:over) }
   if @line.place_of(caller) is some(place) { return :waiting(place, @outlook(terms, now)) }
   if @waking is some(waking)

@@ -47,8 +47,19 @@ pub fn Turns.ends_ms(self) -> Size {
   @begins_ms + @queue.sum(turn => turn.ms)
 }
 
+// A time before the first turn, as after a step back of the clock, counts as its start.
+pub spec fn Turns.is_under_way(self, caller: Name, now_ms: Int) -> Bool {
+  any i in 0..@queue.size {
+    start_ms = @begins_ms + @queue[..i].sum(turn => turn.ms)
+    @queue[i].call.caller == caller
+      and start_ms <= max(now_ms, @begins_ms) < start_ms + @queue[i].ms
+  }
+}
+
 // Returns none if the caller has no turn, or it's over.
 pub fn Turns.span_of(self, caller: Name, now_ms: Int) -> Span? {
+  claim if result is some(span) and span.starts_in_ms == 0 { @is_under_way(caller, now_ms) }
+
   index = try @queue.find_where(turn => turn.call.caller == caller)
   starts_in_ms = @begins_ms + @queue[..index].sum(turn => turn.ms) - max(now_ms, @begins_ms)
   ends_in_ms = starts_in_ms + @queue[index].ms
