@@ -291,7 +291,7 @@ spec fn keeps_just(calls: [Call], turns: Turns, left_out: Line) -> Bool {
 
 // Callers can only shorten a waking, and never change what it was charged. So if only urgent
 // callers had turns, and the reserve may have paid for those, no routine caller can get one.
-spec fn is_same_or_shorter(before: Waking?, after: Waking?) -> Bool {
+pub spec fn is_same_or_shorter(before: Waking?, after: Waking?) -> Bool {
   match (before, after) {
     (some(was), some(now)) => now == Waking { ..was, turns: now.turns }
       and now.turns.paid_ms == was.turns.paid_ms

@@ -2,7 +2,7 @@
 import server/saved_state
 import server/store
 import ./config { Config }
-import ./shed { Shed }
+import ./shed { Shed, is_same_or_shorter }
 import ./units { Name }
 
 pub type State { pub sheds: store.Table<Name, Shed> = store.Table() }
@@ -14,7 +14,13 @@ pub const database = saved_state.Database<State>.new()
 pub State is saved_state.Stored {
   fn rules(before: State, after: State, edit tx: saved_state.Tx) {
     is_charged_once = after.sheds.all_changes(before.sheds, (_, was, now) => charges_once(was, now))
-    tx.guard_rule("a waking is charged once, and never forgotten", is_charged_once)
+    kept_charged_once =
+      tx.keeps_rule("a waking is charged once, and never forgotten", is_charged_once)
+    proved require kept_charged_once
+
+    is_no_longer = after.sheds.all_changes(before.sheds, (_, was, now) => sleeps_as_soon(was, now))
+    kept_no_longer = tx.keeps_rule("a waking is never made longer", is_no_longer)
+    proved require kept_no_longer
   }
 }
 
@@ -24,15 +30,27 @@ fn charges_once(before: Shed?, after: Shed?) -> Bool {
   now.number > was.number or (now.number == was.number and now.budget == was.budget)
 }
 
+fn sleeps_as_soon(before: Shed?, after: Shed?) -> Bool {
+  was = (before else return true).sleep_order() else return true
+  now = (after else return false).sleep_order() else return false
+  now.waking > was.waking or (now.from <= was.from and now.until == was.until)
+}
+
 // A shed has no row until something happens to it.
 pub fn State.shed(self, name: Name) -> Shed { @sheds.get(name) else Shed() }
 
 pub fn State.end_forbidden_calls(edit self, config: Config, now: Moment) {
   claim every name: Name { @keeps_to(config, name) }
+  claim every name: Name {
+    is_only_shortened((old self).sheds.row(name), @sheds.row(name))
+  }
 
   names = @sheds.keys_in(:all)
   for done, name in names {
     invariant every other: Name { names[done..].has(other) or @keeps_to(config, other) }
+    invariant every other: Name {
+      is_only_shortened((old self).sheds.row(other), @sheds.row(other))
+    }
 
     before = @shed(name)
     var after = copy before
@@ -45,5 +63,12 @@ pub fn State.end_forbidden_calls(edit self, config: Config, now: Moment) {
 spec fn State.keeps_to(self, config: Config, name: Name) -> Bool {
   if @sheds.row(name) is some(shed) {
     shed.has_only(call => config.allows(call.caller, call.priority))
+  }
+}
+
+spec fn is_only_shortened(before: Shed?, after: Shed?) -> Bool {
+  match (before, after) {
+    (some(was), some(now)) => now.drift == was.drift and is_same_or_shorter(was.waking, now.waking)
+    else => before is none and after is none
   }
 }
