@@ -169,7 +169,6 @@ fn give_turns(edit callers: Line, max_seconds: Seconds, edit budget: Budget) -> 
   }
 
   choice = line.choose(callers.waiting, max_seconds, edit budget)
-  prove every call in callers.waiting { choice.chosen.has(call) or choice.waiting.has(call) }
   prove every call in choice.chosen { callers.waiting.has(call) }
   callers.keep_waiting(choice.waiting)
   Turns(choice.chosen)

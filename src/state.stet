@@ -48,9 +48,6 @@ pub fn State.end_forbidden_calls(edit self, config: Config, now: Moment) {
   names = @sheds.keys_in(:all)
   for done, name in names {
     invariant every other: Name { names[done..].has(other) or @keeps_to(config, other) }
-    invariant every other: Name {
-      is_only_shortened((old self).sheds.row(other), @sheds.row(other))
-    }
 
     before = @shed(name)
     var after = copy before

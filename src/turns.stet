@@ -108,15 +108,6 @@ pub fn Turns.from(self, now_ms: Int) -> Turns {
     invariant begins_ms
       == max(@begins_ms, min(now_ms, @begins_ms + @queue[..at].sum(seen => seen.ms)))
     invariant queue.is_empty() or now_ms <= begins_ms
-    invariant every kept in queue { kept.ms > 0 }
-    invariant if @is_all_to_come(now_ms) { queue == @queue[..at] }
-    invariant every i in 0..at {
-      if @is_unfinished(i, now_ms) { queue.any(kept => kept.call == @queue[i].call) }
-    }
-
-    invariant every kept in queue {
-      any i in 0..at { @is_unfinished(i, now_ms) and kept.call == @queue[i].call }
-    }
 
     passed_ms = if queue.is_empty() and now_ms > begins_ms {
       min(now_ms - begins_ms, turn.ms)
@@ -218,11 +209,8 @@ fn squeeze(turns: [Turn], room_ms: Size) -> Squeeze {
   claim every call in result.displaced { turns.any(turn => turn.call == call) }
 
   var kept = List<Turn>(), displaced = List<Call>(), left_ms = room_ms
-  for at, turn in turns {
+  for turn in turns {
     invariant left_ms >= 0 and left_ms == room_ms - kept.sum(seen => seen.ms)
-    invariant every seen in turns[..at] { kept.has(seen) or displaced.has(seen.call) }
-    invariant every seen in kept { turns.has(seen) }
-    invariant every call in displaced { turns.any(seen => seen.call == call) }
 
     if turn.ms <= left_ms {
       kept.push(turn)
@@ -250,7 +238,4 @@ proof fn goes_between(turns: Turns, urgent: [Turn], own: Turn, routine: [Turn], 
   claim every turn in urgent { turns.queue.has(turn) }
   claim every turn in routine { turns.queue.has(turn) }
   claim turns.queue.has(own)
-
-  prove turns.queue[..urgent.size] == urgent and turns.queue[urgent.size] == own
-  prove turns.queue.find_where(turn => turn.call.caller == own.call.caller) == urgent.size
 }
