@@ -45,6 +45,13 @@ pub fn respond(config: Config, datagram: Datagram) -> List<Datagram> {
   claim never uses Contacts except [dispatch]
   claim result.is_empty() or dispatch called
 
+  // Every datagram that does have it is dealt with.
+  claim if any name: Name {
+    any words: Text { is_from(config, datagram, name, words) }
+  } {
+    dispatch called
+  }
+
   received = envelope.parse(datagram.bytes) else return []
   key = config.key_of(received.sender) else return []
   words = received.open(key) else return []

@@ -391,6 +391,11 @@ pub fn Shed.hang_up(edit self, caller: Name, number: Serial, now: Moment) {
   claim is_same_or_shorter(old @waking, @waking)
   claim sleeps_no_later((old self).sleep_order(), @sleep_order())
   claim keeps_other_calls(old self, self, caller, now)
+  claim if number >= ((old @line).latest_number(caller) else 0) {
+    @has_only(call => call.caller != caller) and @line.latest_number(caller) == number
+  } else {
+    identical(self, old self)
+  }
 
   if @line.latest_number(caller) is some(latest) and number < latest { return }
   @end_turn(caller, now)
