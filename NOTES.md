@@ -3,6 +3,8 @@
 ## Open questions
 - **May an urgent caller spend the charge set aside for check-ins?** SPEC.md only forbids that to routine callers. Here nobody may, since a controller that dies in February can't be called at all. So a battery has three layers: check-ins at the bottom, then the emergency reserve, then spare charge. If a battery turns out weaker than expected, the spare charge goes first and then the reserve, and after that even urgent calls are turned away.
 - **Who decides that a call is urgent?** Here the caller does, if the grower's config allows that caller to.
+- **Must rule 6 hold against somebody who can record datagrams?** Here it doesn't fully. The relay can't tell a replay from a sender who has moved, so a replay can draw that sender's answers or words to another address, until the sender repeats its request. Stopping that takes a change to the protocol, and to every controller, such as a challenge to each new address.
+- **How far can a controller's clock slow between two check-ins?** Here it may become a tenth slow at any time, so all talk is priced for that. The last of a battery's charge then buys less talk than `cost_per_second` suggests.
 
 ## Rules that must always hold
 1. No conversation spends the charge set aside for check-ins through the end of storage.

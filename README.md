@@ -1,7 +1,7 @@
 # Calling a Sleeping Shed
 A UDP relay that holds callers until a battery-powered controller wakes, then fits their conversations into the little awake time it can afford.
 
-At each check-in it learns how fast the controller's clock runs, sets aside the charge for every check-in through the end of storage, gives turns to the callers that the rest can pay for, and tells the controller when to sleep and for how long. NOTES.md has the finer rules, and two open questions.
+At each check-in it learns how fast the controller's clock runs, sets aside the charge for every check-in through the end of storage, gives turns to the callers that the rest can pay for, and tells the controller when to sleep and for how long. NOTES.md has the finer rules, and the open questions.
 
 ## Running it
     stet build
@@ -42,7 +42,7 @@ A controller times its talk by its own clock, which may slow down at any time. S
 ## The protocol
 A datagram to the relay is `NAME WORDS TAG`, and one from it is `@NAME WORDS TAG` and a newline. TAG is the HMAC-SHA-256, in hex, of everything before its space, under NAME's key. A datagram with a bad tag gets no reply. Numbers have up to 15 digits, times are in milliseconds unless they say otherwise, and TEXT is up to 1,000 bytes of UTF-8. **Any request may be repeated, and should be until it's answered.**
 
-Datagrams aren't encrypted. Someone who can record them can read them, and by replaying a current one can divert its sender's replies until that sender is next heard.
+Datagrams aren't encrypted. Someone who can record them can read them, and replay them. The relay takes a replay for a repeat, so one that it has already acted on changes no record. But a replay from the latest call or waking that it has heard of diverts that sender's replies until the sender is next heard. It can also keep an absent caller's place, or pass a caller's words on again in that call's turn. A datagram that was lost or refused can be replayed later, and then counts as a late one.
 
 ### A controller
 | It sends | It gets |
@@ -78,13 +78,28 @@ Datagrams aren't encrypted. Someone who can record them can read them, and by re
 Either side may get `REFUSED` and a reason: `malformed`, `no_such_shed`, `not_allowed` (to be urgent), `too_long`, or `try_again`.
 
 ## What's proved
-These are about one shed's rules, for any readings, times and callers.
-- **The battery.** A new waking is charged for one check-in and all of its turns. If anybody gets a turn, what's left pays for every check-in through the end of storage. If a routine caller does, the whole emergency reserve is left too.
-- **Repeats.** A check-in whose number isn't above the latest changes nothing.
-- **Urgent callers.** At a check-in, no routine caller gets a turn before an urgent one, or while an urgent one is left waiting. One who cuts in later goes ahead of all routine turns.
-- **Turns.** They end within the time that was paid for, and before the next waking. A call or a hang-up never makes them end later, or changes what was charged. Only one caller has the floor at a time.
-- **The schedule.** A waking that's less than half an interval early or late needs exactly one check-in fewer than the last, until none are left, if no slot was skipped. The next waking is never planned for more than a day and half an interval ahead.
+These hold for any readings, times and callers. The numbers are those of the rules in NOTES.md.
+- **The battery (1, 2).** A new waking is charged for one check-in and all of its turns. If anybody gets a turn, what's left pays for every check-in through the end of storage. If a routine caller does, the whole emergency reserve is left too.
+- **Staying awake (5).** The charge covers all the time until the `SLEEP`'s AT, even on a clock that's a tenth slow, whatever drift was learned. No later change to that waking makes AT later, or moves AT + FOR.
+- **The next waking (1).** A battery that can pay for every check-in is aimed at the very next slot. Even on a clock that's a tenth fast, a controller that obeys its `SLEEP` wakes with fewer check-ins left to make, or after the end of storage if it had none. It's never aimed more than a day and half an interval ahead.
+- **Leave to be urgent (2).** A call is only accepted if the config allows it. Before the relay serves anybody, it has ended every saved call and turn that the config forbids, and kept the rest.
+- **Urgent callers at a check-in (3).** No routine caller gets a turn before an urgent one, or while an urgent one is left waiting. Each call gets all of its seconds or stays in the line, unless it's too long, the battery can't pay for it or its caller was found absent. Of those, the oldest urgent call talks first, and all the urgent ones talk if they fit together.
+- **A new call (3).** An urgent one cuts in exactly when what's left of the routine turns, and of its caller's own, covers it. It then waits only for other urgent turns. Any other call goes behind all that are waiting, or if it's urgent, behind just the urgent ones. Neither a call nor a hang-up ends anybody else's call, or shortens their urgent turn.
+- **Repeats (4).** A check-in whose number isn't above the latest changes nothing in the shed's record, and nor does such a call. No change to the store forgets a waking or charges it again.
+- **Words and answers (6).** Turns end within the time that was paid for, and only one caller has the floor at a time. Words are passed on only if the saved record gives their sender the floor, and are addressed only to the shed that they name. An answer is addressed only to the caller that it names. A datagram never changes the address of anybody but its sender.
+- **Strangers (7).** A datagram without its sender's tag gets no reply and changes nothing. The tag covers the name and all of the words. Only a shed can check in, and only as itself, and only a shed is told to sleep.
 
-The store also checks on every change that no waking is forgotten or charged again.
+The store's two rules, that a waking is charged once and never made longer, are also checked on every change.
 
-The rest is only tested. That includes that callers who fit do get their turns, the pacing of routine talk, learning the drift, turning times into a controller's clock readings, the forecast, signatures, carrying words to the right party, and surviving crashes and a bad disk. Generated seasons run against a model of a real battery and clock, and test/run.py runs the built relay with 1,000 sheds and 1,000 callers.
+### Where the proofs stop
+- They assume the figures and clocks described under "The config", a controller that gets its `SLEEP` and obeys it, and that the store and the HMAC work as documented.
+- They end at a message and its address. Reading a request's words, and writing and signing a reply's, are only tested. So is handing a request's figures to the shed's rules, and picking the `SLEEP` to send back.
+- They don't say who holds an address. A replayed datagram has a good tag, and what it can do is only tested.
+- A turn's length is by the relay's clock. A controller whose clock is faster than was learned falls asleep before the last turn is over.
+- They're about calls that return, and don't rule out a panic, which loses that one request.
+
+## What's only tested
+- Which routine calls get turns, and in what order; their pacing; finding absent callers; the reason that a call was ended; learning the drift; and the forecast.
+- That words, answers and news do arrive, at the right sockets. src/main.tests plays generated traffic for two sheds and four callers, with power failures, replays and forgeries, and compares all that each socket gets with the plain model in src/model.tests.
+- That the battery lasts a whole season. src/season.tests runs generated ones against a model of a real battery, with a clock that changes its rate.
+- Races, crashes and a bad disk. test/run.py also runs the built relay with 1,000 sheds and 1,000 callers.
