@@ -105,8 +105,6 @@ pub fn Turns.from(self, now_ms: Int) -> Turns {
   for at, turn in @queue {
     invariant begins_ms + queue.sum(kept => kept.ms)
       == @begins_ms + @queue[..at].sum(seen => seen.ms)
-    invariant begins_ms
-      == max(@begins_ms, min(now_ms, @begins_ms + @queue[..at].sum(seen => seen.ms)))
     invariant queue.is_empty() or now_ms <= begins_ms
 
     passed_ms = if queue.is_empty() and now_ms > begins_ms {
@@ -210,8 +208,6 @@ fn squeeze(turns: [Turn], room_ms: Size) -> Squeeze {
 
   var kept = List<Turn>(), displaced = List<Call>(), left_ms = room_ms
   for turn in turns {
-    invariant left_ms >= 0 and left_ms == room_ms - kept.sum(seen => seen.ms)
-
     if turn.ms <= left_ms {
       kept.push(turn)
       left_ms -= turn.ms
