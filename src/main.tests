@@ -303,6 +303,38 @@ test "an urgent turn that's under way is ended too, and the next one moves up" {
   })
 }
 
+// Ann has the first 200 seconds, and Bo has waited quietly through most of them, as he may.
+fn wait_quietly_for_a_turn() {
+  restart_with(config_text.replace(`"max_awake_seconds": 60`, `"max_awake_seconds": 300`))
+  _ = send("ann", "CALL north 1 routine 200")
+  _ = send("bo", "CALL north 1 routine 30")
+  _ = send("north", "CHECKIN 1 5000 0")
+  expect receive("bo") == "TURN north 1 200000 30000"
+  wait(150s)
+}
+
+test "a caller who's waiting quietly for a turn gets it again if the controller restarts" {
+  with_relay(() => {
+    wait_quietly_for_a_turn()
+    _ = send("north", "CHECKIN 2 4700 0")
+    expect receive("bo") == "TURN north 1 200000 30000"
+  })
+}
+
+test "a caller who has just lost a turn to an urgent one isn't absent" {
+  with_relay(() => {
+    wait_quietly_for_a_turn()
+    expect send("cy", "CALL north 1 urgent 70") == "TURN north 1 0 70000"
+    expect receive("bo").starts_with("WAITING north 1 2 ")
+
+    // He has the usual time in which to repeat his call, and no more.
+    (silence, news) = each((99s, "TURN north 1 200000 30000"), (101s, "ENDED north 1 absent"))
+    wait(silence)
+    _ = send("north", "CHECKIN 2 4500 0")
+    expect receive("bo") == news
+  })
+}
+
 test "a caller who's taken out of the config gets no turn" {
   with_relay(() => {
     _ = send("ann", "CALL north 1 routine 10")
