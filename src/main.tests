@@ -656,6 +656,13 @@ test "everybody hears just what the model says, whatever is replayed or forged" 
   play_traffic(busy_start + steps + [:talk(:north, false), :talk(:west, false)])
 }
 
+// Everybody was last heard just in time for these wakings.
+test "only silence in the line makes a caller absent, however a turn is lost" (steps: Steps) {
+  calls = busy_start.filter(step => step is not :wake(_))
+  wakings: List<Step> = [:wake(:north), :wake(:west)]
+  play_traffic(calls + [:pause(60), :pause(35)] + wakings + [:pause(6)] + steps + wakings)
+}
+
 fn random_step(edit rng: random.Rng) -> Step {
   (site, person) = (Site.all[rng.below(2)], Person.all[rng.below(4)])
   match rng.below(20) {

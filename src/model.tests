@@ -38,6 +38,7 @@ pub type Model {
   latest: Map<Text, Int> = Map(),
   absent: Set<(Text, Int)> = Set(),
   heard: Map<Text, Heard> = Map(),
+  had_turn_at: Map<(Text, Int), Int> = Map(),
 }
 
 pub fn Model.new(name: Text, now: Int) -> Model { Model { name, now, started_at: now } }
@@ -56,6 +57,7 @@ fn Model.pass_time(edit self, now: Int) {
   }
 
   @talking.retain(call => call.left_ms > 0)
+  for call in @talking { @had_turn_at[(call.caller, call.number)] = now }
   @now = now
 }
 
@@ -68,6 +70,16 @@ fn Model.note(edit self, name: Text, number: Int, socket: Text) {
 fn Model.last_heard(self, name: Text, number: Int) -> Heard? {
   heard = try @heard.get(name)
   if heard.number == number { heard } else { none }
+}
+
+// A caller only has to repeat a call while it's waiting, and while the relay is there to hear it.
+fn Model.is_absent(self, call: Call) -> Bool {
+  excuses = [
+    @started_at,
+    @last_heard(call.caller, call.number)?.at else 0,
+    @had_turn_at.get((call.caller, call.number)) else 0,
+  ]
+  excuses.all(at => @now - at > 100_000)
 }
 
 fn Model.send(self, to: Text, number: Int, words: Text) -> List<Delivery> {
@@ -99,7 +111,7 @@ fn Model.wake(edit self, waking: Int) {
   var room = max_awake_seconds, is_held_up = false
   for call in calls {
     is_behind_urgent = not call.is_urgent and @waiting.any(other => other.is_urgent)
-    if @now - (@last_heard(call.caller, call.number)?.at else @started_at) > 100_000 {
+    if @is_absent(call) {
       @absent.add((call.caller, call.number))
     } else if call.seconds <= room and not is_held_up and not is_behind_urgent {
       @talking.push(Call { ..call, left_ms: call.seconds * 1000 })
