@@ -25,7 +25,7 @@
 - A routine call that's placed while the controller is awake waits for the next waking. An urgent one takes its time from the routine turns at once, even from one that's under way, if what's left of them is enough. Otherwise it waits too.
 - A caller who loses a turn to an urgent one, or to a restart of the controller, goes back to their old place in the line, with their full time.
 - Any caller may call any shed, and has one call at a time for each. A new call replaces the old one, at the back of the line.
-- A caller who hasn't been heard for 100 seconds when the controller wakes loses their place. After the relay restarts, everyone has that long again.
+- A waiting caller who hasn't repeated their `CALL` for 100 seconds when the controller wakes loses their place. A caller with a turn needn't repeat anything. One who loses a turn has 100 seconds again, and so has everyone after the relay restarts.
 - When the relay starts, it ends every call whose caller has left the config, and every urgent one whose caller may no longer be urgent, even in mid-turn. If it can't save that, it doesn't start.
 - A turn is used up even if the controller never answers in it.
 - Hanging up early lets the controller sleep sooner. The saving shows at its next check-in.

@@ -6,13 +6,14 @@ import ./units { Name, Serial }
 // A waiting caller repeats its request every 30 seconds, so this allows for two to be lost.
 const absent_after = 100s
 
-pub shared port Contacts = Directory { note, address, is_absent }
+pub shared port Contacts = Directory { note, excuse, address, is_absent }
 
 // One end of a conversation with a shed. `name` and `number` are either a caller and its call, or
 // the shed itself and its waking.
 pub data Party { shed: Name, name: Name, number: Serial }
 
-data Contact { number: Serial, peer: net.Peer, heard_at: MonotonicTime }
+// `peer` is none for a caller who has been excused since a restart, but not heard.
+data Contact { number: Serial, peer: net.Peer?, silent_since: MonotonicTime }
 
 pub type Directory { started_at: MonotonicTime, contacts: Map<(Name, Name), Contact> = Map() }
 
@@ -35,7 +36,14 @@ pub fn Directory.note(edit self, party: Party, peer: net.Peer, now: MonotonicTim
 
   key = (party.shed, party.name)
   if @contacts.get(key) is some(known) and party.number < known.number { return }
-  @contacts[key] = Contact { number: party.number, peer, heard_at: now }
+  @contacts[key] = Contact { number: party.number, peer, silent_since: now }
+}
+
+// The party's silence so far won't be held against it.
+pub fn Directory.excuse(edit self, party: Party, now: MonotonicTime) {
+  key = (party.shed, party.name)
+  if @contacts.get(key) is some(known) and party.number < known.number { return }
+  @contacts[key] = Contact { number: party.number, peer: @address(party), silent_since: now }
 }
 
 fn Directory.contact(self, party: Party) -> Contact? {
@@ -47,5 +55,5 @@ pub fn Directory.address(self, party: Party) -> net.Peer? { @contact(party)?.pee
 
 // Nobody is blamed for the time that the relay was down.
 pub fn Directory.is_absent(self, party: Party, now: MonotonicTime) -> Bool {
-  now - (@contact(party)?.heard_at else @started_at) > absent_after
+  now - (@contact(party)?.silent_since else @started_at) > absent_after
 }

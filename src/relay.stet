@@ -141,11 +141,20 @@ fn Sender.reply(self, message: Message) -> List<Post> { [Post { to: @name, peer:
 
 fn Visit.check_in(self, report: Report) -> List<Post> {
   @note_address(report.waking)
+  @excuse_callers_with_turns()
   absent = @absent_tickets()
   change = @change((shed, now) => shed.check_in(@terms, report, absent, now))
   order = change.after.sleep_order() else panic("the controller has checked in")
   if report.waking < order.waking { return @sender.reply(:stale(report.waking, order.waking)) }
   @sender.reply(:sleep(order)) + @tell_callers(change)
+}
+
+// They have nothing to repeat, so their silence only counts from when they lose their turns.
+fn Visit.excuse_callers_with_turns(self) {
+  now = Clock.monotonic()
+  for call in database.state().shed(@shed).calls_with_turns(Clock.now()) {
+    Contacts.excuse(Party { shed: @shed, name: call.caller, number: call.number }, now)
+  }
 }
 
 // A call that's placed after this has a new ticket, so it's never mistaken for an absent one.
@@ -161,6 +170,7 @@ fn Visit.absent_tickets(self) -> Set<Int> {
 fn Visit.call(self, wish: Wish) -> List<Post> {
   if wish.seconds > @terms.max_awake_seconds { return @sender.reply(:refused(:too_long)) }
   @note_address(wish.number)
+  if wish.priority is :urgent { @excuse_callers_with_turns() }
   @tell_everyone(wish.number, @change((shed, now) => shed.call(@sender.name, wish, now)))
 }
 

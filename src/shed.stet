@@ -439,7 +439,7 @@ fn Shed.turns_left(self, now: Moment) -> List<Turn> {
   waking.turns.from(waking.elapsed_ms(now)).queue
 }
 
-fn Shed.calls_with_turns(self, now: Moment) -> List<Call> {
+pub fn Shed.calls_with_turns(self, now: Moment) -> List<Call> {
   @turns_left(now).map(turn => turn.call)
 }
 
