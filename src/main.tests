@@ -425,6 +425,36 @@ test "nothing is granted that couldn't be saved" {
   })
 }
 
+fn refuse_a_call(caller: Str, words: Str) {
+  set_disk_fault(:full)
+  expect send(caller, words) == "REFUSED try_again"
+  set_disk_fault(:ok)
+}
+
+test "a call keeps its place if the one that was to replace it couldn't be saved" {
+  with_relay(() => {
+    wait_until(3m)
+    _ = send("cy", "CALL north 1 urgent 30")
+    refuse_a_call("cy", "CALL north 2 urgent 40")
+    expect send("cy", "CALL north 1 urgent 30") == "WAITING north 1 1 unheard"
+    _ = send("north", "CHECKIN 1 5000 0")
+    expect receive("cy") == "TURN north 1 0 30000"
+  })
+}
+
+test "a call gets its answers if the one that was to replace it couldn't be saved" {
+  with_relay(() => {
+    _ = send("ann", "CALL north 1 routine 30")
+    _ = send("north", "CHECKIN 1 5000 0")
+    expect receive("ann") == "TURN north 1 0 30000"
+    refuse_a_call("ann", "CALL north 2 routine 40")
+    _ = send("ann", "SAY north 1 1 vent to 40")
+    expect receive("north") == "HEAR 1 ann 1 1 vent to 40"
+    _ = send("north", "REPLY ann 1 1 done")
+    expect receive("ann") == "ANSWER north 1 1 done"
+  })
+}
+
 test "whatever fails during a check-in, its repeat gets the same order and is charged once" {
   with_relay(() => {
     _ = send("ann", "CALL north 1 routine 30")
