@@ -21,15 +21,9 @@ pub fn Directory.new(now: MonotonicTime) -> Directory { Directory { started_at: 
 
 // A late copy from an earlier call or waking doesn't move the address.
 pub fn Directory.note(edit self, party: Party, peer: net.Peer, now: MonotonicTime) {
-  // It moves nobody else's address, nor this sender's at another shed.
+  // The request may yet be refused, so it affects no other call or waking, even its sender's.
   claim every other: Party {
-    if other.shed != party.shed or other.name != party.name {
-      @address(other) == (old self).address(other)
-    }
-  }
-
-  claim every later: Party {
-    if later.number > party.number { @address(later) == (old self).address(later) }
+    if other != party { @contact(other) == (old self).contact(other) }
   }
 
   claim @address(party) is none or @address(party) == peer
@@ -41,6 +35,12 @@ pub fn Directory.note(edit self, party: Party, peer: net.Peer, now: MonotonicTim
 
 // The party's silence so far won't be held against it.
 pub fn Directory.excuse(edit self, party: Party, now: MonotonicTime) {
+  claim every other: Party {
+    if other != party { @contact(other) == (old self).contact(other) }
+  }
+
+  claim @address(party) == (old self).address(party)
+
   key = (party.shed, party.name)
   if @contacts.get(key) is some(known) and party.number < known.number { return }
   @contacts[key] = Contact { number: party.number, peer: @address(party), silent_since: now }
