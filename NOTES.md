@@ -31,4 +31,4 @@
 - Hanging up early lets the controller sleep sooner. The saving shows at its next check-in.
 - A clock that seems more than a tenth fast or slow is taken to have been reset, and teaches nothing.
 - A check-in counts as missed once it's a tenth of an interval late.
-- A check-in or a call that can't be saved gets `REFUSED try_again`, and no turn is announced for it.
+- A check-in or a call that can't be saved gets `REFUSED try_again`, and no turn is announced for it. The caller's earlier call still stands.

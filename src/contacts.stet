@@ -6,16 +6,21 @@ import ./units { Name, Serial }
 // A waiting caller repeats its request every 30 seconds, so this allows for two to be lost.
 const absent_after = 100s
 
-pub shared port Contacts = Directory { note, excuse, address, is_absent }
+pub shared port Contacts = Directory { note, excuse, forget_earlier, address, is_absent }
 
 // One end of a conversation with a shed. `name` and `number` are either a caller and its call, or
 // the shed itself and its waking.
 pub data Party { shed: Name, name: Name, number: Serial }
 
 // `peer` is none for a caller who has been excused since a restart, but not heard.
-data Contact { number: Serial, peer: net.Peer?, silent_since: MonotonicTime }
+data Contact { peer: net.Peer?, silent_since: MonotonicTime }
 
-pub type Directory { started_at: MonotonicTime, contacts: Map<(Name, Name), Contact> = Map() }
+// One sender's calls or wakings at one shed, by number. Those before `earliest` are over. There's
+// more than one only while the later ones haven't been saved.
+type Trail { earliest: Serial = 0, contacts: Map<Serial, Contact> = Map() }
+  claim @contacts.all((number, _) => number >= @earliest)
+
+pub type Directory { started_at: MonotonicTime, trails: Map<(Name, Name), Trail> = Map() }
 
 pub fn Directory.new(now: MonotonicTime) -> Directory { Directory { started_at: now } }
 
@@ -28,9 +33,7 @@ pub fn Directory.note(edit self, party: Party, peer: net.Peer, now: MonotonicTim
 
   claim @address(party) is none or @address(party) == peer
 
-  key = (party.shed, party.name)
-  if @contacts.get(key) is some(known) and party.number < known.number { return }
-  @contacts[key] = Contact { number: party.number, peer, silent_since: now }
+  @put(party, Contact { peer, silent_since: now })
 }
 
 // The party's silence so far won't be held against it.
@@ -41,14 +44,29 @@ pub fn Directory.excuse(edit self, party: Party, now: MonotonicTime) {
 
   claim @address(party) == (old self).address(party)
 
-  key = (party.shed, party.name)
-  if @contacts.get(key) is some(known) and party.number < known.number { return }
-  @contacts[key] = Contact { number: party.number, peer: @address(party), silent_since: now }
+  @put(party, Contact { peer: @address(party), silent_since: now })
+}
+
+// This is for once the saved record has this call or waking, or a later one.
+pub fn Directory.forget_earlier(edit self, party: Party) {
+  claim every other: Party {
+    if other.shed != party.shed or other.name != party.name or other.number >= party.number {
+      @contact(other) == (old self).contact(other)
+    }
+  }
+
+  edit trail = @trails.get_or_insert((party.shed, party.name), Trail {})
+  trail.contacts.retain((number, _) => number >= party.number)
+  trail.earliest = max(trail.earliest, party.number)
+}
+
+fn Directory.put(edit self, party: Party, contact: Contact) {
+  edit trail = @trails.get_or_insert((party.shed, party.name), Trail {})
+  if party.number >= trail.earliest { trail.contacts[party.number] = contact }
 }
 
 fn Directory.contact(self, party: Party) -> Contact? {
-  known = try @contacts.get((party.shed, party.name))
-  if known.number == party.number { known } else { none }
+  (try @trails.get((party.shed, party.name))).contacts.get(party.number)
 }
 
 pub fn Directory.address(self, party: Party) -> net.Peer? { @contact(party)?.peer }

@@ -88,6 +88,7 @@ fn dispatch(config: Config, sender: Sender, words: Str) -> List<Post> {
   claim before Visit.say(visit, _) { visit.sender.name == sender.name }
   claim before Visit.hang_up(visit, _) { visit.sender.name == sender.name }
   claim before Contacts.note(party, peer, _) { party.name == sender.name and peer == sender.peer }
+  claim before Contacts.forget_earlier(party) { party.name == sender.name }
   claim never uses Shed.check_in except [Visit.check_in]
   claim never uses Shed.call except [Visit.call]
 
@@ -140,10 +141,9 @@ fn Sender.reply(self, message: Message) -> List<Post> { [Post { to: @name, peer:
 // ## Requests
 
 fn Visit.check_in(self, report: Report) -> List<Post> {
-  @note_address(report.waking)
   @excuse_callers_with_turns()
   absent = @absent_tickets()
-  change = @change((shed, now) => shed.check_in(@terms, report, absent, now))
+  change = @begin(report.waking, (shed, now) => shed.check_in(@terms, report, absent, now))
   order = change.after.sleep_order() else panic("the controller has checked in")
   if report.waking < order.waking { return @sender.reply(:stale(report.waking, order.waking)) }
   @sender.reply(:sleep(order)) + @tell_callers(change)
@@ -169,9 +169,9 @@ fn Visit.absent_tickets(self) -> Set<Int> {
 
 fn Visit.call(self, wish: Wish) -> List<Post> {
   if wish.seconds > @terms.max_awake_seconds { return @sender.reply(:refused(:too_long)) }
-  @note_address(wish.number)
   if wish.priority is :urgent { @excuse_callers_with_turns() }
-  @tell_everyone(wish.number, @change((shed, now) => shed.call(@sender.name, wish, now)))
+  change = @begin(wish.number, (shed, now) => shed.call(@sender.name, wish, now))
+  @tell_everyone(wish.number, change)
 }
 
 // The controller's answer is the only acknowledgment.
@@ -194,7 +194,8 @@ fn Visit.say(self, remark: Remark) -> List<Post> {
     return @sender.reply(:standing(@shed, remark.call, standing))
   }
 
-  @note_address(remark.call)
+  Contacts.note(@party(remark.call), @sender.peer, Clock.monotonic())
+  Contacts.forget_earlier(@party(remark.call))
   waking = shed.waking else panic("a turn is part of a waking")
   posts = @post(@shed, waking.number, :hear(waking.number, @sender.name, remark))
 
@@ -206,8 +207,17 @@ fn Visit.hang_up(self, number: Serial) -> List<Post> {
   @tell_everyone(number, @change((shed, now) => shed.hang_up(@sender.name, number, now)))
 }
 
-fn Visit.note_address(self, number: Serial) {
-  Contacts.note(Party { shed: @shed, name: @sender.name, number }, @sender.peer, Clock.monotonic())
+fn Visit.party(self, number: Serial) -> Party { Party { shed: @shed, name: @sender.name, number } }
+
+// Saves a call or a waking, or a repeat of one. Its address is noted first, since another task may
+// need that as soon as it's saved. If it can't be saved, the sender's earlier one still stands.
+fn Visit.begin(self, number: Serial, apply: pure fn(edit Shed, Moment) uses nothing) -> Change {
+  claim before Contacts.forget_earlier(_) { Visit.change returned _ }
+
+  Contacts.note(@party(number), @sender.peer, Clock.monotonic())
+  change = @change(apply)
+  Contacts.forget_earlier(@party(number))
+  change
 }
 
 // Returns once the change is on disk. A repeat changes nothing, so it isn't written.
