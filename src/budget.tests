@@ -52,3 +52,13 @@ test "callers who take all they can still find time in spring, and leave just th
 
   expect late_seconds >= 195 and budget.charge == 120
 }
+
+test "spare charge is released though a waking's share is less than one unit" {
+  // This has 5,000 wakings, and 500 seconds to share among them.
+  var budget = Budget(ten_hours, 50_000 + 120 + 1000, 4999, slowest, none)
+  for left in reverse 2500..4999 {
+    budget = Budget(ten_hours, budget.charge, left, slowest, budget)
+  }
+
+  expect budget.seconds_now(:routine) == 251
+}
