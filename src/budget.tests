@@ -62,3 +62,23 @@ test "spare charge is released though a waking's share is less than one unit" {
 
   expect budget.seconds_now(:routine) == 251
 }
+
+type Spare = Int where 0 <= it <= 100_000
+type Wakings = Int where 24 <= it <= 3000
+
+test "at each waking, what has been released is within a unit of an even share" (
+  spare: Spare,
+  wakings: Wakings,
+) {
+  var budget = Budget(ten_hours, wakings * 10 + 120 + spare, wakings - 1, slowest, none)
+  for passed in 1..wakings {
+    budget = Budget(ten_hours, budget.charge, wakings - 1 - passed, slowest, budget)
+
+    // A day's 24 shares come at once, and the rest is spread over the later wakings.
+    at_once = F64(spare * 24) / F64(wakings)
+    even = at_once + (F64(spare) - at_once) * F64(passed) / F64(wakings - 1)
+    expect even - 1.01 < F64(budget.allowance) < even + 0.01
+  }
+
+  expect budget.allowance == spare
+}
