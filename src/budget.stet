@@ -8,6 +8,11 @@ import ./units { Charge, Cost, Seconds, seconds_per_day }
 
 pub type Priority = urgent | routine
 
+// A waking's share of the spare charge may be far less than a unit, so it's counted in millionths.
+const million = 1_000_000
+
+type Millionths = Int where 0 <= it < million
+
 // `allowance` is the part of the spare charge that routine callers may have by now. It keeps a
 // talkative October from leaving nothing for March.
 pub type Budget {
@@ -16,6 +21,7 @@ pub type Budget {
   pub readonly reserve: Charge,
   pub readonly cost_per_second: Cost,
   pub readonly allowance: Charge,
+  allowance_fraction: Millionths = 0,
   pub readonly drift: Drift = Drift {},  // the estimate that this waking's turns are timed by
 } where set_aside >= 0
 
@@ -39,18 +45,22 @@ pub fn Budget.new(
   charge = max(reading - terms.check_in_cost, 0)
   set_aside = check_ins_left * terms.check_in_cost
   spare = max(charge - set_aside - terms.emergency_reserve, 0)
-  unused = min(last?.allowance else 0, spare)
+  unused = min(last?.allowance_millionths() else 0, spare * million)
   wakings = check_ins_left + 1
   shares = if last is none { min(seconds_per_day / terms.interval_seconds, wakings) } else { 1 }
+  released = (spare * million - unused).mul_div(shares, wakings, :floor) else never
   Budget {
     charge,
     set_aside,
     reserve: terms.emergency_reserve,
     cost_per_second: terms.cost_per_second,
-    allowance: unused + (spare - unused) * shares / wakings,
+    allowance: (unused + released) / million,
+    allowance_fraction: (unused + released) % million,
     drift,
   }
 }
+
+fn Budget.allowance_millionths(self) -> Int { @allowance * million + @allowance_fraction }
 
 // The controller times its talk by its own clock, which may have slowed since it was last measured.
 // So talk is priced as if the clock were at its slowest. What that overcharges is back in the
