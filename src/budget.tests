@@ -82,3 +82,10 @@ test "at each waking, what has been released is within a unit of an even share" 
 
   expect budget.allowance == spare
 }
+
+test "a new season is paced, though its battery went in before the config was changed" {
+  reading = 10_000 + 120 + 4000
+  after_storage = Budget(ten_hours, reading, 0, slowest, long_season())
+  budget = Budget(ten_hours, reading, 999, slowest, after_storage)
+  expect budget.seconds_now(:routine) == 48
+}
