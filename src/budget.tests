@@ -89,3 +89,27 @@ test "a new season is paced, though its battery went in before the config was ch
   budget = Budget(ten_hours, reading, 999, slowest, after_storage)
   expect budget.seconds_now(:routine) == 48
 }
+
+// The earlier season was given up or extended with `old_left` check-ins to go, and nobody talked.
+test "however the last season ended, greedy callers find their share in the new one's second half" (
+  old_spare: Spare,
+  old_left: u8,
+  spare: Spare,
+) {
+  var budget = Budget(ten_hours, 3000 + 120 + old_spare, 299, slowest, none)
+  for left in reverse Int(old_left)..299 {
+    budget = Budget(ten_hours, budget.charge, left, slowest, budget)
+  }
+
+  var reading = 10_000 + 120 + spare, late_seconds = 0
+  for left in reverse 0..1000 {
+    budget = Budget(ten_hours, reading, left, slowest, budget)
+    seconds = budget.seconds_now(:routine)
+    budget.spend(:routine, seconds)
+    reading = budget.charge
+    if left < 500 { late_seconds += seconds }
+  }
+
+  // That's half of what's left after the first day's shares, at two units a second.
+  expect late_seconds >= spare * 976 / 1000 / 4
+}
