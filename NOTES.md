@@ -19,7 +19,7 @@
 - Check-ins are aimed at slots that are a whole number of intervals from the end of storage. They go on after it, with nothing set aside, and the relay warns of that when it starts.
 - The relay believes each new reading of a battery, even a higher one, so a fresh battery needs no setup.
 - A battery that can't pay for every slot skips some, evenly, but never sleeps much over a day. Nobody can talk to it until its check-ins are covered again.
-- Spare charge is released to routine callers in even shares over the wakings that are left, and what they don't use is saved up. A new shed begins with a day's shares. Urgent callers aren't paced.
+- Spare charge is released to routine callers in even shares over the wakings that are left, and what they don't use is saved up. A season begins afresh with a day's shares, whenever more has to be set aside than at the last waking, as after a later `storage_ends`. Urgent callers aren't paced.
 - A call gets all the seconds that it asked for, or waits. One that's more than the battery can afford in the rest of the season is ended at the next waking.
 - Among calls of one kind it's first come, first served, except that a short call may pass one that doesn't fit, until that one has missed three wakings.
 - A routine call that's placed while the controller is awake waits for the next waking. An urgent one takes its time from the routine turns at once, even from one that's under way, if what's left of them is enough. Otherwise it waits too.

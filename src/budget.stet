@@ -28,7 +28,7 @@ pub type Budget {
 pub Budget is store.Row, Equal
 
 // Pays for a check-in, and draws up the budget for its waking. The allowance is what the last
-// waking left of it, and this one's even share of the rest. A new shed begins with a day's shares.
+// waking left of it, and this one's even share of the rest. A season begins with a day's shares.
 pub fn Budget.new(
   terms: Terms,
   reading: Charge,
@@ -45,9 +45,17 @@ pub fn Budget.new(
   charge = max(reading - terms.check_in_cost, 0)
   set_aside = check_ins_left * terms.check_in_cost
   spare = max(charge - set_aside - terms.emergency_reserve, 0)
-  unused = min(last?.allowance_millionths() else 0, spare * million)
+
+  // What's set aside only goes down within a season, so a rise means that the config has a new one.
+  carried = if last is some(was) and set_aside <= was.set_aside {
+    some(was.allowance_millionths())
+  } else {
+    none
+  }
+
+  unused = min(carried else 0, spare * million)
   wakings = check_ins_left + 1
-  shares = if last is none { min(seconds_per_day / terms.interval_seconds, wakings) } else { 1 }
+  shares = if carried is none { min(seconds_per_day / terms.interval_seconds, wakings) } else { 1 }
   released = (spare * million - unused).mul_div(shares, wakings, :floor) else never
   Budget {
     charge,
