@@ -149,3 +149,12 @@ test "a finished call doesn't come back beside its caller's next, if the relay's
   expect shed.standing(ten_hours, "ann", 2, at(-1h)) == turn(0s, 20s)
   expect shed.calls(at(-1h)).map(call => call.caller) == ["ann", "di"]
 }
+
+test "a controller that has missed check-ins is expected when its own clock says so" {
+  // It's 5% fast, so it sleeps for 3,428,571 ms whenever it goes unanswered.
+  var shed = Shed()
+  shed.wake(1, 1000, 0s)
+  shed.check_in(ten_hours, Report { waking: 2, charge: 990, clock: 63m.ms() }, Set(), at(1h))
+  expect shed.outlook(ten_hours, at(5h + 30m))?.forecast
+    == Forecast { wakes_in_ms: 4 * 3_428_571 - 210m.ms(), missed: 4 }
+}
