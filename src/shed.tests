@@ -158,3 +158,23 @@ test "a controller that has missed check-ins is expected when its own clock says
   expect shed.outlook(ten_hours, at(5h + 30m))?.forecast
     == Forecast { wakes_in_ms: 4 * 3_428_571 - 210m.ms(), missed: 4 }
 }
+
+type Misses = Int where 0 <= it <= 48
+
+test "the forecast is within a second of a drifting controller's next try" (
+  ppm: drift.Ppm,
+  missed: Misses,
+) {
+  clock = 1h.ms() + 1h.ms() * ppm / 1_000_000
+  var shed = Shed()
+  shed.wake(1, 1000, 0s)
+  shed.check_in(ten_hours, Report { waking: 2, charge: 990, clock }, Set(), at(1h))
+
+  // It obeys its order, and then sleeps for an hour by its own clock each time that it's not heard.
+  until = shed.sleep_order()?.until else panic("it has checked in")
+  wakes_at = Duration.from_ms((until + missed * 1h.ms()) * 1h.ms() / clock)
+  notice = each(1s, 40m)
+  expect shed.outlook(ten_hours, at(wakes_at - notice))?.forecast is some(forecast)
+    and (forecast.wakes_in_ms - notice.ms()).abs() < 1000
+    and forecast.missed == missed
+}
