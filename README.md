@@ -53,7 +53,7 @@ Datagrams aren't encrypted. Someone who can record them can read them, and repla
 | `REPLY CALLER CALL SEQUENCE TEXT` | Nothing |
 
 - WAKING goes up at each waking, even across a battery change. CHARGE is the battery's reading as it woke, and CLOCK is its own clock as it sends this copy.
-- Ignore anything for another waking. Of several `SLEEP`s, obey the one with the earliest AT. They all have the same AT + FOR. If none comes, sleep for the usual interval.
+- Ignore anything for another waking. Of several `SLEEP`s, obey the one with the earliest AT. They all have the same AT + FOR. If none comes, sleep for the usual interval, by your own clock.
 - While awake, repeat the check-in after a few seconds of silence. That recovers from a lost `SLEEP`, or a restart of the relay.
 - Remember each caller's latest CALL and SEQUENCE. Reply to a repeat without acting on it again, and ignore anything older.
 

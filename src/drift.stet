@@ -40,3 +40,6 @@ pub fn Drift.on_clock(self, true_ms: Size) -> Size {
 
   true_ms * @speed() / million
 }
+
+// The true time in which the controller's clock will count this much, rounded down.
+pub fn Drift.in_true_time(self, clock_ms: Size) -> Size { clock_ms * million / @speed() }

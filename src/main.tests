@@ -113,7 +113,7 @@ test "a caller can ask when a shed will wake, and what its battery can afford" {
     wait_until(1h)
     _ = send("north", "CHECKIN 2 990 1818000")
     wait_until(110m)
-    expect send("ann", "STATUS north").contains("wakes_in_ms=600000 missed=1 drift_ppm=10000")
+    expect send("ann", "STATUS north").contains("wakes_in_ms=582178 missed=1 drift_ppm=10000")
   })
 }
 

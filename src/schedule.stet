@@ -1,5 +1,6 @@
 // When a controller should check in. Its slots are a whole number of intervals from the end of
 // storage, so one falls on the end itself, and waking early or late never adds a check-in.
+import ./drift { Drift }
 import ./terms { Terms }
 import ./units { Charge, seconds_per_day }
 
@@ -78,10 +79,11 @@ pub fn ms_to_next_waking(terms: Terms, charge: Charge, now: Moment) -> Period {
 pub data Forecast { wakes_in_ms: Size, missed: Size }
 
 // Predicts the next waking of a controller that was told to wake at `due`. One whose check-in goes
-// unanswered tries again an interval later.
-pub fn forecast(terms: Terms, due: Moment, now: Moment) -> Forecast {
+// unanswered tries again an interval later, by its own clock.
+pub fn forecast(terms: Terms, drift: Drift, due: Moment, now: Moment) -> Forecast {
   grace_ms = terms.interval_ms() / 10
   late_ms = now.ms() - due.ms()
-  missed = max((late_ms - grace_ms).ceil_div(terms.interval_ms()), 0)
-  Forecast { wakes_in_ms: max(missed * terms.interval_ms() - late_ms, 0), missed }
+  retry_ms = drift.in_true_time(terms.interval_ms())
+  missed = max((late_ms - grace_ms).ceil_div(retry_ms), 0)
+  Forecast { wakes_in_ms: max(missed * retry_ms - late_ms, 0), missed }
 }

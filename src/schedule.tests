@@ -36,8 +36,8 @@ test "a weak battery makes its last check-in at the end of storage" {
 }
 
 test forecast {
-  ten_hours, at(5h), at(0s)       => Forecast { wakes_in_ms: 18_000_000, missed: 0 }
-  ten_hours, at(1h), at(66m)      => Forecast { wakes_in_ms: 0, missed: 0 }
-  ten_hours, at(1h), at(67m)      => Forecast { wakes_in_ms: 3_180_000, missed: 1 }
-  ten_hours, at(1h), at(3h + 10m) => Forecast { wakes_in_ms: 3_000_000, missed: 3 }
+  ten_hours, Drift {}, at(5h), at(0s)       => Forecast { wakes_in_ms: 18_000_000, missed: 0 }
+  ten_hours, Drift {}, at(1h), at(66m)      => Forecast { wakes_in_ms: 0, missed: 0 }
+  ten_hours, Drift {}, at(1h), at(67m)      => Forecast { wakes_in_ms: 3_180_000, missed: 1 }
+  ten_hours, Drift {}, at(1h), at(3h + 10m) => Forecast { wakes_in_ms: 3_000_000, missed: 3 }
 }

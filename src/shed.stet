@@ -470,5 +470,6 @@ pub fn Shed.standing(self, terms: Terms, caller: Name, number: Serial, now: Mome
 pub fn Shed.outlook(self, terms: Terms, now: Moment) -> Outlook? {
   waking = try @waking
   due = waking.at + Duration.from_ms(waking.period_ms)
-  Outlook { forecast: schedule.forecast(terms, due, now), drift: @drift, budget: waking.budget }
+  forecast = schedule.forecast(terms, @drift, due, now)
+  Outlook { forecast, drift: @drift, budget: waking.budget }
 }
