@@ -39,6 +39,8 @@ pub fn Line.new() -> Line { Line {} }
 pub fn Line.latest_number(self, caller: Name) -> Serial? { @latest.get(caller)?.number }
 
 pub fn Line.is_new(self, caller: Name, number: Serial) -> Bool {
+  claim result == (if @latest.get(caller) is some(last) { number > last.number } else { true })
+
   number > (@latest_number(caller) else return true)
 }
 

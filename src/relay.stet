@@ -29,6 +29,10 @@ type Change { before: Shed, after: Shed, at: Moment }
 
 // Saved calls were placed under an earlier config, which may have allowed more than this one does.
 pub fn end_forbidden_calls(config: Config) {
+  claim if succeeds {
+    any State.end_forbidden_calls(_, used, _) returned _ { identical(used, config) }
+  }
+
   database.change(rules.no_caller(), (state, tx) => state.end_forbidden_calls(config, tx.now))
 }
 

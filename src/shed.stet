@@ -414,11 +414,7 @@ pub fn Shed.end_forbidden_calls(edit self, now: Moment, is_allowed: fn(Call) -> 
   claim is_same_or_shorter(old @waking, @waking)
   claim sleeps_no_later((old self).sleep_order(), @sleep_order())
   claim @has_only(is_allowed)
-  claim every call in old @line.waiting {
-    if is_allowed(call) { @line.waiting.has(call) }
-  }
-
-  claim @turns_left(now) == (old self).turns_left(now).filter(turn => is_allowed(turn.call))
+  claim @keeps_calls_of(old self, now, is_allowed)
 
   forbidden = @calls_with_turns(now).filter(call => not is_allowed(call))
   if edit @waking is some(waking) {
@@ -432,6 +428,17 @@ pub fn Shed.end_forbidden_calls(edit self, now: Moment, is_allowed: fn(Call) -> 
 pub spec fn Shed.has_only(self, is_allowed: fn(Call) -> Bool) -> Bool {
   @line.waiting.all(is_allowed)
     and if @waking is some(waking) { waking.turns.queue.all(turn => is_allowed(turn.call)) }
+}
+
+// Each call that's allowed is still waiting, or still has what was left of its turn.
+pub spec fn Shed.keeps_calls_of(
+  self,
+  before: Shed,
+  now: Moment,
+  is_allowed: fn(Call) -> Bool,
+) -> Bool {
+  before.line.waiting.all(call => not is_allowed(call) or @line.waiting.has(call))
+    and @turns_left(now) == before.turns_left(now).filter(turn => is_allowed(turn.call))
 }
 
 fn Shed.turns_left(self, now: Moment) -> List<Turn> {

@@ -45,9 +45,18 @@ pub fn State.end_forbidden_calls(edit self, config: Config, now: Moment) {
     is_only_shortened((old self).sheds.row(name), @sheds.row(name))
   }
 
+  claim every name: Name { @keeps_allowed_calls(old self, config, name, now) }
+
   names = @sheds.keys_in(:all)
   for done, name in names {
     invariant every other: Name { names[done..].has(other) or @keeps_to(config, other) }
+    invariant every other: Name {
+      if names[done..].has(other) {
+        identical(@sheds.row(other), (old self).sheds.row(other))
+      } else {
+        @keeps_allowed_calls(old self, config, other, now)
+      }
+    }
 
     before = @shed(name)
     var after = copy before
@@ -60,6 +69,19 @@ pub fn State.end_forbidden_calls(edit self, config: Config, now: Moment) {
 spec fn State.keeps_to(self, config: Config, name: Name) -> Bool {
   if @sheds.row(name) is some(shed) {
     shed.has_only(call => config.allows(call.caller, call.priority))
+  }
+}
+
+spec fn State.keeps_allowed_calls(
+  self,
+  before: State,
+  config: Config,
+  name: Name,
+  now: Moment,
+) -> Bool {
+  if before.sheds.row(name) is some(was) {
+    @sheds.row(name) is some(shed)
+      and shed.keeps_calls_of(was, now, call => config.allows(call.caller, call.priority))
   }
 }
 
