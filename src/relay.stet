@@ -8,7 +8,7 @@ import ./envelope
 import ./line { Wish }
 import ./protocol { FromCaller, Message, Remark }
 import ./shed { Report, Shed }
-import ./state { State, database }
+import ./state { Change, State, database }
 import ./terms { Terms }
 import ./turns { Span }
 import ./units { Name, Serial }
@@ -23,9 +23,6 @@ type Sender { name: Name, peer: net.Peer }
 
 // A sender's dealings with one shed.
 type Visit { sender: Sender, shed: Name, terms: Terms }
-
-// A shed on either side of a change that has been saved.
-type Change { before: Shed, after: Shed, at: Moment }
 
 // Saved calls were placed under an earlier config, which may have allowed more than this one does.
 pub fn end_forbidden_calls(config: Config) {
@@ -224,15 +221,15 @@ fn Visit.begin(self, number: Serial, apply: pure fn(edit Shed, Moment) uses noth
   change
 }
 
-// Returns once the change is on disk. A repeat changes nothing, so it isn't written.
+// Returns once the change is on disk.
 fn Visit.change(self, apply: pure fn(edit Shed, Moment) uses nothing) -> Change {
-  database.change(rules.no_caller(), (state, tx) => {
-    before = state.shed(@shed)
-    var after = copy before
-    apply(edit after, tx.now)
-    if after != before { state.sheds.put(@shed, after) }
-    Change { before, after, at: tx.now }
-  })
+  claim if succeeds {
+    any State.change_shed(_, name, _, _) returned change {
+      name == @shed and identical(change, result)
+    }
+  }
+
+  database.change(rules.no_caller(), (state, tx) => state.change_shed(@shed, tx.now, apply))
 }
 
 // ## Telling people

@@ -39,6 +39,29 @@ fn sleeps_as_soon(before: Shed?, after: Shed?) -> Bool {
 // A shed has no row until something happens to it.
 pub fn State.shed(self, name: Name) -> Shed { @sheds.get(name) else Shed() }
 
+// A shed on either side of a change.
+pub data Change { before: Shed, after: Shed, at: Moment }
+
+// A repeat changes nothing, so it isn't written.
+pub fn State.change_shed(
+  edit self,
+  name: Name,
+  now: Moment,
+  apply: pure fn(edit Shed, Moment) uses nothing,
+) -> Change {
+  // What people are told is what's stored, and no other shed is touched.
+  claim result.before == (old self).shed(name) and result.after == @shed(name)
+  claim every other: Name {
+    if other != name { identical(@sheds.row(other), (old self).sheds.row(other)) }
+  }
+
+  before = @shed(name)
+  var after = copy before
+  apply(edit after, now)
+  if after != before { @sheds.put(name, after) }
+  Change { before, after, at: now }
+}
+
 pub fn State.end_forbidden_calls(edit self, config: Config, now: Moment) {
   claim every name: Name { @keeps_to(config, name) }
   claim every name: Name {
