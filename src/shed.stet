@@ -103,6 +103,8 @@ pub fn Shed.check_in(edit self, terms: Terms, report: Report, absent: Set<Int>, 
   var budget = Budget(terms, report.charge, check_ins_left, @drift, @waking?.budget)
   spec for_calls = budget.charge - budget.set_aside
   spec wanted = viable_calls((old self).calls(now), absent, terms, for_calls, @drift)
+
+  // The claims list the leftover turns first, but the line has those calls back in ticket order.
   proof viable_in_any_order(@line.waiting, (old self).calls(now), absent, terms, for_calls, @drift)
   end_hopeless_calls(edit @line, absent, terms, budget)
   spec kept = @line.waiting
