@@ -3,7 +3,11 @@
 ## Open questions
 - **May an urgent caller spend the charge set aside for check-ins?** SPEC.md only forbids that to routine callers. Here nobody may, since a controller that dies in February can't be called at all. So a battery has three layers: check-ins at the bottom, then the emergency reserve, then spare charge. If a battery turns out weaker than expected, the spare charge goes first and then the reserve, and after that even urgent calls are turned away.
 - **Who decides that a call is urgent?** Here the caller does, if the grower's config allows that caller to.
-- **Must rule 6 hold against somebody who can record datagrams?** Here it doesn't fully. The relay can't tell a replay from a sender who has moved, so a replay can draw that sender's answers or words to another address, until the sender repeats its request. Stopping that takes a change to the protocol, and to every controller, such as a challenge to each new address.
+- **Must rule 6 hold against somebody who can record datagrams?** Here it doesn't fully. The relay can't tell a replay from a sender who has moved, so a replay can draw that sender's answers or words to another address, until the sender repeats its request. Stopping that takes a change to the protocol, and to every controller, such as a challenge to each new address. A controller's address alone could be mostly protected without that, by moving it only for a check-in with a later CLOCK.
+- **Should an urgent call that doesn't fit in the rest of a waking get what there is?** Here it waits for the next waking while routine callers talk, even if another caller's hang-up then leaves room for it. It could instead be given a shorter turn, or the time that the hang-up frees.
+- **Should a call be over if the controller slept through its turn?** Here it ends as `over`, even an urgent one, and its caller has to call again. That happens if the `SLEEP` is lost, or a check-in is delayed until the controller has given up. A short last turn can also be lost to a clock that's faster than was learned: at a tenth fast, that's the last 5 seconds of 60. The call could instead go back in the line until it's answered, which spends more charge on callers who never speak.
+- **Should a routine caller who loses a turn get its share of the charge back?** Here a turn counts in full against the shares once it's given. So on a tight battery, one who is displaced keeps their place but may wait a day for the shares to build up again. A refund would let routine talk run ahead of its pace whenever the controller doesn't hear that it can sleep early.
+- **Should the grower be able to reset a shed's or caller's numbers?** Here they only go up, even under a new key. So a faulty or stolen sender that uses the highest number locks that name out, and it has to be given a new name.
 - **How far can a controller's clock slow between two check-ins?** Here it may become a tenth slow at any time, so all talk is priced for that. The last of a battery's charge then buys less talk than `cost_per_second` suggests.
 
 ## Rules that must always hold
@@ -18,8 +22,8 @@
 ## Other rules that a user would notice
 - Check-ins are aimed at slots that are a whole number of intervals from the end of storage. They go on after it, with nothing set aside, and the relay warns of that when it starts.
 - The relay believes each new reading of a battery, even a higher one, so a fresh battery needs no setup.
-- A battery that can't pay for every slot skips some, evenly, but never sleeps much over a day. Nobody can talk to it until its check-ins are covered again.
-- Spare charge is released to routine callers in even shares over the wakings that are left, and what they don't use is saved up. A season begins afresh with a day's shares, whenever more has to be set aside than at the last waking, as after a later `storage_ends`. Urgent callers aren't paced.
+- A battery that can't pay for every slot skips the earliest ones, as few in a row as it can, but never sleeps much over a day. Nobody can talk to it until its check-ins are covered again.
+- Spare charge is released to routine callers in even shares over the wakings that are left, and what isn't given out as turns is saved up. A season begins afresh with a day's shares, whenever more has to be set aside than at the last waking, as after a later `storage_ends`. Urgent callers aren't paced.
 - A call gets all the seconds that it asked for, or waits. One that's more than the battery can afford in the rest of the season is ended at the next waking.
 - Among calls of one kind it's first come, first served, except that a short call may pass one that doesn't fit, until that one has missed three wakings.
 - A routine call that's placed while the controller is awake waits for the next waking. An urgent one takes its time from the routine turns at once, even from one that's under way, if what's left of them is enough. Otherwise it waits too.

@@ -40,7 +40,7 @@ Charge is in any unit, such as microamp-hours, that the controller also uses. Ro
 A controller times its talk by its own clock, which may slow down at any time. So talk is priced as if that clock had just become a tenth slow: a ninth more than `cost_per_second` for a clock that has kept true time, and at most two ninths more. What isn't really spent is back in the next reading. Allow for that margin in `emergency_reserve`.
 
 ## The protocol
-A datagram to the relay is `NAME WORDS TAG`, and one from it is `@NAME WORDS TAG` and a newline. TAG is the HMAC-SHA-256, in hex, of everything before its space, under NAME's key. A datagram with a bad tag gets no reply. Numbers have up to 15 digits, times are in milliseconds unless they say otherwise, and TEXT is up to 1,000 bytes of UTF-8. **Any request may be repeated, and should be until it's answered.**
+A datagram to the relay is `NAME WORDS TAG`, and one from it is `@NAME WORDS TAG` and a newline. TAG is the HMAC-SHA-256, in hex, of everything before its space, under NAME's key. A datagram with a bad tag, or of over 1,200 bytes, gets no reply. Numbers have up to 15 digits, times are in milliseconds unless they say otherwise, and TEXT is up to 1,000 bytes of UTF-8. **Any request may be repeated, and should be until it's answered.**
 
 Datagrams aren't encrypted. Someone who can record them can read them, and replay them. The relay takes a replay for a repeat, so one that it has already acted on changes no record. But a replay from the latest call or waking that it has heard of diverts that sender's replies until the sender is next heard. It can also keep an absent caller's place, or pass a caller's words on again in that call's turn. A datagram that was lost or refused can be replayed later, and then counts as a late one.
 
@@ -71,9 +71,9 @@ Datagrams aren't encrypted. Someone who can record them can read them, and repla
 | `TURN SHED CALL STARTS_IN LASTS` | It has a turn. Nothing more is sent when that starts or runs out |
 | `ENDED SHED CALL WHY` | It's `over`, its caller was `absent`, the `battery` can't afford it, or under a new config it's `too_long` or `not_allowed` |
 
-- CALL goes up with each new call, so the Unix time will do. SEQUENCE goes up with each new remark.
+- CALL goes up with each new call, so the Unix time in milliseconds will do. A call with the same number is taken for a repeat, whatever it asks for. SEQUENCE goes up with each new remark.
 - Repeat a waiting `CALL` every 30 seconds to keep its place, and every second or two once the shed is due. The relay also sends its standing unasked, at each waking and whenever its turn moves.
-- OUTLOOK is `unheard`, or `wakes_in_ms=… missed=… drift_ppm=… charge=… urgent_seconds=… routine_seconds=…`. The last two are all the talk that the battery can still afford this season, and `missed` counts overdue check-ins.
+- OUTLOOK is `unheard`, or `wakes_in_ms=… missed=… drift_ppm=… charge=… urgent_seconds=… routine_seconds=…`. The last two are all the talk that the battery can still afford this season, as of its last check-in, and `missed` counts overdue check-ins.
 
 Either side may get `REFUSED` and a reason: `malformed`, `no_such_shed`, `not_allowed` (to be urgent), `too_long`, or `try_again`.
 
@@ -85,8 +85,8 @@ These hold for any readings, times and callers. The numbers are those of the rul
 - **Leave to be urgent (2).** A call is only accepted if the config allows it. Before the relay serves anybody, it has ended every saved call and turn that the config forbids, and kept the rest.
 - **Urgent callers at a check-in (3).** No routine caller gets a turn before an urgent one, or while an urgent one is left waiting. Each call gets all of its seconds or stays in the line, unless it's too long, the battery can't pay for it or its caller was found absent. Of those, the oldest urgent call talks first, and all the urgent ones talk if they fit together.
 - **A new call (3).** An urgent one cuts in exactly when what's left of the routine turns, and of its caller's own, covers it. It then waits only for other urgent turns. Any other call goes behind all that are waiting, or if it's urgent, behind just the urgent ones. Neither a call nor a hang-up ends anybody else's call, or shortens their urgent turn.
-- **Repeats (4).** A check-in whose number isn't above the latest changes nothing in the shed's record, and nor does such a call. No change to the store forgets a waking or charges it again.
-- **Words and answers (6).** Turns end within the time that was paid for, and only one caller has the floor at a time. Words are passed on only if the saved record gives their sender the floor, and are addressed only to the shed that they name. An answer is addressed only to the caller that it names. A datagram never changes the address of anybody but its sender.
+- **Repeats (4).** A check-in whose number isn't above the latest changes nothing in the shed's record, and nor does such a call. The record that a check-in or a call results in is the one that's saved. No change to the store forgets a waking or charges it again.
+- **Words and answers (6).** Turns end within the time that was paid for, and only one caller has the floor at a time. Words are passed on only if the saved record gives their sender the floor, and are addressed only to the shed that they name. An answer is addressed only to the caller that it names. A datagram never changes the address of anybody but its sender, and noting a new call's address leaves the earlier call's alone.
 - **Strangers (7).** A datagram without its sender's tag gets no reply and changes nothing. The tag covers the name and all of the words. Only a shed can check in, and only as itself, and only a shed is told to sleep.
 
 The store's two rules, that a waking is charged once and never made longer, are also checked on every change.

@@ -57,7 +57,8 @@ pub proof fn most_of_a_sleep_is_enough(terms: Terms, now: Moment, later: Moment)
   }
 }
 
-// A battery that can't pay for every slot skips some, evenly, to last until the end of storage.
+// A battery that can't pay for every slot skips some, as few in a row as it can, to last until the
+// end of storage.
 pub fn ms_to_next_waking(terms: Terms, charge: Charge, now: Moment) -> Period {
   claim result >= ms_to_next_slot(terms, now)
   claim if charge >= check_ins_left(terms, now) * terms.check_in_cost {
