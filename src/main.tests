@@ -36,6 +36,7 @@ const config_text = `
       "ann": {"key": "the secret key of ann"},
       "bo": {"key": "the secret key of bo"},
       "cy": {"key": "the secret key of cy", "may_be_urgent": true},
+      "di": {"key": "the secret key of di", "may_be_urgent": true},
       "ed": {"key": "the secret key of ed", "may_be_urgent": true}
     }
   }
@@ -339,7 +340,7 @@ test "a caller who's taken out of the config gets no turn" {
   with_relay(() => {
     _ = send("ann", "CALL north 1 routine 10")
     _ = send("cy", "CALL north 1 urgent 20")
-    restart_with(config_text.replace("ann", "di"))
+    restart_with(config_text.replace("ann", "flo"))
     expect send("north", "CHECKIN 1 5000 0").starts_with("SLEEP 1 20000 ")
     expect send("ann", "SAY north 1 1 hello") == "" and receive("north") == ""
   })
@@ -633,12 +634,12 @@ test "callers who race a check-in each get a turn or a place, and only turns are
 
 // ## Generated traffic
 //
-// Two sheds and four callers use the same few numbers, so that anything which is mixed up between
+// Two sheds and five callers use the same few numbers, so that anything which is mixed up between
 // them shows. Eve records every datagram. After each one, every socket has to have been sent just
 // what the model says.
 
 type Site = north | west
-type Person = ann | bo | cy | ed
+type Person = ann | bo | cy | di | ed
 type Length = Int where 1 <= it <= 60
 
 type Step =
@@ -654,7 +655,7 @@ type Step =
 
 type Steps = List<Step> where it.size <= 30
 
-const sockets: List<Text> = ["north", "west", "ann", "bo", "cy", "ed", "eve"]
+const sockets: List<Text> = ["north", "west", "ann", "bo", "cy", "di", "ed", "eve"]
 
 data Sent { site: Site, sender: Text, words: Text, request: Request }
 
@@ -760,7 +761,7 @@ fn Traffic.play(edit self, step: Step) {
     }
     :call(person, site, wants_urgent, seconds) => {
       number = @next_number(site, person.name)
-      is_urgent = wants_urgent and person is :cy | :ed
+      is_urgent = wants_urgent and person is :cy | :di | :ed
       words = "CALL {site.name} {number} {if is_urgent { "urgent" } else { "routine" }} {seconds}"
       @ask(site, person.name, words, :call(number, is_urgent, seconds))
     }
@@ -786,7 +787,7 @@ fn Traffic.play(edit self, step: Step) {
 
 fn play_traffic(steps: [Step]) {
   with_relay(() => {
-    for socket in ["west", "ed", "eve"] { udp_connect_to(socket, 8090) }
+    for socket in ["west", "di", "ed", "eve"] { udp_connect_to(socket, 8090) }
     var traffic = Traffic { models: Site.all.map(site => Model(site.name, checkpoint().at)) }
     for step in steps { traffic.play(step) }
   })
@@ -816,7 +817,7 @@ test "only silence in the line makes a caller absent, however a turn is lost" (s
 }
 
 fn random_step(edit rng: random.Rng) -> Step {
-  (site, person) = (Site.all[rng.below(2)], Person.all[rng.below(4)])
+  (site, person) = (Site.all[rng.below(2)], Person.all[rng.below(5)])
   match rng.below(20) {
     0..=2 => :wake(site)
     3..=8 => :call(person, site, rng.below(2) == 0, 1 + rng.below(50))
@@ -834,4 +835,22 @@ fn random_step(edit rng: random.Rng) -> Step {
 test "the model agrees through a long run" (seed: u32) {
   var rng = random.new(seed)
   play_traffic(List.filled_by(150, _ => random_step(edit rng)))
+}
+
+// Three urgent callers compete for one shed's minute, so turns are often short, and time given up.
+fn crowded_step(edit rng: random.Rng) -> Step {
+  person = Person.all[rng.below(5)]
+  match rng.below(20) {
+    0..=2 => :wake(:north)
+    3..=11 => :call(person, :north, rng.below(8) > 0, 1 + rng.below(60))
+    12..=14 => :hang_up(person, :north, false)
+    15 => :talk(:north, false)
+    16 => :repeat(u8(rng.below(5)))
+    else => :pause(1 + rng.below(40))
+  }
+}
+
+test "the model agrees on who gets the time that urgent callers compete for" (seed: u32) {
+  var rng = random.new(seed)
+  play_traffic(List.filled_by(100, _ => crowded_step(edit rng)))
 }

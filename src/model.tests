@@ -19,7 +19,12 @@ data Call {
   arrival: Int,
   missed: Int = 0,
   left_ms: Int = 0,
+  given_ms: Int = 0,  // the whole length of the turn that it has now
 }
+
+fn Call.is_short(self) -> Bool { @given_ms < @seconds * 1000 }
+
+fn Call.without_turn(self) -> Call { Call { ..self, left_ms: 0, given_ms: 0 } }
 
 data Heard { number: Int, socket: Text, at: Int }
 
@@ -54,10 +59,11 @@ fn Model.pass_time(edit self, now: Int) {
     used = min(ms, call.left_ms)
     call.left_ms -= used
     ms -= used
+    @had_turn_at[(call.caller, call.number)] = now - ms
+    if call.left_ms == 0 and call.is_short() { @waiting.push(call.without_turn()) }
   }
 
   @talking.retain(call => call.left_ms > 0)
-  for call in @talking { @had_turn_at[(call.caller, call.number)] = now }
   @now = now
 }
 
@@ -114,40 +120,66 @@ fn Model.wake(edit self, waking: Int) {
     if @is_absent(call) {
       @absent.add((call.caller, call.number))
     } else if call.seconds <= room and not is_held_up and not is_behind_urgent {
-      @talking.push(Call { ..call, left_ms: call.seconds * 1000 })
+      @talking.push(Call { ..call, left_ms: call.seconds * 1000, given_ms: call.seconds * 1000 })
       room -= call.seconds
     } else {
-      @waiting.push(Call { ..call, missed: call.missed + 1 })
+      @waiting.push(Call { ..call.without_turn(), missed: call.missed + 1 })
       if call.missed >= 3 { is_held_up = true }
     }
   }
 }
 
-fn Model.drop(edit self, caller: Text, number: Int) {
+// Returns the time that the caller has given up.
+fn Model.drop(edit self, caller: Text, number: Int) -> Int {
+  given_up_ms = @talking.filter(call => call.caller == caller).sum(call => call.left_ms)
   @latest[caller] = number
   @talking.retain(call => call.caller != caller)
   @waiting.retain(call => call.caller != caller)
+  given_up_ms
+}
+
+// Time that was given up goes to the urgent calls that lack any, oldest first.
+fn Model.hand_on(edit self, given_up_ms: Int) {
+  var free_ms = given_up_ms
+  for call in in_line_order(@talking + @waiting).filter(call => call.is_urgent) {
+    ms = min(free_ms, call.seconds * 1000 - call.given_ms)
+    if ms == 0 { continue }
+    free_ms -= ms
+    if @waiting.has(call) {
+      @waiting.retain(other => other != call)
+      @talking.push(call)
+    }
+
+    edit turn = @talking.first_where(other => other == call) else panic("it has a turn")
+    turn.left_ms += ms
+    turn.given_ms += ms
+  }
 }
 
 fn Model.place(edit self, call: Call) {
-  talk_ms = @talking.sum(other => other.left_ms)
-  @drop(call.caller, call.number)
-  urgent =
-    @talking.filter(other => other.is_urgent) + [Call { ..call, left_ms: call.seconds * 1000 }]
-  var room_ms = talk_ms - urgent.sum(other => other.left_ms)
-  if not call.is_urgent or room_ms < 0 {
+  own_ms = @drop(call.caller, call.number)
+  routine = @talking.filter(other => not other.is_urgent)
+  open_ms = own_ms + routine.sum(other => other.left_ms)
+  if not call.is_urgent or open_ms == 0 {
     @waiting.push(call)
+    @hand_on(own_ms)
     return
   }
 
-  for other in replace(edit @talking, urgent).filter(other => not other.is_urgent) {
+  ms = min(open_ms, call.seconds * 1000)
+  @talking.retain(other => other.is_urgent)
+  @talking.push(Call { ..call, left_ms: ms, given_ms: ms })
+  var room_ms = open_ms - ms
+  for other in routine {
     if other.left_ms <= room_ms {
       @talking.push(other)
       room_ms -= other.left_ms
     } else {
-      @waiting.push(other)
+      @waiting.push(other.without_turn())
     }
   }
+
+  @hand_on(max(own_ms - ms, 0))
 }
 
 fn Model.sleep(self) -> Text { "SLEEP {@waking} {@sleeps_at}" }
@@ -183,7 +215,7 @@ fn Model.act(edit self, sender: Text, socket: Text, request: Request) -> List<De
     }
     :say(number, _) => @standing(sender, number)
     :hang_up(number) => {
-      if number >= (@latest.get(sender) else -1) { @drop(sender, number) }
+      if number >= (@latest.get(sender) else -1) { @hand_on(@drop(sender, number)) }
       @standing(sender, number)
     }
   }
@@ -213,7 +245,8 @@ pub fn Model.receive(
   for call in before.talking + before.waiting {
     standing = @standing(call.caller, call.number)
     was = before.standing(call.caller, call.number)
-    is_news = if was.starts_with("WAITING") { @waking != before.waking } else { standing != was }
+    still_waits = was.starts_with("WAITING") and standing.starts_with("WAITING")
+    is_news = if still_waits { @waking != before.waking } else { standing != was }
     if is_news and call.caller != sender {
       deliveries.append(@send(call.caller, call.number, standing))
     }

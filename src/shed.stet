@@ -321,6 +321,14 @@ spec fn keeps_other_calls(before: Shed, after: Shed, caller: Name, now: Moment) 
     }
 }
 
+// While an urgent call lacks any of its seconds, no routine caller has a turn, and the controller
+// isn't sent to sleep sooner.
+spec fn spares_no_time(before: Shed, after: Shed) -> Bool {
+  if after.waking is some(waking) and not after.line.is_all_routine() {
+    waking.turns.is_all_urgent() and before.waking?.turns.end() == waking.turns.end()
+  }
+}
+
 spec fn may_cut_in(before: Waking?, caller: Name, wish: Wish, now: Moment) -> Bool {
   wish.priority is :urgent
     and before is some(was)
@@ -362,6 +370,7 @@ pub fn Shed.call(edit self, caller: Name, wish: Wish, now: Moment) {
   claim sleeps_no_later((old self).sleep_order(), @sleep_order())
   claim if not (old @line).is_new(caller, wish.number) { identical(self, old self) }
   claim keeps_other_calls(old self, self, caller, now)
+  claim if (old @line).is_new(caller, wish.number) { spares_no_time(old self, self) }
 
   // A new call cuts in if it's entitled to, and otherwise waits behind the calls that go before it.
   claim if (old @line).is_new(caller, wish.number) {
@@ -394,7 +403,9 @@ pub fn Shed.hang_up(edit self, caller: Name, number: Serial, now: Moment) {
   claim sleeps_no_later((old self).sleep_order(), @sleep_order())
   claim keeps_other_calls(old self, self, caller, now)
   claim if number >= ((old @line).latest_number(caller) else 0) {
-    @has_only(call => call.caller != caller) and @line.latest_number(caller) == number
+    @has_only(call => call.caller != caller)
+      and @line.latest_number(caller) == number
+      and spares_no_time(old self, self)
   } else {
     identical(self, old self)
   }
@@ -415,6 +426,7 @@ fn Shed.end_turn(edit self, caller: Name, now: Moment) {
 pub fn Shed.end_forbidden_calls(edit self, now: Moment, is_allowed: fn(Call) -> Bool) {
   claim is_same_or_shorter(old @waking, @waking)
   claim sleeps_no_later((old self).sleep_order(), @sleep_order())
+  claim spares_no_time(old self, self)
   claim @has_only(is_allowed)
   claim @keeps_calls_of(old self, now, is_allowed)
 
