@@ -4,7 +4,6 @@
 - **May an urgent caller spend the charge set aside for check-ins?** SPEC.md only forbids that to routine callers. Here nobody may, since a controller that dies in February can't be called at all. So a battery has three layers: check-ins at the bottom, then the emergency reserve, then spare charge. If a battery turns out weaker than expected, the spare charge goes first and then the reserve, and after that even urgent calls are turned away.
 - **Who decides that a call is urgent?** Here the caller does, if the grower's config allows that caller to.
 - **Must rule 6 hold against somebody who can record datagrams?** Here it doesn't fully. The relay can't tell a replay from a sender who has moved, so a replay can draw that sender's answers or words to another address, until the sender repeats its request. Stopping that takes a change to the protocol, and to every controller, such as a challenge to each new address. A controller's address alone could be mostly protected without that, by moving it only for a check-in with a later CLOCK.
-- **Should an urgent call that doesn't fit in the rest of a waking get what there is?** Here it waits for the next waking while routine callers talk, even if another caller's hang-up then leaves room for it. It could instead be given a shorter turn, or the time that the hang-up frees.
 - **Should a call be over if the controller slept through its turn?** Here it ends as `over`, even an urgent one, and its caller has to call again. That happens if the `SLEEP` is lost, or a check-in is delayed until the controller has given up. A short last turn can also be lost to a clock that's faster than was learned: at a tenth fast, that's the last 5 seconds of 60. The call could instead go back in the line until it's answered, which spends more charge on callers who never speak.
 - **Should a routine caller who loses a turn get its share of the charge back?** Here a turn counts in full against the shares once it's given. So on a tight battery, one who is displaced keeps their place but may wait a day for the shares to build up again. A refund would let routine talk run ahead of its pace whenever the controller doesn't hear that it can sleep early.
 - **Should the grower be able to reset a shed's or caller's numbers?** Here they only go up, even under a new key. So a faulty or stolen sender that uses the highest number locks that name out, and it has to be given a new name.
@@ -13,9 +12,9 @@
 ## Rules that must always hold
 1. No conversation spends the charge set aside for check-ins through the end of storage.
 2. Only urgent callers use the emergency reserve.
-3. Urgent callers go first.
+3. Urgent callers go first. No routine caller has a turn while an urgent call waits at that shed.
 4. A repeated check-in is never charged twice or treated as a new waking, even after the relay restarts.
-5. A controller is never told to stay awake for longer than its battery was charged for.
+5. A controller is never told to stay awake for longer than its battery was charged for. Nothing that a caller does keeps it awake past the AT that it was last given, or changes what its waking was charged.
 6. A caller's words reach a controller only in that caller's turn, and its answers reach only that caller.
 7. A stranger can't check in, call or put a controller to sleep.
 
@@ -24,15 +23,17 @@
 - The relay believes each new reading of a battery, even a higher one, so a fresh battery needs no setup.
 - A battery that can't pay for every slot skips the earliest ones, as few in a row as it can, but never sleeps much over a day. Nobody can talk to it until its check-ins are covered again.
 - Spare charge is released to routine callers in even shares over the wakings that are left, and what isn't given out as turns is saved up. A season begins afresh with a day's shares, whenever more has to be set aside than at the last waking, as after a later `storage_ends`. Urgent callers aren't paced.
-- A call gets all the seconds that it asked for, or waits. One that's more than the battery can afford in the rest of the season is ended at the next waking.
+- A check-in gives a call all the seconds that it asked for, or none. One that's more than the battery can afford in the rest of the season is ended at the next waking.
 - Among calls of one kind it's first come, first served, except that a short call may pass one that doesn't fit, until that one has missed three wakings.
-- A routine call that's placed while the controller is awake waits for the next waking. An urgent one takes its time from the routine turns at once, even from one that's under way, if what's left of them is enough. Otherwise it waits too.
-- A caller who loses a turn to an urgent one, or to a restart of the controller, goes back to their old place in the line, with their full time.
+- A routine call that's placed while the controller is awake waits for the next waking. An urgent one at once takes what's left of the routine turns and of its caller's own, up to its seconds, however little that is. If nothing is left, it waits too.
+- Time that a caller gives up, by hanging up or by a new call that doesn't take that time itself, goes to the urgent calls that are waiting or got less than they asked for. So does the turn of a call that's ended when the relay starts. The oldest goes first, each up to its seconds, and each is told if its address is known. A new turn comes after the urgent ones that there already are.
+- A turn with less than its call asked for is a short turn. If it runs out without a hang-up, its caller has lost a turn.
+- A caller who loses a turn, to an urgent one, to a restart of the controller or because it was short, goes back to their old place in the line, with their full time.
 - Any caller may call any shed, and has one call at a time for each. A new call replaces the old one, at the back of the line.
 - A waiting caller who hasn't repeated their `CALL` for 100 seconds when the controller wakes loses their place. A caller with a turn needn't repeat anything. One who loses a turn has 100 seconds again, and so has everyone after the relay restarts.
 - When the relay starts, it ends every call whose caller has left the config, and every urgent one whose caller may no longer be urgent, even in mid-turn. If it can't save that, it doesn't start.
 - A turn is used up even if the controller never answers in it.
-- Hanging up early lets the controller sleep sooner. The saving shows at its next check-in.
+- Hanging up early lets the controller sleep sooner, by what no urgent call takes. The saving shows at its next check-in.
 - A clock that seems more than a tenth fast or slow is taken to have been reset, and teaches nothing.
 - A check-in counts as missed once it's a tenth of an interval late.
 - A check-in or a call that can't be saved gets `REFUSED try_again`, and no turn is announced for it. The caller's earlier call still stands.

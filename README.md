@@ -68,11 +68,12 @@ Datagrams aren't encrypted. Someone who can record them can read them, and repla
 | How a call stands | Meaning |
 |-|-|
 | `WAITING SHED CALL PLACE OUTLOOK` | It's in the line, where the first place is 1 |
-| `TURN SHED CALL STARTS_IN LASTS` | It has a turn. Nothing more is sent when that starts or runs out |
+| `TURN SHED CALL STARTS_IN LASTS` | It has a turn, of that length. Nothing more is sent when that starts or runs out |
 | `ENDED SHED CALL WHY` | It's `over`, its caller was `absent`, the `battery` can't afford it, or under a new config it's `too_long` or `not_allowed` |
 
 - CALL goes up with each new call, so the Unix time in milliseconds will do. A call with the same number is taken for a repeat, whatever it asks for. SEQUENCE goes up with each new remark.
-- Repeat a waiting `CALL` every 30 seconds to keep its place, and every second or two once the shed is due. The relay also sends its standing unasked, at each waking and whenever its turn moves.
+- Repeat a waiting `CALL` every 30 seconds to keep its place, and every second or two once the shed is due. The relay also sends its standing unasked, at each waking and whenever it gets a turn, or that moves or grows.
+- An urgent call that's let in during a waking may get a short turn, of less than its SECONDS. Hang up if that was enough. Otherwise the call is waiting again once the turn runs out, so go back to repeating it.
 - OUTLOOK is `unheard`, or `wakes_in_ms=… missed=… drift_ppm=… charge=… urgent_seconds=… routine_seconds=…`. The last two are all the talk that the battery can still afford this season, as of its last check-in, and `missed` counts overdue check-ins.
 
 Either side may get `REFUSED` and a reason: `malformed`, `no_such_shed`, `not_allowed` (to be urgent), `too_long`, or `try_again`.
@@ -84,12 +85,13 @@ These hold for any readings, times and callers. The numbers are those of the rul
 - **The next waking (1).** A battery that can pay for every check-in is aimed at the very next slot. Even on a clock that's a tenth fast, a controller that obeys its `SLEEP` wakes with fewer check-ins left to make, or after the end of storage if it had none. It's never aimed more than a day and half an interval ahead.
 - **Leave to be urgent (2).** A call is only accepted if the config allows it. Before the relay serves anybody, it has ended every saved call and turn that the config forbids, and kept the rest.
 - **Urgent callers at a check-in (3).** No routine caller gets a turn before an urgent one, or while an urgent one is left waiting. Each call gets all of its seconds or stays in the line, unless it's too long, the battery can't pay for it or its caller was found absent. Of those, the oldest urgent call talks first, and all the urgent ones talk if they fit together.
-- **A new call (3).** An urgent one cuts in exactly when what's left of the routine turns, and of its caller's own, covers it. It then waits only for other urgent turns. Any other call goes behind all that are waiting, or if it's urgent, behind just the urgent ones. Neither a call nor a hang-up ends anybody else's call, or shortens their urgent turn.
+- **A new call (3).** An urgent one gets what's left of the routine turns and of its caller's own, up to its seconds, and stays in the line if that's less. It then waits only for other urgent turns. A call that gets nothing goes behind all that are waiting, or if it's urgent, behind just the urgent ones.
+- **Time that's given up (3).** If an urgent call is waiting or has a short turn after a call, a hang-up or a start of the relay, no routine caller has a turn and the controller sleeps no sooner. Neither a call nor a hang-up ends anybody else's call, or shortens their urgent turn, and a call only leaves the line for all the time that it lacked.
 - **Repeats (4).** A check-in whose number isn't above the latest changes nothing in the shed's record, and nor does such a call. The record that a check-in or a call results in is the one that's saved. No change to the store forgets a waking or charges it again.
 - **Words and answers (6).** Turns end within the time that was paid for, and only one caller has the floor at a time. Words are passed on only if the saved record gives their sender the floor, and are addressed only to the shed that they name. An answer is addressed only to the caller that it names. A datagram never changes the address of anybody but its sender, and noting a new call's address leaves the earlier call's alone.
 - **Strangers (7).** A datagram without its sender's tag gets no reply and changes nothing. The tag covers the name and all of the words. Only a shed can check in, and only as itself, and only a shed is told to sleep.
 
-The store's two rules, that a waking is charged once and never made longer, are also checked on every change.
+The store's three rules are also checked on every change: a waking is charged once, it's never made longer, and no routine caller has a turn while an urgent one waits.
 
 ### Where the proofs stop
 - They assume the figures and clocks described under "The config", a controller that gets its `SLEEP` and obeys it, and that the store and the HMAC work as documented.
@@ -100,6 +102,7 @@ The store's two rules, that a waking is charged once and never made longer, are 
 
 ## What's only tested
 - Which routine calls get turns, and in what order; their pacing; finding absent callers; the reason that a call was ended; learning the drift; and the forecast.
-- That words, answers and news do arrive, at the right sockets. src/main.tests plays generated traffic for two sheds and four callers, with power failures, replays and forgeries, and compares all that each socket gets with the plain model in src/model.tests.
+- Which urgent call gets time that's given up, and that it gets no more than its seconds; and the place that a caller is told while somebody has a short turn.
+- That words, answers and news do arrive, at the right sockets. src/main.tests plays generated traffic for two sheds and five callers, with power failures, replays and forgeries, and compares all that each socket gets with the plain model in src/model.tests.
 - That the battery lasts a whole season. src/season.tests runs generated ones against a model of a real battery, with a clock that changes its rate.
 - Races, crashes and a bad disk. test/run.py also runs the built relay with 1,000 sheds and 1,000 callers.

@@ -36,15 +36,15 @@ pub fn Directory.note(edit self, party: Party, peer: net.Peer, now: MonotonicTim
   @put(party, Contact { peer, silent_since: now })
 }
 
-// The party's silence so far won't be held against it.
-pub fn Directory.excuse(edit self, party: Party, now: MonotonicTime) {
+// The party's silence up to that time won't be held against it.
+pub fn Directory.excuse(edit self, party: Party, until: MonotonicTime) {
   claim every other: Party {
     if other != party { @contact(other) == (old self).contact(other) }
   }
 
   claim @address(party) == (old self).address(party)
 
-  @put(party, Contact { peer: @address(party), silent_since: now })
+  @put(party, Contact { peer: @address(party), silent_since: max(@silent_since(party), until) })
 }
 
 // This is for once the saved record has this call or waking, or a later one.
@@ -72,6 +72,10 @@ fn Directory.contact(self, party: Party) -> Contact? {
 pub fn Directory.address(self, party: Party) -> net.Peer? { @contact(party)?.peer }
 
 // Nobody is blamed for the time that the relay was down.
+fn Directory.silent_since(self, party: Party) -> MonotonicTime {
+  @contact(party)?.silent_since else @started_at
+}
+
 pub fn Directory.is_absent(self, party: Party, now: MonotonicTime) -> Bool {
-  now - (@contact(party)?.silent_since else @started_at) > absent_after
+  now - @silent_since(party) > absent_after
 }

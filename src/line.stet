@@ -25,7 +25,8 @@ pub type Ending = over | absent | battery | too_long | not_allowed
 // This is kept after the call ends, so that a late copy of its request can't bring it back.
 data LatestCall { number: Serial, ending: Ending = :over }
 
-// A caller has one call at a time, and `waiting` has them in the order of their tickets.
+// A caller has one call at a time, and `waiting` has them in the order of their tickets. A call
+// stays there through a short turn, so that it's in its old place if the turn runs out.
 pub type Line {
   pub readonly waiting: List<Call> = [],
   latest: Map<Name, LatestCall> = Map(),
@@ -49,13 +50,16 @@ pub fn Line.ending(self, caller: Name) -> Ending { @latest.get(caller)?.ending e
 
 pub spec fn Line.is_all_routine(self) -> Bool { @waiting.all(call => call.priority is :routine) }
 
-// The first place is 1.
-pub fn Line.place_of(self, caller: Name) -> Int? {
+pub fn Line.urgent_calls(self) -> List<Call> { @waiting.filter(call => call.priority is :urgent) }
+
+// The first place is 1. `talking` are the urgent calls in the line that have short turns, and
+// aren't counted.
+pub fn Line.place_of(self, caller: Name, talking: [Call]) -> Int? {
   index = try @waiting.find_where(call => call.caller == caller)
   urgent_ahead = @waiting[..index].count(call => call.priority is :urgent)
   match @waiting[index].priority {
-    :urgent => 1 + urgent_ahead
-    :routine => 1 + index + @waiting[index..].count(call => call.priority is :urgent)
+    :urgent => 1 + urgent_ahead - talking.count(call => call.ticket < @waiting[index].ticket)
+    :routine => 1 + index + @waiting[index..].count(call => call.priority is :urgent) - talking.size
   }
 }
 
@@ -75,6 +79,22 @@ pub fn Line.join(edit self, caller: Name, wish: Wish) -> Call {
   @next_ticket += 1
   @waiting.push(call)
   call
+}
+
+// Calls that have been given full turns leave the line, and those that lost theirs come back.
+pub fn Line.exchange(edit self, served: [Call], displaced: [Call]) {
+  claim every call in old @waiting { @waiting.has(call) or served.has(call) }
+  claim every call in displaced { @waiting.has(call) }
+  claim every call in @waiting {
+    displaced.has(call) or ((old @waiting).has(call) and not served.has(call))
+  }
+
+  claim if displaced.is_empty() {
+    @waiting == (old @waiting).filter(call => not served.has(call))
+  }
+
+  @waiting.retain(call => not served.has(call))
+  if not displaced.is_empty() { @put_back(displaced) }
 }
 
 // Returns calls that were chosen, but lost their turns, to the places that they had.

@@ -632,6 +632,33 @@ test "callers who race a check-in each get a turn or a place, and only turns are
   })
 }
 
+test "urgent callers who race to cut in share all of the time, and no more" {
+  with_relay(() => {
+    for socket in ["di", "ed"] { udp_connect_to(socket, 8090) }
+    _ = send("ann", "CALL north 1 routine 20")
+    _ = send("bo", "CALL north 1 routine 40")
+    order = send("north", "CHECKIN 1 5000 0")
+    racers = ["cy", "di", "ed"]
+    simulate(only: [], () => {
+      _ = tasks.map(racers, name => send(name, "CALL north 1 urgent 40"))
+    })
+
+    for name in ["ann", "bo", "cy", "di", "ed"] {
+      while receive(name) != "" {}
+    }
+
+    expect racers.count(name => send(name, "CALL north 1 urgent 40").starts_with("TURN")) == 2
+    expect send("ann", "CALL north 1 routine 20").starts_with("WAITING north 1 2 ")
+    expect send("north", "CHECKIN 1 5000 1") == order and charge_left() == 4856
+
+    // One had all 40 seconds, one had a short turn, and one had nothing.
+    wait(1m)
+    replies = racers.map(name => send(name, "CALL north 1 urgent 40")).sorted()
+    expect replies.map(reply => reply.first_bytes(18))
+      == ["ENDED north 1 over", "WAITING north 1 1 ", "WAITING north 1 2 "]
+  })
+}
+
 // ## Generated traffic
 //
 // Two sheds and five callers use the same few numbers, so that anything which is mixed up between

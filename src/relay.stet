@@ -5,7 +5,7 @@ import server/saved_state
 import ./config { Config }
 import ./contacts { Contacts, Party }
 import ./envelope
-import ./line { Wish }
+import ./line { Call, Wish }
 import ./protocol { FromCaller, Message, Remark }
 import ./shed { Report, Shed }
 import ./state { Change, State, database }
@@ -142,7 +142,8 @@ fn Sender.reply(self, message: Message) -> List<Post> { [Post { to: @name, peer:
 // ## Requests
 
 fn Visit.check_in(self, report: Report) -> List<Post> {
-  @excuse_callers_with_turns()
+  @excuse_callers_with_full_turns()
+  @excuse_callers_with_short_turns()
   absent = @absent_tickets()
   change = @begin(report.waking, (shed, now) => shed.check_in(@terms, report, absent, now))
   order = change.after.sleep_order() else panic("the controller has checked in")
@@ -151,26 +152,36 @@ fn Visit.check_in(self, report: Report) -> List<Post> {
 }
 
 // They have nothing to repeat, so their silence only counts from when they lose their turns.
-fn Visit.excuse_callers_with_turns(self) {
+fn Visit.excuse_callers_with_full_turns(self) {
   now = Clock.monotonic()
-  for call in database.state().shed(@shed).calls_with_turns(Clock.now()) {
-    Contacts.excuse(Party { shed: @shed, name: call.caller, number: call.number }, now)
+  for call in database.state().shed(@shed).calls_with_full_turns(Clock.now()) {
+    Contacts.excuse(@party_of(call), now)
+  }
+}
+
+// A short turn is lost as it runs out, and any later change to the turns forgets when that was.
+fn Visit.excuse_callers_with_short_turns(self) {
+  now = Clock.monotonic()
+  for short in database.state().sheds.get(@shed)?.short_turns(Clock.now()) else [] {
+    Contacts.excuse(@party_of(short.call), now + Duration.from_ms(min(short.ends_in_ms, 0)))
   }
 }
 
 // A call that's placed after this has a new ticket, so it's never mistaken for an absent one.
 fn Visit.absent_tickets(self) -> Set<Int> {
   now = Clock.monotonic()
-  absent = database.state().shed(@shed).calls(Clock.now()).filter(call => {
-    Contacts.is_absent(Party { shed: @shed, name: call.caller, number: call.number }, now)
-  })
+  absent = database.state()
+    .shed(@shed)
+    .calls(Clock.now())
+    .filter(call => { Contacts.is_absent(@party_of(call), now) })
 
   Set.of(absent.map(call => call.ticket))
 }
 
 fn Visit.call(self, wish: Wish) -> List<Post> {
   if wish.seconds > @terms.max_awake_seconds { return @sender.reply(:refused(:too_long)) }
-  if wish.priority is :urgent { @excuse_callers_with_turns() }
+  if wish.priority is :urgent { @excuse_callers_with_full_turns() }
+  @excuse_callers_with_short_turns()
   change = @begin(wish.number, (shed, now) => shed.call(@sender.name, wish, now))
   @tell_everyone(wish.number, change)
 }
@@ -205,10 +216,15 @@ fn Visit.say(self, remark: Remark) -> List<Post> {
 }
 
 fn Visit.hang_up(self, number: Serial) -> List<Post> {
+  @excuse_callers_with_short_turns()
   @tell_everyone(number, @change((shed, now) => shed.hang_up(@sender.name, number, now)))
 }
 
 fn Visit.party(self, number: Serial) -> Party { Party { shed: @shed, name: @sender.name, number } }
+
+fn Visit.party_of(self, call: Call) -> Party {
+  Party { shed: @shed, name: call.caller, number: call.number }
+}
 
 // Saves a call or a waking, or a repeat of one. Its address is noted first, since another task may
 // need that as soon as it's saved. If it can't be saved, the sender's earlier one still stands.
@@ -272,7 +288,8 @@ fn Visit.tell_callers(self, change: Change) -> List<Post> {
   before.calls(at).flat_map(call => {
     was = before.standing(@terms, call.caller, call.number, at)
     standing = after.standing(@terms, call.caller, call.number, at)
-    is_news = if was is :waiting(_, _) { has_woken } else { standing != was }
+    still_waits = was is :waiting(_, _) and standing is :waiting(_, _)
+    is_news = if still_waits { has_woken } else { standing != was }
     if not is_news or call.caller == @sender.name { return [] }
     @post(call.caller, call.number, :standing(@shed, call.number, standing))
   })

@@ -7,7 +7,7 @@ import ./drift { Drift }
 import ./line { Call, Ending, Line, Wish }
 import ./schedule { Forecast, Period }
 import ./terms { Terms }
-import ./turns { Span, Turn, Turns }
+import ./turns { Moves, ShortTurn, Span, Turn, Turns, is_made_up, is_served }
 import ./units { Charge, ClockReading, Name, Seconds, Serial }
 
 // What a controller says when it checks in. `charge` is its battery's reading as it woke, and
@@ -97,7 +97,7 @@ pub fn Shed.check_in(edit self, terms: Terms, report: Report, absent: Set<Int>, 
   }
 
   // Turns are only left over if the controller restarted in the middle of them.
-  @line.put_back(@calls_with_turns(now))
+  @line.put_back(@calls_with_full_turns(now))
 
   check_ins_left = schedule.check_ins_left(terms, now)
   var budget = Budget(terms, report.charge, check_ins_left, @drift, @waking?.budget)
@@ -311,13 +311,18 @@ spec fn sleeps_no_later(before: SleepOrder?, after: SleepOrder?) -> Bool {
   }
 }
 
-// Nothing that one caller does can end another's call, or take any of an urgent one's turn.
-spec fn keeps_other_calls(before: Shed, after: Shed, caller: Name, now: Moment) -> Bool {
-  before.line.waiting.all(call => call.caller == caller or after.line.waiting.has(call))
-    and every turn in before.turns_left(now) {
-      turn.call.caller == caller
-        or after.turns_left(now).has(turn)
-        or (turn.call.priority is :routine and after.line.waiting.has(turn.call))
+// Each of these calls is still in the line, or has been given all that it lacked. Each of their
+// turns is at least as long as it was, unless it's a routine one whose call is back in the line.
+spec fn Shed.keeps_calls_of(self, before: Shed, now: Moment, is_kept: fn(Call) -> Bool) -> Bool {
+  (every call in before.line.waiting {
+    not is_kept(call)
+      or @line.waiting.has(call)
+      or (call.priority is :urgent and is_served(call, before.turns_left(now), @turns_left(now)))
+  })
+    and every was in before.turns_left(now) {
+      not is_kept(was.call)
+        or @turns_left(now).any(turn => is_made_up(was, turn))
+        or (was.call.priority is :routine and @line.waiting.has(was.call))
     }
 }
 
@@ -329,24 +334,37 @@ spec fn spares_no_time(before: Shed, after: Shed) -> Bool {
   }
 }
 
-spec fn may_cut_in(before: Waking?, caller: Name, wish: Wish, now: Moment) -> Bool {
-  wish.priority is :urgent
-    and before is some(was)
-    and wish.seconds * 1000 <= was.turns.open_to(caller, was.elapsed_ms(now))
+// What a new call may take: for an urgent one, the rest of the routine turns and its caller's own.
+spec fn open_ms(before: Waking?, caller: Name, wish: Wish, now: Moment) -> Int {
+  if wish.priority is :urgent and before is some(was) {
+    was.turns.open_to(caller, was.elapsed_ms(now))
+  } else {
+    0
+  }
 }
 
-// The caller has all of its seconds, and waits only for the urgent turns that were there before.
-spec fn has_cut_in(before: Waking?, after: Waking?, caller: Name, wish: Wish, now: Moment) -> Bool {
+spec fn has_cut_in(before: Waking?, after: Waking?, caller: Name, ms: Int, now: Moment) -> Bool {
   before is some(was)
     and after is some(waking)
-    and waking.turns.span_of(caller, was.elapsed_ms(now)) is some(span)
-    and span.lasts_ms == wish.seconds * 1000
-    and span.starts_in_ms == was.turns.closed_to(caller, was.elapsed_ms(now))
+    and waking.turns.has_let_in(was.turns, caller, ms, was.elapsed_ms(now))
 }
 
-// The call joins the line as it was asked for. An urgent one is placed behind just the urgent ones.
+spec fn is_as_asked(call: Call, caller: Name, wish: Wish) -> Bool {
+  call.caller == caller
+    and call.number == wish.number
+    and call.priority == wish.priority
+    and call.seconds == wish.seconds
+}
+
+// These calls in their order, without any urgent ones that have left the line.
+spec fn still_in(waiting: [Call], calls: [Call]) -> [Call] {
+  calls.filter(call => call.priority is :routine or waiting.has(call))
+}
+
+// The call joins the line as it was asked for, behind those that are still in it. An urgent one is
+// placed behind just the urgent ones.
 spec fn is_last_of_its_kind(before: Line, after: Line, caller: Name, wish: Wish) -> Bool {
-  others = before.waiting.filter(call => call.caller != caller)
+  others = still_in(after.waiting, before.waiting.filter(call => call.caller != caller))
   ahead = if wish.priority is :urgent {
     others.count(call => call.priority is :urgent)
   } else {
@@ -355,53 +373,61 @@ spec fn is_last_of_its_kind(before: Line, after: Line, caller: Name, wish: Wish)
 
   after.waiting.last() is some(last)
     and after.waiting == others + [last]
-    and last.caller == caller
-    and last.number == wish.number
-    and last.priority == wish.priority
-    and last.seconds == wish.seconds
-    and after.place_of(caller) is some(place)
+    and is_as_asked(last, caller, wish)
+    and after.place_of(caller, []) is some(place)
     and place == ahead + 1
 }
 
+// No routine caller has a turn while an urgent call is in the line.
+pub fn Shed.keeps_urgent_first(self) -> Bool {
+  waking = @waking else return true
+  waking.turns.queue.all(turn => turn.call.priority is :urgent)
+    or @line.waiting.all(call => call.priority is :routine)
+}
+
 // A repeated or late request changes nothing. An urgent call is put through at once, if the
-// controller is awake and there's time for it.
+// controller is awake and there's any time for it.
 pub fn Shed.call(edit self, caller: Name, wish: Wish, now: Moment) {
+  spec is_new = (old @line).is_new(caller, wish.number)
+  spec open = open_ms(old @waking, caller, wish, now)
+
   claim is_same_or_shorter(old @waking, @waking)
   claim sleeps_no_later((old self).sleep_order(), @sleep_order())
-  claim if not (old @line).is_new(caller, wish.number) { identical(self, old self) }
-  claim keeps_other_calls(old self, self, caller, now)
-  claim if (old @line).is_new(caller, wish.number) { spares_no_time(old self, self) }
+  claim if not is_new { identical(self, old self) }
+  claim @keeps_calls_of(old self, now, call => call.caller != caller)
+  claim if is_new {
+    @line.latest_number(caller) == wish.number and spares_no_time(old self, self)
+  }
 
-  // A new call cuts in if it's entitled to, and otherwise waits behind the calls that go before it.
-  claim if (old @line).is_new(caller, wish.number) {
-    @line.latest_number(caller) == wish.number
-      and if may_cut_in(old @waking, caller, wish, now) {
-        @line.place_of(caller) is none and has_cut_in(old @waking, @waking, caller, wish, now)
+  // A new call takes what's open to it, and is in the line unless that's all of its seconds.
+  claim if is_new and open > 0 {
+    has_cut_in(old @waking, @waking, caller, min(wish.seconds * 1000, open), now)
+      and if open >= wish.seconds * 1000 {
+        @line.place_of(caller, []) is none
       } else {
-        is_last_of_its_kind(old @line, @line, caller, wish)
+        @line.waiting.any(call => is_as_asked(call, caller, wish))
       }
+  }
+
+  // If nothing is, it waits behind the calls that go before it.
+  claim if is_new and open <= 0 and (wish.priority is :urgent or (old self).keeps_urgent_first()) {
+    is_last_of_its_kind(old @line, @line, caller, wish)
   }
 
   if not @line.is_new(caller, wish.number) { return }
   call = @line.join(caller, wish)
-  if call.priority is :urgent and @cut_in(call, now) is some(displaced) {
-    @line.leave(caller, call.number)
-    @line.put_back(displaced)
-  } else {
-    @end_turn(caller, now)
-  }
-}
-
-fn Shed.cut_in(edit self, call: Call, now: Moment) -> List<Call>? {
-  edit waking = @waking else return none
-  waking.turns.cut_in(call, waking.elapsed_ms(now))
+  spec own = call
+  spec joined = @line.waiting
+  newcomer = if call.priority is :urgent { some(call) } else { none }
+  @hand_on_turns(now, newcomer, other => other.caller == caller)
+  proof stays_last(old @line, joined, @line, own, wish)
 }
 
 // Ends this call and any earlier one, even if the hang-up has overtaken the call on its way here.
 pub fn Shed.hang_up(edit self, caller: Name, number: Serial, now: Moment) {
   claim is_same_or_shorter(old @waking, @waking)
   claim sleeps_no_later((old self).sleep_order(), @sleep_order())
-  claim keeps_other_calls(old self, self, caller, now)
+  claim @keeps_calls_of(old self, now, call => call.caller != caller)
   claim if number >= ((old @line).latest_number(caller) else 0) {
     @has_only(call => call.caller != caller)
       and @line.latest_number(caller) == number
@@ -411,15 +437,74 @@ pub fn Shed.hang_up(edit self, caller: Name, number: Serial, now: Moment) {
   }
 
   if @line.latest_number(caller) is some(latest) and number < latest { return }
-  @end_turn(caller, now)
   @line.leave(caller, number)
+  @hand_on_turns(now, none, call => call.caller == caller)
 }
 
-// Nothing is refunded, since the controller may not hear that it can sleep early. Whatever it saves
-// shows in its next reading.
-fn Shed.end_turn(edit self, caller: Name, now: Moment) {
+// Gives the turns of calls that have ended, and the routine turns, to the urgent calls in the line.
+// The oldest goes first, after any `newcomer`. The controller sleeps sooner by what remains, and
+// never later, since it might not hear of that. Nor is anything refunded. Whatever it saves shows
+// in its next reading.
+fn Shed.hand_on_turns(edit self, now: Moment, newcomer: Call?, has_ended: fn(Call) -> Bool) {
+  proved require if newcomer is some(call) { call.priority is :urgent and @line.waiting.has(call) }
+
+  claim is_same_or_shorter(old @waking, @waking) and spares_no_time(old self, self)
+  claim @keeps_calls_of(old self, now, call => not has_ended(call))
+  claim every call in @line.waiting { (old @line).waiting.has(call) or not has_ended(call) }
+  claim if @waking is some(waking) {
+    every turn in waking.turns.queue {
+      (old @line).waiting.has(turn.call) or not has_ended(turn.call)
+    }
+  }
+
+  claim if (old @line).is_all_routine() {
+    @turns_left(now) == (old self).turns_left(now).filter(turn => not has_ended(turn.call))
+  }
+
+  claim if (old self).keeps_urgent_first() {
+    @line.waiting == still_in(@line.waiting, (old @line).waiting)
+  }
+
+  claim if newcomer is some(call)
+      and old @waking is some(was)
+      and was.turns.queue.all(turn => has_ended(turn.call) == (turn.call.caller == call.caller)) {
+    open = was.turns.open_to(call.caller, was.elapsed_ms(now))
+    @line.waiting.has(call) == (open < call.seconds * 1000)
+      and if open > 0 {
+        has_cut_in(was, @waking, call.caller, min(call.seconds * 1000, open), now)
+      } else {
+        @line.waiting == (old @line).waiting
+      }
+  }
+
   edit waking = @waking else return
-  waking.turns.remove(waking.elapsed_ms(now), call => call.caller == caller)
+  now_ms = waking.elapsed_ms(now)
+  until_ms = waking.turns.ends_ms()
+  spec before = waking.turns
+  waking.turns.remove(now_ms, has_ended)
+  spec staying = waking.turns.from(now_ms).queue
+  prove every turn in staying {
+    before.from(now_ms).queue.has(turn) and not has_ended(turn.call)
+  }
+
+  prove every was in before.from(now_ms).queue { has_ended(was.call) or staying.has(was) }
+  prove if newcomer is some(call)
+      and before.queue.all(turn => has_ended(turn.call) == (turn.call.caller == call.caller)) {
+    waking.turns.queue.all(turn => turn.call.caller != call.caller)
+      and before.closed_to(call.caller, now_ms) == waking.turns.closed_to(call.caller, now_ms)
+  }
+
+  var wanting = @line.urgent_calls()
+  if newcomer is some(call) { wanting.insert(0, call) }
+  prove every call in wanting { call.priority is :urgent and @line.waiting.has(call) }
+  prove every call in @line.waiting { call.priority is :routine or wanting.has(call) }
+  Moves { served, displaced } = waking.turns.give(wanting, now_ms, until_ms)
+  prove every call in served {
+    call.priority is :urgent
+      and is_served(call, before.from(now_ms).queue, waking.turns.from(now_ms).queue)
+  }
+
+  @line.exchange(served, displaced)
 }
 
 // Ends each call that isn't allowed any more, whether it's waiting or already has a turn.
@@ -428,15 +513,12 @@ pub fn Shed.end_forbidden_calls(edit self, now: Moment, is_allowed: fn(Call) -> 
   claim sleeps_no_later((old self).sleep_order(), @sleep_order())
   claim spares_no_time(old self, self)
   claim @has_only(is_allowed)
-  claim @keeps_calls_of(old self, now, is_allowed)
+  claim @keeps_allowed_calls(old self, now, is_allowed)
 
-  forbidden = @calls_with_turns(now).filter(call => not is_allowed(call))
-  if edit @waking is some(waking) {
-    waking.turns.remove(waking.elapsed_ms(now), call => not is_allowed(call))
-  }
-
+  forbidden = @calls_with_full_turns(now).filter(call => not is_allowed(call))
   @line.put_back(forbidden)
   @line.turn_away(call => if is_allowed(call) { none } else { :not_allowed })
+  @hand_on_turns(now, none, call => not is_allowed(call))
 }
 
 pub spec fn Shed.has_only(self, is_allowed: fn(Call) -> Bool) -> Bool {
@@ -444,15 +526,17 @@ pub spec fn Shed.has_only(self, is_allowed: fn(Call) -> Bool) -> Bool {
     and if @waking is some(waking) { waking.turns.queue.all(turn => is_allowed(turn.call)) }
 }
 
-// Each call that's allowed is still waiting, or still has what was left of its turn.
-pub spec fn Shed.keeps_calls_of(
+// Each call that's allowed is kept. Unless an urgent call was waiting, so is its turn, as it was.
+pub spec fn Shed.keeps_allowed_calls(
   self,
   before: Shed,
   now: Moment,
   is_allowed: fn(Call) -> Bool,
 ) -> Bool {
-  before.line.waiting.all(call => not is_allowed(call) or @line.waiting.has(call))
-    and @turns_left(now) == before.turns_left(now).filter(turn => is_allowed(turn.call))
+  @keeps_calls_of(before, now, is_allowed)
+    and if before.line.is_all_routine() {
+      @turns_left(now) == before.turns_left(now).filter(turn => is_allowed(turn.call))
+    }
 }
 
 fn Shed.turns_left(self, now: Moment) -> List<Turn> {
@@ -460,12 +544,17 @@ fn Shed.turns_left(self, now: Moment) -> List<Turn> {
   waking.turns.from(waking.elapsed_ms(now)).queue
 }
 
-pub fn Shed.calls_with_turns(self, now: Moment) -> List<Call> {
-  @turns_left(now).map(turn => turn.call)
+pub fn Shed.calls_with_full_turns(self, now: Moment) -> List<Call> {
+  @turns_left(now).filter(turn => turn.short_ms == 0).map(turn => turn.call)
+}
+
+pub fn Shed.short_turns(self, now: Moment) -> List<ShortTurn> {
+  waking = @waking else return []
+  waking.turns.short_turns(waking.elapsed_ms(now))
 }
 
 // All the calls that haven't ended.
-pub fn Shed.calls(self, now: Moment) -> List<Call> { @calls_with_turns(now) + @line.waiting }
+pub fn Shed.calls(self, now: Moment) -> List<Call> { @calls_with_full_turns(now) + @line.waiting }
 
 // This is the caller's latest call, and its turn has begun and isn't over.
 pub spec fn Shed.has_floor(self, caller: Name, number: Serial, now: Moment) -> Bool {
@@ -478,12 +567,13 @@ pub fn Shed.standing(self, terms: Terms, caller: Name, number: Serial, now: Mome
   claim if result is :turn(span) and span.starts_in_ms == 0 { @has_floor(caller, number, now) }
 
   if @line.latest_number(caller) != number { return :ended(:over) }
-  if @line.place_of(caller) is some(place) { return :waiting(place, @outlook(terms, now)) }
   if @waking is some(waking)
       and waking.turns.span_of(caller, waking.elapsed_ms(now)) is some(span) {
     return :turn(span)
   }
 
+  talking = @short_turns(now).filter(short => short.ends_in_ms > 0).map(short => short.call)
+  if @line.place_of(caller, talking) is some(place) { return :waiting(place, @outlook(terms, now)) }
   :ended(@line.ending(caller))
 }
 

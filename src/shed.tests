@@ -117,18 +117,71 @@ test "an urgent caller interrupts routine talk, and whoever no longer fits keeps
   expect shed.news("cy", 12s) == turn(0s, 13s) and shed.news("ed", 12s) == turn(13s, 10s)
 }
 
-test "an urgent call that doesn't fit in the rest of a waking is first at the next" {
+test "an urgent call that comes after the last turn is first at the next waking" {
   var shed = busy_shed()
-  time = each(46s, 60s, 10m)
+  time = each(60s, 10m)
   shed.ring("cy", :urgent, 15, time)
-  expect shed.news("cy", time) is :waiting(1, _) and shed.waking == busy_shed().waking
+  expect shed.news("cy", time) is :waiting(1, _) and shed.sleep_order() == busy_shed().sleep_order()
+  expect shed.waking?.budget == busy_shed().waking?.budget
+
+  // The routine turns don't come back ahead of it, even if the relay's clock is set back.
+  expect shed.news("bo", 40s) == :ended(:over)
 }
 
-test "an urgent call cuts in until the last millisecond at which it fits" {
-  (time, cuts_in) = each((45s, true), (45s + 1ms, false))
+test "an urgent call takes what's left, down to the last millisecond" {
+  (time, lasts) = each((45s, 15s), (45s + 1ms, 15s - 1ms), (46s, 14s), (60s - 1ms, 1ms))
   var shed = busy_shed()
   shed.ring("cy", :urgent, 15, time)
-  expect (shed.news("cy", time) == turn(0s, 15s)) == cuts_in
+  expect shed.news("cy", time) == turn(0s, lasts)
+  expect (shed.news("cy", 60s) == :ended(:over)) == (lasts == 15s)
+  expect (shed.news("cy", 60s) is :waiting(1, _)) == (lasts < 15s)
+}
+
+// Cy has the whole minute, and Di and then Ed wait with urgent calls.
+fn crowded_shed() -> Shed {
+  var shed = Shed()
+  for (caller, seconds) in [("cy", 60), ("di", 30), ("ed", 30)] {
+    shed.ring(caller, :urgent, seconds)
+  }
+
+  shed.wake(1, 1000, 0s)
+  shed
+}
+
+test "a new call takes its caller's own time first, and the oldest urgent call gets the rest" {
+  var shed = crowded_shed()
+  shed.call("cy", Wish { number: 2, priority: :urgent, seconds: 10 }, at(5s))
+  expect shed.standing(ten_hours, "cy", 2, at(5s)) == turn(0s, 10s)
+  expect shed.news("di", 5s) == turn(10s, 30s) and shed.news("ed", 5s) == turn(40s, 15s)
+}
+
+test "a short turn that's made up while it's under way gets just its seconds in all" {
+  var shed = Shed()
+  shed.ring("cy", :urgent, 10)
+  shed.ring("di", :urgent, 50)
+  shed.wake(1, 1000, 0s)
+  shed.call("cy", Wish { number: 2, priority: :urgent, seconds: 20 }, at(0s))
+  shed.call("di", Wish { number: 2, priority: :urgent, seconds: 50 }, at(0s))
+  expect shed.standing(ten_hours, "cy", 2, at(4s)) == turn(0s, 6s)
+  shed.hang_up("di", 2, at(4s))
+  expect shed.standing(ten_hours, "cy", 2, at(4s)) == turn(0s, 16s)
+  expect shed.sleep_order()?.from == 20_000 and shed.calls(at(20s)).is_empty()
+}
+
+test "the turn of a call that's no longer allowed goes to the urgent calls that wait" {
+  var shed = crowded_shed()
+  shed.end_forbidden_calls(at(5s), call => call.caller != "cy")
+  expect shed.news("cy", 5s) == :ended(:not_allowed)
+  expect shed.news("di", 5s) == turn(0s, 30s) and shed.news("ed", 5s) == turn(30s, 25s)
+}
+
+test "an urgent call that an earlier release left waiting cuts in when the relay starts" {
+  var shed = busy_shed()
+  _ = shed.line.join("cy", Wish { number: 1, priority: :urgent, seconds: 60 })
+  expect not shed.keeps_urgent_first()
+  shed.end_forbidden_calls(at(5s), _ => true)
+  expect shed.keeps_urgent_first()
+  expect shed.news("cy", 5s) == turn(0s, 55s) and shed.news("ann", 5s) is :waiting(1, _)
 }
 
 test "a caller who makes their call urgent can use their own turn's time" {

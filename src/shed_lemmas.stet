@@ -46,3 +46,19 @@ proof fn keeps_in_any_order(a: [Call], b: [Call], turns: Turns, left_out: Line) 
     line.begins_with_oldest_urgent(b, turns.calls())
   }
 }
+
+proof fn stays_last(before: Line, joined: [Call], after: Line, own: Call, wish: Wish) {
+  spec others = before.waiting.filter(call => call.caller != own.caller)
+
+  require joined == others + [own] and is_as_asked(own, own.caller, wish)
+
+  claim if after.waiting == joined
+      or (own.priority is :routine and after.waiting == still_in(after.waiting, joined)) {
+    is_last_of_its_kind(before, after, own.caller, wish)
+  }
+
+  spec ahead = still_in(after.waiting, others)
+  prove if after.waiting == joined { ahead == others }
+  prove if own.priority is :routine { still_in(after.waiting, joined) == ahead + [own] }
+  prove every call in ahead { call.caller != own.caller }
+}

@@ -21,6 +21,12 @@ pub State is saved_state.Stored {
     is_no_longer = after.sheds.all_changes(before.sheds, (_, was, now) => sleeps_as_soon(was, now))
     kept_no_longer = tx.keeps_rule("a waking is never made longer", is_no_longer)
     proved require kept_no_longer
+
+    is_urgent_first =
+      after.sheds.all_changes(before.sheds, (_, _, now) => now?.keeps_urgent_first() != false)
+    kept_urgent_first =
+      tx.keeps_rule("no routine caller has a turn while an urgent one waits", is_urgent_first)
+    proved require kept_urgent_first
   }
 }
 
@@ -88,10 +94,10 @@ pub fn State.end_forbidden_calls(edit self, config: Config, now: Moment) {
   }
 }
 
-// The shed has no call that the config forbids.
+// The shed has no call that the config forbids, and no routine turn ahead of an urgent call.
 spec fn State.keeps_to(self, config: Config, name: Name) -> Bool {
   if @sheds.row(name) is some(shed) {
-    shed.has_only(call => config.allows(call.caller, call.priority))
+    shed.has_only(call => config.allows(call.caller, call.priority)) and shed.keeps_urgent_first()
   }
 }
 
@@ -104,7 +110,7 @@ spec fn State.keeps_allowed_calls(
 ) -> Bool {
   if before.sheds.row(name) is some(was) {
     @sheds.row(name) is some(shed)
-      and shed.keeps_calls_of(was, now, call => config.allows(call.caller, call.priority))
+      and shed.keeps_allowed_calls(was, now, call => config.allows(call.caller, call.priority))
   }
 }
 

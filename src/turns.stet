@@ -6,7 +6,8 @@ import ./units { Name, seconds_per_day }
 
 type Milliseconds = Int where 0 <= it <= seconds_per_day * 1000
 
-pub data Turn { call: Call, ms: Milliseconds }
+// A short turn has `short_ms` less than its call asked for. Any other is a full turn.
+pub data Turn { call: Call, ms: Milliseconds, short_ms: Milliseconds = 0 }
 
 // `starts_in_ms` is 0 during the turn, and `lasts_ms` is then what's left of it.
 pub data Span { starts_in_ms: Int, lasts_ms: Int }
@@ -27,7 +28,7 @@ pub fn Turns.new(calls: [Call]) -> Turns {
 
   claim result.paid_ms == line.total_seconds(calls) * 1000
   claim result.end() == result.paid_ms
-  claim every turn in result.queue { turn.ms == turn.call.seconds * 1000 }
+  claim every turn in result.queue { turn.ms == turn.call.seconds * 1000 and turn.short_ms == 0 }
   claim result.begins_ms == 0 and result.calls() == calls
 
   queue = calls.map(call => Turn { call, ms: call.seconds * 1000 })
@@ -65,6 +66,19 @@ pub fn Turns.span_of(self, caller: Name, now_ms: Int) -> Span? {
   ends_in_ms = starts_in_ms + @queue[index].ms
   if ends_in_ms <= 0 { return none }
   Span { starts_in_ms: max(starts_in_ms, 0), lasts_ms: min(ends_in_ms, @queue[index].ms) }
+}
+
+// `ends_in_ms` is negative for a turn that ran out a while ago.
+pub data ShortTurn { call: Call, ends_in_ms: Int }
+
+pub fn Turns.short_turns(self, now_ms: Int) -> List<ShortTurn> {
+  var found = List<ShortTurn>(), ends_in_ms = @begins_ms - max(now_ms, @begins_ms)
+  for turn in @queue {
+    ends_in_ms += turn.ms
+    if turn.short_ms > 0 { found.push(ShortTurn { call: turn.call, ends_in_ms }) }
+  }
+
+  found
 }
 
 pub proof fn one_caller_talks_at_a_time(turns: Turns, one: Name, other: Name, now_ms: Int) {
@@ -126,6 +140,8 @@ pub fn Turns.remove(edit self, now_ms: Int, is_removed: fn(Call) -> Bool) {
   claim @paid_ms == old @paid_ms and @end() <= old @end()
   claim if (old self).is_all_urgent() { @is_all_urgent() }
   claim every turn in @queue { not is_removed(turn.call) }
+  claim identical(self, old self) or @begins_ms == (old self).from(now_ms).begins_ms
+  claim if now_ms >= old @end() { @end() == old @end() }
   claim @from(now_ms).queue
     == (old self).from(now_ms).queue.filter(turn => not is_removed(turn.call))
 
@@ -146,55 +162,180 @@ pub spec fn Turns.open_to(self, caller: Name, now_ms: Int) -> Int {
   @end() - max(now_ms, @begins_ms) - @closed_to(caller, now_ms)
 }
 
-// Gives an urgent call time from the routine turns, including one that's under way, and from any
-// turn that its caller already has. The waking can't be made longer, since the controller might not
-// hear of that. Returns the calls that no longer fit, or none if there isn't enough time to take.
-pub fn Turns.cut_in(edit self, call: Call, now_ms: Int) -> List<Call>? {
-  claim @paid_ms == old @paid_ms and @end() <= old @end()
-  claim if (old self).is_all_urgent() and call.priority is :urgent { @is_all_urgent() }
-  claim if result is none { identical(self, old self) }
-  claim if result is not none and call.priority is :urgent {
-    @queue.any(turn => turn.call == call) and line.is_urgent_first(@calls())
+// It's the same turn, with any part of what it lacked.
+pub spec fn is_made_up(was: Turn, turn: Turn) -> Bool {
+  turn.call == was.call and turn.ms >= was.ms and turn.ms + turn.short_ms == was.ms + was.short_ms
+}
+
+// The call has been given all of its seconds, or all that its turn lacked.
+pub spec fn is_served(call: Call, before: [Turn], after: [Turn]) -> Bool {
+  any turn in after {
+    turn.call == call
+      and turn.short_ms == 0
+      and (turn.ms == call.seconds * 1000 or before.any(was => is_made_up(was, turn)))
+  }
+}
+
+// The caller has a turn of these seconds, or else of all the time that was open to it. It waits
+// only for urgent turns, and those are as they were unless a short one has been made up.
+pub spec fn Turns.has_let_in(
+  self,
+  before: Turns,
+  caller: Name,
+  lasts_ms: Int,
+  now_ms: Int,
+) -> Bool {
+  @span_of(caller, now_ms) is some(span)
+    and span.lasts_ms == lasts_ms
+    and line.is_urgent_first(@calls())
+    and (span.starts_in_ms == before.closed_to(caller, now_ms)
+      or before.from(now_ms).queue.any(turn => turn.short_ms > 0))
+}
+
+// `served` now have all the time that they asked for, and `displaced` have lost their turns.
+pub data Moves { served: List<Call> = [], displaced: List<Call> = [] }
+
+// Gives these urgent calls, in order, what each lacks of the time before `until_ms`. They take it
+// from the routine turns too, including one that's under way.
+pub fn Turns.give(edit self, calls: [Call], now_ms: Int, until_ms: Int) -> Moves {
+  proved require @end() <= until_ms <= @paid_ms and calls.all(call => call.priority is :urgent)
+  proved require until_ms == @end() or now_ms <= @begins_ms
+
+  spec before = (old self).from(now_ms).queue
+
+  claim @paid_ms == old @paid_ms and @end() <= until_ms
+  claim if (old self).is_all_urgent() { @is_all_urgent() and result.displaced.is_empty() }
+  claim if calls.is_empty() { identical(self, old self) and result.displaced.is_empty() }
+  claim every turn in @queue {
+    calls.has(turn.call) or (old @queue).any(was => was.call == turn.call)
   }
 
-  // It's let in just if there's the time, and then waits only for other callers' urgent turns.
-  claim (result is not none) == (call.seconds * 1000 <= (old self).open_to(call.caller, now_ms))
-  claim if result is not none {
-    @span_of(call.caller, now_ms) is some(span)
-      and span.lasts_ms == call.seconds * 1000
-      and span.starts_in_ms == (old self).closed_to(call.caller, now_ms)
+  claim every call in result.served {
+    calls.has(call) and is_served(call, before, @from(now_ms).queue)
   }
+
+  claim every call in result.displaced {
+    call.priority is :routine and before.any(turn => turn.call == call)
+  }
+
+  // If any of them still lacks time, the urgent turns have all that there is.
+  claim calls.all(call => result.served.has(call)) or (@is_all_urgent() and @end() == until_ms)
 
   // Anybody else keeps their turn, unless it's a routine one and their call is returned.
-  claim if result is some(returned) {
-    @is_all_to_come(now_ms)
-      and returned.all(other => other.caller != call.caller)
-      and every turn in (old self).from(now_ms).queue {
-        turn.call.caller == call.caller
-          or @queue.has(turn)
-          or (turn.call.priority is :routine and returned.has(turn.call))
+  claim every was in before {
+    @from(now_ms).queue.any(turn => is_made_up(was, turn))
+      or (was.call.priority is :routine and result.displaced.has(was.call))
+  }
+
+  // A first call that has no turn yet has the pick of the time.
+  claim if calls.first() is some(call)
+      and (old @queue).all(turn => turn.call.caller != call.caller) {
+    open_ms = until_ms - max(now_ms, old @begins_ms) - (old self).closed_to(call.caller, now_ms)
+    result.served.has(call) == (call.seconds * 1000 <= open_ms)
+      and if open_ms > 0 {
+        @has_let_in(old self, call.caller, min(call.seconds * 1000, open_ms), now_ms)
+      } else {
+        result.served.is_empty() and result.displaced.is_empty()
       }
   }
 
-  ahead = @from(now_ms)
-  first =
-    ahead.queue.filter(turn => turn.call.caller != call.caller and turn.call.priority is :urgent)
-  routine =
-    ahead.queue.filter(turn => turn.call.caller != call.caller and turn.call.priority is :routine)
-  own = Turn { call, ms: call.seconds * 1000 }
-  room_ms = ahead.queue.sum(turn => turn.ms) - first.sum(turn => turn.ms) - own.ms
-  if room_ms < 0 { return none }
+  is_full = until_ms == @ends_ms() and @queue.all(turn => turn.call.priority is :urgent)
+  if calls.is_empty() or is_full { return Moves {} }
 
-  Squeeze { kept, displaced } = squeeze(routine, room_ms)
-  prove every turn in ahead.queue {
-    turn.call.caller == call.caller or first.has(turn) or routine.has(turn)
+  ahead = @from(now_ms)
+  var urgent = ahead.queue.filter(turn => turn.call.priority is :urgent)
+  routine = ahead.queue.filter(turn => turn.call.priority is :routine)
+  room_ms = until_ms - ahead.begins_ms
+  spec earlier = urgent
+  prove total_ms(earlier) + total_ms(routine) == total_ms(before) <= room_ms
+  prove every turn in routine { turn.ms > 0 }
+  prove if room_ms == total_ms(earlier) { routine.is_empty() }
+  served = make_up(edit urgent, calls, room_ms)
+  Squeeze { kept, displaced } = squeeze(routine, room_ms - urgent.sum(turn => turn.ms))
+  prove every turn in kept { turn.call.priority is :routine and turn.ms > 0 }
+  prove every turn in urgent { turn.call.priority is :urgent and turn.ms > 0 }
+  prove if total_ms(urgent) == room_ms { kept.is_empty() }
+  prove every was in before { earlier.has(was) or routine.has(was) }
+  prove every was in earlier { urgent.any(turn => is_made_up(was, turn)) }
+  spec parts = (urgent, kept)
+  self = Turns { ..ahead, queue: urgent + kept }
+  prove @is_all_to_come(now_ms)
+  prove @from(now_ms).queue == parts.0 + parts.1
+  prove every turn in parts.0 { @queue.has(turn) }
+  prove every turn in parts.1 { @queue.has(turn) }
+  proof goes_between(self, earlier, parts.0, parts.1, calls, now_ms)
+  prove if (old @queue).all(turn => turn.call.caller != calls[0].caller) {
+    before.all(turn => turn.call.caller != calls[0].caller)
+      and (old self).closed_to(calls[0].caller, now_ms) == total_ms(earlier)
   }
 
-  prove every turn in kept { turn.call.priority is :routine and turn.ms > 0 }
-  spec parts = (first, own, kept)
-  self = Turns { ..ahead, queue: first + [own] + kept }
-  proof goes_between(self, parts.0, parts.1, parts.2, now_ms)
-  displaced
+  prove earlier.all(turn => turn.short_ms == 0) or before.any(turn => turn.short_ms > 0)
+  prove if now_ms > ahead.begins_ms { before.is_empty() and room_ms == 0 }
+  prove if room_ms > 0 { ahead.begins_ms == max(now_ms, old @begins_ms) }
+  Moves { served, displaced }
+}
+
+spec fn total_ms(turns: [Turn]) -> Int { turns.sum(turn => turn.ms) }
+
+// The turns are the earlier ones in their order, and then new ones for some of these calls.
+spec fn adds_to(before: [Turn], after: [Turn], calls: [Call]) -> Bool {
+  after.size >= before.size
+    and (every i in 0..before.size { is_made_up(before[i], after[i]) })
+    and every i in before.size..after.size {
+      calls.has(after[i].call)
+        and after[i].ms > 0
+        and after[i].ms + after[i].short_ms == after[i].call.seconds * 1000
+    }
+}
+
+// Gives each call what it lacks, until the turns fill the room. Returns those that then lack
+// nothing.
+fn make_up(edit turns: List<Turn>, calls: [Call], room_ms: Milliseconds) -> List<Call> {
+  proved require total_ms(turns) <= room_ms
+
+  spec open_ms = room_ms - total_ms(old turns)
+  spec is_first_new = calls.size > 0 and (old turns).all(turn => turn.call != calls[0])
+
+  claim total_ms(turns) <= room_ms and adds_to(old turns, turns, calls)
+  claim every call in result { calls.has(call) and is_served(call, old turns, turns) }
+  claim total_ms(turns) == room_ms or calls.all(call => result.has(call))
+  claim if open_ms == 0 { result.is_empty() }
+  claim if is_first_new and open_ms > 0 {
+    begins_with(calls[0], open_ms, turns[(old turns).size..], result)
+  }
+
+  var served = List<Call>(), free_ms = room_ms - turns.sum(turn => turn.ms)
+  for at, call in calls {
+    invariant free_ms >= 0 and free_ms == room_ms - total_ms(turns)
+    invariant adds_to(old turns, turns, calls)
+    invariant every one in served { calls.has(one) and is_served(one, old turns, turns) }
+    invariant free_ms == 0 or calls[..at].all(one => served.has(one))
+    invariant if at == 0 or open_ms == 0 { turns == old turns and served.is_empty() }
+    invariant if at > 0 and is_first_new and open_ms > 0 {
+      begins_with(calls[0], open_ms, turns[(old turns).size..], served)
+    }
+
+    if free_ms == 0 { break }
+    index = turns.find_where(turn => turn.call == call) else turns.size
+    if index == turns.size {
+      turns.push(Turn { call, ms: 0, short_ms: call.seconds * 1000 })
+    }
+
+    more_ms = min(turns[index].short_ms, free_ms)
+    turns[index].ms += more_ms
+    turns[index].short_ms -= more_ms
+    free_ms -= more_ms
+    if turns[index].short_ms == 0 { served.push(call) }
+  }
+
+  served
+}
+
+spec fn begins_with(call: Call, open_ms: Int, added: [Turn], served: [Call]) -> Bool {
+  added.size > 0
+    and added[0].call == call
+    and added[0].ms == min(call.seconds * 1000, open_ms)
+    and served.has(call) == (call.seconds * 1000 <= open_ms)
 }
 
 data Squeeze { kept: List<Turn>, displaced: List<Call> }
@@ -219,19 +360,26 @@ fn squeeze(turns: [Turn], room_ms: Size) -> Squeeze {
   Squeeze { kept, displaced }
 }
 
-proof fn goes_between(turns: Turns, urgent: [Turn], own: Turn, routine: [Turn], now_ms: Int) {
-  require turns.queue == urgent + [own] + routine and now_ms <= turns.begins_ms and own.ms > 0
-  require every turn in urgent {
-    turn.call.caller != own.call.caller and turn.call.priority is :urgent
-  }
-
+proof fn goes_between(
+  turns: Turns,
+  earlier: [Turn],
+  urgent: [Turn],
+  routine: [Turn],
+  calls: [Call],
+  now_ms: Int,
+) {
+  require turns.queue == urgent + routine and turns.is_all_to_come(now_ms)
+  require adds_to(earlier, urgent, calls)
+  require every turn in urgent { turn.call.priority is :urgent }
   require every turn in routine { turn.call.priority is :routine }
 
-  claim turns.span_of(own.call.caller, now_ms) is some(span)
-    and span.lasts_ms == own.ms
-    and span.starts_in_ms == urgent.sum(turn => turn.ms)
   claim line.is_urgent_first(turns.calls())
-  claim every turn in urgent { turns.queue.has(turn) }
-  claim every turn in routine { turns.queue.has(turn) }
-  claim turns.queue.has(own)
+  claim if urgent.get(earlier.size) is some(own)
+      and earlier.all(turn => turn.call.caller != own.call.caller) {
+    turns.span_of(own.call.caller, now_ms) is some(span)
+      and span.lasts_ms == own.ms
+      and (span.starts_in_ms == total_ms(earlier) or earlier.any(turn => turn.short_ms > 0))
+  }
+
+  prove if earlier.all(turn => turn.short_ms == 0) { turns.queue[..earlier.size] == earlier }
 }
