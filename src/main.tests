@@ -507,6 +507,18 @@ test "the time that a hang-up frees makes up a short turn, and isn't given to a 
   })
 }
 
+test "a routine caller who lost a turn doesn't wait for shares again, but needs spare charge" {
+  with_first_waking([("bo", "routine 30")], 447_600, () => {
+    expect receive("bo") == "TURN north 1 0 30000"
+    expect send("ann", "CALL north 1 urgent 10") == "TURN north 1 0 10000"
+    expect receive("bo").starts_with("WAITING north 1 1 ")
+    expect send("ann", "HANGUP north 1") == "ENDED north 1 over"
+    (charge, news) = each((447_600, "TURN north 1 0 30000"), (328_000, "ENDED north 1 battery"))
+    _ = send("north", "CHECKIN 2 {charge} 0")
+    expect receive("bo") == news
+  })
+}
+
 // ## Races and failures
 
 fn charge_left() -> Int {
