@@ -231,3 +231,41 @@ test "the forecast is within a second of a drifting controller's next try" (
     and (forecast.wakes_in_ms - notice.ms()).abs() < 1000
     and forecast.missed == missed
 }
+
+type Loss = to_urgent_call | to_restart
+type Losses = List<Loss> where 1 <= it.size <= 8
+type Length = Int where 1 <= it <= 25
+
+// A thousand check-ins and the reserve come to 10,130.
+const long_season = Terms { ..ten_hours, storage_ends: Moment.epoch() + 1000h }
+
+test "however often a turn is lost, it's given again and leaves others the shares that it did" (
+  seconds: Length,
+  other_seconds: Length,
+  losses: Losses,
+  extra: u8,
+) {
+  // The first day's shares pay for Ann's call, and little more.
+  charge = 10_130 + seconds * 100 + 50 + Int(extra) * 4
+  var shed = Shed()
+  shed.ring("ann", :routine, seconds)
+  shed.check_in(long_season, Report { waking: 1, charge, clock: 0 }, Set(), at(0s))
+  shed.ring("bo", :routine, other_seconds)
+
+  // In the twin, Ann has her one turn and goes.
+  var twin = copy shed
+  twin.hang_up("ann", 1, at(0s))
+  for i, loss in losses {
+    if loss is :to_urgent_call {
+      shed.call("cy", Wish { number: i, priority: :urgent, seconds: 60 }, at(0s))
+      shed.hang_up("cy", i, at(0s))
+    }
+
+    report = Report { waking: 2 + i, charge, clock: 0 }
+    shed.check_in(long_season, report, Set(), at(0s))
+    twin.check_in(long_season, report, Set(), at(0s))
+    expect shed.news("ann", 0s) == turn(0s, Duration.from_seconds(seconds))
+    expect (shed.news("bo", 0s) is :turn(_)) == (twin.news("bo", 0s) is :turn(_))
+    expect shed.waking?.budget.allowance == twin.waking?.budget.allowance
+  }
+}
