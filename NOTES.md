@@ -5,13 +5,12 @@
 - **Who decides that a call is urgent?** Here the caller does, if the grower's config allows that caller to.
 - **Must rule 6 hold against somebody who can record datagrams?** Here it doesn't fully. The relay can't tell a replay from a sender who has moved, so a replay can draw that sender's answers or words to another address, until the sender repeats its request. Stopping that takes a change to the protocol, and to every controller, such as a challenge to each new address. A controller's address alone could be mostly protected without that, by moving it only for a check-in with a later CLOCK.
 - **Should a call be over if the controller slept through its turn?** Here it ends as `over`, even an urgent one, and its caller has to call again. That happens if the `SLEEP` is lost, or a check-in is delayed until the controller has given up. A short last turn can also be lost to a clock that's faster than was learned: at a tenth fast, that's the last 5 seconds of 60. The call could instead go back in the line until it's answered, which spends more charge on callers who never speak.
-- **Should a routine caller who loses a turn get its share of the charge back?** Here a turn counts in full against the shares once it's given. So on a tight battery, one who is displaced keeps their place but may wait a day for the shares to build up again. A refund would let routine talk run ahead of its pace whenever the controller doesn't hear that it can sleep early.
 - **Should the grower be able to reset a shed's or caller's numbers?** Here they only go up, even under a new key. So a faulty or stolen sender that uses the highest number locks that name out, and it has to be given a new name.
 - **How far can a controller's clock slow between two check-ins?** Here it may become a tenth slow at any time, so all talk is priced for that. The last of a battery's charge then buys less talk than `cost_per_second` suggests.
 
 ## Rules that must always hold
 1. No conversation spends the charge set aside for check-ins through the end of storage.
-2. Only urgent callers use the emergency reserve.
+2. Only urgent callers use the emergency reserve. A routine turn, even one given again, leaves it and the check-ins' charge whole.
 3. Urgent callers go first. No routine caller has a turn while an urgent call waits at that shed.
 4. A repeated check-in is never charged twice or treated as a new waking, even after the relay restarts.
 5. A controller is never told to stay awake for longer than its battery was charged for. Nothing that a caller does keeps it awake past the AT that it was last given, or changes what its waking was charged.
@@ -23,6 +22,7 @@
 - The relay believes each new reading of a battery, even a higher one, so a fresh battery needs no setup.
 - A battery that can't pay for every slot skips the earliest ones, as few in a row as it can, but never sleeps much over a day. Nobody can talk to it until its check-ins are covered again.
 - Spare charge is released to routine callers in even shares over the wakings that are left, and what isn't given out as turns is saved up. A season begins afresh with a day's shares, whenever more has to be set aside than at the last waking, as after a later `storage_ends`. Urgent callers aren't paced.
+- A call counts against those shares once. After losing its turn it doesn't wait for shares again or use more of them, but still needs its place in the line, room in the waking and spare charge.
 - A check-in gives a call all the seconds that it asked for, or none. One that's more than the battery can afford in the rest of the season is ended at the next waking.
 - Among calls of one kind it's first come, first served, except that a short call may pass one that doesn't fit, until that one has missed three wakings.
 - A routine call that's placed while the controller is awake waits for the next waking. An urgent one at once takes what's left of the routine turns and of its caller's own, up to its seconds, however little that is. If nothing is left, it waits too.

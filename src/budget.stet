@@ -143,8 +143,10 @@ pub spec fn Budget.has_paid_for(self, seconds: Int, charge_before: Int) -> Bool 
   0 <= charge_before - @charge - price_of(seconds, @cost_per_second, @drift) <= 1
 }
 
-pub fn Budget.spend(edit self, priority: Priority, seconds: Size) {
-  require seconds <= @seconds_now(priority)
+// `counted` of the seconds came out of the allowance at an earlier waking, and only need the
+// charge.
+pub fn Budget.spend(edit self, priority: Priority, seconds: Size, counted: Size = 0) {
+  require seconds <= @seconds_left(priority) and 0 <= seconds - counted <= @seconds_now(priority)
 
   claim @charge == old @charge - price_of(seconds, @cost_per_second, @drift)
   claim if seconds == 0 { @charge == old @charge }
@@ -152,7 +154,6 @@ pub fn Budget.spend(edit self, priority: Priority, seconds: Size) {
   claim if seconds > 0 and priority is :routine { @charge >= @set_aside + @reserve }
   claim @has_layers_of(old self)
 
-  cost = @price(seconds)
-  @charge -= cost
-  if priority is :routine { @allowance -= cost }
+  @charge -= @price(seconds)
+  if priority is :routine { @allowance -= @price(seconds - counted) }
 }

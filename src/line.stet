@@ -7,6 +7,7 @@ import ./units { Name, Seconds, Serial }
 const patience = 3
 
 // `number` is the caller's own. `ticket` is the shed's, and gives the order in which calls arrived.
+// A call that `is_counted` has had a turn and lost it, and needs no more of the routine shares.
 pub data Call {
   caller: Name,
   number: Serial,
@@ -14,6 +15,7 @@ pub data Call {
   seconds: Seconds,
   ticket: Int,
   wakings_missed: Int = 0,
+  is_counted: Bool = false,
 }
 
 // What a caller asks for.
@@ -178,30 +180,44 @@ pub spec fn begins_with_oldest_urgent(calls: [Call], chosen: [Call]) -> Bool {
   }
 }
 
-// Goes down the line, and chooses each call that fits in what's left of the room.
-fn fill(calls: [Call], room: Size) -> Choice {
+fn Call.uncounted_seconds(self) -> Size {
+  if @is_counted { 0 } else { @seconds }
+}
+
+// Goes down the line, and chooses each call that fits in what's left of the room, and of the shares
+// unless it has been counted.
+fn fill(calls: [Call], room: Size, shares: Size) -> Choice {
   claim total_seconds(result.chosen) <= room
+  claim result.chosen.sum(call => call.uncounted_seconds()) <= shares
   claim is_permutation(result.chosen + result.waiting, calls)
-  claim if calls.size > 0 and calls[0].seconds <= room { result.chosen.first() == calls[0] }
-  claim if total_seconds(calls) <= room { result.waiting.is_empty() }
+  claim if calls.size > 0 and calls[0].seconds <= room <= shares {
+    result.chosen.first() == calls[0]
+  }
+
+  claim if total_seconds(calls) <= room <= shares { result.waiting.is_empty() }
 
   var chosen = List<Call>(), waiting = List<Call>(), left = room, is_held_up = false
+  var shares_left = shares
   for at, call in calls {
     invariant left >= 0 and left == room - total_seconds(chosen)
+    invariant shares_left >= 0
+      and shares_left == shares - chosen.sum(one => one.uncounted_seconds())
+    invariant shares - shares_left <= room - left
     invariant is_permutation(chosen + waiting, calls[..at])
     invariant if at == 0 {
       not is_held_up and chosen.is_empty()
-    } else if calls[0].seconds <= room {
+    } else if calls[0].seconds <= room <= shares {
       chosen.first() == calls[0]
     }
 
-    invariant if total_seconds(calls) <= room {
+    invariant if total_seconds(calls) <= room <= shares {
       waiting.is_empty() and not is_held_up and total_seconds(chosen) == total_seconds(calls[..at])
     }
 
-    if not is_held_up and call.seconds <= left {
+    if not is_held_up and call.seconds <= left and call.uncounted_seconds() <= shares_left {
       chosen.push(call)
       left -= call.seconds
+      shares_left -= call.uncounted_seconds()
     } else {
       waiting.push(call)
       if call.wakings_missed >= patience { is_held_up = true }
@@ -236,17 +252,25 @@ pub fn choose(calls: [Call], max_seconds: Seconds, edit budget: Budget) -> Choic
 
   urgent = fill(
     calls.filter(call => call.priority is :urgent),
-    min(max_seconds, budget.seconds_now(:urgent)),
+    min(max_seconds, budget.seconds_left(:urgent)),
+    budget.seconds_now(:urgent),
   )
   for_urgent = urgent.chosen.sum(call => call.seconds)
   budget.spend(:urgent, for_urgent)
 
   // While an urgent caller waits, routine ones get nothing, even of the time that's left over.
   room = if urgent.waiting.is_empty() { max_seconds - for_urgent } else { 0 }
-  routine =
-    fill(calls.filter(call => call.priority is :routine), min(room, budget.seconds_now(:routine)))
+  routine = fill(
+    calls.filter(call => call.priority is :routine),
+    min(room, budget.seconds_left(:routine)),
+    budget.seconds_now(:routine),
+  )
   for_routine = routine.chosen.sum(call => call.seconds)
-  budget.spend(:routine, for_routine)
+  budget.spend(
+    :routine,
+    for_routine,
+    for_routine - routine.chosen.sum(call => call.uncounted_seconds()),
+  )
   proof prices_add_up(for_urgent, for_routine, budget.cost_per_second, budget.drift)
   prove total_seconds(urgent.chosen + routine.chosen) == for_urgent + for_routine
   prove every call in urgent.chosen { call.priority is :urgent }

@@ -30,6 +30,21 @@ test "a routine caller doesn't go ahead of an urgent one who didn't fit" {
   expect talkers(1000, calls) == ["b"]
 }
 
+test "a call that has been counted needs no shares, but needs its place, room and spare charge" {
+  // With 999 check-ins to come, a spare charge of 120 has released one second.
+  again = Call { ..call("a", :routine, 30), is_counted: true }
+  (spare, ahead, expected) = each(
+    (120, call("b", :routine, 1), "b a"),
+    (120, call("b", :routine, 2), "a"),
+    (120, Call { ..call("b", :routine, 2), wakings_missed: 3 }, ""),
+    (120, call("b", :urgent, 31), "b"),
+    (62, call("b", :urgent, 1), "b a"),
+    (61, call("b", :urgent, 1), "b"),
+  )
+  var budget = Budget(ten_hours, 10_000 + 120 + spare, 999, slowest, none)
+  expect choose([ahead, again], 60, edit budget).chosen.map(one => one.caller).join(" ") == expected
+}
+
 test "a short call slips past one that doesn't fit, until that has missed three wakings" {
   wakings_missed = each(0..5)
   long = Call { ..call("a", :routine, 30), wakings_missed }

@@ -322,7 +322,7 @@ spec fn Shed.keeps_calls_of(self, before: Shed, now: Moment, is_kept: fn(Call) -
     and every was in before.turns_left(now) {
       not is_kept(was.call)
         or @turns_left(now).any(turn => is_made_up(was, turn))
-        or (was.call.priority is :routine and @line.waiting.has(was.call))
+        or (was.call.priority is :routine and @line.waiting.has(was.lost_call()))
     }
 }
 
@@ -544,8 +544,9 @@ fn Shed.turns_left(self, now: Moment) -> List<Turn> {
   waking.turns.from(waking.elapsed_ms(now)).queue
 }
 
+// These aren't in the line, and are given as they would go back there.
 pub fn Shed.calls_with_full_turns(self, now: Moment) -> List<Call> {
-  @turns_left(now).filter(turn => turn.short_ms == 0).map(turn => turn.call)
+  @turns_left(now).filter(turn => turn.short_ms == 0).map(turn => turn.lost_call())
 }
 
 pub fn Shed.short_turns(self, now: Moment) -> List<ShortTurn> {

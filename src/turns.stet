@@ -9,6 +9,9 @@ type Milliseconds = Int where 0 <= it <= seconds_per_day * 1000
 // A short turn has `short_ms` less than its call asked for. Any other is a full turn.
 pub data Turn { call: Call, ms: Milliseconds, short_ms: Milliseconds = 0 }
 
+// The call as it goes back in the line, if it loses this turn.
+pub fn Turn.lost_call(self) -> Call { Call { ..@call, is_counted: true } }
+
 // `starts_in_ms` is 0 during the turn, and `lasts_ms` is then what's left of it.
 pub data Span { starts_in_ms: Int, lasts_ms: Int }
 
@@ -215,7 +218,7 @@ pub fn Turns.give(edit self, calls: [Call], now_ms: Int, until_ms: Int) -> Moves
   }
 
   claim every call in result.displaced {
-    call.priority is :routine and before.any(turn => turn.call == call)
+    call.priority is :routine and before.any(turn => turn.lost_call() == call)
   }
 
   // If any of them still lacks time, the urgent turns have all that there is.
@@ -224,7 +227,7 @@ pub fn Turns.give(edit self, calls: [Call], now_ms: Int, until_ms: Int) -> Moves
   // Anybody else keeps their turn, unless it's a routine one and their call is returned.
   claim every was in before {
     @from(now_ms).queue.any(turn => is_made_up(was, turn))
-      or (was.call.priority is :routine and result.displaced.has(was.call))
+      or (was.call.priority is :routine and result.displaced.has(was.lost_call()))
   }
 
   // A first call that has no turn yet has the pick of the time.
@@ -250,6 +253,7 @@ pub fn Turns.give(edit self, calls: [Call], now_ms: Int, until_ms: Int) -> Moves
   prove total_ms(earlier) + total_ms(routine) == total_ms(before) <= room_ms
   prove every turn in routine { turn.ms > 0 }
   prove if room_ms == total_ms(earlier) { routine.is_empty() }
+  prove if (old self).is_all_urgent() { routine.is_empty() }
   served = make_up(edit urgent, calls, room_ms)
   Squeeze { kept, displaced } = squeeze(routine, room_ms - urgent.sum(turn => turn.ms))
   prove every turn in kept { turn.call.priority is :routine and turn.ms > 0 }
@@ -343,9 +347,12 @@ data Squeeze { kept: List<Turn>, displaced: List<Call> }
 // Keeps each turn that fits in what's left of the room.
 fn squeeze(turns: [Turn], room_ms: Size) -> Squeeze {
   claim result.kept.sum(turn => turn.ms) <= room_ms
-  claim every turn in turns { result.kept.has(turn) or result.displaced.has(turn.call) }
+  claim every turn in turns {
+    result.kept.has(turn) or result.displaced.has(turn.lost_call())
+  }
+
   claim every turn in result.kept { turns.has(turn) }
-  claim every call in result.displaced { turns.any(turn => turn.call == call) }
+  claim every call in result.displaced { turns.any(turn => turn.lost_call() == call) }
 
   var kept = List<Turn>(), displaced = List<Call>(), left_ms = room_ms
   for turn in turns {
@@ -353,7 +360,7 @@ fn squeeze(turns: [Turn], room_ms: Size) -> Squeeze {
       kept.push(turn)
       left_ms -= turn.ms
     } else {
-      displaced.push(turn.call)
+      displaced.push(turn.lost_call())
     }
   }
 
