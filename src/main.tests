@@ -519,6 +519,38 @@ test "a routine caller who lost a turn doesn't wait for shares again, but needs 
   })
 }
 
+fn check_in_from(socket: Str, clock: Int) {
+  reply = write_bytes(socket, signed("north", "north CHECKIN 1 19000000 {clock}"), 100ms).bytes()
+  expect reply.starts_with("@north SLEEP 1 120000 ")
+}
+
+fn sockets_that_hear(sequence: Int) -> List<Text> {
+  expect send("ann", "SAY north 1 {sequence} vent 40") == ""
+  all: List<Text> = ["north", "second", "third"]
+  all.filter(socket => {
+    write_bytes(socket, "", 100ms).bytes().starts_with("@north HEAR 1 ann 1 {sequence} vent 40 ")
+  })
+}
+
+test "only a check-in with a later clock moves the controller's address" {
+  with_first_waking([("ann", "routine 120")], scene: () => {
+    expect receive("ann") == "TURN north 1 0 120000"
+    for socket in ["second", "third"] { udp_connect_to(socket, 8090) }
+    check_in_from("second", 0)
+    expect sockets_that_hear(1) == ["north"]
+    check_in_from("third", 3000)
+    expect sockets_that_hear(2) == ["third"]
+    for clock in [0, 3000] { check_in_from("second", clock) }
+    expect sockets_that_hear(3) == ["third"]
+
+    // The relay forgets addresses when it restarts, and then takes the first that it hears.
+    restart_with(example_config)
+    check_in_from("north", 0)
+    check_in_from("second", 0)
+    expect sockets_that_hear(4) == ["north"]
+  })
+}
+
 // ## Races and failures
 
 fn charge_left() -> Int {
