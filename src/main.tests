@@ -715,6 +715,7 @@ type Length = Int where 1 <= it <= 60
 
 type Step =
   | wake(Site)
+  | check_in_again(Site, is_from_eve: Bool, age: Length)
   | call(Person, Site, is_urgent: Bool, seconds: Length)
   | hang_up(Person, Site, is_old: Bool)
   | talk(Site, is_old: Bool)
@@ -786,6 +787,13 @@ fn Traffic.next_number(edit self, site: Site, name: Text) -> Int {
   @number(site, name, false)
 }
 
+fn Traffic.check_in(edit self, site: Site, socket: Text, waking: Int, clock: Int) {
+  words = "CHECKIN {waking} 9000000 {clock}"
+  sent = Sent { site, sender: site.name, words, request: :check_in(waking, clock) }
+  @sent.push(sent)
+  @send(socket, sent)
+}
+
 // Everybody speaks to the shed, and it answers them all.
 fn Traffic.talk(edit self, site: Site, is_old: Bool) {
   for person in Person.all {
@@ -826,9 +834,10 @@ fn Traffic.forge(edit self, back: Int, forger: Text) {
 
 fn Traffic.play(edit self, step: Step) {
   match step {
-    :wake(site) => {
-      waking = @next_number(site, site.name)
-      @ask(site, site.name, "CHECKIN {waking} 9000000 {checkpoint().at}", :check_in(waking))
+    :wake(site) => @check_in(site, site.name, @next_number(site, site.name), checkpoint().at)
+    :check_in_again(site, is_from_eve, age) => if @number(site, site.name, false) > 0 {
+      socket = if is_from_eve { "eve" } else { site.name }
+      @check_in(site, socket, @number(site, site.name, false), checkpoint().at - (age - 1) * 1000)
     }
     :call(person, site, wants_urgent, seconds) => {
       number = @next_number(site, person.name)
@@ -880,6 +889,16 @@ test "everybody hears just what the model says, whatever is replayed or forged" 
   play_traffic(busy_start + steps + [:talk(:north, false), :talk(:west, false)])
 }
 
+type Ages = List<(Bool, Length)> where it.size <= 6
+
+test "words go to whoever sent the latest clock, in whatever order copies arrive" (ages: Ages) {
+  play_traffic(
+    busy_start + ages.flat_map(((is_from_eve, age)) => {
+      [Step.pause(2), :check_in_again(:north, is_from_eve, age), :talk(:north, false)]
+    })
+  )
+}
+
 // Everybody was last heard just in time for these wakings.
 test "only silence in the line makes a caller absent, however a turn is lost" (steps: Steps) {
   calls = busy_start.filter(step => step is not :wake(_))
@@ -889,7 +908,7 @@ test "only silence in the line makes a caller absent, however a turn is lost" (s
 
 fn random_step(edit rng: random.Rng) -> Step {
   (site, person) = (Site.all[rng.below(2)], Person.all[rng.below(5)])
-  match rng.below(20) {
+  match rng.below(22) {
     0..=2 => :wake(site)
     3..=8 => :call(person, site, rng.below(2) == 0, 1 + rng.below(50))
     9 => :hang_up(person, site, rng.below(4) == 0)
@@ -898,6 +917,7 @@ fn random_step(edit rng: random.Rng) -> Step {
     14..=15 => :replay(u8(rng.below(60)))
     16 => :forge(u8(rng.below(20)), person)
     17..=18 => :pause(1 + rng.below(30))
+    19..=20 => :check_in_again(site, rng.below(2) == 0, 1 + rng.below(2) * rng.below(30))
     else => :restart
   }
 }

@@ -2,7 +2,7 @@
 // the relay. Batteries are full and clocks are true, and times are milliseconds since 1970.
 
 pub type Request =
-  | check_in(waking: Int)
+  | check_in(waking: Int, clock: Int)
   | reply(caller: Text, call: Int, text: Text)
   | call(number: Int, is_urgent: Bool, seconds: Int)
   | say(call: Int, text: Text)
@@ -43,6 +43,7 @@ pub type Model {
   latest: Map<Text, Int> = Map(),
   absent: Set<(Text, Int)> = Set(),
   heard: Map<Text, Heard> = Map(),
+  clocks_heard: List<(Int, Int)> = [],  // each check-in's waking and clock
   had_turn_at: Map<(Text, Int), Int> = Map(),
 }
 
@@ -51,6 +52,7 @@ pub fn Model.new(name: Text, now: Int) -> Model { Model { name, now, started_at:
 pub fn Model.restart(edit self, now: Int) {
   @started_at = now
   @heard.clear()
+  @clocks_heard.clear()
 }
 
 fn Model.pass_time(edit self, now: Int) {
@@ -187,8 +189,12 @@ fn Model.sleep(self) -> Text { "SLEEP {@waking} {@sleeps_at}" }
 // Returns the replies to a request, and the words that it has carried.
 fn Model.act(edit self, sender: Text, socket: Text, request: Request) -> List<Delivery> {
   words = match request {
-    :check_in(waking) => {
-      @note(sender, waking, socket)
+    :check_in(waking, clock) => {
+      if @clocks_heard.all(((number, heard)) => number != waking or heard < clock) {
+        @note(sender, waking, socket)
+      }
+
+      @clocks_heard.push((waking, clock))
       if waking > @waking {
         @wake(waking)
         @sleeps_at = @now + @talking.sum(call => call.left_ms)
