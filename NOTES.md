@@ -3,7 +3,6 @@
 ## Open questions
 - **May an urgent caller spend the charge set aside for check-ins?** SPEC.md only forbids that to routine callers. Here nobody may, since a controller that dies in February can't be called at all. So a battery has three layers: check-ins at the bottom, then the emergency reserve, then spare charge. If a battery turns out weaker than expected, the spare charge goes first and then the reserve, and after that even urgent calls are turned away.
 - **Who decides that a call is urgent?** Here the caller does, if the grower's config allows that caller to.
-- **Must rule 6 hold against somebody who can record datagrams?** Here it doesn't fully. The relay can't tell a replay from a sender who has moved, so a replay can draw that sender's answers or words to another address, until the sender repeats its request. Stopping that takes a change to the protocol, and to every controller, such as a challenge to each new address. A controller's address alone could be mostly protected without that, by moving it only for a check-in with a later CLOCK.
 - **Should a call be over if the controller slept through its turn?** Here it ends as `over`, even an urgent one, and its caller has to call again. That happens if the `SLEEP` is lost, or a check-in is delayed until the controller has given up. A short last turn can also be lost to a clock that's faster than was learned: at a tenth fast, that's the last 5 seconds of 60. The call could instead go back in the line until it's answered, which spends more charge on callers who never speak.
 - **Should the grower be able to reset a shed's or caller's numbers?** Here they only go up, even under a new key. So a faulty or stolen sender that uses the highest number locks that name out, and it has to be given a new name.
 - **How far can a controller's clock slow between two check-ins?** Here it may become a tenth slow at any time, so all talk is priced for that. The last of a battery's charge then buys less talk than `cost_per_second` suggests.
@@ -14,7 +13,11 @@
 3. Urgent callers go first. No routine caller has a turn while an urgent call waits at that shed.
 4. A repeated check-in is never charged twice or treated as a new waking, even after the relay restarts.
 5. A controller is never told to stay awake for longer than its battery was charged for. Nothing that a caller does keeps it awake past the AT that it was last given, or changes what its waking was charged.
-6. A caller's words reach a controller only in that caller's turn, and its answers reach only that caller.
+6. A caller's words reach a controller only in that caller's turn, and its answers reach only that caller. But somebody who records datagrams can still:
+   - read them all;
+   - replay a caller's latest call, to get that caller's answers and news until the caller is next heard, or to keep its place;
+   - have a caller's words passed on again, during that call's turn;
+   - get the words meant for a controller until its next check-in with a later CLOCK, by delivering a copy of a check-in before the original, in place of a lost one, or first after the relay restarts.
 7. A stranger can't check in, call or put a controller to sleep.
 
 ## Other rules that a user would notice
@@ -35,5 +38,6 @@
 - A turn is used up even if the controller never answers in it.
 - Hanging up early lets the controller sleep sooner, by what no urgent call takes. The saving shows at its next check-in.
 - A clock that seems more than a tenth fast or slow is taken to have been reset, and teaches nothing.
+- Within a waking, a controller's address moves only for a check-in whose CLOCK is later than any heard for that waking. Any other copy gets its `SLEEP` and moves nothing. After the relay restarts, the first copy heard gives the address.
 - A check-in counts as missed once it's a tenth of an interval late.
 - A check-in or a call that can't be saved gets `REFUSED try_again`, and no turn is announced for it. The caller's earlier call still stands.

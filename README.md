@@ -42,7 +42,7 @@ A controller times its talk by its own clock, which may slow down at any time. S
 ## The protocol
 A datagram to the relay is `NAME WORDS TAG`, and one from it is `@NAME WORDS TAG` and a newline. TAG is the HMAC-SHA-256, in hex, of everything before its space, under NAME's key. A datagram with a bad tag, or of over 1,200 bytes, gets no reply. Numbers have up to 15 digits, times are in milliseconds unless they say otherwise, and TEXT is up to 1,000 bytes of UTF-8. **Any request may be repeated, and should be until it's answered.**
 
-Datagrams aren't encrypted. Someone who can record them can read them, and replay them. The relay takes a replay for a repeat, so one that it has already acted on changes no record. But a replay from the latest call or waking that it has heard of diverts that sender's replies until the sender is next heard. It can also keep an absent caller's place, or pass a caller's words on again in that call's turn. A datagram that was lost or refused can be replayed later, and then counts as a late one.
+Datagrams aren't encrypted. Someone who can record them can read them, and replay them. The relay takes a replay for a repeat, so one that it has already acted on changes no record. Nor does a check-in that it has already heard move the controller's address, unless the relay has restarted since. But a replay from a caller's latest call diverts that caller's replies until the caller is next heard. Rule 6 in NOTES.md lists all that a replay can do. A datagram that was lost or refused can be replayed later, and then counts as a late one.
 
 ### A controller
 | It sends | It gets |
@@ -54,7 +54,7 @@ Datagrams aren't encrypted. Someone who can record them can read them, and repla
 
 - WAKING goes up at each waking, even across a battery change. CHARGE is the battery's reading as it woke, and CLOCK is its own clock as it sends this copy.
 - Ignore anything for another waking. Of several `SLEEP`s, obey the one with the earliest AT. They all have the same AT + FOR. If none comes, sleep for the usual interval, by your own clock.
-- While awake, repeat the check-in after a few seconds of silence. That recovers from a lost `SLEEP`, or a restart of the relay.
+- While awake, repeat the check-in after a few seconds of silence. That recovers from a lost `SLEEP`, or a restart of the relay. Read CLOCK afresh each time, since only a later one tells the relay of a new address.
 - Remember each caller's latest CALL and SEQUENCE. Reply to a repeat without acting on it again, and ignore anything older.
 
 ### A caller
@@ -88,7 +88,7 @@ These hold for any readings, times and callers. The numbers are those of the rul
 - **A new call (3).** An urgent one gets what's left of the routine turns and of its caller's own, up to its seconds, and stays in the line if that's less. It then waits only for other urgent turns. A call that gets nothing goes behind all that are waiting, or if it's urgent, behind just the urgent ones.
 - **Time that's given up (3).** If an urgent call is waiting or has a short turn after a call, a hang-up or a start of the relay, no routine caller has a turn and the controller sleeps no sooner. Neither a call nor a hang-up ends anybody else's call, or shortens their urgent turn, and a call only leaves the line for all the time that it lacked.
 - **Repeats (4).** A check-in whose number isn't above the latest changes nothing in the shed's record, and nor does such a call. The record that a check-in or a call results in is the one that's saved. No change to the store forgets a waking or charges it again.
-- **Words and answers (6).** Turns end within the time that was paid for, and only one caller has the floor at a time. Words are passed on only if the saved record gives their sender the floor, and are addressed only to the shed that they name. An answer is addressed only to the caller that it names. A datagram never changes the address of anybody but its sender, and noting a new call's address leaves the earlier call's alone.
+- **Words and answers (6).** Turns end within the time that was paid for, and only one caller has the floor at a time. Words are passed on only if the saved record gives their sender the floor, and are addressed only to the shed that they name. An answer is addressed only to the caller that it names. A datagram never changes the address of anybody but its sender, and noting a new call's address leaves the earlier call's alone. A check-in leaves its waking's address alone unless its CLOCK is later than the one noted with that address.
 - **Strangers (7).** A datagram without its sender's tag gets no reply and changes nothing. The tag covers the name and all of the words. Only a shed can check in, and only as itself, and only a shed is told to sleep.
 
 The store's three rules are also checked on every change: a waking is charged once, it's never made longer, and no routine caller has a turn while an urgent one waits.
@@ -96,7 +96,7 @@ The store's three rules are also checked on every change: a waking is charged on
 ### Where the proofs stop
 - They assume the figures and clocks described under "The config", a controller that gets its `SLEEP` and obeys it, and that the store and the HMAC work as documented.
 - They end at a message and its address. Reading a request's words, and writing and signing a reply's, are only tested. So is handing a request's figures to the shed's rules, and picking the `SLEEP` to send back.
-- They don't say who holds an address. A replayed datagram has a good tag, and what it can do is only tested.
+- They don't say who holds an address. A replayed datagram has a good tag, and what else it can do is only tested.
 - A turn's length is by the relay's clock. A controller whose clock is faster than was learned falls asleep before the last turn is over.
 - They're about calls that return, and don't rule out a panic, which loses that one request.
 

@@ -1,7 +1,7 @@
 // Where each controller and caller was last heard from. Addresses can't be saved, so after a
 // restart the relay learns them again as check-ins and calls are repeated.
 import net
-import ./units { Name, Serial }
+import ./units { ClockReading, Name, Serial }
 
 // A waiting caller repeats its request every 30 seconds, so this allows for two to be lost.
 const absent_after = 100s
@@ -12,8 +12,9 @@ pub shared port Contacts = Directory { note, excuse, forget_earlier, address, is
 // the shed itself and its waking.
 pub data Party { shed: Name, name: Name, number: Serial }
 
-// `peer` is none for a caller who has been excused since a restart, but not heard.
-data Contact { peer: net.Peer?, silent_since: MonotonicTime }
+// `peer` is none for a caller who has been excused since a restart, but not heard. `clock` is
+// the latest in a waking's check-ins, and is none for a caller.
+data Contact { peer: net.Peer?, silent_since: MonotonicTime, clock: ClockReading? = none }
 
 // One sender's calls or wakings at one shed, by number. Those before `earliest` are over. There's
 // more than one only while the later ones haven't been saved.
@@ -24,16 +25,30 @@ pub type Directory { started_at: MonotonicTime, trails: Map<(Name, Name), Trail>
 
 pub fn Directory.new(now: MonotonicTime) -> Directory { Directory { started_at: now } }
 
-// A late copy from an earlier call or waking doesn't move the address.
-pub fn Directory.note(edit self, party: Party, peer: net.Peer, now: MonotonicTime) {
+// A late copy from an earlier call or waking doesn't move the address. Nor does a check-in whose
+// `clock` is no later than one that has been heard, since anybody could have sent it again.
+pub fn Directory.note(
+  edit self,
+  party: Party,
+  peer: net.Peer,
+  clock: ClockReading?,
+  now: MonotonicTime,
+) {
   // The request may yet be refused, so it affects no other call or waking, even its sender's.
   claim every other: Party {
     if other != party { @contact(other) == (old self).contact(other) }
   }
 
-  claim @address(party) is none or @address(party) == peer
+  claim if (old self).contact(party)?.clock is some(latest)
+      and clock is some(sent)
+      and sent <= latest {
+    @contact(party) == (old self).contact(party)
+  } else {
+    @contact(party) is none or (@address(party) == peer and @contact(party)?.clock == clock)
+  }
 
-  @put(party, Contact { peer, silent_since: now })
+  if @contact(party)?.clock is some(latest) and clock is some(sent) and sent <= latest { return }
+  @put(party, Contact { peer, silent_since: now, clock })
 }
 
 // The party's silence up to that time won't be held against it.

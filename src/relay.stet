@@ -11,7 +11,7 @@ import ./shed { Report, Shed }
 import ./state { Change, State, database }
 import ./terms { Terms }
 import ./turns { Span }
-import ./units { Name, Serial }
+import ./units { ClockReading, Name, Serial }
 
 pub data Datagram { peer: net.Peer, bytes: List<u8> }
 
@@ -88,7 +88,10 @@ fn dispatch(config: Config, sender: Sender, words: Str) -> List<Post> {
 
   claim before Visit.say(visit, _) { visit.sender.name == sender.name }
   claim before Visit.hang_up(visit, _) { visit.sender.name == sender.name }
-  claim before Contacts.note(party, peer, _) { party.name == sender.name and peer == sender.peer }
+  claim before Contacts.note(party, peer, _, _) {
+    party.name == sender.name and peer == sender.peer
+  }
+
   claim before Contacts.forget_earlier(party) { party.name == sender.name }
   claim never uses Shed.check_in except [Visit.check_in]
   claim never uses Shed.call except [Visit.call]
@@ -142,10 +145,15 @@ fn Sender.reply(self, message: Message) -> List<Post> { [Post { to: @name, peer:
 // ## Requests
 
 fn Visit.check_in(self, report: Report) -> List<Post> {
+  claim before Contacts.note(party, _, clock, _) {
+    party.number == report.waking and clock == report.clock
+  }
+
   @excuse_callers_with_full_turns()
   @excuse_callers_with_short_turns()
   absent = @absent_tickets()
-  change = @begin(report.waking, (shed, now) => shed.check_in(@terms, report, absent, now))
+  change =
+    @begin(report.waking, report.clock, (shed, now) => shed.check_in(@terms, report, absent, now))
   order = change.after.sleep_order() else panic("the controller has checked in")
   if report.waking < order.waking { return @sender.reply(:stale(report.waking, order.waking)) }
   @sender.reply(:sleep(order)) + @tell_callers(change)
@@ -182,7 +190,7 @@ fn Visit.call(self, wish: Wish) -> List<Post> {
   if wish.seconds > @terms.max_awake_seconds { return @sender.reply(:refused(:too_long)) }
   if wish.priority is :urgent { @excuse_callers_with_full_turns() }
   @excuse_callers_with_short_turns()
-  change = @begin(wish.number, (shed, now) => shed.call(@sender.name, wish, now))
+  change = @begin(wish.number, none, (shed, now) => shed.call(@sender.name, wish, now))
   @tell_everyone(wish.number, change)
 }
 
@@ -206,7 +214,7 @@ fn Visit.say(self, remark: Remark) -> List<Post> {
     return @sender.reply(:standing(@shed, remark.call, standing))
   }
 
-  Contacts.note(@party(remark.call), @sender.peer, Clock.monotonic())
+  Contacts.note(@party(remark.call), @sender.peer, none, Clock.monotonic())
   Contacts.forget_earlier(@party(remark.call))
   waking = shed.waking else panic("a turn is part of a waking")
   posts = @post(@shed, waking.number, :hear(waking.number, @sender.name, remark))
@@ -228,10 +236,15 @@ fn Visit.party_of(self, call: Call) -> Party {
 
 // Saves a call or a waking, or a repeat of one. Its address is noted first, since another task may
 // need that as soon as it's saved. If it can't be saved, the sender's earlier one still stands.
-fn Visit.begin(self, number: Serial, apply: pure fn(edit Shed, Moment) uses nothing) -> Change {
+fn Visit.begin(
+  self,
+  number: Serial,
+  clock: ClockReading?,
+  apply: pure fn(edit Shed, Moment) uses nothing,
+) -> Change {
   claim before Contacts.forget_earlier(_) { Visit.change returned _ }
 
-  Contacts.note(@party(number), @sender.peer, Clock.monotonic())
+  Contacts.note(@party(number), @sender.peer, clock, Clock.monotonic())
   change = @change(apply)
   Contacts.forget_earlier(@party(number))
   change
