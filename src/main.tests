@@ -377,6 +377,18 @@ test "the grower is warned of a season that's already over" {
   })
 }
 
+test "the relay won't start if two names share a key, and names both without showing it" {
+  (one, other) = each(("north", "bo"), ("ann", "ed"), ("north", "west"))
+  with_relay(() => {
+    kill()
+    write_file("config.json", config_text.replace(key_of(other), key_of(one)))
+    since = checkpoint()
+    start([])
+    expect since.exit_codes() == [2] and not since.was_logged("listening")
+    expect since.was_logged("{one} and {other} share a key") and not since.was_logged("secret")
+  })
+}
+
 test "a shutdown is prompt" {
   with_relay(() => {
     since = checkpoint()
