@@ -14,6 +14,15 @@ pub data Config is Json { sheds: Map<Name, ShedEntry>, callers: Map<Name, Caller
   where sheds.all((name, _) => not callers.has(name)), "a shed and a caller can't share a name"
 
 pub fn load(file: Path) -> Config {
+  // Whoever has one name's key can't sign for another.
+  claim if succeeds {
+    every one: Name {
+      every other: Name {
+        one == other or result.key_of(one) is none or result.key_of(one) != result.key_of(other)
+      }
+    }
+  }
+
   config = settings.json_file<Config>(file)
 
   // Last season's config would let callers drain this season's batteries.
