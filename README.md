@@ -24,7 +24,7 @@ hear 4                                         # @north SLEEP 1 …, sooner than
 ```
 
 ## The config
-example.json shows every field. Names are up to 32 lower-case letters, digits and dashes. Give each shed and caller its own random `key`, of at least 16 characters. Restart the relay after an edit.
+example.json shows every field. Names are up to 32 lower-case letters, digits and dashes. Give each shed and caller its own random `key`, of at least 16 characters. The relay won't start if two names share one. Restart the relay after an edit.
 
 | A shed's field | Meaning |
 |-|-|
@@ -89,7 +89,7 @@ These hold for any readings, times and callers. The numbers are those of the rul
 - **Time that's given up (3).** If an urgent call is waiting or has a short turn after a call, a hang-up or a start of the relay, no routine caller has a turn and the controller sleeps no sooner. Neither a call nor a hang-up ends anybody else's call, or shortens their urgent turn, and a call only leaves the line for all the time that it lacked.
 - **Repeats (4).** A check-in whose number isn't above the latest changes nothing in the shed's record, and nor does such a call. The record that a check-in or a call results in is the one that's saved. No change to the store forgets a waking or charges it again.
 - **Words and answers (6).** Turns end within the time that was paid for, and only one caller has the floor at a time. Words are passed on only if the saved record gives their sender the floor, and are addressed only to the shed that they name. An answer is addressed only to the caller that it names. A datagram never changes the address of anybody but its sender, and noting a new call's address leaves the earlier call's alone. A check-in leaves its waking's address alone unless its CLOCK is later than the one noted with that address.
-- **Strangers (7).** A datagram without its sender's tag gets no reply and changes nothing. The tag covers the name and all of the words. Only a shed can check in, and only as itself, and only a shed is told to sleep.
+- **Strangers (7).** A datagram without its sender's tag gets no reply and changes nothing. The tag covers the name and all of the words, and no config is loaded in which two names have the same key. Only a shed can check in, and only as itself, and only a shed is told to sleep.
 
 The store's three rules are also checked on every change: a waking is charged once, it's never made longer, and no routine caller has a turn while an urgent one waits.
 

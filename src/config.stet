@@ -24,6 +24,20 @@ pub fn load(file: Path) -> Config {
   }
 
   config = settings.json_file<Config>(file)
+  names = config.sheds.keys() + config.callers.keys()
+  var owners = Map<Text, Name>()
+  for at, name in names {
+    invariant every seen in names[..at] {
+      config.key_of(seen) is some(key) and owners.get(key) == seen
+    }
+
+    key = config.key_of(name) else panic("it's in the config")
+    if owners.get(key) is some(owner) {
+      fail settings.invalid("--config", "one key is given to both {owner} and {name}")
+    }
+
+    owners[key] = name
+  }
 
   // Last season's config would let callers drain this season's batteries.
   for name, shed in config.sheds {

@@ -385,7 +385,7 @@ test "the relay won't start if two names share a key, and names both without sho
     since = checkpoint()
     start([])
     expect since.exit_codes() == [2] and not since.was_logged("listening")
-    expect since.was_logged("{one} and {other} share a key") and not since.was_logged("secret")
+    expect since.was_logged("both {one} and {other}") and not since.was_logged("secret")
   })
 }
 

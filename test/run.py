@@ -105,6 +105,11 @@ for bad in [{"max_awake_seconds": 900}, {"key": "short"}, {"typo": 1}, {"callers
     write_config(**bad)
     assert exit_code() == 2, bad
 
+write_config(key="one secret key for every shed")
+refusal = subprocess.run(COMMAND, capture_output=True, timeout=30)
+assert refusal.returncode == 2 and not refusal.stdout, refusal
+assert b"both shed-0 and shed-1" in refusal.stderr and b"secret" not in refusal.stderr, refusal
+
 write_config()
 relay = start()
 try:
