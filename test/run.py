@@ -101,6 +101,19 @@ def converse():
     return order
 
 
+def hand_on():
+    """A caller with a whole waking hangs up, while nearly everybody else waits to be urgent."""
+    ask_all("a long call", {CALLERS[0]: "CALL shed-1 1 urgent 600"})
+    crowd = {name: "CALL shed-1 1 urgent 100" for name in CALLERS[2:]}
+    ask_all("a crowd", crowd)
+    check_in = {"shed-1": "CHECKIN 2 19000000 0"}
+    order = ask_all("its check-in", check_in)
+    ask_all("a hang-up", {CALLERS[0]: "HANGUP shed-1 1"})
+    standings = [reply.split()[0] for reply in ask_all("the crowd again", crowd).values()]
+    assert [standings.count(word) for word in ("TURN", "WAITING")] == [6, 992]
+    assert ask_all("its check-in again", check_in) == order
+
+
 for bad in [{"max_awake_seconds": 900}, {"key": "short"}, {"typo": 1}, {"callers": ["shed-0"]}]:
     write_config(**bad)
     assert exit_code() == 2, bad
@@ -131,9 +144,15 @@ try:
     standings = [reply.split()[0] for reply in ask_all("repeated calls", calls).values()]
     assert [standings.count(word) for word in ("TURN", "WAITING", "ENDED")] == [30, 969, 1]
 
-    # Every shed gets an urgent call, and then nobody may be urgent any more.
+    hand_on()
+
+    # Every shed gets an urgent call, and then nobody may be urgent any more. The first shed has
+    # 300 seconds of routine turns left, which make a short turn.
     urgent = {name: f"CALL {shed} 3 urgent 600" for name, shed in zip(CALLERS, SHEDS)}
-    assert all(reply.startswith("WAITING") for reply in ask_all("urgent calls", urgent).values())
+    replies = ask_all("urgent calls", urgent)
+    short = replies.pop(CALLERS[0])
+    assert short.startswith("TURN shed-0 3 ") and short.endswith(" 300000"), short
+    assert all(reply.startswith("WAITING") for reply in replies.values())
     relay.terminate()
     assert relay.wait(10) == 0
     write_config(may_be_urgent=False)
