@@ -1,14 +1,10 @@
 # Notes
 
 ## Open questions
-- **May an urgent caller spend the charge set aside for check-ins?** SPEC.md only forbids that to routine callers. Here nobody may, since a controller that dies in February can't be called at all. So a battery has three layers: check-ins at the bottom, then the emergency reserve, then spare charge. If a battery turns out weaker than expected, the spare charge goes first and then the reserve, and after that even urgent calls are turned away.
-- **Who decides that a call is urgent?** Here the caller does, if the grower's config allows that caller to.
-- **Should a call be over if the controller slept through its turn?** Here it ends as `over`, even an urgent one, and its caller has to call again. That happens if the `SLEEP` is lost, or a check-in is delayed until the controller has given up. A short last turn can also be lost to a clock that's faster than was learned: at a tenth fast, that's the last 5 seconds of 60. The call could instead go back in the line until it's answered, which spends more charge on callers who never speak.
-- **Should the grower be able to reset a shed's or caller's numbers?** Here they only go up, even under a new key. So a faulty or stolen sender that uses the highest number locks that name out, and it has to be given a new name.
-- **How far can a controller's clock slow between two check-ins?** Here it may become a tenth slow at any time, so all talk is priced for that. The last of a battery's charge then buys less talk than `cost_per_second` suggests.
+None.
 
 ## Rules that must always hold
-1. No conversation spends the charge set aside for check-ins through the end of storage.
+1. No conversation, even an urgent one, spends the charge set aside for check-ins through the end of storage.
 2. Only urgent callers use the emergency reserve. A routine turn, even one given again, leaves it and the check-ins' charge whole.
 3. Urgent callers go first. No routine caller has a turn while an urgent call waits at that shed.
 4. A repeated check-in is never charged twice or treated as a new waking, even after the relay restarts.
@@ -22,6 +18,8 @@
 
 ## Other rules that a user would notice
 - Check-ins are aimed at slots that are a whole number of intervals from the end of storage. They go on after it, with nothing set aside, and the relay warns of that when it starts.
+- A battery has three layers: check-ins at the bottom, then the emergency reserve, then spare charge. If it turns out weaker than expected, the spare charge goes first and then the reserve, and after that even urgent calls are turned away.
+- A caller decides that a call is urgent, if the config allows that caller to.
 - The relay believes each new reading of a battery, even a higher one, so a fresh battery needs no setup.
 - A battery that can't pay for every slot skips the earliest ones, as few in a row as it can, but never sleeps much over a day. Nobody can talk to it until its check-ins are covered again.
 - Spare charge is released to routine callers in even shares over the wakings that are left, and what isn't given out as turns is saved up. A season begins afresh with a day's shares, whenever more has to be set aside than at the last waking, as after a later `storage_ends`. Urgent callers aren't paced.
@@ -35,7 +33,7 @@
 - Any caller may call any shed, and has one call at a time for each. A new call replaces the old one, at the back of the line.
 - A waiting caller who hasn't repeated their `CALL` for 100 seconds when the controller wakes loses their place. A caller with a turn needn't repeat anything. One who loses a turn has 100 seconds again, and so has everyone after the relay restarts.
 - When the relay starts, it ends every call whose caller has left the config, and every urgent one whose caller may no longer be urgent, even in mid-turn. If it can't save that, it doesn't start.
-- A turn is used up even if the controller never answers in it.
+- A full turn is over even if the controller slept through it, as it may if its `SLEEP` was lost or its clock is faster than was learned. Its caller sees no answer, and can call again.
 - Hanging up early lets the controller sleep sooner, by what no urgent call takes. The saving shows at its next check-in.
 - A clock that seems more than a tenth fast or slow is taken to have been reset, and teaches nothing.
 - Within a waking, a controller's address moves only for a check-in whose CLOCK is later than any heard for that waking. Any other copy gets its `SLEEP` and moves nothing. After the relay restarts, the first copy heard gives the address.

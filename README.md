@@ -1,7 +1,7 @@
 # Calling a Sleeping Shed
 A UDP relay that holds callers until a battery-powered controller wakes, then fits their conversations into the little awake time it can afford.
 
-At each check-in it learns how fast the controller's clock runs, sets aside the charge for every check-in through the end of storage, gives turns to the callers that the rest can pay for, and tells the controller when to sleep and for how long. NOTES.md has the finer rules, and the open questions.
+At each check-in it learns how fast the controller's clock runs, sets aside the charge for every check-in through the end of storage, gives turns to the callers that the rest can pay for, and tells the controller when to sleep and for how long. NOTES.md has the finer rules.
 
 ## Running it
     stet build
@@ -41,6 +41,8 @@ A controller times its talk by its own clock, which may slow down at any time. S
 
 ## The protocol
 A datagram to the relay is `NAME WORDS TAG`, and one from it is `@NAME WORDS TAG` and a newline. TAG is the HMAC-SHA-256, in hex, of everything before its space, under NAME's key. A datagram with a bad tag, or of over 1,200 bytes, gets no reply. Numbers have up to 15 digits, times are in milliseconds unless they say otherwise, and TEXT is up to 1,000 bytes of UTF-8. **Any request may be repeated, and should be until it's answered.**
+
+A shed's WAKING and a caller's CALL numbers are never reset, even under a new key. A name that has used them up, as a faulty or stolen sender could at once, needs replacing with a new name.
 
 Datagrams aren't encrypted. Someone who can record them can read them, and replay them. The relay takes a replay for a repeat, so one that it has already acted on changes no record. Nor does a check-in that it has already heard move the controller's address, unless the relay has restarted since. But a replay from a caller's latest call diverts that caller's replies until the caller is next heard. Rule 6 in NOTES.md lists all that a replay can do. A datagram that was lost or refused can be replayed later, and then counts as a late one.
 
