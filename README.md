@@ -104,7 +104,7 @@ The store's three rules are also checked on every change: a waking is charged on
 
 ## What's only tested
 - Which routine calls get turns, and in what order; their pacing, and that a call counts against it once; finding absent callers; the reason that a call was ended; learning the drift; and the forecast.
-- Which urgent call gets time that's given up, and that it gets no more than its seconds; and the place that a caller is told while somebody has a short turn.
+- Which urgent call gets time that's given up, and that it gets no more than its seconds; and what callers are told of their places during and after a short turn.
 - That words, answers and news do arrive, at the right sockets. src/main.tests plays generated traffic for two sheds and five callers, with power failures, replays and forgeries, and compares all that each socket gets with the plain model in src/model.tests.
 - That the battery lasts a whole season. src/season.tests runs generated ones against a model of a real battery, with a clock that changes its rate.
 - Races, crashes and a bad disk. test/run.py also runs the built relay with 1,000 sheds and 1,000 callers.

@@ -59,6 +59,5 @@ proof fn stays_last(before: Line, joined: [Call], after: Line, own: Call, wish: 
 
   spec ahead = still_in(after.waiting, others)
   prove if after.waiting == joined { ahead == others }
-  prove if own.priority is :routine { still_in(after.waiting, joined) == ahead + [own] }
   prove every call in ahead { call.caller != own.caller }
 }

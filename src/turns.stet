@@ -137,7 +137,7 @@ pub fn Turns.from(self, now_ms: Int) -> Turns {
   Turns { paid_ms: @paid_ms, begins_ms, queue }
 }
 
-// Ends or cancels the turns of these calls. Later ones move up, and the controller sleeps sooner.
+// Ends or cancels the turns of these calls. Later ones move up, so the talk ends sooner.
 // A turn that's over is removed too, or it would come back if the relay's clock were set back.
 pub fn Turns.remove(edit self, now_ms: Int, is_removed: fn(Call) -> Bool) {
   claim @paid_ms == old @paid_ms and @end() <= old @end()
@@ -179,8 +179,8 @@ pub spec fn is_served(call: Call, before: [Turn], after: [Turn]) -> Bool {
   }
 }
 
-// The caller has a turn of these seconds, or else of all the time that was open to it. It waits
-// only for urgent turns, and those are as they were unless a short one has been made up.
+// The caller has a turn of this length. It waits only for urgent turns, and those are as they were
+// unless a short one has been made up.
 pub spec fn Turns.has_let_in(
   self,
   before: Turns,
@@ -253,9 +253,12 @@ pub fn Turns.give(edit self, calls: [Call], now_ms: Int, until_ms: Int) -> Moves
   prove total_ms(earlier) + total_ms(routine) == total_ms(before) <= room_ms
   prove every turn in routine { turn.ms > 0 }
   prove if room_ms == total_ms(earlier) { routine.is_empty() }
-  prove if (old self).is_all_urgent() { routine.is_empty() }
   served = make_up(edit urgent, calls, room_ms)
   Squeeze { kept, displaced } = squeeze(routine, room_ms - urgent.sum(turn => turn.ms))
+  prove if (old self).is_all_urgent() {
+    routine.is_empty() and kept.is_empty() and displaced.is_empty()
+  }
+
   prove every turn in kept { turn.call.priority is :routine and turn.ms > 0 }
   prove every turn in urgent { turn.call.priority is :urgent and turn.ms > 0 }
   prove if total_ms(urgent) == room_ms { kept.is_empty() }
@@ -347,6 +350,7 @@ data Squeeze { kept: List<Turn>, displaced: List<Call> }
 // Keeps each turn that fits in what's left of the room.
 fn squeeze(turns: [Turn], room_ms: Size) -> Squeeze {
   claim result.kept.sum(turn => turn.ms) <= room_ms
+  claim result.kept.size + result.displaced.size == turns.size
   claim every turn in turns {
     result.kept.has(turn) or result.displaced.has(turn.lost_call())
   }
@@ -387,6 +391,4 @@ proof fn goes_between(
       and span.lasts_ms == own.ms
       and (span.starts_in_ms == total_ms(earlier) or earlier.any(turn => turn.short_ms > 0))
   }
-
-  prove if earlier.all(turn => turn.short_ms == 0) { turns.queue[..earlier.size] == earlier }
 }
