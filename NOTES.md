@@ -1,7 +1,7 @@
 # Notes
 
 ## Open questions
-None.
+- An order is only sent once the relay has saved that its turn has begun, or rule 8 could be broken by a hang-up or a restart. So on a disk that's full, or takes over a quarter of a second to sync, its first `HEAR` is late or never sent. Is that the right way round?
 
 ## Rules that must always hold
 1. No conversation, even an urgent one, spends the charge set aside for check-ins through the end of storage.
@@ -11,10 +11,13 @@ None.
 5. A controller is never told to stay awake for longer than its battery was charged for. Nothing that a caller does keeps it awake past the AT that it was last given, or changes what its waking was charged.
 6. A caller's words reach a controller only in that caller's turn, and its answers reach only that caller. But somebody who records datagrams can still:
    - read them all;
-   - replay a caller's latest call, to get that caller's answers and news until the caller is next heard, or to keep its place;
+   - replay a caller's latest call or order, to get that caller's answers and news until the caller is next heard, or to keep its place;
+   - replay any request about an order, to learn how it stands, and so its saved answer;
    - have a caller's words passed on again, during that call's turn;
    - get the words meant for a controller until its next check-in with a later CLOCK, by delivering a copy of a check-in before the original, in place of a lost one, or first after the relay restarts.
 7. A stranger can't check in, call or put a controller to sleep.
+8. An order is sent only in its own turn, and before its UNTIL. If its caller is told that it ended for any reason but `unconfirmed` or `over`, it was never sent and never will be, even across restarts.
+9. An order gets no time or charge that a live call of its kind couldn't.
 
 ## Other rules that a user would notice
 - Check-ins are aimed at slots that are a whole number of intervals from the end of storage. They go on after it, with nothing set aside, and the relay warns of that when it starts.
@@ -31,7 +34,7 @@ None.
 - A turn with less than its call asked for is a short turn. If it runs out without a hang-up, its caller has lost a turn.
 - A caller who loses a turn, to an urgent one, to a restart of the controller or because it was short, goes back to their old place in the line, with their full time.
 - Any caller may call any shed, and has one call at a time for each. A new call replaces the old one, at the back of the line.
-- A waiting caller who hasn't repeated their `CALL` for 100 seconds when the controller wakes loses their place. A caller with a turn needn't repeat anything. One who loses a turn has 100 seconds again, and so has everyone after the relay restarts.
+- A waiting caller who hasn't repeated their live `CALL` for 100 seconds when the controller wakes loses their place. A caller with a turn needn't repeat anything. One who loses a turn has 100 seconds again, and so has everyone after the relay restarts.
 - When the relay starts, it ends every call whose caller has left the config, and every urgent one whose caller may no longer be urgent, even in mid-turn. If it can't save that, it doesn't start.
 - A full turn is over even if the controller slept through it, as it may if its `SLEEP` was lost or its clock is faster than was learned. Its caller sees no answer, and can call again.
 - Hanging up early lets the controller sleep sooner, by what no urgent call takes. The saving shows at its next check-in.
@@ -39,3 +42,11 @@ None.
 - Within a waking, a controller's address moves only for a check-in whose CLOCK is later than any heard for that waking. Any other copy gets its `SLEEP` and moves nothing. After the relay restarts, the first copy heard gives the address.
 - A check-in counts as missed once it's a tenth of an interval late.
 - A check-in or a call that can't be saved gets `REFUSED try_again`, and no turn is announced for it. The caller's earlier call still stands.
+- An order is a call with its words attached, and all of the above holds for it, except that its caller is never absent. `CALL` and `LEAVE` share their numbers, and either is taken for a repeat of the other.
+- A turn of an order has begun once its time has come, even if the relay was down or didn't know the controller's address. So an order that was never sent can be `unconfirmed`. A turn that was to begin at UNTIL or later never does.
+- An order whose turn is interrupted by an urgent call, and goes on afterward, is sent again as it goes on.
+- An order that expires while the relay is down gives up its time when the relay starts, and not as of its UNTIL.
+- An order's ending is saved before anybody is told of it, so setting the relay's clock back doesn't undo it. If it can't be saved, a request that would tell of it gets `REFUSED try_again`, and so does a `REPLY` whose answer can't be.
+- `ASK`, and a `SAY` under an order's number, don't tell the relay a caller's address. After a restart, only a repeated `LEAVE` or `CALL` does.
+- `REFUSED expired` is only for a new number. A repeated `LEAVE` gets how its order stands, whatever its UNTIL.
+- A `HANGUP` that overtakes its `LEAVE` makes that number `over`, as it does for a call.
