@@ -21,8 +21,11 @@ data Post { to: Name, peer: net.Peer, message: Message }
 // Whoever sent the datagram in hand, once its tag has been checked.
 type Sender { name: Name, peer: net.Peer }
 
+// The relay's dealings with one shed, whoever or whatever prompts them.
+type Desk { shed: Name, terms: Terms }
+
 // A sender's dealings with one shed.
-type Visit { sender: Sender, shed: Name, terms: Terms }
+type Visit { sender: Sender, desk: Desk }
 
 // Saved calls were placed under an earlier config, which may have allowed more than this one does.
 pub fn end_forbidden_calls(config: Config) {
@@ -79,7 +82,7 @@ spec fn is_from(config: Config, datagram: Datagram, name: Name, words: Str) -> B
 fn dispatch(config: Config, sender: Sender, words: Str) -> List<Post> {
   // A sender acts only in its own name, and only as the config lets it.
   claim before Visit.check_in(visit, _) {
-    visit.shed == sender.name and config.terms_of(sender.name) == visit.terms
+    visit.desk.shed == sender.name and config.terms_of(sender.name) == visit.desk.terms
   }
 
   claim before Visit.call(visit, wish) {
@@ -101,10 +104,11 @@ fn dispatch(config: Config, sender: Sender, words: Str) -> List<Post> {
   }
 
   if config.terms_of(sender.name) is some(terms) {
-    visit = Visit { sender, shed: sender.name, terms }
+    visit = Visit { sender, desk: Desk { shed: sender.name, terms } }
     return match protocol.parse_from_controller(words) {
       some(:check_in(report)) => visit.check_in(report)
-      some(:reply(caller, remark)) => visit.post(caller, remark.call, :answer(visit.shed, remark))
+      some(:reply(caller, remark)) =>
+        visit.desk.post(caller, remark.call, :answer(sender.name, remark))
       none => sender.reply(:refused(:malformed))
     }
   }
@@ -112,7 +116,7 @@ fn dispatch(config: Config, sender: Sender, words: Str) -> List<Post> {
   FromCaller { shed, request } =
     protocol.parse_from_caller(words) else return sender.reply(:refused(:malformed))
   terms = config.terms_of(shed) else return sender.reply(:refused(:no_such_shed))
-  visit = Visit { sender, shed, terms }
+  visit = Visit { sender, desk: Desk { shed, terms } }
   match request {
     :status => sender.reply(:status(shed, database.state().shed(shed).outlook(terms, Clock.now())))
     :call(wish) if config.allows(sender.name, wish.priority) => visit.call(wish)
@@ -149,47 +153,22 @@ fn Visit.check_in(self, report: Report) -> List<Post> {
     party.number == report.waking and clock == report.clock
   }
 
-  @excuse_callers_with_full_turns()
-  @excuse_callers_with_short_turns()
-  absent = @absent_tickets()
-  change =
-    @begin(report.waking, report.clock, (shed, now) => shed.check_in(@terms, report, absent, now))
+  @desk.excuse_callers_with_full_turns()
+  @desk.excuse_callers_with_short_turns()
+  absent = @desk.absent_tickets()
+  change = @begin(report.waking, report.clock, (shed, now) => {
+    shed.check_in(@desk.terms, report, absent, now)
+  })
+
   order = change.after.sleep_order() else panic("the controller has checked in")
-  if report.waking < order.waking { return @sender.reply(:stale(report.waking, order.waking)) }
-  @sender.reply(:sleep(order)) + @tell_callers(change)
-}
-
-// They have nothing to repeat, so their silence only counts from when they lose their turns.
-fn Visit.excuse_callers_with_full_turns(self) {
-  now = Clock.monotonic()
-  for call in database.state().shed(@shed).calls_with_full_turns(Clock.now()) {
-    Contacts.excuse(@party_of(call), now)
-  }
-}
-
-// A short turn is lost as it runs out, and any later change to the turns forgets when that was.
-fn Visit.excuse_callers_with_short_turns(self) {
-  now = Clock.monotonic()
-  for short in database.state().sheds.get(@shed)?.short_turns(Clock.now()) else [] {
-    Contacts.excuse(@party_of(short.call), now + Duration.from_ms(min(short.ends_in_ms, 0)))
-  }
-}
-
-// A call that's placed after this has a new ticket, so it's never mistaken for an absent one.
-fn Visit.absent_tickets(self) -> Set<Int> {
-  now = Clock.monotonic()
-  absent = database.state()
-    .shed(@shed)
-    .calls(Clock.now())
-    .filter(call => { Contacts.is_absent(@party_of(call), now) })
-
-  Set.of(absent.map(call => call.ticket))
+  is_stale = report.waking < order.waking
+  @sender.reply(if is_stale { :stale(report.waking, order.waking) } else { :sleep(order) })
+    + @desk.tell_others(change, none)
 }
 
 fn Visit.call(self, wish: Wish) -> List<Post> {
-  if wish.seconds > @terms.max_awake_seconds { return @sender.reply(:refused(:too_long)) }
-  if wish.priority is :urgent { @excuse_callers_with_full_turns() }
-  @excuse_callers_with_short_turns()
+  if wish.seconds > @desk.terms.max_awake_seconds { return @sender.reply(:refused(:too_long)) }
+  if wish.priority is :urgent { @desk.excuse_callers_with_full_turns() }
   change = @begin(wish.number, none, (shed, now) => shed.call(@sender.name, wish, now))
   @tell_everyone(wish.number, change)
 }
@@ -208,30 +187,27 @@ fn Visit.say(self, remark: Remark) -> List<Post> {
     }
   }
 
-  shed = database.state().shed(@shed)
-  standing = shed.standing(@terms, @sender.name, remark.call, Clock.now())
+  shed = database.state().shed(@desk.shed)
+  standing = shed.standing(@desk.terms, @sender.name, remark.call, Clock.now())
   if standing is not :turn(Span { starts_in_ms: 0, .. }) {
-    return @sender.reply(:standing(@shed, remark.call, standing))
+    return @sender.reply(:standing(@desk.shed, remark.call, standing))
   }
 
   Contacts.note(@party(remark.call), @sender.peer, none, Clock.monotonic())
   Contacts.forget_earlier(@party(remark.call))
   waking = shed.waking else panic("a turn is part of a waking")
-  posts = @post(@shed, waking.number, :hear(waking.number, @sender.name, remark))
+  posts = @desk.post(@desk.shed, waking.number, :hear(waking.number, @sender.name, remark))
 
   // Just after a restart, the controller's address isn't known.
   if posts.is_empty() { @sender.reply(:refused(:try_again)) } else { posts }
 }
 
 fn Visit.hang_up(self, number: Serial) -> List<Post> {
-  @excuse_callers_with_short_turns()
-  @tell_everyone(number, @change((shed, now) => shed.hang_up(@sender.name, number, now)))
+  @tell_everyone(number, @desk.change((shed, now) => shed.hang_up(@sender.name, number, now)))
 }
 
-fn Visit.party(self, number: Serial) -> Party { Party { shed: @shed, name: @sender.name, number } }
-
-fn Visit.party_of(self, call: Call) -> Party {
-  Party { shed: @shed, name: call.caller, number: call.number }
+fn Visit.party(self, number: Serial) -> Party {
+  Party { shed: @desk.shed, name: @sender.name, number }
 }
 
 // Saves a call or a waking, or a repeat of one. Its address is noted first, since another task may
@@ -242,29 +218,69 @@ fn Visit.begin(
   clock: ClockReading?,
   apply: pure fn(edit Shed, Moment) uses nothing,
 ) -> Change {
-  claim before Contacts.forget_earlier(_) { Visit.change returned _ }
+  claim before Contacts.forget_earlier(_) { Desk.change returned _ }
 
   Contacts.note(@party(number), @sender.peer, clock, Clock.monotonic())
-  change = @change(apply)
+  change = @desk.change(apply)
   Contacts.forget_earlier(@party(number))
   change
 }
 
+// Tells the sender how its call stands, and tells the others whom its request has affected.
+fn Visit.tell_everyone(self, number: Serial, change: Change) -> List<Post> {
+  standing = change.after.standing(@desk.terms, @sender.name, number, change.at)
+  @sender.reply(:standing(@desk.shed, number, standing)) + @desk.tell_others(change, @party(number))
+}
+
+// ## Changing a shed
+
 // Returns once the change is on disk.
-fn Visit.change(self, apply: pure fn(edit Shed, Moment) uses nothing) -> Change {
+fn Desk.change(self, apply: pure fn(edit Shed, Moment) uses nothing) -> Change {
   claim if succeeds {
     any State.change_shed(_, name, _, _) returned change {
       name == @shed and identical(change, result)
     }
   }
 
+  @excuse_callers_with_short_turns()
   database.change(rules.no_caller(), (state, tx) => state.change_shed(@shed, tx.now, apply))
+}
+
+// They have nothing to repeat, so their silence only counts from when they lose their turns.
+fn Desk.excuse_callers_with_full_turns(self) {
+  now = Clock.monotonic()
+  for call in database.state().shed(@shed).calls_with_full_turns(Clock.now()) {
+    Contacts.excuse(@party_of(call), now)
+  }
+}
+
+// A short turn is lost as it runs out, and any later change to the turns forgets when that was.
+fn Desk.excuse_callers_with_short_turns(self) {
+  now = Clock.monotonic()
+  for short in database.state().sheds.get(@shed)?.short_turns(Clock.now()) else [] {
+    Contacts.excuse(@party_of(short.call), now + Duration.from_ms(min(short.ends_in_ms, 0)))
+  }
+}
+
+// A call that's placed after this has a new ticket, so it's never mistaken for an absent one.
+fn Desk.absent_tickets(self) -> Set<Int> {
+  now = Clock.monotonic()
+  absent = database.state()
+    .shed(@shed)
+    .calls(Clock.now())
+    .filter(call => { Contacts.is_absent(@party_of(call), now) })
+
+  Set.of(absent.map(call => call.ticket))
+}
+
+fn Desk.party_of(self, call: Call) -> Party {
+  Party { shed: @shed, name: call.caller, number: call.number }
 }
 
 // ## Telling people
 
 // Somebody whose address isn't known gets the news when they next repeat their request.
-fn Visit.post(self, name: Name, number: Serial, message: Message) -> List<Post> {
+fn Desk.post(self, name: Name, number: Serial, message: Message) -> List<Post> {
   claim every post in result {
     post.to == name
       and post.message == message
@@ -277,22 +293,21 @@ fn Visit.post(self, name: Name, number: Serial, message: Message) -> List<Post> 
   [Post { to: name, peer, message }]
 }
 
-// Tells the sender how its call stands, and tells the others whom its request has affected.
-fn Visit.tell_everyone(self, number: Serial, change: Change) -> List<Post> {
-  standing = change.after.standing(@terms, @sender.name, number, change.at)
-  @sender.reply(:standing(@shed, number, standing))
-    + @tell_controller(change)
-    + @tell_callers(change)
+// `told` already knows how its call stands, and so that its earlier ones are over.
+fn Desk.tell_others(self, change: Change, told: Party?) -> List<Post> {
+  @tell_controller(change) + @tell_callers(change, told)
 }
 
-fn Visit.tell_controller(self, change: Change) -> List<Post> {
+// A waking's first `SLEEP` is the reply to its check-in.
+fn Desk.tell_controller(self, change: Change) -> List<Post> {
+  was = change.before.sleep_order() else return []
   order = change.after.sleep_order() else return []
-  if order == change.before.sleep_order() { return [] }
+  if order == was or order.waking != was.waking { return [] }
   @post(@shed, order.waking, :sleep(order))
 }
 
 // Merely moving up or down the line isn't worth a datagram.
-fn Visit.tell_callers(self, change: Change) -> List<Post> {
+fn Desk.tell_callers(self, change: Change, told: Party?) -> List<Post> {
   claim every post in result { post.message is :standing(_, _, _) }
 
   Change { before, after, at } = change
@@ -303,7 +318,8 @@ fn Visit.tell_callers(self, change: Change) -> List<Post> {
     standing = after.standing(@terms, call.caller, call.number, at)
     still_waits = was is :waiting(_, _) and standing is :waiting(_, _)
     is_news = if still_waits { has_woken } else { standing != was }
-    if not is_news or call.caller == @sender.name { return [] }
+    knows = told is some(party) and call.caller == party.name and call.number <= party.number
+    if not is_news or knows { return [] }
     @post(call.caller, call.number, :standing(@shed, call.number, standing))
   })
 }
