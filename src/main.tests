@@ -205,6 +205,26 @@ test "the controller stays awake for a caller who keeps asking, and not for one 
   })
 }
 
+test "asking how a call stands changes nothing, and doesn't keep its place" {
+  with_relay(() => {
+    udp_connect_to("eve", 8090)
+    _ = send("ann", "CALL north 1 routine 10")
+    saved = stored_rows()
+    expect send("ann", "ASK south 1") == "REFUSED no_such_shed"
+    expect send("ann", "ASK west 1") == "ENDED west 1 over"
+    expect send("ann", "ASK north 2") == "ENDED north 2 over"
+    for _ in 0..4 {
+      wait(30s)
+      expect send("ann", "ASK north 1") == "WAITING north 1 1 unheard"
+    }
+
+    _ = write_bytes("eve", signed("ann", "ann ASK north 1"), 100ms)
+    expect stored_rows() == saved
+    expect send("north", "CHECKIN 1 5000 0").starts_with("SLEEP 1 0 ")
+    expect receive("ann") == "ENDED north 1 absent" and receive("eve") == ""
+  })
+}
+
 test "everyone is told when an urgent caller cuts in" {
   with_relay(() => {
     _ = send("ann", "CALL north 1 routine 60")

@@ -14,7 +14,7 @@ pub type FromController = check_in(Report) | reply(caller: Name, remark: Remark)
 
 // Each of a caller's requests is about one shed.
 pub data FromCaller { shed: Name, request: Request }
-pub type Request = status | call(Wish) | say(Remark) | hang_up(number: Serial)
+pub type Request = status | call(Wish) | say(Remark) | ask(number: Serial) | hang_up(number: Serial)
 
 pub type Refusal = malformed | no_such_shed | not_allowed | too_long | try_again
 
@@ -61,6 +61,7 @@ pub fn parse_from_caller(body: Str) -> FromCaller? {
       seconds: try Seconds.of(try seconds.parse_digits(10)),
     })
     ["SAY", _, ..] => :say(try parse_remark(words[2..]))
+    ["ASK", _, number] => :ask(try serial(number))
     ["HANGUP", _, number] => :hang_up(try serial(number))
     else => return none
   }

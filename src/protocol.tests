@@ -12,6 +12,8 @@ test "a request with a word missing, extra or out of range isn't understood" {
     "CALL north 1 routine 86401",
     "SAY north 1 1",
     "SAY north 1 1 {"x".repeat(1001)}",
+    "ASK north",
+    "ASK north 1 1",
     "HANGUP north",
     "CHECKIN 1 1000000000001 0",
     "CHECKIN 1 1 99999999999999999999",

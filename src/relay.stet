@@ -122,6 +122,7 @@ fn dispatch(config: Config, sender: Sender, words: Str) -> List<Post> {
     :call(wish) if config.allows(sender.name, wish.priority) => visit.call(wish)
     :call(_) => sender.reply(:refused(:not_allowed))
     :say(remark) => visit.say(remark)
+    :ask(number) => visit.ask(number)
     :hang_up(number) => visit.hang_up(number)
   }
 }
@@ -200,6 +201,11 @@ fn Visit.say(self, remark: Remark) -> List<Post> {
 
   // Just after a restart, the controller's address isn't known.
   if posts.is_empty() { @sender.reply(:refused(:try_again)) } else { posts }
+}
+
+// The sender's address isn't noted, so asking neither keeps a place nor diverts any news.
+fn Visit.ask(self, number: Serial) -> List<Post> {
+  @tell_everyone(number, @desk.change((_, _) => {}))
 }
 
 fn Visit.hang_up(self, number: Serial) -> List<Post> {
