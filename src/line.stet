@@ -21,8 +21,17 @@ pub data Call {
 // What a caller asks for.
 pub data Wish { number: Serial, priority: Priority, seconds: Seconds }
 
-// Why a call is no longer in the line. It's `over` if it got its turn, or its caller hung up.
-pub type Ending = over | absent | battery | too_long | not_allowed
+// Why a call is no longer in the line. It's `over` if it got its turn, or its caller hung up. The
+// last three are only for orders.
+pub type Ending =
+  | over
+  | absent
+  | battery
+  | too_long
+  | not_allowed
+  | expired
+  | cancelled
+  | unconfirmed
 
 // This is kept after the call ends, so that a late copy of its request can't bring it back.
 data LatestCall { number: Serial, ending: Ending = :over }

@@ -583,6 +583,123 @@ test "only a check-in with a later clock moves the controller's address" {
   })
 }
 
+// ## Orders, on the same terms
+
+// The first check-in is at time 0.
+fn unix_ms(time: Duration) -> Int { (opening + 10s + time).ms() }
+
+fn order(wish: Str, until: Duration = 24h, text: Str = "vent 40", number: Int = 1) -> Text {
+  "LEAVE north {number} {wish} {unix_ms(until)} {text}"
+}
+
+fn with_example(scene: fn()) {
+  with_relay(() => {
+    restart_with(example_config)
+    scene()
+  })
+}
+
+fn restart() {
+  power_loss()
+  start([])
+}
+
+fn expect_sleep(words: Str, waking: Int, at: Int) {
+  expect words.starts_with("SLEEP {waking} {at} ")
+}
+
+fn wake_up(sleeps_at: Int, charge: Int = 19_000_000) {
+  wait_into_waking(0s)
+  expect_sleep(send("north", "CHECKIN 1 {charge} 0"), 1, sleeps_at)
+}
+
+// Returns all that's waiting at the socket.
+fn drain(name: Str) -> List<Text> {
+  var all = List<Text>()
+  loop {
+    words = receive(name)
+    if words == "" { return all }
+    all.push(words)
+  }
+}
+
+fn ask(caller: Str, number: Int = 1) -> Text {
+  _ = drain(caller)
+  send(caller, "ASK north {number}")
+}
+
+test "an order that expires gives up its place, and one that has already expired changes nothing" {
+  with_example(() => {
+    expect send("ann", order("urgent 100", -8s)) == "WAITING north 1 1 unheard"
+    expect send("bo", "CALL north 1 routine 30") == "WAITING north 1 2 unheard"
+    wait(3s)
+    expect ask("ann") == "ENDED north 1 expired"
+    expect send("ann", order("urgent 100", -8s)) == "ENDED north 1 expired"
+    expect ask("bo") == "WAITING north 1 1 unheard"
+    saved = stored_rows()
+    expect send("bo", order("routine 5", -8s, number: 2)) == "REFUSED expired"
+    expect send("bo", order("urgent 5", -8s, number: 2)) == "REFUSED not_allowed"
+    expect send("bo", order("routine 121", -8s, number: 2)) == "REFUSED too_long"
+    expect stored_rows() == saved
+    wake_up(30_000)
+    expect drain("north") == [] and drain("bo") == ["TURN north 1 0 30000"]
+  })
+}
+
+test "an order and a call with one number are repeats of each other" {
+  with_example(() => {
+    _ = send("ann", "CALL north 1 routine 10")
+    _ = send("bo", "LEAVE north 1 routine 5 999999999999999 vent 40")
+    expect send("ann", order("routine 1", -1h)) == "WAITING north 1 1 unheard"
+    expect send("bo", "CALL north 1 routine 60") == "WAITING north 1 2 unheard"
+    expect send("ann", "HANGUP north 1") == "ENDED north 1 over"
+    expect send("bo", "HANGUP north 1") == "ENDED north 1 cancelled"
+  })
+}
+
+test "an order's first ending stays, through its UNTIL, a restart and a step back of the clock" {
+  with_example(() => {
+    _ = send("bo", order("routine 5", -5s))
+    why = each("cancelled", "expired")
+    if why == "expired" { wait(6s) }
+    expect send("bo", "HANGUP north 1") == "ENDED north 1 {why}"
+    wait(6s)
+    restart()
+    move_clock(-1h)
+    expect_sleep(send("north", "CHECKIN 1 19000000 0"), 1, 0)
+    expect ask("bo") == "ENDED north 1 {why}" and drain("north") == []
+  })
+}
+
+test "an order that the config forbids is ended, and is unconfirmed if its turn had begun" {
+  with_example(() => {
+    _ = send("ann", order("urgent 5"))
+    _ = send("cy", order("urgent 5"))
+    _ = send("bo", order("routine 120"))
+    wake_up(10_000)
+    restart_with(example_config.replace("true", "false").replace("120", "100"))
+    expect ask("ann") == "ENDED north 1 unconfirmed" and ask("cy") == "ENDED north 1 not_allowed"
+    _ = drain("north")
+    expect_sleep(send("north", "CHECKIN 2 19000000 0"), 2, 0)
+    expect ask("bo") == "ENDED north 1 too_long"
+  })
+}
+
+test "a turn that passes while the relay is down has begun, unless it came after UNTIL" {
+  with_example(() => {
+    _ = send("cy", "CALL north 1 routine 4")
+    (until, why) = each((4s, "expired"), (4s + 1ms, "unconfirmed"), (24h, "unconfirmed"))
+    _ = send("bo", order("routine 10", until))
+    wake_up(14_000)
+    kill()
+    wait(each(6s, 1m))
+    start([])
+    wait_into_waking(2m)
+    expect ask("bo") == "ENDED north 1 {why}" and drain("north") == []
+    expect_sleep(send("north", "CHECKIN 2 19000000 0"), 2, 0)
+  })
+}
+
 // ## Races and failures
 
 fn charge_left() -> Int {

@@ -1,11 +1,9 @@
 // The words that the relay reads and writes. README.md describes them.
 import ./budget { Priority }
 import ./line { Wish }
+import ./orders { Errand }
 import ./shed { Outlook, Report, SleepOrder, Standing }
-import ./units { Charge, ClockReading, Name, Seconds, Serial }
-
-// With the longest names and numbers, a datagram that carries this much is under 1,200 bytes.
-type Speech = Text where 1 <= it.size <= 1_000
+import ./units { Charge, ClockReading, Name, Seconds, Serial, Speech, UnixMs }
 
 // One side of an exchange. The relay doesn't look at `sequence` or `text`, and passes on each copy.
 pub data Remark { call: Serial, sequence: Serial, text: Speech }
@@ -14,9 +12,16 @@ pub type FromController = check_in(Report) | reply(caller: Name, remark: Remark)
 
 // Each of a caller's requests is about one shed.
 pub data FromCaller { shed: Name, request: Request }
-pub type Request = status | call(Wish) | say(Remark) | ask(number: Serial) | hang_up(number: Serial)
 
-pub type Refusal = malformed | no_such_shed | not_allowed | too_long | try_again
+pub type Request =
+  | status
+  | call(Wish)
+  | leave(Wish, Errand)
+  | say(Remark)
+  | ask(number: Serial)
+  | hang_up(number: Serial)
+
+pub type Refusal = malformed | no_such_shed | not_allowed | too_long | expired | try_again
 
 pub type Message =
   | sleep(SleepOrder)
@@ -38,6 +43,22 @@ fn parse_remark(words: [Str]) -> Remark? {
   }
 }
 
+fn parse_wish(number: Str, priority: Str, seconds: Str) -> Wish? {
+  Wish {
+    number: try serial(number),
+    priority: try Priority.from_name(priority),
+    seconds: try Seconds.of(try seconds.parse_digits(10)),
+  }
+}
+
+fn parse_errand(words: [Str]) -> Errand? {
+  [until, ..] = words else return none
+  Errand {
+    until_ms: try UnixMs.of(try until.parse_digits(10)),
+    text: try Speech.of(words[1..].join(" ")),
+  }
+}
+
 pub fn parse_from_controller(body: Str) -> FromController? {
   words = body.split(' ').list()
   match words {
@@ -55,11 +76,9 @@ pub fn parse_from_caller(body: Str) -> FromCaller? {
   words = body.split(' ').list()
   request = match words {
     ["STATUS", _] => Request.status
-    ["CALL", _, number, priority, seconds] => :call(Wish {
-      number: try serial(number),
-      priority: try Priority.from_name(priority),
-      seconds: try Seconds.of(try seconds.parse_digits(10)),
-    })
+    ["CALL", _, number, priority, seconds] => :call(try parse_wish(number, priority, seconds))
+    ["LEAVE", _, number, priority, seconds, ..] =>
+      :leave(try parse_wish(number, priority, seconds), try parse_errand(words[5..]))
     ["SAY", _, ..] => :say(try parse_remark(words[2..]))
     ["ASK", _, number] => :ask(try serial(number))
     ["HANGUP", _, number] => :hang_up(try serial(number))

@@ -10,6 +10,12 @@ test "a request with a word missing, extra or out of range isn't understood" {
     "CALL north +1 routine 10",
     "CALL north 1000000000000000 routine 10",
     "CALL north 1 routine 86401",
+    "LEAVE north 1 routine 10",
+    "LEAVE north 1 routine 10 5",
+    "LEAVE north 1 routine 10 5 ",
+    "LEAVE north 1 routine 10 -5 vent 40",
+    "LEAVE north 1 routine 10 1000000000000000 vent 40",
+    "LEAVE north 1 routine 10 5 {"x".repeat(1001)}",
     "SAY north 1 1",
     "SAY north 1 1 {"x".repeat(1001)}",
     "ASK north",

@@ -6,6 +6,7 @@ import ./config { Config }
 import ./contacts { Contacts, Party }
 import ./envelope
 import ./line { Call, Wish }
+import ./orders { Errand }
 import ./protocol { FromCaller, Message, Remark }
 import ./shed { Report, Shed }
 import ./state { Change, State, database }
@@ -33,7 +34,10 @@ pub fn end_forbidden_calls(config: Config) {
     any State.end_forbidden_calls(_, used, _) returned _ { identical(used, config) }
   }
 
-  database.change(rules.no_caller(), (state, tx) => state.end_forbidden_calls(config, tx.now))
+  database.change(rules.no_caller(), (state, tx) => {
+    state.catch_up(tx.now)
+    state.end_forbidden_calls(config, tx.now)
+  })
 }
 
 // A stranger gets no reply at all, so the relay can't be used to flood a forged address.
@@ -85,7 +89,7 @@ fn dispatch(config: Config, sender: Sender, words: Str) -> List<Post> {
     visit.desk.shed == sender.name and config.terms_of(sender.name) == visit.desk.terms
   }
 
-  claim before Visit.call(visit, wish) {
+  claim before Visit.call(visit, wish, _) {
     visit.sender.name == sender.name and config.allows(sender.name, wish.priority)
   }
 
@@ -119,8 +123,9 @@ fn dispatch(config: Config, sender: Sender, words: Str) -> List<Post> {
   visit = Visit { sender, desk: Desk { shed, terms } }
   match request {
     :status => sender.reply(:status(shed, database.state().shed(shed).outlook(terms, Clock.now())))
-    :call(wish) if config.allows(sender.name, wish.priority) => visit.call(wish)
-    :call(_) => sender.reply(:refused(:not_allowed))
+    :call(wish) if config.allows(sender.name, wish.priority) => visit.call(wish, none)
+    :leave(wish, errand) if config.allows(sender.name, wish.priority) => visit.call(wish, errand)
+    :call(_) | :leave(_, _) => sender.reply(:refused(:not_allowed))
     :say(remark) => visit.say(remark)
     :ask(number) => visit.ask(number)
     :hang_up(number) => visit.hang_up(number)
@@ -167,28 +172,44 @@ fn Visit.check_in(self, report: Report) -> List<Post> {
     + @desk.tell_others(change, none)
 }
 
-fn Visit.call(self, wish: Wish) -> List<Post> {
+// With an `errand`, the call is an order.
+fn Visit.call(self, wish: Wish, errand: Errand?) -> List<Post> {
   if wish.seconds > @desk.terms.max_awake_seconds { return @sender.reply(:refused(:too_long)) }
+  if errand is some(Errand { until_ms, .. })
+      and until_ms <= Clock.now().ms()
+      and database.state().shed(@desk.shed).line.is_new(@sender.name, wish.number) {
+    return @sender.reply(:refused(:expired))
+  }
+
   if wish.priority is :urgent { @desk.excuse_callers_with_full_turns() }
-  change = @begin(wish.number, none, (shed, now) => shed.call(@sender.name, wish, now))
+  change = @begin(wish.number, none, (shed, now) => match errand {
+    some(attached) => shed.leave_order(@sender.name, wish, attached, now)
+    none => shed.call(@sender.name, wish, now)
+  })
+
   @tell_everyone(wish.number, change)
 }
 
 // The controller's answer is the only acknowledgment.
 fn Visit.say(self, remark: Remark) -> List<Post> {
-  // Words are only passed on if the shed's saved record says that it's their sender's turn now.
-  claim every post in result {
-    if post.message is :hear(number, _, _) {
-      any saved_state.Database<State>.state(_) returned state {
-        any Clock.now() returned now {
-          state.shed(post.to).waking?.number == number
-            and state.shed(post.to).has_floor(@sender.name, remark.call, now)
+  // Words are only passed on if the shed's saved record says that it's their sender's turn now,
+  // and that this is a live call.
+  claim if succeeds {
+    every post in result {
+      if post.message is :hear(number, _, _) {
+        any saved_state.Database<State>.state(_) returned state {
+          any Clock.now() returned now {
+            state.shed(post.to).waking?.number == number
+              and state.shed(post.to).has_floor(@sender.name, remark.call, now)
+              and not state.shed(post.to).orders.has(@sender.name, remark.call)
+          }
         }
       }
     }
   }
 
   shed = database.state().shed(@desk.shed)
+  if shed.orders.has(@sender.name, remark.call) { return @ask(remark.call) }
   standing = shed.standing(@desk.terms, @sender.name, remark.call, Clock.now())
   if standing is not :turn(Span { starts_in_ms: 0, .. }) {
     return @sender.reply(:standing(@desk.shed, remark.call, standing))
@@ -203,7 +224,8 @@ fn Visit.say(self, remark: Remark) -> List<Post> {
   if posts.is_empty() { @sender.reply(:refused(:try_again)) } else { posts }
 }
 
-// The sender's address isn't noted, so asking neither keeps a place nor diverts any news.
+// The sender's address isn't noted, so asking neither keeps a place nor diverts any news. This
+// goes through the store, so that an order's ending is saved before it's told.
 fn Visit.ask(self, number: Serial) -> List<Post> {
   @tell_everyone(number, @desk.change((_, _) => {}))
 }
@@ -271,10 +293,10 @@ fn Desk.excuse_callers_with_short_turns(self) {
 // A call that's placed after this has a new ticket, so it's never mistaken for an absent one.
 fn Desk.absent_tickets(self) -> Set<Int> {
   now = Clock.monotonic()
-  absent = database.state()
-    .shed(@shed)
-    .calls(Clock.now())
-    .filter(call => { Contacts.is_absent(@party_of(call), now) })
+  shed = database.state().shed(@shed)
+  absent = shed.calls(Clock.now()).filter(call => {
+    not shed.orders.has(call.caller, call.number) and Contacts.is_absent(@party_of(call), now)
+  })
 
   Set.of(absent.map(call => call.ticket))
 }

@@ -5,6 +5,7 @@ import server/store
 import ./budget { Budget, price_covers_any_clock, price_of }
 import ./drift { Drift }
 import ./line { Call, Ending, Line, Wish }
+import ./orders { Errand, Orders, Progress }
 import ./schedule { Forecast, Period }
 import ./terms { Terms }
 import ./turns { Moves, ShortTurn, Span, Turn, Turns, is_made_up, is_served }
@@ -39,6 +40,7 @@ pub type Shed {
   pub readonly drift: Drift = Drift {},
   pub readonly waking: Waking? = none,
   pub readonly line: Line = Line(),
+  pub readonly orders: Orders = Orders(),
 }
 
 pub Shed is store.Row, Equal
@@ -568,6 +570,7 @@ pub fn Shed.standing(self, terms: Terms, caller: Name, number: Serial, now: Mome
   claim if result is :turn(span) and span.starts_in_ms == 0 { @has_floor(caller, number, now) }
 
   if @line.latest_number(caller) != number { return :ended(:over) }
+  if @orders.get(caller, number)?.stage is some(:ended(why)) { return :ended(why) }
   if @waking is some(waking)
       and waking.turns.span_of(caller, waking.elapsed_ms(now)) is some(span) {
     return :turn(span)
@@ -584,4 +587,42 @@ pub fn Shed.outlook(self, terms: Terms, now: Moment) -> Outlook? {
   due = waking.at + Duration.from_ms(waking.period_ms)
   forecast = schedule.forecast(terms, @drift, due, now)
   Outlook { forecast, drift: @drift, budget: waking.budget }
+}
+
+// ## Orders
+
+// Places a call with these words attached. A repeated or late request changes nothing.
+pub fn Shed.leave_order(edit self, caller: Name, wish: Wish, errand: Errand, now: Moment) {
+  if not @line.is_new(caller, wish.number) { return }
+  @call(caller, wish, now)
+  @orders.add(caller, wish.number, errand)
+}
+
+// Records what time and the latest change have done to the orders. Those that have ended give up
+// their places and their time, as at a hang-up. This has to come before any other change, which may
+// forget that a turn has begun, and after it, so that no ending is told before it's saved.
+pub fn Shed.catch_up(edit self, now: Moment) {
+  if @orders.is_empty() { return }
+  @review_orders(now)
+  calls = @line.waiting + (@waking?.turns.calls() else [])
+  if not calls.any(call => @orders.has_ended(call)) { return }
+  @drop_ended_orders(now)
+
+  // Another order's turn may have moved up.
+  @review_orders(now)
+}
+
+fn Shed.review_orders(edit self, now: Moment) {
+  going_on = Set.of(@calls(now).map(call => (call.caller, call.number)))
+  ages = if @waking is some(waking) { waking.turns.ages_ms(waking.elapsed_ms(now)) } else { Map() }
+  @orders.review(now, (caller, number) => Progress {
+    began_ms: ages.get(caller).map(age_ms => now.ms() - age_ms),
+    ending: if going_on.has((caller, number)) { none } else { @line.ending(caller) },
+  })
+}
+
+fn Shed.drop_ended_orders(edit self, now: Moment) {
+  orders = copy @orders
+  @line.turn_away(call => if orders.has_ended(call) { :over } else { none })
+  @hand_on_turns(now, none, call => orders.has_ended(call))
 }

@@ -48,7 +48,8 @@ pub fn State.shed(self, name: Name) -> Shed { @sheds.get(name) else Shed() }
 // A shed on either side of a change.
 pub data Change { before: Shed, after: Shed, at: Moment }
 
-// A repeat changes nothing, so it isn't written.
+// The orders are brought up to date on either side of `apply`. A repeat changes nothing more, so it
+// usually isn't written.
 pub fn State.change_shed(
   edit self,
   name: Name,
@@ -63,9 +64,17 @@ pub fn State.change_shed(
 
   before = @shed(name)
   var after = copy before
+  after.catch_up(now)
   apply(edit after, now)
+  after.catch_up(now)
   if after != before { @sheds.put(name, after) }
   Change { before, after, at: now }
+}
+
+pub fn State.catch_up(edit self, now: Moment) {
+  for name in @sheds.keys_in(:all) {
+    _ = @change_shed(name, now, (_, _) => {})
+  }
 }
 
 pub fn State.end_forbidden_calls(edit self, config: Config, now: Moment) {

@@ -1,5 +1,5 @@
 // The conversations of one waking, which follow one another with no gaps. Times are in milliseconds
-// since the check-in. A turn ends just because its time has passed, so the relay needs no timers.
+// since the check-in. A turn ends just because its time has passed, so live calls need no timers.
 import server/store
 import ./line { Call }
 import ./units { Name, seconds_per_day }
@@ -82,6 +82,18 @@ pub fn Turns.short_turns(self, now_ms: Int) -> List<ShortTurn> {
   }
 
   found
+}
+
+// How long ago each turn began, by its caller, for the turns that have.
+pub fn Turns.ages_ms(self, now_ms: Int) -> Map<Name, Int> {
+  var ages = Map<Name, Int>(), age_ms = max(now_ms, @begins_ms) - @begins_ms
+  for turn in @queue {
+    if age_ms < 0 { break }
+    ages[turn.call.caller] = age_ms
+    age_ms -= turn.ms
+  }
+
+  ages
 }
 
 pub proof fn one_caller_talks_at_a_time(turns: Turns, one: Name, other: Name, now_ms: Int) {

@@ -1,0 +1,72 @@
+// The orders that callers have left for a shed. Each is a call with its words attached. The line
+// and the turns treat it as they do any call, and this module keeps what else there is to know.
+import server/store
+import ./line { Call, Ending }
+import ./units { Name, Serial, Speech, UnixMs }
+
+// What a caller attaches to a call to make it an order.
+pub data Errand { until_ms: UnixMs, text: Speech }
+
+// An order has `begun` once any turn of it has, and from then on may have been carried out.
+pub type Stage = not_begun(Speech) | begun(Speech) | ended(Ending)
+
+pub data Order { number: Serial, until_ms: UnixMs, stage: Stage }
+
+fn Order.is_open(self) -> Bool { @stage is :not_begun(_) | :begun(_) }
+
+// What has become of an order's call. `began_ms` is a Unix time, and is none if the call has had no
+// turn in this waking. `ending` is none if the call goes on.
+pub data Progress { began_ms: Int?, ending: Ending? }
+
+fn Order.review(edit self, progress: Progress, now: Moment) {
+  if @stage is :not_begun(text) and progress.began_ms is some(began_ms) and began_ms < @until_ms {
+    @stage = :begun(text)
+  }
+
+  why = reason_to_end(progress.ending, now.ms() >= @until_ms) else return
+  if @is_open() {
+    @stage = :ended(if @stage is :begun(_) { :unconfirmed } else { why })
+  }
+}
+
+// This is for an order that hasn't begun. If its call is `over`, either its caller has hung up, or
+// it had a turn that came after its UNTIL.
+fn reason_to_end(ending: Ending?, has_expired: Bool) -> Ending? {
+  match ending {
+    none | some(:over) if has_expired => :expired
+    some(:over) => :cancelled
+    else => ending
+  }
+}
+
+// Each caller's latest order, which is kept even after a live call has replaced it.
+pub type Orders { latest: Map<Name, Order> = Map() }
+
+pub Orders is store.Row, Equal
+
+pub fn Orders.new() -> Orders { Orders {} }
+
+// Returns none if that number isn't the caller's latest order.
+pub fn Orders.get(self, caller: Name, number: Serial) -> read Order? {
+  order = try @latest.get(caller)
+  if order.number == number { order } else { none }
+}
+
+pub fn Orders.has(self, caller: Name, number: Serial) -> Bool { @get(caller, number) is not none }
+
+pub fn Orders.has_ended(self, call: Call) -> Bool {
+  @get(call.caller, call.number) is some(order) and not order.is_open()
+}
+
+pub fn Orders.is_empty(self) -> Bool { @latest.is_empty() }
+
+pub fn Orders.add(edit self, caller: Name, number: Serial, errand: Errand) {
+  @latest[caller] = Order { number, until_ms: errand.until_ms, stage: :not_begun(errand.text) }
+}
+
+// Notes which orders have begun, and which have ended.
+pub fn Orders.review(edit self, now: Moment, progress_of: fn(Name, Serial) -> Progress) {
+  for caller, edit order in @latest {
+    if order.is_open() { order.review(progress_of(caller, order.number), now) }
+  }
+}
