@@ -9,6 +9,7 @@ import serving
 import system
 import tasks
 import server/saved_state
+import ./alarms { AlarmClock, Alarms, Duty }
 import ./config { Config }
 import ./contacts { Contacts, Directory }
 import ./relay { Datagram }
@@ -31,17 +32,26 @@ fn next_datagram(socket: net.Socket) -> tasks.Next<Datagram> {
   }
 }
 
-// Each datagram has its own task, so that sheds which wake together share one sync of the disk.
+// A datagram that can't be sent is like one that's lost. It's asked for again, or repeated.
+fn send_all(socket: net.Socket, datagrams: [Datagram]) {
+  for datagram in datagrams { _ = Udp.reply(socket, datagram.peer, datagram.bytes) }
+}
+
+// Each datagram and each alarm has its own task, so that sheds which wake together share one sync
+// of the disk.
 fn serve(socket: net.Socket, config: Config) {
-  tasks.workers<Datagram>(
-    limits: tasks.request_limits,
-    () => next_datagram(socket),
-    datagram => {
-      // A reply that can't be sent is like one that's lost. Its peer asks again.
-      for reply in relay.respond(config, datagram) {
-        _ = Udp.reply(socket, reply.peer, reply.bytes)
-      }
-    },
+  relay.resume_orders(config)
+  tasks.cancel_when(
+    () => tasks.workers<Datagram>(
+      limits: tasks.request_limits,
+      () => next_datagram(socket),
+      datagram => send_all(socket, relay.respond(config, datagram)),
+    ),
+    () => tasks.workers<Duty>(
+      limits: tasks.request_limits,
+      () => alarms.next_duty(),
+      duty => send_all(socket, relay.attend(config, duty)),
+    ),
   )
 
   if not tasks.is_canceled() { fail error.other("the socket failed") }
@@ -51,13 +61,18 @@ fn serve(socket: net.Socket, config: Config) {
 // other failure.
 fn main() {
   claim before serve(_, served) { relay.end_forbidden_calls(served) returned _ }
-  claim never uses saved_state.Database.change except [relay.respond, relay.end_forbidden_calls]
+  claim never uses saved_state.Database.change except [
+    relay.respond,
+    relay.attend,
+    relay.end_forbidden_calls,
+  ]
 
   system.private_file_modes()
   options = cli.read<Options>("relay")
   setup = config.load(options.config.path())
   with saved_state.Store = database.open_in(options.data.path()),
-      Contacts = Directory(Clock.monotonic()) {
+      Contacts = Directory(Clock.monotonic()),
+      Alarms = AlarmClock() {
     database.upkeep().run(() => {
       relay.end_forbidden_calls(setup)
       _serving = serving.begin()

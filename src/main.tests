@@ -604,8 +604,8 @@ fn restart() {
   start([])
 }
 
-fn expect_sleep(words: Str, waking: Int, at: Int) {
-  expect words.starts_with("SLEEP {waking} {at} ")
+fn expect_sleep(words: Str, waking: Int, from: Int) {
+  expect words.starts_with("SLEEP {waking} {from} ")
 }
 
 fn wake_up(sleeps_at: Int, charge: Int = 19_000_000) {
@@ -679,7 +679,7 @@ test "an order that the config forbids is ended, and is unconfirmed if its turn 
     wake_up(10_000)
     restart_with(example_config.replace("true", "false").replace("120", "100"))
     expect ask("ann") == "ENDED north 1 unconfirmed" and ask("cy") == "ENDED north 1 not_allowed"
-    _ = drain("north")
+    expect drain("north") == ["HEAR 1 ann 1 1 vent 40"]
     expect_sleep(send("north", "CHECKIN 2 19000000 0"), 2, 0)
     expect ask("bo") == "ENDED north 1 too_long"
   })
@@ -697,6 +697,159 @@ test "a turn that passes while the relay is down has begun, unless it came after
     wait_into_waking(2m)
     expect ask("bo") == "ENDED north 1 {why}" and drain("north") == []
     expect_sleep(send("north", "CHECKIN 2 19000000 0"), 2, 0)
+  })
+}
+
+// The controller is sent just these before `end`, each at its time or under 250 ms later. A sleep's
+// length is left out. Listening can run over by a tenth of a second.
+fn expect_until(end: Duration, expected: [(Int, Text)]) {
+  var heard = List<(Int, Text)>()
+  while checkpoint().at < unix_ms(end) {
+    left = Duration.from_ms(unix_ms(end) - checkpoint().at)
+    datagram = write_bytes("north", "", left).bytes().utf8_lossy()
+    if datagram.is_empty() { continue }
+    heard.push((checkpoint().at - unix_ms(0s), delivery("north", datagram).words))
+  }
+
+  expect heard.map(one => one.1) == expected.map(one => one.1)
+  for i, (ms, _) in expected { expect ms <= heard[i].0 < ms + 250 }
+}
+
+fn at(times: [Int], words: Str = "HEAR 1 bo 1 1 vent 40") -> List<(Int, Text)> {
+  times.map(ms => (ms, copy words))
+}
+
+test "an order is sent as its turn begins and each second after, though nobody sends anything" {
+  with_example(() => {
+    _ = send("cy", "CALL north 1 routine 2")
+    _ = send("bo", order("routine 3"))
+    wake_up(5000)
+    expect drain("bo") == ["TURN north 1 2000 3000"]
+    expect_until(3300ms, at([2000, 3000]))
+    wait_into_waking(3500ms)
+    expect send("bo", "SAY north 1 2 hello") == "TURN north 1 0 1500"
+    expect_sleep(send("north", "CHECKIN 1 19000000 3550"), 1, 5000)
+    expect_until(6s, at([4000]))
+    expect send("bo", "ASK north 1") == "ENDED north 1 unconfirmed"
+
+    // It earns no second turn, even if the relay's clock is set back into the first.
+    if each(false, true) { restart() }
+    move_clock(-3s)
+    expect_sleep(send("north", "CHECKIN 2 19000000 0"), 2, 0)
+    expect_until(10s, [])
+    expect ask("bo") == "ENDED north 1 unconfirmed"
+  })
+}
+
+test "an order that expires before its turn is never sent, and the controller sleeps sooner" {
+  with_example(() => {
+    _ = send("cy", "CALL north 1 routine 4")
+    _ = send("bo", order("routine 10", 1500ms))
+    wake_up(14_000)
+    expect_until(20s, at([1500], "SLEEP 1 4000"))
+    expect ask("bo") == "ENDED north 1 expired"
+  })
+}
+
+test "an order that expires in its turn is sent no more, and is unconfirmed" {
+  with_example(() => {
+    until_ms = each(1500, 2000)
+    _ = send("bo", order("routine 10", Duration.from_ms(until_ms)))
+    wake_up(10_000)
+    expect_until(20s, at([0, 1000]) + at([until_ms], "SLEEP 1 {until_ms}"))
+    expect ask("bo") == "ENDED north 1 unconfirmed"
+  })
+}
+
+fn with_lost_turn(scene: fn()) {
+  with_example(() => {
+    _ = send("bo", order("routine 10"))
+    wake_up(10_000)
+    expect_until(1300ms, at([0, 1000]))
+    wait_into_waking(1500ms)
+    expect send("ann", "CALL north 1 urgent 30") == "TURN north 1 0 8500"
+    expect ask("bo").starts_with("WAITING north 1 1 ")
+    wait_into_waking(4s)
+    expect send("ann", "HANGUP north 1") == "ENDED north 1 over"
+    expect_until(5m, at([4000], "SLEEP 1 4000"))
+    scene()
+  })
+}
+
+test "an order that loses its turn is sent again at the next waking" {
+  with_lost_turn(() => {
+    expect_sleep(send("north", "CHECKIN 2 19000000 0"), 2, 10_000)
+    expect receive("north") == "HEAR 2 bo 1 1 vent 40"
+  })
+}
+
+test "an order that has lost a turn is unconfirmed, however it then ends" {
+  with_lost_turn(() => {
+    if each(false, true) { restart() }
+    _ = match each(0..3) {
+      0 => send("bo", "HANGUP north 1")
+      1 => send("north", "CHECKIN 2 327000 0")
+      else => {
+        move_clock(24h)
+        ""
+      }
+    }
+
+    expect ask("bo") == "ENDED north 1 unconfirmed"
+    restart()
+    expect ask("bo") == "ENDED north 1 unconfirmed" and drain("north") == []
+  })
+}
+
+test "an order that's interrupted is sent again as its turn goes on" {
+  with_example(() => {
+    _ = send("bo", order("routine 3"))
+    _ = send("cy", "CALL north 1 routine 10")
+    wake_up(13_000)
+    expect receive("north") == "HEAR 1 bo 1 1 vent 40"
+    wait_into_waking(200ms)
+    expect send("ann", "CALL north 1 urgent 5") == "TURN north 1 0 5000"
+    expect_sleep(receive("north"), 1, 8000)
+    if each(false, true) {
+      wait_into_waking(600ms)
+      _ = send("ann", "HANGUP north 1")
+      expect_until(20s, at([600], "SLEEP 1 3400") + at([600, 1600, 2600]))
+    } else {
+      expect_until(20s, at([5200, 6200, 7200]))
+    }
+  })
+}
+
+test "after a restart, an order is sent once the controller's address is known" {
+  with_example(() => {
+    _ = send("cy", "CALL north 1 routine 2")
+    _ = send("bo", order("routine 5"))
+    wake_up(7000)
+    wait_into_waking(each(1s, 2500ms))
+    restart()
+    _ = drain("north")
+    expect_until(4300ms, [])
+    wait_into_waking(4500ms)
+    expect_sleep(send("north", "CHECKIN 1 19000000 4500"), 1, 7000)
+    expect_until(20s, at([4500, 5500, 6500]))
+  })
+}
+
+test "an order is refused, ended and replaced as a call is" {
+  with_example(() => {
+    _ = send("bo", order("routine 5"))
+    _ = send("ann", order("urgent 5", text: "shut vents"))
+    wake_up(5000, 300_000)
+    expect_until(6s, at([0, 1000, 2000, 3000, 4000], "HEAR 1 ann 1 1 shut vents"))
+    expect drain("bo") == ["ENDED north 1 battery"] and ask("bo") == "ENDED north 1 battery"
+    expect send("bo", order("urgent 5", number: 2)) == "REFUSED not_allowed"
+    expect send("bo", order("routine 121", number: 2)) == "REFUSED too_long"
+    expect send("bo", "LEAVE north 2 routine 5 {unix_ms(24h)}") == "REFUSED malformed"
+    expect send("bo", order("routine 5", number: 2)).starts_with("WAITING north 2 1 ")
+    expect send("bo", "CALL north 3 routine 7").starts_with("WAITING north 3 1 ")
+    expect ask("bo", 2) == "ENDED north 2 over"
+    expect_sleep(send("north", "CHECKIN 2 19000000 0"), 2, 7000)
+    expect_until(20s, [])
   })
 }
 
@@ -768,6 +921,32 @@ test "a call gets its answers if the one that was to replace it couldn't be save
     expect receive("north") == "HEAR 1 ann 1 1 vent to 40"
     _ = send("north", "REPLY ann 1 1 done")
     expect receive("ann") == "ANSWER north 1 1 done"
+  })
+}
+
+test "an order isn't sent until it's saved that its turn has begun" {
+  with_example(() => {
+    _ = send("cy", "CALL north 1 routine 2")
+    _ = send("bo", order("routine 3"))
+    wake_up(5000)
+    set_disk_fault(:full)
+    expect_until(2500ms, [])
+    set_disk_fault(:ok)
+    expect_until(6s, at([3000, 4000]))
+  })
+}
+
+test "an order isn't sent while its hang-up is on its way to the disk" {
+  with_example(() => {
+    _ = send("cy", "CALL north 1 routine 2")
+    _ = send("bo", order("routine 3"))
+    wake_up(5000)
+    _ = drain("bo")
+    wait_into_waking(1900ms)
+    set_disk_fault(:slow(1s))
+    _ = send("bo", "HANGUP north 1")
+    expect_until(6s, at([2900], "SLEEP 1 2000"))
+    expect drain("bo") == ["ENDED north 1 cancelled"]
   })
 }
 

@@ -58,6 +58,15 @@ pub fn Orders.has_ended(self, call: Call) -> Bool {
   @get(call.caller, call.number) is some(order) and not order.is_open()
 }
 
+pub fn Orders.is_open(self, call: Call) -> Bool {
+  @get(call.caller, call.number)?.is_open() == true
+}
+
+// The earliest UNTIL of the orders that haven't ended.
+pub fn Orders.next_expiry_ms(self) -> Int? {
+  @latest.filter_map((_, order) => if order.is_open() { some(order.until_ms) } else { none }).min()
+}
+
 pub fn Orders.is_empty(self) -> Bool { @latest.is_empty() }
 
 pub fn Orders.add(edit self, caller: Name, number: Serial, errand: Errand) {

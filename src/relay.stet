@@ -2,13 +2,14 @@
 import net
 import server/rules
 import server/saved_state
+import ./alarms { Alarms, Duty }
 import ./config { Config }
 import ./contacts { Contacts, Party }
 import ./envelope
 import ./line { Call, Wish }
 import ./orders { Errand }
 import ./protocol { FromCaller, Message, Remark }
-import ./shed { Report, Shed }
+import ./shed { OrderTurn, Report, Shed }
 import ./state { Change, State, database }
 import ./terms { Terms }
 import ./turns { Span }
@@ -40,6 +41,30 @@ pub fn end_forbidden_calls(config: Config) {
   })
 }
 
+// Orders that were left before a restart are looked at straight away.
+pub fn resume_orders(config: Config) {
+  for name, _ in config.sheds {
+    if database.state().shed(name).orders.next_expiry_ms() is not none {
+      Alarms.set(:catch_up(name), Clock.monotonic())
+    }
+  }
+}
+
+// Works out what to send when an alarm rings.
+pub fn attend(config: Config, duty: Duty) -> List<Datagram> {
+  seal(config, match duty {
+    :catch_up(shed) => desk_of(config, shed).catch_up()
+    :speak(shed, turn) => desk_of(config, shed).speak(turn)
+  })
+}
+
+fn desk_of(config: Config, shed: Name) -> Desk {
+  Desk {
+    shed,
+    terms: config.terms_of(shed) else panic("alarms are only set for the config's sheds"),
+  }
+}
+
 // A stranger gets no reply at all, so the relay can't be used to flood a forged address.
 pub fn respond(config: Config, datagram: Datagram) -> List<Datagram> {
   // Nothing is read, saved, noted or sent unless the datagram has its sender's tag.
@@ -69,6 +94,10 @@ pub fn respond(config: Config, datagram: Datagram) -> List<Datagram> {
     sender.reply(:refused(:try_again))
   }
 
+  seal(config, posts)
+}
+
+fn seal(config: Config, posts: [Post]) -> List<Datagram> {
   posts.map(post => {
     recipient_key = config.key_of(post.to) else panic("every address came from a signed datagram")
     Datagram { peer: post.peer, bytes: envelope.seal(post.to, recipient_key, post.message.words()) }
@@ -260,6 +289,49 @@ fn Visit.tell_everyone(self, number: Serial, change: Change) -> List<Post> {
   @sender.reply(:standing(@desk.shed, number, standing)) + @desk.tell_others(change, @party(number))
 }
 
+// ## Alarms
+
+fn Desk.catch_up(self) -> List<Post> {
+  change = @change((_, _) => {}) catch e {
+    Log.line("can't save a change: {e}")
+    return []
+  }
+
+  @tell_others(change, none)
+}
+
+// If the controller's address isn't known, its next check-in starts the alarm again.
+fn Desk.speak(self, turn: OrderTurn) -> List<Post> {
+  posts = if database.state().shed(@shed).order_to_send(Clock.now()) == turn {
+    remark = Remark { call: turn.number, sequence: 1, text: turn.text }
+    @post(@shed, turn.waking, :hear(turn.waking, turn.caller, remark))
+  } else {
+    []
+  }
+
+  if posts.is_empty() { Alarms.clear(:speak(@shed, turn)) }
+  posts
+}
+
+// These go by the latest record, since a later change may have been saved along with this one.
+fn Desk.set_alarms(self, change: Change) {
+  if change.after.orders.is_empty() { return }
+  shed = database.state().shed(@shed)
+  match shed.next_event_ms(change.at) {
+    some(ms) =>
+      Alarms.set(:catch_up(@shed), Clock.monotonic() + Duration.from_ms(ms - Clock.now().ms()))
+    none => Alarms.clear(:catch_up(@shed))
+  }
+
+  // An order that gets the floor back is sent at once, and not on its old beat.
+  speaking = shed.order_to_send(change.at)
+  if change.before.order_to_send(change.at) is some(turn) and speaking != turn {
+    Alarms.clear(:speak(@shed, turn))
+  }
+
+  if speaking is some(turn) { Alarms.start(:speak(@shed, turn), Clock.monotonic()) }
+}
+
 // ## Changing a shed
 
 // Returns once the change is on disk.
@@ -271,7 +343,10 @@ fn Desk.change(self, apply: pure fn(edit Shed, Moment) uses nothing) -> Change {
   }
 
   @excuse_callers_with_short_turns()
-  database.change(rules.no_caller(), (state, tx) => state.change_shed(@shed, tx.now, apply))
+  change =
+    database.change(rules.no_caller(), (state, tx) => state.change_shed(@shed, tx.now, apply))
+  @set_alarms(change)
+  change
 }
 
 // They have nothing to repeat, so their silence only counts from when they lose their turns.

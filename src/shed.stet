@@ -9,7 +9,7 @@ import ./orders { Errand, Orders, Progress }
 import ./schedule { Forecast, Period }
 import ./terms { Terms }
 import ./turns { Moves, ShortTurn, Span, Turn, Turns, is_made_up, is_served }
-import ./units { Charge, ClockReading, Name, Seconds, Serial }
+import ./units { Charge, ClockReading, Name, Seconds, Serial, Speech }
 
 // What a controller says when it checks in. `charge` is its battery's reading as it woke, and
 // `clock` is the time at which it sent this copy.
@@ -625,4 +625,27 @@ fn Shed.drop_ended_orders(edit self, now: Moment) {
   orders = copy @orders
   @line.turn_away(call => if orders.has_ended(call) { :over } else { none })
   @hand_on_turns(now, none, call => orders.has_ended(call))
+}
+
+// The Unix time at which an order may next begin a turn or end, if nothing else happens first.
+pub fn Shed.next_event_ms(self, now: Moment) -> Int? {
+  expiry_ms = try @orders.next_expiry_ms()
+  waking = @waking else return expiry_ms
+  left = waking.turns.from(waking.elapsed_ms(now))
+  if not left.queue.any(turn => @orders.is_open(turn.call)) { return expiry_ms }
+  min(expiry_ms, waking.at.ms() + left.begins_ms + left.queue[0].ms)
+}
+
+// An order that has the floor, and the words to say for it.
+pub data OrderTurn { waking: Serial, caller: Name, number: Serial, text: Speech }
+
+// Returns none until the record says that the order has begun, so that no later change can take it
+// for one that was never sent.
+pub fn Shed.order_to_send(self, now: Moment) -> OrderTurn? {
+  waking = try @waking
+  caller = (try waking.turns.under_way(waking.elapsed_ms(now))).caller
+  order = try @orders.get(caller, try @line.latest_number(caller))
+  :begun(text) = order.stage else return none
+  if now.ms() >= order.until_ms { return none }
+  OrderTurn { waking: waking.number, caller, number: order.number, text }
 }

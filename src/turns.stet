@@ -84,6 +84,19 @@ pub fn Turns.short_turns(self, now_ms: Int) -> List<ShortTurn> {
   found
 }
 
+// The call whose turn it is.
+pub fn Turns.under_way(self, now_ms: Int) -> Call? {
+  claim if result is some(call) { @is_under_way(call.caller, now_ms) }
+
+  var ends_ms = @begins_ms
+  for turn in @queue {
+    ends_ms += turn.ms
+    if max(now_ms, @begins_ms) < ends_ms { return turn.call }
+  }
+
+  none
+}
+
 // How long ago each turn began, by its caller, for the turns that have.
 pub fn Turns.ages_ms(self, now_ms: Int) -> Map<Name, Int> {
   var ages = Map<Name, Int>(), age_ms = max(now_ms, @begins_ms) - @begins_ms
