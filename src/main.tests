@@ -853,6 +853,101 @@ test "an order is refused, ended and replaced as a call is" {
   })
 }
 
+fn done(time: Duration, text: Str = "vent at 40") -> Text { "DONE north 1 {unix_ms(time)} {text}" }
+
+test "an order outlasts a restart and its caller's silence, and its first answer is kept" {
+  with_example(() => {
+    expect send("bo", order("routine 5")) == "WAITING north 1 1 unheard"
+    restart()
+    wait_into_waking(10m)
+    expect send("cy", "CALL north 1 routine 20") == "WAITING north 1 2 unheard"
+    wait_into_waking(11m)
+    expect_sleep(send("north", "CHECKIN 1 19000000 0"), 1, 25_000)
+    expect receive("north") == "HEAR 1 bo 1 1 vent 40"
+      and receive("cy") == "TURN north 1 5000 20000"
+    wait_into_waking(11m + 500ms)
+    expect_sleep(send("north", "REPLY bo 1 1 vent at 40"), 1, 20_500)
+    expect drain("cy") == ["TURN north 1 0 20000"]
+    expect send("north", "REPLY bo 1 1 vent stuck") == ""
+    expect_until(12m, [])
+    restart()
+    for request in ["ASK north 1", order("routine 5"), "HANGUP north 1", "SAY north 1 1 hello"] {
+      expect send("bo", request) == done(11m + 500ms)
+    }
+
+    _ = send("bo", each("CALL north 2 routine 5", order("routine 5", number: 2), "HANGUP north 2"))
+    expect ask("bo") == "ENDED north 1 over"
+  })
+}
+
+test "a late answer counts, but not an early one, or one with another sequence" {
+  with_example(() => {
+    _ = send("cy", "CALL north 1 routine 2")
+    _ = send("bo", order("routine 3"))
+    wake_up(5000)
+    expect drain("bo") == ["TURN north 1 2000 3000"]
+    wait_into_waking(1s)
+    expect send("north", "REPLY bo 1 1 too soon") == ""
+    expect_until(2300ms, at([2000]))
+    expect send("north", "REPLY bo 1 2 something else") == ""
+    expect_until(6s, at([3000, 4000]))
+    expect drain("bo") == [] and ask("bo") == "ENDED north 1 unconfirmed"
+    wait_into_waking(7s)
+    for _ in 0..2 { expect send("north", "REPLY bo 1 1 vent at 40") == "" }
+    expect drain("bo") == [done(7s)] and ask("bo") == done(7s)
+  })
+}
+
+test "a late answer takes an order that lost its turn out of the line, or outdoes its hang-up" {
+  with_lost_turn(() => {
+    if each(false, true) {
+      expect send("bo", "HANGUP north 1") == "ENDED north 1 unconfirmed"
+    }
+
+    wait_into_waking(6m)
+    _ = send("north", "REPLY bo 1 1 vent at 40")
+    expect drain("bo") == [done(6m)]
+    expect_sleep(send("north", "CHECKIN 2 19000000 0"), 2, 0)
+  })
+}
+
+test "a reply to an order that never began, or that has been replaced, reaches nobody" {
+  with_lost_turn(() => {
+    _ = send("cy", order("routine 5"))
+    expect send("cy", "HANGUP north 1") == "ENDED north 1 cancelled"
+    _ = send("bo", each("CALL north 2 routine 5", order("routine 5", number: 2), "HANGUP north 2"))
+    if each(false, true) {
+      restart()
+      expect send("bo", order("routine 10")) == "ENDED north 1 over"
+    }
+
+    saved = stored_rows()
+    for caller in ["bo", "cy"] {
+      expect send("north", "REPLY {caller} 1 1 vent at 40") == "" and drain(caller) == []
+    }
+
+    expect stored_rows() == saved
+  })
+}
+
+test "an urgent order cuts in, and its answer hands its time to an urgent call" {
+  with_first_waking([("bo", "routine 60")], scene: () => {
+    expect receive("bo") == "TURN north 1 0 60000"
+    wait_into_waking(2s)
+    expect send("ann", order("urgent 5", text: "shut vents")) == "TURN north 1 0 5000"
+    expect_until(2300ms, at([2000], "SLEEP 1 7000") + at([2000], "HEAR 1 ann 1 1 shut vents"))
+    expect receive("bo").starts_with("WAITING north 1 1 ")
+    wait_into_waking(3s)
+    expect send("cy", "CALL north 1 urgent 20").starts_with("WAITING north 1 1 ")
+    wait_into_waking(4s)
+    heard = [send("north", "REPLY ann 1 1 shut")] + drain("north")
+    expect heard.all(words => words == "HEAR 1 ann 1 1 shut vents")
+    expect drain("ann") == [done(4s, "shut")] and drain("cy") == ["TURN north 1 0 3000"]
+    expect_until(10s, [])
+    expect_sleep(send("north", "CHECKIN 1 19000000 10000"), 1, 7000)
+  })
+}
+
 // ## Races and failures
 
 fn charge_left() -> Int {
@@ -947,6 +1042,59 @@ test "an order isn't sent while its hang-up is on its way to the disk" {
     _ = send("bo", "HANGUP north 1")
     expect_until(6s, at([2900], "SLEEP 1 2000"))
     expect drain("bo") == ["ENDED north 1 cancelled"]
+  })
+}
+
+test "an answer that can't be saved isn't told, and the order is sent again" {
+  with_example(() => {
+    _ = send("bo", order("routine 5"))
+    wake_up(5000)
+    for name in ["north", "bo"] { _ = drain(name) }
+    refuse_a_call("north", "REPLY bo 1 1 vent at 40")
+    expect drain("bo") == []
+    expect_until(1300ms, at([1000]))
+    wait_into_waking(1500ms)
+    expect_sleep(send("north", "REPLY bo 1 1 vent at 40"), 1, 1500)
+    expect drain("bo") == [done(1500ms)]
+  })
+}
+
+test "whatever fails or races as an order's turn begins, it's never both heard and called off" {
+  with_example(() => {
+    _ = send("cy", "CALL north 1 routine 2")
+    _ = send("bo", order("routine 3", each(2s, 2s + 5ms, 24h)))
+    wake_up(5000)
+    wait_into_waking(1990ms)
+    requests = [
+      ("bo", "HANGUP north 1"),
+      ("cy", "HANGUP north 1"),
+      ("north", "CHECKIN 1 19000000 9"),
+    ]
+    replies = simulate(() => tasks.map(requests, ((name, words)) => send(name, words)))
+    wait(1m)
+    told = [replies[0]] + drain("bo") + [ask("bo")]
+    heard = [replies[2]] + drain("north")
+    endings = Set.of(told.filter(words => words.starts_with("ENDED")))
+    expect endings.size == 1
+    if heard.any(words => words.starts_with("HEAR")) {
+      expect endings.has("ENDED north 1 unconfirmed")
+    }
+  })
+}
+
+test "of answers that race each other and a hang-up, one is saved and told" {
+  with_example(() => {
+    _ = send("bo", order("routine 5"))
+    wake_up(5000)
+    for i in 0..3 { udp_connect_to("copy-{i}", 8090) }
+    simulate(only: [], () => tasks.each_index(3, i => {
+      (name, words) = if i == 0 { ("bo", "HANGUP north 1") } else { ("north", "REPLY bo 1 1 {i}") }
+      _ = write_bytes("copy-{i}", signed(name, "{name} {words}"), 5s)
+    }))
+
+    told = drain("bo").filter(words => words.starts_with("DONE"))
+    restart()
+    expect told == [ask("bo")]
   })
 }
 

@@ -7,12 +7,17 @@ import ./units { Name, Serial, Speech, UnixMs }
 // What a caller attaches to a call to make it an order.
 pub data Errand { until_ms: UnixMs, text: Speech }
 
+// The controller's reply to an order, and when that arrived.
+pub data Answer { at: Moment, text: Speech }
+
 // An order has `begun` once any turn of it has, and from then on may have been carried out.
-pub type Stage = not_begun(Speech) | begun(Speech) | ended(Ending)
+pub type Stage = not_begun(Speech) | begun(Speech) | ended(Ending) | done(Answer)
 
 pub data Order { number: Serial, until_ms: UnixMs, stage: Stage }
 
 fn Order.is_open(self) -> Bool { @stage is :not_begun(_) | :begun(_) }
+
+pub fn Order.awaits_answer(self) -> Bool { @stage is :begun(_) | :ended(:unconfirmed) }
 
 // What has become of an order's call. `began_ms` is a Unix time, and is none if the call has had no
 // turn in this waking. `ending` is none if the call goes on.
@@ -54,6 +59,11 @@ pub fn Orders.get(self, caller: Name, number: Serial) -> read Order? {
 
 pub fn Orders.has(self, caller: Name, number: Serial) -> Bool { @get(caller, number) is not none }
 
+// The caller has left an order with this number or a later one.
+pub fn Orders.has_reached(self, caller: Name, number: Serial) -> Bool {
+  @latest.get(caller) is some(order) and order.number >= number
+}
+
 pub fn Orders.has_ended(self, call: Call) -> Bool {
   @get(call.caller, call.number) is some(order) and not order.is_open()
 }
@@ -71,6 +81,12 @@ pub fn Orders.is_empty(self) -> Bool { @latest.is_empty() }
 
 pub fn Orders.add(edit self, caller: Name, number: Serial, errand: Errand) {
   @latest[caller] = Order { number, until_ms: errand.until_ms, stage: :not_begun(errand.text) }
+}
+
+// Only the first answer counts, and only once a turn has begun.
+pub fn Orders.answer(edit self, caller: Name, number: Serial, answer: Answer) {
+  edit order = @latest.get(caller) else return
+  if order.number == number and order.awaits_answer() { order.stage = :done(answer) }
 }
 
 // Notes which orders have begun, and which have ended.

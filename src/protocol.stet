@@ -5,8 +5,12 @@ import ./orders { Errand }
 import ./shed { Outlook, Report, SleepOrder, Standing }
 import ./units { Charge, ClockReading, Name, Seconds, Serial, Speech, UnixMs }
 
-// One side of an exchange. The relay doesn't look at `sequence` or `text`, and passes on each copy.
+// One side of an exchange. In a live call, the relay doesn't look at `sequence` or `text`, and
+// passes on each copy.
 pub data Remark { call: Serial, sequence: Serial, text: Speech }
+
+// An order is a single remark.
+pub const order_sequence = 1
 
 pub type FromController = check_in(Report) | reply(caller: Name, remark: Remark)
 
@@ -107,6 +111,7 @@ pub fn Message.words(self) -> Text {
       :waiting(place, outlook) => "WAITING {shed} {number} {place} {describe_outlook(outlook)}"
       :turn(span) => "TURN {shed} {number} {span.starts_in_ms} {span.lasts_ms}"
       :ended(ending) => "ENDED {shed} {number} {ending.name}"
+      :done(answer) => "DONE {shed} {number} {answer.at.ms()} {answer.text}"
     }
     :hear(waking, caller, remark) => "HEAR {waking} {caller} {remark.words()}"
     :answer(shed, remark) => "ANSWER {shed} {remark.words()}"

@@ -1,4 +1,5 @@
 import ./envelope
+import ./orders { Answer }
 
 test "a request with a word missing, extra or out of range isn't understood" {
   body = each(
@@ -35,5 +36,18 @@ test "the longest remark is carried unchanged, and fits in a datagram" {
   some(:say(remark)) = parse_from_caller("SAY {name} {tail}")?.request else panic("it's a SAY")
   words = Message.hear(number, name, remark).words()
   expect words == "HEAR {number} {name} {tail}"
+  expect envelope.seal(name, "a key of sixteen", words).size <= 1200
+}
+
+test "the longest order is read unchanged, and the longest answer fits in a datagram" {
+  (name, number, text) = ("n".repeat(32), 999_999_999_999_999, " x".repeat(500))
+  body = "LEAVE {name} {number} routine 86400 {number} {text}"
+  expect parse_from_caller(body)?.request is some(:leave(_, errand))
+    and errand == Errand { until_ms: number, text }
+  expect envelope.seal(name, "a key of sixteen", body).size <= 1200
+
+  answer = Answer { at: Moment.from_ms(500_000_000_000_000), text }
+  words = Message.standing(name, number, :done(answer)).words()
+  expect words == "DONE {name} {number} 500000000000000 {text}"
   expect envelope.seal(name, "a key of sixteen", words).size <= 1200
 }

@@ -7,7 +7,7 @@ import ./config { Config }
 import ./contacts { Contacts, Party }
 import ./envelope
 import ./line { Call, Wish }
-import ./orders { Errand }
+import ./orders { Answer, Errand }
 import ./protocol { FromCaller, Message, Remark }
 import ./shed { OrderTurn, Report, Shed }
 import ./state { Change, State, database }
@@ -140,8 +140,7 @@ fn dispatch(config: Config, sender: Sender, words: Str) -> List<Post> {
     visit = Visit { sender, desk: Desk { shed: sender.name, terms } }
     return match protocol.parse_from_controller(words) {
       some(:check_in(report)) => visit.check_in(report)
-      some(:reply(caller, remark)) =>
-        visit.desk.post(caller, remark.call, :answer(sender.name, remark))
+      some(:reply(caller, remark)) => visit.desk.reply(caller, remark)
       none => sender.reply(:refused(:malformed))
     }
   }
@@ -289,6 +288,24 @@ fn Visit.tell_everyone(self, number: Serial, change: Change) -> List<Post> {
   @sender.reply(:standing(@desk.shed, number, standing)) + @desk.tell_others(change, @party(number))
 }
 
+// A live call's answer is passed on, and an order's is saved. A reply to an order that has been
+// replaced goes nowhere, even if a late copy of its `LEAVE` has given it an address.
+fn Desk.reply(self, caller: Name, remark: Remark) -> List<Post> {
+  if database.state().sheds.read(@shed, shed => shed.orders.has_reached(caller, remark.call))
+      != true {
+    return @post(caller, remark.call, :answer(@shed, remark))
+  }
+
+  if remark.sequence != protocol.order_sequence { return [] }
+  answer = Answer { at: Clock.now(), text: remark.text }
+  change = @change((shed, _) => shed.answer_order(caller, remark.call, answer))
+  was = change.before.standing(@terms, caller, remark.call, change.at)
+  standing = change.after.standing(@terms, caller, remark.call, change.at)
+  if was is :done(_) or standing is not :done(_) { return @tell_others(change, none) }
+  @post(caller, remark.call, :standing(@shed, remark.call, standing))
+    + @tell_others(change, Party { shed: @shed, name: caller, number: remark.call })
+}
+
 // ## Alarms
 
 fn Desk.catch_up(self) -> List<Post> {
@@ -303,7 +320,7 @@ fn Desk.catch_up(self) -> List<Post> {
 // If the controller's address isn't known, its next check-in starts the alarm again.
 fn Desk.speak(self, turn: OrderTurn) -> List<Post> {
   posts = if database.state().shed(@shed).order_to_send(Clock.now()) == turn {
-    remark = Remark { call: turn.number, sequence: 1, text: turn.text }
+    remark = Remark { call: turn.number, sequence: protocol.order_sequence, text: turn.text }
     @post(@shed, turn.waking, :hear(turn.waking, turn.caller, remark))
   } else {
     []

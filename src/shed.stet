@@ -5,7 +5,7 @@ import server/store
 import ./budget { Budget, price_covers_any_clock, price_of }
 import ./drift { Drift }
 import ./line { Call, Ending, Line, Wish }
-import ./orders { Errand, Orders, Progress }
+import ./orders { Answer, Errand, Orders, Progress }
 import ./schedule { Forecast, Period }
 import ./terms { Terms }
 import ./turns { Moves, ShortTurn, Span, Turn, Turns, is_made_up, is_served }
@@ -34,7 +34,11 @@ pub data SleepOrder { waking: Serial, from: Int, until: Int }
 // What a caller can expect of a shed.
 pub data Outlook { forecast: Forecast, drift: Drift, budget: Budget }
 
-pub type Standing = waiting(place: Int, outlook: Outlook?) | turn(Span) | ended(Ending)
+pub type Standing =
+  | waiting(place: Int, outlook: Outlook?)
+  | turn(Span)
+  | ended(Ending)
+  | done(Answer)
 
 pub type Shed {
   pub readonly drift: Drift = Drift {},
@@ -570,7 +574,12 @@ pub fn Shed.standing(self, terms: Terms, caller: Name, number: Serial, now: Mome
   claim if result is :turn(span) and span.starts_in_ms == 0 { @has_floor(caller, number, now) }
 
   if @line.latest_number(caller) != number { return :ended(:over) }
-  if @orders.get(caller, number)?.stage is some(:ended(why)) { return :ended(why) }
+  match @orders.get(caller, number)?.stage {
+    some(:ended(why)) => return :ended(why)
+    some(:done(answer)) => return :done(answer)
+    some(:not_begun(_) | :begun(_)) | none => {}
+  }
+
   if @waking is some(waking)
       and waking.turns.span_of(caller, waking.elapsed_ms(now)) is some(span) {
     return :turn(span)
@@ -596,6 +605,11 @@ pub fn Shed.leave_order(edit self, caller: Name, wish: Wish, errand: Errand, now
   if not @line.is_new(caller, wish.number) { return }
   @call(caller, wish, now)
   @orders.add(caller, wish.number, errand)
+}
+
+// A late answer counts too, so long as the order is still its caller's latest.
+pub fn Shed.answer_order(edit self, caller: Name, number: Serial, answer: Answer) {
+  if @line.latest_number(caller) == number { @orders.answer(caller, number, answer) }
 }
 
 // Records what time and the latest change have done to the orders. Those that have ended give up
