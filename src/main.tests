@@ -1193,6 +1193,8 @@ type Step =
   | wake(Site)
   | check_in_again(Site, is_from_eve: Bool, age: Length)
   | call(Person, Site, is_urgent: Bool, seconds: Length)
+  | leave(Person, Site, is_urgent: Bool, seconds: Length, lasts: u8)
+  | ask(Person, Site, is_old: Bool)
   | hang_up(Person, Site, is_old: Bool)
   | talk(Site, is_old: Bool)
   | repeat(u8)
@@ -1211,7 +1213,9 @@ type Traffic {
   models: List<Model>,
   numbers: Map<(Text, Text), Int> = Map(),  // each party's latest waking or call, at each shed
   sent: List<Sent> = [],
+  due: List<Delivery> = [],
   delivered: List<Text> = [],
+  last_start: (Int, Int) = (0, 0),  // the relay started at some moment between these
 }
 
 fn delivery(socket: Text, datagram: Str) -> Delivery {
@@ -1228,24 +1232,63 @@ fn delivery(socket: Text, datagram: Str) -> Delivery {
   Delivery { socket, to, words: words[1..end].join(" ") }
 }
 
+fn Traffic.keep_up(edit self) {
+  for edit shed in @models { @due.append(shed.run_until(checkpoint().at)) }
+}
+
+// If a step came just as an order was sent or ended, the relay could take the two in either order.
+// So this waits until that's behind it, and nothing is due in the next `gap_ms`.
+fn Traffic.wait_for_a_gap(edit self, gap_ms: Int = model.lag_ms) {
+  loop {
+    @keep_up()
+    now = checkpoint().at
+    events = @models.map(shed => shed.last_event) + @models.filter_map(shed => shed.next_event())
+    near = events.first_where(at => now - model.lag_ms < at <= now + gap_ms) else return
+    wait(Duration.from_ms(near + model.lag_ms - now))
+  }
+}
+
+// Listening takes time, in which more may fall due. All that arrives has to be due, and a socket
+// may only fall silent once it has had all that was due when the listening began.
 fn Traffic.expect_deliveries(edit self, from: Text, datagram: Str, expected: [Delivery]) {
-  var actual = List<Delivery>()
+  @due.extend(expected)
   for i, socket in [from] + sockets {
-    var arrived = write_bytes(socket, if i == 0 { datagram } else { "" }, 1ms).bytes()
-    while not arrived.is_empty() {
-      text = arrived.utf8_lossy()
-      actual.push(delivery(socket, text))
-      @delivered.push(text)
-      arrived = write_bytes(socket, "", 1ms).bytes()
+    var outgoing = if i == 0 { datagram } else { "" }
+    loop {
+      missing = @due.filter(one => one.socket == socket and not one.is_optional)
+      arrived = write_bytes(socket, outgoing, 1ms).bytes().utf8_lossy()
+      outgoing = ""
+
+      // Reading the scene's clock takes time too, and would spread live calls out.
+      if @models.any(shed => shed.next_event() is not none) { @keep_up() }
+      if arrived.is_empty() {
+        expect missing == []
+        break
+      }
+
+      actual = delivery(socket, arrived)
+      index = @due.find(actual)
+        else @due.find(Delivery { ..actual, is_optional: true })
+        else panic("{actual} isn't one of {@due}")
+      _ = @due.remove(index)
+      @delivered.push(arrived)
     }
   }
-
-  expect actual.map(one => "{one}").sorted() == expected.map(one => "{one}").sorted()
 }
 
 fn Traffic.send(edit self, socket: Text, sent: Sent) {
-  expected = @models[Int(sent.site)].receive(sent.sender, socket, sent.request, checkpoint().at)
+  @wait_for_a_gap()
+  expected = @models[Int(sent.site)].receive(sent.sender, socket, sent.request)
   @expect_deliveries(socket, signed(sent.sender, "{sent.sender} {sent.words}"), expected)
+}
+
+// The store doesn't change, unless the model says that an order has moved on in the meantime.
+fn Traffic.expect_no_change(edit self, act: fn(edit Traffic)) {
+  @wait_for_a_gap()
+  (orders, saved) = (@models.map(shed => copy shed.orders), stored_rows())
+  act(edit self)
+  @wait_for_a_gap()
+  expect stored_rows() == saved or @models.map(shed => copy shed.orders) != orders
 }
 
 fn Traffic.ask(edit self, site: Site, sender: Text, words: Text, request: Request) {
@@ -1283,16 +1326,13 @@ fn Traffic.talk(edit self, site: Site, is_old: Bool) {
 // Eve sends a recorded datagram again, and bounces one of the relay's own back at it.
 fn Traffic.replay(edit self, back: Int) {
   if @sent.is_empty() { return }
-  saved = stored_rows()
   @send("eve", @sent[@sent.size - 1 - back % @sent.size])
   if @delivered.last() is some(reply) { @expect_deliveries("eve", copy reply, []) }
-  expect stored_rows() == saved
 }
 
 // A caller signs somebody else's request, and Eve raises the numbers in one without signing it.
 fn Traffic.forge(edit self, back: Int, forger: Text) {
   if @sent.is_empty() { return }
-  saved = stored_rows()
   Sent { sender, words, .. } = copy @sent[@sent.size - 1 - back % @sent.size]
   (verb, rest) = words.cut(' ')
   altered = "{sender} {verb} {(rest else "").replace("1", "9")}0"
@@ -1305,10 +1345,12 @@ fn Traffic.forge(edit self, back: Int, forger: Text) {
     signed(sender, "{sender} {words}").replace("{sender} {words}", altered),
     [],
   )
-  expect stored_rows() == saved
 }
 
 fn Traffic.play(edit self, step: Step) {
+  // The model can't tell whether it's yet 100 seconds since the relay started.
+  while @last_start.0 < checkpoint().at - 100_000 <= @last_start.1 { wait(100ms) }
+  @wait_for_a_gap()
   match step {
     :wake(site) => @check_in(site, site.name, @next_number(site, site.name), checkpoint().at)
     :check_in_again(site, is_from_eve, age) => if @number(site, site.name, false) > 0 {
@@ -1321,6 +1363,18 @@ fn Traffic.play(edit self, step: Step) {
       words = "CALL {site.name} {number} {if is_urgent { "urgent" } else { "routine" }} {seconds}"
       @ask(site, person.name, words, :call(number, is_urgent, seconds))
     }
+    :leave(person, site, wants_urgent, seconds, lasts) => {
+      number = @next_number(site, person.name)
+      is_urgent = wants_urgent and person is :cy | :di | :ed
+      (until, text) = (checkpoint().at + Int(lasts) * 1000, "order {@sent.size}")
+      wish = "{if is_urgent { "urgent" } else { "routine" }} {seconds}"
+      words = "LEAVE {site.name} {number} {wish} {until} {text}"
+      @ask(site, person.name, words, :leave(number, is_urgent, seconds, until, text))
+    }
+    :ask(person, site, is_old) => {
+      number = @number(site, person.name, is_old)
+      @ask(site, person.name, "ASK {site.name} {number}", :ask(number))
+    }
     :hang_up(person, site, is_old) => {
       number = @number(site, person.name, is_old)
       @ask(site, person.name, "HANGUP {site.name} {number}", :hang_up(number))
@@ -1330,12 +1384,14 @@ fn Traffic.play(edit self, step: Step) {
       sent = copy @sent[@sent.size - 1 - Int(back) % @sent.size]
       @send(sent.sender, sent)
     }
-    :replay(back) => @replay(back)
-    :forge(back, forger) => @forge(back, forger.name)
+    :replay(back) => @expect_no_change(traffic => traffic.replay(back))
+    :forge(back, forger) => @expect_no_change(traffic => traffic.forge(back, forger.name))
     :pause(seconds) => wait(Duration.from_seconds(seconds))
     :restart => {
-      power_loss()
-      start([])
+      @wait_for_a_gap(200)
+      stopped_at = checkpoint().at
+      restart()
+      @last_start = (stopped_at, checkpoint().at)
       for edit shed in @models { shed.restart(checkpoint().at) }
     }
   }
@@ -1420,4 +1476,24 @@ fn crowded_step(edit rng: random.Rng) -> Step {
 test "the model agrees on who gets the time that urgent callers compete for" (seed: u32) {
   var rng = random.new(seed)
   play_traffic(List.filled_by(100, _ => crowded_step(edit rng)))
+}
+
+// Most calls are orders, and many of those expire in the line or in their turns.
+fn ordering_step(edit rng: random.Rng) -> Step {
+  (site, person) = (if rng.below(5) == 0 { Site.west } else { :north }, Person.all[rng.below(5)])
+  match rng.below(20) {
+    0..=5 => {
+      lasts = u8(rng.below([3, 30, 256][rng.below(3)]))
+      :leave(person, site, rng.below(2) == 0, 1 + rng.below([5, 40][rng.below(2)]), lasts)
+    }
+    6..=8 => :ask(person, site, rng.below(8) == 0)
+    9..=10 => :wake(site)
+    11 => :hang_up(person, site, false)
+    else => random_step(edit rng)
+  }
+}
+
+test "the model agrees on when orders are sent, and on how they end" (seed: u32) {
+  var rng = random.new(seed)
+  play_traffic(List.filled_by(100, _ => ordering_step(edit rng)))
 }

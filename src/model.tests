@@ -5,11 +5,13 @@ pub type Request =
   | check_in(waking: Int, clock: Int)
   | reply(caller: Text, call: Int, text: Text)
   | call(number: Int, is_urgent: Bool, seconds: Int)
+  | leave(number: Int, is_urgent: Bool, seconds: Int, until: Int, text: Text)
+  | ask(number: Int)
   | say(call: Int, text: Text)
   | hang_up(number: Int)
 
 // `words` stop short of the length of a sleep, and of an outlook.
-pub data Delivery { socket: Text, to: Text, words: Text }
+pub data Delivery { socket: Text, to: Text, words: Text, is_optional: Bool = false }
 
 data Call {
   caller: Text,
@@ -26,9 +28,21 @@ fn Call.is_short(self) -> Bool { @given_ms < @seconds * 1000 }
 
 fn Call.without_turn(self) -> Call { Call { ..self, left_ms: 0, given_ms: 0 } }
 
+// `outcome` is how the order stands, once it has ended or been answered.
+pub data Order {
+  number: Int,
+  until: Int,
+  text: Text,
+  has_begun: Bool = false,
+  outcome: Text? = none,
+}
+
 data Heard { number: Int, socket: Text, at: Int }
 
 const max_awake_seconds = 60
+
+// An order's words may be this late, since the simulated disk takes a moment to sync.
+pub const lag_ms = 10
 
 // `talking` has the turns that aren't over at `now`.
 pub type Model {
@@ -45,6 +59,9 @@ pub type Model {
   heard: Map<Text, Heard> = Map(),
   clocks_heard: List<(Int, Int)> = [],  // each check-in's waking and clock
   had_turn_at: Map<(Text, Int), Int> = Map(),
+  pub readonly orders: Map<Text, Order> = Map(),  // each caller's latest
+  pub readonly last_event: Int = 0,
+  last_said: (Text, Int)? = none,  // the words for the order that has the floor, and when they went
 }
 
 pub fn Model.new(name: Text, now: Int) -> Model { Model { name, now, started_at: now } }
@@ -53,6 +70,7 @@ pub fn Model.restart(edit self, now: Int) {
   @started_at = now
   @heard.clear()
   @clocks_heard.clear()
+  @last_said = none
 }
 
 fn Model.pass_time(edit self, now: Int) {
@@ -65,8 +83,23 @@ fn Model.pass_time(edit self, now: Int) {
     if call.left_ms == 0 and call.is_short() { @waiting.push(call.without_turn()) }
   }
 
+  for call in @talking.filter(call => call.left_ms == 0 and not call.is_short()) {
+    @end_order(call.caller, "unconfirmed")
+  }
+
   @talking.retain(call => call.left_ms > 0)
   @now = now
+}
+
+fn Model.order(self, caller: Text, number: Int) -> Order? {
+  order = try @orders.get(caller)
+  if order.number == number and @latest.get(caller) == number { order } else { none }
+}
+
+fn Model.end_order(edit self, caller: Text, why: Str) {
+  edit order = @orders.get(caller) else return
+  if order.outcome is not none { return }
+  order.outcome = "ENDED {@name} {order.number} {if order.has_begun { "unconfirmed" } else { why }}"
 }
 
 fn Model.note(edit self, name: Text, number: Int, socket: Text) {
@@ -82,6 +115,7 @@ fn Model.last_heard(self, name: Text, number: Int) -> Heard? {
 
 // A caller only has to repeat a call while it's waiting, and while the relay is there to hear it.
 fn Model.is_absent(self, call: Call) -> Bool {
+  if @order(call.caller, call.number) is not none { return false }
   excuses = [
     @started_at,
     @last_heard(call.caller, call.number)?.at else 0,
@@ -100,6 +134,7 @@ fn in_line_order(calls: [Call]) -> List<Call> {
 }
 
 fn Model.standing(self, caller: Text, number: Int) -> Text {
+  if @order(caller, number)?.outcome is some(outcome) { return outcome }
   if @talking.find_where(call => call.caller == caller and call.number == number) is some(i) {
     return "TURN {@name} {number} {@talking[..i].sum(call => call.left_ms)} {@talking[i].left_ms}"
   }
@@ -134,6 +169,7 @@ fn Model.wake(edit self, waking: Int) {
 // Returns the time that the caller has given up.
 fn Model.drop(edit self, caller: Text, number: Int) -> Int {
   given_up_ms = @talking.filter(call => call.caller == caller).sum(call => call.left_ms)
+  @end_order(caller, "cancelled")
   @latest[caller] = number
   @talking.retain(call => call.caller != caller)
   @waiting.retain(call => call.caller != caller)
@@ -186,6 +222,67 @@ fn Model.place(edit self, call: Call) {
 
 fn Model.sleep(self) -> Text { "SLEEP {@waking} {@sleeps_at}" }
 
+fn Model.take_answer(edit self, caller: Text, number: Int, text: Text) -> List<Delivery> {
+  order = @order(caller, number) else return []
+  if not order.has_begun or (order.outcome else "").starts_with("DONE") { return [] }
+  done = "DONE {@name} {number} {@now} {text}"
+  @orders[caller].outcome = done
+  @hand_on(@drop(caller, number))
+  @send(caller, number, done)
+}
+
+// Returns the words of the order that has the floor, if it's time to send them.
+fn Model.speak(edit self) -> List<Delivery> {
+  last = @last_said.take()
+  call = @talking.first() else return []
+  order = @order(call.caller, call.number) else return []
+  words = "HEAR {@waking} {call.caller} {call.number} 1 {order.text}"
+  @orders[call.caller].has_begun = true
+  if last is some((said, at)) and said == words and @now < at + 1000 {
+    @last_said = last
+    return []
+  }
+
+  deliveries = @send(@name, @waking, words)
+  if not deliveries.is_empty() { @last_said = (words, @now) }
+  is_optional = min(call.left_ms, order.until - @now) <= lag_ms
+  deliveries.map(one => Delivery { ..one, is_optional })
+}
+
+// When something may next happen to an order, if nobody sends anything.
+pub fn Model.next_event(self) -> Int? {
+  var times = @orders.values().filter(order => order.outcome is none).map(order => order.until)
+  if not times.is_empty() and @talking.first() is some(call) { times.push(@now + call.left_ms) }
+  if @last_said is some((_, at)) { times.push(at + 1000) }
+  times.min()
+}
+
+// Returns all that's sent up to this time, if nobody sends anything.
+pub fn Model.run_until(edit self, now: Int) -> List<Delivery> {
+  var deliveries = List<Delivery>()
+  while @next_event() is some(at) and at <= now {
+    @pass_time(at)
+    @last_event = at
+    before = copy self
+    var given_up_ms = 0
+    for caller, order in before.orders {
+      if order.outcome is not none or order.until > at { continue }
+      @end_order(caller, "expired")
+      given_up_ms += @drop(caller, order.number)
+      for told in @send(caller, order.number, @standing(caller, order.number)) {
+        deliveries.push(Delivery { ..told, is_optional: true })
+      }
+    }
+
+    @hand_on(given_up_ms)
+    deliveries.append(@news(before, ""))
+    deliveries.append(@speak())
+  }
+
+  @pass_time(now)
+  deliveries
+}
+
 // Returns the replies to a request, and the words that it has carried.
 fn Model.act(edit self, sender: Text, socket: Text, request: Request) -> List<Delivery> {
   words = match request {
@@ -202,6 +299,8 @@ fn Model.act(edit self, sender: Text, socket: Text, request: Request) -> List<De
 
       if waking < @waking { "STALE {waking} {@waking}" } else { @sleep() }
     }
+    :reply(caller, call, text) if call <= (@orders.get(caller)?.number else -1) =>
+      return @take_answer(caller, call, text)
     :reply(caller, call, text) => return @send(caller, call, "ANSWER {@name} {call} 1 {text}")
     :call(number, is_urgent, seconds) => {
       @note(sender, number, socket)
@@ -212,6 +311,18 @@ fn Model.act(edit self, sender: Text, socket: Text, request: Request) -> List<De
 
       @standing(sender, number)
     }
+    :leave(number, is_urgent, seconds, until, text) => {
+      is_new = number > (@latest.get(sender) else -1)
+      if is_new and until <= @now {
+        return [Delivery { socket, to: sender, words: "REFUSED expired" }]
+      }
+
+      replies = @act(sender, socket, :call(number, is_urgent, seconds))
+      if is_new { @orders[sender] = Order { number, until, text } }
+      return replies
+    }
+    :ask(number) => @standing(sender, number)
+    :say(number, _) if @order(sender, number) is not none => @standing(sender, number)
     :say(number, text)
         if @talking.first() is some(call) and call.caller == sender and call.number == number => {
       @note(sender, number, socket)
@@ -230,19 +341,19 @@ fn Model.act(edit self, sender: Text, socket: Text, request: Request) -> List<De
 }
 
 // Returns all that has to be sent for a datagram that `sender` signed, and that came from `socket`.
-pub fn Model.receive(
-  edit self,
-  sender: Text,
-  socket: Text,
-  request: Request,
-  now: Int,
-) -> List<Delivery> {
-  @pass_time(now)
+pub fn Model.receive(edit self, sender: Text, socket: Text, request: Request) -> List<Delivery> {
   before = copy self
-  var deliveries = @act(sender, socket, request)
+  replies = @act(sender, socket, request)
+  news = @news(before, sender)
+  replies + news + @speak()
+}
+
+// What the others are told of a change. An order's answer and its expiry are told elsewhere.
+fn Model.news(edit self, before: Model, sender: Str) -> List<Delivery> {
+  var deliveries = List<Delivery>()
   if @waking == before.waking and @talking == before.talking { return deliveries }
 
-  sleeps_at = now + @talking.sum(call => call.left_ms)
+  sleeps_at = @now + @talking.sum(call => call.left_ms)
   if sleeps_at != @sleeps_at {
     @sleeps_at = sleeps_at
     deliveries.append(@send(@name, @waking, @sleep()))
@@ -253,7 +364,7 @@ pub fn Model.receive(
     was = before.standing(call.caller, call.number)
     still_waits = was.starts_with("WAITING") and standing.starts_with("WAITING")
     is_news = if still_waits { @waking != before.waking } else { standing != was }
-    if is_news and call.caller != sender {
+    if is_news and call.caller != sender and @order(call.caller, call.number)?.outcome is none {
       deliveries.append(@send(call.caller, call.number, standing))
     }
   }
