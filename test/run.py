@@ -3,6 +3,8 @@
 import hmac
 import json
 import os
+import selectors
+import shutil
 import socket
 import subprocess
 import time
@@ -114,6 +116,88 @@ def hand_on():
     assert ask_all("its check-in again", check_in) == order
 
 
+def unix_ms():
+    return time.time_ns() // 1_000_000
+
+
+def ask_in_turn(label, name, requests):
+    """Sends one caller's request to each shed, and returns the replies by shed."""
+    replies, began = {}, time.monotonic()
+    with open_link() as link:
+        link.settimeout(30)
+        for first in range(0, len(requests), 50):
+            for words in requests[first:first + 50]:
+                send(link, name, words)
+            for _ in requests[first:first + 50]:
+                words = receive(link)[1]
+                replies[words.split()[1]] = words
+    print(f"{label}: {time.monotonic() - began:.2f} s")
+    return replies
+
+
+def orders_at_every_shed():
+    """Each shed has a live 2 seconds and then an order, and they all wake within a second."""
+    live, leaver = CALLERS[:2]
+    until = unix_ms() + 86_400_000
+    ask_in_turn("a call at each shed", live, [f"CALL {shed} 1 routine 2" for shed in SHEDS])
+    ask_in_turn("an order at each shed", leaver,
+                [f"LEAVE {shed} 1 routine 5 {until} vent {shed}" for shed in SHEDS])
+
+    # A check-in goes out each millisecond, and any that's lost is repeated a second later.
+    sent, checked_in, woke, lateness, answered = 0, {}, {}, {}, set()
+    links, began = [open_link() for _ in range(50)], time.monotonic()
+    with selectors.DefaultSelector() as selector:
+        for link in links:
+            selector.register(link, selectors.EVENT_READ)
+        while len(answered) < len(SHEDS):
+            now = time.monotonic()
+            assert now - began < 30, f"only {len(answered)} orders were answered"
+            if sent <= (now - began) * len(SHEDS):
+                shed = SHEDS[sent % len(SHEDS)]
+                if shed not in woke:
+                    checked_in.setdefault(shed, now)
+                    send(links[sent % len(links)], shed, "CHECKIN 1 19000000 0")
+                sent += 1
+            for ready, _ in selector.select(0.0005):
+                shed, words = receive(ready.fileobj)
+                if words.startswith("SLEEP 1 7000 "):
+                    woke[shed] = time.monotonic()
+                elif words.startswith("SLEEP 1 "):
+                    answered.add(shed)
+                else:
+                    assert words == f"HEAR 1 {leaver} 1 1 vent {shed}", (shed, words)
+                    assert time.monotonic() - checked_in[shed] > 1.999, f"{shed} heard too soon"
+                    lateness.setdefault(shed, time.monotonic() - woke[shed] - 2)
+                    send(ready.fileobj, shed, f"REPLY {leaver} 1 1 opened {shed}")
+    for link in links:
+        link.close()
+
+    print(f"the latest order was {max(lateness.values()) * 1000:.0f} ms late")
+    assert max(lateness.values()) <= 0.25
+    for shed, words in ask_in_turn("answers", leaver, [f"ASK {shed} 1" for shed in SHEDS]).items():
+        assert words.startswith(f"DONE {shed} 1 ") and words.endswith(f" opened {shed}"), words
+
+
+def orders_at_one_shed():
+    """Everybody leaves the longest order at one shed. The first is answered."""
+    until, text = unix_ms() + 86_400_000, "x" * 1000
+    orders = {name: f"LEAVE shed-0 2 routine 600 {until} {text}" for name in CALLERS}
+    places = {name: int(reply.split()[3]) for name, reply in ask_all("long orders", orders).items()}
+    assert sorted(places.values()) == list(range(1, len(CALLERS) + 1))
+    first, second = sorted(places, key=places.get)[:2]
+    with open_link() as controller:
+        controller.settimeout(30)
+        send(controller, "shed-0", "CHECKIN 2 19000000 0")
+        assert receive(controller)[1].startswith("SLEEP 2 600000 ")
+        assert receive(controller)[1] == f"HEAR 2 {first} 2 1 {text}"
+        send(controller, "shed-0", f"REPLY {first} 2 1 {text}")
+        while not receive(controller)[1].startswith("SLEEP 2 "):
+            pass
+    replies = ask_all("how they stand", {name: "ASK shed-0 2" for name in CALLERS})
+    assert replies[first].startswith("DONE shed-0 2 ") and replies[first].endswith(f" {text}")
+    assert replies[second].startswith("WAITING shed-0 2 1 ")
+
+
 for bad in [{"max_awake_seconds": 900}, {"key": "short"}, {"typo": 1}, {"callers": ["shed-0"]}]:
     write_config(**bad)
     assert exit_code() == 2, bad
@@ -160,6 +244,13 @@ try:
     remarks = {name: f"SAY {shed} 3 1 hello" for name, shed in zip(CALLERS, SHEDS)}
     assert all(reply.endswith(" 3 not_allowed") for reply in ask_all("remarks", remarks).values())
 
+    relay.terminate()
+    assert relay.wait(10) == 0
+
+    shutil.rmtree("data")
+    relay = start()
+    orders_at_every_shed()
+    orders_at_one_shed()
     relay.terminate()
     assert relay.wait(10) == 0
 finally:
