@@ -602,6 +602,10 @@ pub fn Shed.outlook(self, terms: Terms, now: Moment) -> Outlook? {
 
 // Places a call with these words attached. A repeated or late request changes nothing.
 pub fn Shed.leave_order(edit self, caller: Name, wish: Wish, errand: Errand, now: Moment) {
+  claim is_same_or_shorter(old @waking, @waking)
+  claim sleeps_no_later((old self).sleep_order(), @sleep_order())
+  claim if not (old @line).is_new(caller, wish.number) { identical(self, old self) }
+
   if not @line.is_new(caller, wish.number) { return }
   @call(caller, wish, now)
   @orders.add(caller, wish.number, errand)
@@ -616,10 +620,12 @@ pub fn Shed.answer_order(edit self, caller: Name, number: Serial, answer: Answer
 // their places and their time, as at a hang-up. This has to come before any other change, which may
 // forget that a turn has begun, and after it, so that no ending is told before it's saved.
 pub fn Shed.catch_up(edit self, now: Moment) {
+  claim if (old @orders).is_empty() { identical(self, old self) } else { @keeps_urgent_first() }
+  claim @drift == old @drift and is_same_or_shorter(old @waking, @waking)
+  claim sleeps_no_later((old self).sleep_order(), @sleep_order())
+
   if @orders.is_empty() { return }
   @review_orders(now)
-  calls = @line.waiting + (@waking?.turns.calls() else [])
-  if not calls.any(call => @orders.has_ended(call)) { return }
   @drop_ended_orders(now)
 
   // Another order's turn may have moved up.
@@ -636,6 +642,10 @@ fn Shed.review_orders(edit self, now: Moment) {
 }
 
 fn Shed.drop_ended_orders(edit self, now: Moment) {
+  claim is_same_or_shorter(old @waking, @waking) and spares_no_time(old self, self)
+  claim @has_only(call => not @orders.has_ended(call))
+  claim @keeps_calls_of(old self, now, call => not @orders.has_ended(call))
+
   orders = copy @orders
   @line.turn_away(call => if orders.has_ended(call) { :over } else { none })
   @hand_on_turns(now, none, call => orders.has_ended(call))

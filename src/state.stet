@@ -72,8 +72,15 @@ pub fn State.change_shed(
 }
 
 pub fn State.catch_up(edit self, now: Moment) {
+  claim every name: Name {
+    is_only_shortened((old self).sheds.row(name), @sheds.row(name))
+  }
+
   for name in @sheds.keys_in(:all) {
-    _ = @change_shed(name, now, (_, _) => {})
+    before = @shed(name)
+    var after = copy before
+    after.catch_up(now)
+    if after != before { @sheds.put(name, after) }
   }
 }
 
