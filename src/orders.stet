@@ -15,6 +15,22 @@ pub type Stage = not_begun(Speech) | begun(Speech) | ended(Ending) | done(Answer
 
 pub data Order { number: Serial, until_ms: UnixMs, stage: Stage }
 
+// An order that may have been sent never ends as one that wasn't, and one that has ended is never
+// opened again. Its words and its answer never change.
+fn Stage.may_become(self, later: Stage) -> Bool {
+  match (self, later) {
+    (:not_begun(text), :begun(same)) => text == same
+    (:not_begun(_), :ended(_) | :done(_)) => true
+    (:begun(_) | :ended(:unconfirmed), :ended(:unconfirmed) | :done(_)) => true
+    else => later == self
+  }
+}
+
+fn Order.may_become(self, later: Order) -> Bool {
+  later.number > @number
+    or (later.number == @number and later.until_ms == @until_ms and @stage.may_become(later.stage))
+}
+
 fn Order.is_open(self) -> Bool { @stage is :not_begun(_) | :begun(_) }
 
 pub fn Order.awaits_answer(self) -> Bool { @stage is :begun(_) | :ended(:unconfirmed) }
@@ -79,18 +95,36 @@ pub fn Orders.next_expiry_ms(self) -> Int? {
 
 pub fn Orders.is_empty(self) -> Bool { @latest.is_empty() }
 
+// Each order has only moved forward, or been replaced by a later one.
+pub fn Orders.may_become(self, later: Orders) -> Bool {
+  @latest.all((caller, was) => later.latest.get(caller) is some(order) and was.may_become(order))
+}
+
+pub proof fn steps_add_up(first: Orders, second: Orders, third: Orders) {
+  claim first.may_become(first)
+  claim if first.may_become(second) and second.may_become(third) { first.may_become(third) }
+}
+
 pub fn Orders.add(edit self, caller: Name, number: Serial, errand: Errand) {
+  require not @has_reached(caller, number)
+
+  claim (old self).may_become(self)
+
   @latest[caller] = Order { number, until_ms: errand.until_ms, stage: :not_begun(errand.text) }
 }
 
 // Only the first answer counts, and only once a turn has begun.
 pub fn Orders.answer(edit self, caller: Name, number: Serial, answer: Answer) {
+  claim (old self).may_become(self)
+
   edit order = @latest.get(caller) else return
   if order.number == number and order.awaits_answer() { order.stage = :done(answer) }
 }
 
 // Notes which orders have begun, and which have ended.
 pub fn Orders.review(edit self, now: Moment, progress_of: fn(Name, Serial) -> Progress) {
+  claim (old self).may_become(self)
+
   for caller, edit order in @latest {
     if order.is_open() { order.review(progress_of(caller, order.number), now) }
   }

@@ -76,6 +76,7 @@ pub fn respond(config: Config, datagram: Datagram) -> List<Datagram> {
 
   claim never uses saved_state.Store except [dispatch]
   claim never uses Contacts except [dispatch]
+  claim never uses Alarms except [dispatch]
   claim result.is_empty() or dispatch called
 
   // Every datagram that does have it is dealt with.
@@ -123,6 +124,8 @@ fn dispatch(config: Config, sender: Sender, words: Str) -> List<Post> {
   }
 
   claim before Visit.say(visit, _) { visit.sender.name == sender.name }
+  claim before Visit.ask(visit, _) { visit.sender.name == sender.name }
+  claim before Desk.reply(desk, _, _) { desk.shed == sender.name and config.sheds.has(sender.name) }
   claim before Visit.hang_up(visit, _) { visit.sender.name == sender.name }
   claim before Contacts.note(party, peer, _, _) {
     party.name == sender.name and peer == sender.peer
@@ -309,6 +312,8 @@ fn Desk.reply(self, caller: Name, remark: Remark) -> List<Post> {
 // ## Alarms
 
 fn Desk.catch_up(self) -> List<Post> {
+  claim every post in result { post.message is :sleep(_) | :standing(_, _, _) }
+
   change = @change((_, _) => {}) catch e {
     Log.line("can't save a change: {e}")
     return []
@@ -319,6 +324,11 @@ fn Desk.catch_up(self) -> List<Post> {
 
 // If the controller's address isn't known, its next check-in starts the alarm again.
 fn Desk.speak(self, turn: OrderTurn) -> List<Post> {
+  claim every post in result { post.to == @shed and is_hearing(post.message, turn) }
+  claim result.is_empty() or any saved_state.Database<State>.state(_) returned state {
+    any Clock.now() returned now { state.shed(@shed).order_to_send(now) == turn }
+  }
+
   posts = if database.state().shed(@shed).order_to_send(Clock.now()) == turn {
     remark = Remark { call: turn.number, sequence: protocol.order_sequence, text: turn.text }
     @post(@shed, turn.waking, :hear(turn.waking, turn.caller, remark))
@@ -328,6 +338,12 @@ fn Desk.speak(self, turn: OrderTurn) -> List<Post> {
 
   if posts.is_empty() { Alarms.clear(:speak(@shed, turn)) }
   posts
+}
+
+spec fn is_hearing(message: Message, turn: OrderTurn) -> Bool {
+  message is :hear(waking, caller, remark)
+    and (waking, caller, remark.call, remark.text)
+      == (turn.waking, turn.caller, turn.number, turn.text)
 }
 
 // These go by the latest record, since a later change may have been saved along with this one.

@@ -572,6 +572,13 @@ pub spec fn Shed.has_floor(self, caller: Name, number: Serial, now: Moment) -> B
 
 pub fn Shed.standing(self, terms: Terms, caller: Name, number: Serial, now: Moment) -> Standing {
   claim if result is :turn(span) and span.starts_in_ms == 0 { @has_floor(caller, number, now) }
+  claim if @orders.get(caller, number) is some(order) {
+    match result {
+      :ended(why) => why is :over or order.stage == :ended(why)
+      :done(answer) => order.stage == :done(answer)
+      :waiting(_, _) | :turn(_) => order.stage is :not_begun(_) | :begun(_)
+    }
+  }
 
   if @line.latest_number(caller) != number { return :ended(:over) }
   match @orders.get(caller, number)?.stage {
@@ -587,7 +594,9 @@ pub fn Shed.standing(self, terms: Terms, caller: Name, number: Serial, now: Mome
 
   talking = @short_turns(now).filter(short => short.ends_in_ms > 0).map(short => short.call)
   if @line.place_of(caller, talking) is some(place) { return :waiting(place, @outlook(terms, now)) }
-  :ended(@line.ending(caller))
+
+  // An order's reason is only told once its record has caught up.
+  :ended(if @orders.has(caller, number) { :over } else { @line.ending(caller) })
 }
 
 // Returns none if the controller has never checked in.
@@ -605,10 +614,21 @@ pub fn Shed.leave_order(edit self, caller: Name, wish: Wish, errand: Errand, now
   claim is_same_or_shorter(old @waking, @waking)
   claim sleeps_no_later((old self).sleep_order(), @sleep_order())
   claim if not (old @line).is_new(caller, wish.number) { identical(self, old self) }
+  claim (old @orders).may_become(@orders)
+
+  // It does just what the call would to the line, the turns and the budget.
+  claim identical(self, Shed { ..(old self).with_call(caller, wish, now), orders: @orders })
 
   if not @line.is_new(caller, wish.number) { return }
   @call(caller, wish, now)
   @orders.add(caller, wish.number, errand)
+}
+
+// Only the claim above uses this, since a claim can't make a call that edits.
+fn Shed.with_call(self, caller: Name, wish: Wish, now: Moment) -> Shed {
+  var called = copy self
+  called.call(caller, wish, now)
+  called
 }
 
 // A late answer counts too, so long as the order is still its caller's latest.
@@ -621,6 +641,7 @@ pub fn Shed.answer_order(edit self, caller: Name, number: Serial, answer: Answer
 // forget that a turn has begun, and after it, so that no ending is told before it's saved.
 pub fn Shed.catch_up(edit self, now: Moment) {
   claim if (old @orders).is_empty() { identical(self, old self) } else { @keeps_urgent_first() }
+  claim (old @orders).may_become(@orders)
   claim @drift == old @drift and is_same_or_shorter(old @waking, @waking)
   claim sleeps_no_later((old self).sleep_order(), @sleep_order())
 
@@ -666,10 +687,35 @@ pub data OrderTurn { waking: Serial, caller: Name, number: Serial, text: Speech 
 // Returns none until the record says that the order has begun, so that no later change can take it
 // for one that was never sent.
 pub fn Shed.order_to_send(self, now: Moment) -> OrderTurn? {
+  claim if result is some(turn) {
+    @waking?.number == turn.waking
+      and @has_floor(turn.caller, turn.number, now)
+      and @orders.get(turn.caller, turn.number) is some(order)
+      and order.stage == :begun(turn.text)
+      and now.ms() < order.until_ms
+  }
+
   waking = try @waking
   caller = (try waking.turns.under_way(waking.elapsed_ms(now))).caller
   order = try @orders.get(caller, try @line.latest_number(caller))
   :begun(text) = order.stage else return none
   if now.ms() >= order.until_ms { return none }
   OrderTurn { waking: waking.number, caller, number: order.number, text }
+}
+
+// Whichever comes first, no order is both sent and said to have ended without being sent.
+pub proof fn sent_order_is_never_called_off(
+  sending: Shed,
+  sent_at: Moment,
+  telling: Shed,
+  told_at: Moment,
+  terms: Terms,
+) {
+  require sending.orders.may_become(telling.orders) or telling.orders.may_become(sending.orders)
+
+  claim if sending.order_to_send(sent_at) is some(turn)
+      and telling.orders.has(turn.caller, turn.number)
+      and telling.standing(terms, turn.caller, turn.number, told_at) is :ended(why) {
+    why is :unconfirmed | :over
+  }
 }

@@ -2,6 +2,7 @@
 import server/saved_state
 import server/store
 import ./config { Config }
+import ./orders { steps_add_up }
 import ./shed { Shed, is_same_or_shorter }
 import ./units { Name }
 
@@ -27,6 +28,10 @@ pub State is saved_state.Stored {
     kept_urgent_first =
       tx.keeps_rule("no routine caller has a turn while an urgent one waits", is_urgent_first)
     proved require kept_urgent_first
+
+    is_forward = after.sheds.all_changes(before.sheds, (_, was, now) => moves_orders_on(was, now))
+    kept_forward = tx.keeps_rule("an order only moves forward", is_forward)
+    proved require kept_forward
   }
 }
 
@@ -40,6 +45,11 @@ fn sleeps_as_soon(before: Shed?, after: Shed?) -> Bool {
   was = (before else return true).sleep_order() else return true
   now = (after else return false).sleep_order() else return false
   now.waking > was.waking or (now.from <= was.from and now.until == was.until)
+}
+
+fn moves_orders_on(before: Shed?, after: Shed?) -> Bool {
+  was = before else return true
+  after is some(now) and was.orders.may_become(now.orders)
 }
 
 // A shed has no row until something happens to it.
@@ -62,11 +72,18 @@ pub fn State.change_shed(
     if other != name { identical(@sheds.row(other), (old self).sheds.row(other)) }
   }
 
+  claim result.before.orders.may_become(result.after.orders)
+
   before = @shed(name)
   var after = copy before
   after.catch_up(now)
+  spec caught_up = after.orders
   apply(edit after, now)
+  spec applied = after.orders
+  prove caught_up.may_become(applied)
   after.catch_up(now)
+  proof steps_add_up(before.orders, caught_up, applied)
+  proof steps_add_up(before.orders, applied, after.orders)
   if after != before { @sheds.put(name, after) }
   Change { before, after, at: now }
 }
@@ -132,7 +149,9 @@ spec fn State.keeps_allowed_calls(
 
 spec fn is_only_shortened(before: Shed?, after: Shed?) -> Bool {
   match (before, after) {
-    (some(was), some(now)) => now.drift == was.drift and is_same_or_shorter(was.waking, now.waking)
+    (some(was), some(now)) => now.drift == was.drift
+      and was.orders.may_become(now.orders)
+      and is_same_or_shorter(was.waking, now.waking)
     else => before is none and after is none
   }
 }
