@@ -49,4 +49,6 @@
 - An order's ending is saved before anybody is told of it, so setting the relay's clock back doesn't undo it. If it can't be saved, a request that would tell of it gets `REFUSED try_again`, and so does a `REPLY` whose answer can't be.
 - `ASK`, and a `SAY` under an order's number, don't tell the relay a caller's address. After a restart, only a repeated `LEAVE` or `CALL` does.
 - `REFUSED expired` is only for a new number. A repeated `LEAVE` gets how its order stands, whatever its UNTIL.
+- Once a caller has left an order, no reply to that number or an earlier one is passed on as an `ANSWER`.
+- An order's expiry is announced to its caller only if the turns change with it.
 - A `HANGUP` that overtakes its `LEAVE` makes that number `over`, as it does for a call.

@@ -1,7 +1,7 @@
 # Calling a Sleeping Shed
 A UDP relay that holds callers until a battery-powered controller wakes, then fits their conversations into the little awake time it can afford.
 
-At each check-in it learns how fast the controller's clock runs, sets aside the charge for every check-in through the end of storage, gives turns to the callers that the rest can pay for, and tells the controller when to sleep and for how long. NOTES.md has the finer rules.
+At each check-in it learns how fast the controller's clock runs, sets aside the charge for every check-in through the end of storage, gives turns to the callers that the rest can pay for, and tells the controller when to sleep and for how long. A caller who has just one thing to say can leave it as an order, and read the answer later. NOTES.md has the finer rules.
 
 ## Running it
     stet build
@@ -21,6 +21,15 @@ say 3 ann 'SAY north 1 1 vent 40';    hear 4   # @north HEAR 1 ann 1 1 vent 40
 say 4 north 'REPLY ann 1 1 done';     hear 3   # @ann ANSWER north 1 1 done
 say 3 ann 'HANGUP north 1';           hear 3   # @ann ENDED north 1 over
 hear 4                                         # @north SLEEP 1 …, sooner than before
+```
+
+Or leave an order that's good for an hour, and ask about it later:
+
+```bash
+say 3 ann "LEAVE north 2 routine 5 $(($(date +%s) + 3600))000 vent 40"; hear 3   # @ann WAITING north 2 1 …
+say 4 north 'CHECKIN 2 19000000 0';   hear 4; hear 4   # @north SLEEP 2 5000 …, @north HEAR 2 ann 2 1 vent 40
+say 4 north 'REPLY ann 2 1 done';     hear 3; hear 3   # @ann TURN north 2 0 5000, @ann DONE north 2 … done
+say 3 ann 'ASK north 2';              hear 3           # @ann DONE north 2 … done
 ```
 
 ## The config
@@ -44,7 +53,7 @@ A datagram to the relay is `NAME WORDS TAG`, and one from it is `@NAME WORDS TAG
 
 A shed's WAKING and a caller's CALL numbers are never reset, even under a new key. A name that has used them up, as a faulty or stolen sender could at once, needs replacing with a new name.
 
-Datagrams aren't encrypted. Someone who can record them can read them, and replay them. The relay takes a replay for a repeat, so one that it has already acted on changes no record. Nor does a check-in that it has already heard move the controller's address, unless the relay has restarted since. But a replay from a caller's latest call diverts that caller's replies until the caller is next heard. Rule 6 in NOTES.md lists all that a replay can do. A datagram that was lost or refused can be replayed later, and then counts as a late one.
+Datagrams aren't encrypted. Someone who can record them can read them, and replay them. The relay takes a replay for a repeat, so one that it has already acted on changes no record. Nor does a check-in that it has already heard move the controller's address, unless the relay has restarted since. But a replay from a caller's latest call diverts that caller's replies until the caller is next heard. Rule 6 in NOTES.md lists all that a replay can do. A datagram that was lost, refused or ignored can be replayed later, and then counts as a late one.
 
 ### A controller
 | It sends | It gets |
@@ -64,6 +73,8 @@ Datagrams aren't encrypted. Someone who can record them can read them, and repla
 |-|-|
 | `STATUS SHED` | `SHED SHED OUTLOOK` |
 | `CALL SHED CALL routine SECONDS`, or `urgent` | How the call stands |
+| `LEAVE SHED CALL routine SECONDS UNTIL TEXT`, or `urgent` | How the order stands |
+| `ASK SHED CALL` | How the call or order stands. This changes nothing, and doesn't keep a call's place |
 | `SAY SHED CALL SEQUENCE TEXT` | `ANSWER SHED CALL SEQUENCE TEXT`, or out of turn, how the call stands |
 | `HANGUP SHED CALL` | How the call stands |
 
@@ -71,40 +82,54 @@ Datagrams aren't encrypted. Someone who can record them can read them, and repla
 |-|-|
 | `WAITING SHED CALL PLACE OUTLOOK` | It's in the line, where the first place is 1 |
 | `TURN SHED CALL STARTS_IN LASTS` | It has a turn, of that length. Nothing more is sent when that starts or runs out |
-| `ENDED SHED CALL WHY` | It's `over`, its caller was `absent`, the `battery` can't afford it, or under a new config it's `too_long` or `not_allowed` |
+| `ENDED SHED CALL WHY` | It's `over`, its caller was `absent`, the `battery` can't afford it, or under a new config it's `too_long` or `not_allowed`. An order may also be `expired`, `cancelled` or `unconfirmed` |
+| `DONE SHED CALL WHEN TEXT` | It's an order, and the controller's answer arrived at the Unix time WHEN |
 
 - CALL goes up with each new call, so the Unix time in milliseconds will do. A call with the same number is taken for a repeat, whatever it asks for. SEQUENCE goes up with each new remark.
 - Repeat a waiting `CALL` every 30 seconds to keep its place, and every second or two once the shed is due. The relay also sends its standing unasked, at each waking and whenever it gets a turn, or that moves or grows.
 - An urgent call that's let in during a waking may get a short turn, of less than its SECONDS. Hang up if that was enough. Otherwise the call is waiting again once the turn runs out, so go back to repeating it.
 - OUTLOOK is `unheard`, or `wakes_in_ms=… missed=… drift_ppm=… charge=… urgent_seconds=… routine_seconds=…`. The last two are all the talk that the battery can still afford this season, as of its last check-in, and `missed` counts overdue check-ins.
 
-Either side may get `REFUSED` and a reason: `malformed`, `no_such_shed`, `not_allowed` (to be urgent), `too_long`, or `try_again`.
+Either side may get `REFUSED` and a reason: `malformed`, `no_such_shed`, `not_allowed` (to be urgent), `too_long`, `expired` (a new order whose UNTIL has come), or `try_again`.
+
+### Orders
+An order is a call with its words attached, and follows the rules for calls, so a caller's new call or order replaces their old one at that shed. But it needn't be repeated once it's been acknowledged, and its caller is never absent. UNTIL is a Unix time.
+
+- **Its turn.** The controller gets `HEAR WAKING CALLER CALL 1 TEXT` as the turn begins, and each second until it answers, the turn ends or UNTIL comes. After a restart of the relay, that resumes at the controller's next check-in. A `SAY` under an order's number is never passed on, and gets how the order stands.
+- **Its answer** is the first `REPLY` with SEQUENCE 1 once a turn of it has begun, however late, so long as it's still its caller's latest. Any other reply to it is ignored. The order gives up its place and its time, and is `DONE` until its caller's next number at that shed, even after a `HANGUP`. Once that's saved, the caller is sent it, if their address is known.
+- **Without an answer** it's `expired` at UNTIL, and gives up its place and its time, or it's `cancelled` by a `HANGUP`, or it's ended as a call would be. The first ending stays. An expiry may not be announced, so `ASK`.
+- **If any turn of it had begun,** it ends as `unconfirmed` whatever the cause, since the vents may have moved. A full turn that runs out earns no second one. An earlier number is `over`, which says nothing of what happened. Any other ending means that it was never sent.
 
 ## What's proved
 These hold for any readings, times and callers. The numbers are those of the rules in NOTES.md.
 - **The battery (1, 2).** A new waking is charged for one check-in and all of its turns. If anybody gets a turn, what's left pays for every check-in through the end of storage. If a routine caller does, the whole emergency reserve is left too.
 - **Staying awake (5).** The charge covers all the time until the `SLEEP`'s AT, even on a clock that's a tenth slow, whatever drift was learned. No later change to that waking makes AT later, or moves AT + FOR.
 - **The next waking (1).** A battery that can pay for every check-in is aimed at the very next slot. Even on a clock that's a tenth fast, a controller that obeys its `SLEEP` wakes with fewer check-ins left to make, or after the end of storage if it had none. It's never aimed more than a day and half an interval ahead.
-- **Leave to be urgent (2).** A call is only accepted if the config allows it. Before the relay serves anybody, it has ended every saved call and turn that the config forbids, and kept the rest.
+- **Leave to be urgent (2).** A call is only accepted if the config allows it. Before the relay serves anybody, it has ended every saved call and turn that the config forbids, and kept the rest, apart from orders that have ended.
 - **Urgent callers at a check-in (3).** No routine caller gets a turn before an urgent one, or while an urgent one is left waiting. Each call gets all of its seconds or stays in the line, unless it's too long, the battery can't pay for it or its caller was found absent. Of those, the oldest urgent call talks first, and all the urgent ones talk if they fit together.
 - **A new call (3).** An urgent one gets what's left of the routine turns and of its caller's own, up to its seconds, and stays in the line if that's less. It then waits only for other urgent turns. A call that gets nothing goes behind all that are waiting, or if it's urgent, behind just the urgent ones.
 - **Time that's given up (3).** If an urgent call is waiting or has a short turn after a call, a hang-up or a start of the relay, no routine caller has a turn and the controller sleeps no sooner. Neither a call nor a hang-up ends anybody else's call, or shortens their urgent turn, and a call only leaves the line for all the time that it lacked.
-- **Repeats (4).** A check-in whose number isn't above the latest changes nothing in the shed's record, and nor does such a call. The record that a check-in or a call results in is the one that's saved. No change to the store forgets a waking or charges it again.
-- **Words and answers (6).** Turns end within the time that was paid for, and only one caller has the floor at a time. Words are passed on only if the saved record gives their sender the floor, and are addressed only to the shed that they name. An answer is addressed only to the caller that it names. A datagram never changes the address of anybody but its sender, and noting a new call's address leaves the earlier call's alone. A check-in leaves its waking's address alone unless its CLOCK is later than the one noted with that address.
+- **Repeats (4).** A check-in whose number isn't above the latest changes nothing in the shed's record, and nor does such a call or order. Any request may first record what time has done to the shed's orders. The record that a check-in or a call results in is the one that's saved. No change to the store forgets a waking or charges it again.
+- **Words and answers (6).** Turns end within the time that was paid for, and only one caller has the floor at a time. Words are passed on only if the saved record gives their sender the floor, and are addressed only to the shed that they name. A live call's answer is addressed only to the caller that it names. A datagram never changes the address of anybody but its sender, and noting a new call's address leaves the earlier call's alone. A check-in leaves its waking's address alone unless its CLOCK is later than the one noted with that address.
+- **Sending an order (8).** The relay speaks for an order only with the words that were saved, to its own shed, while the saved record gives it the floor and says that it has begun, and before its UNTIL. A `SAY` under its number is never passed on.
+- **An order's ending (8).** No change to the store reopens an order, alters its words or its answer, or gives one that has begun any ending but `unconfirmed`. Any ending but `over` is told only if it's in the record. So an order that's sent is never said to have ended for another reason, before or after.
+- **An order's cost (9).** Leaving an order does just what the same call would to the line, the turns and the budget. An order's answer or ending never makes a waking longer or changes its charge. The time that it gives up is handed on as at a hang-up, without ending anybody else's call or shortening their urgent turn.
 - **Strangers (7).** A datagram without its sender's tag gets no reply and changes nothing. The tag covers the name and all of the words, and no config is loaded in which two names have the same key. Only a shed can check in, and only as itself, and only a shed is told to sleep.
 
-The store's three rules are also checked on every change: a waking is charged once, it's never made longer, and no routine caller has a turn while an urgent one waits.
+The store's four rules are also checked on every change: a waking is charged once, it's never made longer, no routine caller has a turn while an urgent one waits, and an order only moves forward.
 
 ### Where the proofs stop
 - They assume the figures and clocks described under "The config", a controller that gets its `SLEEP` and obeys it, and that the store and the HMAC work as documented.
 - They end at a message and its address. Reading a request's words, and writing and signing a reply's, are only tested. So is handing a request's figures to the shed's rules, and picking the `SLEEP` to send back.
 - They don't say who holds an address. A replayed datagram has a good tag, and what else it can do is only tested.
 - A turn's length is by the relay's clock. A controller whose clock is faster than was learned falls asleep before the last turn is over.
+- The claims about a check-in, a call or a hang-up begin from the record as it is once ended orders have given up their places.
 - They're about calls that return, and don't rule out a panic, which loses that one request.
 
 ## What's only tested
 - Which routine calls get turns, and in what order; their pacing, and that a call counts against it once; finding absent callers; the reason that a call was ended; learning the drift; and the forecast.
 - Which urgent call gets time that's given up, and that it gets no more than its seconds; and what callers are told of their places during and after a short turn.
+- That an order is sent at all, and on time; when it counts as begun; which ending it gets; which reply is its answer, and who is told; and that its caller is never absent.
 - That words, answers and news do arrive, at the right sockets. src/main.tests plays generated traffic for two sheds and five callers, with power failures, replays and forgeries, and compares all that each socket gets with the plain model in src/model.tests.
 - That the battery lasts a whole season. src/season.tests runs generated ones against a model of a real battery, with a clock that changes its rate.
-- Races, crashes and a bad disk. test/run.py also runs the built relay with 1,000 sheds and 1,000 callers.
+- Races, crashes and a bad disk. test/run.py also runs the built relay with 1,000 sheds and 1,000 callers, and times an order at each shed.

@@ -1031,6 +1031,20 @@ test "an order isn't sent until it's saved that its turn has begun" {
   })
 }
 
+test "an expiry isn't told until it's saved, and is saved as soon as it can be" {
+  with_example(() => {
+    _ = send("cy", "CALL north 1 routine 4")
+    _ = send("bo", order("routine 10", 1500ms))
+    wake_up(14_000)
+    set_disk_fault(:full)
+    expect_until(2s, [])
+    expect ask("bo") == "REFUSED try_again"
+    set_disk_fault(:ok)
+    expect_until(20s, at([2500], "SLEEP 1 4000"))
+    expect ask("bo") == "ENDED north 1 expired"
+  })
+}
+
 test "an order isn't sent while its hang-up is on its way to the disk" {
   with_example(() => {
     _ = send("cy", "CALL north 1 routine 2")
