@@ -312,7 +312,9 @@ fn Desk.reply(self, caller: Name, remark: Remark) -> List<Post> {
 // ## Alarms
 
 fn Desk.catch_up(self) -> List<Post> {
-  claim every post in result { post.message is :sleep(_) | :standing(_, _, _) }
+  claim every post in result {
+    post.message is :standing(_, _, _) or (post.message is :sleep(_) and post.to == @shed)
+  }
 
   change = @change((_, _) => {}) catch e {
     Log.line("can't save a change: {e}")

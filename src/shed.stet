@@ -642,6 +642,8 @@ pub fn Shed.answer_order(edit self, caller: Name, number: Serial, answer: Answer
 pub fn Shed.catch_up(edit self, now: Moment) {
   claim if (old @orders).is_empty() { identical(self, old self) } else { @keeps_urgent_first() }
   claim (old @orders).may_become(@orders)
+  claim (old @orders).is_empty() or spares_no_time(old self, self)
+  claim @keeps_calls_of(old self, now, call => not @orders.has_ended(call))
   claim @drift == old @drift and is_same_or_shorter(old @waking, @waking)
   claim sleeps_no_later((old self).sleep_order(), @sleep_order())
 
@@ -663,6 +665,7 @@ fn Shed.review_orders(edit self, now: Moment) {
 }
 
 fn Shed.drop_ended_orders(edit self, now: Moment) {
+  claim identical(@orders, old @orders)
   claim is_same_or_shorter(old @waking, @waking) and spares_no_time(old self, self)
   claim @has_only(call => not @orders.has_ended(call))
   claim @keeps_calls_of(old self, now, call => not @orders.has_ended(call))
