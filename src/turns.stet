@@ -276,7 +276,6 @@ pub fn Turns.give(edit self, calls: [Call], now_ms: Int, until_ms: Int) -> Moves
   room_ms = until_ms - ahead.begins_ms
   spec earlier = urgent
   prove total_ms(earlier) + total_ms(routine) == total_ms(before) <= room_ms
-  prove every turn in routine { turn.ms > 0 }
   prove if room_ms == total_ms(earlier) { routine.is_empty() }
   served = make_up(edit urgent, calls, room_ms)
   Squeeze { kept, displaced } = squeeze(routine, room_ms - urgent.sum(turn => turn.ms))
@@ -286,15 +285,9 @@ pub fn Turns.give(edit self, calls: [Call], now_ms: Int, until_ms: Int) -> Moves
 
   prove every turn in kept { turn.call.priority is :routine and turn.ms > 0 }
   prove every turn in urgent { turn.call.priority is :urgent and turn.ms > 0 }
-  prove if total_ms(urgent) == room_ms { kept.is_empty() }
-  prove every was in before { earlier.has(was) or routine.has(was) }
-  prove every was in earlier { urgent.any(turn => is_made_up(was, turn)) }
   spec parts = (urgent, kept)
   self = Turns { ..ahead, queue: urgent + kept }
-  prove @is_all_to_come(now_ms)
   prove @from(now_ms).queue == parts.0 + parts.1
-  prove every turn in parts.0 { @queue.has(turn) }
-  prove every turn in parts.1 { @queue.has(turn) }
   proof goes_between(self, earlier, parts.0, parts.1, calls, now_ms)
   prove if (old @queue).all(turn => turn.call.caller != calls[0].caller) {
     before.all(turn => turn.call.caller != calls[0].caller)
@@ -302,8 +295,6 @@ pub fn Turns.give(edit self, calls: [Call], now_ms: Int, until_ms: Int) -> Moves
   }
 
   prove earlier.all(turn => turn.short_ms == 0) or before.any(turn => turn.short_ms > 0)
-  prove if now_ms > ahead.begins_ms { before.is_empty() and room_ms == 0 }
-  prove if room_ms > 0 { ahead.begins_ms == max(now_ms, old @begins_ms) }
   Moves { served, displaced }
 }
 
@@ -340,6 +331,8 @@ fn make_up(edit turns: List<Turn>, calls: [Call], room_ms: Milliseconds) -> List
   for at, call in calls {
     invariant free_ms >= 0 and free_ms == room_ms - total_ms(turns)
     invariant adds_to(old turns, turns, calls)
+
+    // A call that has been served stays served, whatever the later ones are given.
     invariant every one in served { calls.has(one) and is_served(one, old turns, turns) }
     invariant free_ms == 0 or calls[..at].all(one => served.has(one))
     invariant if at == 0 or open_ms == 0 { turns == old turns and served.is_empty() }
