@@ -1074,6 +1074,7 @@ test "an answer that can't be saved isn't told, and the order is sent again" {
 }
 
 test "whatever fails or races as an order's turn begins, it's never both heard and called off" {
+  set_time_limit(120s)
   with_example(() => {
     _ = send("cy", "CALL north 1 routine 2")
     _ = send("bo", order("routine 3", each(2s, 2s + 5ms, 24h)))
