@@ -1,7 +1,7 @@
 # Notes
 
 ## Open questions
-- An order is only sent once the relay has saved that its turn has begun, or rule 8 could be broken by a hang-up or a restart. So on a disk that's full, or takes over a quarter of a second to sync, its first `HEAR` is late or never sent. Is that the right way round?
+- An urgent order that goes unanswered waits for a later waking, and rule 3 lets no routine caller have a turn while it waits. So the routine turns that were to follow it are lost, and the controller sleeps sooner. One such order can put routine callers off for two wakings. Is that what you want, or should rule 3 leave out an order that has already had its turn at this waking?
 
 ## Rules that must always hold
 1. No conversation, even an urgent one, spends the charge set aside for check-ins through the end of storage.
@@ -17,7 +17,9 @@
    - get the words meant for a controller until its next check-in with a later CLOCK, by delivering a copy of a check-in before the original, in place of a lost one, or first after the relay restarts.
 7. A stranger can't check in, call or put a controller to sleep.
 8. An order is sent only in its own turn, and before its UNTIL. If its caller is told that it ended for any reason but `unconfirmed` or `over`, it was never sent and never will be, even across restarts.
-9. An order gets no time or charge that a live call of its kind couldn't.
+9. An order gets no time or charge that a live call of its kind couldn't. Each of its turns is paid for by the waking that it's in.
+10. An order is only sent once the relay has saved that its turn has begun, even if it's then late or never sent.
+11. Once three of an order's full turns have run out, it's never sent again, even across restarts.
 
 ## Other rules that a user would notice
 - Check-ins are aimed at slots that are a whole number of intervals from the end of storage. They go on after it, with nothing set aside, and the relay warns of that when it starts.
@@ -26,11 +28,11 @@
 - The relay believes each new reading of a battery, even a higher one, so a fresh battery needs no setup.
 - A battery that can't pay for every slot skips the earliest ones, as few in a row as it can, but never sleeps much over a day. Nobody can talk to it until its check-ins are covered again.
 - Spare charge is released to routine callers in even shares over the wakings that are left, and what isn't given out as turns is saved up. A season begins afresh with a day's shares, whenever more has to be set aside than at the last waking, as after a later `storage_ends`. Urgent callers aren't paced.
-- A call counts against those shares once. After losing its turn it doesn't wait for shares again or use more of them, but still needs its place in the line, room in the waking and spare charge.
+- A call counts against those shares once, and an order once for each try. After losing its turn it doesn't wait for shares again or use more of them, but still needs its place in the line, room in the waking and spare charge.
 - A check-in gives a call all the seconds that it asked for, or none. One that's more than the battery can afford in the rest of the season is ended at the next waking.
 - Among calls of one kind it's first come, first served, except that a short call may pass one that doesn't fit, until that one has missed three wakings.
 - A routine call that's placed while the controller is awake waits for the next waking. An urgent one at once takes what's left of the routine turns and of its caller's own, up to its seconds, however little that is. If nothing is left, it waits too.
-- Time that a caller gives up, by hanging up or by a new call that doesn't take that time itself, goes to the urgent calls that are waiting or got less than they asked for. So does the turn of a call that's ended when the relay starts. The oldest goes first, each up to its seconds, and each is told if its address is known. A new turn comes after the urgent ones that there already are.
+- Time that a caller gives up, by hanging up or by a new call that doesn't take that time itself, goes to the urgent calls that are waiting or got less than they asked for, apart from orders that are waiting for a later waking. So does the turn of a call that's ended when the relay starts. The oldest goes first, each up to its seconds, and each is told if its address is known. A new turn comes after the urgent ones that there already are.
 - A turn with less than its call asked for is a short turn. If it runs out without a hang-up, its caller has lost a turn.
 - A caller who loses a turn, to an urgent one, to a restart of the controller or because it was short, goes back to their old place in the line, with their full time.
 - Any caller may call any shed, and has one call at a time for each. A new call replaces the old one, at the back of the line.
@@ -44,9 +46,12 @@
 - A check-in or a call that can't be saved gets `REFUSED try_again`, and no turn is announced for it. The caller's earlier call still stands.
 - An order is a call with its words attached, and all of the above holds for it, except that its caller is never absent. `CALL` and `LEAVE` share their numbers, and either is taken for a repeat of the other.
 - A turn of an order has begun once its time has come, even if the relay was down or didn't know the controller's address. So an order that was never sent can be `unconfirmed`. A turn that was to begin at UNTIL or later never does.
+- An order whose first or second full turn runs out unanswered, before its UNTIL, goes to the back of the line as a new call that has missed no wakings. Its next turn is at a later waking, even if it's urgent. A lost or short turn isn't one of its three, but a short one that's made up is, and so is a full one that runs out while the relay is down or can't send it.
+- When an urgent order goes back in the line, every routine caller who has a turn loses it, and is told. That turn of a routine order hasn't begun. A late answer doesn't bring those turns back.
+- If the relay is down or can't save at that moment, the routine turns are lost once it can, and any that have run out by then stay over.
 - An order whose turn is interrupted by an urgent call, and goes on afterward, is sent again as it goes on.
 - An order that expires while the relay is down gives up its time when the relay starts, and not as of its UNTIL.
-- An order's ending is saved before anybody is told of it, so setting the relay's clock back doesn't undo it. If it can't be saved, a request that would tell of it gets `REFUSED try_again`, and so does a `REPLY` whose answer can't be.
+- An order's ending, or its going back in the line, is saved before anybody is told of it, so setting the relay's clock back doesn't undo it. If it can't be saved, a request that would tell of it gets `REFUSED try_again`, and so does a `REPLY` whose answer can't be.
 - `ASK`, and a `SAY` under an order's number, don't tell the relay a caller's address. After a restart, only a repeated `LEAVE` or `CALL` does.
 - `REFUSED expired` is only for a new number. A repeated `LEAVE` gets how its order stands, whatever its UNTIL.
 - Once a caller has left an order, no reply to that number or an earlier one is passed on as an `ANSWER`.
