@@ -84,8 +84,21 @@ pub fn Line.leave(edit self, caller: Name, number: Serial) {
 pub fn Line.join(edit self, caller: Name, wish: Wish) -> Call {
   require @is_new(caller, wish.number)
 
+  @leave(caller, wish.number)
+  @push(caller, wish)
+}
+
+// A call that has had its turn goes to the back of the line, and starts afresh there.
+pub fn Line.rejoin(edit self, call: Call) {
+  _ = @push(call.caller, Wish {
+    number: call.number,
+    priority: call.priority,
+    seconds: call.seconds,
+  })
+}
+
+fn Line.push(edit self, caller: Name, wish: Wish) -> Call {
   Wish { number, priority, seconds } = wish
-  @leave(caller, number)
   call = Call { caller, number, priority, seconds, ticket: @next_ticket }
   @next_ticket += 1
   @waiting.push(call)

@@ -688,7 +688,7 @@ test "an order that the config forbids is ended, and is unconfirmed if its turn 
 test "a turn that passes while the relay is down has begun, unless it came after UNTIL" {
   with_example(() => {
     _ = send("cy", "CALL north 1 routine 4")
-    (until, why) = each((4s, "expired"), (4s + 1ms, "unconfirmed"), (24h, "unconfirmed"))
+    (until, why) = each((4s, "expired"), (4s + 1ms, "unconfirmed"), (90s, "unconfirmed"))
     _ = send("bo", order("routine 10", until))
     wake_up(14_000)
     kill()
@@ -730,14 +730,14 @@ test "an order is sent as its turn begins and each second after, though nobody s
     expect send("bo", "SAY north 1 2 hello") == "TURN north 1 0 1500"
     expect_sleep(send("north", "CHECKIN 1 19000000 3550"), 1, 5000)
     expect_until(6s, at([4000]))
-    expect send("bo", "ASK north 1") == "ENDED north 1 unconfirmed"
+    expect send("bo", "ASK north 1").starts_with("WAITING north 1 1 ")
 
-    // It earns no second turn, even if the relay's clock is set back into the first.
+    // That turn stays over, even if the relay's clock is set back into it.
     if each(false, true) { restart() }
     move_clock(-3s)
-    expect_sleep(send("north", "CHECKIN 2 19000000 0"), 2, 0)
+    expect_sleep(send("north", "CHECKIN 1 19000000 6000"), 1, 5000)
     expect_until(10s, [])
-    expect ask("bo") == "ENDED north 1 unconfirmed"
+    expect ask("bo").starts_with("WAITING north 1 1 ")
   })
 }
 
@@ -891,7 +891,7 @@ test "a late answer counts, but not an early one, or one with another sequence" 
     expect_until(2300ms, at([2000]))
     expect send("north", "REPLY bo 1 2 something else") == ""
     expect_until(6s, at([3000, 4000]))
-    expect drain("bo") == [] and ask("bo") == "ENDED north 1 unconfirmed"
+    expect drain("bo") == [] and ask("bo").starts_with("WAITING north 1 1 ")
     wait_into_waking(7s)
     for _ in 0..2 { expect send("north", "REPLY bo 1 1 vent at 40") == "" }
     expect drain("bo") == [done(7s)] and ask("bo") == done(7s)
@@ -945,6 +945,156 @@ test "an urgent order cuts in, and its answer hands its time to an urgent call" 
     expect drain("ann") == [done(4s, "shut")] and drain("cy") == ["TURN north 1 0 3000"]
     expect_until(10s, [])
     expect_sleep(send("north", "CHECKIN 1 19000000 10000"), 1, 7000)
+  })
+}
+
+// ## Trying an order again
+
+// Bo's order has the first two seconds of the first waking.
+fn with_first_try(until: Duration = 24h, scene: fn()) {
+  with_example(() => {
+    _ = send("bo", order("routine 2", until))
+    wake_up(2000)
+    scene()
+  })
+}
+
+fn wake_again(waking: Int, time: Duration, sleeps_at: Int, charge: Int = 19_000_000) {
+  wait_into_waking(time - 300ms)
+  _ = drain("north")
+  wait_into_waking(time)
+  expect_sleep(send("north", "CHECKIN {waking} {charge} 0"), waking, sleeps_at)
+}
+
+fn expect_try(waking: Int, time: Duration) {
+  wake_again(waking, time, 2000)
+  expect receive("north") == "HEAR {waking} bo 1 1 vent 40"
+}
+
+fn expect_no_try(waking: Int, time: Duration, charge: Int = 19_000_000) {
+  wake_again(waking, time, 0, charge)
+  expect receive("north") == ""
+}
+
+fn expect_place(caller: Str, place: Int) {
+  expect ask(caller).starts_with("WAITING north 1 {place} wakes_in_ms=")
+}
+
+test "an unanswered order waits again, and is sent at the next waking until it's answered" {
+  with_first_try(scene: () => {
+    expect_until(2800ms, at([0, 1000]))
+    expect drain("bo") == ["TURN north 1 0 2000"]
+    expect_place("bo", 1)
+    expect_try(2, 4s)
+    wait_into_waking(4500ms)
+    expect_sleep(send("north", "REPLY bo 1 1 vent at 40"), 2, 500)
+    expect drain("bo") == ["TURN north 1 0 2000", done(4500ms)]
+    expect_no_try(3, 7s)
+  })
+}
+
+test "an order has three full turns, counting one that runs out while the relay is down" {
+  with_first_try(scene: () => {
+    expect_try(2, 4s)
+    wait_into_waking(5s)
+    kill()
+    wait_into_waking(7s)
+    start([])
+    _ = drain("bo")
+    wait_into_waking(7500ms)
+    expect send("bo", order("routine 2")).starts_with("WAITING north 1 1 ")
+    expect_try(3, 8s)
+    wait_into_waking(11s)
+    expect ask("bo") == "ENDED north 1 unconfirmed"
+    expect_no_try(4, 12s)
+    wait_into_waking(13s)
+    _ = send("north", "REPLY bo 1 1 vent at 40")
+    expect drain("bo") == [done(13s)]
+  })
+}
+
+test "an order gets no fourth turn, even if the relay restarts with its clock back in the third" {
+  with_first_try(scene: () => {
+    for waking in [2, 3] {
+      expect_try(waking, 4s * (waking - 1))
+      restart()
+    }
+
+    wait_into_waking(11s)
+    restart()
+    move_clock(-2500ms)
+    expect_sleep(send("north", "CHECKIN 3 19000000 3000"), 3, 2000)
+    expect_sleep(send("north", "CHECKIN 4 19000000 0"), 4, 0)
+    expect_until(20s, [])
+    expect ask("bo") == "ENDED north 1 unconfirmed"
+  })
+}
+
+test "an unanswered order goes behind those who called in its turn, and ahead of later callers" {
+  with_first_try(scene: () => {
+    wait_into_waking(1s)
+    expect send("cy", "CALL north 1 routine 20").starts_with("WAITING north 1 1 ")
+    if each(false, true) {
+      kill()
+      wait_into_waking(2500ms)
+      start([])
+    }
+
+    wait_into_waking(3s)
+    expect send("ann", "CALL north 1 routine 10").starts_with("WAITING north 1 3 ")
+    _ = drain("bo")
+    expect send("bo", order("routine 2")).starts_with("WAITING north 1 2 ")
+    wake_again(2, 4s, 32_000)
+    expect drain("bo") == ["TURN north 1 20000 2000"]
+  })
+}
+
+test "between its turns, an answer, a hang-up, its UNTIL or a weak battery ends an order" {
+  cause = each("answer", "hang-up", "until", "battery")
+  with_first_try(if cause == "until" { 3s } else { 24h }, () => {
+    wait_into_waking(3s)
+    if cause == "answer" { _ = send("north", "REPLY bo 1 1 vent at 40") }
+    if cause == "hang-up" { _ = send("bo", "HANGUP north 1") }
+    expect_no_try(2, 4s, if cause == "battery" { 300_000 } else { 19_000_000 })
+    expect ask("bo") == if cause == "answer" { done(3s) } else { "ENDED north 1 unconfirmed" }
+    expect_no_try(3, 8s)
+  })
+}
+
+test "each try counts against the routine shares, even after a turn that was lost" {
+  with_example(() => {
+    _ = send("bo", order("routine 30"))
+    wake_up(30_000, 447_600)
+    if each(false, true) { wake_again(2, 500ms, 30_000, 447_600) }
+    expect_no_try(3, 31s, 447_600)
+    expect_place("bo", 1)
+  })
+}
+
+test "a turn that's lost to a restart of the controller isn't one of the three" {
+  with_first_try(scene: () => {
+    expect_try(2, 500ms)
+    expect_try(3, 4s)
+    wait_into_waking(7s)
+    expect_place("bo", 1)
+    expect_try(4, 8s)
+    wait_into_waking(11s)
+    expect ask("bo") == "ENDED north 1 unconfirmed"
+  })
+}
+
+test "orders whose turns pass unseen while the relay is down wait again in the same order" {
+  with_example(() => {
+    _ = send("cy", "CALL north 1 routine 2")
+    for caller in ["bo", "ann"] { _ = send(caller, order("routine 2")) }
+    wake_up(6000)
+    kill()
+    wait_into_waking(7s)
+    start([])
+    expect_place("bo", 1)
+    expect_place("ann", 2)
+    expect ask("cy") == "ENDED north 1 over"
+    expect send("ann", "HANGUP north 1") == "ENDED north 1 unconfirmed"
   })
 }
 
@@ -1087,6 +1237,9 @@ test "whatever fails or races as an order's turn begins, it's never both heard a
     ]
     replies = simulate(() => tasks.map(requests, ((name, words)) => send(name, words)))
     wait(1m)
+
+    // If its hang-up was lost, the order may be waiting for another turn until its UNTIL.
+    move_clock(24h)
     told = [replies[0]] + drain("bo") + [ask("bo")]
     heard = [replies[2]] + drain("north")
     endings = Set.of(told.filter(words => words.starts_with("ENDED")))

@@ -34,6 +34,7 @@ pub data Order {
   until: Int,
   text: Text,
   has_begun: Bool = false,
+  full_turns: Int = 0,  // those that have run out
   outcome: Text? = none,
 }
 
@@ -84,11 +85,24 @@ fn Model.pass_time(edit self, now: Int) {
   }
 
   for call in @talking.filter(call => call.left_ms == 0 and not call.is_short()) {
-    @end_order(call.caller, "unconfirmed")
+    if @order(call.caller, call.number) is not none { @try_again(call, now) }
   }
 
   @talking.retain(call => call.left_ms > 0)
   @now = now
+}
+
+// An order's full turn has run out unanswered.
+fn Model.try_again(edit self, call: Call, now: Int) {
+  Call { caller, number, is_urgent, seconds, .. } = copy call
+  @orders[caller].full_turns += 1
+  if is_urgent or @orders[caller].full_turns == 3 or now >= @orders[caller].until {
+    @end_order(caller, "unconfirmed")
+    return
+  }
+
+  @arrivals += 1
+  @waiting.push(Call { caller, number, is_urgent, seconds, arrival: @arrivals })
 }
 
 fn Model.order(self, caller: Text, number: Int) -> Order? {

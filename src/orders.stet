@@ -13,7 +13,13 @@ pub data Answer { at: Moment, text: Speech }
 // An order has `begun` once any turn of it has, and from then on may have been carried out.
 pub type Stage = not_begun(Speech) | begun(Speech) | ended(Ending) | done(Answer)
 
-pub data Order { number: Serial, until_ms: UnixMs, stage: Stage }
+// With its first, an order has three full turns in all.
+const max_retries = 2
+
+type Retries = Int where 0 <= it <= max_retries
+
+// `retries` counts the times that it has gone back in the line after a full turn.
+pub data Order { number: Serial, until_ms: UnixMs, stage: Stage, retries: Retries = 0 }
 
 // An order that may have been sent never ends as one that wasn't, and one that has ended is never
 // opened again. Its words and its answer never change.
@@ -28,7 +34,10 @@ fn Stage.may_become(self, later: Stage) -> Bool {
 
 fn Order.may_become(self, later: Order) -> Bool {
   later.number > @number
-    or (later.number == @number and later.until_ms == @until_ms and @stage.may_become(later.stage))
+    or (later.number == @number
+      and later.until_ms == @until_ms
+      and later.retries >= @retries
+      and @stage.may_become(later.stage))
 }
 
 fn Order.is_open(self) -> Bool { @stage is :not_begun(_) | :begun(_) }
@@ -119,6 +128,24 @@ pub fn Orders.answer(edit self, caller: Name, number: Serial, answer: Answer) {
 
   edit order = @latest.get(caller) else return
   if order.number == number and order.awaits_answer() { order.stage = :done(answer) }
+}
+
+// Notes that a full turn of this order has run out, and returns whether it's to have another.
+pub fn Orders.spend_turn(edit self, call: Call, now: Moment) -> Bool {
+  claim (old self).may_become(self)
+
+  edit order = @latest.get(call.caller) else return false
+  if order.number != call.number or not order.is_open() or now.ms() >= order.until_ms {
+    return false
+  }
+
+  if order.retries == max_retries {
+    order.stage = :ended(:unconfirmed)
+    return false
+  }
+
+  order.retries += 1
+  true
 }
 
 // Notes which orders have begun, and which have ended.

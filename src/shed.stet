@@ -648,16 +648,40 @@ pub fn Shed.catch_up(edit self, now: Moment) {
   claim sleeps_no_later((old self).sleep_order(), @sleep_order())
 
   if @orders.is_empty() { return }
-  @review_orders(now)
+  ages = @turn_ages_ms(now)
+  @retry_orders(now)
+  @review_orders(ages, now)
   @drop_ended_orders(now)
 
   // Another order's turn may have moved up.
-  @review_orders(now)
+  @review_orders(@turn_ages_ms(now), now)
 }
 
-fn Shed.review_orders(edit self, now: Moment) {
+fn Shed.turn_ages_ms(self, now: Moment) -> Map<Name, Int> {
+  waking = @waking else return Map()
+  waking.turns.ages_ms(waking.elapsed_ms(now))
+}
+
+// The orders whose full turns have run out since the record last caught up.
+pub fn Shed.unanswered_orders(self, now: Moment) -> List<Call> {
+  waking = @waking else return []
+  waking.turns.run_out(waking.elapsed_ms(now)).filter(call => @orders.is_open(call))
+}
+
+// A turn is forgotten as it's counted, so it's neither counted twice, nor under way again if the
+// relay's clock is set back.
+fn Shed.retry_orders(edit self, now: Moment) {
+  unanswered = @unanswered_orders(now)
+  if unanswered.is_empty() { return }
+  edit waking = @waking else never
+  waking.turns = waking.turns.from(waking.elapsed_ms(now))
+  for call in unanswered {
+    if call.priority is :routine and @orders.spend_turn(call, now) { @line.rejoin(call) }
+  }
+}
+
+fn Shed.review_orders(edit self, ages: Map<Name, Int>, now: Moment) {
   going_on = Set.of(@calls(now).map(call => (call.caller, call.number)))
-  ages = if @waking is some(waking) { waking.turns.ages_ms(waking.elapsed_ms(now)) } else { Map() }
   @orders.review(now, (caller, number) => Progress {
     began_ms: ages.get(caller).map(age_ms => now.ms() - age_ms),
     ending: if going_on.has((caller, number)) { none } else { @line.ending(caller) },

@@ -84,6 +84,17 @@ pub fn Turns.short_turns(self, now_ms: Int) -> List<ShortTurn> {
   found
 }
 
+// The calls whose full turns have run out, earliest first.
+pub fn Turns.run_out(self, now_ms: Int) -> List<Call> {
+  var found = List<Call>(), ends_ms = @begins_ms
+  for turn in @queue {
+    ends_ms += turn.ms
+    if turn.short_ms == 0 and ends_ms <= now_ms { found.push(turn.call) }
+  }
+
+  found
+}
+
 // The call whose turn it is.
 pub fn Turns.under_way(self, now_ms: Int) -> Call? {
   claim if result is some(call) { @is_under_way(call.caller, now_ms) }
