@@ -8,6 +8,7 @@ const patience = 3
 
 // `number` is the caller's own. `ticket` is the shed's, and gives the order in which calls arrived.
 // A call that `is_counted` has had a turn and lost it, and needs no more of the routine shares.
+// `tried_at` is the waking at which an order last had a full turn, and went unanswered.
 pub data Call {
   caller: Name,
   number: Serial,
@@ -16,6 +17,7 @@ pub data Call {
   ticket: Int,
   wakings_missed: Int = 0,
   is_counted: Bool = false,
+  tried_at: Serial? = none,
 }
 
 // What a caller asks for.
@@ -84,25 +86,25 @@ pub fn Line.leave(edit self, caller: Name, number: Serial) {
 pub fn Line.join(edit self, caller: Name, wish: Wish) -> Call {
   require @is_new(caller, wish.number)
 
-  @leave(caller, wish.number)
-  @push(caller, wish)
-}
-
-// A call that has had its turn goes to the back of the line, and starts afresh there.
-pub fn Line.rejoin(edit self, call: Call) {
-  _ = @push(call.caller, Wish {
-    number: call.number,
-    priority: call.priority,
-    seconds: call.seconds,
-  })
-}
-
-fn Line.push(edit self, caller: Name, wish: Wish) -> Call {
   Wish { number, priority, seconds } = wish
+  @leave(caller, number)
   call = Call { caller, number, priority, seconds, ticket: @next_ticket }
   @next_ticket += 1
   @waiting.push(call)
   call
+}
+
+// A call that has had its turn at this waking goes to the back of the line, and starts afresh.
+pub fn Line.rejoin(edit self, call: Call, waking: Serial) {
+  @waiting.push(Call {
+    ..call,
+    ticket: @next_ticket,
+    wakings_missed: 0,
+    is_counted: false,
+    tried_at: waking,
+  })
+
+  @next_ticket += 1
 }
 
 // Calls that have been given full turns leave the line, and those that lost theirs come back.

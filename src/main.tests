@@ -842,6 +842,7 @@ test "an order is refused, ended and replaced as a call is" {
     wake_up(5000, 300_000)
     expect_until(6s, at([0, 1000, 2000, 3000, 4000], "HEAR 1 ann 1 1 shut vents"))
     expect drain("bo") == ["ENDED north 1 battery"] and ask("bo") == "ENDED north 1 battery"
+    _ = send("ann", "HANGUP north 1")
     expect send("bo", order("urgent 5", number: 2)) == "REFUSED not_allowed"
     expect send("bo", order("routine 121", number: 2)) == "REFUSED too_long"
     expect send("bo", "LEAVE north 2 routine 5 {unix_ms(24h)}") == "REFUSED malformed"
@@ -1095,6 +1096,99 @@ test "orders whose turns pass unseen while the relay is down wait again in the s
     expect_place("ann", 2)
     expect ask("cy") == "ENDED north 1 over"
     expect send("ann", "HANGUP north 1") == "ENDED north 1 unconfirmed"
+  })
+}
+
+test "an urgent order is tried again from the reserve, and a live call isn't" {
+  with_example(() => {
+    is_order = each(true, false)
+    _ = send("ann", if is_order { order("urgent 2") } else { "CALL north 1 urgent 2" })
+    wake_up(2000, 300_000)
+    wait_into_waking(3s)
+    if is_order { expect_place("ann", 1) } else { expect ask("ann") == "ENDED north 1 over" }
+    wake_again(2, 4s, if is_order { 2000 } else { 0 }, 300_000)
+    expect receive("north") == if is_order { "HEAR 2 ann 1 1 vent 40" } else { "" }
+  })
+}
+
+test "an unanswered urgent order gets none of the time that's given up later in its waking" {
+  with_example(() => {
+    _ = send("ann", order("urgent 2"))
+    _ = send("cy", "CALL north 1 urgent 20")
+    wake_up(22_000)
+    expect_until(2800ms, at([0, 1000], "HEAR 1 ann 1 1 vent 40"))
+    wait_into_waking(3s)
+    _ = send("cy", "HANGUP north 1")
+    expect_until(30s, at([3000], "SLEEP 1 3000"))
+    expect_place("ann", 1)
+  })
+}
+
+test "routine turns give way to an unanswered urgent order, until it has had its three" {
+  with_example(() => {
+    _ = send("bo", "CALL north 1 routine 20")
+    _ = send("ann", order("urgent 2"))
+    for waking in [1, 2] {
+      start_ms = (waking - 1) * 4000
+      wake_again(waking, Duration.from_ms(start_ms), 22_000)
+      expect receive("north") == "HEAR {waking} ann 1 1 vent 40"
+      expect drain("bo") == ["TURN north 1 2000 20000"]
+      expect_until(
+        Duration.from_ms(start_ms + 2500),
+        at([start_ms + 1000], "HEAR {waking} ann 1 1 vent 40")
+          + at([start_ms + 2000], "SLEEP {waking} 2000"),
+      )
+      expect receive("bo").starts_with("WAITING north 1 2 ")
+      expect send("bo", "SAY north 1 1 hello").starts_with("WAITING north 1 2 ")
+      expect_place("ann", 1)
+    }
+
+    wake_again(3, 8s, 22_000)
+    wait_into_waking(11s)
+    _ = drain("north")
+    _ = send("bo", "SAY north 1 1 hello")
+    expect drain("north") == ["HEAR 3 bo 1 1 hello"] and ask("ann") == "ENDED north 1 unconfirmed"
+  })
+}
+
+test "a routine order that gives way to an unanswered urgent one hasn't begun" {
+  with_example(() => {
+    _ = send("bo", order("routine 5"))
+    _ = send("ann", order("urgent 1"))
+    wake_up(6000)
+    expect_until(10s, at([0], "HEAR 1 ann 1 1 vent 40") + at([1000], "SLEEP 1 1000"))
+    expect_place("bo", 2)
+    expect send("bo", "HANGUP north 1") == "ENDED north 1 cancelled"
+  })
+}
+
+test "a caller who gives way to an unanswered urgent order has 100 seconds again" {
+  with_example(() => {
+    _ = send("bo", "CALL north 1 routine 10")
+    _ = send("ann", order("urgent 110"))
+    wake_up(120_000)
+    (silence, news) =
+      each((100s, "TURN north 1 110000 10000"), (100s + 1ms, "ENDED north 1 absent"))
+    wait_into_waking(2m)
+    _ = drain("bo")
+    wait_into_waking(110s + silence)
+    _ = send("north", "CHECKIN 2 19000000 0")
+    expect drain("bo") == [news]
+  })
+}
+
+test "if the relay was down, only the routine turns that are left give way to an urgent order" {
+  with_example(() => {
+    _ = send("bo", "CALL north 1 routine 2")
+    _ = send("cy", "CALL north 1 routine 20")
+    _ = send("ann", order("urgent 2"))
+    wake_up(24_000)
+    kill()
+    wait_into_waking(5s)
+    start([])
+    expect ask("bo") == "ENDED north 1 over"
+    expect_place("ann", 1)
+    expect_place("cy", 2)
   })
 }
 

@@ -19,6 +19,7 @@ data Call {
   is_urgent: Bool,
   seconds: Int,
   arrival: Int,
+  from: Int = 0,  // the first waking at which it may have a turn
   missed: Int = 0,
   left_ms: Int = 0,
   given_ms: Int = 0,  // the whole length of the turn that it has now
@@ -96,13 +97,20 @@ fn Model.pass_time(edit self, now: Int) {
 fn Model.try_again(edit self, call: Call, now: Int) {
   Call { caller, number, is_urgent, seconds, .. } = copy call
   @orders[caller].full_turns += 1
-  if is_urgent or @orders[caller].full_turns == 3 or now >= @orders[caller].until {
+  if @orders[caller].full_turns == 3 or now >= @orders[caller].until {
     @end_order(caller, "unconfirmed")
     return
   }
 
   @arrivals += 1
-  @waiting.push(Call { caller, number, is_urgent, seconds, arrival: @arrivals })
+  @waiting.push(Call { caller, number, is_urgent, seconds, arrival: @arrivals, from: @waking + 1 })
+}
+
+// No routine caller has a turn while an urgent call waits.
+fn Model.keep_urgent_first(edit self) {
+  if not @waiting.any(call => call.is_urgent) { return }
+  for call in @talking.filter(call => not call.is_urgent) { @waiting.push(call.without_turn()) }
+  @talking.retain(call => call.is_urgent)
 }
 
 fn Model.order(self, caller: Text, number: Int) -> Order? {
@@ -195,7 +203,7 @@ fn Model.hand_on(edit self, given_up_ms: Int) {
   var free_ms = given_up_ms
   for call in in_line_order(@talking + @waiting).filter(call => call.is_urgent) {
     ms = min(free_ms, call.seconds * 1000 - call.given_ms)
-    if ms == 0 { continue }
+    if ms == 0 or @waking < call.from { continue }
     free_ms -= ms
     if @waiting.has(call) {
       @waiting.retain(other => other != call)
@@ -289,6 +297,7 @@ pub fn Model.run_until(edit self, now: Int) -> List<Delivery> {
     }
 
     @hand_on(given_up_ms)
+    @keep_urgent_first()
     deliveries.append(@news(before, ""))
     deliveries.append(@speak())
   }

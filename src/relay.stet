@@ -378,6 +378,7 @@ fn Desk.change(self, apply: pure fn(edit Shed, Moment) uses nothing) -> Change {
   }
 
   @excuse_callers_with_short_turns()
+  @excuse_callers_behind_urgent_orders()
   change =
     database.change(rules.no_caller(), (state, tx) => state.change_shed(@shed, tx.now, apply))
   @set_alarms(change)
@@ -397,6 +398,14 @@ fn Desk.excuse_callers_with_short_turns(self) {
   now = Clock.monotonic()
   for short in database.state().sheds.get(@shed)?.short_turns(Clock.now()) else [] {
     Contacts.excuse(@party_of(short.call), now + Duration.from_ms(min(short.ends_in_ms, 0)))
+  }
+}
+
+// Any change may find that the order has gone back in the line, and take their turns.
+fn Desk.excuse_callers_behind_urgent_orders(self) {
+  now = Clock.monotonic()
+  for call in database.state().sheds.get(@shed)?.calls_behind_urgent_orders() else [] {
+    Contacts.excuse(@party_of(call), now)
   }
 }
 

@@ -450,7 +450,8 @@ pub fn Shed.hang_up(edit self, caller: Name, number: Serial, now: Moment) {
 // Gives the turns of calls that have ended, and the routine turns, to the urgent calls in the line.
 // The oldest goes first, after any `newcomer`. The controller sleeps sooner by what remains, and
 // never later, since it might not hear of that. Nor is anything refunded. Whatever it saves shows
-// in its next reading.
+// in its next reading. An order that has been tried at this waking gets nothing, but if it's urgent
+// the routine turns are still lost.
 fn Shed.hand_on_turns(edit self, now: Moment, newcomer: Call?, has_ended: fn(Call) -> Bool) {
   proved require if newcomer is some(call) { call.priority is :urgent and @line.waiting.has(call) }
 
@@ -500,10 +501,13 @@ fn Shed.hand_on_turns(edit self, now: Moment, newcomer: Call?, has_ended: fn(Cal
       and before.closed_to(call.caller, now_ms) == waking.turns.closed_to(call.caller, now_ms)
   }
 
-  var wanting = @line.urgent_calls()
+  var wanting = @line.urgent_calls().filter(call => call.tried_at != waking.number)
   if newcomer is some(call) { wanting.insert(0, call) }
   prove every call in wanting { call.priority is :urgent and @line.waiting.has(call) }
-  prove every call in @line.waiting { call.priority is :routine or wanting.has(call) }
+  prove every call in @line.waiting {
+    call.priority is :routine or call.tried_at == waking.number or wanting.has(call)
+  }
+
   Moves { served, displaced } = waking.turns.give(wanting, now_ms, until_ms)
   prove every call in served {
     call.priority is :urgent
@@ -511,6 +515,17 @@ fn Shed.hand_on_turns(edit self, now: Moment, newcomer: Call?, has_ended: fn(Cal
   }
 
   @line.exchange(served, displaced)
+  @give_way(now)
+}
+
+// Routine turns can't go on while an urgent call waits, even one that has no use for their time.
+fn Shed.give_way(edit self, now: Moment) {
+  if @keeps_urgent_first() { return }
+  edit waking = @waking else never
+  now_ms = waking.elapsed_ms(now)
+  routine = waking.turns.from(now_ms).queue.filter(turn => turn.call.priority is :routine)
+  waking.turns.remove(now_ms, call => call.priority is :routine)
+  @line.exchange([], routine.map(turn => turn.lost_call()))
 }
 
 // Ends each call that isn't allowed any more, whether it's waiting or already has a turn.
@@ -636,9 +651,10 @@ pub fn Shed.answer_order(edit self, caller: Name, number: Serial, answer: Answer
   if @line.latest_number(caller) == number { @orders.answer(caller, number, answer) }
 }
 
-// Records what time and the latest change have done to the orders. Those that have ended give up
-// their places and their time, as at a hang-up. This has to come before any other change, which may
-// forget that a turn has begun, and after it, so that no ending is told before it's saved.
+// Records what time and the latest change have done to the orders. Those that went unanswered wait
+// again, and those that have ended give up their places and their time, as at a hang-up. This has
+// to come before any other change, which may forget that a turn has begun or run out, and after it,
+// so that no ending is told before it's saved.
 pub fn Shed.catch_up(edit self, now: Moment) {
   claim if (old @orders).is_empty() { identical(self, old self) } else { @keeps_urgent_first() }
   claim (old @orders).may_become(@orders)
@@ -648,8 +664,16 @@ pub fn Shed.catch_up(edit self, now: Moment) {
   claim sleeps_no_later((old self).sleep_order(), @sleep_order())
 
   if @orders.is_empty() { return }
-  ages = @turn_ages_ms(now)
+  var ages = @turn_ages_ms(now)
   @retry_orders(now)
+
+  // A routine turn that has to give way to an urgent order doesn't count as having begun.
+  if not @keeps_urgent_first() {
+    for turn in @turns_left(now) {
+      if turn.call.priority is :routine { _ = ages.swap_remove(turn.call.caller) }
+    }
+  }
+
   @review_orders(ages, now)
   @drop_ended_orders(now)
 
@@ -668,6 +692,13 @@ pub fn Shed.unanswered_orders(self, now: Moment) -> List<Call> {
   waking.turns.run_out(waking.elapsed_ms(now)).filter(call => @orders.is_open(call))
 }
 
+// The routine calls that lose their turns if an urgent order ahead of them goes unanswered.
+pub fn Shed.calls_behind_urgent_orders(self) -> List<Call> {
+  calls = @waking?.turns.calls() else return []
+  if not calls.any(call => call.priority is :urgent and @orders.is_open(call)) { return [] }
+  calls.filter(call => call.priority is :routine)
+}
+
 // A turn is forgotten as it's counted, so it's neither counted twice, nor under way again if the
 // relay's clock is set back.
 fn Shed.retry_orders(edit self, now: Moment) {
@@ -676,7 +707,7 @@ fn Shed.retry_orders(edit self, now: Moment) {
   edit waking = @waking else never
   waking.turns = waking.turns.from(waking.elapsed_ms(now))
   for call in unanswered {
-    if call.priority is :routine and @orders.spend_turn(call, now) { @line.rejoin(call) }
+    if @orders.spend_turn(call, now) { @line.rejoin(call, waking.number) }
   }
 }
 
