@@ -1289,6 +1289,19 @@ test "an expiry isn't told until it's saved, and is saved as soon as it can be" 
   })
 }
 
+test "a waking that's the first to save that an order went unanswered counts it, and tells of it" {
+  with_first_try(scene: () => {
+    set_disk_fault(:full)
+    wait_into_waking(3s)
+    expect ask("bo") == "REFUSED try_again"
+    set_disk_fault(:ok)
+    expect_try(2, 3700ms)
+    expect drain("bo") == ["TURN north 1 0 2000"]
+    expect_try(3, 8s)
+    expect_no_try(4, 12s)
+  })
+}
+
 test "an order isn't sent while its hang-up is on its way to the disk" {
   with_example(() => {
     _ = send("cy", "CALL north 1 routine 2")
@@ -1341,6 +1354,28 @@ test "whatever fails or races as an order's turn begins, it's never both heard a
     if heard.any(words => words.starts_with("HEAR")) {
       expect endings.has("ENDED north 1 unconfirmed")
     }
+  })
+}
+
+test "whatever fails or races as an order's turn runs out, it counts as one of the three" {
+  set_time_limit(120s)
+  with_first_try(scene: () => {
+    wait_into_waking(1990ms)
+    requests = [
+      ("bo", order("routine 2")),
+      ("cy", "HANGUP north 1"),
+      ("north", "CHECKIN 1 19000000 9"),
+    ]
+    simulate(() => {
+      _ = tasks.map(requests, ((name, words)) => {
+        wait(10ms)
+        send(name, words)
+      })
+    })
+
+    for waking in [2, 3] { expect_try(waking, 10m * waking) }
+    expect_no_try(4, 40m)
+    expect ask("bo") == "ENDED north 1 unconfirmed"
   })
 }
 

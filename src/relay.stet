@@ -460,7 +460,10 @@ fn Desk.tell_callers(self, change: Change, told: Party?) -> List<Post> {
   Change { before, after, at } = change
   if after.waking == before.waking { return [] }
   has_woken = after.waking?.number != before.waking?.number
-  before.calls(at).flat_map(call => {
+
+  // An order may have gone back in the line as part of this very change.
+  retried = if has_woken { before.unanswered_orders(at) } else { [] }
+  (before.calls(at) + retried).flat_map(call => {
     was = before.standing(@terms, call.caller, call.number, at)
     standing = after.standing(@terms, call.caller, call.number, at)
     still_waits = was is :waiting(_, _) and standing is :waiting(_, _)
