@@ -5,7 +5,7 @@ import server/store
 import ./budget { Budget, price_covers_any_clock, price_of }
 import ./drift { Drift }
 import ./line { Call, Ending, Line, Wish }
-import ./orders { Answer, Errand, Orders, Progress }
+import ./orders { Answer, Errand, Orders, Progress, steps_add_up }
 import ./schedule { Forecast, Period }
 import ./terms { Terms }
 import ./turns { Moves, ShortTurn, Span, Turn, Turns, is_made_up, is_served }
@@ -333,10 +333,14 @@ spec fn Shed.keeps_calls_of(self, before: Shed, now: Moment, is_kept: fn(Call) -
 }
 
 // While an urgent call lacks any of its seconds, no routine caller has a turn, and the controller
-// isn't sent to sleep sooner.
+// isn't sent to sleep sooner, unless all such calls are orders that have been tried at this waking.
 spec fn spares_no_time(before: Shed, after: Shed) -> Bool {
   if after.waking is some(waking) and not after.line.is_all_routine() {
-    waking.turns.is_all_urgent() and before.waking?.turns.end() == waking.turns.end()
+    waking.turns.is_all_urgent()
+      and (before.waking?.turns.end() == waking.turns.end()
+        or after.line.waiting.all(
+          call => call.priority is :routine or call.tried_at == waking.number
+        ))
   }
 }
 
@@ -508,24 +512,33 @@ fn Shed.hand_on_turns(edit self, now: Moment, newcomer: Call?, has_ended: fn(Cal
     call.priority is :routine or call.tried_at == waking.number or wanting.has(call)
   }
 
-  Moves { served, displaced } = waking.turns.give(wanting, now_ms, until_ms)
+  prove if newcomer is some(call) { wanting.first() == call }
+  is_held = @line.waiting.any(call => call.priority is :urgent and call.tried_at == waking.number)
+  Moves { served, displaced } = waking.turns.give(wanting, is_held, now_ms, until_ms)
+  prove if newcomer is some(call)
+      and before.queue.all(turn => has_ended(turn.call) == (turn.call.caller == call.caller)) {
+    open_ms = before.open_to(call.caller, now_ms)
+    if open_ms > 0 {
+      waking.turns.has_let_in(before, call.caller, min(call.seconds * 1000, open_ms), now_ms)
+    } else {
+      served.is_empty() and displaced.is_empty()
+    }
+  }
+
   prove every call in served {
     call.priority is :urgent
       and is_served(call, before.from(now_ms).queue, waking.turns.from(now_ms).queue)
   }
 
+  spec waited = @line.waiting
   @line.exchange(served, displaced)
-  @give_way(now)
-}
-
-// Routine turns can't go on while an urgent call waits, even one that has no use for their time.
-fn Shed.give_way(edit self, now: Moment) {
-  if @keeps_urgent_first() { return }
-  edit waking = @waking else never
-  now_ms = waking.elapsed_ms(now)
-  routine = waking.turns.from(now_ms).queue.filter(turn => turn.call.priority is :routine)
-  waking.turns.remove(now_ms, call => call.priority is :routine)
-  @line.exchange([], routine.map(turn => turn.lost_call()))
+  prove if served.is_empty() and displaced.is_empty() { @line.waiting == waited }
+  prove if newcomer is some(call)
+      and before.queue.all(turn => has_ended(turn.call) == (turn.call.caller == call.caller))
+      and before.open_to(call.caller, now_ms) > 0 {
+    ms = min(call.seconds * 1000, before.open_to(call.caller, now_ms))
+    has_cut_in(old @waking, @waking, call.caller, ms, now)
+  }
 }
 
 // Ends each call that isn't allowed any more, whether it's waiting or already has a turn.
@@ -666,6 +679,7 @@ pub fn Shed.catch_up(edit self, now: Moment) {
   if @orders.is_empty() { return }
   var ages = @turn_ages_ms(now)
   @retry_orders(now)
+  spec retried = @orders
 
   // A routine turn that has to give way to an urgent order doesn't count as having begun.
   if not @keeps_urgent_first() {
@@ -676,9 +690,12 @@ pub fn Shed.catch_up(edit self, now: Moment) {
 
   @review_orders(ages, now)
   @drop_ended_orders(now)
+  spec reviewed = @orders
 
   // Another order's turn may have moved up.
   @review_orders(@turn_ages_ms(now), now)
+  proof steps_add_up(old @orders, retried, reviewed)
+  proof steps_add_up(old @orders, reviewed, @orders)
 }
 
 fn Shed.turn_ages_ms(self, now: Moment) -> Map<Name, Int> {
@@ -702,16 +719,27 @@ pub fn Shed.calls_behind_urgent_orders(self) -> List<Call> {
 // A turn is forgotten as it's counted, so it's neither counted twice, nor under way again if the
 // relay's clock is set back.
 fn Shed.retry_orders(edit self, now: Moment) {
+  claim (old @orders).may_become(@orders)
+  claim @drift == old @drift and is_same_or_shorter(old @waking, @waking)
+  claim @waking?.turns.end() == (old @waking)?.turns.end()
+  claim @turns_left(now) == (old self).turns_left(now)
+  claim every call in (old @line).waiting { @line.waiting.has(call) }
+
   unanswered = @unanswered_orders(now)
   if unanswered.is_empty() { return }
   edit waking = @waking else never
   waking.turns = waking.turns.from(waking.elapsed_ms(now))
   for call in unanswered {
+    invariant (old @orders).may_become(@orders)
+    invariant every one in (old @line).waiting { @line.waiting.has(one) }
+
     if @orders.spend_turn(call, now) { @line.rejoin(call, waking.number) }
   }
 }
 
 fn Shed.review_orders(edit self, ages: Map<Name, Int>, now: Moment) {
+  claim (old @orders).may_become(@orders)
+
   going_on = Set.of(@calls(now).map(call => (call.caller, call.number)))
   @orders.review(now, (caller, number) => Progress {
     began_ms: ages.get(caller).map(age_ms => now.ms() - age_ms),

@@ -235,8 +235,9 @@ pub spec fn Turns.has_let_in(
 pub data Moves { served: List<Call> = [], displaced: List<Call> = [] }
 
 // Gives these urgent calls, in order, what each lacks of the time before `until_ms`. They take it
-// from the routine turns too, including one that's under way.
-pub fn Turns.give(edit self, calls: [Call], now_ms: Int, until_ms: Int) -> Moves {
+// from the routine turns too, including one that's under way. If some other urgent call `is_held`
+// for a later waking, no routine turn is kept at all.
+pub fn Turns.give(edit self, calls: [Call], is_held: Bool, now_ms: Int, until_ms: Int) -> Moves {
   proved require @end() <= until_ms <= @paid_ms and calls.all(call => call.priority is :urgent)
   proved require until_ms == @end() or now_ms <= @begins_ms
 
@@ -244,7 +245,11 @@ pub fn Turns.give(edit self, calls: [Call], now_ms: Int, until_ms: Int) -> Moves
 
   claim @paid_ms == old @paid_ms and @end() <= until_ms
   claim if (old self).is_all_urgent() { @is_all_urgent() and result.displaced.is_empty() }
-  claim if calls.is_empty() { identical(self, old self) and result.displaced.is_empty() }
+  claim if is_held { @is_all_urgent() }
+  claim if calls.is_empty() and not is_held {
+    identical(self, old self) and result.displaced.is_empty()
+  }
+
   claim every turn in @queue {
     calls.has(turn.call) or (old @queue).any(was => was.call == turn.call)
   }
@@ -278,8 +283,9 @@ pub fn Turns.give(edit self, calls: [Call], now_ms: Int, until_ms: Int) -> Moves
       }
   }
 
-  is_full = until_ms == @ends_ms() and @queue.all(turn => turn.call.priority is :urgent)
-  if calls.is_empty() or is_full { return Moves {} }
+  has_routine = @queue.any(turn => turn.call.priority is :routine)
+  is_full = until_ms == @ends_ms() and not has_routine
+  if is_full or (calls.is_empty() and not (is_held and has_routine)) { return Moves {} }
 
   ahead = @from(now_ms)
   var urgent = ahead.queue.filter(turn => turn.call.priority is :urgent)
@@ -289,7 +295,8 @@ pub fn Turns.give(edit self, calls: [Call], now_ms: Int, until_ms: Int) -> Moves
   prove total_ms(earlier) + total_ms(routine) == total_ms(before) <= room_ms
   prove if room_ms == total_ms(earlier) { routine.is_empty() }
   served = make_up(edit urgent, calls, room_ms)
-  Squeeze { kept, displaced } = squeeze(routine, room_ms - urgent.sum(turn => turn.ms))
+  routine_ms = if is_held { 0 } else { room_ms - urgent.sum(turn => turn.ms) }
+  Squeeze { kept, displaced } = squeeze(routine, routine_ms)
   prove if (old self).is_all_urgent() {
     routine.is_empty() and kept.is_empty() and displaced.is_empty()
   }
@@ -300,7 +307,7 @@ pub fn Turns.give(edit self, calls: [Call], now_ms: Int, until_ms: Int) -> Moves
   self = Turns { ..ahead, queue: urgent + kept }
   prove @from(now_ms).queue == parts.0 + parts.1
   proof goes_between(self, earlier, parts.0, parts.1, calls, now_ms)
-  prove if (old @queue).all(turn => turn.call.caller != calls[0].caller) {
+  prove if calls.size > 0 and (old @queue).all(turn => turn.call.caller != calls[0].caller) {
     before.all(turn => turn.call.caller != calls[0].caller)
       and (old self).closed_to(calls[0].caller, now_ms) == total_ms(earlier)
   }
