@@ -97,6 +97,11 @@ pub fn Orders.is_open(self, call: Call) -> Bool {
   @get(call.caller, call.number)?.is_open() == true
 }
 
+// The order hasn't ended, and its UNTIL hasn't come.
+pub spec fn Orders.is_live(self, call: Call, now: Moment) -> Bool {
+  @get(call.caller, call.number) is some(order) and order.is_open() and now.ms() < order.until_ms
+}
+
 // The earliest UNTIL of the orders that haven't ended.
 pub fn Orders.next_expiry_ms(self) -> Int? {
   @latest.filter_map((_, order) => if order.is_open() { some(order.until_ms) } else { none }).min()
@@ -112,6 +117,29 @@ pub fn Orders.may_become(self, later: Orders) -> Bool {
 pub proof fn steps_add_up(first: Orders, second: Orders, third: Orders) {
   claim first.may_become(first)
   claim if first.may_become(second) and second.may_become(third) { first.may_become(third) }
+}
+
+// How many more full turns of this order may run out. One that hasn't been left yet has all three.
+pub spec fn Orders.turns_left(self, caller: Name, number: Serial) -> Int {
+  match @get(caller, number) {
+    some(order) => if order.is_open() { 3 - order.retries } else { 0 }
+    none => if @has_reached(caller, number) { 0 } else { 3 }
+  }
+}
+
+pub proof fn turns_never_come_back(before: Orders, after: Orders) {
+  require before.may_become(after)
+
+  claim every caller: Name {
+    every number: Serial {
+      0 <= after.turns_left(caller, number) <= before.turns_left(caller, number) <= 3
+    }
+  }
+}
+
+// Since `before`, this order has used up one of its three turns.
+pub spec fn Orders.has_spent_turn(self, before: Orders, call: Call) -> Bool {
+  @turns_left(call.caller, call.number) < before.turns_left(call.caller, call.number)
 }
 
 pub fn Orders.add(edit self, caller: Name, number: Serial, errand: Errand) {
@@ -130,9 +158,17 @@ pub fn Orders.answer(edit self, caller: Name, number: Serial, answer: Answer) {
   if order.number == number and order.awaits_answer() { order.stage = :done(answer) }
 }
 
-// Notes that a full turn of this order has run out, and returns whether it's to have another.
+// Notes that a full turn of this order has run out, and returns whether it's to have another. One
+// whose UNTIL has come is left for `review` to end.
 pub fn Orders.spend_turn(edit self, call: Call, now: Moment) -> Bool {
+  spec left = (old self).turns_left(call.caller, call.number)
+
   claim (old self).may_become(self)
+  claim if (old self).is_live(call, now) {
+    @turns_left(call.caller, call.number) == left - 1 and result == (left > 1)
+  } else {
+    identical(self, old self) and not result
+  }
 
   edit order = @latest.get(call.caller) else return false
   if order.number != call.number or not order.is_open() or now.ms() >= order.until_ms {
@@ -151,6 +187,7 @@ pub fn Orders.spend_turn(edit self, call: Call, now: Moment) -> Bool {
 // Notes which orders have begun, and which have ended.
 pub fn Orders.review(edit self, now: Moment, progress_of: fn(Name, Serial) -> Progress) {
   claim (old self).may_become(self)
+  claim @latest.all((_, order) => not order.is_open() or now.ms() < order.until_ms)
 
   for caller, edit order in @latest {
     if order.is_open() { order.review(progress_of(caller, order.number), now) }

@@ -5,7 +5,7 @@ import server/store
 import ./budget { Budget, price_covers_any_clock, price_of }
 import ./drift { Drift }
 import ./line { Call, Ending, Line, Wish }
-import ./orders { Answer, Errand, Orders, Progress, steps_add_up }
+import ./orders { Answer, Errand, Orders, Progress, steps_add_up, turns_never_come_back }
 import ./schedule { Forecast, Period }
 import ./terms { Terms }
 import ./turns { Moves, ShortTurn, Span, Turn, Turns, is_made_up, is_served }
@@ -676,6 +676,11 @@ pub fn Shed.catch_up(edit self, now: Moment) {
   claim @drift == old @drift and is_same_or_shorter(old @waking, @waking)
   claim sleeps_no_later((old self).sleep_order(), @sleep_order())
 
+  // Each full turn of an order that has run out is one of its three.
+  claim every call in (old self).unanswered_orders(now) {
+    @orders.has_spent_turn(old @orders, call)
+  }
+
   if @orders.is_empty() { return }
   var ages = @turn_ages_ms(now)
   @retry_orders(now)
@@ -696,6 +701,8 @@ pub fn Shed.catch_up(edit self, now: Moment) {
   @review_orders(@turn_ages_ms(now), now)
   proof steps_add_up(old @orders, retried, reviewed)
   proof steps_add_up(old @orders, reviewed, @orders)
+  proof steps_add_up(retried, reviewed, @orders)
+  proof turns_never_come_back(retried, @orders)
 }
 
 fn Shed.turn_ages_ms(self, now: Moment) -> Map<Name, Int> {
@@ -705,6 +712,15 @@ fn Shed.turn_ages_ms(self, now: Moment) -> Map<Name, Int> {
 
 // The orders whose full turns have run out since the record last caught up.
 pub fn Shed.unanswered_orders(self, now: Moment) -> List<Call> {
+  claim if @waking is some(waking) {
+    every i in 0..waking.turns.queue.size {
+      call = waking.turns.queue[i].call
+      if waking.turns.has_run_out(i, waking.elapsed_ms(now)) and @orders.is_open(call) {
+        result.has(call)
+      }
+    }
+  }
+
   waking = @waking else return []
   waking.turns.run_out(waking.elapsed_ms(now)).filter(call => @orders.is_open(call))
 }
@@ -724,21 +740,34 @@ fn Shed.retry_orders(edit self, now: Moment) {
   claim @waking?.turns.end() == (old @waking)?.turns.end()
   claim @turns_left(now) == (old self).turns_left(now)
   claim every call in (old @line).waiting { @line.waiting.has(call) }
+  claim every call in (old self).unanswered_orders(now) {
+    if (old @orders).is_live(call, now) { @orders.has_spent_turn(old @orders, call) }
+  }
 
   unanswered = @unanswered_orders(now)
   if unanswered.is_empty() { return }
   edit waking = @waking else never
   waking.turns = waking.turns.from(waking.elapsed_ms(now))
-  for call in unanswered {
+  for at, call in unanswered {
+    invariant every one in unanswered[..at] {
+      if (old @orders).is_live(one, now) { @orders.has_spent_turn(old @orders, one) }
+    }
+
     invariant (old @orders).may_become(@orders)
     invariant every one in (old @line).waiting { @line.waiting.has(one) }
 
+    spec earlier = @orders
     if @orders.spend_turn(call, now) { @line.rejoin(call, waking.number) }
+    proof turns_never_come_back(old @orders, earlier)
+    proof turns_never_come_back(earlier, @orders)
   }
 }
 
 fn Shed.review_orders(edit self, ages: Map<Name, Int>, now: Moment) {
   claim (old @orders).may_become(@orders)
+  claim every call: Call {
+    if @orders.is_open(call) { @orders.is_live(call, now) }
+  }
 
   going_on = Set.of(@calls(now).map(call => (call.caller, call.number)))
   @orders.review(now, (caller, number) => Progress {
@@ -803,5 +832,25 @@ pub proof fn sent_order_is_never_called_off(
       and telling.orders.has(turn.caller, turn.number)
       and telling.standing(terms, turn.caller, turn.number, told_at) is :ended(why) {
     why is :unconfirmed | :over
+  }
+}
+
+// An order begins with three turns. Once it has spent them, no later record has it sent.
+pub proof fn order_is_not_sent_after_three_turns(
+  first: Orders,
+  second: Orders,
+  third: Orders,
+  spent: Orders,
+  call: Call,
+  sending: Shed,
+  now: Moment,
+) {
+  require second.has_spent_turn(first, call)
+    and third.has_spent_turn(second, call)
+    and spent.has_spent_turn(third, call)
+    and spent.may_become(sending.orders)
+
+  claim if sending.order_to_send(now) is some(turn) {
+    (turn.caller, turn.number) != (call.caller, call.number)
   }
 }

@@ -53,6 +53,13 @@ fn with_order(stage: Str, number: Int = 1) -> Shed {
   shed
 }
 
+test "the store refuses a change that gives an order back a turn" {
+  var tried = with_order("begun")
+  tried.catch_up(at(5s))
+  expect moves_orders_on(with_order("begun"), tried)
+  expect not moves_orders_on(tried, with_order("begun"))
+}
+
 test "the store refuses a change that reopens an order, or calls off one that may have been sent" {
   stages: List<Text> = ["waiting", "begun", "unconfirmed", "done", "cancelled", "expired"]
   (stage, allowed) = each(

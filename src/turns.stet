@@ -84,10 +84,25 @@ pub fn Turns.short_turns(self, now_ms: Int) -> List<ShortTurn> {
   found
 }
 
+pub spec fn Turns.has_run_out(self, index: Int, now_ms: Int) -> Bool {
+  0 <= index < @queue.size
+    and @queue[index].short_ms == 0
+    and @begins_ms + @queue[..index].sum(turn => turn.ms) + @queue[index].ms <= now_ms
+}
+
 // The calls whose full turns have run out, earliest first.
 pub fn Turns.run_out(self, now_ms: Int) -> List<Call> {
+  claim every i in 0..@queue.size {
+    if @has_run_out(i, now_ms) { result.has(@queue[i].call) }
+  }
+
   var found = List<Call>(), ends_ms = @begins_ms
-  for turn in @queue {
+  for at, turn in @queue {
+    invariant ends_ms == @begins_ms + @queue[..at].sum(seen => seen.ms)
+    invariant every i in 0..at {
+      if @has_run_out(i, now_ms) { found.has(@queue[i].call) }
+    }
+
     ends_ms += turn.ms
     if turn.short_ms == 0 and ends_ms <= now_ms { found.push(turn.call) }
   }
