@@ -1794,3 +1794,22 @@ test "the model agrees on when orders are sent, and on how they end" (seed: u32)
   var rng = random.new(seed)
   play_traffic(List.filled_by(100, _ => ordering_step(edit rng)))
 }
+
+// Short orders last for many wakings, and are seldom answered or replaced.
+fn fading_step(edit rng: random.Rng) -> Step {
+  person = Person.all[rng.below(5)]
+  match rng.below(20) {
+    0..=2 => :leave(person, :north, rng.below(2) == 0, 1 + rng.below(3), 255)
+    3 => :call(person, :north, rng.below(2) == 0, 1 + rng.below(60))
+    4..=8 => :wake(:north)
+    9..=13 => :pause(1 + rng.below(8))
+    14..=16 => :ask(person, :north, false)
+    17 => :hang_up(person, :north, false)
+    else => random_step(edit rng)
+  }
+}
+
+test "the model agrees on how often orders are tried, and on who gives way to them" (seed: u32) {
+  var rng = random.new(seed)
+  play_traffic(List.filled_by(100, _ => fading_step(edit rng)))
+}
