@@ -65,7 +65,7 @@ def receive(link):
     return name, words
 
 
-def ask_all(label, requests):
+def ask_all(label, requests, verb=""):
     """Sends the requests in bursts, repeats those that go unanswered, and returns the replies."""
     replies, began = {}, time.monotonic()
     with open_link() as link:
@@ -77,7 +77,8 @@ def ask_all(label, requests):
             try:
                 while any(name not in replies for name in burst):
                     name, words = receive(link)
-                    replies.setdefault(name, words)
+                    if words.startswith(verb):
+                        replies.setdefault(name, words)
             except TimeoutError:
                 pass
     print(f"{label}: {time.monotonic() - began:.2f} s")
@@ -198,6 +199,25 @@ def orders_at_one_shed():
     assert replies[second].startswith("WAITING shed-0 2 1 ")
 
 
+def unanswered_at_every_shed():
+    """The longest order is never answered, and the relay is killed after each waking."""
+    global relay
+    until, text = unix_ms() + 86_400_000, "x" * 1000
+    ask_in_turn("an order to try again", CALLERS[0],
+                [f"LEAVE {shed} 1 urgent 1 {until} {text}" for shed in SHEDS])
+    for waking, awake_ms, standing in [(1, 1000, "WAITING"), (2, 1000, "WAITING"),
+                                       (3, 1000, "ENDED"), (4, 0, "ENDED")]:
+        check_ins = {shed: f"CHECKIN {waking} 19000000 0" for shed in SHEDS}
+        for reply in ask_all(f"waking {waking}", check_ins, "SLEEP").values():
+            assert reply.startswith(f"SLEEP {waking} {awake_ms} "), reply
+        relay.kill()
+        relay.wait()
+        time.sleep(1)
+        relay = start()
+        replies = ask_in_turn("how it stands", CALLERS[0], [f"ASK {shed} 1" for shed in SHEDS])
+        assert {reply.split()[0] for reply in replies.values()} == {standing}
+
+
 for bad in [{"max_awake_seconds": 900}, {"key": "short"}, {"typo": 1}, {"callers": ["shed-0"]}]:
     write_config(**bad)
     assert exit_code() == 2, bad
@@ -251,6 +271,13 @@ try:
     relay = start()
     orders_at_every_shed()
     orders_at_one_shed()
+    relay.terminate()
+    assert relay.wait(10) == 0
+
+    shutil.rmtree("data")
+    write_config()
+    relay = start()
+    unanswered_at_every_shed()
     relay.terminate()
     assert relay.wait(10) == 0
 finally:
