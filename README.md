@@ -1,7 +1,7 @@
 # Calling a Sleeping Shed
 A UDP relay that holds callers until a battery-powered controller wakes, then fits their conversations into the little awake time it can afford.
 
-At each check-in it learns how fast the controller's clock runs, sets aside the charge for every check-in through the end of storage, gives turns to the callers that the rest can pay for, and tells the controller when to sleep and for how long. A caller who has just one thing to say can leave it as an order, and read the answer later. NOTES.md has the finer rules.
+At each check-in it learns how fast the controller's clock runs, sets aside the charge for every check-in through the end of storage, gives turns to the callers that the rest can pay for, and tells the controller when to sleep and for how long. A caller who has just one thing to say can leave it as an order, which is tried at up to three wakings, and read the answer later. NOTES.md has the finer rules.
 
 ## Running it
     stet build
@@ -97,8 +97,9 @@ An order is a call with its words attached, and follows the rules for calls, so 
 
 - **Its turn.** The controller gets `HEAR WAKING CALLER CALL 1 TEXT` as the turn begins, and each second until it answers, the turn ends or UNTIL comes. After a restart of the relay, that resumes at the controller's next check-in. A `SAY` under an order's number is never passed on, and gets how the order stands.
 - **Its answer** is the first `REPLY` with SEQUENCE 1 once a turn of it has begun, however late, so long as it's still its caller's latest. Any other reply to it is ignored. The order gives up its place and its time, and is `DONE` until its caller's next number at that shed, even after a `HANGUP`. Once that's saved, the caller is sent it, if their address is known.
+- **If a full turn runs out unanswered** before UNTIL, it's `WAITING` again, unannounced, at the back of the line for its kind. Its next turn is at a later waking, and is chosen, priced and counted against the shares as a new call's would be. The controller hears the same CALL, SEQUENCE and TEXT. When its third full turn runs out, it ends. A lost or short turn isn't one of the three. Since no routine caller has a turn while an urgent call waits, those behind an unanswered urgent order lose theirs.
 - **Without an answer** it's `expired` at UNTIL, and gives up its place and its time, or it's `cancelled` by a `HANGUP`, or it's ended as a call would be. The first ending stays. An expiry may not be announced, so `ASK`.
-- **If any turn of it had begun,** it ends as `unconfirmed` whatever the cause, since the vents may have moved. A full turn that runs out earns no second one. An earlier number is `over`, which says nothing of what happened. Any other ending means that it was never sent.
+- **If any turn of it had begun,** it ends as `unconfirmed` whatever the cause, since the vents may have moved. That goes for the time between its turns, too. An earlier number is `over`, which says nothing of what happened. Any other ending means that it was never sent.
 
 ## What's proved
 These hold for any readings, times and callers. The numbers are those of the rules in NOTES.md.
@@ -108,12 +109,13 @@ These hold for any readings, times and callers. The numbers are those of the rul
 - **Leave to be urgent (2).** A call is only accepted if the config allows it. Before the relay serves anybody, it has ended every saved call and turn that the config forbids, and kept the rest, apart from orders that have ended.
 - **Urgent callers at a check-in (3).** No routine caller gets a turn before an urgent one, or while an urgent one is left waiting. Each call gets all of its seconds or stays in the line, unless it's too long, the battery can't pay for it or its caller was found absent. Of those, the oldest urgent call talks first, and all the urgent ones talk if they fit together.
 - **A new call (3).** An urgent one gets what's left of the routine turns and of its caller's own, up to its seconds, and stays in the line if that's less. It then waits only for other urgent turns. A call that gets nothing goes behind all that are waiting, or if it's urgent, behind just the urgent ones.
-- **Time that's given up (3).** If an urgent call is waiting or has a short turn after a call, a hang-up or a start of the relay, no routine caller has a turn and the controller sleeps no sooner. Neither a call nor a hang-up ends anybody else's call, or shortens their urgent turn, and a call only leaves the line for all the time that it lacked.
+- **Time that's given up (3).** If an urgent call is waiting or has a short turn after a call, a hang-up or a start of the relay, no routine caller has a turn. Nor does the controller sleep any sooner, unless all such calls are orders that are waiting for a later waking. Neither a call nor a hang-up ends anybody else's call, or shortens their urgent turn, and a call only leaves the line for all the time that it lacked.
 - **Repeats (4).** A check-in whose number isn't above the latest changes nothing in the shed's record, and nor does such a call or order. Any request may first record what time has done to the shed's orders. The record that a check-in or a call results in is the one that's saved. No change to the store forgets a waking or charges it again.
 - **Words and answers (6).** Turns end within the time that was paid for, and only one caller has the floor at a time. Words are passed on only if the saved record gives their sender the floor, and are addressed only to the shed that they name. A live call's answer is addressed only to the caller that it names. A datagram never changes the address of anybody but its sender, and noting a new call's address leaves the earlier call's alone. A check-in leaves its waking's address alone unless its CLOCK is later than the one noted with that address.
-- **Sending an order (8).** The relay speaks for an order only with the words that were saved, to its own shed, while the saved record gives it the floor and says that it has begun, and before its UNTIL. A `SAY` under its number is never passed on.
+- **Sending an order (8, 10).** The relay speaks for an order only with the words that were saved, to its own shed, while the saved record gives it the floor and says that it has begun, and before its UNTIL. A `SAY` under its number is never passed on.
 - **An order's ending (8).** No change to the store reopens an order, alters its words or its answer, or gives one that has begun any ending but `unconfirmed`. Any ending but `over` is told only if it's in the record. So an order that's sent is never said to have ended for another reason, before or after.
-- **An order's cost (9).** Leaving an order does just what the same call would to the line, the turns and the budget. An order's answer or ending never makes a waking longer or changes its charge. The time that it gives up is handed on as at a hang-up, without ending anybody else's call or shortening their urgent turn.
+- **Three turns (11).** Each time that the record catches up, any full turn of an order that has run out uses up one of its three. No change to the store gives one back, and an order with none left is never sent.
+- **An order's cost (9).** Leaving an order does just what the same call would to the line, the turns and the budget. A check-in pays for every turn that it gives, whether or not it's an order's first. An order's answer, its ending or its going back in the line never makes a waking longer or changes its charge. The time that it gives up is handed on as at a hang-up, without ending anybody else's call or shortening their urgent turn.
 - **Strangers (7).** A datagram without its sender's tag gets no reply and changes nothing. The tag covers the name and all of the words, and no config is loaded in which two names have the same key. Only a shed can check in, and only as itself, and only a shed is told to sleep.
 
 The store's four rules are also checked on every change: a waking is charged once, it's never made longer, no routine caller has a turn while an urgent one waits, and an order only moves forward.
@@ -123,13 +125,14 @@ The store's four rules are also checked on every change: a waking is charged onc
 - They end at a message and its address. Reading a request's words, and writing and signing a reply's, are only tested. So is handing a request's figures to the shed's rules, and picking the `SLEEP` to send back.
 - They don't say who holds an address. A replayed datagram has a good tag, and what else it can do is only tested.
 - A turn's length is by the relay's clock. A controller whose clock is faster than was learned falls asleep before the last turn is over.
-- The claims about a check-in, a call or a hang-up begin from the record as it is once ended orders have given up their places.
+- The claims about a check-in, a call or a hang-up begin from the record as it is once ended orders have given up their places, and unanswered ones have gone back in the line.
 - They're about calls that return, and don't rule out a panic, which loses that one request.
 
 ## What's only tested
 - Which routine calls get turns, and in what order; their pacing, and that a call counts against it once; finding absent callers; the reason that a call was ended; learning the drift; and the forecast.
 - Which urgent call gets time that's given up, and that it gets no more than its seconds; and what callers are told of their places during and after a short turn.
 - That an order is sent at all, and on time; when it counts as begun; which ending it gets; which reply is its answer, and who is told; and that its caller is never absent.
+- That an unanswered order is tried again at all, and only at a later waking; its new place, and that each try counts against the shares; that no turn is counted twice, and that a lost or short one isn't counted.
 - That words, answers and news do arrive, at the right sockets. src/main.tests plays generated traffic for two sheds and five callers, with power failures, replays and forgeries, and compares all that each socket gets with the plain model in src/model.tests.
 - That the battery lasts a whole season. src/season.tests runs generated ones against a model of a real battery, with a clock that changes its rate.
-- Races, crashes and a bad disk. test/run.py also runs the built relay with 1,000 sheds and 1,000 callers, and times an order at each shed.
+- Races, crashes and a bad disk. test/run.py also runs the built relay with 1,000 sheds and 1,000 callers, times an order at each shed, and kills the relay between an order's tries.
