@@ -699,6 +699,8 @@ pub fn Shed.catch_up(edit self, now: Moment) {
 
   // Another order's turn may have moved up.
   @review_orders(@turn_ages_ms(now), now)
+
+  // Each step only moves the orders forward, so a turn that was spent in the first stays spent.
   proof steps_add_up(old @orders, retried, reviewed)
   proof steps_add_up(old @orders, reviewed, @orders)
   proof steps_add_up(retried, reviewed, @orders)

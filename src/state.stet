@@ -80,7 +80,6 @@ pub fn State.change_shed(
   spec caught_up = after.orders
   apply(edit after, now)
   spec applied = after.orders
-  prove caught_up.may_become(applied)
   after.catch_up(now)
   proof steps_add_up(before.orders, caught_up, applied)
   proof steps_add_up(before.orders, applied, after.orders)

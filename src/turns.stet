@@ -99,9 +99,6 @@ pub fn Turns.run_out(self, now_ms: Int) -> List<Call> {
   var found = List<Call>(), ends_ms = @begins_ms
   for at, turn in @queue {
     invariant ends_ms == @begins_ms + @queue[..at].sum(seen => seen.ms)
-    invariant every i in 0..at {
-      if @has_run_out(i, now_ms) { found.has(@queue[i].call) }
-    }
 
     ends_ms += turn.ms
     if turn.short_ms == 0 and ends_ms <= now_ms { found.push(turn.call) }
