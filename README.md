@@ -102,34 +102,46 @@ An order is a call with its words attached, and follows the rules for calls, so 
 - **If any turn of it had begun,** it ends as `unconfirmed` whatever the cause, since the vents may have moved. That goes for the time between its turns, too. An earlier number is `over`, which says nothing of what happened. Any other ending means that it was never sent.
 
 ## What's proved
-These hold for any readings, times and callers. The numbers are those of the rules in NOTES.md.
-- **The battery (1, 2).** A new waking is charged for one check-in and all of its turns. If anybody gets a turn, what's left pays for every check-in through the end of storage. If a routine caller does, the whole emergency reserve is left too.
-- **Staying awake (5).** The charge covers all the time until the `SLEEP`'s AT, even on a clock that's a tenth slow, whatever drift was learned. No later change to that waking makes AT later, or moves AT + FOR.
-- **The next waking (1).** A battery that can pay for every check-in is aimed at the very next slot. Even on a clock that's a tenth fast, a controller that obeys its `SLEEP` wakes with fewer check-ins left to make, or after the end of storage if it had none. It's never aimed more than a day and half an interval ahead.
-- **Leave to be urgent (2).** A call is only accepted if the config allows it. Before the relay serves anybody, it has ended every saved call and turn that the config forbids, and kept the rest, apart from orders that have ended.
-- **Urgent callers at a check-in (3).** No routine caller gets a turn before an urgent one, or while an urgent one is left waiting. Each call gets all of its seconds or stays in the line, unless it's too long, the battery can't pay for it or its caller was found absent. Of those, the oldest urgent call talks first, and all the urgent ones talk if they fit together.
-- **A new call (3).** An urgent one gets what's left of the routine turns and of its caller's own, up to its seconds, and stays in the line if that's less. It then waits only for other urgent turns. A call that gets nothing goes behind all that are waiting, or if it's urgent, behind just the urgent ones.
-- **Time that's given up (3).** If an urgent call is waiting or has a short turn after a call, a hang-up or a start of the relay, no routine caller has a turn. Nor does the controller sleep any sooner, unless all such calls are orders that are waiting for a later waking. Neither a call nor a hang-up ends anybody else's call, or shortens their urgent turn, and a call only leaves the line for all the time that it lacked.
-- **Repeats (4).** A check-in whose number isn't above the latest changes nothing in the shed's record, and nor does such a call or order. Any request may first record what time has done to the shed's orders. The record that a check-in or a call results in is the one that's saved. No change to the store forgets a waking or charges it again.
-- **Words and answers (6).** Turns end within the time that was paid for, and only one caller has the floor at a time. Words are passed on only if the saved record gives their sender the floor, and are addressed only to the shed that they name. A live call's answer is addressed only to the caller that it names. A datagram never changes the address of anybody but its sender, and noting a new call's address leaves the earlier call's alone. A check-in leaves its waking's address alone unless its CLOCK is later than the one noted with that address.
-- **Sending an order (8, 10).** The relay speaks for an order only with the words that were saved, to its own shed, while the saved record gives it the floor and says that it has begun, and before its UNTIL. A `SAY` under its number is never passed on.
-- **An order's ending (8).** No change to the store reopens an order, alters its words or its answer, or gives one that has begun any ending but `unconfirmed`. Any ending but `over` is told only if it's in the record. So an order that's sent is never said to have ended for another reason, before or after.
-- **Three turns (11).** Each time that the record catches up, any full turn of an order that has run out uses up one of its three. No change to the store gives one back, and an order with none left is never sent.
-- **An order's cost (9).** Leaving an order does just what the same call would to the line, the turns and the budget. A check-in pays for every turn that it gives, whether or not it's an order's first. An order's answer, its ending or its going back in the line never makes a waking longer or changes its charge. The time that it gives up is handed on as at a hang-up, without ending anybody else's call or shortening their urgent turn.
-- **Strangers (7).** A datagram without its sender's tag gets no reply and changes nothing. The tag covers the name and all of the words, and no config is loaded in which two names have the same key. Only a shed can check in, and only as itself, and only a shed is told to sleep.
+These hold for any readings, times and callers, within the limits under "Where the proofs stop". The numbers are those of the rules in NOTES.md.
 
-The store's four rules are also checked on every change: a waking is charged once, it's never made longer, no routine caller has a turn while an urgent one waits, and an order only moves forward.
+**The battery**
+- **Check-ins come first (1, 2).** A waking is charged for one check-in and all of its turns, orders' included. If anybody gets a turn, enough is left for every check-in through the end of storage. If a routine caller does, the whole emergency reserve is left too.
+- **Time awake is paid for (5).** The charge covers all the time until the controller is told to sleep, even if its clock is a tenth slow. Nothing later makes that waking longer, changes its charge or moves the next one.
+- **The next waking is on time (1).** If the battery can pay for every check-in, the controller is told to wake for the very next one. Even a clock that's a tenth fast doesn't add a check-in. No sleep is planned to last more than a day plus half an interval.
+- **A repeat costs nothing (4).** A repeated or late check-in is never charged again or taken for a new waking. A repeated or late call or order does nothing to the line, the turns or the saved order.
+
+**Who talks**
+- **Only those allowed (2).** Only callers in the config can call, and only those with `may_be_urgent` can be urgent. When the relay starts, it first ends the saved calls that break this rule, and keeps the rest that are still running.
+- **Urgent callers go first (3).** No routine caller has a turn while an urgent call waits. At a check-in the urgent turns come first, beginning with the oldest call, and all the urgent calls get turns if there's time and charge for them all.
+- **No call is lost.** At a check-in, a call gets all of its seconds or stays in the line, unless it's too long, the battery can't pay for it or its caller was found absent. A call, a hang-up or an order's ending never ends somebody else's call, or shortens their urgent turn.
+- **A new urgent call cuts in (3).** It gets what's left of the routine turns and of its caller's own turn, up to its seconds, and waits only for other urgent turns. If that's less than it asked for, it also stays in the line.
+- **A new call that gets no time joins the line.** A routine one goes to the back, and an urgent one goes behind the other urgent ones.
+- **Freed time goes to urgent calls (3).** A waking isn't cut short while an urgent call still lacks time, unless that call is an order that's waiting for a later waking.
+
+**Words and answers**
+- **One caller at a time (6).** Turns don't overlap. A caller's words are passed on only in that caller's turn, unchanged, and only to the shed that they name. A live call's answer is addressed only to the caller that it names.
+- **Addresses (6).** A datagram can change only its own sender's address. Within a waking, only a check-in with a later CLOCK moves the controller's, unless the relay has restarted.
+- **Strangers (7).** A datagram without its sender's tag gets no reply and changes nothing. The tag covers the name and all of the words, and no two names can share a key. Only a shed can check in, and only as itself, and only a shed is told to sleep.
+
+**Orders**
+- **No favors (9).** Leaving an order does just what the same call would to the line, the turns and the battery.
+- **Sent only in its turn (8, 10).** An order's saved words go only to its own shed, in its own turn, before its UNTIL, and once the relay has saved that it has begun. A `SAY` under its number is never passed on.
+- **Its ending can be trusted (8).** An order that's sent is never said to have `ENDED` for any reason but `unconfirmed` or `over`. Its saved words, answer and ending never change, except that a late answer turns `unconfirmed` into `DONE`. This is proved until its caller leaves another order at that shed.
+- **Three turns at most (11).** An order is never sent once three of its full turns have been counted. The count misses no turn that has run out. That it's taken before each check-in is only tested.
+
+The relay also checks four rules each time that it saves: a waking is charged once, it's never made longer, no routine caller has a turn while an urgent one waits, and an order only moves forward.
 
 ### Where the proofs stop
 - They assume the figures and clocks described under "The config", a controller that gets its `SLEEP` and obeys it, and that the store and the HMAC work as documented.
-- They end at a message and its address. Reading a request's words, and writing and signing a reply's, are only tested. So is handing a request's figures to the shed's rules, and picking the `SLEEP` to send back.
+- They cover the relay's decisions, and not the steps on either side. Reading a request and handing on its figures are only tested, and that includes saving an order's words and UNTIL as they were sent. So are picking, writing and signing the reply.
+- They don't say which requests are `REFUSED`. So a refusal doesn't prove that an order was never sent, and a repeated `LEAVE` can be refused while its order stands (see REVIEWS.md). `ASK` tells how it stands.
 - They don't say who holds an address. A replayed datagram has a good tag, and what else it can do is only tested.
 - A turn's length is by the relay's clock. A controller whose clock is faster than was learned falls asleep before the last turn is over.
-- The claims about a check-in, a call or a hang-up begin from the record as it is once ended orders have given up their places, and unanswered ones have gone back in the line.
-- They're about calls that return, and don't rule out a panic, which loses that one request.
+- Any request, even a repeat, may first save what time has done to the shed's orders, as when one has expired or gone unanswered. The rules for that request apply from there.
+- They don't rule out a panic, which loses that one request.
 
 ## What's only tested
-- Which routine calls get turns, and in what order; their pacing, and that a call counts against it once; finding absent callers; the reason that a call was ended; learning the drift; and the forecast.
+- That routine calls get turns at all, which ones, and in what order; their pacing, and that a call counts against it once; finding absent callers; the reason that a call was ended; learning the drift; and the forecast.
 - Which urgent call gets time that's given up, and that it gets no more than its seconds; and what callers are told of their places during and after a short turn.
 - That an order is sent at all, and on time; when it counts as begun; which ending it gets; which reply is its answer, and who is told; and that its caller is never absent.
 - That an unanswered order is tried again at all, and only at a later waking; its new place, and that each try counts against the shares; that no turn is counted twice, and that a lost or short one isn't counted.
