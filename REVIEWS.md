@@ -37,3 +37,33 @@ I saw each of these. They keep to README.md and NOTES.md, but could hurt a user.
 6. **`over` doesn't mean that an order won't be sent.** An `ASK` that overtakes its `LEAVE` gets `ENDED north 1 over`. The order is then accepted and sent.
 7. **An order can end as `unconfirmed` without being sent.** The relay restarted just before its turn, and the controller didn't check in again before UNTIL.
 8. **A recorded datagram works from any address.** A copy of bo's `ASK`, sent from another socket, got how his order stood.
+
+## 2027-01-07, of f9623d2
+This is the same code, so the bug above is still open. I ran the built relay over UDP where that review hadn't, with example.json's figures unless others are given.
+
+- **A whole season:** 240 seconds of 10-second intervals at 120 sheds, with batteries that ran down, clocks up to a tenth off, lost requests, and restarts. In about 2,500 wakings no battery went flat, no talk spent the check-ins' charge, and no shed with only routine callers spent its reserve or heard an order at more than three wakings.
+- **Older data:** the builds of 21478ec, 3ee0e38 and 4a05046 were each killed in mid-turn, and this one took over their data. Calls and answers were kept, an ended order stayed ended, and an open one was tried again.
+- **A busy shed:** 3,000 callers repeating every second didn't delay another shed's check-in or its 1-second order.
+- **Mishaps:** the relay paused across the end of an order's turn, a caller's and a controller's sockets closed in mid-turn, and an UNTIL thousands of years away.
+- **Size:** 70,000 orders across 1,000 sheds, with restarts. That found the bug.
+
+### One bug: with many saved orders, the relay can't start again
+It takes a very large site, but every request is within the limits and is accepted. There are 1,000 sheds, as in test/run.py.
+
+1. 70 callers each leave an order at every shed, with 1,000 bytes of TEXT and UNTIL a day away. All get `WAITING`.
+2. bo sends `LEAVE SHED 1 routine 5 UNTIL vent 40` for every shed, with UNTIL 20 seconds away.
+3. The relay is stopped by SIGTERM, and started once that UNTIL has passed.
+
+It should start, with bo's orders `expired` and the rest `WAITING`. NOTES.md says "An order that expires while the relay is down gives up its time when the relay starts", and the disk had 80 GB free.
+
+Instead it exits with code 1 and **`error: a change can write at most 67108864 bytes (max_change_bytes)`**, and does so again at each try. So no shed can check in, no urgent caller gets through, and no saved order is sent. No option raises that limit, and cutting the config to one shed or one caller doesn't help.
+
+- It also fails if the 70,000 orders were just `vent 40`, and are all `DONE` with 1,000-byte answers. Answers are kept, so a site can grow into this.
+- It starts with 60 such callers, or if bo's orders expire while it's running.
+
+### For the owner to decide
+I saw each of these too. They follow from README.md and NOTES.md, but could hurt a user.
+
+9. **An order that restarts its controller is sent without end.** Say that the vent motor browns it out before it replies. Each restart makes a lost turn, which isn't one of the three and keeps its place. bo's order was sent at 200 wakings of 200, on a tight battery, and cy's order behind it was never sent. That goes on until UNTIL, a hang-up or a weak battery.
+10. **One high reading undoes the season's pacing.** With a true charge of 447,600, a routine caller who kept asking for 120 seconds got none in 48 wakings, which is a day's worth. After a single reading of 4294967295, with true ones from then on, he got 3,600 seconds in as many. That left 358 routine seconds for the other 113 days. The reserve and the check-ins' charge stayed whole.
+11. **A controller that restarts without raising WAKING can be kept awake for days.** After `CHECKIN 2 19000000 864000000`, its clock resets and it sends `CHECKIN 2 19000000 40`. That gets `SLEEP 2 864000000 …`, which by its new clock is ten days away. It has broken the protocol, but gets no `STALE`, as it would for a lower number. README.md doesn't tell it to save WAKING before sending it, or to distrust an AT that's so far off.
