@@ -132,7 +132,8 @@ def ask_in_turn(label, name, requests):
             for _ in requests[first:first + 50]:
                 words = receive(link)[1]
                 replies[words.split()[1]] = words
-    print(f"{label}: {time.monotonic() - began:.2f} s")
+    if label:
+        print(f"{label}: {time.monotonic() - began:.2f} s")
     return replies
 
 
@@ -218,6 +219,40 @@ def unanswered_at_every_shed():
         assert {reply.split()[0] for reply in replies.values()} == {standing}
 
 
+def endings_among_many_orders():
+    """There are 70 MB of orders, and twice the relay starts with one to end at every shed."""
+    global relay
+    leavers, hasty = CALLERS[:70], CALLERS[70]
+
+    def expect_everywhere(name, request, standing):
+        requests = [request.format(shed) for shed in SHEDS]
+        for shed, reply in ask_in_turn(None, name, requests).items():
+            assert reply == standing.format(shed), reply
+
+    def expect_line(names, request):
+        for place, name in enumerate(names, 1):
+            expect_everywhere(name, request, f"WAITING {{}} 1 {place} unheard")
+
+    expect_line(leavers, f"LEAVE {{}} 1 routine 5 {unix_ms() + 86_400_000} {'x' * 1000}")
+    until = unix_ms() + 10_000
+    expect_everywhere(hasty, f"LEAVE {{}} 1 routine 5 {until} vent 40", "WAITING {} 1 71 unheard")
+    relay.terminate()
+    assert relay.wait(30) == 0
+    time.sleep(max(until - unix_ms(), 0) / 1000)
+    relay = start()
+    expect_everywhere(hasty, "ASK {} 1", "ENDED {} 1 expired")
+    expect_line(leavers, "ASK {} 1")
+
+    # The endings are on disk by the time that it listens, so they outlast a kill and that config.
+    for callers in [CALLERS[1:], CALLERS]:
+        relay.kill()
+        relay.wait()
+        write_config(callers)
+        relay = start()
+    expect_everywhere(leavers[0], "ASK {} 1", "ENDED {} 1 not_allowed")
+    expect_line(leavers[1:], "ASK {} 1")
+
+
 for bad in [{"max_awake_seconds": 900}, {"key": "short"}, {"typo": 1}, {"callers": ["shed-0"]}]:
     write_config(**bad)
     assert exit_code() == 2, bad
@@ -280,5 +315,11 @@ try:
     unanswered_at_every_shed()
     relay.terminate()
     assert relay.wait(10) == 0
+
+    shutil.rmtree("data")
+    relay = start()
+    endings_among_many_orders()
+    relay.terminate()
+    assert relay.wait(30) == 0
 finally:
     relay.kill()
