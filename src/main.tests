@@ -366,6 +366,26 @@ test "a caller who's taken out of the config gets no turn" {
   })
 }
 
+test "whatever fails as the relay starts, it answers nobody until every shed's endings are saved" {
+  with_relay(() => {
+    for shed in ["north", "west"] { _ = send("cy", "CALL {shed} 1 urgent 30") }
+    kill()
+    write_file("config.json", with_nobody_urgent())
+    reply = simulate(() => {
+      start([])
+      send("ann", "STATUS north")
+    })
+
+    // If it has answered, the old config can't bring the calls back.
+    power_loss()
+    if reply != "" { write_file("config.json", config_text) }
+    start([])
+    for shed in ["north", "west"] {
+      expect send("cy", "ASK {shed} 1") == "ENDED {shed} 1 not_allowed"
+    }
+  })
+}
+
 test "a caller can't check in, and a controller can't call" {
   with_relay(() => {
     expect send("ann", "CHECKIN 1 5000 0") == "REFUSED malformed"

@@ -32,6 +32,14 @@ pub State is saved_state.Stored {
     is_forward = after.sheds.all_changes(before.sheds, (_, was, now) => moves_orders_on(was, now))
     kept_forward = tx.keeps_rule("an order only moves forward", is_forward)
     proved require kept_forward
+
+    // The store limits what one change may write, and any number of sheds may be saved.
+    is_one_shed = after.sheds.all_changes(before.sheds, (one, _, _) => {
+      after.sheds.all_changes(before.sheds, (other, _, _) => other == one)
+    })
+
+    kept_one_shed = tx.keeps_rule("a change writes at most one shed", is_one_shed)
+    proved require kept_one_shed
   }
 }
 
