@@ -37,7 +37,7 @@
 - A caller who loses a turn, to an urgent one, to a restart of the controller or because it was short, goes back to their old place in the line, with their full time.
 - Any caller may call any shed, and has one call at a time for each. A new call replaces the old one, at the back of the line.
 - A waiting caller who hasn't repeated their live `CALL` for 100 seconds when the controller wakes loses their place. A caller with a turn needn't repeat anything. One who loses a turn has 100 seconds again, and so has everyone after the relay restarts.
-- When the relay starts, it ends every call whose caller has left the config, and every urgent one whose caller may no longer be urgent, even in mid-turn. If it can't save that, it doesn't start.
+- When the relay starts, it ends every call whose caller has left the config, and every urgent one whose caller may no longer be urgent, even in mid-turn. It answers nobody until that's saved, along with what became of orders while it was down. If it can't save them it doesn't start, and any sheds that it got to keep their endings.
 - A full turn is over even if the controller slept through it, as it may if its `SLEEP` was lost or its clock is faster than was learned. Its caller sees no answer, and can call again.
 - Hanging up early lets the controller sleep sooner, by what no urgent call takes. The saving shows at its next check-in.
 - A clock that seems more than a tenth fast or slow is taken to have been reset, and teaches nothing.

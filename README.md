@@ -129,7 +129,7 @@ These hold for any readings, times and callers, within the limits under "Where t
 - **Its ending can be trusted (8).** An order that's sent is never said to have `ENDED` for any reason but `unconfirmed` or `over`. Its saved words, answer and ending never change, except that a late answer turns `unconfirmed` into `DONE`. This is proved until its caller leaves another order at that shed.
 - **Three turns at most (11).** An order is never sent once three of its full turns have been counted. The count misses no turn that has run out. That it's taken before each check-in is only tested.
 
-The relay also checks four rules each time that it saves: a waking is charged once, it's never made longer, no routine caller has a turn while an urgent one waits, and an order only moves forward.
+The relay also checks five rules each time that it saves: a waking is charged once, it's never made longer, no routine caller has a turn while an urgent one waits, an order only moves forward, and no change writes more than one shed. So the store's limit of 64 MiB on a change applies to each shed's record, and not to the whole site.
 
 ### Where the proofs stop
 - They assume the figures and clocks described under "The config", a controller that gets its `SLEEP` and obeys it, and that the store and the HMAC work as documented.
@@ -147,4 +147,4 @@ The relay also checks four rules each time that it saves: a waking is charged on
 - That an unanswered order is tried again at all, and only at a later waking; its new place, and that each try counts against the shares; that no turn is counted twice, and that a lost or short one isn't counted.
 - That words, answers and news do arrive, at the right sockets. src/main.tests plays generated traffic for two sheds and five callers, with power failures, replays and forgeries, and compares all that each socket gets with the plain model in src/model.tests.
 - That the battery lasts a whole season. src/season.tests runs generated ones against a model of a real battery, with a clock that changes its rate.
-- Races, crashes and a bad disk. test/run.py also runs the built relay with 1,000 sheds and 1,000 callers, times an order at each shed, and kills the relay between an order's tries.
+- Races, crashes and a bad disk. test/run.py also runs the built relay with 1,000 sheds and 1,000 callers, times an order at each shed, kills the relay between an order's tries, and starts it with endings to save among 70 MB of orders.

@@ -1,5 +1,6 @@
 // Works out what to send for each datagram. Nothing is promised until it's safely on disk.
 import net
+import tasks
 import server/rules
 import server/saved_state
 import ./alarms { Alarms, Duty }
@@ -29,15 +30,40 @@ type Desk { shed: Name, terms: Terms }
 // A sender's dealings with one shed.
 type Visit { sender: Sender, desk: Desk }
 
+// This many sheds share a sync of the disk as the relay starts, and are copied in memory at once.
+const sheds_at_once = 100
+
 // Saved calls were placed under an earlier config, which may have allowed more than this one does.
 pub fn end_forbidden_calls(config: Config) {
   claim if succeeds {
-    any State.end_forbidden_calls(_, used, _) returned _ { identical(used, config) }
+    any saved_state.Database<State>.state(_) returned saved {
+      any end_forbidden_calls_at(names, used) returned _ {
+        identical(used, config) and has_every_shed(names, saved)
+      }
+    }
   }
 
-  database.change(rules.no_caller(), (state, tx) => {
-    state.catch_up(tx.now)
-    state.end_forbidden_calls(config, tx.now)
+  end_forbidden_calls_at(database.state().sheds.keys_in(:all), config)
+}
+
+spec fn has_every_shed(names: [Name], state: State) -> Bool {
+  every name: Name { names.has(name) or state.sheds.row(name) is none }
+}
+
+fn end_forbidden_calls_at(names: [Name], config: Config) {
+  claim if succeeds {
+    every name in names {
+      any State.end_forbidden_calls(_, shed, used, _) returned _ {
+        shed == name and identical(used, config)
+      }
+    }
+  }
+
+  _ = tasks.map(names, max_tasks: sheds_at_once, name => {
+    database.change(rules.no_caller(), (state, tx) => {
+      state.catch_up(name, tx.now)
+      state.end_forbidden_calls(name, config, tx.now)
+    })
   })
 }
 

@@ -95,43 +95,32 @@ pub fn State.change_shed(
   Change { before, after, at: now }
 }
 
-pub fn State.catch_up(edit self, now: Moment) {
-  claim every name: Name {
-    is_only_shortened((old self).sheds.row(name), @sheds.row(name))
+pub fn State.catch_up(edit self, name: Name, now: Moment) {
+  claim every other: Name {
+    if other != name { identical(@sheds.row(other), (old self).sheds.row(other)) }
   }
 
-  for name in @sheds.keys_in(:all) {
-    before = @shed(name)
-    var after = copy before
-    after.catch_up(now)
-    if after != before { @sheds.put(name, after) }
-  }
+  claim is_only_shortened((old self).sheds.row(name), @sheds.row(name))
+
+  before = @sheds.get(name) else return
+  var after = copy before
+  after.catch_up(now)
+  if after != before { @sheds.put(name, after) }
 }
 
-pub fn State.end_forbidden_calls(edit self, config: Config, now: Moment) {
-  claim every name: Name { @keeps_to(config, name) }
-  claim every name: Name {
-    is_only_shortened((old self).sheds.row(name), @sheds.row(name))
+pub fn State.end_forbidden_calls(edit self, name: Name, config: Config, now: Moment) {
+  claim every other: Name {
+    if other != name { identical(@sheds.row(other), (old self).sheds.row(other)) }
   }
 
-  claim every name: Name { @keeps_allowed_calls(old self, config, name, now) }
+  claim @keeps_to(config, name)
+  claim is_only_shortened((old self).sheds.row(name), @sheds.row(name))
+  claim @keeps_allowed_calls(old self, config, name, now)
 
-  names = @sheds.keys_in(:all)
-  for done, name in names {
-    invariant every other: Name { names[done..].has(other) or @keeps_to(config, other) }
-    invariant every other: Name {
-      if names[done..].has(other) {
-        identical(@sheds.row(other), (old self).sheds.row(other))
-      } else {
-        @keeps_allowed_calls(old self, config, other, now)
-      }
-    }
-
-    before = @shed(name)
-    var after = copy before
-    after.end_forbidden_calls(now, call => config.allows(call.caller, call.priority))
-    if after != before { @sheds.put(name, after) }
-  }
+  before = @sheds.get(name) else return
+  var after = copy before
+  after.end_forbidden_calls(now, call => config.allows(call.caller, call.priority))
+  if after != before { @sheds.put(name, after) }
 }
 
 // The shed has no call that the config forbids, and no routine turn ahead of an urgent call.
