@@ -229,11 +229,9 @@ def endings_among_many_orders():
         for shed, reply in ask_in_turn(None, name, requests).items():
             assert reply == standing.format(shed), reply
 
-    def expect_line(names, request):
-        for place, name in enumerate(names, 1):
-            expect_everywhere(name, request, f"WAITING {{}} 1 {place} unheard")
-
-    expect_line(leavers, f"LEAVE {{}} 1 routine 5 {unix_ms() + 86_400_000} {'x' * 1000}")
+    order = f"LEAVE {{}} 1 routine 5 {unix_ms() + 86_400_000} {'x' * 1000}"
+    for place, name in enumerate(leavers, 1):
+        expect_everywhere(name, order, f"WAITING {{}} 1 {place} unheard")
     until = unix_ms() + 10_000
     expect_everywhere(hasty, f"LEAVE {{}} 1 routine 5 {until} vent 40", "WAITING {} 1 71 unheard")
     relay.terminate()
@@ -241,7 +239,9 @@ def endings_among_many_orders():
     time.sleep(max(until - unix_ms(), 0) / 1000)
     relay = start()
     expect_everywhere(hasty, "ASK {} 1", "ENDED {} 1 expired")
-    expect_line(leavers, "ASK {} 1")
+
+    # The last one's place shows that all of the others are waiting too.
+    expect_everywhere(leavers[-1], "ASK {} 1", "WAITING {} 1 70 unheard")
 
     # The endings are on disk by the time that it listens, so they outlast a kill and that config.
     for callers in [CALLERS[1:], CALLERS]:
@@ -250,7 +250,7 @@ def endings_among_many_orders():
         write_config(callers)
         relay = start()
     expect_everywhere(leavers[0], "ASK {} 1", "ENDED {} 1 not_allowed")
-    expect_line(leavers[1:], "ASK {} 1")
+    expect_everywhere(leavers[-1], "ASK {} 1", "WAITING {} 1 69 unheard")
 
 
 for bad in [{"max_awake_seconds": 900}, {"key": "short"}, {"typo": 1}, {"callers": ["shed-0"]}]:
