@@ -603,6 +603,39 @@ test "only a check-in with a later clock moves the controller's address" {
   })
 }
 
+test "a check-in whose clock has gone back by over a minute is stale, even after a restart" {
+  with_example(() => {
+    first = send("north", "CHECKIN 2 19000000 864000000")
+    expect_sleep(first, 2, 864_000_000)
+    saved = stored_rows()
+    for clock in [40, 863_939_999] {
+      expect send("north", "CHECKIN 2 19000000 {clock}") == "STALE 2 2"
+    }
+
+    expect send("north", "CHECKIN 2 19000000 863940000") == first
+
+    // The minute is counted from the first copy, and not from a later one.
+    for clock in [864_100_000, 863_940_000] {
+      expect send("north", "CHECKIN 2 19000000 {clock}") == first
+    }
+
+    restart()
+    expect send("north", "CHECKIN 2 19000000 40") == "STALE 2 2" and stored_rows() == saved
+    expect_sleep(send("north", "CHECKIN 3 19000000 90"), 3, 90)
+  })
+}
+
+test "a stale check-in doesn't give the controller's address after a restart" {
+  with_example(() => {
+    _ = send("ann", "CALL north 1 routine 120")
+    _ = send("north", "CHECKIN 1 19000000 864000000")
+    expect receive("ann") == "TURN north 1 0 120000"
+    restart()
+    expect send("north", "CHECKIN 1 19000000 40") == "STALE 1 1"
+    expect send("ann", "SAY north 1 1 hello") == "REFUSED try_again" and receive("north") == ""
+  })
+}
+
 // ## Orders, on the same terms
 
 // The first check-in is at time 0.
@@ -1443,6 +1476,16 @@ test "copies of a check-in that arrive together are one waking" {
     expect replies[0].starts_with("@north SLEEP 1 ") and replies.all(reply => reply == replies[0])
     expect receive("ann") == "TURN north 1 0 30000" and receive("ann") == ""
     expect charge_left() == 4923
+  })
+}
+
+test "a reset clock is stale even if the first copy is still on its way to the disk" {
+  with_example(() => {
+    set_disk_fault(:slow(1s))
+    for clock in [864_000_000, 40] { expect send("north", "CHECKIN 2 19000000 {clock}") == "" }
+    wait(3s)
+    expect drain("north").sorted() is [sleep, "STALE 2 2"]
+      and sleep.starts_with("SLEEP 2 864000000 ")
   })
 }
 
