@@ -1548,10 +1548,11 @@ test "urgent callers who race to cut in share all of the time, and no more" {
 type Site = north | west
 type Person = ann | bo | cy | di | ed
 type Length = Int where 1 <= it <= 60
+type Age = Int where 1 <= it <= 150
 
 type Step =
   | wake(Site)
-  | check_in_again(Site, is_from_eve: Bool, age: Length)
+  | check_in_again(Site, is_from_eve: Bool, age: Age)
   | call(Person, Site, is_urgent: Bool, seconds: Length)
   | leave(Person, Site, is_urgent: Bool, seconds: Length, lasts: u8)
   | ask(Person, Site, is_old: Bool)
@@ -1781,12 +1782,14 @@ test "everybody hears just what the model says, whatever is replayed or forged" 
   play_traffic(busy_start + steps + [:talk(:north, false), :talk(:west, false)])
 }
 
-type Ages = List<(Bool, Length)> where it.size <= 6
+// Each copy may come from Eve, and may come just after a restart.
+type Ages = List<(Bool, Bool, Age)> where it.size <= 6
 
 test "words go to whoever sent the latest clock, in whatever order copies arrive" (ages: Ages) {
   play_traffic(
-    busy_start + ages.flat_map(((is_from_eve, age)) => {
-      [Step.pause(2), :check_in_again(:north, is_from_eve, age), :talk(:north, false)]
+    busy_start + ages.flat_map(((is_from_eve, has_restarted, age)) => {
+      gap = if has_restarted { Step.restart } else { :pause(2) }
+      [gap, :check_in_again(:north, is_from_eve, age), :talk(:north, false)]
     })
   )
 }
@@ -1809,7 +1812,11 @@ fn random_step(edit rng: random.Rng) -> Step {
     14..=15 => :replay(u8(rng.below(60)))
     16 => :forge(u8(rng.below(20)), person)
     17..=18 => :pause(1 + rng.below(30))
-    19..=20 => :check_in_again(site, rng.below(2) == 0, 1 + rng.below(2) * rng.below(30))
+    19..=20 => :check_in_again(
+      site,
+      rng.below(2) == 0,
+      1 + rng.below(2) * rng.below([30, 150][rng.below(2)]),
+    )
     else => :restart
   }
 }

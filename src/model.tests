@@ -52,6 +52,7 @@ pub type Model {
   now: Int,
   started_at: Int,
   waking: Int = 0,
+  first_clock: Int = 0,  // in the first copy of that waking's check-in
   sleeps_at: Int = 0,
   talking: List<Call> = [],
   waiting: List<Call> = [],
@@ -309,6 +310,8 @@ pub fn Model.run_until(edit self, now: Int) -> List<Delivery> {
 // Returns the replies to a request, and the words that it has carried.
 fn Model.act(edit self, sender: Text, socket: Text, request: Request) -> List<Delivery> {
   words = match request {
+    :check_in(waking, clock) if waking == @waking and @first_clock - clock > 60_000 =>
+      "STALE {waking} {waking}"
     :check_in(waking, clock) => {
       if @clocks_heard.all(((number, heard)) => number != waking or heard < clock) {
         @note(sender, waking, socket)
@@ -317,6 +320,7 @@ fn Model.act(edit self, sender: Text, socket: Text, request: Request) -> List<De
       @clocks_heard.push((waking, clock))
       if waking > @waking {
         @wake(waking)
+        @first_clock = clock
         @sleeps_at = @now + @talking.sum(call => call.left_ms)
       }
 

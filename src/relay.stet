@@ -216,6 +216,11 @@ fn Visit.check_in(self, report: Report) -> List<Post> {
     party.number == report.waking and clock == report.clock
   }
 
+  // By the clock that this copy gives, its sender is kept up at most a minute more than was paid.
+  claim if succeeds and result.first()?.message is some(:sleep(order)) {
+    any Desk.change returned change { change.after.pays_for(order, report) }
+  }
+
   @desk.excuse_callers_with_full_turns()
   @desk.excuse_callers_with_short_turns()
   absent = @desk.absent_tickets()

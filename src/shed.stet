@@ -193,6 +193,13 @@ pub fn Shed.sleep_order(self) -> SleepOrder? {
   }
 }
 
+// A controller ignores an order for another waking.
+pub spec fn Shed.pays_for(self, order: SleepOrder, report: Report) -> Bool {
+  @waking is some(waking)
+    and (order.waking != report.waking
+      or order.from - report.clock <= @drift.on_clock(waking.turns.paid_ms) + 60_000)
+}
+
 // ## What a check-in promises
 
 // The battery is charged for one check-in and for all of the talk, which ends before the next.
