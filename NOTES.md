@@ -8,7 +8,7 @@
 2. Only urgent callers use the emergency reserve. A routine turn, even one given again, leaves it and the check-ins' charge whole.
 3. Urgent callers go first. No routine caller has a turn while an urgent call waits at that shed.
 4. A repeated check-in is never charged twice or treated as a new waking, even after the relay restarts.
-5. A controller is never told to stay awake for longer than its battery was charged for. Nothing that a caller does keeps it awake past the AT that it was last given, or changes what its waking was charged.
+5. A controller is never told to stay awake for longer than its battery was charged for. Nothing that a caller does keeps it awake past the AT that it was last given, or changes what its waking was charged. But one that sets its clock back without raising WAKING may be kept up for as much as a minute more.
 6. A caller's words reach a controller only in that caller's turn, and its answers reach only that caller. But somebody who records datagrams can still:
    - read them all;
    - replay a caller's latest call or order, to get that caller's answers and news until the caller is next heard, or to keep its place;
@@ -41,7 +41,8 @@
 - A full turn is over even if the controller slept through it, as it may if its `SLEEP` was lost or its clock is faster than was learned. Its caller sees no answer, and can call again.
 - Hanging up early lets the controller sleep sooner, by what no urgent call takes. The saving shows at its next check-in.
 - A clock that seems more than a tenth fast or slow is taken to have been reset, and teaches nothing.
-- Within a waking, a controller's address moves only for a check-in whose CLOCK is later than any heard for that waking. Any other copy gets its `SLEEP` and moves nothing. After the relay restarts, the first copy heard gives the address.
+- Within a waking, a controller's address moves only for a check-in whose CLOCK is later than any heard for that waking. Any other copy moves nothing. After the relay restarts, the first copy that isn't `STALE` gives the address.
+- A CLOCK is judged `STALE` against the first copy that was saved, and not one that got `REFUSED try_again`.
 - A check-in counts as missed once it's a tenth of an interval late.
 - A check-in or a call that can't be saved gets `REFUSED try_again`, and no turn is announced for it. The caller's earlier call still stands.
 - An order is a call with its words attached, and all of the above holds for it, except that its caller is never absent. `CALL` and `LEAVE` share their numbers, and either is taken for a repeat of the other.

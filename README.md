@@ -59,11 +59,12 @@ Datagrams aren't encrypted. Someone who can record them can read them, and repla
 | It sends | It gets |
 |-|-|
 | `CHECKIN WAKING CHARGE CLOCK` | `SLEEP WAKING AT FOR`: fall asleep when your clock reads AT, for FOR by that clock |
-| | `STALE WAKING LATEST`: that number is old. If it's your current one, go on from LATEST + 1 |
+| | `STALE WAKING LATEST`: that number is old, or was used before your clock was reset. If it's your current one, go on from LATEST + 1 |
 | | `HEAR WAKING CALLER CALL SEQUENCE TEXT`: a caller's words |
 | `REPLY CALLER CALL SEQUENCE TEXT` | Nothing |
 
 - WAKING goes up at each waking, even across a battery change. CHARGE is the battery's reading as it woke, and CLOCK is its own clock as it sends this copy.
+- **Save WAKING before you send it.** If you restart and send the same number again, you get `STALE` only if your CLOCK is more than 60,000 below that of the first copy heard. A smaller step back can't be told from a late copy, so it gets the same `SLEEP`, and keeps you awake up to a minute longer than was paid for.
 - Ignore anything for another waking. Of several `SLEEP`s, obey the one with the earliest AT. They all have the same AT + FOR. If none comes, sleep for the usual interval, by your own clock.
 - While awake, repeat the check-in after a few seconds of silence. That recovers from a lost `SLEEP`, or a restart of the relay. Read CLOCK afresh each time, since only a later one tells the relay of a new address.
 - Remember each caller's latest CALL and SEQUENCE. Reply to a repeat without acting on it again, and ignore anything older.
@@ -106,7 +107,7 @@ These hold for any readings, times and callers, within the limits under "Where t
 
 **The battery**
 - **Check-ins come first (1, 2).** A waking is charged for one check-in and all of its turns, orders' included. If anybody gets a turn, enough is left for every check-in through the end of storage. If a routine caller does, the whole emergency reserve is left too.
-- **Time awake is paid for (5).** The charge covers all the time until the controller is told to sleep, even if its clock is a tenth slow. Nothing later makes that waking longer, changes its charge or moves the next one.
+- **Time awake is paid for (5).** The charge covers all the time until the controller is told to sleep, even if its clock is a tenth slow. Nothing later makes that waking longer, changes its charge or moves the next one. By its own CLOCK, no copy of a check-in is told to stay awake for more than a minute beyond that.
 - **The next waking is on time (1).** If the battery can pay for every check-in, the controller is told to wake for the very next one. Even a clock that's a tenth fast doesn't add a check-in. No sleep is planned to last more than a day plus half an interval.
 - **A repeat costs nothing (4).** A repeated or late check-in is never charged again or taken for a new waking. A repeated or late call or order does nothing to the line, the turns or the saved order.
 

@@ -221,6 +221,11 @@ fn Visit.check_in(self, report: Report) -> List<Post> {
     any Desk.change returned change { change.after.pays_for(order, report) }
   }
 
+  // Such a copy mustn't give the controller's address, as the first after a restart would.
+  if database.state().sheds.read(@desk.shed, shed => shed.has_reset_clock(report)) == true {
+    return @sender.reply(:stale(report.waking, report.waking))
+  }
+
   @desk.excuse_callers_with_full_turns()
   @desk.excuse_callers_with_short_turns()
   absent = @desk.absent_tickets()
@@ -228,8 +233,9 @@ fn Visit.check_in(self, report: Report) -> List<Post> {
     shed.check_in(@desk.terms, report, absent, now)
   })
 
+  // The waking's first copy may have been on its way to the disk until now.
   order = change.after.sleep_order() else panic("the controller has checked in")
-  is_stale = report.waking < order.waking
+  is_stale = report.waking < order.waking or change.after.has_reset_clock(report)
   @sender.reply(if is_stale { :stale(report.waking, order.waking) } else { :sleep(order) })
     + @desk.tell_others(change, none)
 }

@@ -60,6 +60,16 @@ pub fn Shed.is_new_waking(self, number: Serial) -> Bool {
   number > latest.number
 }
 
+// Copies of a check-in may arrive out of order, but not by more than this.
+const max_step_back_ms = 60_000
+
+// The controller has restarted without raising its number, so this waking's times are by a clock
+// that it no longer has.
+pub fn Shed.has_reset_clock(self, report: Report) -> Bool {
+  latest = @waking else return false
+  report.waking == latest.number and report.clock < latest.clock - max_step_back_ms
+}
+
 // `absent` has the tickets of calls whose callers have gone quiet, and aren't worth staying up for.
 pub fn Shed.check_in(edit self, terms: Terms, report: Report, absent: Set<Int>, now: Moment) {
   // A repeated or late check-in changes nothing at all.
