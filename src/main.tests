@@ -291,7 +291,7 @@ test "a waiting urgent call is ended when its caller may no longer be urgent" {
     _ = send("ann", "CALL north 1 routine 10")
     _ = send("cy", "CALL north 1 urgent 30")
     restart_with(with_nobody_urgent())
-    expect send("cy", "CALL north 1 urgent 30") == "REFUSED not_allowed"
+    expect send("cy", "CALL north 1 urgent 30") == "ENDED north 1 not_allowed"
     expect send("ann", "CALL north 1 routine 10") == "WAITING north 1 1 unheard"
 
     // This pays for the check-ins and the reserve, and nothing more.
@@ -657,6 +657,10 @@ fn restart() {
   start([])
 }
 
+fn tighten() {
+  restart_with(example_config.replace("true", "false").replace("120", "100"))
+}
+
 fn expect_sleep(words: Str, waking: Int, from: Int) {
   expect words.starts_with("SLEEP {waking} {from} ")
 }
@@ -730,7 +734,7 @@ test "an order that the config forbids is ended, and is unconfirmed if its turn 
     _ = send("cy", order("urgent 5"))
     _ = send("bo", order("routine 120"))
     wake_up(10_000)
-    restart_with(example_config.replace("true", "false").replace("120", "100"))
+    tighten()
     expect ask("ann") == "ENDED north 1 unconfirmed" and ask("cy") == "ENDED north 1 not_allowed"
     expect drain("north") == ["HEAR 1 ann 1 1 vent 40"]
     expect_sleep(send("north", "CHECKIN 2 19000000 0"), 2, 0)
@@ -999,6 +1003,40 @@ test "an urgent order cuts in, and its answer hands its time to an urgent call" 
     expect drain("ann") == [done(4s, "shut")] and drain("cy") == ["TURN north 1 0 3000"]
     expect_until(10s, [])
     expect_sleep(send("north", "CHECKIN 1 19000000 10000"), 1, 7000)
+  })
+}
+
+test "a repeated order isn't refused for being too long for a new config" {
+  with_example(() => {
+    _ = send("bo", order("routine 120"))
+    wake_up(120_000)
+    tighten()
+    for name in ["north", "bo"] { _ = drain(name) }
+    wait_into_waking(1s)
+    expect send("bo", order("routine 120")) == "TURN north 1 0 119000"
+    wait_into_waking(2s)
+    _ = send("north", "REPLY bo 1 1 vent at 40")
+    expect drain("bo") == [done(2s)] and send("bo", order("routine 120")) == done(2s)
+    expect send("bo", "CALL north 2 routine 120") == "REFUSED too_long"
+    expect send("bo", "CALL north 0 urgent 120") == "ENDED north 0 over"
+  })
+}
+
+test "a repeat isn't refused for what it asks, or because its caller may no longer be urgent" {
+  with_example(() => {
+    _ = send("ann", order("urgent 2"))
+    wake_up(2000)
+    wait_into_waking(500ms)
+    _ = send("north", "REPLY ann 1 1 vent at 40")
+    for seconds in [5, 500] {
+      expect send("cy", "CALL north 1 urgent {seconds}").starts_with("WAITING north 1 1 ")
+    }
+
+    tighten()
+    _ = drain("ann")
+    expect send("ann", order("urgent 2")) == done(500ms)
+    expect send("cy", "CALL north 1 urgent 5") == "ENDED north 1 not_allowed"
+    expect send("cy", "CALL north 2 urgent 5") == "REFUSED not_allowed"
   })
 }
 
@@ -1313,6 +1351,30 @@ test "a call gets its answers if the one that was to replace it couldn't be save
     expect receive("north") == "HEAR 1 ann 1 1 vent to 40"
     _ = send("north", "REPLY ann 1 1 done")
     expect receive("ann") == "ANSWER north 1 1 done"
+  })
+}
+
+test "a repeat isn't refused while its first copy is still on its way to the disk" {
+  with_example(() => {
+    wait_into_waking(0s)
+    set_disk_fault(:slow(1s))
+    expect send("bo", order("routine 5", 50ms)) == ""
+    repeat = each(order("routine 5", 50ms), order("routine 500"), order("urgent 5"))
+    expect send("bo", repeat) == ""
+    wait(5s)
+    expect drain("bo").sorted() == ["ENDED north 1 expired", "WAITING north 1 1 unheard"]
+  })
+}
+
+test "a new call is refused for what it asks even on a full disk, and the earlier one stands" {
+  with_relay(() => {
+    _ = send("ann", "CALL north 1 routine 30")
+    set_disk_fault(each(:ok, :full))
+    _ = send("bo", "CALL north 1 routine 40")
+    expect send("ann", "CALL north 2 routine 61") == "REFUSED too_long"
+    set_disk_fault(:ok)
+    _ = send("north", "CHECKIN 1 5000 0")
+    expect receive("ann") == "TURN north 1 0 30000"
   })
 }
 
