@@ -1611,12 +1611,14 @@ type Site = north | west
 type Person = ann | bo | cy | di | ed
 type Length = Int where 1 <= it <= 60
 type Age = Int where 1 <= it <= 150
+type Numbering = earlier | latest | next
 
 type Step =
   | wake(Site)
   | check_in_again(Site, is_from_eve: Bool, age: Age)
   | call(Person, Site, is_urgent: Bool, seconds: Length)
   | leave(Person, Site, is_urgent: Bool, seconds: Length, lasts: u8)
+  | ask_for_anything(Person, Site, Numbering, is_urgent: Bool, seconds: u8, lasts: u8?)
   | ask(Person, Site, is_old: Bool)
   | hang_up(Person, Site, is_old: Bool)
   | talk(Site, is_old: Bool)
@@ -1794,6 +1796,17 @@ fn Traffic.play(edit self, step: Step) {
       words = "LEAVE {site.name} {number} {wish} {until} {text}"
       @ask(site, person.name, words, :leave(number, is_urgent, seconds, until, text))
     }
+    :ask_for_anything(person, site, numbering, is_urgent, more_seconds, lasts) => {
+      if numbering is :next { _ = @next_number(site, person.name) }
+      (number, seconds) = (@number(site, person.name, numbering is :earlier), 1 + Int(more_seconds))
+      wish = "{site.name} {number} {if is_urgent { "urgent" } else { "routine" }} {seconds}"
+      if lasts.map(left => checkpoint().at + Int(left) * 1000) is some(until) {
+        request = Request.leave(number, is_urgent, seconds, until, "anything")
+        @ask(site, person.name, "LEAVE {wish} {until} anything", request)
+      } else {
+        @ask(site, person.name, "CALL {wish}", :call(number, is_urgent, seconds))
+      }
+    }
     :ask(person, site, is_old) => {
       number = @number(site, person.name, is_old)
       @ask(site, person.name, "ASK {site.name} {number}", :ask(number))
@@ -1944,4 +1957,17 @@ fn fading_step(edit rng: random.Rng) -> Step {
 test "the model agrees on how often orders are tried, and on who gives way to them" (seed: u32) {
   var rng = random.new(seed)
   play_traffic(List.filled_by(100, _ => fading_step(edit rng)))
+}
+
+// Half of the requests ask for anything at all, mostly under numbers that have been used.
+fn wishful_step(edit rng: random.Rng) -> Step {
+  if rng.below(2) == 0 { return ordering_step(edit rng) }
+  (person, numbering) = (Person.all[rng.below(5)], Numbering.all[rng.below(3)])
+  lasts = [none, some(u8(0)), some(u8(200))][rng.below(3)]
+  :ask_for_anything(person, :north, numbering, rng.below(2) == 0, u8(rng.below(120)), lasts)
+}
+
+test "the model agrees on which requests are refused, and which are repeats" (seed: u32) {
+  var rng = random.new(seed)
+  play_traffic(List.filled_by(100, _ => wishful_step(edit rng)))
 }

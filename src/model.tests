@@ -340,10 +340,6 @@ fn Model.act(edit self, sender: Text, socket: Text, request: Request) -> List<De
     }
     :leave(number, is_urgent, seconds, until, text) => {
       is_new = number > (@latest.get(sender) else -1)
-      if is_new and until <= @now {
-        return [Delivery { socket, to: sender, words: "REFUSED expired" }]
-      }
-
       replies = @act(sender, socket, :call(number, is_urgent, seconds))
       if is_new { @orders[sender] = Order { number, until, text } }
       return replies
@@ -367,8 +363,23 @@ fn Model.act(edit self, sender: Text, socket: Text, request: Request) -> List<De
   [Delivery { socket, to: sender, words }]
 }
 
+fn Model.refusal(self, sender: Text, request: Request) -> Text? {
+  match request {
+    :call(number, _, _) | :leave(number, _, _, _, _) if number <= (@latest.get(sender) else -1) =>
+      none
+    :call(_, true, _) | :leave(_, true, _, _, _) if sender is "ann" | "bo" => "not_allowed"
+    :call(_, _, seconds) | :leave(_, _, seconds, _, _) if seconds > max_awake_seconds => "too_long"
+    :leave(_, _, _, until, _) if until <= @now => "expired"
+    else => none
+  }
+}
+
 // Returns all that has to be sent for a datagram that `sender` signed, and that came from `socket`.
 pub fn Model.receive(edit self, sender: Text, socket: Text, request: Request) -> List<Delivery> {
+  if @refusal(sender, request) is some(why) {
+    return [Delivery { socket, to: sender, words: "REFUSED {why}" }]
+  }
+
   before = copy self
   replies = @act(sender, socket, request)
   news = @news(before, sender)

@@ -165,6 +165,14 @@ fn dispatch(config: Config, sender: Sender, words: Str) -> List<Post> {
     every post in result { is_rightly_addressed(post, config, sender.name, words) }
   }
 
+  // A request is only refused for what it asks if its number is new, even counting any change
+  // that was on its way to the disk.
+  claim if succeeds and result.any(post => is_refused_for_its_wish(post)) {
+    any State.is_new(_, shed, caller, number) returned true {
+      caller == sender.name and asks_under(words, shed, number)
+    } and saved_state.Database.change returned _
+  }
+
   if config.terms_of(sender.name) is some(terms) {
     visit = Visit { sender, desk: Desk { shed: sender.name, terms } }
     return match protocol.parse_from_controller(words) {
@@ -207,6 +215,17 @@ spec fn is_rightly_addressed(post: Post, config: Config, sender: Name, words: St
   }
 }
 
+spec fn is_refused_for_its_wish(post: Post) -> Bool {
+  post.message is :refused(:not_allowed | :too_long | :expired)
+}
+
+spec fn asks_under(words: Str, shed: Name, number: Serial) -> Bool {
+  protocol.parse_from_caller(words) is some(FromCaller { shed: named, request })
+    and named == shed
+    and request is :call(wish) | :leave(wish, _)
+    and wish.number == number
+}
+
 fn Sender.reply(self, message: Message) -> List<Post> { [Post { to: @name, peer: @peer, message }] }
 
 // ## Requests
@@ -245,7 +264,7 @@ fn Visit.call(self, wish: Wish, errand: Errand?) -> List<Post> {
   if wish.seconds > @desk.terms.max_awake_seconds { return @sender.reply(:refused(:too_long)) }
   if errand is some(Errand { until_ms, .. })
       and until_ms <= Clock.now().ms()
-      and database.state().shed(@desk.shed).line.is_new(@sender.name, wish.number) {
+      and database.state().is_new(@desk.shed, @sender.name, wish.number) {
     return @sender.reply(:refused(:expired))
   }
 

@@ -4,7 +4,7 @@ import server/store
 import ./config { Config }
 import ./orders { steps_add_up }
 import ./shed { Shed, is_same_or_shorter }
-import ./units { Name }
+import ./units { Name, Serial }
 
 pub type State { pub sheds: store.Table<Name, Shed> = store.Table() }
 
@@ -62,6 +62,12 @@ fn moves_orders_on(before: Shed?, after: Shed?) -> Bool {
 
 // A shed has no row until something happens to it.
 pub fn State.shed(self, name: Name) -> Shed { @sheds.get(name) else Shed() }
+
+pub fn State.is_new(self, name: Name, caller: Name, number: Serial) -> Bool {
+  claim result == @shed(name).line.is_new(caller, number)
+
+  @sheds.read(name, shed => shed.line.is_new(caller, number)) != false
+}
 
 // A shed on either side of a change.
 pub data Change { before: Shed, after: Shed, at: Moment }
