@@ -20,6 +20,7 @@
 9. An order gets no time or charge that a live call of its kind couldn't. Each of its turns is paid for by the waking that it's in.
 10. An order is only sent once the relay has saved that its turn has begun, even if it's then late or never sent.
 11. Once three of an order's full turns have run out, it's never sent again, even across restarts.
+12. A `CALL` or `LEAVE` whose number isn't new is never refused for what it asks.
 
 ## Other rules that a user would notice
 - Check-ins are aimed at slots that are a whole number of intervals from the end of storage. They go on after it, with nothing set aside, and the relay warns of that when it starts.
@@ -54,7 +55,7 @@
 - An order that expires while the relay is down gives up its time when the relay starts, and not as of its UNTIL.
 - An order's ending, or its going back in the line, is saved before anybody is told of it, so setting the relay's clock back doesn't undo it. If it can't be saved, a request that would tell of it gets `REFUSED try_again`, and so does a `REPLY` whose answer can't be.
 - `ASK`, and a `SAY` under an order's number, don't tell the relay a caller's address. After a restart, only a repeated `LEAVE` or `CALL` does.
-- `REFUSED expired` is only for a new number. A repeated `LEAVE` gets how its order stands, whatever its UNTIL.
+- A repeat keeps its call's place and gives its caller's address, even if it asks for what a new call couldn't have. A new number that's refused does neither, and isn't used up.
 - Once a caller has left an order, no reply to that number or an earlier one is passed on as an `ANSWER`.
 - An order's expiry is announced to its caller only if the turns change with it.
 - A `HANGUP` that overtakes its `LEAVE` makes that number `over`, as it does for a call.

@@ -86,12 +86,12 @@ Datagrams aren't encrypted. Someone who can record them can read them, and repla
 | `ENDED SHED CALL WHY` | It's `over`, its caller was `absent`, the `battery` can't afford it, or under a new config it's `too_long` or `not_allowed`. An order may also be `expired`, `cancelled` or `unconfirmed` |
 | `DONE SHED CALL WHEN TEXT` | It's an order, and the controller's answer arrived at the Unix time WHEN |
 
-- CALL goes up with each new call, so the Unix time in milliseconds will do. A call with the same number is taken for a repeat, whatever it asks for. SEQUENCE goes up with each new remark.
+- CALL goes up with each new call, so the Unix time in milliseconds will do. A `CALL` or `LEAVE` with the same number or an earlier one is taken for a repeat, whatever it asks for and whatever the config now allows, and gets how that number stands. SEQUENCE goes up with each new remark.
 - Repeat a waiting `CALL` every 30 seconds to keep its place, and every second or two once the shed is due. The relay also sends its standing unasked, at each waking and whenever it gets a turn, or that moves or grows.
 - An urgent call that's let in during a waking may get a short turn, of less than its SECONDS. Hang up if that was enough. Otherwise the call is waiting again once the turn runs out, so go back to repeating it.
 - OUTLOOK is `unheard`, or `wakes_in_ms=… missed=… drift_ppm=… charge=… urgent_seconds=… routine_seconds=…`. The last two are all the talk that the battery can still afford this season, as of its last check-in, and `missed` counts overdue check-ins.
 
-Either side may get `REFUSED` and a reason: `malformed`, `no_such_shed`, `not_allowed` (to be urgent), `too_long`, `expired` (a new order whose UNTIL has come), or `try_again`.
+Either side may get `REFUSED` and a reason: `malformed`, `no_such_shed` or `try_again`. A new number may also be `not_allowed` (to be urgent), `too_long` or `expired` (an order whose UNTIL has come).
 
 ### Orders
 An order is a call with its words attached, and follows the rules for calls, so a caller's new call or order replaces their old one at that shed. But it needn't be repeated once it's been acknowledged, and its caller is never absent. UNTIL is a Unix time.
@@ -113,6 +113,7 @@ These hold for any readings, times and callers, within the limits under "Where t
 
 **Who talks**
 - **Only those allowed (2).** Only callers in the config can call, and only those with `may_be_urgent` can be urgent. When the relay starts, it first ends the saved calls that break this rule, and keeps the rest that are still running.
+- **A repeat isn't refused for what it asks (12).** Only a number that the store has as new gets `not_allowed`, `too_long` or `expired`. That this counts a first copy that's still being saved, and that a repeat gets how it stands, are only tested.
 - **Urgent callers go first (3).** No routine caller has a turn while an urgent call waits. At a check-in the urgent turns come first, beginning with the oldest call, and all the urgent calls get turns if there's time and charge for them all.
 - **No call is lost.** At a check-in, a call gets all of its seconds or stays in the line, unless it's too long, the battery can't pay for it or its caller was found absent. A call, a hang-up or an order's ending never ends somebody else's call, or shortens their urgent turn.
 - **A new urgent call cuts in (3).** It gets what's left of the routine turns and of its caller's own turn, up to its seconds, and waits only for other urgent turns. If that's less than it asked for, it also stays in the line.
@@ -135,7 +136,7 @@ The relay also checks five rules each time that it saves: a waking is charged on
 ### Where the proofs stop
 - They assume the figures and clocks described under "The config", a controller that gets its `SLEEP` and obeys it, and that the store and the HMAC work as documented.
 - They cover the relay's decisions, and not the steps on either side. Reading a request and handing on its figures are only tested, and that includes saving an order's words and UNTIL as they were sent. So are picking, writing and signing the reply.
-- They don't say which requests are `REFUSED`. So a refusal doesn't prove that an order was never sent, and a repeated `LEAVE` can be refused while its order stands (see REVIEWS.md). `ASK` tells how it stands.
+- They don't say which new calls are `REFUSED`, or who gets `try_again`. That may come for an order that's saved, so repeat it, or `ASK` how it stands.
 - They don't say who holds an address. A replayed datagram has a good tag, and what else it can do is only tested.
 - A turn's length is by the relay's clock. A controller whose clock is faster than was learned falls asleep before the last turn is over.
 - Any request, even a repeat, may first save what time has done to the shed's orders, as when one has expired or gone unanswered. The rules for that request apply from there.

@@ -9,7 +9,7 @@ import ./contacts { Contacts, Party }
 import ./envelope
 import ./line { Call, Wish }
 import ./orders { Answer, Errand }
-import ./protocol { FromCaller, Message, Remark }
+import ./protocol { FromCaller, Message, Refusal, Remark }
 import ./shed { OrderTurn, Report, Shed }
 import ./state { Change, State, database }
 import ./terms { Terms }
@@ -188,9 +188,8 @@ fn dispatch(config: Config, sender: Sender, words: Str) -> List<Post> {
   visit = Visit { sender, desk: Desk { shed, terms } }
   match request {
     :status => sender.reply(:status(shed, database.state().shed(shed).outlook(terms, Clock.now())))
-    :call(wish) if config.allows(sender.name, wish.priority) => visit.call(wish, none)
-    :leave(wish, errand) if config.allows(sender.name, wish.priority) => visit.call(wish, errand)
-    :call(_) | :leave(_, _) => sender.reply(:refused(:not_allowed))
+    :call(wish) => visit.admit(config, wish, none)
+    :leave(wish, errand) => visit.admit(config, wish, errand)
     :say(remark) => visit.say(remark)
     :ask(number) => visit.ask(number)
     :hang_up(number) => visit.hang_up(number)
@@ -259,15 +258,28 @@ fn Visit.check_in(self, report: Report) -> List<Post> {
     + @desk.tell_others(change, none)
 }
 
-// With an `errand`, the call is an order.
-fn Visit.call(self, wish: Wish, errand: Errand?) -> List<Post> {
-  if wish.seconds > @desk.terms.max_awake_seconds { return @sender.reply(:refused(:too_long)) }
-  if errand is some(Errand { until_ms, .. })
-      and until_ms <= Clock.now().ms()
-      and database.state().is_new(@desk.shed, @sender.name, wish.number) {
-    return @sender.reply(:refused(:expired))
-  }
+// With an `errand`, the call is an order. Only a new number can be refused. Any other is a repeat,
+// whatever it asks for.
+fn Visit.admit(self, config: Config, wish: Wish, errand: Errand?) -> List<Post> {
+  reason = @reason_to_refuse(config, wish, errand) else return @call(wish, errand)
 
+  // This saves nothing, but unlike a read it waits for a first copy that's on its way to the disk.
+  is_new = database.change(rules.no_caller(), (state, _) => {
+    state.is_new(@desk.shed, @sender.name, wish.number)
+  })
+
+  if is_new { return @sender.reply(:refused(reason)) }
+  @tell_everyone(wish.number, @begin(wish.number, none, (_, _) => {}))
+}
+
+fn Visit.reason_to_refuse(self, config: Config, wish: Wish, errand: Errand?) -> Refusal? {
+  if not config.allows(@sender.name, wish.priority) { return :not_allowed }
+  if wish.seconds > @desk.terms.max_awake_seconds { return :too_long }
+  if errand is some(Errand { until_ms, .. }) and until_ms <= Clock.now().ms() { return :expired }
+  none
+}
+
+fn Visit.call(self, wish: Wish, errand: Errand?) -> List<Post> {
   if wish.priority is :urgent { @desk.excuse_callers_with_full_turns() }
   change = @begin(wish.number, none, (shed, now) => match errand {
     some(attached) => shed.leave_order(@sender.name, wish, attached, now)
