@@ -1157,21 +1157,84 @@ test "each try counts against the routine shares, even after a turn that was los
   with_example(() => {
     _ = send("bo", order("routine 30"))
     wake_up(30_000, 447_600)
-    if each(false, true) { wake_again(2, 500ms, 30_000, 447_600) }
-    expect_no_try(3, 31s, 447_600)
+    if each(false, true) {
+      expect send("ann", "CALL north 1 urgent 10") == "TURN north 1 0 10000"
+      _ = send("ann", "HANGUP north 1")
+      wake_again(2, 700ms, 30_000, 447_600)
+    }
+
+    // That turn is either cut off or runs out.
+    expect_no_try(3, each(1500ms, 32s), 447_600)
     expect_place("bo", 1)
   })
 }
 
-test "a turn that's lost to a restart of the controller isn't one of the three" {
+test "a turn that's cut off by a new waking is one of the three, even across restarts" {
+  has_restarts = each(false, true)
+  second_at = each(500ms, 3s)
   with_first_try(scene: () => {
-    expect_try(2, 500ms)
-    expect_try(3, 4s)
-    wait_into_waking(7s)
-    expect_place("bo", 1)
-    expect_try(4, 8s)
-    wait_into_waking(11s)
+    for (waking, time) in [(2, second_at), (3, second_at + 600ms)] {
+      if has_restarts { restart() }
+      expect_try(waking, time)
+    }
+
+    if has_restarts { restart() }
+    expect_no_try(4, second_at + 1200ms)
     expect ask("bo") == "ENDED north 1 unconfirmed"
+  })
+}
+
+test "an order that restarts its controller goes to the back of the line, and is sent three times" {
+  with_example(() => {
+    for caller in ["bo", "cy"] { _ = send(caller, order("routine 5")) }
+    wake_up(10_000)
+    expect receive("north") == "HEAR 1 bo 1 1 vent 40"
+    wake_again(2, 500ms, 10_000)
+    expect receive("north") == "HEAR 2 cy 1 1 vent 40"
+    expect_sleep(send("north", "REPLY cy 1 1 vent at 40"), 2, 5000)
+    expect receive("north") == "HEAR 2 bo 1 1 vent 40"
+    wake_again(3, 1s, 5000)
+    expect receive("north") == "HEAR 3 bo 1 1 vent 40"
+    expect_no_try(4, 1500ms)
+    expect drain("bo").last() == "ENDED north 1 unconfirmed"
+    expect ask("bo") == "ENDED north 1 unconfirmed" and ask("cy") == done(500ms)
+  })
+}
+
+test "a new waking doesn't count a live call's turn, or an order's that's yet to start" {
+  with_example(() => {
+    _ = send("cy", "CALL north 1 routine 5")
+    _ = send("bo", order("routine 5"))
+    for waking in 1..=5 {
+      wake_again(waking, 500ms * (waking - 1), 10_000)
+      expect receive("cy") == "TURN north 1 0 5000" and receive("bo") == "TURN north 1 5000 5000"
+    }
+
+    expect send("bo", "HANGUP north 1") == "ENDED north 1 cancelled"
+  })
+}
+
+test "a new waking doesn't count an order's turn that's short, or that an urgent call has paused" {
+  with_example(() => {
+    is_short = each(true, false)
+    if not is_short { _ = send("cy", order("routine 5")) }
+    _ = send("bo", "CALL north 1 routine 3")
+    wake_up(if is_short { 3000 } else { 8000 })
+    wait_into_waking(100ms)
+    if is_short {
+      expect send("cy", order("urgent 5")) == "TURN north 1 0 2900"
+    } else {
+      expect send("ann", "CALL north 1 urgent 1") == "TURN north 1 0 1000"
+    }
+
+    // It still has all three.
+    for waking in 2..=5 {
+      wait_into_waking(500ms + 10s * (waking - 2))
+      _ = drain("north")
+      _ = send("north", "CHECKIN {waking} 19000000 0")
+      wait(1s)
+      expect drain("north").has("HEAR {waking} cy 1 1 vent 40") == (waking < 5)
+    }
   })
 }
 
