@@ -2034,3 +2034,18 @@ test "the model agrees on which requests are refused, and which are repeats" (se
   var rng = random.new(seed)
   play_traffic(List.filled_by(100, _ => wishful_step(edit rng)))
 }
+
+// The controller restarts every second or two, so most turns are cut off.
+fn browning_out_step(edit rng: random.Rng) -> Step {
+  match rng.below(10) {
+    0..=1 => :leave(Person.all[rng.below(5)], :north, rng.below(3) == 0, 1 + rng.below(20), 255)
+    2..=5 => :wake(:north)
+    6 => :pause(1 + rng.below(2))
+    else => fading_step(edit rng)
+  }
+}
+
+test "the model agrees on how often orders are tried, if wakings cut their turns off" (seed: u32) {
+  var rng = random.new(seed)
+  play_traffic(List.filled_by(100, _ => browning_out_step(edit rng)))
+}

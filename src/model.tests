@@ -172,6 +172,13 @@ fn Model.standing(self, caller: Text, number: Int) -> Text {
 }
 
 fn Model.wake(edit self, waking: Int) {
+  // It's as if an order's full turn had run out just before.
+  if @talking.first() is some(call)
+      and not call.is_short()
+      and @order(call.caller, call.number) is not none {
+    @try_again(@talking.remove(0), @now)
+  }
+
   @waking = waking
   calls = in_line_order(replace(edit @talking, []) + replace(edit @waiting, []))
   var room = max_awake_seconds, is_held_up = false
@@ -402,7 +409,8 @@ fn Model.news(edit self, before: Model, sender: Str) -> List<Delivery> {
     was = before.standing(call.caller, call.number)
     still_waits = was.starts_with("WAITING") and standing.starts_with("WAITING")
     is_news = if still_waits { @waking != before.waking } else { standing != was }
-    if is_news and call.caller != sender and @order(call.caller, call.number)?.outcome is none {
+    is_told = @waking != before.waking or @order(call.caller, call.number)?.outcome is none
+    if is_news and call.caller != sender and is_told {
       deliveries.append(@send(call.caller, call.number, standing))
     }
   }

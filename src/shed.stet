@@ -107,6 +107,16 @@ pub fn Shed.check_in(edit self, terms: Terms, report: Report, absent: Set<Int>, 
       }
   }
 
+  // An order's full turn that a new waking cuts off is one of its three.
+  claim if (old self).is_new_waking(report.waking) and old @waking is some(last) {
+    every i in 0..last.turns.queue.size {
+      call = last.turns.queue[i].call
+      if last.turns.is_in_full_turn(i, last.elapsed_ms(now)) and (old @orders).is_live(call, now) {
+        @orders.has_spent_turn(old @orders, call)
+      }
+    }
+  }
+
   if not @is_new_waking(report.waking) { return }
   if @waking is some(last) {
     @drift.learn(last.elapsed_ms(now), report.clock - last.clock)

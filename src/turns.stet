@@ -107,6 +107,12 @@ pub fn Turns.run_out(self, now_ms: Int) -> List<Call> {
   found
 }
 
+pub spec fn Turns.is_in_full_turn(self, index: Int, now_ms: Int) -> Bool {
+  0 <= index < @queue.size
+    and @queue[index].short_ms == 0
+    and 0 <= max(now_ms - @begins_ms, 0) - @queue[..index].sum(turn => turn.ms) < @queue[index].ms
+}
+
 // The call whose turn it is.
 pub fn Turns.under_way(self, now_ms: Int) -> Call? {
   claim if result is some(call) { @is_under_way(call.caller, now_ms) }
