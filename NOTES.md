@@ -19,7 +19,7 @@
 8. An order is sent only in its own turn, and before its UNTIL. If its caller is told that it ended for any reason but `unconfirmed` or `over`, it was never sent and never will be, even across restarts.
 9. An order gets no time or charge that a live call of its kind couldn't. Each of its turns is paid for by the waking that it's in.
 10. An order is only sent once the relay has saved that its turn has begun, even if it's then late or never sent.
-11. Once three of an order's full turns have run out, it's never sent again, even across restarts.
+11. An order is never sent again once three of its full turns have run out or been cut off by a new waking, even across restarts.
 12. A `CALL` or `LEAVE` whose number isn't new is never refused for what it asks.
 
 ## Other rules that a user would notice
@@ -35,7 +35,7 @@
 - A routine call that's placed while the controller is awake waits for the next waking. An urgent one at once takes what's left of the routine turns and of its caller's own, up to its seconds, however little that is. If nothing is left, it waits too.
 - Time that a caller gives up, by hanging up or by a new call that doesn't take that time itself, goes to the urgent calls that are waiting or got less than they asked for, apart from orders that are waiting for a later waking. So does the turn of a call that's ended when the relay starts. The oldest goes first, each up to its seconds, and each is told if its address is known. A new turn comes after the urgent ones that there already are.
 - A turn with less than its call asked for is a short turn. If it runs out without a hang-up, its caller has lost a turn.
-- A caller who loses a turn, to an urgent one, to a restart of the controller or because it was short, goes back to their old place in the line, with their full time.
+- A caller who loses a turn, to an urgent one, to a restart of the controller or because it was short, goes back to their old place in the line, with their full time. An order's full turn that's under way at a new waking isn't lost, but cut off.
 - Any caller may call any shed, and has one call at a time for each. A new call replaces the old one, at the back of the line.
 - A waiting caller who hasn't repeated their live `CALL` for 100 seconds when the controller wakes loses their place. A caller with a turn needn't repeat anything. One who loses a turn has 100 seconds again, and so has everyone after the relay restarts.
 - When the relay starts, it ends every call whose caller has left the config, and every urgent one whose caller may no longer be urgent, even in mid-turn. It answers nobody until that's saved, along with what became of orders while it was down. If it can't save them it doesn't start, and any sheds that it got to keep their endings.
@@ -49,6 +49,7 @@
 - An order is a call with its words attached, and all of the above holds for it, except that its caller is never absent. `CALL` and `LEAVE` share their numbers, and either is taken for a repeat of the other.
 - A turn of an order has begun once its time has come, even if the relay was down or didn't know the controller's address. So an order that was never sent can be `unconfirmed`. A turn that was to begin at UNTIL or later never does.
 - An order whose first or second full turn runs out unanswered, before its UNTIL, goes to the back of the line as a new call that has missed no wakings. Its next turn is at a later waking, even if it's urgent. A lost or short turn isn't one of its three, but a short one that's made up is, and so is a full one that runs out while the relay is down or can't send it.
+- A turn that's cut off counts as if it had run out just before, even if the order hadn't been sent in it yet, so its next try needs shares again. The turn after it hasn't begun. One that's paused behind an urgent call isn't under way, and is lost. If the third is cut off, its caller is told at that waking.
 - When an urgent order goes back in the line, every routine caller who has a turn loses it, and is told. That turn of a routine order hasn't begun. A late answer doesn't bring those turns back.
 - If the relay is down or can't save at that moment, the routine turns are lost once it can, and any that have run out by then stay over.
 - An order whose turn is interrupted by an urgent call, and goes on afterward, is sent again as it goes on.

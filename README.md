@@ -99,6 +99,7 @@ An order is a call with its words attached, and follows the rules for calls, so 
 - **Its turn.** The controller gets `HEAR WAKING CALLER CALL 1 TEXT` as the turn begins, and each second until it answers, the turn ends or UNTIL comes. After a restart of the relay, that resumes at the controller's next check-in. A `SAY` under an order's number is never passed on, and gets how the order stands.
 - **Its answer** is the first `REPLY` with SEQUENCE 1 once a turn of it has begun, however late, so long as it's still its caller's latest. Any other reply to it is ignored. The order gives up its place and its time, and is `DONE` until its caller's next number at that shed, even after a `HANGUP`. Once that's saved, the caller is sent it, if their address is known.
 - **If a full turn runs out unanswered** before UNTIL, it's `WAITING` again, unannounced, at the back of the line for its kind. Its next turn is at a later waking, and is chosen, priced and counted against the shares as a new call's would be. The controller hears the same CALL, SEQUENCE and TEXT. When its third full turn runs out, it ends. A lost or short turn isn't one of the three. Since no routine caller has a turn while an urgent call waits, those behind an unanswered urgent order lose theirs.
+- **If a new waking comes during a full turn,** as when the order restarts its controller, that turn is one of the three, as if it had run out just before. That waking may choose the order again. A turn that's yet to start isn't counted.
 - **Without an answer** it's `expired` at UNTIL, and gives up its place and its time, or it's `cancelled` by a `HANGUP`, or it's ended as a call would be. The first ending stays. An expiry may not be announced, so `ASK`.
 - **If any turn of it had begun,** it ends as `unconfirmed` whatever the cause, since the vents may have moved. That goes for the time between its turns, too. An earlier number is `over`, which says nothing of what happened. Any other ending means that it was never sent.
 
@@ -115,7 +116,7 @@ These hold for any readings, times and callers, within the limits under "Where t
 - **Only those allowed (2).** Only callers in the config can call, and only those with `may_be_urgent` can be urgent. When the relay starts, it first ends the saved calls that break this rule, and keeps the rest that are still running.
 - **A repeat isn't refused for what it asks (12).** Only a number that the store has as new gets `not_allowed`, `too_long` or `expired`. That this counts a first copy that's still being saved, and that a repeat gets how it stands, are only tested.
 - **Urgent callers go first (3).** No routine caller has a turn while an urgent call waits. At a check-in the urgent turns come first, beginning with the oldest call, and all the urgent calls get turns if there's time and charge for them all.
-- **No call is lost.** At a check-in, a call gets all of its seconds or stays in the line, unless it's too long, the battery can't pay for it or its caller was found absent. A call, a hang-up or an order's ending never ends somebody else's call, or shortens their urgent turn.
+- **No call is lost.** At a check-in, a call gets all of its seconds or stays in the line, unless it's too long, the battery can't pay for it, its caller was found absent or it's an order whose last turn is cut off. A call, a hang-up or an order's ending never ends somebody else's call, or shortens their urgent turn.
 - **A new urgent call cuts in (3).** It gets what's left of the routine turns and of its caller's own turn, up to its seconds, and waits only for other urgent turns. If that's less than it asked for, it also stays in the line.
 - **A new call that gets no time joins the line.** A routine one goes to the back, and an urgent one goes behind the other urgent ones.
 - **Freed time goes to urgent calls (3).** A waking isn't cut short while an urgent call still lacks time, unless that call is an order that's waiting for a later waking.
@@ -129,7 +130,7 @@ These hold for any readings, times and callers, within the limits under "Where t
 - **No favors (9).** Leaving an order does just what the same call would to the line, the turns and the battery.
 - **Sent only in its turn (8, 10).** An order's saved words go only to its own shed, in its own turn, before its UNTIL, and once the relay has saved that it has begun. A `SAY` under its number is never passed on.
 - **Its ending can be trusted (8).** An order that's sent is never said to have `ENDED` for any reason but `unconfirmed` or `over`. Its saved words, answer and ending never change, except that a late answer turns `unconfirmed` into `DONE`. This is proved until its caller leaves another order at that shed.
-- **Three turns at most (11).** An order is never sent once three of its full turns have been counted. The count misses no turn that has run out. That it's taken before each check-in is only tested.
+- **Three turns at most (11).** An order is never sent once three of its full turns have been counted. The count misses no turn that has run out, or that a new waking cuts off. That those which have run out are counted before each check-in is only tested.
 
 The relay also checks five rules each time that it saves: a waking is charged once, it's never made longer, no routine caller has a turn while an urgent one waits, an order only moves forward, and no change writes more than one shed. So the store's limit of 64 MiB on a change applies to each shed's record, and not to the whole site.
 
@@ -146,7 +147,7 @@ The relay also checks five rules each time that it saves: a waking is charged on
 - That routine calls get turns at all, which ones, and in what order; their pacing, and that a call counts against it once; finding absent callers; the reason that a call was ended; learning the drift; and the forecast.
 - Which urgent call gets time that's given up, and that it gets no more than its seconds; and what callers are told of their places during and after a short turn.
 - That an order is sent at all, and on time; when it counts as begun; which ending it gets; which reply is its answer, and who is told; and that its caller is never absent.
-- That an unanswered order is tried again at all, and only at a later waking; its new place, and that each try counts against the shares; that no turn is counted twice, and that a lost or short one isn't counted.
+- That an unanswered order is tried again at all, and only at a later waking; its new place, and that each try counts against the shares; that no turn is counted twice, and that one that's lost, short or yet to start isn't counted.
 - That words, answers and news do arrive, at the right sockets. src/main.tests plays generated traffic for two sheds and five callers, with power failures, replays and forgeries, and compares all that each socket gets with the plain model in src/model.tests.
 - That the battery lasts a whole season. src/season.tests runs generated ones against a model of a real battery, with a clock that changes its rate.
 - Races, crashes and a bad disk. test/run.py also runs the built relay with 1,000 sheds and 1,000 callers, times an order at each shed, kills the relay between an order's tries, and starts it with endings to save among 70 MB of orders.

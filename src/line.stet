@@ -96,15 +96,12 @@ pub fn Line.join(edit self, caller: Name, wish: Wish) -> Call {
 
 // A call that has had its turn at this waking goes to the back of the line, and starts afresh.
 pub fn Line.rejoin(edit self, call: Call, waking: Serial) {
-  @waiting.push(Call {
-    ..call,
-    ticket: @next_ticket,
-    wakings_missed: 0,
-    is_counted: false,
-    tried_at: waking,
-  })
-
+  @waiting.push(@afresh(call, waking))
   @next_ticket += 1
+}
+
+pub fn Line.afresh(self, call: Call, waking: Serial) -> Call {
+  Call { ..call, ticket: @next_ticket, wakings_missed: 0, is_counted: false, tried_at: waking }
 }
 
 // Calls that have been given full turns leave the line, and those that lost theirs come back.

@@ -1191,13 +1191,14 @@ test "an order that restarts its controller goes to the back of the line, and is
     expect receive("north") == "HEAR 1 bo 1 1 vent 40"
     wake_again(2, 500ms, 10_000)
     expect receive("north") == "HEAR 2 cy 1 1 vent 40"
-    expect_sleep(send("north", "REPLY cy 1 1 vent at 40"), 2, 5000)
+    wait_into_waking(600ms)
+    expect_sleep(send("north", "REPLY cy 1 1 vent at 40"), 2, 5100)
     expect receive("north") == "HEAR 2 bo 1 1 vent 40"
     wake_again(3, 1s, 5000)
     expect receive("north") == "HEAR 3 bo 1 1 vent 40"
     expect_no_try(4, 1500ms)
     expect drain("bo").last() == "ENDED north 1 unconfirmed"
-    expect ask("bo") == "ENDED north 1 unconfirmed" and ask("cy") == done(500ms)
+    expect ask("bo") == "ENDED north 1 unconfirmed" and ask("cy") == done(600ms)
   })
 }
 

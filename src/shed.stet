@@ -99,13 +99,15 @@ pub fn Shed.check_in(edit self, terms: Terms, report: Report, absent: Set<Int>, 
   // No call is lost, and the urgent ones all get turns if they fit together.
   claim if (old self).is_new_waking(report.waking) and @waking is some(waking) {
     for_talk = max(report.charge - terms.check_in_cost, 0) - waking.budget.set_aside
-    viable = viable_calls((old self).calls(now), absent, terms, for_talk, @drift)
+    viable = viable_calls((old self).calls_at_waking(now), absent, terms, for_talk, @drift)
     keeps_just(viable, waking.turns, @line)
       and line.begins_with_oldest_urgent(viable, waking.turns.calls())
       and if is_possible(line.urgent_seconds(viable), terms, for_talk, @drift) {
         @line.is_all_routine()
       }
   }
+
+  claim (old @orders).may_become(@orders)
 
   // An order's full turn that a new waking cuts off is one of its three.
   claim if (old self).is_new_waking(report.waking) and old @waking is some(last) {
@@ -122,16 +124,16 @@ pub fn Shed.check_in(edit self, terms: Terms, report: Report, absent: Set<Int>, 
     @drift.learn(last.elapsed_ms(now), report.clock - last.clock)
   }
 
-  // Turns are only left over if the controller restarted in the middle of them.
-  @line.put_back(@calls_with_full_turns(now))
+  @take_back_turns(now)
 
   check_ins_left = schedule.check_ins_left(terms, now)
   var budget = Budget(terms, report.charge, check_ins_left, @drift, @waking?.budget)
   spec for_calls = budget.charge - budget.set_aside
-  spec wanted = viable_calls((old self).calls(now), absent, terms, for_calls, @drift)
+  spec calls = (old self).calls_at_waking(now)
+  spec wanted = viable_calls(calls, absent, terms, for_calls, @drift)
 
   // The claims list the leftover turns first, but the line has those calls back in ticket order.
-  proof viable_in_any_order(@line.waiting, (old self).calls(now), absent, terms, for_calls, @drift)
+  proof viable_in_any_order(@line.waiting, calls, absent, terms, for_calls, @drift)
   end_hopeless_calls(edit @line, absent, terms, budget)
   spec kept = @line.waiting
   turns = give_turns(edit @line, terms.max_awake_seconds, edit budget)
@@ -146,6 +148,20 @@ pub fn Shed.check_in(edit self, terms: Terms, report: Report, absent: Set<Int>, 
   }
 
   proof paid_order_is_harmless(self, terms, report, now)
+}
+
+// Turns are only left over if the controller restarted in the middle of them. An order may have
+// made it do that, so one whose full turn is cut off is treated as if that had run out.
+fn Shed.take_back_turns(edit self, now: Moment) {
+  claim is_permutation(@line.waiting, (old self).calls_at_waking(now))
+  claim line.is_in_order(@line.waiting)
+
+  cut_off = @order_in_full_turn(now)
+  if cut_off is some(call) and @waking is some(last) and @orders.spend_turn(call, now) {
+    @line.rejoin(call, last.number)
+  }
+
+  @line.put_back(@calls_with_full_turns(now).filter(call => call != cut_off))
 }
 
 // A call that could never fit is ended, so that its caller knows, and it holds nobody up. It can
@@ -289,6 +305,21 @@ spec fn sleeps_long_enough(terms: Terms, clock_ms: Int, now: Moment) -> Bool {
 // No routine caller talks before an urgent one, or has a turn while an urgent one is left waiting.
 spec fn puts_urgent_first(turns: Turns, left_out: Line) -> Bool {
   line.is_urgent_first(turns.calls()) and (turns.is_all_urgent() or left_out.is_all_routine())
+}
+
+// A new waking chooses from all the calls that haven't ended, except that an order whose full turn
+// it cuts off starts afresh, or is left out if it's to have no other.
+spec fn Shed.calls_at_waking(self, now: Moment) -> [Call] {
+  if @order_in_full_turn(now) is some(cut_off) and @waking is some(last) {
+    others = @calls_with_full_turns(now).filter(call => call != cut_off) + @line.waiting
+    if @orders.is_live(cut_off, now) and @orders.turns_left(cut_off.caller, cut_off.number) > 1 {
+      others + [@line.afresh(cut_off, last.number)]
+    } else {
+      others
+    }
+  } else {
+    @calls(now)
+  }
 }
 
 // The calls whose callers are still there, and that are possible with the charge that's open to
@@ -754,6 +785,19 @@ pub fn Shed.unanswered_orders(self, now: Moment) -> List<Call> {
   waking.turns.run_out(waking.elapsed_ms(now)).filter(call => @orders.is_open(call))
 }
 
+// The order whose full turn is under way, as `calls_with_full_turns` gives it.
+fn Shed.order_in_full_turn(self, now: Moment) -> Call? {
+  claim if result is some(call) {
+    @orders.is_open(call)
+      and @waking is some(waking)
+      and waking.turns.is_under_way(call.caller, waking.elapsed_ms(now))
+  }
+
+  waking = try @waking
+  turn = try waking.turns.under_way(waking.elapsed_ms(now))
+  if turn.short_ms == 0 and @orders.is_open(turn.call) { turn.lost_call() } else { none }
+}
+
 // The routine calls that lose their turns if an urgent order ahead of them goes unanswered.
 pub fn Shed.calls_behind_urgent_orders(self) -> List<Call> {
   calls = @waking?.turns.calls() else return []
@@ -840,7 +884,7 @@ pub fn Shed.order_to_send(self, now: Moment) -> OrderTurn? {
   }
 
   waking = try @waking
-  caller = (try waking.turns.under_way(waking.elapsed_ms(now))).caller
+  caller = (try waking.turns.under_way(waking.elapsed_ms(now))).call.caller
   order = try @orders.get(caller, try @line.latest_number(caller))
   :begun(text) = order.stage else return none
   if now.ms() >= order.until_ms { return none }

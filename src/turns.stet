@@ -113,14 +113,16 @@ pub spec fn Turns.is_in_full_turn(self, index: Int, now_ms: Int) -> Bool {
     and 0 <= max(now_ms - @begins_ms, 0) - @queue[..index].sum(turn => turn.ms) < @queue[index].ms
 }
 
-// The call whose turn it is.
-pub fn Turns.under_way(self, now_ms: Int) -> Call? {
-  claim if result is some(call) { @is_under_way(call.caller, now_ms) }
+pub fn Turns.under_way(self, now_ms: Int) -> Turn? {
+  claim if result is some(turn) { @is_under_way(turn.call.caller, now_ms) }
+  claim every i in 0..@queue.size {
+    if @is_in_full_turn(i, now_ms) { result == @queue[i] }
+  }
 
   var ends_ms = @begins_ms
   for turn in @queue {
     ends_ms += turn.ms
-    if max(now_ms, @begins_ms) < ends_ms { return turn.call }
+    if max(now_ms, @begins_ms) < ends_ms { return turn }
   }
 
   none
