@@ -571,6 +571,33 @@ test "a routine caller who lost a turn doesn't wait for shares again, but needs 
   })
 }
 
+test "one wild reading doesn't release a tight battery's shares" {
+  with_first_waking([("bo", "routine 120")], 447_600, () => {
+    for waking in 2..=50 {
+      charge = if waking == 2 { 4_294_967_295 } else { 447_600 }
+      expect_sleep(send("north", "CHECKIN {waking} {charge} 0"), waking, 0)
+    }
+
+    expect_place("bo", 1)
+  })
+}
+
+test "a fresh battery's shares are released from its second reading, even across a restart" {
+  with_first_waking([("bo", "routine 120")], 447_600, () => {
+    expect_sleep(send("north", "CHECKIN 1 {each(447_600, 19_000_000)} 0"), 1, 0)
+    restart()
+    expect_sleep(send("north", "CHECKIN 2 19000000 0"), 2, 0)
+    expect_sleep(send("north", "CHECKIN 3 19000000 0"), 3, 120_000)
+  })
+}
+
+test "an urgent caller can use a fresh battery at once" {
+  with_first_waking([("bo", "routine 120")], 250_000, () => {
+    _ = send("ann", "CALL north 1 urgent 120")
+    expect_sleep(send("north", "CHECKIN 2 19000000 0"), 2, 120_000)
+  })
+}
+
 fn check_in_from(socket: Str, clock: Int) {
   reply = write_bytes(socket, signed("north", "north CHECKIN 1 19000000 {clock}"), 100ms).bytes()
   expect reply.starts_with("@north SLEEP 1 120000 ")
