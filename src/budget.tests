@@ -113,3 +113,31 @@ test "however the last season ended, greedy callers find their share in the new 
   // That's half of what's left after the first day's shares, at two units a second.
   expect late_seconds >= spare * 976 / 1000 / 4
 }
+
+// After so many true readings, there's one that's too high by this much.
+type Excess = Int where 0 <= it <= 999_999_000_000
+type Glitches = List<(u8, Excess)> where it.size <= 3
+
+test "high readings that don't come two in a row give routine callers nothing more" (
+  spare: Spare,
+  glitches: Glitches,
+  is_greedy: Bool,
+) {
+  reading = 10_000 + 120 + spare
+  readings = glitches.flat_map(((gap, excess)) => {
+    List.filled(gap, reading) + [reading + excess, reading]
+  })
+
+  // The twin's battery always reads true.
+  var budget = Budget(ten_hours, reading, 999, slowest, none), twin = budget
+  for passed, heard in readings {
+    budget = Budget(ten_hours, heard, 998 - passed, slowest, budget)
+    twin = Budget(ten_hours, reading, 998 - passed, slowest, twin)
+    seconds = twin.seconds_now(:routine)
+    expect budget.seconds_now(:routine) == seconds and budget.allowance == twin.allowance
+    if is_greedy {
+      budget.spend(:routine, seconds)
+      twin.spend(:routine, seconds)
+    }
+  }
+}
