@@ -26,7 +26,7 @@
 - Check-ins are aimed at slots that are a whole number of intervals from the end of storage. They go on after it, with nothing set aside, and the relay warns of that when it starts.
 - A battery has three layers: check-ins at the bottom, then the emergency reserve, then spare charge. If it turns out weaker than expected, the spare charge goes first and then the reserve, and after that even urgent calls are turned away.
 - A caller decides that a call is urgent, if the config allows that caller to.
-- The relay believes each new reading of a battery, even a higher one, so a fresh battery needs no setup.
+- The relay believes each new reading of a battery, even a higher one, so a fresh battery needs no setup. Only the shares that a waking releases go by the lower of its reading and the previous waking's, if that's saved. That includes the day's shares that begin a new season.
 - A battery that can't pay for every slot skips the earliest ones, as few in a row as it can, but never sleeps much over a day. Nobody can talk to it until its check-ins are covered again.
 - Spare charge is released to routine callers in even shares over the wakings that are left, and what isn't given out as turns is saved up. A season begins afresh with a day's shares, whenever more has to be set aside than at the last waking, as after a later `storage_ends`. Urgent callers aren't paced.
 - A call counts against those shares once, and an order once for each try. After losing its turn it doesn't wait for shares again or use more of them, but still needs its place in the line, room in the waking and spare charge.

@@ -46,6 +46,8 @@ example.json shows every field. Names are up to 32 lower-case letters, digits an
 
 Charge is in any unit, such as microamp-hours, that the controller also uses. Round the costs up. The relay's promises are only as good as these figures and the battery's readings, and they need its own clock to be right and the controller's to be within a tenth of the true rate.
 
+One reading can't tell a glitch from a fresh battery. So the shares of routine talk that a waking releases are worked out from the lower of its reading and the previous waking's, and a fresh battery's shares begin at its second waking. A high first reading, or two in a row, still gets through, and so does the first after an upgrade from a release that didn't save readings. Everything else goes by the new reading at once.
+
 A controller times its talk by its own clock, which may slow down at any time. So talk is priced as if that clock had just become a tenth slow: a ninth more than `cost_per_second` for a clock that has kept true time, and at most two ninths more. What isn't really spent is back in the next reading. Allow for that margin in `emergency_reserve`.
 
 ## The protocol
@@ -144,7 +146,7 @@ The relay also checks five rules each time that it saves: a waking is charged on
 - They don't rule out a panic, which loses that one request.
 
 ## What's only tested
-- That routine calls get turns at all, which ones, and in what order; their pacing, and that a call counts against it once; finding absent callers; the reason that a call was ended; learning the drift; and the forecast.
+- That routine calls get turns at all, which ones, and in what order; their pacing, that one high reading doesn't undo it, and that a call counts against it once; finding absent callers; the reason that a call was ended; learning the drift; and the forecast.
 - Which urgent call gets time that's given up, and that it gets no more than its seconds; and what callers are told of their places during and after a short turn.
 - That an order is sent at all, and on time; when it counts as begun; which ending it gets; which reply is its answer, and who is told; and that its caller is never absent.
 - That an unanswered order is tried again at all, and only at a later waking; its new place, and that each try counts against the shares; that no turn is counted twice, and that one that's lost, short or yet to start isn't counted.

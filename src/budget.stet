@@ -23,6 +23,7 @@ pub type Budget {
   pub readonly allowance: Charge,
   allowance_fraction: Millionths = 0,
   pub readonly drift: Drift = Drift {},  // the estimate that this waking's turns are timed by
+  reading: Charge? = none,               // none if it was saved by a release that didn't keep it
 } where set_aside >= 0
 
 pub Budget is store.Row, Equal
@@ -56,7 +57,11 @@ pub fn Budget.new(
   unused = min(carried else 0, spare * million)
   wakings = check_ins_left + 1
   shares = if carried is none { min(seconds_per_day / terms.interval_seconds, wakings) } else { 1 }
-  released = (spare * million - unused).mul_div(shares, wakings, :floor) else never
+
+  // One reading can't tell a glitch from a fresh battery, so shares go by the lower of two.
+  rise = max(reading - (last?.reading else reading), 0)
+  unreleased = max((spare - rise) * million - unused, 0)
+  released = unreleased.mul_div(shares, wakings, :floor) else never
   Budget {
     charge,
     set_aside,
@@ -65,6 +70,7 @@ pub fn Budget.new(
     allowance: (unused + released) / million,
     allowance_fraction: (unused + released) % million,
     drift,
+    reading,
   }
 }
 

@@ -141,3 +141,19 @@ test "high readings that don't come two in a row give routine callers nothing mo
     }
   }
 }
+
+test "a share is of the lower of two readings, and what's saved up goes by the new one" {
+  // With 999 wakings to come, a spare charge of 1,099 has a share of 1 above the 100 saved up.
+  tight = 9990 + 120 + 1099
+  (earlier, reading, allowance) = each<(Charge?, Charge, Charge)>(
+    (tight, tight, 101),
+    (tight, tight + 999, 101),
+    (tight + 999, tight, 101),
+    (tight + 999, tight + 1998, 102),
+    (none, tight + 1998, 103),
+    (0, tight, 100),
+    (tight, 9990 + 120 + 40, 40),
+  )
+  last = Budget { ..long_season(), allowance: 100, allowance_fraction: 0, reading: earlier }
+  expect Budget(ten_hours, reading, 998, slowest, last).allowance == allowance
+}

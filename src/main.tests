@@ -933,7 +933,10 @@ test "an order is refused, ended and replaced as a call is" {
     expect send("bo", order("routine 5", number: 2)).starts_with("WAITING north 2 1 ")
     expect send("bo", "CALL north 3 routine 7").starts_with("WAITING north 3 1 ")
     expect ask("bo", 2) == "ENDED north 2 over"
-    expect_sleep(send("north", "CHECKIN 2 19000000 0"), 2, 7000)
+
+    // The fresh battery has no shares until its second reading.
+    expect_sleep(send("north", "CHECKIN 2 19000000 0"), 2, 0)
+    expect_sleep(send("north", "CHECKIN 3 19000000 0"), 3, 7000)
     expect_until(20s, [])
   })
 }
