@@ -1,7 +1,7 @@
 # Notes
 
 ## Open questions
-- An urgent order that goes unanswered waits for a later waking, and rule 3 lets no routine caller have a turn while it waits. So the routine turns that were to follow it are lost, and the controller sleeps sooner. One such order can put routine callers off for two wakings. Is that what you want, or should rule 3 leave out an order that has already had its turn at this waking?
+- A repeated `CALL` or `LEAVE` for a shed that has been taken out of the config still gets `REFUSED no_such_shed`, as `ASK` does, though its order may have been carried out before that. It would otherwise be told `WAITING` for a shed that can't check in. Is that what you want, or does "whatever the config now says" cover that too?
 
 ## Rules that must always hold
 1. No conversation, even an urgent one, spends the charge set aside for check-ins through the end of storage.
