@@ -8,7 +8,7 @@
 2. Only urgent callers use the emergency reserve. A routine turn, even one given again, leaves it and the check-ins' charge whole.
 3. Urgent callers go first. No routine caller has a turn while an urgent call waits at that shed.
 4. A repeated check-in is never charged twice or treated as a new waking, even after the relay restarts.
-5. A controller is never told to stay awake for longer than its battery was charged for. Nothing that a caller does keeps it awake past the AT that it was last given, or changes what its waking was charged. But one that sets its clock back without raising WAKING may be kept up for as much as a minute more.
+5. A controller is never told to stay awake for longer than its battery was charged for. Nothing that a caller does keeps it awake past the AT that it was last given, or changes what its waking was charged.
 6. A caller's words reach a controller only in that caller's turn, and its answers reach only that caller. But somebody who records datagrams can still:
    - read them all;
    - replay a caller's latest call or order, to get that caller's answers and news until the caller is next heard, or to keep its place;

@@ -137,7 +137,7 @@ These hold for any readings, times and callers, within the limits under "Where t
 The relay also checks five rules each time that it saves: a waking is charged once, it's never made longer, no routine caller has a turn while an urgent one waits, an order only moves forward, and no change writes more than one shed. So the store's limit of 64 MiB on a change applies to each shed's record, and not to the whole site.
 
 ### Where the proofs stop
-- They assume the figures and clocks described under "The config", a controller that gets its `SLEEP` and obeys it, and that the store and the HMAC work as documented.
+- They assume the figures and clocks described under "The config", a controller that raises WAKING when it restarts, gets its `SLEEP` and obeys it, and that the store and the HMAC work as documented.
 - They cover the relay's decisions, and not the steps on either side. Reading a request and handing on its figures are only tested, and that includes saving an order's words and UNTIL as they were sent. So are picking, writing and signing the reply.
 - They don't say which new calls are `REFUSED`, or who gets `try_again`. That may come for an order that's saved, so repeat it, or `ASK` how it stands.
 - They don't say who holds an address. A replayed datagram has a good tag, and what else it can do is only tested.
@@ -147,6 +147,7 @@ The relay also checks five rules each time that it saves: a waking is charged on
 
 ## What's only tested
 - That routine calls get turns at all, which ones, and in what order; their pacing, that one high reading doesn't undo it, and that a call counts against it once; finding absent callers; the reason that a call was ended; learning the drift; and the forecast.
+- Which copies of a check-in are `STALE`, and that those don't give the controller's address.
 - Which urgent call gets time that's given up, and that it gets no more than its seconds; and what callers are told of their places during and after a short turn.
 - That an order is sent at all, and on time; when it counts as begun; which ending it gets; which reply is its answer, and who is told; and that its caller is never absent.
 - That an unanswered order is tried again at all, and only at a later waking; its new place, and that each try counts against the shares; that no turn is counted twice, and that one that's lost, short or yet to start isn't counted.

@@ -199,6 +199,13 @@ def orders_at_one_shed():
     assert replies[first].startswith("DONE shed-0 2 ") and replies[first].endswith(f" {text}")
     assert replies[second].startswith("WAITING shed-0 2 1 ")
 
+    # Too long a call is a repeat under the same number, and is refused under a new one.
+    repeats = ask_all("too long again", {name: "CALL shed-0 2 routine 601" for name in CALLERS})
+    assert repeats[first] == replies[first]
+    assert sum(reply.startswith("WAITING") for reply in repeats.values()) == len(CALLERS) - 1
+    refusals = ask_all("too long anew", {name: "CALL shed-0 3 routine 601" for name in CALLERS})
+    assert set(refusals.values()) == {"REFUSED too_long"}
+
 
 def unanswered_at_every_shed():
     """The longest order is never answered, and the relay is killed after each waking."""
@@ -217,6 +224,21 @@ def unanswered_at_every_shed():
         relay = start()
         replies = ask_in_turn("how it stands", CALLERS[0], [f"ASK {shed} 1" for shed in SHEDS])
         assert {reply.split()[0] for reply in replies.values()} == {standing}
+
+
+def cut_off_at_every_shed():
+    """The longest order restarts its controller, which first sends its old number again."""
+    until, text = unix_ms() + 86_400_000, "x" * 1000
+    ask_in_turn("an order to cut off", CALLERS[0],
+                [f"LEAVE {shed} 2 urgent 600 {until} {text}" for shed in SHEDS])
+    for waking, sleeps_at in [(5, 700_000), (6, 700_000), (7, 700_000), (8, 100_000)]:
+        check_ins = {shed: f"CHECKIN {waking} 19000000 100000" for shed in SHEDS}
+        for reply in ask_all(f"waking {waking}", check_ins, "SLEEP").values():
+            assert reply.startswith(f"SLEEP {waking} {sleeps_at} "), reply
+        resets = {shed: f"CHECKIN {waking} 19000000 40" for shed in SHEDS}
+        assert set(ask_all("its reset", resets, "S").values()) == {f"STALE {waking} {waking}"}
+    replies = ask_in_turn("how it stands", CALLERS[0], [f"ASK {shed} 2" for shed in SHEDS])
+    assert all(reply.endswith(" 2 unconfirmed") for reply in replies.values())
 
 
 def endings_among_many_orders():
@@ -313,6 +335,7 @@ try:
     write_config()
     relay = start()
     unanswered_at_every_shed()
+    cut_off_at_every_shed()
     relay.terminate()
     assert relay.wait(10) == 0
 
