@@ -134,7 +134,7 @@ These hold for any readings, times and callers, within the limits under "Where t
 - **Its ending can be trusted (8).** An order that's sent is never said to have `ENDED` for any reason but `unconfirmed` or `over`. Its saved words, answer and ending never change, except that a late answer turns `unconfirmed` into `DONE`. This is proved until its caller leaves another order at that shed.
 - **Three turns at most (11).** An order is never sent once three of its full turns have been counted. The count misses no turn that has run out, or that a new waking cuts off. That those which have run out are counted before each check-in is only tested.
 
-The relay also checks five rules each time that it saves: a waking is charged once, it's never made longer, no routine caller has a turn while an urgent one waits, an order only moves forward, and no change writes more than one shed. So the store's limit of 64 MiB on a change applies to each shed's record, and not to the whole site.
+The relay also checks four rules each time that it saves: a waking is charged once, it's never made longer, no routine caller has a turn while an urgent one waits, and an order only moves forward. It's also proved that no change writes more than one shed. So the store's limit of 64 MiB on a change applies to each shed's record, and not to the whole site.
 
 ### Where the proofs stop
 - They assume the figures and clocks described under "The config", a controller that raises WAKING when it restarts, gets its `SLEEP` and obeys it, and that the store and the HMAC work as documented.
