@@ -2034,6 +2034,28 @@ test "the model agrees on when orders are sent, and on how they end" (seed: u32)
   play_traffic(List.filled_by(100, _ => ordering_step(edit rng)))
 }
 
+test "the model agrees on two orders that expire just a moment apart" {
+  gap_ms = each(0..=6)
+  with_relay(() => {
+    for socket in ["west", "di", "ed", "eve"] { udp_connect_to(socket, 8090) }
+    var traffic = Traffic { models: Site.all.map(site => Model(site.name, checkpoint().at)) }
+    traffic.play(:call(:di, :north, false, 30))
+    first = checkpoint().at + 10_000
+    for (caller, until) in [("ann", first), ("bo", first + gap_ms)] {
+      request = Request.leave(1, false, 5, until, "vent 40")
+      traffic.ask(:north, caller, "LEAVE north 1 routine 5 {until} vent 40", request)
+    }
+
+    steps: List<Step> = [
+      :call(:cy, :north, false, 5),
+      :wake(:north),
+      :pause(10),
+      :ask(:cy, :north, false),
+    ]
+    for step in steps { traffic.play(step) }
+  })
+}
+
 // Short orders last for many wakings, and are seldom answered or replaced.
 fn fading_step(edit rng: random.Rng) -> Step {
   person = Person.all[rng.below(5)]

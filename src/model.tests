@@ -46,6 +46,9 @@ const max_awake_seconds = 60
 // An order's words may be this late, since the simulated disk takes a moment to sync.
 pub const lag_ms = 10
 
+// While the relay saves an expiry, the shed's next event waits this long.
+const sync_ms = 4
+
 // `talking` has the turns that aren't over at `now`.
 pub type Model {
   name: Text,
@@ -64,6 +67,7 @@ pub type Model {
   had_turn_at: Map<(Text, Int), Int> = Map(),
   pub readonly orders: Map<Text, Order> = Map(),  // each caller's latest
   pub readonly last_event: Int = 0,
+  saving_until: Int = 0,
   last_said: (Text, Int)? = none,  // the words for the order that has the floor, and when they went
 }
 
@@ -283,6 +287,7 @@ fn Model.speak(edit self) -> List<Delivery> {
 pub fn Model.next_event(self) -> Int? {
   var times = @orders.values().filter(order => order.outcome is none).map(order => order.until)
   if not times.is_empty() and @talking.first() is some(call) { times.push(@now + call.left_ms) }
+  times = times.map(at => max(at, @saving_until))
   if @last_said is some((_, at)) { times.push(at + 1000) }
   times.min()
 }
@@ -298,6 +303,7 @@ pub fn Model.run_until(edit self, now: Int) -> List<Delivery> {
     for caller, order in before.orders {
       if order.outcome is not none or order.until > at { continue }
       @end_order(caller, "expired")
+      @saving_until = at + sync_ms
       given_up_ms += @drop(caller, order.number)
       for told in @send(caller, order.number, @standing(caller, order.number)) {
         deliveries.push(Delivery { ..told, is_optional: true })
