@@ -1,8 +1,5 @@
 # Notes
 
-## Open questions
-- A repeated `CALL` or `LEAVE` for a shed that has been taken out of the config still gets `REFUSED no_such_shed`, as `ASK` does, though its order may have been carried out before that. It would otherwise be told `WAITING` for a shed that can't check in. Is that what you want, or does "whatever the config now says" cover that too?
-
 ## Rules that must always hold
 1. No conversation, even an urgent one, spends the charge set aside for check-ins through the end of storage.
 2. Only urgent callers use the emergency reserve. A routine turn, even one given again, leaves it and the check-ins' charge whole.

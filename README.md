@@ -93,7 +93,7 @@ Datagrams aren't encrypted. Someone who can record them can read them, and repla
 - An urgent call that's let in during a waking may get a short turn, of less than its SECONDS. Hang up if that was enough. Otherwise the call is waiting again once the turn runs out, so go back to repeating it.
 - OUTLOOK is `unheard`, or `wakes_in_ms=… missed=… drift_ppm=… charge=… urgent_seconds=… routine_seconds=…`. The last two are all the talk that the battery can still afford this season, as of its last check-in, and `missed` counts overdue check-ins.
 
-Either side may get `REFUSED` and a reason: `malformed`, `no_such_shed` or `try_again`. A new number may also be `not_allowed` (to be urgent), `too_long` or `expired` (an order whose UNTIL has come).
+Either side may get `REFUSED` and a reason: `malformed`, `no_such_shed` or `try_again`. A new number may also be `not_allowed` (to be urgent), `too_long` or `expired` (an order whose UNTIL has come). A request about a shed that isn't in the config gets `REFUSED no_such_shed`, even if it's a repeat.
 
 ### Orders
 An order is a call with its words attached, and follows the rules for calls, so a caller's new call or order replaces their old one at that shed. But it needn't be repeated once it's been acknowledged, and its caller is never absent. UNTIL is a Unix time.
