@@ -1,12 +1,11 @@
 // These tests run the real main on a simulated network, disk and clock.
 import codec
-import random
 import sha256
 import server/scenarios {
-  checkpoint, kill, move_clock, power_loss, send_sigterm, set_disk_fault, start, udp_connect_to,
-  stored_rows, wait, write_bytes, write_file,
+  checkpoint, kill, move_clock, power_loss, send_sigterm, set_disk_fault, start, stored_rows,
+  udp_connect_to, wait, write_bytes, write_file,
 }
-import ./model { Delivery, Model, Request }
+import ./model { Delivery }
 
 with scenarios
 
@@ -49,7 +48,7 @@ const opening = Moment.from_seconds(1_803_895_200)
 
 fn wait_until(time: Duration) { wait(opening + time - Moment.from_ms(checkpoint().at)) }
 
-fn with_relay(scene: fn()) {
+pub fn with_relay(scene: fn()) {
   scenarios.run(
     main,
     settings: ["--listen", "127.0.0.1:8090", "--config", "config.json", "--data", "data"],
@@ -62,7 +61,7 @@ fn with_relay(scene: fn()) {
   )
 }
 
-fn signed(name: Str, text: Str) -> Text {
+pub fn signed(name: Str, text: Str) -> Text {
   "{text} {codec.hex(sha256.hmac_bytes(key_of(name), text))}\n"
 }
 
@@ -679,7 +678,7 @@ fn with_example(scene: fn()) {
   })
 }
 
-fn restart() {
+pub fn restart() {
   power_loss()
   start([])
 }
@@ -1695,49 +1694,7 @@ test "urgent callers who race to cut in share all of the time, and no more" {
   })
 }
 
-// ## Generated traffic
-//
-// Two sheds and five callers use the same few numbers, so that anything which is mixed up between
-// them shows. Eve records every datagram. After each one, every socket has to have been sent just
-// what the model says.
-
-type Site = north | west
-type Person = ann | bo | cy | di | ed
-type Length = Int where 1 <= it <= 60
-type Age = Int where 1 <= it <= 150
-type Numbering = earlier | latest | next
-
-type Step =
-  | wake(Site)
-  | check_in_again(Site, is_from_eve: Bool, age: Age)
-  | call(Person, Site, is_urgent: Bool, seconds: Length)
-  | leave(Person, Site, is_urgent: Bool, seconds: Length, lasts: u8)
-  | ask_for_anything(Person, Site, Numbering, is_urgent: Bool, seconds: u8, lasts: u8?)
-  | ask(Person, Site, is_old: Bool)
-  | hang_up(Person, Site, is_old: Bool)
-  | talk(Site, is_old: Bool)
-  | repeat(u8)
-  | replay(u8)
-  | forge(u8, Person)
-  | pause(Length)
-  | restart
-
-type Steps = List<Step> where it.size <= 30
-
-const sockets: List<Text> = ["north", "west", "ann", "bo", "cy", "di", "ed", "eve"]
-
-data Sent { site: Site, sender: Text, words: Text, request: Request }
-
-type Traffic {
-  models: List<Model>,
-  numbers: Map<(Text, Text), Int> = Map(),  // each party's latest waking or call, at each shed
-  sent: List<Sent> = [],
-  due: List<Delivery> = [],
-  delivered: List<Text> = [],
-  last_start: (Int, Int) = (0, 0),  // the relay started at some moment between these
-}
-
-fn delivery(socket: Text, datagram: Str) -> Delivery {
+pub fn delivery(socket: Text, datagram: Str) -> Delivery {
   (text, _) = datagram.cut_last(' ')
   words = text.words().list()
   to = words[0].trim_prefix("@")
@@ -1749,356 +1706,4 @@ fn delivery(socket: Text, datagram: Str) -> Delivery {
   }
 
   Delivery { socket, to, words: words[1..end].join(" ") }
-}
-
-fn Traffic.keep_up(edit self) {
-  for edit shed in @models { @due.append(shed.run_until(checkpoint().at)) }
-}
-
-// If a step came just as an order was sent or ended, the relay could take the two in either order.
-// So this waits until that's behind it, and nothing is due in the next `gap_ms`.
-fn Traffic.wait_for_a_gap(edit self, gap_ms: Int = model.lag_ms) {
-  loop {
-    @keep_up()
-    now = checkpoint().at
-    events = @models.map(shed => shed.last_event) + @models.filter_map(shed => shed.next_event())
-    near = events.first_where(at => now - model.lag_ms < at <= now + gap_ms) else return
-    wait(Duration.from_ms(near + model.lag_ms - now))
-  }
-}
-
-// Listening takes time, in which more may fall due. All that arrives has to be due, and a socket
-// may only fall silent once it has had all that was due when the listening began.
-fn Traffic.expect_deliveries(edit self, from: Text, datagram: Str, expected: [Delivery]) {
-  @due.extend(expected)
-  for i, socket in [from] + sockets {
-    var outgoing = if i == 0 { datagram } else { "" }
-    loop {
-      missing = @due.filter(one => one.socket == socket and not one.is_optional)
-      arrived = write_bytes(socket, outgoing, 1ms).bytes().utf8_lossy()
-      outgoing = ""
-
-      // Reading the scene's clock takes time too, and would spread live calls out.
-      if @models.any(shed => shed.next_event() is not none) { @keep_up() }
-      if arrived.is_empty() {
-        expect missing == []
-        break
-      }
-
-      actual = delivery(socket, arrived)
-      index = @due.find(actual)
-        else @due.find(Delivery { ..actual, is_optional: true })
-        else panic("{actual} isn't one of {@due}")
-      _ = @due.remove(index)
-      @delivered.push(arrived)
-    }
-  }
-}
-
-fn Traffic.send(edit self, socket: Text, sent: Sent) {
-  @wait_for_a_gap()
-  expected = @models[Int(sent.site)].receive(sent.sender, socket, sent.request)
-  @expect_deliveries(socket, signed(sent.sender, "{sent.sender} {sent.words}"), expected)
-}
-
-// The store doesn't change, unless the model says that an order has moved on in the meantime.
-fn Traffic.expect_no_change(edit self, act: fn(edit Traffic)) {
-  @wait_for_a_gap()
-  (orders, saved) = (@models.map(shed => copy shed.orders), stored_rows())
-  act(edit self)
-  @wait_for_a_gap()
-  expect stored_rows() == saved or @models.map(shed => copy shed.orders) != orders
-}
-
-fn Traffic.ask(edit self, site: Site, sender: Text, words: Text, request: Request) {
-  sent = Sent { site, sender, words, request }
-  @sent.push(sent)
-  @send(sender, sent)
-}
-
-fn Traffic.number(self, site: Site, name: Text, is_old: Bool) -> Int {
-  max((@numbers.get((site.name, name)) else 0) - if is_old { 1 } else { 0 }, 0)
-}
-
-fn Traffic.next_number(edit self, site: Site, name: Text) -> Int {
-  @numbers.increment((site.name, name))
-  @number(site, name, false)
-}
-
-fn Traffic.check_in(edit self, site: Site, socket: Text, waking: Int, clock: Int) {
-  words = "CHECKIN {waking} 9000000 {clock}"
-  sent = Sent { site, sender: site.name, words, request: :check_in(waking, clock) }
-  @sent.push(sent)
-  @send(socket, sent)
-}
-
-// Everybody speaks to the shed, and it answers them all.
-fn Traffic.talk(edit self, site: Site, is_old: Bool) {
-  for person in Person.all {
-    (name, text) = (person.name, "remark {@sent.size}")
-    number = @number(site, name, is_old)
-    @ask(site, name, "SAY {site.name} {number} 1 {text}", :say(number, text))
-    @ask(site, site.name, "REPLY {name} {number} 1 {text}", :reply(name, number, text))
-  }
-}
-
-// Eve sends a recorded datagram again, and bounces one of the relay's own back at it.
-fn Traffic.replay(edit self, back: Int) {
-  if @sent.is_empty() { return }
-  @send("eve", @sent[@sent.size - 1 - back % @sent.size])
-  if @delivered.last() is some(reply) { @expect_deliveries("eve", copy reply, []) }
-}
-
-// A caller signs somebody else's request, and Eve raises the numbers in one without signing it.
-fn Traffic.forge(edit self, back: Int, forger: Text) {
-  if @sent.is_empty() { return }
-  Sent { sender, words, .. } = copy @sent[@sent.size - 1 - back % @sent.size]
-  (verb, rest) = words.cut(' ')
-  altered = "{sender} {verb} {(rest else "").replace("1", "9")}0"
-  if forger != sender {
-    @expect_deliveries(forger, signed(forger, "{sender} {words}"), [])
-  }
-
-  @expect_deliveries(
-    "eve",
-    signed(sender, "{sender} {words}").replace("{sender} {words}", altered),
-    [],
-  )
-}
-
-fn Traffic.play(edit self, step: Step) {
-  // The model can't tell whether it's yet 100 seconds since the relay started.
-  while @last_start.0 < checkpoint().at - 100_000 <= @last_start.1 { wait(100ms) }
-  @wait_for_a_gap()
-  match step {
-    :wake(site) => @check_in(site, site.name, @next_number(site, site.name), checkpoint().at)
-    :check_in_again(site, is_from_eve, age) => if @number(site, site.name, false) > 0 {
-      socket = if is_from_eve { "eve" } else { site.name }
-      @check_in(site, socket, @number(site, site.name, false), checkpoint().at - (age - 1) * 1000)
-    }
-    :call(person, site, wants_urgent, seconds) => {
-      number = @next_number(site, person.name)
-      is_urgent = wants_urgent and person is :cy | :di | :ed
-      words = "CALL {site.name} {number} {if is_urgent { "urgent" } else { "routine" }} {seconds}"
-      @ask(site, person.name, words, :call(number, is_urgent, seconds))
-    }
-    :leave(person, site, wants_urgent, seconds, lasts) => {
-      number = @next_number(site, person.name)
-      is_urgent = wants_urgent and person is :cy | :di | :ed
-      (until, text) = (checkpoint().at + Int(lasts) * 1000, "order {@sent.size}")
-      wish = "{if is_urgent { "urgent" } else { "routine" }} {seconds}"
-      words = "LEAVE {site.name} {number} {wish} {until} {text}"
-      @ask(site, person.name, words, :leave(number, is_urgent, seconds, until, text))
-    }
-    :ask_for_anything(person, site, numbering, is_urgent, more_seconds, lasts) => {
-      if numbering is :next { _ = @next_number(site, person.name) }
-      (number, seconds) = (@number(site, person.name, numbering is :earlier), 1 + Int(more_seconds))
-      wish = "{site.name} {number} {if is_urgent { "urgent" } else { "routine" }} {seconds}"
-      if lasts.map(left => checkpoint().at + Int(left) * 1000) is some(until) {
-        request = Request.leave(number, is_urgent, seconds, until, "anything")
-        @ask(site, person.name, "LEAVE {wish} {until} anything", request)
-      } else {
-        @ask(site, person.name, "CALL {wish}", :call(number, is_urgent, seconds))
-      }
-    }
-    :ask(person, site, is_old) => {
-      number = @number(site, person.name, is_old)
-      @ask(site, person.name, "ASK {site.name} {number}", :ask(number))
-    }
-    :hang_up(person, site, is_old) => {
-      number = @number(site, person.name, is_old)
-      @ask(site, person.name, "HANGUP {site.name} {number}", :hang_up(number))
-    }
-    :talk(site, is_old) => @talk(site, is_old)
-    :repeat(back) => if not @sent.is_empty() {
-      sent = copy @sent[@sent.size - 1 - Int(back) % @sent.size]
-      @send(sent.sender, sent)
-    }
-    :replay(back) => @expect_no_change(traffic => traffic.replay(back))
-    :forge(back, forger) => @expect_no_change(traffic => traffic.forge(back, forger.name))
-    :pause(seconds) => wait(Duration.from_seconds(seconds))
-    :restart => {
-      @wait_for_a_gap(200)
-      stopped_at = checkpoint().at
-      restart()
-      @last_start = (stopped_at, checkpoint().at)
-      for edit shed in @models { shed.restart(checkpoint().at) }
-    }
-  }
-}
-
-fn play_traffic(steps: [Step]) {
-  with_relay(() => {
-    for socket in ["west", "di", "ed", "eve"] { udp_connect_to(socket, 8090) }
-    var traffic = Traffic { models: Site.all.map(site => Model(site.name, checkpoint().at)) }
-    for step in steps { traffic.play(step) }
-  })
-}
-
-// Both sheds are awake, with different callers on the floor, and others to come or left waiting.
-const busy_start: List<Step> = [
-  :call(:ann, :north, false, 20),
-  :call(:bo, :north, false, 30),
-  :call(:cy, :north, false, 20),
-  :call(:bo, :west, false, 20),
-  :call(:ann, :west, false, 20),
-  :call(:ed, :west, true, 10),
-  :wake(:north),
-  :wake(:west),
-]
-
-test "everybody hears just what the model says, whatever is replayed or forged" (steps: Steps) {
-  play_traffic(busy_start + steps + [:talk(:north, false), :talk(:west, false)])
-}
-
-// Each copy may come from Eve, and may come just after a restart.
-type Ages = List<(Bool, Bool, Age)> where it.size <= 6
-
-test "words go to whoever sent the latest clock, in whatever order copies arrive" (ages: Ages) {
-  play_traffic(
-    busy_start + ages.flat_map(((is_from_eve, has_restarted, age)) => {
-      gap = if has_restarted { Step.restart } else { :pause(2) }
-      [gap, :check_in_again(:north, is_from_eve, age), :talk(:north, false)]
-    })
-  )
-}
-
-// Everybody was last heard just in time for these wakings.
-test "only silence in the line makes a caller absent, however a turn is lost" (steps: Steps) {
-  calls = busy_start.filter(step => step is not :wake(_))
-  wakings: List<Step> = [:wake(:north), :wake(:west)]
-  play_traffic(calls + [:pause(60), :pause(35)] + wakings + [:pause(6)] + steps + wakings)
-}
-
-fn random_step(edit rng: random.Rng) -> Step {
-  (site, person) = (Site.all[rng.below(2)], Person.all[rng.below(5)])
-  match rng.below(22) {
-    0..=2 => :wake(site)
-    3..=8 => :call(person, site, rng.below(2) == 0, 1 + rng.below(50))
-    9 => :hang_up(person, site, rng.below(4) == 0)
-    10..=11 => :talk(site, rng.below(4) == 0)
-    12..=13 => :repeat(u8(rng.below(20)))
-    14..=15 => :replay(u8(rng.below(60)))
-    16 => :forge(u8(rng.below(20)), person)
-    17..=18 => :pause(1 + rng.below(30))
-    19..=20 => :check_in_again(
-      site,
-      rng.below(2) == 0,
-      1 + rng.below(2) * rng.below([30, 150][rng.below(2)]),
-    )
-    else => :restart
-  }
-}
-
-// Generated lists are mostly short, and seldom keep a call waiting through several wakings.
-test "the model agrees through a long run" (seed: u32) {
-  var rng = random.new(seed)
-  play_traffic(List.filled_by(150, _ => random_step(edit rng)))
-}
-
-// Three urgent callers compete for one shed's minute, so turns are often short, and time given up.
-fn crowded_step(edit rng: random.Rng) -> Step {
-  person = Person.all[rng.below(5)]
-  match rng.below(20) {
-    0..=2 => :wake(:north)
-    3..=11 => :call(person, :north, rng.below(8) > 0, 1 + rng.below(60))
-    12..=14 => :hang_up(person, :north, false)
-    15 => :talk(:north, false)
-    16 => :repeat(u8(rng.below(5)))
-    else => :pause(1 + rng.below(40))
-  }
-}
-
-test "the model agrees on who gets the time that urgent callers compete for" (seed: u32) {
-  var rng = random.new(seed)
-  play_traffic(List.filled_by(100, _ => crowded_step(edit rng)))
-}
-
-// Most calls are orders, and many of those expire in the line or in their turns.
-fn ordering_step(edit rng: random.Rng) -> Step {
-  (site, person) = (if rng.below(5) == 0 { Site.west } else { :north }, Person.all[rng.below(5)])
-  match rng.below(20) {
-    0..=5 => {
-      lasts = u8(rng.below([3, 30, 256][rng.below(3)]))
-      :leave(person, site, rng.below(2) == 0, 1 + rng.below([5, 40][rng.below(2)]), lasts)
-    }
-    6..=8 => :ask(person, site, rng.below(8) == 0)
-    9..=10 => :wake(site)
-    11 => :hang_up(person, site, false)
-    else => random_step(edit rng)
-  }
-}
-
-test "the model agrees on when orders are sent, and on how they end" (seed: u32) {
-  var rng = random.new(seed)
-  play_traffic(List.filled_by(100, _ => ordering_step(edit rng)))
-}
-
-test "the model agrees on two orders that expire just a moment apart" {
-  gap_ms = each(0..=6)
-  with_relay(() => {
-    for socket in ["west", "di", "ed", "eve"] { udp_connect_to(socket, 8090) }
-    var traffic = Traffic { models: Site.all.map(site => Model(site.name, checkpoint().at)) }
-    traffic.play(:call(:di, :north, false, 30))
-    first = checkpoint().at + 10_000
-    for (caller, until) in [("ann", first), ("bo", first + gap_ms)] {
-      request = Request.leave(1, false, 5, until, "vent 40")
-      traffic.ask(:north, caller, "LEAVE north 1 routine 5 {until} vent 40", request)
-    }
-
-    steps: List<Step> = [
-      :call(:cy, :north, false, 5),
-      :wake(:north),
-      :pause(10),
-      :ask(:cy, :north, false),
-    ]
-    for step in steps { traffic.play(step) }
-  })
-}
-
-// Short orders last for many wakings, and are seldom answered or replaced.
-fn fading_step(edit rng: random.Rng) -> Step {
-  person = Person.all[rng.below(5)]
-  match rng.below(20) {
-    0..=2 => :leave(person, :north, rng.below(2) == 0, 1 + rng.below(3), 255)
-    3 => :call(person, :north, rng.below(2) == 0, 1 + rng.below(60))
-    4..=8 => :wake(:north)
-    9..=13 => :pause(1 + rng.below(8))
-    14..=16 => :ask(person, :north, false)
-    17 => :hang_up(person, :north, false)
-    else => random_step(edit rng)
-  }
-}
-
-test "the model agrees on how often orders are tried, and on who gives way to them" (seed: u32) {
-  var rng = random.new(seed)
-  play_traffic(List.filled_by(100, _ => fading_step(edit rng)))
-}
-
-// Half of the requests ask for anything at all, mostly under numbers that have been used.
-fn wishful_step(edit rng: random.Rng) -> Step {
-  if rng.below(2) == 0 { return ordering_step(edit rng) }
-  (person, numbering) = (Person.all[rng.below(5)], Numbering.all[rng.below(3)])
-  lasts = [none, some(u8(0)), some(u8(200))][rng.below(3)]
-  :ask_for_anything(person, :north, numbering, rng.below(2) == 0, u8(rng.below(120)), lasts)
-}
-
-test "the model agrees on which requests are refused, and which are repeats" (seed: u32) {
-  var rng = random.new(seed)
-  play_traffic(List.filled_by(100, _ => wishful_step(edit rng)))
-}
-
-// The controller restarts every second or two, so most turns are cut off.
-fn browning_out_step(edit rng: random.Rng) -> Step {
-  match rng.below(10) {
-    0..=1 => :leave(Person.all[rng.below(5)], :north, rng.below(3) == 0, 1 + rng.below(20), 255)
-    2..=5 => :wake(:north)
-    6 => :pause(1 + rng.below(2))
-    else => fading_step(edit rng)
-  }
-}
-
-test "the model agrees on how often orders are tried, if wakings cut their turns off" (seed: u32) {
-  var rng = random.new(seed)
-  play_traffic(List.filled_by(100, _ => browning_out_step(edit rng)))
 }
