@@ -108,9 +108,10 @@ pub const opening = Moment.from_seconds(1_803_895_200)
 
 pub fn wait_until(time: Duration) { wait(opening + time - Moment.from_ms(checkpoint().at)) }
 
+// Scenes on the example's terms count their times from the first check-in, ten seconds after that.
 pub fn wait_into_waking(time: Duration) { wait_until(10s + time) }
 
-// The first check-in is at time 0.
+// The Unix time at that point in the first waking.
 pub fn unix_ms(time: Duration) -> Int { (opening + 10s + time).ms() }
 
 // ## Datagrams
@@ -131,6 +132,11 @@ pub fn exchange(name: Str, datagram: Str) -> Text {
 
 pub fn send(name: Str, words: Str) -> Text { exchange(name, signed(name, "{name} {words}")) }
 
+// Sends `name`'s request from some other socket, and returns the whole of any reply.
+pub fn send_from(socket: Str, name: Str, words: Str, patience: Duration = 100ms) -> List<u8> {
+  write_bytes(socket, signed(name, "{name} {words}"), patience).bytes()
+}
+
 pub fn receive(name: Str) -> Text { exchange(name, "") }
 
 // Returns all that's waiting at the socket.
@@ -143,6 +149,7 @@ pub fn drain(name: Str) -> List<Text> {
   }
 }
 
+// Checks a datagram's tag, and cuts its words short as the model does.
 pub fn delivery(socket: Text, datagram: Str) -> Delivery {
   (text, _) = datagram.cut_last(' ')
   words = text.words().list()
@@ -159,18 +166,20 @@ pub fn delivery(socket: Text, datagram: Str) -> Delivery {
 
 // ## North's controller
 
+const full_charge = 19_000_000
+
 pub fn expect_sleep(words: Str, waking: Int, from: Int) {
   expect words.starts_with("SLEEP {waking} {from} ")
 }
 
-pub fn wake_up(sleeps_at: Int, charge: Int = 19_000_000) {
-  wait_into_waking(0s)
-  expect_sleep(send("north", "CHECKIN 1 {charge} 0"), 1, sleeps_at)
-}
+// The controller checks in at this time, with its clock at 0, and is told to sleep at `sleeps_at`.
+// What it was sent in earlier wakings is thrown away first.
+pub fn wake(waking: Int, time: Duration, sleeps_at: Int, charge: Int = full_charge) {
+  if waking > 1 {
+    wait_into_waking(time - 300ms)
+    _ = drain("north")
+  }
 
-pub fn wake_again(waking: Int, time: Duration, sleeps_at: Int, charge: Int = 19_000_000) {
-  wait_into_waking(time - 300ms)
-  _ = drain("north")
   wait_into_waking(time)
   expect_sleep(send("north", "CHECKIN {waking} {charge} 0"), waking, sleeps_at)
 }
@@ -220,13 +229,16 @@ pub fn done(time: Duration, text: Str = "vent at 40") -> Text {
 
 // ## Openings that several scenes share
 
-// These calls are waiting when the controller first checks in, with 114 days of storage to go.
-pub fn with_first_waking(calls: [(Str, Str)], charge: Int = 19_000_000, scene: fn()) {
-  with_relay(() => {
-    restart_with(example_config)
+// These calls are waiting when the controller first checks in.
+pub fn with_first_waking(
+  calls: [(Str, Str)],
+  sleeps_at: Int,
+  charge: Int = full_charge,
+  scene: fn(),
+) {
+  with_example(() => {
     for (caller, wish) in calls { _ = send(caller, "CALL north 1 {wish}") }
-    wait_into_waking(0s)
-    expect send("north", "CHECKIN 1 {charge} 0").starts_with("SLEEP 1 ")
+    wake(1, 0s, sleeps_at, charge)
     scene()
   })
 }
@@ -235,17 +247,17 @@ pub fn with_first_waking(calls: [(Str, Str)], charge: Int = 19_000_000, scene: f
 pub fn with_first_try(until: Duration = 24h, scene: fn()) {
   with_example(() => {
     _ = send("bo", order("routine 2", until))
-    wake_up(2000)
+    wake(1, 0s, 2000)
     scene()
   })
 }
 
 pub fn expect_try(waking: Int, time: Duration) {
-  wake_again(waking, time, 2000)
+  wake(waking, time, 2000)
   expect receive("north") == "HEAR {waking} bo 1 1 vent 40"
 }
 
-pub fn expect_no_try(waking: Int, time: Duration, charge: Int = 19_000_000) {
-  wake_again(waking, time, 0, charge)
+pub fn expect_no_try(waking: Int, time: Duration, charge: Int = full_charge) {
+  wake(waking, time, 0, charge)
   expect receive("north") == ""
 }

@@ -1,6 +1,8 @@
 // Live calls: the line, turns, words and answers, and callers who go quiet.
-import server/scenarios { stored_rows, udp_connect_to, wait, write_bytes }
-import ../main { config_text, receive, restart_with, send, signed, wait_until, with_relay }
+import server/scenarios { stored_rows, udp_connect_to, wait }
+import ../main {
+  config_text, expect_sleep, receive, restart_with, send, send_from, wait_until, with_relay,
+}
 
 with scenarios
 
@@ -94,7 +96,7 @@ test "the controller stays awake for a caller who keeps asking, and not for one 
       wait(30s)
     }
 
-    expect send("north", "CHECKIN 1 5000 0").starts_with("SLEEP 1 20000 ")
+    expect_sleep(send("north", "CHECKIN 1 5000 0"), 1, 20_000)
     expect receive("bo") == "TURN north 1 0 20000"
     expect receive("ann") == "ENDED north 1 absent"
     expect send("ann", "CALL north 1 routine 10") == "ENDED north 1 absent"
@@ -114,9 +116,9 @@ test "asking how a call stands changes nothing, and doesn't keep its place" {
       expect send("ann", "ASK north 1") == "WAITING north 1 1 unheard"
     }
 
-    _ = write_bytes("eve", signed("ann", "ann ASK north 1"), 100ms)
+    _ = send_from("eve", "ann", "ASK north 1")
     expect stored_rows() == saved
-    expect send("north", "CHECKIN 1 5000 0").starts_with("SLEEP 1 0 ")
+    expect_sleep(send("north", "CHECKIN 1 5000 0"), 1, 0)
     expect receive("ann") == "ENDED north 1 absent" and receive("eve") == ""
   })
 }

@@ -46,7 +46,7 @@ test "a caller can ask when a shed will wake, and what its battery can afford" {
 }
 
 test "one wild reading doesn't release a tight battery's shares" {
-  with_first_waking([("bo", "routine 120")], 447_600, () => {
+  with_first_waking([("bo", "routine 120")], 0, 447_600, () => {
     for waking in 2..=50 {
       charge = if waking == 2 { 4_294_967_295 } else { 447_600 }
       expect_sleep(send("north", "CHECKIN {waking} {charge} 0"), waking, 0)
@@ -57,7 +57,7 @@ test "one wild reading doesn't release a tight battery's shares" {
 }
 
 test "a fresh battery's shares are released from its second reading, even across a restart" {
-  with_first_waking([("bo", "routine 120")], 447_600, () => {
+  with_first_waking([("bo", "routine 120")], 0, 447_600, () => {
     expect_sleep(send("north", "CHECKIN 1 {each(447_600, 19_000_000)} 0"), 1, 0)
     restart()
     expect_sleep(send("north", "CHECKIN 2 19000000 0"), 2, 0)
@@ -66,7 +66,7 @@ test "a fresh battery's shares are released from its second reading, even across
 }
 
 test "an urgent caller can use a fresh battery at once" {
-  with_first_waking([("bo", "routine 120")], 250_000, () => {
+  with_first_waking([("bo", "routine 120")], 0, 250_000, () => {
     _ = send("ann", "CALL north 1 urgent 120")
     expect_sleep(send("north", "CHECKIN 2 19000000 0"), 2, 120_000)
   })

@@ -1,15 +1,16 @@
 // Power failures, and a disk that can't save.
-import server/scenarios { power_loss, set_disk_fault, start }
+import server/scenarios { set_disk_fault }
 import ../main {
   ask, at, charge_left, done, drain, expect_no_try, expect_sleep, expect_try, expect_until, order,
-  receive, send, wait_into_waking, wait_until, wake_up, with_example, with_first_try, with_relay,
+  receive, restart, send, wait_into_waking, wait_until, wake, with_example, with_first_try,
+  with_relay,
 }
 
 with scenarios
 
-fn refuse_a_call(caller: Str, words: Str) {
+fn expect_refused_on_a_full_disk(sender: Str, words: Str) {
   set_disk_fault(:full)
-  expect send(caller, words) == "REFUSED try_again"
+  expect send(sender, words) == "REFUSED try_again"
   set_disk_fault(:ok)
 }
 
@@ -17,13 +18,11 @@ test "a power failure loses neither the line nor the waking" {
   with_relay(() => {
     _ = send("ann", "CALL north 1 routine 30")
     wait_until(80s)
-    power_loss()
-    start([])
+    restart()
     wait_until(2m)
     expect send("north", "CHECKIN 1 5000 0") == "SLEEP 1 30000 1650000"
 
-    power_loss()
-    start([])
+    restart()
     wait_until(2m + 10s)
     expect send("ann", "CALL north 1 routine 30") == "TURN north 1 0 20000"
     expect send("ann", "SAY north 1 1 hello") == "REFUSED try_again"
@@ -42,7 +41,7 @@ test "nothing is granted that couldn't be saved" {
     expect receive("ann") == ""
 
     set_disk_fault(:ok)
-    expect send("north", "CHECKIN 1 5000 500").starts_with("SLEEP 1 30500 ")
+    expect_sleep(send("north", "CHECKIN 1 5000 500"), 1, 30_500)
     expect receive("ann") == "TURN north 1 0 30000"
   })
 }
@@ -51,7 +50,7 @@ test "a call keeps its place if the one that was to replace it couldn't be saved
   with_relay(() => {
     wait_until(3m)
     _ = send("cy", "CALL north 1 urgent 30")
-    refuse_a_call("cy", "CALL north 2 urgent 40")
+    expect_refused_on_a_full_disk("cy", "CALL north 2 urgent 40")
     expect send("cy", "CALL north 1 urgent 30") == "WAITING north 1 1 unheard"
     _ = send("north", "CHECKIN 1 5000 0")
     expect receive("cy") == "TURN north 1 0 30000"
@@ -63,7 +62,7 @@ test "a call gets its answers if the one that was to replace it couldn't be save
     _ = send("ann", "CALL north 1 routine 30")
     _ = send("north", "CHECKIN 1 5000 0")
     expect receive("ann") == "TURN north 1 0 30000"
-    refuse_a_call("ann", "CALL north 2 routine 40")
+    expect_refused_on_a_full_disk("ann", "CALL north 2 routine 40")
     _ = send("ann", "SAY north 1 1 vent to 40")
     expect receive("north") == "HEAR 1 ann 1 1 vent to 40"
     _ = send("north", "REPLY ann 1 1 done")
@@ -87,7 +86,7 @@ test "an order isn't sent until it's saved that its turn has begun" {
   with_example(() => {
     _ = send("cy", "CALL north 1 routine 2")
     _ = send("bo", order("routine 3"))
-    wake_up(5000)
+    wake(1, 0s, 5000)
     set_disk_fault(:full)
     expect_until(2500ms, [])
     set_disk_fault(:ok)
@@ -99,7 +98,7 @@ test "an expiry isn't told until it's saved, and is saved as soon as it can be" 
   with_example(() => {
     _ = send("cy", "CALL north 1 routine 4")
     _ = send("bo", order("routine 10", 1500ms))
-    wake_up(14_000)
+    wake(1, 0s, 14_000)
     set_disk_fault(:full)
     expect_until(2s, [])
     expect ask("bo") == "REFUSED try_again"
@@ -125,9 +124,9 @@ test "a waking that's the first to save that an order went unanswered counts it,
 test "an answer that can't be saved isn't told, and the order is sent again" {
   with_example(() => {
     _ = send("bo", order("routine 5"))
-    wake_up(5000)
+    wake(1, 0s, 5000)
     for name in ["north", "bo"] { _ = drain(name) }
-    refuse_a_call("north", "REPLY bo 1 1 vent at 40")
+    expect_refused_on_a_full_disk("north", "REPLY bo 1 1 vent at 40")
     expect drain("bo") == []
     expect_until(1300ms, at([1000]))
     wait_into_waking(1500ms)
@@ -142,9 +141,9 @@ test "whatever fails during a check-in, its repeat gets the same order and is ch
     first = simulate(() => send("north", "CHECKIN 1 5000 0"))
 
     // A reply may have been held up.
-    while receive("north") != "" {}
+    _ = drain("north")
     second = send("north", "CHECKIN 1 4000 0")
-    expect second.starts_with("SLEEP 1 30000 ")
+    expect_sleep(second, 1, 30_000)
     if first.starts_with("SLEEP") {
       expect second == first and charge_left() == 4923
     } else {

@@ -2,7 +2,7 @@
 import server/scenarios { kill, move_clock, start, stored_rows, wait }
 import ../main {
   ask, at, done, drain, expect_sleep, expect_until, order, receive, restart, send, tighten, unix_ms,
-  wait_into_waking, wake_up, with_example, with_first_waking,
+  wait_into_waking, wake, with_example, with_first_waking,
 }
 
 with scenarios
@@ -10,7 +10,7 @@ with scenarios
 fn with_lost_turn(scene: fn()) {
   with_example(() => {
     _ = send("bo", order("routine 10"))
-    wake_up(10_000)
+    wake(1, 0s, 10_000)
     expect_until(1300ms, at([0, 1000]))
     wait_into_waking(1500ms)
     expect send("ann", "CALL north 1 urgent 30") == "TURN north 1 0 8500"
@@ -35,7 +35,7 @@ test "an order that expires gives up its place, and one that has already expired
     expect send("bo", order("urgent 5", -8s, number: 2)) == "REFUSED not_allowed"
     expect send("bo", order("routine 121", -8s, number: 2)) == "REFUSED too_long"
     expect stored_rows() == saved
-    wake_up(30_000)
+    wake(1, 0s, 30_000)
     expect drain("north") == [] and drain("bo") == ["TURN north 1 0 30000"]
   })
 }
@@ -70,7 +70,7 @@ test "an order that the config forbids is ended, and is unconfirmed if its turn 
     _ = send("ann", order("urgent 5"))
     _ = send("cy", order("urgent 5"))
     _ = send("bo", order("routine 120"))
-    wake_up(10_000)
+    wake(1, 0s, 10_000)
     tighten()
     expect ask("ann") == "ENDED north 1 unconfirmed" and ask("cy") == "ENDED north 1 not_allowed"
     expect drain("north") == ["HEAR 1 ann 1 1 vent 40"]
@@ -84,7 +84,7 @@ test "a turn that passes while the relay is down has begun, unless it came after
     _ = send("cy", "CALL north 1 routine 4")
     (until, why) = each((4s, "expired"), (4s + 1ms, "unconfirmed"), (90s, "unconfirmed"))
     _ = send("bo", order("routine 10", until))
-    wake_up(14_000)
+    wake(1, 0s, 14_000)
     kill()
     wait(each(6s, 1m))
     start([])
@@ -98,7 +98,7 @@ test "an order is sent as its turn begins and each second after, though nobody s
   with_example(() => {
     _ = send("cy", "CALL north 1 routine 2")
     _ = send("bo", order("routine 3"))
-    wake_up(5000)
+    wake(1, 0s, 5000)
     expect drain("bo") == ["TURN north 1 2000 3000"]
     expect_until(3300ms, at([2000, 3000]))
     wait_into_waking(3500ms)
@@ -120,7 +120,7 @@ test "an order that expires before its turn is never sent, and the controller sl
   with_example(() => {
     _ = send("cy", "CALL north 1 routine 4")
     _ = send("bo", order("routine 10", 1500ms))
-    wake_up(14_000)
+    wake(1, 0s, 14_000)
     expect_until(20s, at([1500], "SLEEP 1 4000"))
     expect ask("bo") == "ENDED north 1 expired"
   })
@@ -130,7 +130,7 @@ test "an order that expires in its turn is sent no more, and is unconfirmed" {
   with_example(() => {
     until_ms = each(1500, 2000)
     _ = send("bo", order("routine 10", Duration.from_ms(until_ms)))
-    wake_up(10_000)
+    wake(1, 0s, 10_000)
     expect_until(20s, at([0, 1000]) + at([until_ms], "SLEEP 1 {until_ms}"))
     expect ask("bo") == "ENDED north 1 unconfirmed"
   })
@@ -165,7 +165,7 @@ test "an order that's interrupted is sent again as its turn goes on" {
   with_example(() => {
     _ = send("bo", order("routine 3"))
     _ = send("cy", "CALL north 1 routine 10")
-    wake_up(13_000)
+    wake(1, 0s, 13_000)
     expect receive("north") == "HEAR 1 bo 1 1 vent 40"
     wait_into_waking(200ms)
     expect send("ann", "CALL north 1 urgent 5") == "TURN north 1 0 5000"
@@ -184,7 +184,7 @@ test "after a restart, an order is sent once the controller's address is known" 
   with_example(() => {
     _ = send("cy", "CALL north 1 routine 2")
     _ = send("bo", order("routine 5"))
-    wake_up(7000)
+    wake(1, 0s, 7000)
     wait_into_waking(each(1s, 2500ms))
     restart()
     _ = drain("north")
@@ -199,7 +199,7 @@ test "an order is refused, ended and replaced as a call is" {
   with_example(() => {
     _ = send("bo", order("routine 5"))
     _ = send("ann", order("urgent 5", text: "shut vents"))
-    wake_up(5000, 300_000)
+    wake(1, 0s, 5000, 300_000)
     expect_until(6s, at([0, 1000, 2000, 3000, 4000], "HEAR 1 ann 1 1 shut vents"))
     expect drain("bo") == ["ENDED north 1 battery"] and ask("bo") == "ENDED north 1 battery"
     _ = send("ann", "HANGUP north 1")
@@ -246,7 +246,7 @@ test "a late answer counts, but not an early one, or one with another sequence" 
   with_example(() => {
     _ = send("cy", "CALL north 1 routine 2")
     _ = send("bo", order("routine 3"))
-    wake_up(5000)
+    wake(1, 0s, 5000)
     expect drain("bo") == ["TURN north 1 2000 3000"]
     wait_into_waking(1s)
     expect send("north", "REPLY bo 1 1 too soon") == ""
@@ -293,7 +293,7 @@ test "a reply to an order that never began, or that has been replaced, reaches n
 }
 
 test "an urgent order cuts in, and its answer hands its time to an urgent call" {
-  with_first_waking([("bo", "routine 60")], scene: () => {
+  with_first_waking([("bo", "routine 60")], 60_000, scene: () => {
     expect receive("bo") == "TURN north 1 0 60000"
     wait_into_waking(2s)
     expect send("ann", order("urgent 5", text: "shut vents")) == "TURN north 1 0 5000"
@@ -313,7 +313,7 @@ test "an urgent order cuts in, and its answer hands its time to an urgent call" 
 test "a repeated order isn't refused for being too long for a new config" {
   with_example(() => {
     _ = send("bo", order("routine 120"))
-    wake_up(120_000)
+    wake(1, 0s, 120_000)
     tighten()
     for name in ["north", "bo"] { _ = drain(name) }
     wait_into_waking(1s)
@@ -329,7 +329,7 @@ test "a repeated order isn't refused for being too long for a new config" {
 test "a repeat isn't refused for what it asks, or because its caller may no longer be urgent" {
   with_example(() => {
     _ = send("ann", order("urgent 2"))
-    wake_up(2000)
+    wake(1, 0s, 2000)
     wait_into_waking(500ms)
     _ = send("north", "REPLY ann 1 1 vent at 40")
     for seconds in [5, 500] {

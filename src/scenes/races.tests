@@ -1,9 +1,9 @@
 // Requests that arrive together, or while an earlier one is still on its way to the disk.
 import tasks
-import server/scenarios { move_clock, set_disk_fault, udp_connect_to, wait, write_bytes }
+import server/scenarios { move_clock, set_disk_fault, udp_connect_to, wait }
 import ../main {
   ask, at, charge_left, drain, expect_no_try, expect_try, expect_until, order, receive, restart,
-  send, signed, wait_into_waking, wake_up, with_example, with_first_try, with_relay,
+  send, send_from, wait_into_waking, wake, with_example, with_first_try, with_relay,
 }
 
 with scenarios
@@ -24,7 +24,7 @@ test "an order isn't sent while its hang-up is on its way to the disk" {
   with_example(() => {
     _ = send("cy", "CALL north 1 routine 2")
     _ = send("bo", order("routine 3"))
-    wake_up(5000)
+    wake(1, 0s, 5000)
     _ = drain("bo")
     wait_into_waking(1900ms)
     set_disk_fault(:slow(1s))
@@ -39,7 +39,7 @@ test "whatever fails or races as an order's turn begins, it's never both heard a
   with_example(() => {
     _ = send("cy", "CALL north 1 routine 2")
     _ = send("bo", order("routine 3", each(2s, 2s + 5ms, 24h)))
-    wake_up(5000)
+    wake(1, 0s, 5000)
     wait_into_waking(1990ms)
     requests = [
       ("bo", "HANGUP north 1"),
@@ -86,11 +86,11 @@ test "whatever fails or races as an order's turn runs out, it counts as one of t
 test "of answers that race each other and a hang-up, one is saved and told" {
   with_example(() => {
     _ = send("bo", order("routine 5"))
-    wake_up(5000)
+    wake(1, 0s, 5000)
     for i in 0..3 { udp_connect_to("copy-{i}", 8090) }
     simulate(only: [], () => tasks.each_index(3, i => {
       (name, words) = if i == 0 { ("bo", "HANGUP north 1") } else { ("north", "REPLY bo 1 1 {i}") }
-      _ = write_bytes("copy-{i}", signed(name, "{name} {words}"), 5s)
+      _ = send_from("copy-{i}", name, words, 5s)
     }))
 
     told = drain("bo").filter(words => words.starts_with("DONE"))
@@ -104,7 +104,7 @@ test "copies of a check-in that arrive together are one waking" {
     _ = send("ann", "CALL north 1 routine 30")
     for i in 0..3 { udp_connect_to("copy-{i}", 8090) }
     replies = simulate(only: [], () => tasks.map_index(3, i => {
-      write_bytes("copy-{i}", signed("north", "north CHECKIN 1 5000 {i}"), 5s).bytes()
+      send_from("copy-{i}", "north", "CHECKIN 1 5000 {i}", 5s)
     }))
 
     expect replies[0].starts_with("@north SLEEP 1 ") and replies.all(reply => reply == replies[0])
@@ -135,10 +135,7 @@ test "callers who race a check-in each get a turn or a place, and only turns are
       _ = tasks.map(requests, ((name, words)) => send(name, words))
     })
 
-    for (name, _) in requests {
-      while receive(name) != "" {}
-    }
-
+    for (name, _) in requests { _ = drain(name) }
     replies = requests[..3].map(((name, words)) => send(name, words))
     turns = replies.count(reply => reply.starts_with("TURN"))
     expect turns <= 2 and replies.count(reply => reply.starts_with("WAITING")) == 3 - turns
@@ -157,10 +154,7 @@ test "urgent callers who race to cut in share all of the time, and no more" {
       _ = tasks.map(racers, name => send(name, "CALL north 1 urgent 40"))
     })
 
-    for name in ["ann", "bo", "cy", "di", "ed"] {
-      while receive(name) != "" {}
-    }
-
+    for name in ["ann", "bo", "cy", "di", "ed"] { _ = drain(name) }
     expect racers.count(name => send(name, "CALL north 1 urgent 40").starts_with("TURN")) == 2
     expect send("ann", "CALL north 1 routine 20").starts_with("WAITING north 1 2 ")
     expect send("north", "CHECKIN 1 5000 1") == order and charge_left() == 4856

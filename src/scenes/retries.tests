@@ -2,7 +2,7 @@
 import server/scenarios { kill, move_clock, start, wait }
 import ../main {
   ask, at, done, drain, expect_no_try, expect_place, expect_sleep, expect_try, expect_until, order,
-  receive, restart, send, wait_into_waking, wake_again, wake_up, with_example, with_first_try,
+  receive, restart, send, wait_into_waking, wake, with_example, with_first_try,
 }
 
 with scenarios
@@ -71,7 +71,7 @@ test "an unanswered order goes behind those who called in its turn, and ahead of
     expect send("ann", "CALL north 1 routine 10").starts_with("WAITING north 1 3 ")
     _ = drain("bo")
     expect send("bo", order("routine 2")).starts_with("WAITING north 1 2 ")
-    wake_again(2, 4s, 32_000)
+    wake(2, 4s, 32_000)
     expect drain("bo") == ["TURN north 1 20000 2000"]
   })
 }
@@ -91,11 +91,11 @@ test "between its turns, an answer, a hang-up, its UNTIL or a weak battery ends 
 test "each try counts against the routine shares, even after a turn that was lost" {
   with_example(() => {
     _ = send("bo", order("routine 30"))
-    wake_up(30_000, 447_600)
+    wake(1, 0s, 30_000, 447_600)
     if each(false, true) {
       expect send("ann", "CALL north 1 urgent 10") == "TURN north 1 0 10000"
       _ = send("ann", "HANGUP north 1")
-      wake_again(2, 700ms, 30_000, 447_600)
+      wake(2, 700ms, 30_000, 447_600)
     }
 
     // That turn is either cut off or runs out.
@@ -122,14 +122,14 @@ test "a turn that's cut off by a new waking is one of the three, even across res
 test "an order that restarts its controller goes to the back of the line, and is sent three times" {
   with_example(() => {
     for caller in ["bo", "cy"] { _ = send(caller, order("routine 5")) }
-    wake_up(10_000)
+    wake(1, 0s, 10_000)
     expect receive("north") == "HEAR 1 bo 1 1 vent 40"
-    wake_again(2, 500ms, 10_000)
+    wake(2, 500ms, 10_000)
     expect receive("north") == "HEAR 2 cy 1 1 vent 40"
     wait_into_waking(600ms)
     expect_sleep(send("north", "REPLY cy 1 1 vent at 40"), 2, 5100)
     expect receive("north") == "HEAR 2 bo 1 1 vent 40"
-    wake_again(3, 1s, 5000)
+    wake(3, 1s, 5000)
     expect receive("north") == "HEAR 3 bo 1 1 vent 40"
     expect_no_try(4, 1500ms)
     expect drain("bo").last() == "ENDED north 1 unconfirmed"
@@ -142,7 +142,7 @@ test "a new waking doesn't count a live call's turn, or an order's that's yet to
     _ = send("cy", "CALL north 1 routine 5")
     _ = send("bo", order("routine 5"))
     for waking in 1..=5 {
-      wake_again(waking, 500ms * (waking - 1), 10_000)
+      wake(waking, 500ms * (waking - 1), 10_000)
       expect receive("cy") == "TURN north 1 0 5000" and receive("bo") == "TURN north 1 5000 5000"
     }
 
@@ -155,7 +155,7 @@ test "a new waking doesn't count an order's turn that's short, or that an urgent
     is_short = each(true, false)
     if not is_short { _ = send("cy", order("routine 5")) }
     _ = send("bo", "CALL north 1 routine 3")
-    wake_up(if is_short { 3000 } else { 8000 })
+    wake(1, 0s, if is_short { 3000 } else { 8000 })
     wait_into_waking(100ms)
     if is_short {
       expect send("cy", order("urgent 5")) == "TURN north 1 0 2900"
@@ -178,7 +178,7 @@ test "orders whose turns pass unseen while the relay is down wait again in the s
   with_example(() => {
     _ = send("cy", "CALL north 1 routine 2")
     for caller in ["bo", "ann"] { _ = send(caller, order("routine 2")) }
-    wake_up(6000)
+    wake(1, 0s, 6000)
     kill()
     wait_into_waking(7s)
     start([])
@@ -193,10 +193,10 @@ test "an urgent order is tried again from the reserve, and a live call isn't" {
   with_example(() => {
     is_order = each(true, false)
     _ = send("ann", if is_order { order("urgent 2") } else { "CALL north 1 urgent 2" })
-    wake_up(2000, 300_000)
+    wake(1, 0s, 2000, 300_000)
     wait_into_waking(3s)
     if is_order { expect_place("ann", 1) } else { expect ask("ann") == "ENDED north 1 over" }
-    wake_again(2, 4s, if is_order { 2000 } else { 0 }, 300_000)
+    wake(2, 4s, if is_order { 2000 } else { 0 }, 300_000)
     expect receive("north") == if is_order { "HEAR 2 ann 1 1 vent 40" } else { "" }
   })
 }
@@ -205,7 +205,7 @@ test "an unanswered urgent order gets none of the time that's given up later in 
   with_example(() => {
     _ = send("ann", order("urgent 2"))
     _ = send("cy", "CALL north 1 urgent 20")
-    wake_up(22_000)
+    wake(1, 0s, 22_000)
     expect_until(2800ms, at([0, 1000], "HEAR 1 ann 1 1 vent 40"))
     wait_into_waking(3s)
     _ = send("cy", "HANGUP north 1")
@@ -220,7 +220,7 @@ test "routine turns give way to an unanswered urgent order, until it has had its
     _ = send("ann", order("urgent 2"))
     for waking in [1, 2] {
       start_ms = (waking - 1) * 4000
-      wake_again(waking, Duration.from_ms(start_ms), 22_000)
+      wake(waking, Duration.from_ms(start_ms), 22_000)
       expect receive("north") == "HEAR {waking} ann 1 1 vent 40"
       expect drain("bo") == ["TURN north 1 2000 20000"]
       expect_until(
@@ -233,7 +233,7 @@ test "routine turns give way to an unanswered urgent order, until it has had its
       expect_place("ann", 1)
     }
 
-    wake_again(3, 8s, 22_000)
+    wake(3, 8s, 22_000)
     wait_into_waking(11s)
     _ = drain("north")
     _ = send("bo", "SAY north 1 1 hello")
@@ -245,7 +245,7 @@ test "a routine order that gives way to an unanswered urgent one hasn't begun" {
   with_example(() => {
     _ = send("bo", order("routine 5"))
     _ = send("ann", order("urgent 1"))
-    wake_up(6000)
+    wake(1, 0s, 6000)
     expect_until(10s, at([0], "HEAR 1 ann 1 1 vent 40") + at([1000], "SLEEP 1 1000"))
     expect_place("bo", 2)
     expect send("bo", "HANGUP north 1") == "ENDED north 1 cancelled"
@@ -256,7 +256,7 @@ test "a caller who gives way to an unanswered urgent order has 100 seconds again
   with_example(() => {
     _ = send("bo", "CALL north 1 routine 10")
     _ = send("ann", order("urgent 110"))
-    wake_up(120_000)
+    wake(1, 0s, 120_000)
     (silence, news) =
       each((100s, "TURN north 1 110000 10000"), (100s + 1ms, "ENDED north 1 absent"))
     wait_into_waking(2m)
@@ -272,7 +272,7 @@ test "if the relay was down, only the routine turns that are left give way to an
     _ = send("bo", "CALL north 1 routine 2")
     _ = send("cy", "CALL north 1 routine 20")
     _ = send("ann", order("urgent 2"))
-    wake_up(24_000)
+    wake(1, 0s, 24_000)
     kill()
     wait_into_waking(5s)
     start([])

@@ -1,14 +1,14 @@
 // Who may send what, and the addresses that the relay sends to.
 import server/scenarios { udp_connect_to, write_bytes }
 import ../main {
-  example_config, exchange, receive, restart, restart_with, send, signed, wait_until, with_example,
-  with_first_waking, with_relay,
+  example_config, exchange, receive, restart, restart_with, send, send_from, signed, wait_until,
+  with_example, with_first_waking, with_relay,
 }
 
 with scenarios
 
 fn check_in_from(socket: Str, clock: Int) {
-  reply = write_bytes(socket, signed("north", "north CHECKIN 1 19000000 {clock}"), 100ms).bytes()
+  reply = send_from(socket, "north", "CHECKIN 1 19000000 {clock}")
   expect reply.starts_with("@north SLEEP 1 120000 ")
 }
 
@@ -23,9 +23,9 @@ fn sockets_that_hear(sequence: Int) -> List<Text> {
 test "news follows a caller who moves, and not a late copy of an earlier call" {
   with_relay(() => {
     for socket in ["ann-at-home", "eve"] { udp_connect_to(socket, 8090) }
-    _ = write_bytes("ann-at-home", signed("ann", "ann CALL north 2 routine 10"), 100ms)
+    _ = send_from("ann-at-home", "ann", "CALL north 2 routine 10")
     _ = send("ann", "CALL north 2 routine 10")
-    _ = write_bytes("eve", signed("ann", "ann CALL north 1 routine 10"), 100ms)
+    _ = send_from("eve", "ann", "CALL north 1 routine 10")
     _ = send("north", "CHECKIN 1 5000 0")
     expect receive("ann") == "TURN north 2 0 10000"
     expect receive("ann-at-home") == "" and receive("eve") == ""
@@ -51,7 +51,7 @@ test "a stranger gets no reply, and changes nothing" {
 }
 
 test "only a check-in with a later clock moves the controller's address" {
-  with_first_waking([("ann", "routine 120")], scene: () => {
+  with_first_waking([("ann", "routine 120")], 120_000, scene: () => {
     expect receive("ann") == "TURN north 1 0 120000"
     for socket in ["second", "third"] { udp_connect_to(socket, 8090) }
     check_in_from("second", 0)

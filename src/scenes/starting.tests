@@ -3,7 +3,8 @@ import server/scenarios {
   checkpoint, kill, move_clock, power_loss, send_sigterm, start, write_file,
 }
 import ../main {
-  charge_left, config_text, key_of, opening, receive, restart_with, send, wait_until, with_relay,
+  charge_left, config_text, expect_sleep, key_of, opening, receive, restart_with, send, wait_until,
+  with_relay,
 }
 
 with scenarios
@@ -19,7 +20,7 @@ test "a waiting urgent call is ended when its caller may no longer be urgent" {
     expect send("ann", "CALL north 1 routine 10") == "WAITING north 1 1 unheard"
 
     // This pays for the check-ins and the reserve, and nothing more.
-    expect send("north", "CHECKIN 1 330 0").starts_with("SLEEP 1 0 ")
+    expect_sleep(send("north", "CHECKIN 1 330 0"), 1, 0)
     expect charge_left() == 320
     expect send("cy", "SAY north 1 1 hello") == "ENDED north 1 not_allowed"
     expect send("cy", "CALL north 2 routine 30").starts_with("WAITING north 2 1 ")
@@ -31,7 +32,7 @@ test "an urgent turn that's under way is ended too, and the next one moves up" {
     _ = send("ann", "CALL north 1 routine 10")
     _ = send("cy", "CALL north 1 urgent 50")
     wait_until(1m)
-    expect send("north", "CHECKIN 1 5000 0").starts_with("SLEEP 1 60000 ")
+    expect_sleep(send("north", "CHECKIN 1 5000 0"), 1, 60_000)
     for caller in ["ann", "cy"] { expect receive(caller).starts_with("TURN") }
     wait_until(1m + 5s)
     restart_with(with_nobody_urgent())
@@ -53,7 +54,7 @@ test "a caller who's taken out of the config gets no turn" {
     _ = send("ann", "CALL north 1 routine 10")
     _ = send("cy", "CALL north 1 urgent 20")
     restart_with(config_text.replace("ann", "flo"))
-    expect send("north", "CHECKIN 1 5000 0").starts_with("SLEEP 1 20000 ")
+    expect_sleep(send("north", "CHECKIN 1 5000 0"), 1, 20_000)
     expect send("ann", "SAY north 1 1 hello") == "" and receive("north") == ""
   })
 }

@@ -4,7 +4,7 @@
 // them shows. Eve records every datagram. After each one, every socket has to have been sent just
 // what the model says.
 import server/scenarios { checkpoint, stored_rows, udp_connect_to, wait, write_bytes }
-import ../main { ask, delivery, receive, restart, signed, with_relay }
+import ../main { ask, delivery, receive, restart, signed, wake, with_relay }
 import ../model { Delivery, Model, Request }
 
 pub type Site = north | west
