@@ -1,6 +1,7 @@
 // The rig that runs the real main on a simulated network, disk and clock. The tests that use it are
 // in scenes/, where they're scripted, and in traffic/, where they're generated.
 import codec
+import json
 import sha256
 import server/scenarios {
   checkpoint, kill, power_loss, start, udp_connect_to, wait, write_bytes, write_file,
@@ -9,60 +10,76 @@ import ./model { Delivery }
 
 // ## Configs
 
-pub const config_text = `
-  {
-    "sheds": {
-      "north": {
-        "key": "the secret key of north",
-        "storage_ends": "2027-03-01T20:00:00Z",
-        "interval_seconds": 1800,
-        "max_awake_seconds": 60,
-        "check_in_cost": 10,
-        "cost_per_second": 2,
-        "emergency_reserve": 120
-      },
-      "west": {
-        "key": "the secret key of west",
-        "storage_ends": "2027-03-01T20:00:00Z",
-        "interval_seconds": 1800,
-        "max_awake_seconds": 60,
-        "check_in_cost": 10,
-        "cost_per_second": 2,
-        "emergency_reserve": 120
-      }
-    },
-    "callers": {
-      "ann": {"key": "the secret key of ann"},
-      "bo": {"key": "the secret key of bo"},
-      "cy": {"key": "the secret key of cy", "may_be_urgent": true},
-      "di": {"key": "the secret key of di", "may_be_urgent": true},
-      "ed": {"key": "the secret key of ed", "may_be_urgent": true}
-    }
-  }
-  `
+// What goes in a config file. Its sheds all have the same terms.
+pub data Setup {
+  sheds: List<Text>,
+  callers: List<Text>,
+  may_be_urgent: List<Text>,
+  storage_ends: Text,
+  max_awake_seconds: Int,
+  check_in_cost: Int,
+  cost_per_second: Int,
+  emergency_reserve: Int,
+  keys: Map<Text, Text> = Map(),  // for any name that doesn't have its usual one
+}
 
-pub const example_config = `
-  {
-    "sheds": {
-      "north": {
-        "key": "the secret key of north",
-        "storage_ends": "2027-06-23T10:00:00Z",
-        "interval_seconds": 1800,
-        "max_awake_seconds": 120,
-        "check_in_cost": 50,
-        "cost_per_second": 30,
-        "emergency_reserve": 54000
-      }
-    },
-    "callers": {
-      "ann": {"key": "the secret key of ann", "may_be_urgent": true},
-      "bo": {"key": "the secret key of bo"},
-      "cy": {"key": "the secret key of cy", "may_be_urgent": true}
-    }
-  }
-  `
+pub const two_sheds = Setup {
+  sheds: ["north", "west"],
+  callers: ["ann", "bo", "cy", "di", "ed"],
+  may_be_urgent: ["cy", "di", "ed"],
+  storage_ends: "2027-03-01T20:00:00Z",
+  max_awake_seconds: 60,
+  check_in_cost: 10,
+  cost_per_second: 2,
+  emergency_reserve: 120,
+}
+
+// The terms in example.json, with 114 days of storage to go.
+pub const example = Setup {
+  sheds: ["north"],
+  callers: ["ann", "bo", "cy"],
+  may_be_urgent: ["ann", "cy"],
+  storage_ends: "2027-06-23T10:00:00Z",
+  max_awake_seconds: 120,
+  check_in_cost: 50,
+  cost_per_second: 30,
+  emergency_reserve: 54_000,
+}
 
 pub fn key_of(name: Str) -> Text { "the secret key of {name}" }
+
+pub fn Setup.with_key(self, name: Text, key: Text) -> Setup {
+  var changed = copy self
+  changed.keys[name] = key
+  changed
+}
+
+fn Setup.config_text(self) -> Text {
+  var sheds = json.object(), callers = json.object()
+  for name in @sheds {
+    shed = json.object()
+      .put("key", @keys.get(name) else key_of(name))
+      .put("storage_ends", @storage_ends)
+      .put("interval_seconds", 1800)
+      .put("max_awake_seconds", @max_awake_seconds)
+      .put("check_in_cost", @check_in_cost)
+      .put("cost_per_second", @cost_per_second)
+      .put("emergency_reserve", @emergency_reserve)
+    sheds = sheds.object(name, shed)
+  }
+
+  for name in @callers {
+    caller = json.object().put("key", @keys.get(name) else key_of(name))
+    is_urgent = @may_be_urgent.has(name)
+    callers =
+      callers.object(name, if is_urgent { caller.put("may_be_urgent", true) } else { caller })
+  }
+
+  json.object().object("sheds", sheds).object("callers", callers).finish()
+}
+
+// The relay reads this when it next starts.
+pub fn write_config(setup: Setup) { write_file("config.json", setup.config_text()) }
 
 // ## Starting and restarting
 
@@ -70,7 +87,7 @@ pub fn with_relay(scene: fn()) {
   scenarios.run(
     main,
     settings: ["--listen", "127.0.0.1:8090", "--config", "config.json", "--data", "data"],
-    files: [("config.json", config_text)],
+    files: [("config.json", two_sheds.config_text())],
     () => {
       for name in ["north", "ann", "bo", "cy"] { udp_connect_to(name, 8090) }
       wait_until(0s)
@@ -81,7 +98,7 @@ pub fn with_relay(scene: fn()) {
 
 pub fn with_example(scene: fn()) {
   with_relay(() => {
-    restart_with(example_config)
+    restart_with(example)
     scene()
   })
 }
@@ -91,14 +108,10 @@ pub fn restart() {
   start([])
 }
 
-pub fn restart_with(config: Str) {
+pub fn restart_with(setup: Setup) {
   kill()
-  write_file("config.json", config)
+  write_config(setup)
   start([])
-}
-
-pub fn tighten() {
-  restart_with(example_config.replace("true", "false").replace("120", "100"))
 }
 
 // ## Time

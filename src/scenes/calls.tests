@@ -1,14 +1,14 @@
 // Live calls: the line, turns, words and answers, and callers who go quiet.
 import server/scenarios { stored_rows, udp_connect_to, wait }
 import ../main {
-  config_text, expect_sleep, receive, restart_with, send, send_from, wait_until, with_relay,
+  Setup, expect_sleep, receive, restart_with, send, send_from, two_sheds, wait_until, with_relay,
 }
 
 with scenarios
 
 // Ann has the first 200 seconds, and Bo has waited quietly through most of them, as he may.
 fn wait_quietly_for_a_turn() {
-  restart_with(config_text.replace(`"max_awake_seconds": 60`, `"max_awake_seconds": 300`))
+  restart_with(Setup { ..two_sheds, max_awake_seconds: 300 })
   _ = send("ann", "CALL north 1 routine 200")
   _ = send("bo", "CALL north 1 routine 30")
   _ = send("north", "CHECKIN 1 5000 0")

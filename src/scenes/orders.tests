@@ -1,11 +1,13 @@
 // Orders: when they're sent, how they end, and which reply is their answer.
 import server/scenarios { kill, move_clock, start, stored_rows, wait }
 import ../main {
-  ask, at, done, drain, expect_sleep, expect_until, order, receive, restart, send, tighten, unix_ms,
-  wait_into_waking, wake, with_example, with_first_waking,
+  Setup, ask, at, done, drain, example, expect_sleep, expect_until, order, receive, restart,
+  restart_with, send, unix_ms, wait_into_waking, wake, with_example, with_first_waking,
 }
 
 with scenarios
+
+const stricter = Setup { ..example, may_be_urgent: [], max_awake_seconds: 100 }
 
 fn with_lost_turn(scene: fn()) {
   with_example(() => {
@@ -71,7 +73,7 @@ test "an order that the config forbids is ended, and is unconfirmed if its turn 
     _ = send("cy", order("urgent 5"))
     _ = send("bo", order("routine 120"))
     wake(1, 0s, 10_000)
-    tighten()
+    restart_with(stricter)
     expect ask("ann") == "ENDED north 1 unconfirmed" and ask("cy") == "ENDED north 1 not_allowed"
     expect drain("north") == ["HEAR 1 ann 1 1 vent 40"]
     expect_sleep(send("north", "CHECKIN 2 19000000 0"), 2, 0)
@@ -314,7 +316,7 @@ test "a repeated order isn't refused for being too long for a new config" {
   with_example(() => {
     _ = send("bo", order("routine 120"))
     wake(1, 0s, 120_000)
-    tighten()
+    restart_with(stricter)
     for name in ["north", "bo"] { _ = drain(name) }
     wait_into_waking(1s)
     expect send("bo", order("routine 120")) == "TURN north 1 0 119000"
@@ -336,7 +338,7 @@ test "a repeat isn't refused for what it asks, or because its caller may no long
       expect send("cy", "CALL north 1 urgent {seconds}").starts_with("WAITING north 1 1 ")
     }
 
-    tighten()
+    restart_with(stricter)
     _ = drain("ann")
     expect send("ann", order("urgent 2")) == done(500ms)
     expect send("cy", "CALL north 1 urgent 5") == "ENDED north 1 not_allowed"

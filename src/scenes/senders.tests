@@ -1,7 +1,7 @@
 // Who may send what, and the addresses that the relay sends to.
 import server/scenarios { udp_connect_to, write_bytes }
 import ../main {
-  example_config, exchange, receive, restart, restart_with, send, send_from, signed, wait_until,
+  example, exchange, receive, restart, restart_with, send, send_from, signed, wait_until,
   with_example, with_first_waking, with_relay,
 }
 
@@ -62,7 +62,7 @@ test "only a check-in with a later clock moves the controller's address" {
     expect sockets_that_hear(3) == ["third"]
 
     // The relay forgets addresses when it restarts, and then takes the first that it hears.
-    restart_with(example_config)
+    restart_with(example)
     check_in_from("north", 0)
     check_in_from("second", 0)
     expect sockets_that_hear(4) == ["north"]

@@ -1,21 +1,19 @@
 // Starting and stopping the relay, and what a new config does to the saved calls.
-import server/scenarios {
-  checkpoint, kill, move_clock, power_loss, send_sigterm, start, write_file,
-}
+import server/scenarios { checkpoint, kill, move_clock, power_loss, send_sigterm, start }
 import ../main {
-  charge_left, config_text, expect_sleep, key_of, opening, receive, restart_with, send, wait_until,
-  with_relay,
+  Setup, charge_left, expect_sleep, key_of, opening, receive, restart_with, send, two_sheds,
+  wait_until, with_relay, write_config,
 }
 
 with scenarios
 
-fn with_nobody_urgent() -> Text { config_text.replace("true", "false") }
+const nobody_urgent = Setup { ..two_sheds, may_be_urgent: [] }
 
 test "a waiting urgent call is ended when its caller may no longer be urgent" {
   with_relay(() => {
     _ = send("ann", "CALL north 1 routine 10")
     _ = send("cy", "CALL north 1 urgent 30")
-    restart_with(with_nobody_urgent())
+    restart_with(nobody_urgent)
     expect send("cy", "CALL north 1 urgent 30") == "ENDED north 1 not_allowed"
     expect send("ann", "CALL north 1 routine 10") == "WAITING north 1 1 unheard"
 
@@ -35,7 +33,7 @@ test "an urgent turn that's under way is ended too, and the next one moves up" {
     expect_sleep(send("north", "CHECKIN 1 5000 0"), 1, 60_000)
     for caller in ["ann", "cy"] { expect receive(caller).starts_with("TURN") }
     wait_until(1m + 5s)
-    restart_with(with_nobody_urgent())
+    restart_with(nobody_urgent)
 
     // Ann's ten seconds began during the restart, which itself takes a few milliseconds.
     restart_ms = checkpoint().at - (opening + 1m + 5s).ms()
@@ -53,7 +51,7 @@ test "a caller who's taken out of the config gets no turn" {
   with_relay(() => {
     _ = send("ann", "CALL north 1 routine 10")
     _ = send("cy", "CALL north 1 urgent 20")
-    restart_with(config_text.replace("ann", "flo"))
+    restart_with(Setup { ..two_sheds, callers: ["flo", "bo", "cy", "di", "ed"] })
     expect_sleep(send("north", "CHECKIN 1 5000 0"), 1, 20_000)
     expect send("ann", "SAY north 1 1 hello") == "" and receive("north") == ""
   })
@@ -63,7 +61,7 @@ test "whatever fails as the relay starts, it answers nobody until every shed's e
   with_relay(() => {
     for shed in ["north", "west"] { _ = send("cy", "CALL {shed} 1 urgent 30") }
     kill()
-    write_file("config.json", with_nobody_urgent())
+    write_config(nobody_urgent)
     reply = simulate(() => {
       start([])
       send("ann", "STATUS north")
@@ -71,7 +69,7 @@ test "whatever fails as the relay starts, it answers nobody until every shed's e
 
     // If it has answered, the old config can't bring the calls back.
     power_loss()
-    if reply != "" { write_file("config.json", config_text) }
+    if reply != "" { write_config(two_sheds) }
     start([])
     for shed in ["north", "west"] {
       expect send("cy", "ASK {shed} 1") == "ENDED {shed} 1 not_allowed"
@@ -96,7 +94,7 @@ test "the relay won't start if two names share a key, and names both without sho
   (one, other) = each(("north", "bo"), ("ann", "ed"), ("north", "west"))
   with_relay(() => {
     kill()
-    write_file("config.json", config_text.replace(key_of(other), key_of(one)))
+    write_config(two_sheds.with_key(other, key_of(one)))
     since = checkpoint()
     start([])
     expect since.exit_codes() == [2] and not since.was_logged("listening")

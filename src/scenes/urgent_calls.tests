@@ -1,7 +1,7 @@
 // Urgent calls that come during a waking, short turns, and time that's given up.
 import server/scenarios
 import ../main {
-  drain, example_config, expect_sleep, receive, restart_with, send, wait_into_waking, wait_until,
+  drain, example, expect_sleep, receive, restart_with, send, wait_into_waking, wait_until,
   with_first_waking, with_relay,
 }
 
@@ -46,7 +46,7 @@ test "an urgent call takes what's left of a routine turn, though that's less tha
 
 test "a caller whose short turn runs out waits in the old place, for the full time" {
   with_short_turn(() => {
-    if each(false, true) { restart_with(example_config) }
+    if each(false, true) { restart_with(example) }
     wait_into_waking(7s)
     expect send("ann", "CALL north 1 urgent 30").starts_with("WAITING north 1 1 ")
     expect send("bo", "CALL north 1 routine 6").starts_with("WAITING north 1 2 ")
