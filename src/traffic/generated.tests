@@ -115,8 +115,7 @@ test "the model agrees on two orders that expire just a moment apart" {
     traffic.play(:call(:di, :north, false, 30))
     first = checkpoint().at + 10_000
     for (caller, until) in [("ann", first), ("bo", first + gap_ms)] {
-      request = Request.leave(1, false, 5, until, "vent 40")
-      traffic.ask(:north, caller, "LEAVE north 1 routine 5 {until} vent 40", request)
+      traffic.send(:north, caller, :leave(1, false, 5, until, "vent 40"))
     }
 
     steps: List<Step> = [

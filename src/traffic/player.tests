@@ -30,7 +30,27 @@ pub type Step =
 
 const sockets: List<Text> = ["north", "west", "ann", "bo", "cy", "di", "ed", "eve"]
 
-data Sent { site: Site, sender: Text, words: Text, request: Request }
+data Sent { site: Site, sender: Text, request: Request }
+
+fn Sent.words(self) -> Text {
+  shed = @site.name
+  match @request {
+    :check_in(waking, clock) => "CHECKIN {waking} 9000000 {clock}"
+    :reply(caller, number, text) => "REPLY {caller} {number} 1 {text}"
+    :call(number, is_urgent, seconds) => "CALL {shed} {number} {priority(is_urgent)} {seconds}"
+    :leave(number, is_urgent, seconds, until, text) =>
+      "LEAVE {shed} {number} {priority(is_urgent)} {seconds} {until} {text}"
+    :ask(number) => "ASK {shed} {number}"
+    :say(number, text) => "SAY {shed} {number} 1 {text}"
+    :hang_up(number) => "HANGUP {shed} {number}"
+  }
+}
+
+fn priority(is_urgent: Bool) -> Str {
+  if is_urgent { "urgent" } else { "routine" }
+}
+
+fn Person.may_be_urgent(self) -> Bool { self is :cy | :di | :ed }
 
 pub type Traffic {
   models: List<Model>,
@@ -91,10 +111,11 @@ fn Traffic.expect_deliveries(edit self, from: Text, datagram: Str, expected: [De
   }
 }
 
-fn Traffic.send(edit self, socket: Text, sent: Sent) {
+// Sends a request from this socket, whether it's a first copy or not.
+fn Traffic.transmit(edit self, socket: Text, sent: Sent) {
   @wait_for_a_gap()
   expected = @models[Int(sent.site)].receive(sent.sender, socket, sent.request)
-  @expect_deliveries(socket, signed(sent.sender, "{sent.sender} {sent.words}"), expected)
+  @expect_deliveries(socket, signed(sent.sender, "{sent.sender} {sent.words()}"), expected)
 }
 
 // The store doesn't change, unless the model says that an order has moved on in the meantime.
@@ -106,10 +127,16 @@ fn Traffic.expect_no_change(edit self, act: fn(edit Traffic)) {
   expect stored_rows() == saved or @models.map(shed => copy shed.orders) != orders
 }
 
-pub fn Traffic.ask(edit self, site: Site, sender: Text, words: Text, request: Request) {
-  sent = Sent { site, sender, words, request }
+// Sends a new request, from its sender's own socket unless another is given, and records it.
+pub fn Traffic.send(edit self, site: Site, sender: Text, request: Request, socket: Text? = none) {
+  sent = Sent { site, sender, request }
   @sent.push(sent)
-  @send(sender, sent)
+  @transmit(socket else sender, sent)
+}
+
+// Counts back from the latest request. Returns none if there hasn't been any.
+fn Traffic.recorded(self, back: Int) -> Sent? {
+  if @sent.is_empty() { none } else { @sent[@sent.size - 1 - back % @sent.size] }
 }
 
 fn Traffic.number(self, site: Site, name: Text, is_old: Bool) -> Int {
@@ -121,11 +148,22 @@ fn Traffic.next_number(edit self, site: Site, name: Text) -> Int {
   @number(site, name, false)
 }
 
-fn Traffic.check_in(edit self, site: Site, socket: Text, waking: Int, clock: Int) {
-  words = "CHECKIN {waking} 9000000 {clock}"
-  sent = Sent { site, sender: site.name, words, request: :check_in(waking, clock) }
-  @sent.push(sent)
-  @send(socket, sent)
+// With `lasts`, the call is an order that's good for that many seconds.
+fn Traffic.call(
+  edit self,
+  person: Person,
+  site: Site,
+  number: Int,
+  is_urgent: Bool,
+  seconds: Int,
+  lasts: u8?,
+) {
+  request = match lasts.map(left => checkpoint().at + Int(left) * 1000) {
+    some(until) => Request.leave(number, is_urgent, seconds, until, "order {@sent.size}")
+    none => :call(number, is_urgent, seconds)
+  }
+
+  @send(site, person.name, request)
 }
 
 // Everybody speaks to the shed, and it answers them all.
@@ -133,22 +171,22 @@ fn Traffic.talk(edit self, site: Site, is_old: Bool) {
   for person in Person.all {
     (name, text) = (person.name, "remark {@sent.size}")
     number = @number(site, name, is_old)
-    @ask(site, name, "SAY {site.name} {number} 1 {text}", :say(number, text))
-    @ask(site, site.name, "REPLY {name} {number} 1 {text}", :reply(name, number, text))
+    @send(site, name, :say(number, text))
+    @send(site, site.name, :reply(name, number, text))
   }
 }
 
 // Eve sends a recorded datagram again, and bounces one of the relay's own back at it.
 fn Traffic.replay(edit self, back: Int) {
-  if @sent.is_empty() { return }
-  @send("eve", @sent[@sent.size - 1 - back % @sent.size])
+  sent = @recorded(back) else return
+  @transmit("eve", sent)
   if @delivered.last() is some(reply) { @expect_deliveries("eve", copy reply, []) }
 }
 
 // A caller signs somebody else's request, and Eve raises the numbers in one without signing it.
 fn Traffic.forge(edit self, back: Int, forger: Text) {
-  if @sent.is_empty() { return }
-  Sent { sender, words, .. } = copy @sent[@sent.size - 1 - back % @sent.size]
+  sent = @recorded(back) else return
+  (sender, words) = (sent.sender, sent.words())
   (verb, rest) = words.cut(' ')
   altered = "{sender} {verb} {(rest else "").replace("1", "9")}0"
   if forger != sender {
@@ -167,49 +205,30 @@ pub fn Traffic.play(edit self, step: Step) {
   while @last_start.0 < checkpoint().at - 100_000 <= @last_start.1 { wait(100ms) }
   @wait_for_a_gap()
   match step {
-    :wake(site) => @check_in(site, site.name, @next_number(site, site.name), checkpoint().at)
+    :wake(site) => @send(site, site.name, :check_in(@next_number(site, site.name), checkpoint().at))
     :check_in_again(site, is_from_eve, age) => if @number(site, site.name, false) > 0 {
       socket = if is_from_eve { "eve" } else { site.name }
-      @check_in(site, socket, @number(site, site.name, false), checkpoint().at - (age - 1) * 1000)
+      clock = checkpoint().at - (age - 1) * 1000
+      @send(site, site.name, :check_in(@number(site, site.name, false), clock), socket)
     }
     :call(person, site, wants_urgent, seconds) => {
       number = @next_number(site, person.name)
-      is_urgent = wants_urgent and person is :cy | :di | :ed
-      words = "CALL {site.name} {number} {if is_urgent { "urgent" } else { "routine" }} {seconds}"
-      @ask(site, person.name, words, :call(number, is_urgent, seconds))
+      @call(person, site, number, wants_urgent and person.may_be_urgent(), seconds, none)
     }
     :leave(person, site, wants_urgent, seconds, lasts) => {
       number = @next_number(site, person.name)
-      is_urgent = wants_urgent and person is :cy | :di | :ed
-      (until, text) = (checkpoint().at + Int(lasts) * 1000, "order {@sent.size}")
-      wish = "{if is_urgent { "urgent" } else { "routine" }} {seconds}"
-      words = "LEAVE {site.name} {number} {wish} {until} {text}"
-      @ask(site, person.name, words, :leave(number, is_urgent, seconds, until, text))
+      @call(person, site, number, wants_urgent and person.may_be_urgent(), seconds, lasts)
     }
     :ask_for_anything(person, site, numbering, is_urgent, more_seconds, lasts) => {
       if numbering is :next { _ = @next_number(site, person.name) }
-      (number, seconds) = (@number(site, person.name, numbering is :earlier), 1 + Int(more_seconds))
-      wish = "{site.name} {number} {if is_urgent { "urgent" } else { "routine" }} {seconds}"
-      if lasts.map(left => checkpoint().at + Int(left) * 1000) is some(until) {
-        request = Request.leave(number, is_urgent, seconds, until, "anything")
-        @ask(site, person.name, "LEAVE {wish} {until} anything", request)
-      } else {
-        @ask(site, person.name, "CALL {wish}", :call(number, is_urgent, seconds))
-      }
+      number = @number(site, person.name, numbering is :earlier)
+      @call(person, site, number, is_urgent, 1 + Int(more_seconds), lasts)
     }
-    :ask(person, site, is_old) => {
-      number = @number(site, person.name, is_old)
-      @ask(site, person.name, "ASK {site.name} {number}", :ask(number))
-    }
-    :hang_up(person, site, is_old) => {
-      number = @number(site, person.name, is_old)
-      @ask(site, person.name, "HANGUP {site.name} {number}", :hang_up(number))
-    }
+    :ask(person, site, is_old) => @send(site, person.name, :ask(@number(site, person.name, is_old)))
+    :hang_up(person, site, is_old) =>
+      @send(site, person.name, :hang_up(@number(site, person.name, is_old)))
     :talk(site, is_old) => @talk(site, is_old)
-    :repeat(back) => if not @sent.is_empty() {
-      sent = copy @sent[@sent.size - 1 - Int(back) % @sent.size]
-      @send(sent.sender, sent)
-    }
+    :repeat(back) => if @recorded(back) is some(sent) { @transmit(sent.sender, sent) }
     :replay(back) => @expect_no_change(traffic => traffic.replay(back))
     :forge(back, forger) => @expect_no_change(traffic => traffic.forge(back, forger.name))
     :pause(seconds) => wait(Duration.from_seconds(seconds))
