@@ -345,3 +345,28 @@ test "a repeat isn't refused for what it asks, or because its caller may no long
     expect send("cy", "CALL north 2 urgent 5") == "REFUSED not_allowed"
   })
 }
+
+test "an order that an ASK has overtaken is still sent, unlike one that a hang-up has" {
+  with_example(() => {
+    expect ask("bo") == "ENDED north 1 over"
+    expect send("bo", order("routine 5")) == "WAITING north 1 1 unheard"
+    for request in ["HANGUP north 1", order("routine 5")] {
+      expect send("cy", request) == "ENDED north 1 over"
+    }
+
+    wake(1, 0s, 5000)
+    expect receive("north") == "HEAR 1 bo 1 1 vent 40"
+  })
+}
+
+test "one reading of 0 ends even an urgent order, and puts the controller to sleep for a day" {
+  with_example(() => {
+    _ = send("ann", order("urgent 5"))
+    expect send("north", "CHECKIN 1 0 0").strip_prefix("SLEEP 1 0 ")?.to_int() is some(ms)
+      and 85_500_000 <= ms <= 87_300_000
+    expect receive("ann") == "ENDED north 1 battery"
+    expect_sleep(send("north", "CHECKIN 2 19000000 0"), 2, 0)
+    expect_until(10s, [])
+    expect ask("ann") == "ENDED north 1 battery"
+  })
+}

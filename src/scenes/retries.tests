@@ -281,3 +281,16 @@ test "if the relay was down, only the routine turns that are left give way to an
     expect_place("cy", 2)
   })
 }
+
+test "an order is tried again even after a newer one has been carried out" {
+  with_example(() => {
+    _ = send("ann", order("routine 1"))
+    _ = send("bo", order("routine 5", text: "vent 0"))
+    wake(1, 0s, 6000)
+    wait_into_waking(1500ms)
+    _ = send("north", "REPLY bo 1 1 vent at 0")
+    expect drain("bo") == ["TURN north 1 1000 5000", done(1500ms, "vent at 0")]
+    wake(2, 3s, 1000)
+    expect receive("north") == "HEAR 2 ann 1 1 vent 40" and drain("bo") == []
+  })
+}

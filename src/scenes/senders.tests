@@ -1,7 +1,7 @@
 // Who may send what, and the addresses that the relay sends to.
 import server/scenarios { udp_connect_to, write_bytes }
 import ../main {
-  example, exchange, receive, restart, restart_with, send, send_from, signed, wait_until,
+  example, exchange, receive, restart, restart_with, send, send_from, signed, wait_until, wake,
   with_example, with_first_waking, with_relay,
 }
 
@@ -77,5 +77,20 @@ test "a stale check-in doesn't give the controller's address after a restart" {
     restart()
     expect send("north", "CHECKIN 1 19000000 40") == "STALE 1 1"
     expect send("ann", "SAY north 1 1 hello") == "REFUSED try_again" and receive("north") == ""
+  })
+}
+
+test "a repeat gives its caller's address whatever it asks for, and a refused number doesn't" {
+  with_example(() => {
+    for socket in ["first", "third"] { udp_connect_to(socket, 8090) }
+    _ = send_from("first", "bo", "CALL north 1 routine 5")
+    expect send("bo", "CALL north 1 routine 500") == "WAITING north 1 1 unheard"
+    expect send_from("third", "bo", "CALL north 2 routine 500").starts_with("@bo REFUSED too_long ")
+    wake(1, 0s, 5000)
+    expect receive("bo") == "TURN north 1 0 5000"
+    expect receive("first") == "" and receive("third") == ""
+
+    // The refused number hasn't been used up.
+    expect send("bo", "CALL north 2 routine 5").starts_with("WAITING north 2 1 ")
   })
 }

@@ -1,8 +1,8 @@
 // Starting and stopping the relay, and what a new config does to the saved calls.
 import server/scenarios { checkpoint, kill, move_clock, power_loss, send_sigterm, start }
 import ../main {
-  Setup, charge_left, expect_sleep, key_of, opening, receive, restart_with, send, two_sheds,
-  wait_until, with_relay, write_config,
+  Setup, ask, charge_left, example, expect_no_try, expect_sleep, key_of, opening, order, receive,
+  restart_with, send, two_sheds, wait_until, wake, with_example, with_relay, write_config,
 }
 
 with scenarios
@@ -107,5 +107,41 @@ test "a shutdown is prompt" {
     since = checkpoint()
     send_sigterm()
     expect since.exit_codes() == [0] and checkpoint().at - since.at < 1000
+  })
+}
+
+test "even a repeat is refused while its shed is out of the config, but its order is kept" {
+  with_example(() => {
+    _ = send("bo", order("routine 5"))
+    restart_with(Setup { ..example, sheds: ["south"] })
+    for request in [order("routine 5"), "ASK north 1"] {
+      expect send("bo", request) == "REFUSED no_such_shed"
+    }
+
+    expect send("north", "CHECKIN 1 19000000 0") == ""
+    restart_with(example)
+    expect ask("bo") == "WAITING north 1 1 unheard"
+    wake(1, 0s, 5000)
+    expect receive("north") == "HEAR 1 bo 1 1 vent 40"
+  })
+}
+
+test "a new key doesn't cancel an order that the old one left" {
+  with_example(() => {
+    _ = send("bo", order("routine 5"))
+    restart_with(example.with_key("bo", "a new secret key for bo"))
+    expect ask("bo") == ""
+    wake(1, 0s, 5000)
+    expect receive("north") == "HEAR 1 bo 1 1 vent 40"
+  })
+}
+
+test "a restart without its caller ends an order for good" {
+  with_example(() => {
+    _ = send("bo", order("routine 5"))
+    restart_with(Setup { ..example, callers: ["ann", "cy"] })
+    restart_with(example)
+    expect ask("bo") == "ENDED north 1 not_allowed"
+    expect_no_try(1, 0s)
   })
 }
