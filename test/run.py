@@ -36,14 +36,41 @@ def write_config(callers=CALLERS, may_be_urgent=True, **changes):
         }, file)
 
 
-def start():
-    relay = subprocess.Popen(COMMAND, stdout=subprocess.PIPE)
-    assert relay.stdout.readline().startswith(b"listening")
-    return relay
+class Relay:
+    """A relay that begins with no data and the usual config, and has to end with a clean stop."""
+
+    def __init__(self, seconds_to_stop=10):
+        self.seconds_to_stop = seconds_to_stop
+
+    def __enter__(self):
+        write_config()
+        self.start()
+        return self
+
+    def __exit__(self, failure, *_):
+        try:
+            if failure is None:
+                self.stop()
+                shutil.rmtree("data")
+        finally:
+            self.kill()
+
+    def start(self):
+        self.process = subprocess.Popen(COMMAND, stdout=subprocess.PIPE)
+        assert self.process.stdout.readline().startswith(b"listening")
+
+    def stop(self):
+        self.process.terminate()
+        assert self.process.wait(self.seconds_to_stop) == 0
+
+    def kill(self):
+        self.process.kill()
+        self.process.wait()
 
 
-def exit_code():
-    return subprocess.run(COMMAND, capture_output=True, timeout=30).returncode
+def refused_start():
+    """Runs a relay that's expected to exit by itself."""
+    return subprocess.run(COMMAND, capture_output=True, timeout=30)
 
 
 def open_link():
@@ -85,38 +112,6 @@ def ask_all(label, requests, verb=""):
     return replies
 
 
-def converse():
-    """The last caller is urgent, and has the longest exchange that's allowed."""
-    text = "x" * 1000
-    with open_link() as caller, open_link() as controller:
-        for link in (caller, controller):
-            link.settimeout(30)
-        send(caller, CALLERS[-1], "CALL shed-0 2 urgent 300")
-        assert receive(caller)[1].startswith("WAITING shed-0 2 1 ")
-        send(controller, "shed-0", "CHECKIN 2 19000000 1000")
-        order = receive(controller)[1]
-        assert order.startswith("SLEEP 2 601000 "), order
-        assert receive(caller)[1] == "TURN shed-0 2 0 300000"
-        send(caller, CALLERS[-1], f"SAY shed-0 2 1 {text}")
-        assert receive(controller)[1] == f"HEAR 2 {CALLERS[-1]} 2 1 {text}"
-        send(controller, "shed-0", f"REPLY {CALLERS[-1]} 2 1 {text}")
-        assert receive(caller)[1] == f"ANSWER shed-0 2 1 {text}"
-    return order
-
-
-def hand_on():
-    """A caller with a whole waking hangs up, while nearly everybody else waits to be urgent."""
-    ask_all("a long call", {CALLERS[0]: "CALL shed-1 1 urgent 600"})
-    crowd = {name: "CALL shed-1 1 urgent 100" for name in CALLERS[2:]}
-    ask_all("a crowd", crowd)
-    check_in = {"shed-1": "CHECKIN 2 19000000 0"}
-    order = ask_all("its check-in", check_in)
-    ask_all("a hang-up", {CALLERS[0]: "HANGUP shed-1 1"})
-    standings = [reply.split()[0] for reply in ask_all("the crowd again", crowd).values()]
-    assert [standings.count(word) for word in ("TURN", "WAITING")] == [6, 992]
-    assert ask_all("its check-in again", check_in) == order
-
-
 def unix_ms():
     return time.time_ns() // 1_000_000
 
@@ -135,6 +130,93 @@ def ask_in_turn(label, name, requests):
     if label:
         print(f"{label}: {time.monotonic() - began:.2f} s")
     return replies
+
+
+# Scenarios
+
+
+def bad_configs():
+    """The relay won't start on a bad config, and shows no key in saying why."""
+    for bad in [{"max_awake_seconds": 900}, {"key": "short"}, {"typo": 1}, {"callers": ["shed-0"]}]:
+        write_config(**bad)
+        assert refused_start().returncode == 2, bad
+
+    write_config(key="one secret key for every shed")
+    refusal = refused_start()
+    assert refusal.returncode == 2 and not refusal.stdout, refusal
+    assert b"both shed-0 and shed-1" in refusal.stderr and b"secret" not in refusal.stderr, refusal
+
+
+def data_in_use():
+    """A second relay won't start while the first is running."""
+    assert refused_start().returncode == 3, "a second relay used the same data"
+
+
+def calls_outlast_a_kill(relay):
+    """Every shed checks in and everybody calls the first, and they all repeat that after a kill."""
+    check_ins = {name: "CHECKIN 1 19000000 0" for name in SHEDS}
+    sleeps = ask_all("check-ins", check_ins)
+    assert all(sleep.startswith("SLEEP 1 0 ") for sleep in sleeps.values())
+
+    calls = {name: "CALL shed-0 1 routine 10" for name in CALLERS}
+    places = [int(reply.split()[3]) for reply in ask_all("calls", calls).values()]
+    assert sorted(places) == list(range(1, len(CALLERS) + 1))
+    sleeps["shed-0"] = converse()
+    check_ins["shed-0"] = "CHECKIN 2 19000000 1000"
+
+    relay.kill()
+    relay.start()
+    assert ask_all("repeated check-ins", check_ins) == sleeps
+    standings = [reply.split()[0] for reply in ask_all("repeated calls", calls).values()]
+    assert [standings.count(word) for word in ("TURN", "WAITING", "ENDED")] == [30, 969, 1]
+
+
+def converse():
+    """The last caller is urgent, and has the longest exchange allowed. Returns the SLEEP."""
+    text = "x" * 1000
+    with open_link() as caller, open_link() as controller:
+        for link in (caller, controller):
+            link.settimeout(30)
+        send(caller, CALLERS[-1], "CALL shed-0 2 urgent 300")
+        assert receive(caller)[1].startswith("WAITING shed-0 2 1 ")
+        send(controller, "shed-0", "CHECKIN 2 19000000 1000")
+        sleep = receive(controller)[1]
+        assert sleep.startswith("SLEEP 2 601000 "), sleep
+        assert receive(caller)[1] == "TURN shed-0 2 0 300000"
+        send(caller, CALLERS[-1], f"SAY shed-0 2 1 {text}")
+        assert receive(controller)[1] == f"HEAR 2 {CALLERS[-1]} 2 1 {text}"
+        send(controller, "shed-0", f"REPLY {CALLERS[-1]} 2 1 {text}")
+        assert receive(caller)[1] == f"ANSWER shed-0 2 1 {text}"
+    return sleep
+
+
+def hand_on():
+    """A caller with a whole waking hangs up, while nearly everybody else waits to be urgent."""
+    ask_all("a long call", {CALLERS[0]: "CALL shed-1 1 urgent 600"})
+    crowd = {name: "CALL shed-1 1 urgent 100" for name in CALLERS[2:]}
+    ask_all("a crowd", crowd)
+    check_in = {"shed-1": "CHECKIN 2 19000000 0"}
+    sleep = ask_all("its check-in", check_in)
+    ask_all("a hang-up", {CALLERS[0]: "HANGUP shed-1 1"})
+    standings = [reply.split()[0] for reply in ask_all("the crowd again", crowd).values()]
+    assert [standings.count(word) for word in ("TURN", "WAITING")] == [6, 992]
+    assert ask_all("its check-in again", check_in) == sleep
+
+
+def urgency_taken_away(relay):
+    """Every shed gets an urgent call, and then nobody may be urgent any more."""
+    urgent = {name: f"CALL {shed} 3 urgent 600" for name, shed in zip(CALLERS, SHEDS)}
+    replies = ask_all("urgent calls", urgent)
+
+    # The first shed has 300 seconds of routine turns left, which make a short turn.
+    short = replies.pop(CALLERS[0])
+    assert short.startswith("TURN shed-0 3 ") and short.endswith(" 300000"), short
+    assert all(reply.startswith("WAITING") for reply in replies.values())
+    relay.stop()
+    write_config(may_be_urgent=False)
+    relay.start()
+    remarks = {name: f"SAY {shed} 3 1 hello" for name, shed in zip(CALLERS, SHEDS)}
+    assert all(reply.endswith(" 3 not_allowed") for reply in ask_all("remarks", remarks).values())
 
 
 def orders_at_every_shed():
@@ -207,9 +289,8 @@ def orders_at_one_shed():
     assert set(refusals.values()) == {"REFUSED too_long"}
 
 
-def unanswered_at_every_shed():
+def unanswered_at_every_shed(relay):
     """The longest order is never answered, and the relay is killed after each waking."""
-    global relay
     until, text = unix_ms() + 86_400_000, "x" * 1000
     ask_in_turn("an order to try again", CALLERS[0],
                 [f"LEAVE {shed} 1 urgent 1 {until} {text}" for shed in SHEDS])
@@ -219,9 +300,8 @@ def unanswered_at_every_shed():
         for reply in ask_all(f"waking {waking}", check_ins, "SLEEP").values():
             assert reply.startswith(f"SLEEP {waking} {awake_ms} "), reply
         relay.kill()
-        relay.wait()
         time.sleep(1)
-        relay = start()
+        relay.start()
         replies = ask_in_turn("how it stands", CALLERS[0], [f"ASK {shed} 1" for shed in SHEDS])
         assert {reply.split()[0] for reply in replies.values()} == {standing}
 
@@ -241,9 +321,8 @@ def cut_off_at_every_shed():
     assert all(reply.endswith(" 2 unconfirmed") for reply in replies.values())
 
 
-def endings_among_many_orders():
+def endings_among_many_orders(relay):
     """There are 70 MB of orders, and twice the relay starts with one to end at every shed."""
-    global relay
     leavers, hasty = CALLERS[:70], CALLERS[70]
 
     def expect_everywhere(name, request, standing):
@@ -256,10 +335,9 @@ def endings_among_many_orders():
         expect_everywhere(name, order, f"WAITING {{}} 1 {place} unheard")
     until = unix_ms() + 10_000
     expect_everywhere(hasty, f"LEAVE {{}} 1 routine 5 {until} vent 40", "WAITING {} 1 71 unheard")
-    relay.terminate()
-    assert relay.wait(30) == 0
+    relay.stop()
     time.sleep(max(until - unix_ms(), 0) / 1000)
-    relay = start()
+    relay.start()
     expect_everywhere(hasty, "ASK {} 1", "ENDED {} 1 expired")
 
     # The last one's place shows that all of the others are waiting too.
@@ -268,81 +346,30 @@ def endings_among_many_orders():
     # The endings are on disk by the time that it listens, so they outlast a kill and that config.
     for callers in [CALLERS[1:], CALLERS]:
         relay.kill()
-        relay.wait()
         write_config(callers)
-        relay = start()
+        relay.start()
     expect_everywhere(leavers[0], "ASK {} 1", "ENDED {} 1 not_allowed")
     expect_everywhere(leavers[-1], "ASK {} 1", "WAITING {} 1 69 unheard")
 
 
-for bad in [{"max_awake_seconds": 900}, {"key": "short"}, {"typo": 1}, {"callers": ["shed-0"]}]:
-    write_config(**bad)
-    assert exit_code() == 2, bad
+def main():
+    bad_configs()
 
-write_config(key="one secret key for every shed")
-refusal = subprocess.run(COMMAND, capture_output=True, timeout=30)
-assert refusal.returncode == 2 and not refusal.stdout, refusal
-assert b"both shed-0 and shed-1" in refusal.stderr and b"secret" not in refusal.stderr, refusal
+    # Scenarios that share a relay go on from what the earlier ones have left in it.
+    with Relay() as relay:
+        data_in_use()
+        calls_outlast_a_kill(relay)
+        hand_on()
+        urgency_taken_away(relay)
+    with Relay():
+        orders_at_every_shed()
+        orders_at_one_shed()
+    with Relay() as relay:
+        unanswered_at_every_shed(relay)
+        cut_off_at_every_shed()
+    with Relay(seconds_to_stop=30) as relay:
+        endings_among_many_orders(relay)
 
-write_config()
-relay = start()
-try:
-    assert exit_code() == 3, "a second relay used the same data"
-    check_ins = {name: "CHECKIN 1 19000000 0" for name in SHEDS}
-    orders = ask_all("check-ins", check_ins)
-    assert all(order.startswith("SLEEP 1 0 ") for order in orders.values())
 
-    calls = {name: "CALL shed-0 1 routine 10" for name in CALLERS}
-    places = [int(reply.split()[3]) for reply in ask_all("calls", calls).values()]
-    assert sorted(places) == list(range(1, len(CALLERS) + 1))
-    orders["shed-0"] = converse()
-    check_ins["shed-0"] = "CHECKIN 2 19000000 1000"
-
-    relay.kill()
-    relay.wait()
-    relay = start()
-    assert ask_all("repeated check-ins", check_ins) == orders
-    standings = [reply.split()[0] for reply in ask_all("repeated calls", calls).values()]
-    assert [standings.count(word) for word in ("TURN", "WAITING", "ENDED")] == [30, 969, 1]
-
-    hand_on()
-
-    # Every shed gets an urgent call, and then nobody may be urgent any more. The first shed has
-    # 300 seconds of routine turns left, which make a short turn.
-    urgent = {name: f"CALL {shed} 3 urgent 600" for name, shed in zip(CALLERS, SHEDS)}
-    replies = ask_all("urgent calls", urgent)
-    short = replies.pop(CALLERS[0])
-    assert short.startswith("TURN shed-0 3 ") and short.endswith(" 300000"), short
-    assert all(reply.startswith("WAITING") for reply in replies.values())
-    relay.terminate()
-    assert relay.wait(10) == 0
-    write_config(may_be_urgent=False)
-    relay = start()
-    remarks = {name: f"SAY {shed} 3 1 hello" for name, shed in zip(CALLERS, SHEDS)}
-    assert all(reply.endswith(" 3 not_allowed") for reply in ask_all("remarks", remarks).values())
-
-    relay.terminate()
-    assert relay.wait(10) == 0
-
-    shutil.rmtree("data")
-    relay = start()
-    orders_at_every_shed()
-    orders_at_one_shed()
-    relay.terminate()
-    assert relay.wait(10) == 0
-
-    shutil.rmtree("data")
-    write_config()
-    relay = start()
-    unanswered_at_every_shed()
-    cut_off_at_every_shed()
-    relay.terminate()
-    assert relay.wait(10) == 0
-
-    shutil.rmtree("data")
-    relay = start()
-    endings_among_many_orders()
-    relay.terminate()
-    assert relay.wait(30) == 0
-finally:
-    relay.kill()
+if __name__ == "__main__":
+    main()
