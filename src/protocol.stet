@@ -2,7 +2,7 @@
 import ./budget { Priority }
 import ./line { Wish }
 import ./orders { Errand }
-import ./shed { Outlook, Report, SleepOrder, Standing }
+import ./shed { Outlook, Report, SleepPlan, Standing }
 import ./units { Charge, ClockReading, Name, Seconds, Serial, Speech, UnixMs }
 
 // One side of an exchange. In a live call, the relay doesn't look at `sequence` or `text`, and
@@ -28,7 +28,7 @@ pub type Request =
 pub type Refusal = malformed | no_such_shed | not_allowed | too_long | expired | try_again
 
 pub type Message =
-  | sleep(SleepOrder)
+  | sleep(SleepPlan)
   | stale(waking: Serial, latest: Serial)
   | status(shed: Name, outlook: Outlook?)
   | standing(shed: Name, number: Serial, standing: Standing)
@@ -104,7 +104,7 @@ fn Remark.words(self) -> Text { "{@call} {@sequence} {@text}" }
 
 pub fn Message.words(self) -> Text {
   match self {
-    :sleep(order) => "SLEEP {order.waking} {order.from} {order.until - order.from}"
+    :sleep(plan) => "SLEEP {plan.waking} {plan.from} {plan.until - plan.from}"
     :stale(waking, latest) => "STALE {waking} {latest}"
     :status(shed, outlook) => "SHED {shed} {describe_outlook(outlook)}"
     :standing(shed, number, standing) => match standing {

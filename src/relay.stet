@@ -235,8 +235,8 @@ fn Visit.check_in(self, report: Report) -> List<Post> {
   }
 
   // By the clock that this copy gives, its sender is kept up at most a minute more than was paid.
-  claim if succeeds and result.first()?.message is some(:sleep(order)) {
-    any Desk.change returned change { change.after.pays_for(order, report) }
+  claim if succeeds and result.first()?.message is some(:sleep(plan)) {
+    any Desk.change returned change { change.after.pays_for(plan, report) }
   }
 
   // Such a copy mustn't give the controller's address, as the first after a restart would.
@@ -252,9 +252,9 @@ fn Visit.check_in(self, report: Report) -> List<Post> {
   })
 
   // The waking's first copy may have been on its way to the disk until now.
-  order = change.after.sleep_order() else panic("the controller has checked in")
-  is_stale = report.waking < order.waking or change.after.has_reset_clock(report)
-  @sender.reply(if is_stale { :stale(report.waking, order.waking) } else { :sleep(order) })
+  plan = change.after.sleep_plan() else panic("the controller has checked in")
+  is_stale = report.waking < plan.waking or change.after.has_reset_clock(report)
+  @sender.reply(if is_stale { :stale(report.waking, plan.waking) } else { :sleep(plan) })
     + @desk.tell_others(change, none)
 }
 
@@ -515,10 +515,10 @@ fn Desk.tell_others(self, change: Change, told: Party?) -> List<Post> {
 
 // A waking's first `SLEEP` is the reply to its check-in.
 fn Desk.tell_controller(self, change: Change) -> List<Post> {
-  was = change.before.sleep_order() else return []
-  order = change.after.sleep_order() else return []
-  if order == was or order.waking != was.waking { return [] }
-  @post(@shed, order.waking, :sleep(order))
+  was = change.before.sleep_plan() else return []
+  plan = change.after.sleep_plan() else return []
+  if plan == was or plan.waking != was.waking { return [] }
+  @post(@shed, plan.waking, :sleep(plan))
 }
 
 // Merely moving up or down the line isn't worth a datagram.

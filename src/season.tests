@@ -39,7 +39,7 @@ fn Season.wake(edit self, clock: Int) {
   @shed.check_in(ten_hours, @report, Set(), @now())
 
   // It never hears that it may sleep early, which is the worst case for its battery.
-  @sleeps_at = @shed.sleep_order()?.from else panic("it has checked in")
+  @sleeps_at = @shed.sleep_plan()?.from else panic("it has checked in")
   awake_ms = (@sleeps_at - clock) * 100 / @speeds().awake
   @sleeps_at_ms = @now_ms + awake_ms
   @thousandths -= 10_000 + 2 * awake_ms
@@ -47,7 +47,7 @@ fn Season.wake(edit self, clock: Int) {
 }
 
 fn Season.sleep_and_wake(edit self) {
-  until = @shed.sleep_order()?.until else panic("it has checked in")
+  until = @shed.sleep_plan()?.until else panic("it has checked in")
   @now_ms = @sleeps_at_ms + (until - @sleeps_at) * 100 / @speeds().asleep
   @wake(until)
 }
@@ -83,7 +83,7 @@ fn play_season(weather: Weather, spare: Spare, events: [Event], after_waking: fn
     }
 
     // Every turn is over before the controller sleeps.
-    expect (season.shed.sleep_order()?.from else 0) <= season.sleeps_at
+    expect (season.shed.sleep_plan()?.from else 0) <= season.sleeps_at
   }
 
   while not season.is_over() {

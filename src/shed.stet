@@ -27,9 +27,9 @@ pub data Waking {
 
 fn Waking.elapsed_ms(self, now: Moment) -> Int { now.ms() - @at.ms() }
 
-// An order to fall asleep and to wake again, at these readings of the controller's own clock. So
+// What a `SLEEP` says: when to fall asleep and to wake again, by the controller's own clock. So
 // it means the same however late it arrives, and however often.
-pub data SleepOrder { waking: Serial, from: Int, until: Int }
+pub data SleepPlan { waking: Serial, from: Int, until: Int }
 
 // What a caller can expect of a shed.
 pub data Outlook { forecast: Forecast, drift: Drift, budget: Budget }
@@ -89,11 +89,11 @@ pub fn Shed.check_in(edit self, terms: Terms, report: Report, absent: Set<Int>, 
       and puts_urgent_first(waking.turns, @line)
   }
 
-  // A controller that obeys its order comes to no harm, on any clock that's within a tenth.
+  // A controller that obeys its `SLEEP` comes to no harm, on any clock that's within a tenth.
   claim if (old self).is_new_waking(report.waking) {
-    @sleep_order() is some(order)
+    @sleep_plan() is some(plan)
       and @waking is some(waking)
-      and is_harmless(order, waking.budget, terms, report, now)
+      and is_harmless(plan, waking.budget, terms, report, now)
   }
 
   // No call is lost, and the urgent ones all get turns if they fit together.
@@ -147,7 +147,7 @@ pub fn Shed.check_in(edit self, terms: Terms, report: Report, absent: Set<Int>, 
     turns,
   }
 
-  proof paid_order_is_harmless(self, terms, report, now)
+  proof paid_waking_is_harmless(self, terms, report, now)
 }
 
 // Turns are only left over if the controller restarted in the middle of them. An order may have
@@ -218,22 +218,22 @@ fn give_turns(edit callers: Line, max_seconds: Seconds, edit budget: Budget) -> 
   Turns(choice.chosen)
 }
 
-pub fn Shed.sleep_order(self) -> SleepOrder? {
+pub fn Shed.sleep_plan(self) -> SleepPlan? {
   claim never panics
 
   waking = try @waking
-  SleepOrder {
+  SleepPlan {
     waking: waking.number,
     from: waking.clock + @drift.on_clock(waking.turns.ends_ms()),
     until: waking.clock + @drift.on_clock(waking.period_ms),
   }
 }
 
-// A controller ignores an order for another waking.
-pub spec fn Shed.pays_for(self, order: SleepOrder, report: Report) -> Bool {
+// A controller ignores a `SLEEP` for another waking.
+pub spec fn Shed.pays_for(self, plan: SleepPlan, report: Report) -> Bool {
   @waking is some(waking)
-    and (order.waking != report.waking
-      or order.from - report.clock <= @drift.on_clock(waking.turns.paid_ms) + 60_000)
+    and (plan.waking != report.waking
+      or plan.from - report.clock <= @drift.on_clock(waking.turns.paid_ms) + 60_000)
 }
 
 // ## What a check-in promises
@@ -267,7 +267,7 @@ spec fn keeps_to_the_slots(waking: Waking, terms: Terms, now: Moment) -> Bool {
 }
 
 spec fn is_harmless(
-  order: SleepOrder,
+  plan: SleepPlan,
   budget: Budget,
   terms: Terms,
   report: Report,
@@ -275,23 +275,18 @@ spec fn is_harmless(
 ) -> Bool {
   opaque
 
-  order.waking == report.waking
-    and report.clock <= order.from < order.until
-    and (order.from == report.clock or budget.charge >= budget.set_aside)
-    and covers_time_awake(budget.charge, terms, report, order)
-    and sleeps_long_enough(terms, order.until - report.clock, now)
+  plan.waking == report.waking
+    and report.clock <= plan.from < plan.until
+    and (plan.from == report.clock or budget.charge >= budget.set_aside)
+    and covers_time_awake(budget.charge, terms, report, plan)
+    and sleeps_long_enough(terms, plan.until - report.clock, now)
 }
 
 // The battery really has `charge_left` after the time that it's told to stay awake, even if its
 // clock counts just 900 ms in each true second.
-spec fn covers_time_awake(
-  charge_left: Int,
-  terms: Terms,
-  report: Report,
-  order: SleepOrder,
-) -> Bool {
+spec fn covers_time_awake(charge_left: Int, terms: Terms, report: Report, plan: SleepPlan) -> Bool {
   charged = max(report.charge - terms.check_in_cost, 0) - charge_left
-  (order.from - report.clock) * terms.cost_per_second <= charged * 900
+  (plan.from - report.clock) * terms.cost_per_second <= charged * 900
 }
 
 // Even if its clock counts 11 ms in every 10, the controller next wakes late enough to use up one
@@ -366,8 +361,8 @@ pub spec fn is_same_or_shorter(before: Waking?, after: Waking?) -> Bool {
   }
 }
 
-// A new order for the same waking never keeps the controller up longer, or moves its next waking.
-spec fn sleeps_no_later(before: SleepOrder?, after: SleepOrder?) -> Bool {
+// A new `SLEEP` for the same waking never keeps the controller up longer, or moves its next waking.
+spec fn sleeps_no_later(before: SleepPlan?, after: SleepPlan?) -> Bool {
   match (before, after) {
     (some(was), some(now)) =>
       now.waking == was.waking and now.from <= was.from and now.until == was.until
@@ -460,7 +455,7 @@ pub fn Shed.call(edit self, caller: Name, wish: Wish, now: Moment) {
   spec open = open_ms(old @waking, caller, wish, now)
 
   claim is_same_or_shorter(old @waking, @waking)
-  claim sleeps_no_later((old self).sleep_order(), @sleep_order())
+  claim sleeps_no_later((old self).sleep_plan(), @sleep_plan())
   claim if not is_new { identical(self, old self) }
   claim @keeps_calls_of(old self, now, call => call.caller != caller)
   claim if is_new {
@@ -494,7 +489,7 @@ pub fn Shed.call(edit self, caller: Name, wish: Wish, now: Moment) {
 // Ends this call and any earlier one, even if the hang-up has overtaken the call on its way here.
 pub fn Shed.hang_up(edit self, caller: Name, number: Serial, now: Moment) {
   claim is_same_or_shorter(old @waking, @waking)
-  claim sleeps_no_later((old self).sleep_order(), @sleep_order())
+  claim sleeps_no_later((old self).sleep_plan(), @sleep_plan())
   claim @keeps_calls_of(old self, now, call => call.caller != caller)
   claim if number >= ((old @line).latest_number(caller) else 0) {
     @has_only(call => call.caller != caller)
@@ -602,7 +597,7 @@ fn Shed.hand_on_turns(edit self, now: Moment, newcomer: Call?, has_ended: fn(Cal
 // Ends each call that isn't allowed any more, whether it's waiting or already has a turn.
 pub fn Shed.end_forbidden_calls(edit self, now: Moment, is_allowed: fn(Call) -> Bool) {
   claim is_same_or_shorter(old @waking, @waking)
-  claim sleeps_no_later((old self).sleep_order(), @sleep_order())
+  claim sleeps_no_later((old self).sleep_plan(), @sleep_plan())
   claim spares_no_time(old self, self)
   claim @has_only(is_allowed)
   claim @keeps_allowed_calls(old self, now, is_allowed)
@@ -698,7 +693,7 @@ pub fn Shed.outlook(self, terms: Terms, now: Moment) -> Outlook? {
 // Places a call with these words attached. A repeated or late request changes nothing.
 pub fn Shed.leave_order(edit self, caller: Name, wish: Wish, errand: Errand, now: Moment) {
   claim is_same_or_shorter(old @waking, @waking)
-  claim sleeps_no_later((old self).sleep_order(), @sleep_order())
+  claim sleeps_no_later((old self).sleep_plan(), @sleep_plan())
   claim if not (old @line).is_new(caller, wish.number) { identical(self, old self) }
   claim (old @orders).may_become(@orders)
 
@@ -732,7 +727,7 @@ pub fn Shed.catch_up(edit self, now: Moment) {
   claim (old @orders).is_empty() or spares_no_time(old self, self)
   claim @keeps_calls_of(old self, now, call => not @orders.has_ended(call))
   claim @drift == old @drift and is_same_or_shorter(old @waking, @waking)
-  claim sleeps_no_later((old self).sleep_order(), @sleep_order())
+  claim sleeps_no_later((old self).sleep_plan(), @sleep_plan())
 
   // Each full turn of an order that has run out is one of its three.
   claim every call in (old self).unanswered_orders(now) {

@@ -24,7 +24,7 @@ test "the controller stays awake for the calls that fit, and the rest wait for i
   shed.ring("bo", :routine, 30)
   shed.ring("cy", :urgent, 20)
   shed.wake(1, 1000, 0s)
-  expect shed.sleep_order() == SleepOrder { waking: 1, from: 50_000, until: 3_600_000 }
+  expect shed.sleep_plan() == SleepPlan { waking: 1, from: 50_000, until: 3_600_000 }
   expect shed.waking?.budget.charge == 878
   expect shed.news("cy", 0s) == turn(0s, 20s) and shed.news("ann", 0s) == turn(20s, 30s)
   expect shed.news("bo", 0s) is :waiting(1, _)
@@ -70,7 +70,7 @@ test "a call is only granted if the battery could pay for it on a clock that's a
   shed.ring("cy", :urgent, 120)
   report = Report { waking: 1, charge: 550 + above_check_ins, clock: 0 }
   shed.check_in(example_costs, report, Set(), at(0s))
-  expect shed.sleep_order()?.from == awake_ms
+  expect shed.sleep_plan()?.from == awake_ms
 }
 
 test "a call that's too long for a new config is ended" {
@@ -85,7 +85,7 @@ test "a hang-up lets the controller sleep sooner, and wake when it would have" {
   shed.ring("ann", :routine, 30)
   shed.wake(1, 1000, 0s)
   shed.hang_up("ann", 1, at(4s))
-  expect shed.sleep_order() == SleepOrder { waking: 1, from: 4000, until: 3_600_000 }
+  expect shed.sleep_plan() == SleepPlan { waking: 1, from: 4000, until: 3_600_000 }
 }
 
 test "if the controller restarts, those who hadn't finished get their turns again" {
@@ -111,7 +111,7 @@ test "an urgent caller interrupts routine talk, and whoever no longer fits keeps
   shed.ring("cy", :urgent, 15, 10s)
   expect shed.news("cy", 10s) == turn(0s, 15s) and shed.news("ann", 10s) == turn(15s, 20s)
   expect shed.news("bo", 10s) is :waiting(1, _) and shed.news("di", 10s) is :waiting(2, _)
-  expect shed.sleep_order()?.from == 45_000
+  expect shed.sleep_plan()?.from == 45_000
 
   shed.ring("ed", :urgent, 10, 12s)
   expect shed.news("cy", 12s) == turn(0s, 13s) and shed.news("ed", 12s) == turn(13s, 10s)
@@ -121,7 +121,7 @@ test "an urgent call that comes after the last turn is first at the next waking"
   var shed = busy_shed()
   time = each(60s, 10m)
   shed.ring("cy", :urgent, 15, time)
-  expect shed.news("cy", time) is :waiting(1, _) and shed.sleep_order() == busy_shed().sleep_order()
+  expect shed.news("cy", time) is :waiting(1, _) and shed.sleep_plan() == busy_shed().sleep_plan()
   expect shed.waking?.budget == busy_shed().waking?.budget
 
   // The routine turns don't come back ahead of it, even if the relay's clock is set back.
@@ -165,7 +165,7 @@ test "a short turn that's made up while it's under way gets just its seconds in 
   expect shed.standing(ten_hours, "cy", 2, at(4s)) == turn(0s, 6s)
   shed.hang_up("di", 2, at(4s))
   expect shed.standing(ten_hours, "cy", 2, at(4s)) == turn(0s, 16s)
-  expect shed.sleep_order()?.from == 20_000 and shed.calls(at(20s)).is_empty()
+  expect shed.sleep_plan()?.from == 20_000 and shed.calls(at(20s)).is_empty()
 }
 
 test "the turn of a call that's no longer allowed goes to the urgent calls that wait" {
@@ -223,8 +223,8 @@ test "the forecast is within a second of a drifting controller's next try" (
   shed.wake(1, 1000, 0s)
   shed.check_in(ten_hours, Report { waking: 2, charge: 990, clock }, Set(), at(1h))
 
-  // It obeys its order, and then sleeps for an hour by its own clock each time that it's not heard.
-  until = shed.sleep_order()?.until else panic("it has checked in")
+  // It obeys its `SLEEP`, then sleeps for an hour by its own clock each time that it's not heard.
+  until = shed.sleep_plan()?.until else panic("it has checked in")
   wakes_at = Duration.from_ms((until + missed * 1h.ms()) * 1h.ms() / clock)
   notice = each(1s, 40m)
   expect shed.outlook(ten_hours, at(wakes_at - notice))?.forecast is some(forecast)

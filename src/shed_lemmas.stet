@@ -1,7 +1,7 @@
 // Steps for the proofs in shed.stet.
 part of shed
 
-proof fn paid_order_is_harmless(shed: Shed, terms: Terms, report: Report, now: Moment) {
+proof fn paid_waking_is_harmless(shed: Shed, terms: Terms, report: Report, now: Moment) {
   require shed.waking is some(waking)
     and waking.number == report.waking
     and waking.clock == report.clock
@@ -12,9 +12,9 @@ proof fn paid_order_is_harmless(shed: Shed, terms: Terms, report: Report, now: M
     and (waking.turns.paid_ms == 0 or waking.budget.charge >= waking.budget.set_aside)
     and waking.period_ms >= schedule.ms_to_next_slot(terms, now)
 
-  claim shed.sleep_order() is some(order)
+  claim shed.sleep_plan() is some(plan)
     and shed.waking is some(waking)
-    and is_harmless(order, waking.budget, terms, report, now)
+    and is_harmless(plan, waking.budget, terms, report, now)
 
   if shed.waking is some(waking) {
     price_covers_any_clock(waking.turns.paid_ms / 1000, terms.cost_per_second, shed.drift)

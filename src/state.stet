@@ -56,8 +56,8 @@ fn charges_once(before: Shed?, after: Shed?) -> Bool {
 }
 
 fn sleeps_as_soon(before: Shed?, after: Shed?) -> Bool {
-  was = (before else return true).sleep_order() else return true
-  now = (after else return false).sleep_order() else return false
+  was = (before else return true).sleep_plan() else return true
+  now = (after else return false).sleep_plan() else return false
   now.waking > was.waking or (now.from <= was.from and now.until == was.until)
 }
 

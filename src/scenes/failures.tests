@@ -135,7 +135,7 @@ test "an answer that can't be saved isn't told, and the order is sent again" {
   })
 }
 
-test "whatever fails during a check-in, its repeat gets the same order and is charged once" {
+test "whatever fails during a check-in, its repeat gets the same SLEEP and is charged once" {
   with_relay(() => {
     _ = send("ann", "CALL north 1 routine 30")
     first = simulate(() => send("north", "CHECKIN 1 5000 0"))

@@ -148,7 +148,7 @@ test "urgent callers who race to cut in share all of the time, and no more" {
     for socket in ["di", "ed"] { udp_connect_to(socket, 8090) }
     _ = send("ann", "CALL north 1 routine 20")
     _ = send("bo", "CALL north 1 routine 40")
-    order = send("north", "CHECKIN 1 5000 0")
+    sleep = send("north", "CHECKIN 1 5000 0")
     racers = ["cy", "di", "ed"]
     simulate(only: [], () => {
       _ = tasks.map(racers, name => send(name, "CALL north 1 urgent 40"))
@@ -157,7 +157,7 @@ test "urgent callers who race to cut in share all of the time, and no more" {
     for name in ["ann", "bo", "cy", "di", "ed"] { _ = drain(name) }
     expect racers.count(name => send(name, "CALL north 1 urgent 40").starts_with("TURN")) == 2
     expect send("ann", "CALL north 1 routine 20").starts_with("WAITING north 1 2 ")
-    expect send("north", "CHECKIN 1 5000 1") == order and charge_left() == 4856
+    expect send("north", "CHECKIN 1 5000 1") == sleep and charge_left() == 4856
 
     // One had all 40 seconds, one had a short turn, and one had nothing.
     wait(1m)

@@ -37,8 +37,8 @@ test "an urgent turn that's under way is ended too, and the next one moves up" {
 
     // Ann's ten seconds began during the restart, which itself takes a few milliseconds.
     restart_ms = checkpoint().at - (opening + 1m + 5s).ms()
-    order = send("north", "CHECKIN 1 5000 5000")
-    expect order.words().list() is ["SLEEP", "1", from, _]
+    sleep = send("north", "CHECKIN 1 5000 5000")
+    expect sleep.words().list() is ["SLEEP", "1", from, _]
       and from.to_int() is some(ms)
       and 15_000 <= ms <= 15_000 + restart_ms
     expect send("cy", "SAY north 1 1 hello") == "ENDED north 1 not_allowed"
