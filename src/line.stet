@@ -77,7 +77,7 @@ pub fn Line.place_of(self, caller: Name, talking: [Call]) -> Int? {
 }
 
 // Ends the caller's waiting call, and makes `number` the latest.
-pub fn Line.leave(edit self, caller: Name, number: Serial) {
+pub fn Line.withdraw(edit self, caller: Name, number: Serial) {
   if @is_new(caller, number) { @latest[caller] = LatestCall { number } }
   @waiting.retain(call => call.caller != caller)
 }
@@ -87,7 +87,7 @@ pub fn Line.join(edit self, caller: Name, wish: Wish) -> Call {
   require @is_new(caller, wish.number)
 
   Wish { number, priority, seconds } = wish
-  @leave(caller, number)
+  @withdraw(caller, number)
   call = Call { caller, number, priority, seconds, ticket: @next_ticket }
   @next_ticket += 1
   @waiting.push(call)

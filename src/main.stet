@@ -60,11 +60,11 @@ fn serve(socket: net.Socket, config: Config) {
 // The exit code is 2 for a bad setting, 3 if the data is in use, 4 if it's damaged, and 1 for any
 // other failure.
 fn main() {
-  claim before serve(_, served) { relay.end_forbidden_calls(served) returned _ }
+  claim before serve(_, served) { relay.bring_up_to_date(served) returned _ }
   claim never uses saved_state.Database.change except [
     relay.respond,
     relay.attend,
-    relay.end_forbidden_calls,
+    relay.bring_up_to_date,
   ]
 
   system.private_file_modes()
@@ -74,7 +74,7 @@ fn main() {
       Contacts = Directory(Clock.monotonic()),
       Alarms = AlarmClock() {
     database.upkeep().run(() => {
-      relay.end_forbidden_calls(setup)
+      relay.bring_up_to_date(setup)
       _serving = serving.begin()
       socket = net.listen_udp(options.listen.host, options.listen.port)
       Console.line("listening on {options.listen}")

@@ -35,7 +35,7 @@ pub data Order {
   until: Int,
   text: Text,
   has_begun: Bool = false,
-  full_turns: Int = 0,  // those that have run out
+  full_turns: Int = 0,  // those that have run out, or been cut off by a new waking
   outcome: Text? = none,
 }
 
@@ -98,7 +98,7 @@ fn Model.pass_time(edit self, now: Int) {
   @now = now
 }
 
-// An order's full turn has run out unanswered.
+// An order's full turn has run out or been cut off, unanswered.
 fn Model.try_again(edit self, call: Call, now: Int) {
   Call { caller, number, is_urgent, seconds, .. } = copy call
   @orders[caller].full_turns += 1

@@ -13,7 +13,8 @@ pub data Answer { at: Moment, text: Speech }
 // An order has `begun` once any turn of it has, and from then on may have been carried out.
 pub type Stage = not_begun(Speech) | begun(Speech) | ended(Ending) | done(Answer)
 
-// With its first, an order has three full turns in all.
+// An order has three tries in all. It spends one on each full turn that runs out, or that a new
+// waking cuts off.
 const max_retries = 2
 
 type Retries = Int where 0 <= it <= max_retries
@@ -119,27 +120,28 @@ pub proof fn steps_add_up(first: Orders, second: Orders, third: Orders) {
   claim if first.may_become(second) and second.may_become(third) { first.may_become(third) }
 }
 
-// How many more full turns of this order may run out. One that hasn't been left yet has all three.
-pub spec fn Orders.turns_left(self, caller: Name, number: Serial) -> Int {
+// How many more full turns of this order may run out or be cut off. One that hasn't been left yet
+// has all three.
+pub spec fn Orders.tries_left(self, caller: Name, number: Serial) -> Int {
   match @get(caller, number) {
     some(order) => if order.is_open() { 3 - order.retries } else { 0 }
     none => if @has_reached(caller, number) { 0 } else { 3 }
   }
 }
 
-pub proof fn turns_never_come_back(before: Orders, after: Orders) {
+pub proof fn tries_never_come_back(before: Orders, after: Orders) {
   require before.may_become(after)
 
   claim every caller: Name {
     every number: Serial {
-      0 <= after.turns_left(caller, number) <= before.turns_left(caller, number) <= 3
+      0 <= after.tries_left(caller, number) <= before.tries_left(caller, number) <= 3
     }
   }
 }
 
-// Since `before`, this order has used up one of its three turns.
-pub spec fn Orders.has_spent_turn(self, before: Orders, call: Call) -> Bool {
-  @turns_left(call.caller, call.number) < before.turns_left(call.caller, call.number)
+// Since `before`, this order has used up one of its three tries.
+pub spec fn Orders.has_spent_try(self, before: Orders, call: Call) -> Bool {
+  @tries_left(call.caller, call.number) < before.tries_left(call.caller, call.number)
 }
 
 pub fn Orders.add(edit self, caller: Name, number: Serial, errand: Errand) {
@@ -158,14 +160,14 @@ pub fn Orders.answer(edit self, caller: Name, number: Serial, answer: Answer) {
   if order.number == number and order.awaits_answer() { order.stage = :done(answer) }
 }
 
-// Notes that a full turn of this order has run out, and returns whether it's to have another. One
-// whose UNTIL has come is left for `review` to end.
-pub fn Orders.spend_turn(edit self, call: Call, now: Moment) -> Bool {
-  spec left = (old self).turns_left(call.caller, call.number)
+// Notes that a full turn of this order has run out or been cut off, and returns whether it's to
+// have another. One whose UNTIL has come is left for `review` to end.
+pub fn Orders.spend_try(edit self, call: Call, now: Moment) -> Bool {
+  spec left = (old self).tries_left(call.caller, call.number)
 
   claim (old self).may_become(self)
   claim if (old self).is_live(call, now) {
-    @turns_left(call.caller, call.number) == left - 1 and result == (left > 1)
+    @tries_left(call.caller, call.number) == left - 1 and result == (left > 1)
   } else {
     identical(self, old self) and not result
   }

@@ -33,24 +33,25 @@ type Visit { sender: Sender, desk: Desk }
 // This many sheds share a sync of the disk as the relay starts, and are copied in memory at once.
 const sheds_at_once = 100
 
-// Saved calls were placed under an earlier config, which may have allowed more than this one does.
-pub fn end_forbidden_calls(config: Config) {
+// As the relay starts, this saves what became of the orders while it was down. It then ends the
+// calls that this config forbids, since they were placed under one that may have allowed more.
+pub fn bring_up_to_date(config: Config) {
   claim if succeeds {
     any saved_state.Database<State>.state(_) returned saved {
-      any end_forbidden_calls_at(names, used) returned _ {
+      any bring_sheds_up_to_date(names, used) returned _ {
         identical(used, config) and has_every_shed(names, saved)
       }
     }
   }
 
-  end_forbidden_calls_at(database.state().sheds.keys_in(:all), config)
+  bring_sheds_up_to_date(database.state().sheds.keys_in(:all), config)
 }
 
 spec fn has_every_shed(names: [Name], state: State) -> Bool {
   every name: Name { names.has(name) or state.sheds.row(name) is none }
 }
 
-fn end_forbidden_calls_at(names: [Name], config: Config) {
+fn bring_sheds_up_to_date(names: [Name], config: Config) {
   claim if succeeds {
     every name in names {
       any State.end_forbidden_calls(_, shed, used, _) returned _ {

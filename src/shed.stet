@@ -5,7 +5,7 @@ import server/store
 import ./budget { Budget, price_covers_any_clock, price_of }
 import ./drift { Drift }
 import ./line { Call, Ending, Line, Wish }
-import ./orders { Answer, Errand, Orders, Progress, steps_add_up, turns_never_come_back }
+import ./orders { Answer, Errand, Orders, Progress, steps_add_up, tries_never_come_back }
 import ./schedule { Forecast, Period }
 import ./terms { Terms }
 import ./turns { Moves, ShortTurn, Span, Turn, Turns, is_made_up, is_served }
@@ -114,7 +114,7 @@ pub fn Shed.check_in(edit self, terms: Terms, report: Report, absent: Set<Int>, 
     every i in 0..last.turns.queue.size {
       call = last.turns.queue[i].call
       if last.turns.is_in_full_turn(i, last.elapsed_ms(now)) and (old @orders).is_live(call, now) {
-        @orders.has_spent_turn(old @orders, call)
+        @orders.has_spent_try(old @orders, call)
       }
     }
   }
@@ -157,7 +157,7 @@ fn Shed.take_back_turns(edit self, now: Moment) {
   claim line.is_in_order(@line.waiting)
 
   cut_off = @order_in_full_turn(now)
-  if cut_off is some(call) and @waking is some(last) and @orders.spend_turn(call, now) {
+  if cut_off is some(call) and @waking is some(last) and @orders.spend_try(call, now) {
     @line.rejoin(call, last.number)
   }
 
@@ -307,7 +307,7 @@ spec fn puts_urgent_first(turns: Turns, left_out: Line) -> Bool {
 spec fn Shed.calls_at_waking(self, now: Moment) -> [Call] {
   if @order_in_full_turn(now) is some(cut_off) and @waking is some(last) {
     others = @calls_with_full_turns(now).filter(call => call != cut_off) + @line.waiting
-    if @orders.is_live(cut_off, now) and @orders.turns_left(cut_off.caller, cut_off.number) > 1 {
+    if @orders.is_live(cut_off, now) and @orders.tries_left(cut_off.caller, cut_off.number) > 1 {
       others + [@line.afresh(cut_off, last.number)]
     } else {
       others
@@ -376,11 +376,12 @@ spec fn Shed.keeps_calls_of(self, before: Shed, now: Moment, is_kept: fn(Call) -
   (every call in before.line.waiting {
     not is_kept(call)
       or @line.waiting.has(call)
-      or (call.priority is :urgent and is_served(call, before.turns_left(now), @turns_left(now)))
+      or (call.priority is :urgent
+        and is_served(call, before.unfinished_turns(now), @unfinished_turns(now)))
   })
-    and every was in before.turns_left(now) {
+    and every was in before.unfinished_turns(now) {
       not is_kept(was.call)
-        or @turns_left(now).any(turn => is_made_up(was, turn))
+        or @unfinished_turns(now).any(turn => is_made_up(was, turn))
         or (was.call.priority is :routine and @line.waiting.has(was.lost_call()))
     }
 }
@@ -500,7 +501,7 @@ pub fn Shed.hang_up(edit self, caller: Name, number: Serial, now: Moment) {
   }
 
   if @line.latest_number(caller) is some(latest) and number < latest { return }
-  @line.leave(caller, number)
+  @line.withdraw(caller, number)
   @hand_on_turns(now, none, call => call.caller == caller)
 }
 
@@ -522,7 +523,8 @@ fn Shed.hand_on_turns(edit self, now: Moment, newcomer: Call?, has_ended: fn(Cal
   }
 
   claim if (old @line).is_all_routine() {
-    @turns_left(now) == (old self).turns_left(now).filter(turn => not has_ended(turn.call))
+    @unfinished_turns(now)
+      == (old self).unfinished_turns(now).filter(turn => not has_ended(turn.call))
   }
 
   claim if (old self).keeps_urgent_first() {
@@ -622,18 +624,18 @@ pub spec fn Shed.keeps_allowed_calls(
 ) -> Bool {
   @keeps_calls_of(before, now, is_allowed)
     and if before.line.is_all_routine() {
-      @turns_left(now) == before.turns_left(now).filter(turn => is_allowed(turn.call))
+      @unfinished_turns(now) == before.unfinished_turns(now).filter(turn => is_allowed(turn.call))
     }
 }
 
-fn Shed.turns_left(self, now: Moment) -> List<Turn> {
+fn Shed.unfinished_turns(self, now: Moment) -> List<Turn> {
   waking = @waking else return []
   waking.turns.from(waking.elapsed_ms(now)).queue
 }
 
 // These aren't in the line, and are given as they would go back there.
 pub fn Shed.calls_with_full_turns(self, now: Moment) -> List<Call> {
-  @turns_left(now).filter(turn => turn.short_ms == 0).map(turn => turn.lost_call())
+  @unfinished_turns(now).filter(turn => turn.short_ms == 0).map(turn => turn.lost_call())
 }
 
 pub fn Shed.short_turns(self, now: Moment) -> List<ShortTurn> {
@@ -730,9 +732,7 @@ pub fn Shed.catch_up(edit self, now: Moment) {
   claim sleeps_no_later((old self).sleep_plan(), @sleep_plan())
 
   // Each full turn of an order that has run out is one of its three.
-  claim every call in (old self).unanswered_orders(now) {
-    @orders.has_spent_turn(old @orders, call)
-  }
+  claim every call in (old self).unanswered_orders(now) { @orders.has_spent_try(old @orders, call) }
 
   if @orders.is_empty() { return }
   var ages = @turn_ages_ms(now)
@@ -741,7 +741,7 @@ pub fn Shed.catch_up(edit self, now: Moment) {
 
   // A routine turn that has to give way to an urgent order doesn't count as having begun.
   if not @keeps_urgent_first() {
-    for turn in @turns_left(now) {
+    for turn in @unfinished_turns(now) {
       if turn.call.priority is :routine { _ = ages.swap_remove(turn.call.caller) }
     }
   }
@@ -753,11 +753,11 @@ pub fn Shed.catch_up(edit self, now: Moment) {
   // Another order's turn may have moved up.
   @review_orders(@turn_ages_ms(now), now)
 
-  // Each step only moves the orders forward, so a turn that was spent in the first stays spent.
+  // Each step only moves the orders forward, so a try that was spent in the first stays spent.
   proof steps_add_up(old @orders, retried, reviewed)
   proof steps_add_up(old @orders, reviewed, @orders)
   proof steps_add_up(retried, reviewed, @orders)
-  proof turns_never_come_back(retried, @orders)
+  proof tries_never_come_back(retried, @orders)
 }
 
 fn Shed.turn_ages_ms(self, now: Moment) -> Map<Name, Int> {
@@ -806,10 +806,10 @@ fn Shed.retry_orders(edit self, now: Moment) {
   claim (old @orders).may_become(@orders)
   claim @drift == old @drift and is_same_or_shorter(old @waking, @waking)
   claim @waking?.turns.end() == (old @waking)?.turns.end()
-  claim @turns_left(now) == (old self).turns_left(now)
+  claim @unfinished_turns(now) == (old self).unfinished_turns(now)
   claim every call in (old @line).waiting { @line.waiting.has(call) }
   claim every call in (old self).unanswered_orders(now) {
-    if (old @orders).is_live(call, now) { @orders.has_spent_turn(old @orders, call) }
+    if (old @orders).is_live(call, now) { @orders.has_spent_try(old @orders, call) }
   }
 
   unanswered = @unanswered_orders(now)
@@ -818,16 +818,16 @@ fn Shed.retry_orders(edit self, now: Moment) {
   waking.turns = waking.turns.from(waking.elapsed_ms(now))
   for at, call in unanswered {
     invariant every one in unanswered[..at] {
-      if (old @orders).is_live(one, now) { @orders.has_spent_turn(old @orders, one) }
+      if (old @orders).is_live(one, now) { @orders.has_spent_try(old @orders, one) }
     }
 
     invariant (old @orders).may_become(@orders)
     invariant every one in (old @line).waiting { @line.waiting.has(one) }
 
     spec earlier = @orders
-    if @orders.spend_turn(call, now) { @line.rejoin(call, waking.number) }
-    proof turns_never_come_back(old @orders, earlier)
-    proof turns_never_come_back(earlier, @orders)
+    if @orders.spend_try(call, now) { @line.rejoin(call, waking.number) }
+    proof tries_never_come_back(old @orders, earlier)
+    proof tries_never_come_back(earlier, @orders)
   }
 }
 
@@ -903,8 +903,8 @@ pub proof fn sent_order_is_never_called_off(
   }
 }
 
-// An order begins with three turns. Once it has spent them, no later record has it sent.
-pub proof fn order_is_not_sent_after_three_turns(
+// An order begins with three tries. Once it has spent them, no later record has it sent.
+pub proof fn order_is_not_sent_after_three_tries(
   first: Orders,
   second: Orders,
   third: Orders,
@@ -913,9 +913,9 @@ pub proof fn order_is_not_sent_after_three_turns(
   sending: Shed,
   now: Moment,
 ) {
-  require second.has_spent_turn(first, call)
-    and third.has_spent_turn(second, call)
-    and spent.has_spent_turn(third, call)
+  require second.has_spent_try(first, call)
+    and third.has_spent_try(second, call)
+    and spent.has_spent_try(third, call)
     and spent.may_become(sending.orders)
 
   claim if sending.order_to_send(now) is some(turn) {
