@@ -1,4 +1,4 @@
-// Steps for the proofs in shed.stet.
+// Steps for the proofs in check_in.stet and callers.stet.
 part of shed
 
 proof fn paid_waking_is_harmless(shed: Shed, terms: Terms, report: Report, now: Moment) {
