@@ -105,10 +105,7 @@ fn Shed.take_back_turns(edit self, now: Moment) {
   claim line.is_in_order(@line.waiting)
 
   cut_off = @order_in_full_turn(now)
-  if cut_off is some(call) and @waking is some(last) and @orders.spend_try(call, now) {
-    @line.rejoin(call, last.number)
-  }
-
+  if cut_off is some(call) { @retry_order(call, now) }
   @line.put_back(@calls_with_full_turns(now).filter(call => call != cut_off))
 }
 

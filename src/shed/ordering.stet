@@ -134,10 +134,17 @@ fn Shed.retry_orders(edit self, now: Moment) {
     invariant every one in (old @line).waiting { @line.waiting.has(one) }
 
     spec earlier = @orders
-    if @orders.spend_try(call, now) { @line.rejoin(call, waking.number) }
+    @retry_order(call, now)
     proof tries_never_come_back(old @orders, earlier)
     proof tries_never_come_back(earlier, @orders)
   }
+}
+
+// The order's full turn in the latest waking has run out or been cut off. That spends a try, and if
+// it has another it goes to the back of the line.
+fn Shed.retry_order(edit self, call: Call, now: Moment) {
+  tried_at = @waking?.number else panic("a turn is part of a waking")
+  if @orders.spend_try(call, now) { @line.rejoin(call, tried_at) }
 }
 
 fn Shed.review_orders(edit self, ages: Map<Name, Int>, now: Moment) {
