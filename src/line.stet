@@ -63,7 +63,27 @@ pub fn Line.ending(self, caller: Name) -> Ending { @latest.get(caller)?.ending e
 
 pub spec fn Line.is_all_routine(self) -> Bool { @waiting.all(call => call.priority is :routine) }
 
-pub fn Line.urgent_calls(self) -> List<Call> { @waiting.filter(call => call.priority is :urgent) }
+// The urgent calls that may be given time during this waking: any `newcomer`, and then the oldest
+// first.
+pub fn Line.wanting_time(self, waking: Serial, newcomer: Call?) -> List<Call> {
+  proved require if newcomer is some(call) { call.priority is :urgent and @waiting.has(call) }
+
+  claim every call in result { call.priority is :urgent and @waiting.has(call) }
+  claim every call in @waiting {
+    call.priority is :routine or call.tried_at == waking or result.has(call)
+  }
+
+  claim if newcomer is some(call) { result.first() == call }
+
+  var wanting = @waiting.filter(call => call.priority is :urgent and call.tried_at != waking)
+  if newcomer is some(call) { wanting.insert(0, call) }
+  wanting
+}
+
+// An urgent order has been tried at this waking, and is waiting for a later one.
+pub fn Line.holds_urgent_order(self, waking: Serial) -> Bool {
+  @waiting.any(call => call.priority is :urgent and call.tried_at == waking)
+}
 
 // The first place is 1. `talking` are the urgent calls in the line that have short turns, and
 // aren't counted.
@@ -115,6 +135,8 @@ pub fn Line.exchange(edit self, served: [Call], displaced: [Call]) {
   claim if displaced.is_empty() {
     @waiting == (old @waiting).filter(call => not served.has(call))
   }
+
+  claim if served.is_empty() and displaced.is_empty() { @waiting == old @waiting }
 
   @waiting.retain(call => not served.has(call))
   if not displaced.is_empty() { @put_back(displaced) }

@@ -60,6 +60,11 @@ spec fn open_ms(before: Waking?, caller: Name, wish: Wish, now: Moment) -> Int {
   }
 }
 
+// The turns that have ended are those of the newcomer's own caller, and no others.
+spec fn replaces_ended_turns(newcomer: Call, turns: Turns, has_ended: fn(Call) -> Bool) -> Bool {
+  turns.queue.all(turn => has_ended(turn.call) == (turn.call.caller == newcomer.caller))
+}
+
 spec fn has_cut_in(before: Waking?, after: Waking?, caller: Name, ms: Int, now: Moment) -> Bool {
   before is some(was)
     and after is some(waking)

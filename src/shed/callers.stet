@@ -97,9 +97,10 @@ fn Shed.hand_on_turns(edit self, now: Moment, newcomer: Call?, has_ended: fn(Cal
     @line.waiting == still_in(@line.waiting, (old @line).waiting)
   }
 
+  // A newcomer has the first pick of the time, and stays in the line unless it gets enough.
   claim if newcomer is some(call)
       and old @waking is some(was)
-      and was.turns.queue.all(turn => has_ended(turn.call) == (turn.call.caller == call.caller)) {
+      and replaces_ended_turns(call, was.turns, has_ended) {
     open = was.turns.open_to(call.caller, was.elapsed_ms(now))
     @line.waiting.has(call) == (open < call.seconds * 1000)
       and if open > 0 {
@@ -112,52 +113,16 @@ fn Shed.hand_on_turns(edit self, now: Moment, newcomer: Call?, has_ended: fn(Cal
   edit waking = @waking else return
   now_ms = waking.elapsed_ms(now)
   until_ms = waking.turns.ends_ms()
+  wanting = @line.wanting_time(waking.number, newcomer)
+  is_held = @line.holds_urgent_order(waking.number)
+
   spec before = waking.turns
   waking.turns.remove(now_ms, has_ended)
-  spec staying = waking.turns.from(now_ms).queue
-  prove every turn in staying {
-    before.from(now_ms).queue.has(turn) and not has_ended(turn.call)
-  }
-
-  prove every was in before.from(now_ms).queue { has_ended(was.call) or staying.has(was) }
-  prove if newcomer is some(call)
-      and before.queue.all(turn => has_ended(turn.call) == (turn.call.caller == call.caller)) {
-    waking.turns.queue.all(turn => turn.call.caller != call.caller)
-      and before.closed_to(call.caller, now_ms) == waking.turns.closed_to(call.caller, now_ms)
-  }
-
-  var wanting = @line.urgent_calls().filter(call => call.tried_at != waking.number)
-  if newcomer is some(call) { wanting.insert(0, call) }
-  prove every call in wanting { call.priority is :urgent and @line.waiting.has(call) }
-  prove every call in @line.waiting {
-    call.priority is :routine or call.tried_at == waking.number or wanting.has(call)
-  }
-
-  prove if newcomer is some(call) { wanting.first() == call }
-  is_held = @line.waiting.any(call => call.priority is :urgent and call.tried_at == waking.number)
+  spec freed = waking.turns
   Moves { served, displaced } = waking.turns.give(wanting, is_held, now_ms, until_ms)
-  prove if newcomer is some(call)
-      and before.queue.all(turn => has_ended(turn.call) == (turn.call.caller == call.caller)) {
-    open_ms = before.open_to(call.caller, now_ms)
-    if open_ms > 0 {
-      waking.turns.has_let_in(before, call.caller, min(call.seconds * 1000, open_ms), now_ms)
-    } else {
-      served.is_empty() and displaced.is_empty()
-    }
-  }
-
-  prove every call in served {
-    call.priority is :urgent
-      and is_served(call, before.from(now_ms).queue, waking.turns.from(now_ms).queue)
-  }
-
-  spec waited = @line.waiting
   @line.exchange(served, displaced)
-  prove if served.is_empty() and displaced.is_empty() { @line.waiting == waited }
-  prove if newcomer is some(call)
-      and before.queue.all(turn => has_ended(turn.call) == (turn.call.caller == call.caller))
-      and before.open_to(call.caller, now_ms) > 0 {
-    ms = min(call.seconds * 1000, before.open_to(call.caller, now_ms))
-    has_cut_in(old @waking, @waking, call.caller, ms, now)
-  }
+
+  // What `give` promises of the turns that it was handed also holds of them as they were before.
+  proof other_turns_stay(before, freed, waking.turns, served, now_ms, has_ended)
+  proof same_time_is_open(before, freed, waking.turns, newcomer, now_ms, has_ended)
 }

@@ -61,3 +61,76 @@ proof fn stays_last(before: Line, joined: [Call], after: Line, own: Call, wish: 
   prove if after.waiting == joined { ahead == others }
   prove every call in ahead { call.caller != own.caller }
 }
+
+// `freed` is `before` without the turns that have ended, and `after` has handed on their time.
+proof fn other_turns_stay(
+  before: Turns,
+  freed: Turns,
+  after: Turns,
+  served: [Call],
+  now_ms: Int,
+  has_ended: fn(Call) -> Bool,
+) {
+  spec unfinished = before.from(now_ms).queue
+  spec staying = freed.from(now_ms).queue
+
+  require staying == unfinished.filter(turn => not has_ended(turn.call))
+  require every call in served {
+    call.priority is :urgent and is_served(call, staying, after.from(now_ms).queue)
+  }
+
+  claim every turn in staying { unfinished.has(turn) and not has_ended(turn.call) }
+  claim every was in unfinished { has_ended(was.call) or staying.has(was) }
+  claim every call in served {
+    call.priority is :urgent and is_served(call, unfinished, after.from(now_ms).queue)
+  }
+}
+
+// A caller's own turns were open to them anyway, so removing those first makes no difference.
+proof fn same_time_is_open(
+  before: Turns,
+  freed: Turns,
+  after: Turns,
+  newcomer: Call?,
+  now_ms: Int,
+  has_ended: fn(Call) -> Bool,
+) {
+  spec unfinished = before.from(now_ms).queue
+  spec staying = freed.from(now_ms).queue
+
+  require staying == unfinished.filter(turn => not has_ended(turn.call))
+  require identical(freed, before) or freed.begins_ms == before.from(now_ms).begins_ms
+  require every turn in freed.queue {
+    not has_ended(turn.call) and before.queue.any(was => was.call == turn.call)
+  }
+
+  claim if newcomer is some(call) and replaces_ended_turns(call, before, has_ended) {
+    open = before.open_to(call.caller, now_ms)
+    ms = min(call.seconds * 1000, open)
+    freed.queue.all(turn => turn.call.caller != call.caller)
+      and open == before.end() - max(now_ms, freed.begins_ms) - freed.closed_to(call.caller, now_ms)
+      and if after.has_let_in(freed, call.caller, ms, now_ms) {
+        after.has_let_in(before, call.caller, ms, now_ms)
+      }
+  }
+
+  if newcomer is some(call) and replaces_ended_turns(call, before, has_ended) {
+    prove every turn in unfinished { has_ended(turn.call) == (turn.call.caller == call.caller) }
+    narrower_filter_decides(
+      unfinished,
+      turn => not has_ended(turn.call),
+      turn => turn.call.caller != call.caller and turn.call.priority is :urgent,
+    )
+    prove before.closed_to(call.caller, now_ms) == freed.closed_to(call.caller, now_ms)
+  }
+}
+
+proof fn narrower_filter_decides(turns: [Turn], wide: fn(Turn) -> Bool, narrow: fn(Turn) -> Bool) {
+  require every turn in turns { wide(turn) or not narrow(turn) }
+
+  claim identical(turns.filter(wide).filter(narrow), turns.filter(narrow))
+
+  if turns.size > 0 {
+    narrower_filter_decides(turns[..turns.size - 1], wide, narrow)
+  }
+}
