@@ -154,10 +154,12 @@ pub fn Line.put_back(edit self, calls: [Call]) {
 pub fn Line.turn_away(edit self, reason: fn(Call) -> Ending?) {
   claim @waiting == (old @waiting).filter(call => reason(call) is none)
   claim if is_in_order(old @waiting) { is_in_order(@waiting) }
+  claim if (old @waiting).is_empty() { identical(self, old self) }
 
   for at, call in replace(edit @waiting, []) {
     invariant @waiting == (old @waiting)[..at].filter(seen => reason(seen) is none)
     invariant if is_in_order(old @waiting) { is_in_order(@waiting) }
+    invariant if at == 0 { identical(@latest, old @latest) }
 
     match reason(call) {
       some(ending) => @latest[call.caller] = LatestCall { number: call.number, ending }

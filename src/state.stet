@@ -1,4 +1,5 @@
-// The stored data, and the rule that every change to it has to follow.
+// The stored data, the ways to read and change it, and the five rules that every change has to
+// follow. All five are proved, and the first four are also checked at each save.
 import server/saved_state
 import server/store
 import ./config { Config }
@@ -78,8 +79,17 @@ pub fn State.is_new(self, name: Name, caller: Name, number: Serial) -> Bool {
 // A shed on either side of a change.
 pub data Change { before: Shed, after: Shed, at: Moment }
 
-// The orders are brought up to date on either side of `apply`. A repeat changes nothing more, so it
-// usually isn't written.
+// Every change goes through here. One that leaves the shed as it was, as a repeat usually does,
+// isn't written.
+fn State.edit_shed(edit self, name: Name, now: Moment, apply: fn(edit Shed)) -> Change {
+  before = @shed(name)
+  var after = copy before
+  apply(edit after)
+  if after != before { @sheds.put(name, after) }
+  Change { before, after, at: now }
+}
+
+// The orders are brought up to date on either side of `apply`.
 pub fn State.change_shed(
   edit self,
   name: Name,
@@ -88,51 +98,45 @@ pub fn State.change_shed(
 ) -> Change {
   // What people are told is what's stored, and no other shed is touched.
   claim result.before == (old self).shed(name) and result.after == @shed(name)
-  claim every other: Name {
-    if other != name { identical(@sheds.row(other), (old self).sheds.row(other)) }
-  }
-
+  claim @keeps_other_sheds(old self, name)
   claim result.before.orders.may_become(result.after.orders)
 
-  before = @shed(name)
-  var after = copy before
-  after.catch_up(now)
-  spec caught_up = after.orders
-  apply(edit after, now)
-  spec applied = after.orders
-  after.catch_up(now)
-  proof steps_add_up(before.orders, caught_up, applied)
-  proof steps_add_up(before.orders, applied, after.orders)
-  if after != before { @sheds.put(name, after) }
-  Change { before, after, at: now }
+  @edit_shed(name, now, shed => {
+    spec saved = shed.orders
+    shed.catch_up(now)
+    spec caught_up = shed.orders
+    apply(edit shed, now)
+    spec applied = shed.orders
+    shed.catch_up(now)
+    proof steps_add_up(saved, caught_up, applied)
+    proof steps_add_up(saved, applied, shed.orders)
+  })
 }
 
 pub fn State.catch_up(edit self, name: Name, now: Moment) {
-  claim every other: Name {
-    if other != name { identical(@sheds.row(other), (old self).sheds.row(other)) }
-  }
-
+  claim @keeps_other_sheds(old self, name)
   claim is_only_shortened((old self).sheds.row(name), @sheds.row(name))
 
-  before = @sheds.get(name) else return
-  var after = copy before
-  after.catch_up(now)
-  if after != before { @sheds.put(name, after) }
+  _ = @edit_shed(name, now, shed => shed.catch_up(now))
 }
 
 pub fn State.end_forbidden_calls(edit self, name: Name, config: Config, now: Moment) {
-  claim every other: Name {
-    if other != name { identical(@sheds.row(other), (old self).sheds.row(other)) }
-  }
-
+  claim @keeps_other_sheds(old self, name)
   claim @keeps_to(config, name)
   claim is_only_shortened((old self).sheds.row(name), @sheds.row(name))
   claim @keeps_allowed_calls(old self, config, name, now)
 
-  before = @sheds.get(name) else return
-  var after = copy before
-  after.end_forbidden_calls(now, call => config.allows(call.caller, call.priority))
-  if after != before { @sheds.put(name, after) }
+  _ = @edit_shed(
+    name,
+    now,
+    shed => shed.end_forbidden_calls(now, call => config.allows(call.caller, call.priority)),
+  )
+}
+
+spec fn State.keeps_other_sheds(self, before: State, name: Name) -> Bool {
+  every other: Name {
+    if other != name { identical(@sheds.row(other), before.sheds.row(other)) }
+  }
 }
 
 // The shed has no call that the config forbids, and no routine turn ahead of an urgent call.
