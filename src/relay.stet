@@ -71,7 +71,7 @@ fn bring_sheds_up_to_date(names: [Name], config: Config) {
 // Orders that were left before a restart are looked at straight away.
 pub fn resume_orders(config: Config) {
   for name, _ in config.sheds {
-    if database.state().shed(name).orders.next_expiry_ms() is not none {
+    if desk_of(config, name).read(shed => shed.orders.next_expiry_ms()) is not none {
       Alarms.set(:catch_up(name), Clock.monotonic())
     }
   }
@@ -188,7 +188,7 @@ fn dispatch(config: Config, sender: Sender, words: Str) -> List<Post> {
   terms = config.terms_of(shed) else return sender.reply(:refused(:no_such_shed))
   visit = Visit { sender, desk: Desk { shed, terms } }
   match request {
-    :status => sender.reply(:status(shed, database.state().shed(shed).outlook(terms, Clock.now())))
+    :status => visit.status()
     :call(wish) => visit.admit(config, wish, none)
     :leave(wish, errand) => visit.admit(config, wish, errand)
     :say(remark) => visit.say(remark)
@@ -241,7 +241,7 @@ fn Visit.check_in(self, report: Report) -> List<Post> {
   }
 
   // Such a copy mustn't give the controller's address, as the first after a restart would.
-  if database.state().sheds.read(@desk.shed, shed => shed.has_reset_clock(report)) == true {
+  if @desk.read(shed => shed.has_reset_clock(report)) {
     return @sender.reply(:stale(report.waking, report.waking))
   }
 
@@ -257,6 +257,11 @@ fn Visit.check_in(self, report: Report) -> List<Post> {
   is_stale = report.waking < plan.waking or change.after.has_reset_clock(report)
   @sender.reply(if is_stale { :stale(report.waking, plan.waking) } else { :sleep(plan) })
     + @desk.tell_others(change, none)
+}
+
+fn Visit.status(self) -> List<Post> {
+  outlook = @desk.read(shed => shed.outlook(@desk.terms, Clock.now()))
+  @sender.reply(:status(@desk.shed, outlook))
 }
 
 // With an `errand`, the call is an order. Only a new number can be refused. Any other is a repeat,
@@ -308,17 +313,22 @@ fn Visit.say(self, remark: Remark) -> List<Post> {
     }
   }
 
-  shed = database.state().shed(@desk.shed)
-  if shed.orders.has(@sender.name, remark.call) { return @ask(remark.call) }
-  standing = shed.standing(@desk.terms, @sender.name, remark.call, Clock.now())
+  (is_order, standing, latest_waking) = @desk.read(
+    shed => (
+      shed.orders.has(@sender.name, remark.call),
+      shed.standing(@desk.terms, @sender.name, remark.call, Clock.now()),
+      shed.waking?.number,
+    )
+  )
+  if is_order { return @ask(remark.call) }
   if standing is not :turn(Span { starts_in_ms: 0, .. }) {
     return @sender.reply(:standing(@desk.shed, remark.call, standing))
   }
 
   Contacts.note(@party(remark.call), @sender.peer, none, Clock.monotonic())
   Contacts.forget_earlier(@party(remark.call))
-  waking = shed.waking else panic("a turn is part of a waking")
-  posts = @desk.post(@desk.shed, waking.number, :hear(waking.number, @sender.name, remark))
+  waking = latest_waking else panic("a turn is part of a waking")
+  posts = @desk.post(@desk.shed, waking, :hear(waking, @sender.name, remark))
 
   // Just after a restart, the controller's address isn't known.
   if posts.is_empty() { @sender.reply(:refused(:try_again)) } else { posts }
@@ -363,8 +373,7 @@ fn Visit.tell_everyone(self, number: Serial, change: Change) -> List<Post> {
 // A live call's answer is passed on, and an order's is saved. A reply to an order that has been
 // replaced goes nowhere, even if a late copy of its `LEAVE` has given it an address.
 fn Desk.reply(self, caller: Name, remark: Remark) -> List<Post> {
-  if database.state().sheds.read(@shed, shed => shed.orders.has_reached(caller, remark.call))
-      != true {
+  if not @read(shed => shed.orders.has_reached(caller, remark.call)) {
     return @post(caller, remark.call, :answer(@shed, remark))
   }
 
@@ -400,7 +409,7 @@ fn Desk.speak(self, turn: OrderTurn) -> List<Post> {
     any Clock.now() returned now { state.shed(@shed).order_to_send(now) == turn }
   }
 
-  posts = if database.state().shed(@shed).order_to_send(Clock.now()) == turn {
+  posts = if @read(shed => shed.order_to_send(Clock.now())) == turn {
     remark = Remark { call: turn.number, sequence: protocol.order_sequence, text: turn.text }
     @post(@shed, turn.waking, :hear(turn.waking, turn.caller, remark))
   } else {
@@ -420,15 +429,14 @@ spec fn is_hearing(message: Message, turn: OrderTurn) -> Bool {
 // These go by the latest record, since a later change may have been saved along with this one.
 fn Desk.set_alarms(self, change: Change) {
   if change.after.orders.is_empty() { return }
-  shed = database.state().shed(@shed)
-  match shed.next_event_ms(change.at) {
+  match @read(shed => shed.next_event_ms(change.at)) {
     some(ms) =>
       Alarms.set(:catch_up(@shed), Clock.monotonic() + Duration.from_ms(ms - Clock.now().ms()))
     none => Alarms.clear(:catch_up(@shed))
   }
 
   // An order that gets the floor back is sent at once, and not on its old beat.
-  speaking = shed.order_to_send(change.at)
+  speaking = @read(shed => shed.order_to_send(change.at))
   if change.before.order_to_send(change.at) is some(turn) and speaking != turn {
     Alarms.clear(:speak(@shed, turn))
   }
@@ -436,7 +444,10 @@ fn Desk.set_alarms(self, change: Change) {
   if speaking is some(turn) { Alarms.start(:speak(@shed, turn), Clock.monotonic()) }
 }
 
-// ## Changing a shed
+// ## Reading and changing a shed
+
+// Looks at what's saved, without waiting for any change that's still on its way to the disk.
+fn Desk.read<T: Owned>(self, look: fn(Shed) -> T) -> T { database.state().read_shed(@shed, look) }
 
 // Returns once the change is on disk.
 fn Desk.change(self, apply: pure fn(edit Shed, Moment) uses nothing) -> Change {
@@ -457,7 +468,7 @@ fn Desk.change(self, apply: pure fn(edit Shed, Moment) uses nothing) -> Change {
 // They have nothing to repeat, so their silence only counts from when they lose their turns.
 fn Desk.excuse_callers_with_full_turns(self) {
   now = Clock.monotonic()
-  for call in database.state().shed(@shed).calls_with_full_turns(Clock.now()) {
+  for call in @read(shed => shed.calls_with_full_turns(Clock.now())) {
     Contacts.excuse(@party_of(call), now)
   }
 }
@@ -465,7 +476,7 @@ fn Desk.excuse_callers_with_full_turns(self) {
 // A short turn is lost as it runs out, and any later change to the turns forgets when that was.
 fn Desk.excuse_callers_with_short_turns(self) {
   now = Clock.monotonic()
-  for short in database.state().sheds.get(@shed)?.short_turns(Clock.now()) else [] {
+  for short in @read(shed => shed.short_turns(Clock.now())) {
     Contacts.excuse(@party_of(short.call), now + Duration.from_ms(min(short.ends_in_ms, 0)))
   }
 }
@@ -473,7 +484,7 @@ fn Desk.excuse_callers_with_short_turns(self) {
 // Any change may find that the order has gone back in the line, and take their turns.
 fn Desk.excuse_callers_behind_urgent_orders(self) {
   now = Clock.monotonic()
-  for call in database.state().sheds.get(@shed)?.calls_behind_urgent_orders() else [] {
+  for call in @read(shed => shed.calls_behind_urgent_orders()) {
     Contacts.excuse(@party_of(call), now)
   }
 }
@@ -481,10 +492,9 @@ fn Desk.excuse_callers_behind_urgent_orders(self) {
 // A call that's placed after this has a new ticket, so it's never mistaken for an absent one.
 fn Desk.absent_tickets(self) -> Set<Int> {
   now = Clock.monotonic()
-  shed = database.state().shed(@shed)
-  absent = shed.calls(Clock.now()).filter(call => {
+  absent = @read(shed => shed.calls(Clock.now()).filter(call => {
     not shed.orders.has(call.caller, call.number) and Contacts.is_absent(@party_of(call), now)
-  })
+  }))
 
   Set.of(absent.map(call => call.ticket))
 }

@@ -67,13 +67,19 @@ fn moves_orders_on(before: Shed?, after: Shed?) -> Bool {
   after is some(now) and was.orders.may_become(now.orders)
 }
 
-// A shed has no row until something happens to it.
+// A shed has no row until something happens to it. This copies the whole record, which may be
+// megabytes, so it's for claims and for changes. Anything else uses `read_shed`.
 pub fn State.shed(self, name: Name) -> Shed { @sheds.get(name) else Shed() }
+
+// Looks at the same shed without copying it.
+pub fn State.read_shed<T: Owned>(self, name: Name, look: fn(Shed) -> T) -> T {
+  @sheds.read(name, shed => look(shed)) else look(Shed())
+}
 
 pub fn State.is_new(self, name: Name, caller: Name, number: Serial) -> Bool {
   claim result == @shed(name).line.is_new(caller, number)
 
-  @sheds.read(name, shed => shed.line.is_new(caller, number)) != false
+  @read_shed(name, shed => shed.line.is_new(caller, number))
 }
 
 // A shed on either side of a change.
