@@ -80,7 +80,7 @@ pub fn resume_orders(config: Config) {
 // Works out what to send when an alarm rings.
 pub fn attend(config: Config, duty: Duty) -> List<Datagram> {
   seal(config, match duty {
-    :catch_up(shed) => desk_of(config, shed).catch_up()
+    :catch_up(shed) => desk_of(config, shed).catch_up_and_tell()
     :speak(shed, turn) => desk_of(config, shed).speak(turn)
   })
 }
@@ -231,13 +231,14 @@ fn Sender.reply(self, message: Message) -> List<Post> { [Post { to: @name, peer:
 // ## Requests
 
 fn Visit.check_in(self, report: Report) -> List<Post> {
+  claim before Contacts.forget_earlier(_) { Desk.save returned _ }
   claim before Contacts.note(party, _, clock, _) {
     party.number == report.waking and clock == report.clock
   }
 
   // By the clock that this copy gives, its sender is kept up at most a minute more than was paid.
   claim if succeeds and result.first()?.message is some(:sleep(plan)) {
-    any Desk.change returned change { change.after.pays_for(plan, report) }
+    any Desk.save returned change { change.after.pays_for(plan, report) }
   }
 
   // Such a copy mustn't give the controller's address, as the first after a restart would.
@@ -245,12 +246,7 @@ fn Visit.check_in(self, report: Report) -> List<Post> {
     return @sender.reply(:stale(report.waking, report.waking))
   }
 
-  @desk.excuse_callers_with_full_turns()
-  @desk.excuse_callers_with_short_turns()
-  absent = @desk.absent_tickets()
-  change = @begin(report.waking, report.clock, (shed, now) => {
-    shed.check_in(@desk.terms, report, absent, now)
-  })
+  change = @begin(report.waking, report.clock, () => @desk.check_in(report))
 
   // The waking's first copy may have been on its way to the disk until now.
   plan = change.after.sleep_plan() else panic("the controller has checked in")
@@ -267,6 +263,8 @@ fn Visit.status(self) -> List<Post> {
 // With an `errand`, the call is an order. Only a new number can be refused. Any other is a repeat,
 // whatever it asks for.
 fn Visit.admit(self, config: Config, wish: Wish, errand: Errand?) -> List<Post> {
+  claim before Contacts.forget_earlier(_) { Desk.save returned _ }
+
   reason = @reason_to_refuse(config, wish, errand) else return @call(wish, errand)
 
   // This saves nothing, but unlike a read it waits for a first copy that's on its way to the disk.
@@ -275,7 +273,7 @@ fn Visit.admit(self, config: Config, wish: Wish, errand: Errand?) -> List<Post> 
   })
 
   if is_new { return @sender.reply(:refused(reason)) }
-  @tell_everyone(wish.number, @begin(wish.number, none, (_, _) => {}))
+  @tell_everyone(wish.number, @begin(wish.number, none, () => @desk.catch_up()))
 }
 
 fn Visit.reason_to_refuse(self, config: Config, wish: Wish, errand: Errand?) -> Refusal? {
@@ -286,12 +284,7 @@ fn Visit.reason_to_refuse(self, config: Config, wish: Wish, errand: Errand?) -> 
 }
 
 fn Visit.call(self, wish: Wish, errand: Errand?) -> List<Post> {
-  if wish.priority is :urgent { @desk.excuse_callers_with_full_turns() }
-  change = @begin(wish.number, none, (shed, now) => match errand {
-    some(attached) => shed.leave_order(@sender.name, wish, attached, now)
-    none => shed.call(@sender.name, wish, now)
-  })
-
+  change = @begin(wish.number, none, () => @desk.call(@sender.name, wish, errand))
   @tell_everyone(wish.number, change)
 }
 
@@ -336,9 +329,7 @@ fn Visit.say(self, remark: Remark) -> List<Post> {
 
 // The sender's address isn't noted, so asking neither keeps a place nor diverts any news. This
 // goes through the store, so that an order's ending is saved before it's told.
-fn Visit.ask(self, number: Serial) -> List<Post> {
-  @tell_everyone(number, @desk.change((_, _) => {}))
-}
+fn Visit.ask(self, number: Serial) -> List<Post> { @tell_everyone(number, @desk.catch_up()) }
 
 fn Visit.hang_up(self, number: Serial) -> List<Post> {
   @tell_everyone(number, @desk.change((shed, now) => shed.hang_up(@sender.name, number, now)))
@@ -350,16 +341,14 @@ fn Visit.party(self, number: Serial) -> Party {
 
 // Saves a call or a waking, or a repeat of one. Its address is noted first, since another task may
 // need that as soon as it's saved. If it can't be saved, the sender's earlier one still stands.
-fn Visit.begin(
+fn Visit.begin<E>(
   self,
   number: Serial,
   clock: ClockReading?,
-  apply: pure fn(edit Shed, Moment) uses nothing,
+  save: fn() -> Change fails E,
 ) -> Change {
-  claim before Contacts.forget_earlier(_) { Desk.change returned _ }
-
   Contacts.note(@party(number), @sender.peer, clock, Clock.monotonic())
-  change = @desk.change(apply)
+  change = save()
   Contacts.forget_earlier(@party(number))
   change
 }
@@ -389,12 +378,12 @@ fn Desk.reply(self, caller: Name, remark: Remark) -> List<Post> {
 
 // ## Alarms
 
-fn Desk.catch_up(self) -> List<Post> {
+fn Desk.catch_up_and_tell(self) -> List<Post> {
   claim every post in result {
     post.message is :standing(_, _, _) or (post.message is :sleep(_) and post.to == @shed)
   }
 
-  change = @change((_, _) => {}) catch e {
+  change = @catch_up() catch e {
     Log.line("can't save a change: {e}")
     return []
   }
@@ -449,43 +438,54 @@ fn Desk.set_alarms(self, change: Change) {
 // Looks at what's saved, without waiting for any change that's still on its way to the disk.
 fn Desk.read<T: Owned>(self, look: fn(Shed) -> T) -> T { database.state().read_shed(@shed, look) }
 
+// Callers are excused first, so that nobody is found absent for having waited quietly for a turn.
+fn Desk.check_in(self, report: Report) -> Change {
+  @excuse_callers(may_take_turns: true)
+  absent = @absent_tickets()
+  @save((shed, now) => shed.check_in(@terms, report, absent, now))
+}
+
+fn Desk.call(self, caller: Name, wish: Wish, errand: Errand?) -> Change {
+  @change(may_take_turns: wish.priority is :urgent, (shed, now) => match errand {
+    some(attached) => shed.leave_order(caller, wish, attached, now)
+    none => shed.call(caller, wish, now)
+  })
+}
+
+// Every change also saves what time has done to the orders, and this one does nothing else.
+fn Desk.catch_up(self) -> Change {
+  @change((_, _) => {})
+}
+
+// Makes any change but a check-in.
+fn Desk.change(
+  self,
+  may_take_turns: Bool = false,
+  apply: pure fn(edit Shed, Moment) uses nothing,
+) -> Change {
+  @excuse_callers(may_take_turns)
+  @save(apply)
+}
+
 // Returns once the change is on disk.
-fn Desk.change(self, apply: pure fn(edit Shed, Moment) uses nothing) -> Change {
+fn Desk.save(self, apply: pure fn(edit Shed, Moment) uses nothing) -> Change {
   claim if succeeds {
     any State.change_shed(_, name, _, _) returned change {
       name == @shed and identical(change, result)
     }
   }
 
-  @excuse_callers_with_short_turns()
-  @excuse_callers_behind_urgent_orders()
   change =
     database.change(rules.no_caller(), (state, tx) => state.change_shed(@shed, tx.now, apply))
   @set_alarms(change)
   change
 }
 
-// They have nothing to repeat, so their silence only counts from when they lose their turns.
-fn Desk.excuse_callers_with_full_turns(self) {
+// This comes once before each change, since afterward the record may not show who had a turn.
+fn Desk.excuse_callers(self, may_take_turns: Bool) {
   now = Clock.monotonic()
-  for call in @read(shed => shed.calls_with_full_turns(Clock.now())) {
-    Contacts.excuse(@party_of(call), now)
-  }
-}
-
-// A short turn is lost as it runs out, and any later change to the turns forgets when that was.
-fn Desk.excuse_callers_with_short_turns(self) {
-  now = Clock.monotonic()
-  for short in @read(shed => shed.short_turns(Clock.now())) {
-    Contacts.excuse(@party_of(short.call), now + Duration.from_ms(min(short.ends_in_ms, 0)))
-  }
-}
-
-// Any change may find that the order has gone back in the line, and take their turns.
-fn Desk.excuse_callers_behind_urgent_orders(self) {
-  now = Clock.monotonic()
-  for call in @read(shed => shed.calls_behind_urgent_orders()) {
-    Contacts.excuse(@party_of(call), now)
+  for excuse in @read(shed => shed.excuses(may_take_turns, Clock.now())) {
+    Contacts.excuse(@party_of(excuse.call), now - Duration.from_ms(excuse.ago_ms))
   }
 }
 

@@ -66,17 +66,38 @@ fn Shed.unfinished_turns(self, now: Moment) -> List<Turn> {
 }
 
 // These aren't in the line, and are given as they would go back there.
-pub fn Shed.calls_with_full_turns(self, now: Moment) -> List<Call> {
+fn Shed.calls_with_full_turns(self, now: Moment) -> List<Call> {
   @unfinished_turns(now).filter(turn => turn.short_ms == 0).map(turn => turn.lost_call())
 }
 
-pub fn Shed.short_turns(self, now: Moment) -> List<ShortTurn> {
+fn Shed.short_turns(self, now: Moment) -> List<ShortTurn> {
   waking = @waking else return []
   waking.turns.short_turns(waking.elapsed_ms(now))
 }
 
 // All the calls that haven't ended.
 pub fn Shed.calls(self, now: Moment) -> List<Call> { @calls_with_full_turns(now) + @line.waiting }
+
+// This caller's silence isn't held against them, up to that long ago.
+pub data Excuse { call: Call, ago_ms: Int = 0 }
+
+// A caller with a turn has nothing to repeat, so their silence only counts from when they lose it.
+// These are the calls that may have lost theirs once the next change is made, in one of three ways.
+pub fn Shed.excuses(self, may_take_turns: Bool, now: Moment) -> List<Excuse> {
+  // A short turn is lost as it runs out.
+  var excuses =
+    @short_turns(now).map(short => Excuse { call: short.call, ago_ms: max(-short.ends_in_ms, 0) })
+
+  // Any change may find that an urgent order has gone back in the line, ahead of the routine turns.
+  for call in @calls_behind_urgent_orders() { excuses.push(Excuse { call }) }
+
+  // A check-in or an urgent call may take full turns itself.
+  if may_take_turns {
+    for call in @calls_with_full_turns(now) { excuses.push(Excuse { call }) }
+  }
+
+  excuses
+}
 
 // This is the caller's latest call, and its turn has begun and isn't over.
 pub spec fn Shed.has_floor(self, caller: Name, number: Serial, now: Moment) -> Bool {

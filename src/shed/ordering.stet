@@ -103,7 +103,7 @@ fn Shed.order_in_full_turn(self, now: Moment) -> Call? {
 }
 
 // The routine calls that lose their turns if an urgent order ahead of them goes unanswered.
-pub fn Shed.calls_behind_urgent_orders(self) -> List<Call> {
+fn Shed.calls_behind_urgent_orders(self) -> List<Call> {
   calls = @waking?.turns.calls() else return []
   if not calls.any(call => call.priority is :urgent and @orders.is_open(call)) { return [] }
   calls.filter(call => call.priority is :routine)
