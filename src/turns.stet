@@ -51,33 +51,75 @@ pub fn Turns.ends_ms(self) -> Size {
   @begins_ms + @queue.sum(turn => turn.ms)
 }
 
+// ## When turns start and end
+
+// A turn, with its start and its end counted from now. They're negative once they have passed.
+data Timing { turn: read Turn, starts_in_ms: Int, ends_in_ms: Int }
+
+fn Timing.is_over(self) -> Bool { @ends_in_ms <= 0 }
+
+// Goes through the turns in order, without building a list. The one at `index` is next.
+type Timetable { queue: [Turn], first_starts_in_ms: Int, index: Size = 0, earlier_ms: Int = 0 }
+  claim @index <= @queue.size and @earlier_ms == @queue[..@index].sum(turn => turn.ms)
+
+Timetable is Iterator {
+  fn next(edit self) -> Timing? {
+    turn = try @queue.get(@index)
+    starts_in_ms = @first_starts_in_ms + @earlier_ms
+    @index += 1
+    @earlier_ms += turn.ms
+    Timing { turn, starts_in_ms, ends_in_ms: starts_in_ms + turn.ms }
+  }
+}
+
 // A time before the first turn, as after a step back of the clock, counts as its start.
+fn Turns.timetable(self, now_ms: Int) -> Timetable {
+  Timetable { queue: @queue, first_starts_in_ms: @begins_ms - max(now_ms, @begins_ms) }
+}
+
+// The claims work a turn's start out for themselves, so that they check the timetable too.
+spec fn Turns.start_ms(self, index: Int) -> Int { @begins_ms + total_ms(@queue[..index]) }
+
 pub spec fn Turns.is_under_way(self, caller: Name, now_ms: Int) -> Bool {
   any i in 0..@queue.size {
-    start_ms = @begins_ms + @queue[..i].sum(turn => turn.ms)
     @queue[i].call.caller == caller
-      and start_ms <= max(now_ms, @begins_ms) < start_ms + @queue[i].ms
+      and @start_ms(i) <= max(now_ms, @begins_ms) < @start_ms(i) + @queue[i].ms
   }
 }
 
 // Returns none if the caller has no turn, or it's over.
 pub fn Turns.span_of(self, caller: Name, now_ms: Int) -> Span? {
   claim if result is some(span) and span.starts_in_ms == 0 { @is_under_way(caller, now_ms) }
+  claim if @queue.find_where(turn => turn.call.caller == caller) is some(i) {
+    from_ms = max(max(now_ms, @begins_ms), @start_ms(i))
+    left_ms = @start_ms(i) + @queue[i].ms - from_ms
+    if result is some(span) {
+      span.starts_in_ms == from_ms - max(now_ms, @begins_ms)
+        and span.lasts_ms == left_ms
+        and (left_ms > 0 or span.starts_in_ms > 0)
+    } else {
+      left_ms <= 0
+    }
+  } else {
+    result is none
+  }
 
-  index = try @queue.find_where(turn => turn.call.caller == caller)
-  starts_in_ms = @begins_ms + @queue[..index].sum(turn => turn.ms) - max(now_ms, @begins_ms)
-  ends_in_ms = starts_in_ms + @queue[index].ms
-  if ends_in_ms <= 0 { return none }
-  Span { starts_in_ms: max(starts_in_ms, 0), lasts_ms: min(ends_in_ms, @queue[index].ms) }
+  for timing in @timetable(now_ms) {
+    if timing.turn.call.caller != caller { continue }
+    if timing.is_over() { return none }
+    starts_in_ms = max(timing.starts_in_ms, 0)
+    return Span { starts_in_ms, lasts_ms: timing.ends_in_ms - starts_in_ms }
+  }
+
+  none
 }
 
 // `ends_in_ms` is negative for a turn that ran out a while ago.
 pub data ShortTurn { call: Call, ends_in_ms: Int }
 
 pub fn Turns.short_turns(self, now_ms: Int) -> List<ShortTurn> {
-  var found = List<ShortTurn>(), ends_in_ms = @begins_ms - max(now_ms, @begins_ms)
-  for turn in @queue {
-    ends_in_ms += turn.ms
+  var found = List<ShortTurn>()
+  for Timing { turn, ends_in_ms, .. } in @timetable(now_ms) {
     if turn.short_ms > 0 { found.push(ShortTurn { call: turn.call, ends_in_ms }) }
   }
 
@@ -87,7 +129,7 @@ pub fn Turns.short_turns(self, now_ms: Int) -> List<ShortTurn> {
 pub spec fn Turns.has_run_out(self, index: Int, now_ms: Int) -> Bool {
   0 <= index < @queue.size
     and @queue[index].short_ms == 0
-    and @begins_ms + @queue[..index].sum(turn => turn.ms) + @queue[index].ms <= now_ms
+    and @start_ms(index) + @queue[index].ms <= now_ms
 }
 
 // The calls whose full turns have run out, earliest first.
@@ -96,12 +138,9 @@ pub fn Turns.run_out(self, now_ms: Int) -> List<Call> {
     if @has_run_out(i, now_ms) { result.has(@queue[i].call) }
   }
 
-  var found = List<Call>(), ends_ms = @begins_ms
-  for at, turn in @queue {
-    invariant ends_ms == @begins_ms + @queue[..at].sum(seen => seen.ms)
-
-    ends_ms += turn.ms
-    if turn.short_ms == 0 and ends_ms <= now_ms { found.push(turn.call) }
+  var found = List<Call>()
+  for timing in @timetable(now_ms) {
+    if timing.turn.short_ms == 0 and timing.is_over() { found.push(timing.turn.call) }
   }
 
   found
@@ -110,7 +149,7 @@ pub fn Turns.run_out(self, now_ms: Int) -> List<Call> {
 pub spec fn Turns.is_in_full_turn(self, index: Int, now_ms: Int) -> Bool {
   0 <= index < @queue.size
     and @queue[index].short_ms == 0
-    and 0 <= max(now_ms - @begins_ms, 0) - @queue[..index].sum(turn => turn.ms) < @queue[index].ms
+    and @start_ms(index) <= max(now_ms, @begins_ms) < @start_ms(index) + @queue[index].ms
 }
 
 pub fn Turns.under_way(self, now_ms: Int) -> Turn? {
@@ -119,10 +158,8 @@ pub fn Turns.under_way(self, now_ms: Int) -> Turn? {
     if @is_in_full_turn(i, now_ms) { result == @queue[i] }
   }
 
-  var ends_ms = @begins_ms
-  for turn in @queue {
-    ends_ms += turn.ms
-    if max(now_ms, @begins_ms) < ends_ms { return turn }
+  for timing in @timetable(now_ms) {
+    if not timing.is_over() { return timing.turn }
   }
 
   none
@@ -130,11 +167,10 @@ pub fn Turns.under_way(self, now_ms: Int) -> Turn? {
 
 // How long ago each turn began, by its caller, for the turns that have.
 pub fn Turns.ages_ms(self, now_ms: Int) -> Map<Name, Int> {
-  var ages = Map<Name, Int>(), age_ms = max(now_ms, @begins_ms) - @begins_ms
-  for turn in @queue {
-    if age_ms < 0 { break }
-    ages[turn.call.caller] = age_ms
-    age_ms -= turn.ms
+  var ages = Map<Name, Int>()
+  for timing in @timetable(now_ms) {
+    if timing.starts_in_ms > 0 { break }
+    ages[timing.turn.call.caller] = -timing.starts_in_ms
   }
 
   ages
@@ -147,10 +183,10 @@ pub proof fn one_caller_talks_at_a_time(turns: Turns, one: Name, other: Name, no
   }
 }
 
+// ## Changing the turns
+
 spec fn Turns.is_unfinished(self, index: Int, now_ms: Int) -> Bool {
-  0 <= index < @queue.size
-    and @queue[index].ms > 0
-    and now_ms < @begins_ms + @queue[..index].sum(turn => turn.ms) + @queue[index].ms
+  0 <= index < @queue.size and @queue[index].ms > 0 and now_ms < @start_ms(index) + @queue[index].ms
 }
 
 pub spec fn Turns.is_all_to_come(self, now_ms: Int) -> Bool {

@@ -14,6 +14,20 @@ test "each turn begins as the one before it ends" {
   expect turns.span_of("c", 60_000) is none and turns.span_of("d", 0) is none
 }
 
+test "a turn runs out just as the next is under way, and a time before the first is its start" {
+  (now_ms, over, talking, age_ms) = each(
+    (-5000, "", "a", 0),
+    (9999, "", "a", 9999),
+    (10_000, "a", "b", 0),
+    (59_999, "a b", "c", 29_999),
+  )
+  turns = three_turns()
+  expect turns.run_out(now_ms).map(one => one.caller).join(" ") == over
+  expect turns.under_way(now_ms)?.call.caller == talking
+  ages = turns.ages_ms(now_ms)
+  expect ages.keys().last() == talking and ages.get(talking) == age_ms
+}
+
 test "after a hang-up, the next turn begins at once" {
   var turns = three_turns()
   turns.remove(15_000, it => it.caller == "b")
