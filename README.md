@@ -1,13 +1,21 @@
 # Calling a Sleeping Shed
-A UDP relay that holds callers until a battery-powered controller wakes, then fits their conversations into the little awake time it can afford.
+This is a UDP relay that lets people talk to a device which is nearly always asleep.
 
-At each check-in it learns how fast the controller's clock runs, sets aside the charge for every check-in through the end of storage, gives turns to the callers that the rest can pay for, and tells the controller when to sleep and for how long. A caller who has just one thing to say can leave it as an order, which is tried at up to three wakings, and read the answer later. NOTES.md has the finer rules.
+A *shed* is one of a potato grower's storage buildings. Its vents are worked by a *controller*, which sleeps most of the day so that its battery lasts until the end of storage. Every so often the controller wakes and *checks in* with the relay, and that's a *waking*. The relay holds the shed's *callers* in a line until then. It gives a *turn* to each one that the battery can afford, carries their words and the answers, and tells the controller when to sleep and for how long. It also learns how fast the controller's clock runs, so that it can say when the next waking will be.
+
+- A *call* asks for some seconds of live conversation. Any caller may call any shed, and has one call at a time at each.
+- An *order* is a call with its one message attached, so its caller needn't stay. It gets up to three full turns, at separate wakings, and its answer is kept for the caller to read later.
+- A caller says whether a call is *routine* or *urgent*, though only some callers may be urgent. A routine call waits for the next waking. An urgent one goes first, and can cut in while the controller is awake.
+
+The relay divides each battery's charge into three parts. It first sets aside enough for every check-in through the end of storage, and no caller may spend that. Next comes the *emergency reserve*, which is only for urgent calls. The rest is spare. So that a talkative October leaves something for March, the spare charge is split evenly among the wakings that are left, and each waking releases its *share* to routine callers. A share that isn't used is saved up, so a long routine call may have to wait until enough have been released. Urgent calls don't wait for shares.
 
 ## Running it
+Build the relay and start it from this folder. example.json has one shed, north, and one caller, ann. The relay keeps its records in the folder that `--data` names, and creates that if it's missing.
+
     stet build
     tmp/main --listen 127.0.0.1:7700 --config example.json --data data
 
-In another bash, play both a caller and a controller:
+Then paste this into another bash, to play both ann and north's controller. It needs `openssl`. `say` signs and sends a request, and `hear` prints the next reply, which is shown in the comment.
 
 ```bash
 exec 3<>/dev/udp/127.0.0.1/7700 4<>/dev/udp/127.0.0.1/7700
@@ -23,7 +31,7 @@ say 3 ann 'HANGUP north 1';           hear 3   # @ann ENDED north 1 over
 hear 4                                         # @north SLEEP 1 …, sooner than before
 ```
 
-Or leave an order that's good for an hour, and ask about it later:
+In the same bash, ann can then leave an order that's good for an hour, and ask about it later.
 
 ```bash
 say 3 ann "LEAVE north 2 routine 5 $(($(date +%s) + 3600))000 vent 40"; hear 3   # @ann WAITING north 2 1 …
@@ -32,8 +40,10 @@ say 4 north 'REPLY ann 2 1 done';     hear 3; hear 3   # @ann TURN north 2 0 500
 say 3 ann 'ASK north 2';              hear 3           # @ann DONE north 2 … done
 ```
 
+The relay remembers the numbers of calls and wakings. To run the example again, stop the relay, remove `data` and start it again.
+
 ## The config
-example.json shows every field. Names are up to 32 lower-case letters, digits and dashes. Give each shed and caller its own random `key`, of at least 16 characters. The relay won't start if two names share one. Restart the relay after an edit.
+example.json shows every field. Names are up to 32 lower-case letters, digits and dashes. Give each shed and caller its own random `key`, of at least 16 characters. The relay won't start if two names share one. A caller can only be urgent if their `may_be_urgent` is true. Restart the relay after an edit.
 
 | A shed's field | Meaning |
 |-|-|
@@ -88,7 +98,7 @@ Datagrams aren't encrypted. Someone who can record them can read them, and repla
 | `ENDED SHED CALL WHY` | It's `over`, its caller was `absent`, the `battery` can't afford it, or under a new config it's `too_long` or `not_allowed`. An order may also be `expired`, `cancelled` or `unconfirmed` |
 | `DONE SHED CALL WHEN TEXT` | It's an order, and the controller's answer arrived at the Unix time WHEN |
 
-- CALL goes up with each new call, so the Unix time in milliseconds will do. A `CALL` or `LEAVE` with the same number or an earlier one is taken for a repeat, whatever it asks for and whatever the config now allows, and gets how that number stands. SEQUENCE goes up with each new remark.
+- CALL goes up with each new call or order, so the Unix time in milliseconds will do. A `CALL` or `LEAVE` with the same number or an earlier one is taken for a repeat, whatever it asks for and whatever the config now allows, and gets how that number stands. SEQUENCE goes up with each new remark.
 - Repeat a waiting `CALL` every 30 seconds to keep its place, and every second or two once the shed is due. The relay also sends its standing unasked, at each waking and whenever it gets a turn, or that moves or grows.
 - An urgent call that's let in during a waking may get a short turn, of less than its SECONDS. Hang up if that was enough. Otherwise the call is waiting again once the turn runs out, so go back to repeating it.
 - OUTLOOK is `unheard`, or `wakes_in_ms=… missed=… drift_ppm=… charge=… urgent_seconds=… routine_seconds=…`. The last two are all the talk that the battery can still afford this season, as of its last check-in, and `missed` counts overdue check-ins.
@@ -105,8 +115,13 @@ An order is a call with its words attached, and follows the rules for calls, so 
 - **Without an answer** it's `expired` at UNTIL, and gives up its place and its time, or it's `cancelled` by a `HANGUP`, or it's ended as a call would be. The first ending stays. An expiry may not be announced, so `ASK`.
 - **If any turn of it had begun,** it ends as `unconfirmed` whatever the cause, since the vents may have moved. That goes for the time between its turns, too. An earlier number is `over`, which says nothing of what happened. Any other ending means that it was never sent.
 
+### What might surprise you
+- **Orders can be carried out in another sequence than they were left in, so a retry can undo a newer order.** Say that ann leaves `vent 40`, and then bo leaves `vent 0`. If hers goes unanswered and his is `DONE`, the controller hears `vent 40` at the next waking, and bo isn't told.
+- **A new key doesn't cancel what the old one left, but a restart without that caller does.** So if a key is stolen, start the relay once without its caller, and then add them back with a new key.
+- **An `ASK` that overtakes its `LEAVE` gets `over`, and the order can still be accepted and sent.** To stop an order that may be on its way, send `HANGUP`. If that overtakes a `LEAVE` or a `CALL`, the number is `over` for good.
+
 ## What's proved
-These hold for any readings, times and callers, within the limits under "Where the proofs stop". The numbers are those of the rules in NOTES.md.
+Stet's compiler proves that these hold for any readings, times and callers, within the limits under "Where the proofs stop". The numbers are those of the rules in NOTES.md.
 
 **The battery**
 - **Check-ins come first (1, 2).** A waking is charged for one check-in and all of its turns, orders' included. If anybody gets a turn, enough is left for every check-in through the end of storage. If a routine caller does, the whole emergency reserve is left too.
@@ -115,7 +130,7 @@ These hold for any readings, times and callers, within the limits under "Where t
 - **A repeat costs nothing (4).** A repeated or late check-in is never charged again or taken for a new waking. A repeated or late call or order does nothing to the line, the turns or the saved order.
 
 **Who talks**
-- **Only those allowed (2).** Only callers in the config can call, and only those with `may_be_urgent` can be urgent. When the relay starts, it first ends the saved calls that break this rule, and keeps the rest that are still running.
+- **Only those who are allowed can call (2).** Only callers in the config can call, and only those with `may_be_urgent` can be urgent. When the relay starts, it first ends the saved calls that break this rule, and keeps the rest that are still running.
 - **A repeat isn't refused for what it asks (12).** Only a number that the store has as new gets `not_allowed`, `too_long` or `expired`. That this counts a first copy that's still being saved, and that a repeat gets how it stands, are only tested.
 - **Urgent callers go first (3).** No routine caller has a turn while an urgent call waits. At a check-in the urgent turns come first, beginning with the oldest call, and all the urgent calls get turns if there's time and charge for them all.
 - **No call is lost.** At a check-in, a call gets all of its seconds or stays in the line, unless it's too long, the battery can't pay for it, its caller was found absent or it's an order whose last turn is cut off. A call, a hang-up or an order's ending never ends somebody else's call, or shortens their urgent turn.
@@ -124,15 +139,15 @@ These hold for any readings, times and callers, within the limits under "Where t
 - **Freed time goes to urgent calls (3).** A waking isn't cut short while an urgent call still lacks time, unless that call is an order that's waiting for a later waking.
 
 **Words and answers**
-- **One caller at a time (6).** Turns don't overlap. A caller's words are passed on only in that caller's turn, unchanged, and only to the shed that they name. A live call's answer is addressed only to the caller that it names.
-- **Addresses (6).** A datagram can change only its own sender's address. Within a waking, only a check-in with a later CLOCK moves the controller's, unless the relay has restarted.
-- **Strangers (7).** A datagram without its sender's tag gets no reply and changes nothing. The tag covers the name and all of the words, and no two names can share a key. Only a shed can check in, and only as itself, and only a shed is told to sleep.
+- **One caller talks at a time (6).** Turns don't overlap. A caller's words are passed on only in that caller's turn, unchanged, and only to the shed that they name. A live call's answer is addressed only to the caller that it names.
+- **No sender moves another's address (6).** A datagram can change only its own sender's address. Within a waking, only a check-in with a later CLOCK moves the controller's, unless the relay has restarted.
+- **Strangers are ignored (7).** A datagram without its sender's tag gets no reply and changes nothing. The tag covers the name and all of the words, and no two names can share a key. Only a shed can check in, and only as itself, and only a shed is told to sleep.
 
 **Orders**
-- **No favors (9).** Leaving an order does just what the same call would to the line, the turns and the battery.
-- **Sent only in its turn (8, 10).** An order's saved words go only to its own shed, in its own turn, before its UNTIL, and once the relay has saved that it has begun. A `SAY` under its number is never passed on.
+- **An order gets no favors (9).** Leaving an order does just what the same call would to the line, the turns and the battery.
+- **It's sent only in its turn (8, 10).** An order's saved words go only to its own shed, in its own turn, before its UNTIL, and once the relay has saved that it has begun. A `SAY` under its number is never passed on.
 - **Its ending can be trusted (8).** An order that's sent is never said to have `ENDED` for any reason but `unconfirmed` or `over`. Its saved words, answer and ending never change, except that a late answer turns `unconfirmed` into `DONE`. This is proved until its caller leaves another order at that shed.
-- **Three turns at most (11).** An order is never sent once three of its full turns have been counted. The count misses no turn that has run out, or that a new waking cuts off. That those which have run out are counted before each check-in is only tested.
+- **It has three full turns at most (11).** An order is never sent once three of its full turns have been counted. The count misses no turn that has run out, or that a new waking cuts off. That those which have run out are counted before each check-in is only tested.
 
 The relay also checks four rules each time that it saves: a waking is charged once, it's never made longer, no routine caller has a turn while an urgent one waits, and an order only moves forward. It's also proved that no change writes more than one shed. So the store's limit of 64 MiB on a change applies to each shed's record, and not to the whole site.
 
@@ -146,11 +161,14 @@ The relay also checks four rules each time that it saves: a waking is charged on
 - They don't rule out a panic, which loses that one request.
 
 ## What's only tested
-- That routine calls get turns at all, which ones, and in what order; their pacing, that one high reading doesn't undo it, and that a call counts against it once; finding absent callers; the reason that a call was ended; learning the drift; and the forecast.
-- Which copies of a check-in are `STALE`, and that those don't give the controller's address.
-- Which urgent call gets time that's given up, and that it gets no more than its seconds; and what callers are told of their places during and after a short turn.
-- That an order is sent at all, and on time; when it counts as begun; which ending it gets; which reply is its answer, and who is told; and that its caller is never absent.
-- That an unanswered order is tried again at all, and only at a later waking; its new place, and that each try counts against the shares; that no turn is counted twice, and that one that's lost, short or yet to start isn't counted.
-- That words, answers and news do arrive, at the right sockets. src/main.tests plays generated traffic for two sheds and five callers, with power failures, replays and forgeries, and compares all that each socket gets with the plain model in src/model.tests.
-- That the battery lasts a whole season. src/season.tests runs generated ones against a model of a real battery, with a clock that changes its rate.
-- Races, crashes and a bad disk. test/run.py also runs the built relay with 1,000 sheds and 1,000 callers, times an order at each shed, kills the relay between an order's tries, and starts it with endings to save among 70 MB of orders.
+Nothing in this list is proved. The scenes in src/scenes/ run the whole relay on a simulated network, disk and clock, and most modules also have tests of their own.
+
+- Tests check that routine calls get turns at all, which ones do, and in what sequence. They check how shares are released, that one high reading doesn't release too many, and that a call counts against them once.
+- They check which callers are found absent, the reason that a call was ended, how a clock's drift is learned, and the forecast of the next waking.
+- They check which copies of a check-in are `STALE`, and that those don't give the controller's address.
+- They check which urgent call gets time that's given up, that it gets no more than its seconds, and what callers are told of their places during and after a short turn.
+- They check that an order is sent at all, and on time, and that its caller is never absent. They also check when it counts as begun, which ending it gets, which reply is its answer, and who is told.
+- They check that an unanswered order is tried again, from its new place and only at a later waking, and that each try counts against the shares. They also check that no turn is counted twice, and that one that's lost, short or yet to start isn't counted.
+- They check that words, answers and news do arrive, at the right sockets. The tests in src/traffic/ play generated traffic for two sheds and five callers, with power failures, replays and forgeries, and compare all that each socket gets with the plain model in src/model.tests.
+- They check that the battery lasts a whole season. src/season.tests runs generated seasons against a model of a real battery, with a clock that changes its rate.
+- They try races, crashes and a bad disk. test/run.py also runs the built relay with 1,000 sheds and 1,000 callers, times an order at each shed, kills the relay between an order's tries, and starts it with endings to save among 70 MB of orders.
