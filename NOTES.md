@@ -20,40 +20,41 @@
 12. A `CALL` or `LEAVE` whose number isn't new is never refused for what it asks.
 
 ## Other rules that a user would notice
-- Check-ins are aimed at slots that are a whole number of intervals from the end of storage. They go on after it, with nothing set aside, and the relay warns of that when it starts.
-- A battery has three layers: check-ins at the bottom, then the emergency reserve, then spare charge. If it turns out weaker than expected, the spare charge goes first and then the reserve, and after that even urgent calls are turned away.
-- A caller decides that a call is urgent, if the config allows that caller to.
-- The relay believes each new reading of a battery, even a higher one, so a fresh battery needs no setup. Only the shares that a waking releases go by the lower of its reading and the previous waking's, if that's saved. That includes the day's shares that begin a new season.
-- A battery that can't pay for every slot skips the earliest ones, as few in a row as it can, but never sleeps much over a day. Nobody can talk to it until its check-ins are covered again.
-- Spare charge is released to routine callers in even shares over the wakings that are left, and what isn't given out as turns is saved up. A season begins afresh with a day's shares, whenever more has to be set aside than at the last waking, as after a later `storage_ends`. Urgent callers aren't paced.
-- A call counts against those shares once, and an order once for each try. After losing its turn it doesn't wait for shares again or use more of them, but still needs its place in the line, room in the waking and spare charge.
-- A check-in gives a call all the seconds that it asked for, or none. One that's more than the battery can afford in the rest of the season is ended at the next waking.
-- Among calls of one kind it's first come, first served, except that a short call may pass one that doesn't fit, until that one has missed three wakings.
-- A routine call that's placed while the controller is awake waits for the next waking. An urgent one at once takes what's left of the routine turns and of its caller's own, up to its seconds, however little that is. If nothing is left, it waits too.
-- Time that a caller gives up, by hanging up or by a new call that doesn't take that time itself, goes to the urgent calls that are waiting or got less than they asked for, apart from orders that are waiting for a later waking. So does the turn of a call that's ended when the relay starts. The oldest goes first, each up to its seconds, and each is told if its address is known. A new turn comes after the urgent ones that there already are.
-- A turn with less than its call asked for is a short turn. If it runs out without a hang-up, its caller has lost a turn.
-- A caller who loses a turn, to an urgent one, to a restart of the controller or because it was short, goes back to their old place in the line, with their full time. An order's full turn that's under way at a new waking isn't lost, but cut off.
-- Any caller may call any shed, and has one call at a time for each. A new call replaces the old one, at the back of the line.
-- A waiting caller who hasn't repeated their live `CALL` for 100 seconds when the controller wakes loses their place. A caller with a turn needn't repeat anything. One who loses a turn has 100 seconds again, and so has everyone after the relay restarts.
-- When the relay starts, it ends every call whose caller has left the config, and every urgent one whose caller may no longer be urgent, even in mid-turn. It answers nobody until that's saved, along with what became of orders while it was down. If it can't save them it doesn't start, and any sheds that it got to keep their endings.
-- A full turn is over even if the controller slept through it, as it may if its `SLEEP` was lost or its clock is faster than was learned. Its caller sees no answer, and can call again.
-- Hanging up early lets the controller sleep sooner, by what no urgent call takes. The saving shows at its next check-in.
+These add to README.md.
+
+### Check-ins and clocks
+- Check-ins are aimed at slots that are a whole number of intervals from the end of storage, and one counts as missed once it's a tenth of an interval late. They go on after the end, with nothing set aside, and the relay warns of that when it starts.
 - A clock that seems more than a tenth fast or slow is taken to have been reset, and teaches nothing.
-- Within a waking, a controller's address moves only for a check-in whose CLOCK is later than any heard for that waking. Any other copy moves nothing. After the relay restarts, the first copy that isn't `STALE` gives the address.
 - A CLOCK is judged `STALE` against the first copy that was saved, and not one that got `REFUSED try_again`.
-- A check-in counts as missed once it's a tenth of an interval late.
-- A check-in or a call that can't be saved gets `REFUSED try_again`, and no turn is announced for it. The caller's earlier call still stands.
-- An order is a call with its words attached, and all of the above holds for it, except that its caller is never absent. `CALL` and `LEAVE` share their numbers, and either is taken for a repeat of the other.
+
+### The battery and its shares
+- If a battery turns out weaker than expected, the spare charge goes first and then the reserve. A call that's more than it can afford in the rest of the season is ended at the next waking, even if it's urgent.
+- A battery that can't pay for every slot skips the earliest ones, as few in a row as it can. Nobody can talk to it until its check-ins are covered again.
+- A season begins with a day's shares, which also go by the lower of two readings. It begins afresh whenever more has to be set aside than at the last waking, as after a later `storage_ends`.
+
+### The line
+- Among calls of one kind it's first come, first served, except that a short call may pass one that doesn't fit, until that one has missed three wakings. An order that goes back for another try has missed none.
+- A waiting caller who hasn't repeated their live `CALL` for 100 seconds when the controller wakes loses their place. A caller with a turn needn't repeat anything. One who loses a turn has 100 seconds again, and so has everyone after the relay restarts.
+
+### Turns
+- Time is freed by a hang-up, by a new call that doesn't take its caller's old turn itself, and by a call that's ended when the relay starts. Of the urgent calls that may have it, the oldest goes first, each up to its seconds, and a new turn comes after the urgent ones that there already are. The controller sleeps sooner by what's left, and the saving shows at its next check-in.
+- A turn that its caller doesn't give up ends in one of three ways:
+  - It *runs out*, if it's a full turn, which includes a short one that has been made up. That's so even if the relay was down or couldn't send an order in it, or if the controller slept through it because its `SLEEP` was lost or its clock is fast.
+  - It's *cut off*, if it's an order's full turn that's under way at a new waking, even if the order hadn't been sent in it yet. The turn after it hasn't begun. If it was the order's third, its caller is told at that waking.
+  - Otherwise it's *lost*, to an urgent call, to a new waking or because it was short. One that's paused behind an urgent call isn't under way, so a new waking doesn't cut it off. The call goes back to its old place, with its full time. It doesn't wait for shares again or use more of them, but still needs its place in the line, room in the waking and spare charge.
+- When an urgent order goes back in the line, every routine caller who loses a turn is told, and that turn of a routine order hasn't begun. A late answer doesn't bring those turns back. If the relay is down or can't save at that moment, they're lost once it can, and any that have run out by then stay over.
+
+### Orders
 - A turn of an order has begun once its time has come, even if the relay was down or didn't know the controller's address. So an order that was never sent can be `unconfirmed`. A turn that was to begin at UNTIL or later never does.
-- An order whose first or second full turn runs out unanswered, before its UNTIL, goes to the back of the line as a new call that has missed no wakings. Its next turn is at a later waking, even if it's urgent. A lost or short turn isn't one of its three, but a short one that's made up is, and so is a full one that runs out while the relay is down or can't send it.
-- A turn that's cut off counts as if it had run out just before, even if the order hadn't been sent in it yet, so its next try needs shares again. The turn after it hasn't begun. One that's paused behind an urgent call isn't under way, and is lost. If the third is cut off, its caller is told at that waking.
-- When an urgent order goes back in the line, every routine caller who has a turn loses it, and is told. That turn of a routine order hasn't begun. A late answer doesn't bring those turns back.
-- If the relay is down or can't save at that moment, the routine turns are lost once it can, and any that have run out by then stay over.
 - An order whose turn is interrupted by an urgent call, and goes on afterward, is sent again as it goes on.
-- An order that expires while the relay is down gives up its time when the relay starts, and not as of its UNTIL.
-- An order's ending, or its going back in the line, is saved before anybody is told of it, so setting the relay's clock back doesn't undo it. If it can't be saved, a request that would tell of it gets `REFUSED try_again`, and so does a `REPLY` whose answer can't be.
-- `ASK`, and a `SAY` under an order's number, don't tell the relay a caller's address. After a restart, only a repeated `LEAVE` or `CALL` does.
-- A repeat keeps its call's place and gives its caller's address, even if it asks for what a new call couldn't have. A new number that's refused does neither, and isn't used up.
+- An order's expiry is announced to its caller only if the turns change with it. One that expires while the relay is down gives up its time when the relay starts, and not as of its UNTIL.
 - Once a caller has left an order, no reply to that number or an earlier one is passed on as an `ANSWER`.
-- An order's expiry is announced to its caller only if the turns change with it.
-- A `HANGUP` that overtakes its `LEAVE` makes that number `over`, as it does for a call.
+
+### Addresses
+- After the relay restarts, the first check-in that isn't `STALE` gives the controller's address, and a repeated `CALL` or `LEAVE` gives a caller's. `ASK`, and a `SAY` under an order's number, never do.
+- A repeat keeps its call's place and gives its caller's address, even if it asks for what a new call couldn't have. A new number that's refused does neither, and isn't used up.
+
+### Saving and starting
+- A check-in, a call or an order's answer that can't be saved gets `REFUSED try_again`. No turn is announced for it, and the caller's earlier call still stands.
+- An order's ending, or its going back in the line, is saved before anybody is told of it, so setting the relay's clock back doesn't undo it. If it can't be saved, a request that would tell of it gets `REFUSED try_again`.
+- When the relay starts, the calls that its config forbids are ended even in mid-turn. It answers nobody until that's saved, along with what became of orders while it was down. If it can't save them it doesn't start, and any sheds that it got to keep their endings.
