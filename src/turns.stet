@@ -58,23 +58,27 @@ data Timing { turn: read Turn, starts_in_ms: Int, ends_in_ms: Int }
 
 fn Timing.is_over(self) -> Bool { @ends_in_ms <= 0 }
 
-// Goes through the turns in order, without building a list. The one at `index` is next.
-type Timetable { queue: [Turn], first_starts_in_ms: Int, index: Size = 0, earlier_ms: Int = 0 }
+// One of these minus another needs no guard, which keeps the timetable as fast as a plain loop.
+type Elapsed = Int where it >= 0
+
+// Goes through the turns in order, without building a list. `passed_ms` have gone by since the
+// first began, and the one at `index` is next.
+type Timetable { queue: [Turn], passed_ms: Elapsed, index: Size = 0, earlier_ms: Elapsed = 0 }
   claim @index <= @queue.size and @earlier_ms == @queue[..@index].sum(turn => turn.ms)
 
 Timetable is Iterator {
   fn next(edit self) -> Timing? {
     turn = try @queue.get(@index)
-    starts_in_ms = @first_starts_in_ms + @earlier_ms
+    starts_in_ms = @earlier_ms - @passed_ms
     @index += 1
     @earlier_ms += turn.ms
-    Timing { turn, starts_in_ms, ends_in_ms: starts_in_ms + turn.ms }
+    Timing { turn, starts_in_ms, ends_in_ms: @earlier_ms - @passed_ms }
   }
 }
 
 // A time before the first turn, as after a step back of the clock, counts as its start.
 fn Turns.timetable(self, now_ms: Int) -> Timetable {
-  Timetable { queue: @queue, first_starts_in_ms: @begins_ms - max(now_ms, @begins_ms) }
+  Timetable { queue: @queue, passed_ms: max(now_ms, @begins_ms) - @begins_ms }
 }
 
 // The claims work a turn's start out for themselves, so that they check the timetable too.
